@@ -1,0 +1,14 @@
+// Small marks that several screens use.
+import ../../share/levels { Level }
+
+// Each level has its own shape too, so that it can be told without its color.
+pub view LevelMark(level: Level) {
+  <span class="level-mark level-{level.name}" role="img" aria-label="{level.label} level"></span>
+}
+
+pub view LevelBadge(level: Level) {
+  <span class="level">
+    <span class="level-mark level-{level.name}"></span>
+    {level.label}
+  </span>
+}

@@ -1,0 +1,62 @@
+import test_tabs { css }
+import server/scenarios { TestClient }
+import ./account { joined, signed_in }
+import ./main { play }
+
+// Returns the new dog's id.
+pub fn add_dog(staff: TestClient, name: DogName, level: Level = :green) -> Text {
+  staff.send(Server.dogs.add(Details { name, kennel: "A1", level }))
+}
+
+pub fn profile_of(staff: TestClient, id: Str) -> Profile {
+  copy (staff.send(Server.dogs.list()).first_where(it => it.id == id) else panic("not listed"))
+}
+
+pub fn set_handling(staff: TestClient, id: Str, level: Level, is_resting: Bool = false) {
+  was = profile_of(staff, id).details
+  _ = staff.send(Server.dogs.update(id, Edit.of(was, Details { ..was, level, is_resting })))
+}
+
+test "staff add a dog, edit it, and mark it as left" with scenarios, test_tabs {
+  play(() => {
+    tab = signed_in("admin").open_tab("/dogs")
+    tab.click("Add a dog")
+    tab.type("Name", " ")
+    tab.type("Kennel", "B2")
+    tab.click("Add")
+    expect tab.is_visible("Enter a name of up to 30 characters.")
+    tab.type("Name", "Rex")
+    tab.click("Add")
+    expect tab.texts(css("td")) == ["Rex", "B2", "Green", "Here", "", "Edit"]
+
+    tab.click("Edit Rex")
+    tab.type("Handling level", "red")
+    tab.type("Advice for walkers", "Pulls.")
+    tab.click("On kennel rest, so nobody may take it out")
+    tab.click("Save")
+    expect tab.texts(css("td")) == ["Rex", "B2", "Red", "Kennel rest", "Pulls.", "Edit"]
+    expect tab.is_visible("1 in the shelter")
+
+    tab.click("Edit Rex")
+    tab.click("Mark as left")
+    expect tab.is_visible("0 in the shelter")
+  })
+}
+
+test "an edit from a screen that's behind doesn't undo a change of level" with scenarios {
+  play(() => {
+    admin = signed_in("admin")
+    rex = add_dog(admin, "Rex")
+    stale = profile_of(admin, rex).details
+    set_handling(admin, rex, :red)
+    moving = Server.dogs.update(rex, Edit.of(stale, Details { ..stale, kennel: "C3" }))
+    expect admin.send(moving) fails e and e.code == "changed_elsewhere"
+    expect profile_of(admin, rex).details.level == :red
+  })
+}
+
+test "only staff add a dog" with scenarios {
+  play(() => {
+    expect add_dog(joined("ann"), "Rex") fails e and e.kind is :forbidden
+  })
+}

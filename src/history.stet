@@ -1,0 +1,31 @@
+// A value that staff can change, such as a clearance, with what it was at each earlier time. Past
+// outings and shifts are judged by what held then, so today's change doesn't rewrite last week.
+
+pub data Change<T> { since: Moment, by: Text, value: T }
+
+pub data History<T> { first: T, changes: List<Change<T>> = [] }
+
+pub fn History.latest<T: Copy>(self) -> T {
+  if @changes.last() is some(change) { change.value } else { @first }
+}
+
+pub fn History.at<T: Copy>(self, moment: Moment) -> T {
+  if @changes.last_where(it => it.since <= moment) is some(change) { change.value } else { @first }
+}
+
+// Setting the value that it already has leaves no trace.
+pub fn History.set<T: Copy + Equal>(edit self, take value: T, since: Moment, by: Str) {
+  claim @latest() == value
+
+  if value != @latest() { @changes.push(Change { since, by, value }) }
+}
+
+test "a change holds from its own moment until the next one" {
+  start = Moment.epoch()
+  var level = History { first: 1 }
+  level.set(2, start + 1h, "ann")
+  level.set(2, start + 2h, "bo")
+  level.set(3, start + 3h, "ann")
+  expect [59m, 1h, 179m, 3h].map(later => level.at(start + later)) == [1, 2, 2, 3]
+  expect level.latest() == 3 and level.changes.size == 2
+}
