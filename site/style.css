@@ -25,6 +25,9 @@ h2 { font-size: 1.35rem; font-weight: 700 }
 .level-amber { background: var(--amber) }
 .level-red { background: var(--red); clip-path: polygon(50% 0, 100% 100%, 0 100%); scale: 1.2 }
 
+.segmented { justify-self: start; align-self: start }
+.segmented button { gap: .4em }
+
 /* Signing in */
 .masthead { padding-block: 2rem 1rem; border-bottom: 3px double; font-family: var(--font-heading); text-align: center }
 .masthead p:first-child { display: flex; align-items: center; justify-content: center; gap: .3em; font-size: clamp(2rem, 9vw, 3rem); font-weight: 700 }

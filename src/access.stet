@@ -3,7 +3,7 @@
 import calls
 import server/backend { Staff }
 import ./dog { Dog }
-import ./state { State }
+import ./state { State, UserName }
 
 // ## Dogs
 
@@ -12,4 +12,14 @@ pub fn all_dogs(db: State, _: Staff) -> Map<Text, Dog> { db.dogs.all().to_map() 
 
 pub fn dog_to_change(db: State, _: Staff, id: Str) -> Dog {
   db.dogs.get(id) else fail calls.not_found("There's no such dog.")
+}
+
+// ## People
+
+// Everyone's name, by id.
+pub fn people(db: State, _: Staff) -> Map<Text, UserName> { db.names.all().to_map() }
+
+// Returns their name.
+pub fn person(db: State, _: Staff, id: Str) -> Text {
+  db.names.get(id) else fail calls.not_found("There's no such volunteer.")
 }

@@ -3,7 +3,9 @@
 import server/members
 import server/saved_state
 import server/store
+import ../share/levels { Level }
 import ./dog { Dog }
+import ./history { History }
 import ./roles { Role }
 
 // A form shows the message that follows each `where`.
@@ -13,10 +15,16 @@ pub type UserName = Text
 pub type State {
   // By user id. Show these to others, and not email addresses.
   pub names: store.Table<Text, UserName> = store.Table(),
-  pub dogs: store.Table<Text, Dog> = store.Table(),  // by id
+  pub clearances: store.Table<Text, History<Level?>> = store.Table(),  // by user id
+  pub dogs: store.Table<Text, Dog> = store.Table(),                    // by id
 }
 
 pub State is store.Tables
+
+// Everyone starts with no clearance.
+pub fn State.clearance_of(self, person_id: Str) -> History<Level?> {
+  @clearances.get(person_id) else History<Level?> { first: none }
+}
 
 pub const database = saved_state.Database<State>.new()
 
@@ -39,11 +47,14 @@ pub State is saved_state.Stored {
   // This runs after every change, whichever mutation, job or sign-up made it. If a rule is broken,
   // nothing is saved.
   fn rules(before: State, after: State, edit tx: saved_state.Tx) {
-    State { names, dogs } = after
+    State { names, clearances, dogs } = after
     is_staff = tx.role >= Role.staff.rank()
 
     only_own_name = names.all_changes(before.names, (member_id, _, _) => member_id == tx.user_id)
     tx.guard_rule("only staff can set someone else's name", only_own_name or is_staff)
+
+    only_staff_clear = clearances.all_changes(before.clearances, (_, _, _) => is_staff)
+    tx.guard_rule("only staff change a clearance", only_staff_clear)
 
     only_staff_edit_dogs = dogs.all_changes(before.dogs, (_, _, _) => is_staff)
     tx.guard_rule("only staff change a dog's details", only_staff_edit_dogs)

@@ -38,3 +38,10 @@ test "only staff change a dog's details" {
   expect broken_by("ann", db => db.dogs.put(each("rex", "new"), dog_at(:green)))
     == "only staff change a dog's details"
 }
+
+test "only staff change a clearance" {
+  red = History<Level?> { first: :red }
+  expect broken_by("sam", db => db.clearances.put("ann", red)) is none
+  expect broken_by("ann", db => db.clearances.put(each("ann", "bo"), red))
+    == "only staff change a clearance"
+}

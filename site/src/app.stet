@@ -7,6 +7,8 @@ import ./dogs_screen
 import ./people_screen
 import ./reset_screens
 import ./sign_in { SignInForm }
+import ./volunteer_screen
+import ./volunteers_screen
 
 const config = site.Config {}
 

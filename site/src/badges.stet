@@ -12,3 +12,11 @@ pub view LevelBadge(level: Level) {
     {level.label}
   </span>
 }
+
+pub view ClearanceBadge(clearance: Level?) {
+  if clearance is some(level) {
+    <LevelBadge level={level}/>
+  } else {
+    <span class="badge warning">"Not cleared"</span>
+  }
+}

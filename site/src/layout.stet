@@ -48,7 +48,7 @@ pub view Shell(children: view()) in Layout {
       <nav>
         if @me.is_staff {
           <a href="/dogs" aria-current={current("dogs")}><Icon name={icons.dog}/>"Dogs"</a>
-          <a href="/people" aria-current={current("people")}><Icon name={icons.users}/>"People"</a>
+          <a href="/team" aria-current={current("team")}><Icon name={icons.users}/>"Team"</a>
         }
       </nav>
       <div class="row">

@@ -1,0 +1,55 @@
+// The staff's list of volunteers. Those who are waiting for a clearance come first.
+import fields
+import extra/data_table { DataTable }
+import ../../share/levels { Level }
+import ../../src/people
+import ../../src/volunteers
+import ./badges { ClearanceBadge }
+import ./layout { Shell }
+
+data Row { id: Text, name: Text, email: Text, clearance: Level? }
+
+Row is fields.Fields
+
+// Anyone can join under any name, so staff go by the address. A sample volunteer has none.
+pub fn account_of(accounts: [people.Person], id: Str) -> Text {
+  account = accounts.first_where(it => it.id == id) else return "No account"
+  if account.is_disabled { "{account.email} (disabled)" } else { account.email }
+}
+
+view VolunteersScreen() at "/team" in Shell {
+  live team = await Server.volunteers.list()
+  live accounts = await Server.people.list()
+
+  live columns = [
+    data_table.column("name", "Name"),
+    data_table.column("clearance", "Cleared up to", filter: true),
+    data_table.column("email", "Account"),
+  ]
+  live rows = @team.sorted_by(it => (it.clearance is not none, it.name[..])).map(it => Row {
+    id: it.id,
+    name: it.name,
+    email: account_of(@accounts, it.id),
+    clearance: it.clearance,
+  })
+
+  live table = data_table.table(@rows, row => row.id, @columns)
+
+  <title>"Team"</title>
+  <header>
+    <hgroup>
+      <h1>"Team"</h1>
+      <p>"Choose someone to change their clearance, or to read the staff's notes."</p>
+    </hgroup>
+    <a class="button" href="/people">"Accounts and invitations"</a>
+  </header>
+  <DataTable table={@table} label="Volunteers">
+    view cell(row, field) {
+      match field {
+        "name" => <a class="row-link" href="/team/{row.id}">{row.name}</a>
+        "clearance" => <ClearanceBadge clearance={row.clearance}/>
+        else => "{@table.cell_text(row, field)}"
+      }
+    }
+  </DataTable>
+}

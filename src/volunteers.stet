@@ -1,0 +1,49 @@
+// The people who walk dogs, and what each is cleared for. All of this is for staff.
+import calls { Seen }
+import server/backend { Staff, Tx }
+import ../share/levels { Level }
+import ./access
+import ./account { name_of }
+import ./calendar { to_minute }
+import ./state { State }
+
+pub data Volunteer { key id: Text, name: Text, clearance: Level? }
+
+pub data ClearanceChange { at: Moment, by: Text, clearance: Level? }
+
+// The changes are newest first.
+pub data VolunteerFile { volunteer: Volunteer, changes: List<ClearanceChange> }
+
+export query list(staff: Staff, db: State) -> List<Volunteer> {
+  access.people(db, staff)
+    .map((id, name) => Volunteer { id, name, clearance: db.clearance_of(id).latest() })
+}
+
+export query file(staff: Staff, db: State, id: Text) -> VolunteerFile {
+  name = access.person(db, staff, id)
+  history = db.clearance_of(id)
+  VolunteerFile {
+    volunteer: Volunteer { id, name, clearance: history.latest() },
+    changes: history.changes.reversed().map(change => ClearanceChange {
+      at: change.since,
+      by: name_of(db, change.by),
+      clearance: change.value,
+    }),
+  }
+}
+
+// Someone who is looking at an old clearance can't undo a colleague's change without knowing.
+export mutation set_clearance(
+  staff: Staff,
+  edit db: State,
+  edit tx: Tx,
+  seen: Seen<Volunteer>,
+  clearance: Level?,
+) {
+  id = seen.value.id
+  name = access.person(db, staff, id)
+  var history = db.clearance_of(id)
+  seen.check_unchanged(Volunteer { id, name, clearance: history.latest() })
+  history.set(clearance, to_minute(tx.now), staff.id)
+  db.clearances.put(id, history)
+}
