@@ -1,9 +1,27 @@
 // Who may see and do what. Queries and mutations get their rows from these functions, and don't
 // test the user themselves.
 import calls
-import server/backend { Staff }
+import server/backend { Staff, Tx, User }
 import ./dog { Dog }
+import ./outing { Outing }
+import ./roles { Role }
 import ./state { State, UserName }
+
+// Someone who may see the dogs and the log. Only this module can make one, so a query can't skip
+// the check.
+pub check Viewer { pub readonly id: Text, pub readonly is_staff: Bool }
+
+// Anyone can create an account, so it takes a clearance or a job on the staff to see anything.
+pub fn find_viewer(db: State, user: User) -> Viewer? {
+  is_staff = user.role >= Role.staff.rank()
+  if not is_staff and db.clearance_of(user.id).latest() is none { return none }
+  Viewer { id: user.id, is_staff }
+}
+
+pub fn viewer(db: State, user: User) -> Viewer {
+  find_viewer(db, user)
+    else fail calls.forbidden("The coordinator hasn't cleared you to walk dogs.")
+}
 
 // ## Dogs
 
@@ -12,6 +30,17 @@ pub fn all_dogs(db: State, _: Staff) -> Map<Text, Dog> { db.dogs.all().to_map() 
 
 pub fn dog_to_change(db: State, _: Staff, id: Str) -> Dog {
   db.dogs.get(id) else fail calls.not_found("There's no such dog.")
+}
+
+// ## Outings
+
+pub fn outing_to_change(db: State, tx: Tx, id: Str) -> Outing {
+  outing = db.outings.get(id) else fail calls.not_found("There's no such outing.")
+  if outing.walker_id != tx.user_id and tx.role < Role.staff.rank() {
+    fail calls.forbidden("Only its walker or the staff can change an outing.")
+  }
+
+  outing
 }
 
 // ## People

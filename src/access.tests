@@ -2,8 +2,11 @@ import server/access_test { Customer }
 import server/scenarios { anonymous }
 import server/two_worlds
 import ./account { joined, signed_in }
+import ./dogs { add_dog }
 import ./main { play }
 import ./people { invited }
+import ./volunteers { clear, cleared }
+import ./walks
 
 // This fails if a user can see or change what's another's, or use what's only for staff. It finds
 // each export by itself, so what's meant to be shared has to be listed here.
@@ -12,6 +15,7 @@ test "each route keeps users apart" with scenarios {
   access_test.run(play, set_up_users, [
     :shared("/_calls/account/join"),
     :shared("/_calls/reset/*"),
+    :shared("/_calls/walks/take_out"),  // The dogs are everyone's to walk.
   ])
 }
 
@@ -37,10 +41,18 @@ const only_for_admins = """
   /_calls/people/set_disabled
   """
 
+const only_for_the_cleared = """
+  /_calls/* except /_calls/account/* /_calls/reset/* /_calls/session /_calls/sign_out
+  """
+
 // This is called for each of two users, on one server. If the test can't make an export work, it
 // prints a line to add here, and a release waits for that.
 fn set_up_users(name: Str) -> Customer {
-  (user, signed_out, admin) = (joined(name), joined("old-{name}"), signed_in("admin"))
+  (newcomer, signed_out, admin) = (joined("new-{name}"), joined("old-{name}"), signed_in("admin"))
+  (user, dog) = (cleared(admin, name, :green), add_dog(admin, "Rex"))
+  clear(admin, name, :amber)
+  user.send(Server.walks.bring_back(user.send(Server.walks.take_out(dog)), :fine, ""))
+
   expect signed_out.post("/_calls/sign_out", "").status() == 204
   ((clerk, _), (leaver, leaver_id)) =
     (invited("clerk-{name}", :staff), invited("left-{name}", :staff))
@@ -48,7 +60,11 @@ fn set_up_users(name: Str) -> Customer {
     people: [user],
     staff: [copy admin, copy clerk],  // They may see every user's data.
     staff_only: ["/_calls/people/*", "/_calls/dogs/*", "/_calls/volunteers/*"],
-    refused: [(signed_out, "/_calls/account/me"), (clerk, only_for_admins)],
+    refused: [
+      (signed_out, "/_calls/account/me"),
+      (newcomer, only_for_the_cleared),
+      (clerk, only_for_admins),
+    ],
     leavers: [(leaver, admin.new_call(Server.people.set_disabled(leaver_id, true)))],
   }
 }

@@ -4,19 +4,33 @@ import server/members
 import server/saved_state
 import server/store
 import ../share/levels { Level }
+import ./clashes
 import ./dog { Dog }
 import ./history { History }
+import ./outing { Entry, Outing }
+import ./outing_rules
 import ./roles { Role }
 
 // A form shows the message that follows each `where`.
 pub type UserName = Text
   where not it.is_blank() and it.char_count() <= 100, "Enter a name of up to 100 characters."
 
+// `open_with` finds the outing that a walker is on.
+pub data OutingIndexes { dog: store.Index<Text>, open_with: store.Index<Text> }
+
+pub OutingIndexes is store.Indexes<Text, Outing> {
+  fn add_keys(edit self, _id: Text, outing: Outing) {
+    @dog.add(outing.dog_id)
+    if outing.is_open() { @open_with.add(outing.walker_id) }
+  }
+}
+
 pub type State {
   // By user id. Show these to others, and not email addresses.
   pub names: store.Table<Text, UserName> = store.Table(),
   pub clearances: store.Table<Text, History<Level?>> = store.Table(),  // by user id
-  pub dogs: store.Table<Text, Dog> = store.Table(),                    // by id
+  pub dogs: store.Table<Text, Dog> = store.Table(),  // by id
+  pub outings: store.Table<Text, Outing, store.InMemory, OutingIndexes> = store.Table(),  // by id
 }
 
 pub State is store.Tables
@@ -47,16 +61,61 @@ pub State is saved_state.Stored {
   // This runs after every change, whichever mutation, job or sign-up made it. If a rule is broken,
   // nothing is saved.
   fn rules(before: State, after: State, edit tx: saved_state.Tx) {
-    State { names, clearances, dogs } = after
+    State { names, clearances, dogs, outings } = after
     is_staff = tx.role >= Role.staff.rank()
 
     only_own_name = names.all_changes(before.names, (member_id, _, _) => member_id == tx.user_id)
     tx.guard_rule("only staff can set someone else's name", only_own_name or is_staff)
 
     only_staff_clear = clearances.all_changes(before.clearances, (_, _, _) => is_staff)
-    tx.guard_rule("only staff change a clearance", only_staff_clear)
+    kept_clearances = tx.keeps_rule("only staff change a clearance", only_staff_clear)
+    proved require kept_clearances
 
     only_staff_edit_dogs = dogs.all_changes(before.dogs, (_, _, _) => is_staff)
-    tx.guard_rule("only staff change a dog's details", only_staff_edit_dogs)
+    kept_dogs = tx.keeps_rule("only staff change a dog's details", only_staff_edit_dogs)
+    proved require kept_dogs
+
+    only_own_outings = outings.all_changes(before.outings, (_, _, outing) => {
+      is_staff or outing?.walker_id == tx.user_id
+    })
+
+    kept_own = tx.keeps_rule("only its walker or staff log an outing", only_own_outings)
+    proved require kept_own
+
+    all_cleared = outings.all_changes(before.outings, (_, previous, changed) => {
+      changed is not some(outing) or outing_rules.is_cleared(after, previous, outing)
+    })
+
+    kept_cleared = tx.keeps_rule("a dog only goes out with someone cleared for it", all_cleared)
+    proved require kept_cleared
+
+    all_kept = outings.all_changes(before.outings, (_, old_outing, changed) => {
+      previous = old_outing else return true
+      changed is some(outing) and outing_rules.keeps_record(previous, outing, tx.user_id)
+    })
+
+    kept_record = tx.keeps_rule("an entry is never erased or rewritten", all_kept)
+    proved require kept_record
+
+    all_past = outings.all_changes(before.outings, (_, previous, changed) => {
+      changed is not some(outing) or outing_rules.is_in_the_past(previous, outing, tx.now)
+    })
+
+    kept_past = tx.keeps_rule("no outing is in the future", all_past)
+    proved require kept_past
+
+    if not tx.skips_proof {
+      proved require if clashes.no_dog_is_out_twice(before) { clashes.no_dog_is_out_twice(after) }
+    }
+  }
+
+  // A new release also tests this on the rows that it starts with.
+  fn invariants(before: State, after: State, edit checks: saved_state.Checks) {
+    changes_fit = after.outings.all_changes(before.outings, (id, _, changed) => {
+      changed is not some(outing) or clashes.fits(after, id, outing)
+    })
+
+    kept_apart = checks.keeps_rule("a dog is out with one person at a time", changes_fit)
+    proved require kept_apart
   }
 }

@@ -1,0 +1,88 @@
+// The changes that can be made to the log. Each checks first, and refuses in words that the person
+// will understand. `State.rules` stands behind them.
+import calls
+import server/backend { Tx }
+import ../share/levels { covers, Level }
+import ../share/moods { Mood }
+import ./account { name_of }
+import ./calendar { to_minute }
+import ./clashes
+import ./dog { Dog, Handling, Remark }
+import ./outing { Entry, Outing, Return }
+import ./state { State }
+
+// Logs the dog as out with the caller, from now.
+pub fn take_out(edit db: State, edit tx: Tx, dog_id: Str) -> Text {
+  // The clocks are worked out from the log, so a refusal leaves them all running.
+  claim if fails { identical(db, old db) }
+
+  (walker_id, now) = (copy tx.user_id, to_minute(tx.now))
+  dog = db.dogs.get(dog_id) else fail calls.not_found("There's no such dog.")
+  if dog.left_at is not none { fail calls.invalid("{dog.name} has left the shelter.") }
+  check_may_take(dog.name, dog.handling.latest(), db.clearance_of(walker_id).latest())
+  if db.outings.count_by(it => it.open_with, walker_id) > 0 {
+    fail calls.invalid("You already have a dog out. Log that one back first.")
+  }
+
+  add(edit db, edit tx, dog_id, walker_id, Entry { out_at: now })
+}
+
+fn check_may_take(name: Str, handling: Handling, clearance: Level?) {
+  claim succeeds == (covers(clearance, handling.level) and not handling.is_resting)
+
+  if not covers(clearance, handling.level) {
+    fail calls.forbidden("{name} needs a walker who is cleared for {handling.level.label} dogs.")
+  }
+
+  if handling.is_resting {
+    fail calls.invalid("{name} is on kennel rest, and can't go out.")
+  }
+}
+
+fn add(edit db: State, edit tx: Tx, dog_id: Str, walker_id: Str, entry: Entry) -> Text {
+  id = tx.new_id()
+  dog = db.dogs.get(dog_id) else fail calls.not_found("There's no such dog.")
+  check_was_cleared(db, dog, walker_id, entry.out_at)
+  if db.outings.has(id) { panic("a new id is never in use") }
+  outing = Outing {
+    dog_id,
+    walker_id,
+    logged_by: tx.user_id,
+    logged_at: to_minute(tx.now),
+    original: entry,
+  }
+
+  save(edit db, id, outing)
+  id
+}
+
+pub fn bring_back(edit db: State, now: Moment, id: Str, outing: Outing, mood: Mood, note: Remark) {
+  if not outing.is_open() { fail calls.invalid("That outing has already been ended.") }
+  out_at = outing.original.out_at
+  original = Entry { out_at, back: Return { at: max(to_minute(now), out_at), mood, note } }
+  save(edit db, id, Outing { ..outing, original })
+}
+
+fn check_was_cleared(db: State, dog: Dog, walker_id: Str, at: Moment) {
+  handling = dog.handling.at(at)
+  if not covers(db.clearance_of(walker_id).at(at), handling.level) {
+    walker = name_of(db, walker_id)
+    fail calls.forbidden("{walker} wasn't cleared for {handling.level.label} dogs at that time.")
+  }
+
+  if handling.is_resting {
+    fail calls.invalid("{dog.name} was on kennel rest at that time.")
+  }
+}
+
+// Every change to the log ends here.
+fn save(edit db: State, id: Str, take outing: Outing) {
+  if outing.standing() is some(entry)
+      and clashes.find(db, id, outing.dog_id, entry) is some(other) {
+    (dog, walker) = (db.dogs.get(outing.dog_id)?.name else "That dog", name_of(db, other.walker_id))
+    if other.is_open() { fail calls.invalid("{dog} is already out with {walker}.") }
+    fail calls.invalid("{dog} was out with {walker} during that time.")
+  }
+
+  db.outings.put(id, outing)
+}

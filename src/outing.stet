@@ -1,0 +1,45 @@
+// An outing, as it's saved: what was first logged, and each correction since.
+import ../share/moods { Mood }
+import ./dog { Remark }
+
+pub type Reason = Text
+  where not it.is_blank() and it.char_count() <= 200, "Say why, in up to 200 characters."
+
+pub data Return { at: Moment, mood: Mood, note: Remark }
+
+// One telling of an outing. It has no `back` while the dog is still out.
+pub data Entry { out_at: Moment, back: Return? = none }
+  where @back is not some(end) or @out_at <= end.at
+
+// A correction with no entry strikes the outing out, as one that never happened.
+pub data Correction { by: Text, at: Moment, reason: Reason, entry: Entry? }
+
+pub data Outing {
+  dog_id: Text,
+  walker_id: Text,
+  logged_by: Text,
+  logged_at: Moment,
+  original: Entry,
+  corrections: List<Correction> = [],
+}
+
+// The entry that counts, which every clock and chart goes by. It's none if it was struck out.
+pub fn Outing.standing(self) -> Entry? {
+  claim if @corrections.is_empty() {
+    result == @original
+  } else {
+    result == @corrections[@corrections.size - 1].entry
+  }
+
+  if @corrections.last() is some(latest) { latest.entry } else { @original }
+}
+
+// Whether the dog is still out. An outing can't be corrected into that state.
+pub fn Outing.is_open(self) -> Bool { @corrections.is_empty() and @original.back is none }
+
+pub fn Entry.is_over_by(self, moment: Moment) -> Bool { @back is some(back) and back.at <= moment }
+
+// One outing may begin in the minute that another ends.
+pub fn Outing.overlaps(self, entry: Entry) -> Bool {
+  @standing() is some(own) and not own.is_over_by(entry.out_at) and not entry.is_over_by(own.out_at)
+}

@@ -1,0 +1,36 @@
+// What `State.rules` asks of each outing that's added or changed. `previous` is none for a new one.
+import ../share/levels { covers }
+import ./outing { Entry, Outing }
+import ./state { State }
+
+// A walker has to have been cleared when the dog went out, even if that time is logged later or
+// corrected. One who is taking a dog out has to be cleared now as well, whatever the clock says.
+pub fn is_cleared(db: State, previous: Outing?, outing: Outing) -> Bool {
+  entry = outing.standing() else return true
+  if previous?.standing()?.out_at == entry.out_at { return true }
+  dog = db.dogs.get(outing.dog_id) else return false
+  clearance = db.clearance_of(outing.walker_id)
+  (then, now) = (dog.handling.at(entry.out_at), dog.handling.latest())
+  was_cleared = covers(clearance.at(entry.out_at), then.level) and not then.is_resting
+  is_still_cleared = covers(clearance.latest(), now.level) and not now.is_resting
+  was_cleared and (entry.back is not none or is_still_cleared)
+}
+
+// All that can happen to an outing is that the dog is logged back, or that a correction is added
+// in the name of whoever makes it.
+pub fn keeps_record(previous: Outing, outing: Outing, user_id: Str) -> Bool {
+  is_logged_back = previous.is_open()
+    and outing.original.out_at == previous.original.out_at
+    and outing == Outing { ..previous, original: outing.original }
+  is_corrected = outing.corrections.last() is some(latest)
+    and latest.by == user_id
+    and outing == Outing { ..previous, corrections: previous.corrections + [latest] }
+  is_logged_back or is_corrected
+}
+
+// If the clock has been set back since a dog went out, it can still be logged back at that minute.
+pub fn is_in_the_past(previous: Outing?, outing: Outing, now: Moment) -> Bool {
+  entry = outing.standing() else return true
+  latest = max(now, previous?.original.out_at else now)
+  (entry.back?.at else entry.out_at) <= latest
+}
