@@ -1,5 +1,29 @@
-// The shelter's clock and calendar.
+// The shelter's clock and calendar. The server turns each moment into the shelter's local time, so
+// every device shows the same days and shifts, wherever it is.
+import time
+import tzdata
+import zone { LocalTime, Zone }
 
 // Every time is logged to the minute, so what a screen shows is just what's saved, and a time that
 // someone types can't clash with another over seconds that they can't see.
 pub fn to_minute(moment: Moment) -> Moment { moment.round_down(1m) }
+
+pub type Calendar { zone: Zone, pub readonly now: Moment }
+
+// Until staff choose a zone, the shelter is on UTC.
+pub fn Calendar.new(zone_name: Text?, now: Moment) -> Calendar {
+  Calendar { zone: tzdata.load(zone_name else "UTC") else Zone.new_utc(), now: to_minute(now) }
+}
+
+pub fn Calendar.local(self, moment: Moment) -> LocalTime { @zone.to_local(moment) }
+
+pub fn Calendar.today(self) -> time.Date { @local(@now).date }
+
+pub fn Calendar.start_of(self, day: time.Date) -> Moment { @zone.start_of_day(day) }
+
+// When the clocks go back, a time comes twice, and this gives the first.
+pub fn Calendar.moment(self, local: LocalTime) -> Moment {
+  match @zone.to_moment(local) {
+    :unique(moment) | :ambiguous(moment, _) | :skipped(_, moment) => to_minute(moment)
+  }
+}

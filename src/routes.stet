@@ -6,6 +6,7 @@ import ./account_mail
 import ./dogs
 import ./people
 import ./reset
+import ./setup
 import ./state { database }
 import ./volunteers
 import ./walks
@@ -23,6 +24,7 @@ pub fn add(edit router: backend.Router) {
   dogs.add_routes(edit router)
   people.add_routes(edit router)
   reset.add_routes(edit router)
+  setup.add_routes(edit router)
   volunteers.add_routes(edit router)
   walks.add_routes(edit router)
   backend.add_sign_out(edit router, database)

@@ -4,6 +4,7 @@ import server/members
 import server/saved_state
 import server/store
 import ../share/levels { Level }
+import ./calendar { Calendar }
 import ./clashes
 import ./dog { Dog }
 import ./history { History }
@@ -31,6 +32,7 @@ pub type State {
   pub clearances: store.Table<Text, History<Level?>> = store.Table(),  // by user id
   pub dogs: store.Table<Text, Dog> = store.Table(),  // by id
   pub outings: store.Table<Text, Outing, store.InMemory, OutingIndexes> = store.Table(),  // by id
+  pub time_zone: Text? = none,
 }
 
 pub State is store.Tables
@@ -39,6 +41,8 @@ pub State is store.Tables
 pub fn State.clearance_of(self, person_id: Str) -> History<Level?> {
   @clearances.get(person_id) else History<Level?> { first: none }
 }
+
+pub fn State.calendar(self, now: Moment) -> Calendar { Calendar(@time_zone, now) }
 
 pub const database = saved_state.Database<State>.new()
 
@@ -61,7 +65,7 @@ pub State is saved_state.Stored {
   // This runs after every change, whichever mutation, job or sign-up made it. If a rule is broken,
   // nothing is saved.
   fn rules(before: State, after: State, edit tx: saved_state.Tx) {
-    State { names, clearances, dogs, outings } = after
+    State { names, clearances, dogs, outings, time_zone } = after
     is_staff = tx.role >= Role.staff.rank()
 
     only_own_name = names.all_changes(before.names, (member_id, _, _) => member_id == tx.user_id)
@@ -74,6 +78,10 @@ pub State is saved_state.Stored {
     only_staff_edit_dogs = dogs.all_changes(before.dogs, (_, _, _) => is_staff)
     kept_dogs = tx.keeps_rule("only staff change a dog's details", only_staff_edit_dogs)
     proved require kept_dogs
+
+    may_set_zone = is_staff or time_zone == before.time_zone
+    kept_zone = tx.keeps_rule("only staff change the time zone", may_set_zone)
+    proved require kept_zone
 
     only_own_outings = outings.all_changes(before.outings, (_, _, outing) => {
       is_staff or outing?.walker_id == tx.user_id

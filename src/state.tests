@@ -70,6 +70,11 @@ test "only staff change a clearance" {
     == "only staff change a clearance"
 }
 
+test "only staff change the time zone" {
+  expect broken_by("sam", db => db.time_zone = "Asia/Tokyo") is none
+  expect broken_by("ann", db => db.time_zone = "Asia/Tokyo") == "only staff change the time zone"
+}
+
 test "only its walker or staff log an outing" {
   rule = "only its walker or staff log an outing"
   anns = outing_by("ann", Entry { out_at: noon })

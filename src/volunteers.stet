@@ -1,6 +1,7 @@
 // The people who walk dogs, and what each is cleared for. All of this is for staff.
 import calls { Seen }
-import server/backend { Staff, Tx }
+import zone { LocalTime }
+import server/backend { Now, Staff, Tx }
 import ../share/levels { Level }
 import ./access
 import ./account { name_of }
@@ -9,7 +10,7 @@ import ./state { State }
 
 pub data Volunteer { key id: Text, name: Text, clearance: Level? }
 
-pub data ClearanceChange { at: Moment, by: Text, clearance: Level? }
+pub data ClearanceChange { at: LocalTime, by: Text, clearance: Level? }
 
 // The changes are newest first.
 pub data VolunteerFile { volunteer: Volunteer, changes: List<ClearanceChange> }
@@ -19,13 +20,13 @@ export query list(staff: Staff, db: State) -> List<Volunteer> {
     .map((id, name) => Volunteer { id, name, clearance: db.clearance_of(id).latest() })
 }
 
-export query file(staff: Staff, db: State, id: Text) -> VolunteerFile {
+export query file(staff: Staff, db: State, now: Now, id: Text) -> VolunteerFile {
   name = access.person(db, staff, id)
-  history = db.clearance_of(id)
+  (history, calendar) = (db.clearance_of(id), db.calendar(now))
   VolunteerFile {
     volunteer: Volunteer { id, name, clearance: history.latest() },
     changes: history.changes.reversed().map(change => ClearanceChange {
-      at: change.since,
+      at: calendar.local(change.since),
       by: name_of(db, change.by),
       clearance: change.value,
     }),

@@ -6,6 +6,7 @@ import ./account_screen
 import ./dogs_screen
 import ./people_screen
 import ./reset_screens
+import ./setup_screen
 import ./sign_in { SignInForm }
 import ./volunteer_screen
 import ./volunteers_screen

@@ -52,6 +52,11 @@ pub view Shell(children: view()) in Layout {
         }
       </nav>
       <div class="row">
+        if @me.is_staff {
+          <a href="/setup" class="button ghost icon" aria-label="Setup">
+            <Icon name={icons.settings}/>
+          </a>
+        }
         <a href="/account" class="me" aria-label="Your account"><Avatar name={@me.name}/></a>
       </div>
     </header>

@@ -1,11 +1,11 @@
 // What staff know about one volunteer.
 import calls
-import locale
 import ../../share/levels { Level }
 import ../../src/people
 import ../../src/volunteers { ClearanceChange, Volunteer }
 import ./badges { ClearanceBadge }
 import ./layout { Shell }
+import ./times
 import ./volunteers_screen { account_of }
 
 view VolunteerScreen(id: Text) at "/team/{id}" in Shell {
@@ -51,7 +51,7 @@ view ClearanceHistory(changes: List<ClearanceChange>) {
     for i, change in changes key i {
       <li>
         <ClearanceBadge clearance={change.clearance}/>
-        <span class="muted end">"{change.by}, {locale.moment_date(change.at)}"</span>
+        <span class="muted end">"{change.by}, {times.day_and_clock(change.at)}"</span>
       </li>
     }
   </ul>

@@ -1,0 +1,55 @@
+// Where staff get the shelter ready.
+import locale
+import text_search
+import widgets/combobox { Option, SearchableSelect }
+import ../../src/setup
+import ./layout { Shell }
+
+view SetupScreen() at "/setup" in Shell {
+  live current = await Server.setup.current()
+  live zones = await Server.setup.time_zones()
+
+  <title>"Setup"</title>
+  <h1>"Setup"</h1>
+  <section class="stack slim">
+    <h2>"Time zone"</h2>
+    <p>
+      "Days and shifts go by the shelter's clock, which is on "
+      <strong>{@current.time_zone else "UTC"}</strong>
+      "."
+    </p>
+    <UseDeviceZone current={@current.time_zone}/>
+    <ZoneForm zones={@zones}/>
+  </section>
+}
+
+pub view UseDeviceZone(current: Text?) {
+  if locale.zone_name() is some(name) and current != name {
+    <div>
+      <button on.click={await Server.setup.set_time_zone(name)}>
+        "Use {name}, as this device does"
+      </button>
+    </div>
+  }
+}
+
+view ZoneForm(zones: List<Text>) {
+  var search = ""
+  live options = zones
+    .map(name => Option { value: name, label: name.replace("_", " ") })
+    .filter(option => text_search.contains(option.label, @search))
+
+  <form on.submit={await Server.setup.set_time_zone(form)}>
+    <label>
+      "Another time zone"
+      <SearchableSelect
+        name="name"
+        options={@options}
+        on.search={@search = value}
+        placeholder="Type a large city"
+        required
+      />
+    </label>
+    <footer><button>"Change time zone"</button></footer>
+  </form>
+}

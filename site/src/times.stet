@@ -1,0 +1,26 @@
+// How times and lengths of time are written. The server has already made them the shelter's.
+import locale
+import time
+import zone { LocalTime }
+
+pub fn clock(local: LocalTime) -> Text { locale.time(local.time) }
+
+pub fn day(date: time.Date) -> Text {
+  "{locale.weekday_name(date.weekday(), short: true)}, {locale.date(date, :month_and_day)}"
+}
+
+pub fn day_and_clock(local: LocalTime) -> Text { "{day(local.date)}, {clock(local)}" }
+
+// Long waits stay in hours, so that any two can be compared at a glance.
+pub fn short(length: Duration) -> Text {
+  (hours, minutes) = (length / 1h, length / 1m % 60)
+  if hours == 0 { "{minutes}m" } else { "{hours}h {minutes.zero_pad(2)}m" }
+}
+
+// This rounds down, so a headline never overstates.
+pub fn in_words(length: Duration) -> Text {
+  if length < 2h { (length / 1m).with_noun("minute", "minutes") } else { "{length / 1h} hours" }
+}
+
+expect [0s, 59m, 60m, 4265m].map(short) == ["0m", "59m", "1h 00m", "71h 05m"]
+expect [1m, 119m, 2h, 4319m].map(in_words) == ["1 minute", "119 minutes", "2 hours", "71 hours"]
