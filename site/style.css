@@ -15,8 +15,18 @@ h1 { font-size: 2rem; font-weight: 700 }
 h2 { font-size: 1.35rem; font-weight: 700 }
 .brand { font: 700 1.25rem var(--font-heading) }
 .me { display: flex; text-decoration: none }
+.big { width: 100%; min-height: 3.25rem; font-size: 1.1rem }
 .slim { max-width: 32rem }
 .pair { display: grid; grid-template-columns: repeat(auto-fit, minmax(10rem, 1fr)); gap: 1rem }
+
+.kicker { color: var(--primary-text); font-size: .75rem; font-weight: 700; letter-spacing: .08em; text-transform: uppercase }
+.wait { font-weight: 600; font-variant-numeric: tabular-nums; white-space: nowrap }
+.too-long { color: var(--red) }
+
+/* A row of large choices, for a thumb. */
+.choices { display: grid; grid-template-columns: repeat(auto-fit, minmax(8.5rem, 1fr)); gap: .5rem; padding: 0; border: 0 }
+.choices label { padding: .8rem; border: 1px solid var(--input); border-radius: var(--radius); cursor: pointer }
+.choices label:has(:checked) { border-color: var(--foreground); background: var(--muted); font-weight: 600 }
 
 /* Handling levels */
 .level { display: inline-flex; align-items: center; gap: .4em; white-space: nowrap }

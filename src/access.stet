@@ -6,6 +6,7 @@ import ./dog { Dog }
 import ./outing { Outing }
 import ./roles { Role }
 import ./state { State, UserName }
+import ./stay { Stay }
 
 // Someone who may see the dogs and the log. Only this module can make one, so a query can't skip
 // the check.
@@ -24,6 +25,25 @@ pub fn viewer(db: State, user: User) -> Viewer {
 }
 
 // ## Dogs
+
+// The dogs who were in the shelter at any time from `since` on.
+pub fn stays(db: State, _: Viewer, since: Moment) -> List<Stay> {
+  db.dogs.all()
+    .to_list()
+    .filter(((_, dog)) => dog.left_at is not some(left_at) or left_at > since)
+    .map(((id, dog)) => stay_of(db, id, dog))
+}
+
+// Anyone may see the dog that they have out, even if they've since lost their clearance.
+pub fn dog_out_with(db: State, user: User) -> Stay? {
+  open = db.outings.all_with_key(it => it.open_with, user.id).values()
+  dog_id = (try open.first()).dog_id
+  stay_of(db, dog_id, try db.dogs.get(dog_id))
+}
+
+fn stay_of(db: State, id: Str, take dog: Dog) -> Stay {
+  Stay(id, dog, db.outings.all_with_key(it => it.dog, id).to_list())
+}
 
 // Every dog that the shelter has had, by id.
 pub fn all_dogs(db: State, _: Staff) -> Map<Text, Dog> { db.dogs.all().to_map() }

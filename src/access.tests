@@ -15,7 +15,8 @@ test "each route keeps users apart" with scenarios {
   access_test.run(play, set_up_users, [
     :shared("/_calls/account/join"),
     :shared("/_calls/reset/*"),
-    :shared("/_calls/walks/take_out"),  // The dogs are everyone's to walk.
+    :shared("/_calls/walks/board"),
+    :shared("/_calls/walks/take_out"),
   ])
 }
 
@@ -43,6 +44,7 @@ const only_for_admins = """
 
 const only_for_the_cleared = """
   /_calls/* except /_calls/account/* /_calls/reset/* /_calls/session /_calls/sign_out
+  /_calls/walks/board
   """
 
 // This is called for each of two users, on one server. If the test can't make an export work, it

@@ -19,6 +19,9 @@ pub fn Calendar.local(self, moment: Moment) -> LocalTime { @zone.to_local(moment
 
 pub fn Calendar.today(self) -> time.Date { @local(@now).date }
 
+// This is never negative, even if the server's clock has been set back.
+pub fn Calendar.time_since(self, moment: Moment) -> Duration { max(@now - moment, 0s) }
+
 pub fn Calendar.start_of(self, day: time.Date) -> Moment { @zone.start_of_day(day) }
 
 // When the clocks go back, a time comes twice, and this gives the first.

@@ -66,6 +66,10 @@ export mutation set_left(
   id = seen.value.id
   var saved = access.dog_to_change(db, staff, id)
   seen.check_unchanged(Profile(id, saved))
+  if has_left and db.outings.all_with_key(it => it.dog, id).values().any(it => it.is_open()) {
+    fail calls.invalid("{saved.name} is out on a walk. Log that back first.")
+  }
+
   saved.left_at = if has_left { saved.left_at else to_minute(tx.now) } else { none }
   db.dogs.put(id, saved)
 }

@@ -1,7 +1,9 @@
+import calls { Seen }
 import tasks
-import server/scenarios { TestClient, anonymous, kill, start }
+import test_tabs { css }
+import server/scenarios { TestClient, anonymous, becomes_true, kill, start, wait }
 import ./account { joined, signed_in }
-import ./dogs { add_dog, set_handling }
+import ./dogs { add_dog, profile_of, set_handling }
 import ./main { play }
 import ./volunteers { clear, cleared }
 
@@ -73,5 +75,116 @@ test "only its walker or staff log a dog back, once, even with no clearance left
     ann.send(ending)
     expect admin.send(ending) fails e and e.message == "That outing has already been ended."
     admin.send(Server.walks.bring_back(bo.send(Server.walks.take_out(rex)), :fine, ""))
+  })
+}
+
+// ## Through the page
+
+// When this returns, Rex (Red) has waited 30 hours, Mo (Amber) 26, Bea (Green, resting) 5, and Pip
+// (Green) 2. They're added in another order than their names'.
+fn open_shelter() -> (TestClient, Map<Text, Text>) {
+  admin = signed_in("admin")
+  var ids = Map<Text, Text>()
+  arrivals: [(Str, Level, Duration)] = [
+    ("Rex", :red, 4h),
+    ("Mo", :amber, 21h),
+    ("Bea", :green, 3h),
+    ("Pip", :green, 2h),
+  ]
+  for (name, level, later) in arrivals {
+    ids[name] = add_dog(admin, name, level)
+    wait(later)
+  }
+
+  set_handling(admin, ids["Bea"], :green, is_resting: true)
+  (admin, ids)
+}
+
+test "each volunteer is offered the longest-waiting dog that they may take"
+    with scenarios, test_tabs {
+  play(() => {
+    (admin, _) = open_shelter()
+    amber = cleared(admin, "ann", :amber).open_tab("/")
+    expect amber.texts(css("h1")) == ["Mo"] and amber.texts(css(".clock .wait")) == ["26h 00m"]
+    expect amber.texts(css(".available b")) == ["Pip"]
+    expect amber.texts(css(".unavailable small")) == ["Needs Red clearance", "On kennel rest"]
+    expect amber.texts(css(".list .wait")) == ["2h 00m", "30h 00m", "5h 00m"]
+    expect cleared(admin, "bo", :green).open_tab("/").texts(css("h1")) == ["Pip"]
+    expect cleared(admin, "cy", :red).open_tab("/").texts(css("h1")) == ["Rex"]
+  })
+}
+
+test "a volunteer logs a dog out and back, and the next one reads how it went"
+    with scenarios, test_tabs {
+  play(() => {
+    admin = signed_in("admin")
+    _ = add_dog(admin, "Rex")
+    (ann, bo) =
+      (cleared(admin, "ann", :green).open_tab("/"), cleared(admin, "bo", :green).open_tab("/"))
+    ann.click("Take Rex out")
+    wait(2m)
+    expect ann.texts(css(".clock")) == ["2m since 9:00 AM"]
+    expect bo.is_visible("Out with ann") and bo.is_visible("No dog is waiting for you")
+
+    ann.click("Log Rex back")
+    expect ann.is_visible("Out with you")
+    ann.click("Nervous")
+    ann.type("Note for the next walker", "Scared of bikes.")
+    ann.click("Log Rex back")
+    wait(1m)
+    expect bo.texts(css(".clock")) == ["1m in the kennel"]
+    expect bo.texts(css(".last"))
+      == ["Nervous Last out with ann, Mon, Mar 1, 9:02 AM. “Scared of bikes.”"]
+  })
+}
+
+test "a refused attempt is explained, and the dog's clock keeps running" with scenarios, test_tabs {
+  play(() => {
+    (admin, ids) = open_shelter()
+    tab = cleared(admin, "ann", :amber).open_tab("/")
+    tab.set_network(:late_request(2s))
+    tab.click("Take Mo out")
+    set_handling(admin, ids["Mo"], :red)
+    wait(63s)  // A page's clocks are brought up to date every two seconds.
+    expect tab.has_text(css("body"), "Mo needs a walker who is cleared for Red dogs.")
+    expect tab.texts(css(".unavailable .wait")) == ["30h 01m", "26h 01m", "5h 01m"]
+  })
+}
+
+test "a dog goes out once, whatever the network does" with scenarios, test_tabs {
+  play(() => {
+    admin = signed_in("admin")
+    _ = add_dog(admin, "Rex")
+    tab = cleared(admin, "ann", :green).open_tab("/walk")
+    tab.set_network(each(:lost_request(1), :lost_reply(1), :repeat(5s)))
+    tab.click("Take Rex out")
+    wait(45s)
+    expect tab.is_visible("Out with you") and not tab.has_text(css("body"), "already")
+  })
+}
+
+test "a newcomer sees no dog until they're cleared" with scenarios, test_tabs {
+  play(() => {
+    (admin, ann) = (signed_in("admin"), joined("ann"))
+    _ = add_dog(admin, "Rex")
+    expect ann.send(Server.walks.board()) == Board { clearance: none, out_with_me: none }
+    tab = ann.open_tab("/")
+    expect tab.is_visible("You aren't cleared to walk yet")
+    clear(admin, "ann", :green)
+    expect becomes_true(5s, () => tab.is_visible("Take Rex out"))
+  })
+}
+
+test "a dog can't leave during a walk, or be walked once it has left" with scenarios {
+  play(() => {
+    admin = signed_in("admin")
+    (rex, ann) = (add_dog(admin, "Rex"), cleared(admin, "ann", :green))
+    leaving = Server.dogs.set_left(Seen.of(profile_of(admin, rex)), true)
+    outing = ann.send(Server.walks.take_out(rex))
+    expect admin.send(leaving) fails e and e.message == "Rex is out on a walk. Log that back first."
+    ann.send(Server.walks.bring_back(outing, :great, ""))
+    admin.send(leaving)
+    expect refusal(ann, rex) == "Rex has left the shelter."
+    expect ann.send(Server.walks.board()) == Board { clearance: :green, out_with_me: none }
   })
 }

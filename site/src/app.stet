@@ -1,5 +1,6 @@
 // The page. Each screen is a view with an address, in one of the files that's imported here.
 import calls { CallError }
+import router
 import site
 import ./layout { Layout, Masthead, Shell }
 import ./account_screen
@@ -10,10 +11,13 @@ import ./setup_screen
 import ./sign_in { SignInForm }
 import ./volunteer_screen
 import ./volunteers_screen
+import ./walk_screen
 
 const config = site.Config {}
 
-view Home() at "/" in Shell { <h1>"Welcome"</h1> }
+view Home() at "/" in Shell {
+  task redirect { router.replace("/walk") }
+}
 
 // This takes a screen's place if there's no such address, or if a query that the screen awaits is
 // refused.

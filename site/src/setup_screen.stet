@@ -39,6 +39,7 @@ view ZoneForm(zones: List<Text>) {
     .map(name => Option { value: name, label: name.replace("_", " ") })
     .filter(option => text_search.contains(option.label, @search))
 
+  // allow(unchecked-edit): The field starts empty, and shows nothing that it replaces.
   <form on.submit={await Server.setup.set_time_zone(form)}>
     <label>
       "Another time zone"

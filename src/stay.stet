@@ -1,0 +1,74 @@
+// A dog's time at the shelter, by the corrected log. Clocks and charts are worked out from this
+// each time, and never saved, so they can't fall behind a correction.
+import ../share/levels { covers, Level }
+import ./dog { Dog }
+import ./outing { Entry, Outing }
+
+// An outing that stands, as it was last corrected.
+pub data Walk { id: Text, walker_id: Text, entry: Entry }
+
+// The walks are in order of time.
+pub data Stay { id: Text, dog: Dog, walks: List<Walk> }
+
+pub fn Stay.new(id: Str, take dog: Dog, outings: [(Text, Outing)]) -> Stay {
+  var walks = outings.filter_map(((outing_id, outing)) => {
+    Walk { id: outing_id, walker_id: outing.walker_id, entry: try outing.standing() }
+  })
+
+  // Two can begin in the same minute, if the first also ends in it.
+  walks.sort_by(walk => (walk.entry.out_at, not walk.entry.is_over_by(walk.entry.out_at)))
+  Stay { id, dog, walks }
+}
+
+pub fn Stay.open_walk(self) -> read Walk? { @walks.first_where(walk => walk.entry.back is none) }
+
+// When the dog's waiting clock started. It's none while the dog is out, and once it has left.
+pub fn Stay.waiting_since(self) -> Moment? {
+  claim (result is none)
+    == (@dog.left_at is not none or @walks.any(walk => walk.entry.back is none))
+  claim if result is some(since) {
+    since >= @dog.arrived_at
+      and every walk in @walks { walk.entry.is_over_by(since) }
+      and (since == @dog.arrived_at or any walk in @walks { walk.entry.back?.at == since })
+  }
+
+  if @dog.left_at is not none { return none }
+  var latest = @dog.arrived_at
+  for walk in @walks { latest = max(latest, (try walk.entry.back).at) }
+  latest
+}
+
+// Whether someone with this clearance could take the dog out now.
+pub fn Stay.is_available_to(self, clearance: Level?) -> Bool {
+  handling = @dog.handling.latest()
+  @waiting_since() is not none and covers(clearance, handling.level) and not handling.is_resting
+}
+
+// Returns the position of the dog to offer someone: the one that has waited longest, of those that
+// they could take.
+pub fn offer(stays: [Stay], clearance: Level?) -> Int? {
+  claim (result is none) == every stay in stays { not stay.is_available_to(clearance) }
+  claim if result is some(at) {
+    0 <= at < stays.size and stays[at].is_available_to(clearance) and every stay in stays {
+      if stay.is_available_to(clearance) { stays[at].clock_start() <= stay.clock_start() }
+    }
+  }
+
+  // Nobody is sent to an empty kennel, or to a dog that's too much for them.
+  claim if result is some(at) {
+    stays[at].dog.left_at is none
+      and every walk in stays[at].walks { walk.entry.back is not none }
+      and clearance is some(highest)
+      and stays[at].dog.handling.latest().level.rank <= highest.rank
+  }
+
+  var best: Int? = none
+  for i, stay in stays {
+    if not stay.is_available_to(clearance) { continue }
+    if best is not some(at) or stay.clock_start() < stays[at].clock_start() { best = i }
+  }
+
+  best
+}
+
+fn Stay.clock_start(self) -> Moment { @waiting_since() else @dog.arrived_at }
