@@ -56,11 +56,26 @@ pub fn dog_to_change(db: State, _: Staff, id: Str) -> Dog {
 
 pub fn outing_to_change(db: State, tx: Tx, id: Str) -> Outing {
   outing = db.outings.get(id) else fail calls.not_found("There's no such outing.")
-  if outing.walker_id != tx.user_id and tx.role < Role.staff.rank() {
-    fail calls.forbidden("Only its walker or the staff can change an outing.")
+  if not may_change(db, tx.user_id, tx.role >= Role.staff.rank(), outing) {
+    fail calls.forbidden("Only staff, or its walker while they're cleared, can change an outing.")
   }
 
   outing
+}
+
+// A walker who loses their clearance can finish the outing that they're on, and no more.
+pub fn may_change(db: State, user_id: Str, is_staff: Bool, outing: Outing) -> Bool {
+  is_cleared = db.clearance_of(user_id).latest() is not none
+  is_staff or (outing.walker_id == user_id and (is_cleared or outing.is_open()))
+}
+
+pub fn walker_to_log_for(db: State, tx: Tx, id: Str) -> Text {
+  if id != tx.user_id and tx.role < Role.staff.rank() {
+    fail calls.forbidden("Only staff can log an outing for someone else.")
+  }
+
+  if not db.names.has(id) { fail calls.not_found("There's no such volunteer.") }
+  id
 }
 
 // ## People

@@ -1,11 +1,13 @@
+import calls { Edit, Seen }
 import server/access_test { Customer }
-import server/scenarios { anonymous }
+import server/scenarios { TestClient, anonymous }
 import server/two_worlds
 import ./account { joined, signed_in }
+import ./corrections { Telling, Version }
 import ./dogs { add_dog }
 import ./main { play }
 import ./people { invited }
-import ./volunteers { clear, cleared }
+import ./volunteers { cleared, clear }
 import ./walks
 
 // This fails if a user can see or change what's another's, or use what's only for staff. It finds
@@ -15,6 +17,7 @@ test "each route keeps users apart" with scenarios {
   access_test.run(play, set_up_users, [
     :shared("/_calls/account/join"),
     :shared("/_calls/reset/*"),
+    :shared_input("/_calls/corrections/add_missed", "dog_id"),
     :shared("/_calls/walks/board"),
     :shared("/_calls/walks/take_out"),
   ])
@@ -52,12 +55,12 @@ const only_for_the_cleared = """
 fn set_up_users(name: Str) -> Customer {
   (newcomer, signed_out, admin) = (joined("new-{name}"), joined("old-{name}"), signed_in("admin"))
   (user, dog) = (cleared(admin, name, :green), add_dog(admin, "Rex"))
-  clear(admin, name, :amber)
-  user.send(Server.walks.bring_back(user.send(Server.walks.take_out(dog)), :fine, ""))
 
   expect signed_out.post("/_calls/sign_out", "").status() == 204
   ((clerk, _), (leaver, leaver_id)) =
     (invited("clerk-{name}", :staff), invited("left-{name}", :staff))
+  log_outings(user, dog)
+  clear(admin, name, :amber)
   Customer {
     people: [user],
     staff: [copy admin, copy clerk],  // They may see every user's data.
@@ -69,4 +72,16 @@ fn set_up_users(name: Str) -> Customer {
     ],
     leavers: [(leaver, admin.new_call(Server.people.set_disabled(leaver_id, true)))],
   }
+}
+
+// These calls only work in this order, which the test wouldn't find by itself.
+fn log_outings(walker: TestClient, dog_id: Str) {
+  first = walker.send(Server.walks.take_out(dog_id))
+  some(:out(trip)) = walker.send(Server.walks.board()).out_with_me?.status else panic("it's out")
+  walker.send(Server.walks.bring_back(first, :fine, ""))
+  walker.send(Server.corrections.strike(Seen.of(Version { id: first, is_open: false }), "A slip"))
+  instant = Telling { out: trip.since, back: trip.since }
+  second = walker.send(Server.corrections.add_missed(dog_id, none, instant))
+  change = Edit.of(instant, Telling { ..instant, mood: :great })
+  _ = walker.send(Server.corrections.correct(second, change, "A slip"))
 }

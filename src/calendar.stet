@@ -24,9 +24,19 @@ pub fn Calendar.time_since(self, moment: Moment) -> Duration { max(@now - moment
 
 pub fn Calendar.start_of(self, day: time.Date) -> Moment { @zone.start_of_day(day) }
 
-// When the clocks go back, a time comes twice, and this gives the first.
-pub fn Calendar.moment(self, local: LocalTime) -> Moment {
+// When the clocks go back, a time comes twice. It's taken as the first, unless the second is the
+// one that's already `saved`.
+pub fn Calendar.moment(self, local: LocalTime, saved: Moment? = none) -> Moment {
   match @zone.to_moment(local) {
+    :ambiguous(_, second) if second == saved => second
     :unique(moment) | :ambiguous(moment, _) | :skipped(_, moment) => to_minute(moment)
   }
+}
+
+test "a time that comes twice isn't moved by being typed again" {
+  second = time.parse("2027-11-07T06:30:00Z") else never
+  new_york = Calendar("America/New_York", second)
+  half_past_one = new_york.local(second)
+  expect new_york.moment(half_past_one, second) == second
+  expect new_york.moment(half_past_one) == second - 1h
 }

@@ -8,7 +8,7 @@ import ./account { name_of }
 import ./calendar { to_minute }
 import ./clashes
 import ./dog { Dog, Handling, Remark }
-import ./outing { Entry, Outing, Return }
+import ./outing { Correction, Entry, Outing, Reason, Return }
 import ./state { State }
 
 // Logs the dog as out with the caller, from now.
@@ -17,7 +17,7 @@ pub fn take_out(edit db: State, edit tx: Tx, dog_id: Str) -> Text {
   claim if fails { identical(db, old db) }
 
   (walker_id, now) = (copy tx.user_id, to_minute(tx.now))
-  dog = db.dogs.get(dog_id) else fail calls.not_found("There's no such dog.")
+  dog = dog_with(db, dog_id)
   if dog.left_at is not none { fail calls.invalid("{dog.name} has left the shelter.") }
   check_may_take(dog.name, dog.handling.latest(), db.clearance_of(walker_id).latest())
   if db.outings.count_by(it => it.open_with, walker_id) > 0 {
@@ -39,9 +39,10 @@ fn check_may_take(name: Str, handling: Handling, clearance: Level?) {
   }
 }
 
-fn add(edit db: State, edit tx: Tx, dog_id: Str, walker_id: Str, entry: Entry) -> Text {
+pub fn add(edit db: State, edit tx: Tx, dog_id: Str, walker_id: Str, entry: Entry) -> Text {
   id = tx.new_id()
-  dog = db.dogs.get(dog_id) else fail calls.not_found("There's no such dog.")
+  dog = dog_with(db, dog_id)
+  check_times(dog, entry, tx.now)
   check_was_cleared(db, dog, walker_id, entry.out_at)
   if db.outings.has(id) { panic("a new id is never in use") }
   outing = Outing {
@@ -63,6 +64,33 @@ pub fn bring_back(edit db: State, now: Moment, id: Str, outing: Outing, mood: Mo
   save(edit db, id, Outing { ..outing, original })
 }
 
+// With no entry, this strikes the outing out.
+pub fn correct(edit db: State, tx: Tx, id: Str, outing: Outing, entry: Entry?, reason: Reason) {
+  if entry is some(corrected) {
+    dog = dog_with(db, outing.dog_id)
+    check_times(dog, corrected, tx.now)
+    if corrected.out_at != outing.standing()?.out_at {
+      check_was_cleared(db, dog, outing.walker_id, corrected.out_at)
+    }
+  }
+
+  correction = Correction { by: tx.user_id, at: to_minute(tx.now), reason, entry }
+  save(edit db, id, Outing { ..outing, corrections: outing.corrections + [correction] })
+}
+
+fn dog_with(db: State, id: Str) -> Dog {
+  db.dogs.get(id) else fail calls.not_found("There's no such dog.")
+}
+
+fn check_times(dog: Dog, entry: Entry, now: Moment) {
+  end = entry.back?.at else entry.out_at
+  if end > now { fail calls.invalid("That time hasn't come yet.") }
+  if entry.out_at < dog.arrived_at { fail calls.invalid("{dog.name} hadn't arrived by then.") }
+  if end > (dog.left_at else end) {
+    fail calls.invalid("{dog.name} had left the shelter by then.")
+  }
+}
+
 fn check_was_cleared(db: State, dog: Dog, walker_id: Str, at: Moment) {
   handling = dog.handling.at(at)
   if not covers(db.clearance_of(walker_id).at(at), handling.level) {
@@ -79,7 +107,7 @@ fn check_was_cleared(db: State, dog: Dog, walker_id: Str, at: Moment) {
 fn save(edit db: State, id: Str, take outing: Outing) {
   if outing.standing() is some(entry)
       and clashes.find(db, id, outing.dog_id, entry) is some(other) {
-    (dog, walker) = (db.dogs.get(outing.dog_id)?.name else "That dog", name_of(db, other.walker_id))
+    (dog, walker) = (dog_with(db, outing.dog_id).name, name_of(db, other.walker_id))
     if other.is_open() { fail calls.invalid("{dog} is already out with {walker}.") }
     fail calls.invalid("{dog} was out with {walker} during that time.")
   }

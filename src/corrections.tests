@@ -1,0 +1,126 @@
+import time
+import server/scenarios { TestClient, wait }
+import ./account { signed_in }
+import ./dogs { add_dog, set_handling }
+import ./main { play }
+import ./volunteers { clear, cleared, volunteer_named }
+import ./walks
+
+// Scenes start at 9:00 on Monday, March 1.
+pub fn march(day: Int, clock: Str) -> LocalTime {
+  LocalTime {
+    date: time.Date.of(2027, 3, day) else panic("no such day"),
+    time: time.TimeOfDay.parse(clock) else panic("no such time"),
+  }
+}
+
+pub fn monday(out: Str, back: Str) -> Telling {
+  Telling { out: march(1, out), back: march(1, back) }
+}
+
+pub data Scene { admin: TestClient, ann: TestClient, bo: TestClient, rex: Text, outing: Text }
+
+// It's 15:00. Rex arrived at 9:00, and was out with Ann from 10:00 to 10:30, which is `outing`.
+pub fn after_one_walk() -> Scene {
+  admin = signed_in("admin")
+  (ann, bo) = (cleared(admin, "ann", :green), cleared(admin, "bo", :green))
+  rex = add_dog(admin, "Rex")
+  wait(1h)
+  outing = ann.send(Server.walks.take_out(rex))
+  wait(30m)
+  ann.send(Server.walks.bring_back(outing, :fine, ""))
+  wait(270m)
+  Scene { admin, ann, bo, rex, outing }
+}
+
+// Returns "Saved", or else why it was refused.
+pub fn retime(person: TestClient, id: Str, telling: Telling) -> Text {
+  change = Edit.of(monday("10:00", "10:30"), telling)
+  _ = person.send(Server.corrections.correct(id, change, "Wrong time")) catch e { return e.message }
+  "Saved"
+}
+
+fn add_for(person: TestClient, dog_id: Str, telling: Telling, walker_id: Text? = none) -> Text {
+  _ = person.send(Server.corrections.add_missed(dog_id, walker_id, telling)) catch e {
+    return e.message
+  }
+
+  "Saved"
+}
+
+fn offered_wait(walker: TestClient) -> Duration? {
+  :waiting(length) = (try walker.send(Server.walks.board()).offered).status else return none
+  length
+}
+
+test "the clock follows a correction, a missed walk and a strike" with scenarios {
+  play(() => {
+    Scene { admin, ann, bo, rex, outing } = after_one_walk()
+    expect offered_wait(bo) == 270m
+    expect retime(ann, outing, monday("11:00", "13:00")) == "Saved" and offered_wait(bo) == 2h
+
+    // This one is logged last, but isn't the latest.
+    expect add_for(bo, rex, monday("09:15", "09:45")) == "Saved" and offered_wait(bo) == 2h
+    seen = Version { id: outing, is_open: false, corrections: 1 }
+    admin.send(Server.corrections.strike(Seen.of(seen), "Wrong dog"))
+    expect offered_wait(bo) == 315m
+    expect retime(ann, outing, monday("10:00", "11:00")) == "That outing has been struck out."
+  })
+}
+
+test "impossible times are refused, and leave the clock alone" with scenarios {
+  play(() => {
+    Scene { ann, bo, rex, outing, .. } = after_one_walk()
+    expect add_for(bo, rex, monday("12:00", "12:30")) == "Saved"
+    expect retime(ann, outing, monday("10:00", "12:01")) == "Rex was out with bo during that time."
+    expect add_for(ann, rex, monday("12:10", "12:20")) == "Rex was out with bo during that time."
+    expect retime(ann, outing, monday("14:00", "15:01")) == "That time hasn't come yet."
+    expect retime(ann, outing, monday("08:59", "10:30")) == "Rex hadn't arrived by then."
+    expect retime(ann, outing, monday("10:00", "09:59"))
+      == "A dog can't come back before it goes out."
+    expect retime(ann, outing, monday("10:00", "10:30")) == "Nothing has been changed."
+    expect offered_wait(bo) == 150m
+    expect retime(ann, outing, monday("10:00", "12:00")) == "Saved"
+  })
+}
+
+test "a past walk goes by the clearance and the level of its own time" with scenarios {
+  play(() => {
+    Scene { admin, ann, rex, .. } = after_one_walk()
+    set_handling(admin, rex, :red)
+    wait(1h)
+    clear(admin, "ann", :red)
+    wait(1h)
+    expect add_for(ann, rex, monday("15:10", "15:30"))
+      == "ann wasn't cleared for Red dogs at that time."
+    expect add_for(ann, rex, monday("14:10", "14:30")) == "Saved"
+    expect add_for(ann, rex, monday("16:00", "16:30")) == "Saved"
+  })
+}
+
+test "only staff put someone else's outings right" with scenarios {
+  play(() => {
+    Scene { admin, ann, bo, rex, outing } = after_one_walk()
+    (ann_id, noon) = (volunteer_named(admin, "ann").id, monday("12:00", "12:30"))
+    striking = Server.corrections.strike(Seen.of(Version { id: outing, is_open: false }), "No")
+    expect retime(bo, outing, noon).starts_with("Only staff")
+    expect bo.send(striking) fails e and e.kind is :forbidden
+    expect add_for(bo, rex, noon, ann_id) == "Only staff can log an outing for someone else."
+    expect add_for(admin, rex, noon, ann_id) == "Saved"
+
+    clear(admin, "ann", none)
+    expect ann.send(striking) fails e and e.kind is :forbidden
+    expect retime(admin, outing, monday("10:00", "10:45")) == "Saved"
+  })
+}
+
+test "a screen that's behind can't overwrite or strike a newer correction" with scenarios {
+  play(() => {
+    Scene { admin, ann, outing, .. } = after_one_walk()
+    expect retime(admin, outing, monday("10:00", "10:45")) == "Saved"
+    expect retime(ann, outing, monday("10:00", "10:20")) != "Saved"
+    striking = Server.corrections.strike(Seen.of(Version { id: outing, is_open: false }), "No")
+    expect ann.send(striking) fails e and e.code == "changed_elsewhere"
+    expect offered_wait(ann) == 255m
+  })
+}
