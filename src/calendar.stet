@@ -24,6 +24,18 @@ pub fn Calendar.time_since(self, moment: Moment) -> Duration { max(@now - moment
 
 pub fn Calendar.start_of(self, day: time.Date) -> Moment { @zone.start_of_day(day) }
 
+pub fn Calendar.days_ago(self, count: Int) -> time.Date { days_after(@today(), -count) }
+
+pub fn days_after(day: time.Date, count: Int) -> time.Date {
+  day.plus_days(count) else panic("the shelter's dates are far from the calendar's ends")
+}
+
+// Hour 24 is the end of the day.
+pub fn Calendar.at_hour(self, day: time.Date, hour: Int) -> Moment {
+  clock = time.TimeOfDay.of(hour, 0, 0) else return @start_of(days_after(day, 1))
+  @moment(LocalTime { date: day, time: clock })
+}
+
 // When the clocks go back, a time comes twice. It's taken as the first, unless the second is the
 // one that's already `saved`.
 pub fn Calendar.moment(self, local: LocalTime, saved: Moment? = none) -> Moment {

@@ -31,6 +31,15 @@ pub fn fits(db: State, id: Str, outing: Outing) -> Bool {
   find(db, id, outing.dog_id, standing) is none
 }
 
+// Whether each outing that's new or different since `before` overlaps none of the dog's others.
+pub spec fn changes_are_free(before: State, after: State) -> Bool {
+  every id: Text {
+    if after.outings.row(id) is some(outing) and outing.standing() is some(entry) {
+      identical(before.outings.row(id), some(outing)) or is_free(after, id, outing.dog_id, entry)
+    }
+  }
+}
+
 // The same rule from the dog's side, with no use of `overlaps`: there's no moment at which two
 // outings both have it out.
 pub spec fn no_dog_is_out_twice(db: State) -> Bool {

@@ -17,9 +17,6 @@ pub fn take_out(edit db: State, edit tx: Tx, dog_id: Str) -> Text {
   claim if fails { identical(db, old db) }
 
   (walker_id, now) = (copy tx.user_id, to_minute(tx.now))
-  dog = dog_with(db, dog_id)
-  if dog.left_at is not none { fail calls.invalid("{dog.name} has left the shelter.") }
-  check_may_take(dog.name, dog.handling.latest(), db.clearance_of(walker_id).latest())
   if db.outings.count_by(it => it.open_with, walker_id) > 0 {
     fail calls.invalid("You already have a dog out. Log that one back first.")
   }
@@ -27,32 +24,24 @@ pub fn take_out(edit db: State, edit tx: Tx, dog_id: Str) -> Text {
   add(edit db, edit tx, dog_id, walker_id, Entry { out_at: now })
 }
 
-fn check_may_take(name: Str, handling: Handling, clearance: Level?) {
-  claim succeeds == (covers(clearance, handling.level) and not handling.is_resting)
-
-  if not covers(clearance, handling.level) {
-    fail calls.forbidden("{name} needs a walker who is cleared for {handling.level.label} dogs.")
-  }
-
-  if handling.is_resting {
-    fail calls.invalid("{name} is on kennel rest, and can't go out.")
-  }
+pub fn add(edit db: State, edit tx: Tx, dog_id: Str, walker_id: Str, original: Entry) -> Text {
+  logged_at = to_minute(tx.now)
+  insert(edit db, edit tx, Outing { dog_id, walker_id, logged_by: tx.user_id, logged_at, original })
 }
 
-pub fn add(edit db: State, edit tx: Tx, dog_id: Str, walker_id: Str, entry: Entry) -> Text {
-  id = tx.new_id()
-  dog = dog_with(db, dog_id)
-  check_times(dog, entry, tx.now)
-  check_was_cleared(db, dog, walker_id, entry.out_at)
-  if db.outings.has(id) { panic("a new id is never in use") }
-  outing = Outing {
-    dog_id,
-    walker_id,
-    logged_by: tx.user_id,
-    logged_at: to_minute(tx.now),
-    original: entry,
+pub fn insert(edit db: State, edit tx: Tx, take outing: Outing) -> Text {
+  dog = dog_with(db, outing.dog_id)
+  if outing.standing() is some(entry) {
+    if entry.back is none {
+      check_may_take(dog, db.clearance_of(outing.walker_id).latest())
+    }
+
+    check_times(dog, entry, tx.now)
+    check_was_cleared(db, dog, outing.walker_id, entry.out_at)
   }
 
+  id = tx.new_id()
+  if db.outings.has(id) { panic("a new id is never in use") }
   save(edit db, id, outing)
   id
 }
@@ -80,6 +69,18 @@ pub fn correct(edit db: State, tx: Tx, id: Str, outing: Outing, entry: Entry?, r
 
 fn dog_with(db: State, id: Str) -> Dog {
   db.dogs.get(id) else fail calls.not_found("There's no such dog.")
+}
+
+fn check_may_take(dog: Dog, clearance: Level?) {
+  (name, Handling { level, is_resting }) = (dog.name, dog.handling.latest())
+  if dog.left_at is not none { fail calls.invalid("{name} has left the shelter.") }
+  if not covers(clearance, level) {
+    fail calls.forbidden("{name} needs a walker who is cleared for {level.label} dogs.")
+  }
+
+  if is_resting {
+    fail calls.invalid("{name} is on kennel rest, and can't go out.")
+  }
 }
 
 fn check_times(dog: Dog, entry: Entry, now: Moment) {

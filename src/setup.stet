@@ -1,12 +1,21 @@
 // What staff do once, to get the shelter ready.
 import calls
 import tzdata
-import server/backend { Staff }
+import server/backend { Staff, Tx }
+import ../share/levels { Level }
+import ./clashes
+import ./dog { Dog, Handling }
+import ./history { History }
+import ./logbook
+import ./sample_cast { SampleDog, SampleWalker }
+import ./sample_weeks
 import ./state { State }
 
-pub data Setup { time_zone: Text? }
+pub data Setup { time_zone: Text?, has_dogs: Bool }
 
-export query current(_: Staff, db: State) -> Setup { Setup { time_zone: db.time_zone } }
+export query current(_: Staff, db: State) -> Setup {
+  Setup { time_zone: db.time_zone, has_dogs: db.dogs.size() > 0 }
+}
 
 export query time_zones(_: Staff) -> List<Text> { tzdata.names() }
 
@@ -16,4 +25,44 @@ export mutation set_time_zone(_: Staff, edit db: State, name: Text) {
   }
 
   db.time_zone = name
+}
+
+// The sample's outings go through the same checks as real ones. If no time zone has been chosen,
+// the shelter takes the device's, so that the walks fall in its daytime.
+export mutation load_sample(_: Staff, edit db: State, edit tx: Tx, device_zone: Text?) {
+  if db.dogs.size() > 0 {
+    fail calls.invalid("The sample is only for a shelter that has no dogs.")
+  }
+
+  if db.time_zone is none and device_zone is some(name) and tzdata.load(name) is not none {
+    db.time_zone = name
+  }
+
+  calendar = db.calendar(tx.now)
+  for walker in SampleWalker.all { add_sample_walker(edit db, walker) }
+  for dog in SampleDog.all { add_sample_dog(edit db, dog, calendar.now) }
+  spec start = db
+  for outing in sample_weeks.outings(calendar) {
+    invariant clashes.changes_are_free(start, db)
+    invariant if clashes.no_dog_is_out_twice(start) { clashes.no_dog_is_out_twice(db) }
+
+    _ = logbook.insert(edit db, edit tx, outing)
+  }
+}
+
+// They have no account, so nobody can sign in as them.
+fn add_sample_walker(edit db: State, walker: SampleWalker) {
+  id = sample_weeks.walker_id(walker)
+  db.names.put(id, walker.full_name)
+  db.clearances.put(id, History<Level?> { first: walker.level })
+}
+
+fn add_sample_dog(edit db: State, dog: SampleDog, now: Moment) {
+  db.dogs.put(sample_weeks.dog_id(dog), Dog {
+    name: dog.title,
+    kennel: dog.kennel,
+    advice: dog.advice(),
+    handling: History { first: Handling { level: dog.level } },
+    arrived_at: sample_weeks.arrival(dog, now),
+  })
 }

@@ -1,7 +1,9 @@
 // Where staff get the shelter ready.
 import locale
+import router
 import text_search
 import widgets/combobox { Option, SearchableSelect }
+import widgets/dialog
 import ../../src/setup
 import ./layout { Shell }
 
@@ -21,6 +23,27 @@ view SetupScreen() at "/setup" in Shell {
     <UseDeviceZone current={@current.time_zone}/>
     <ZoneForm zones={@zones}/>
   </section>
+  if not @current.has_dogs {
+    <section class="stack slim">
+      <h2>"Sample shelter"</h2>
+      <p>"Try the app with sixteen made-up dogs, ten volunteers and a month of walks."</p>
+      <div><LoadSample/></div>
+    </section>
+  }
+}
+
+pub view LoadSample() {
+  <button
+    on.click={
+      detail = "The log is never erased, so the sample stays. Use it on a trial copy of the app."
+      if await dialog.confirm("Load the sample shelter?", detail: detail, accept: "Load it") {
+        await Server.setup.load_sample(locale.zone_name())
+        router.push("/")
+      }
+    }
+  >
+    "Load the sample shelter"
+  </button>
 }
 
 pub view UseDeviceZone(current: Text?) {

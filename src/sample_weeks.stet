@@ -1,0 +1,101 @@
+// Invents the sample shelter's last few weeks, by having its volunteers pick dogs as people do.
+import random { Rng }
+import time
+import ../share/levels { covers }
+import ../share/moods { Mood }
+import ../share/shifts { Shift }
+import ./calendar { Calendar }
+import ./outing { Correction, Entry, Outing, Return }
+import ./sample_cast { crew, remarks, SampleDog, SampleWalker }
+
+const days_of_history = 30
+
+pub fn dog_id(dog: SampleDog) -> Text { "sample-{dog.name}" }
+pub fn walker_id(walker: SampleWalker) -> Text { "sample-{walker.name}" }
+pub fn arrival(dog: SampleDog, now: Moment) -> Moment { now - 24h * dog.days_here }
+
+type Story {
+  now: Moment,
+  rng: Rng,
+  last_back: Map<SampleDog, Moment> = Map(),
+  outings: List<Outing> = [],
+}
+
+pub fn outings(calendar: Calendar) -> List<Outing> {
+  var story = Story { now: calendar.now, rng: random.new(7) }
+  for day in calendar.days_ago(days_of_history).through(calendar.today()) {
+    for shift in Shift.all { story.play_shift(calendar, day, shift) }
+  }
+
+  story.outings
+}
+
+table opening_hour(shift: Shift) -> Int {
+  :morning   => 8
+  :afternoon => 12
+  :evening   => 16
+}
+
+// Each walker takes a dog about once an hour, and now and then one of them doesn't come.
+fn Story.play_shift(edit self, calendar: Calendar, day: time.Date, shift: Shift) {
+  var walkers = crew(day.weekday(), shift)
+  if @rng.chance(0.15) { _ = walkers.swap_remove(@rng.below(walkers.size)) }
+  for round in 0..4 {
+    for walker in walkers {
+      start = calendar.at_hour(day, opening_hour(shift)) + 55m * round + 1m * @rng.below(16)
+      if start <= @now { @walk_a_dog(walker, start) }
+    }
+  }
+}
+
+fn Story.walk_a_dog(edit self, walker: SampleWalker, out_at: Moment) {
+  weights = SampleDog.all.map(dog => @appeal(dog, walker, out_at))
+  dog = SampleDog.all[@rng.weighted(weights) else return]
+  mood = Mood.all[@rng.weighted(mood_weights(dog)) else return]
+  note = if @rng.chance(0.4) { @rng.choice(remarks(mood)) else "" } else { "" }
+  back = Return { at: out_at + 1m * @rng.between(18, 38), mood, note }
+  @last_back[dog] = back.at
+
+  var outing = Outing {
+    dog_id: dog_id(dog),
+    walker_id: walker_id(walker),
+    logged_by: walker_id(walker),
+    logged_at: out_at,
+    original: Entry { out_at, back: if back.at <= @now { back } else { none } },
+  }
+
+  if back.at + 2h < @now and @rng.chance(0.04) { log_back_late(edit outing, back) }
+  @outings.push(outing)
+}
+
+fn Story.appeal(self, dog: SampleDog, walker: SampleWalker, at: Moment) -> F64 {
+  rested = at - (@last_back.get(dog) else arrival(dog, @now))
+  is_missed = at > @now - 1h * dog.missed_hours
+  if rested < 2h or is_missed or not covers(walker.level, dog.level) { return 0.0 }
+
+  // Experienced walkers make a point of the dogs that only they can take.
+  duty = if dog.level == walker.level { dog.level.rank } else { 1 }
+  F64(dog.charm * duty * min(rested / 1h, 30))
+}
+
+fn mood_weights(dog: SampleDog) -> List<F64> {
+  match dog.level {
+    :green => [6.0, 4.0, 0.5, 0.0]
+    :amber => [2.0, 4.0, 3.0, 0.5]
+    :red => [1.0, 4.0, 1.0, 2.0]
+  }
+}
+
+fn log_back_late(edit outing: Outing, back: Return) {
+  outing.corrections.push(Correction {
+    by: outing.walker_id,
+    at: back.at + 95m,
+    reason: "I forgot to log the return until I got home.",
+    entry: outing.original,
+  })
+
+  outing.original = Entry {
+    out_at: outing.original.out_at,
+    back: Return { ..back, at: back.at + 90m },
+  }
+}
