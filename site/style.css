@@ -16,6 +16,9 @@ h2 { font-size: 1.35rem; font-weight: 700 }
 .brand { font: 700 1.25rem var(--font-heading) }
 .me { display: flex; text-decoration: none }
 .big { width: 100%; min-height: 3.25rem; font-size: 1.1rem }
+.column { width: 100%; max-width: 36rem; margin-inline: auto; --gap: 1.5rem }
+.span { display: grid }
+del { color: var(--muted-foreground) }
 .slim { max-width: 32rem }
 .pair { display: grid; grid-template-columns: repeat(auto-fit, minmax(10rem, 1fr)); gap: 1rem }
 

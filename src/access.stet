@@ -26,6 +26,10 @@ pub fn viewer(db: State, user: User) -> Viewer {
 
 // ## Dogs
 
+pub fn dog(db: State, _: Viewer, id: Str) -> Dog {
+  db.dogs.get(id) else fail calls.not_found("There's no such dog.")
+}
+
 // The dogs who were in the shelter at any time from `since` on.
 pub fn stays(db: State, _: Viewer, since: Moment) -> List<Stay> {
   db.dogs.all()
@@ -53,6 +57,15 @@ pub fn dog_to_change(db: State, _: Staff, id: Str) -> Dog {
 }
 
 // ## Outings
+
+pub fn outing(db: State, _: Viewer, id: Str) -> Outing {
+  db.outings.get(id) else fail calls.not_found("There's no such outing.")
+}
+
+// The outings that began from `from` until just before `to`, earliest first.
+pub fn outings_between(db: State, _: Viewer, from: Moment, to: Moment) -> List<(Text, Outing)> {
+  db.outings.all_by(it => it.began).from(from).before(to).to_list()
+}
 
 pub fn outing_to_change(db: State, tx: Tx, id: Str) -> Outing {
   outing = db.outings.get(id) else fail calls.not_found("There's no such outing.")

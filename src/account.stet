@@ -2,6 +2,7 @@
 import calls
 import server/backend { Password, Session, User }
 import ../share/joining { anyone_may_join }
+import ./access
 import ./account_mail
 import ./roles { Role }
 import ./state { database, State }
@@ -10,10 +11,15 @@ pub type UserName = state.UserName
 
 pub fn name_of(db: State, user_id: Str) -> Text { db.names.get(user_id) else "" }
 
-pub data Me { name: Text, is_staff: Bool }
+pub data Me { name: Text, is_staff: Bool, may_see_dogs: Bool }
 
 export query me(user: User, db: State) -> Me {
-  Me { name: name_of(db, user.id), is_staff: user.role >= Role.staff.rank() }
+  viewer = access.find_viewer(db, user)
+  Me {
+    name: name_of(db, user.id),
+    is_staff: viewer?.is_staff == true,
+    may_see_dogs: viewer is not none,
+  }
 }
 
 export query is_admin(user: User) -> Bool { user.role >= Role.admin.rank() }

@@ -24,6 +24,11 @@ pub fn Calendar.time_since(self, moment: Moment) -> Duration { max(@now - moment
 
 pub fn Calendar.start_of(self, day: time.Date) -> Moment { @zone.start_of_day(day) }
 
+// A date from an address may be anything. There's nothing to show after today or before 1970.
+pub fn Calendar.day_or_today(self, date: time.Date?) -> time.Date {
+  max(min(date else @today(), @today()), time.date(Moment.epoch()))
+}
+
 pub fn Calendar.days_ago(self, count: Int) -> time.Date { days_after(@today(), -count) }
 
 pub fn days_after(day: time.Date, count: Int) -> time.Date {

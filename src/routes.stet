@@ -5,6 +5,7 @@ import ./account
 import ./account_mail
 import ./corrections
 import ./dogs
+import ./log
 import ./people
 import ./reset
 import ./setup
@@ -24,6 +25,7 @@ pub fn add(edit router: backend.Router) {
   account.add_routes(edit router)
   corrections.add_routes(edit router)
   dogs.add_routes(edit router)
+  log.add_routes(edit router)
   people.add_routes(edit router)
   reset.add_routes(edit router)
   setup.add_routes(edit router)

@@ -16,12 +16,18 @@ import ./roles { Role }
 pub type UserName = Text
   where not it.is_blank() and it.char_count() <= 100, "Enter a name of up to 100 characters."
 
-// `open_with` finds the outing that a walker is on.
-pub data OutingIndexes { dog: store.Index<Text>, open_with: store.Index<Text> }
+// `open_with` finds the outing that a walker is on. One that was struck out keeps its first time in
+// `began`, so that it stays in that day's log.
+pub data OutingIndexes {
+  dog: store.Index<Text>,
+  open_with: store.Index<Text>,
+  began: store.Index<Moment>,
+}
 
 pub OutingIndexes is store.Indexes<Text, Outing> {
   fn add_keys(edit self, _id: Text, outing: Outing) {
     @dog.add(outing.dog_id)
+    @began.add(outing.standing()?.out_at else outing.original.out_at)
     if outing.is_open() { @open_with.add(outing.walker_id) }
   }
 }

@@ -5,6 +5,8 @@ import site
 import ./layout { Layout, Masthead, Shell }
 import ./account_screen
 import ./dogs_screen
+import ./log_screen
+import ./outing_screen
 import ./people_screen
 import ./reset_screens
 import ./setup_screen

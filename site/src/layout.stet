@@ -47,6 +47,9 @@ pub view Shell(children: view()) in Layout {
       <a class="brand" href="/"><Icon name={icons.paw_print}/>"The Daily Walk"</a>
       <nav>
         <a href="/walk" aria-current={current("walk")}><Icon name={icons.footprints}/>"Walk"</a>
+        if @me.may_see_dogs {
+          <a href="/log" aria-current={current("log")}><Icon name={icons.notebook_pen}/>"Log"</a>
+        }
         if @me.is_staff {
           <a href="/dogs" aria-current={current("dogs")}><Icon name={icons.dog}/>"Dogs"</a>
           <a href="/team" aria-current={current("team")}><Icon name={icons.users}/>"Team"</a>

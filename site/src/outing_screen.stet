@@ -1,0 +1,54 @@
+// One outing: its original entry, and each correction since.
+import ../../src/log { Record, Revision }
+import ./badges { MoodBadge }
+import ./layout { Shell }
+import ./outings_table { span_of }
+import ./times
+
+view OutingScreen(id: Text) at "/log/{id}" in Shell {
+  live record = await Server.log.record(id)
+
+  <title>"{@record.dog} with {@record.walker}"</title>
+  <div class="stack column">
+    <hgroup>
+      <p class="kicker">"Outing"</p>
+      <h1>"{@record.dog} with {@record.walker}"</h1>
+    </hgroup>
+    <ol class="revisions">
+      <RevisionItem
+        revision={@record.original}
+        verb="Logged"
+        stands={@record.corrections.is_empty()}
+      />
+      for i, correction in @record.corrections key i {
+        <RevisionItem
+          revision={correction}
+          verb={if correction.entry is none { "Struck out" } else { "Corrected" }}
+          stands={i == @record.corrections.size - 1}
+        />
+      }
+    </ol>
+  </div>
+}
+
+view RevisionItem(revision: Revision, verb: Str, stands: Bool) {
+  <li class.stands={stands}>
+    <p class="muted">"{verb} by {revision.by}, {times.day_and_clock(revision.at)}"</p>
+    if revision.entry is some(entry) {
+      span = span_of(entry, with_day: true)
+      <p class="when">
+        if stands { {span} } else { <del>{span}</del> }
+      </p>
+      if entry.telling is some(telling) {
+        <p>
+          <MoodBadge mood={telling.mood}/>
+          " {times.short(entry.length)}"
+          if not telling.note.is_blank() { <i>" “{telling.note}”"</i> }
+        </p>
+      }
+    } else {
+      <p class="when">"This outing doesn't count"</p>
+    }
+    if not revision.reason.is_empty() { <p>"Reason: {revision.reason}"</p> }
+  </li>
+}

@@ -1,0 +1,85 @@
+// Reading the log. Each outing comes with its original entry and every correction.
+import time { Date, Seconds }
+import zone { LocalTime }
+import server/backend { Now, User }
+import ./access { Viewer }
+import ./account { name_of }
+import ./calendar { Calendar, days_after }
+import ./corrections { Telling, telling_of }
+import ./outing { Entry, Outing }
+import ./state { State }
+
+// `telling` is none if the dog hadn't been logged back, and `length` is then the time so far.
+pub data ShownEntry { out: LocalTime, length: Seconds, telling: Telling? }
+
+// One step in an outing's history. A strike has no entry, and the original has no reason.
+pub data Revision { by: Text, at: LocalTime, reason: Text, entry: ShownEntry? }
+
+pub data Record {
+  key id: Text,
+  dog_id: Text,
+  dog: Text,
+  walker: Text,
+  standing: ShownEntry?,
+  original: Revision,
+  corrections: List<Revision>,
+  is_open: Bool,
+  was_added_later: Bool,
+  may_change: Bool,
+}
+
+pub data Day { date: Date, today: Date, records: List<Record> }
+
+// The outings that began on a day, or else today, latest first.
+export query day(user: User, db: State, now: Now, date: Date?) -> Day {
+  (viewer, calendar) = (access.viewer(db, user), db.calendar(now))
+  shown = calendar.day_or_today(date)
+  (from, to) = (calendar.start_of(shown), calendar.start_of(days_after(shown, 1)))
+  outings = access.outings_between(db, viewer, from, to)
+  records = outings.reversed().map(((id, outing)) => Record(db, calendar, viewer, id, outing))
+  Day { date: shown, today: calendar.today(), records }
+}
+
+export query record(user: User, db: State, now: Now, id: Text) -> Record {
+  viewer = access.viewer(db, user)
+  Record(db, db.calendar(now), viewer, id, access.outing(db, viewer, id))
+}
+
+pub fn Record.new(
+  db: State,
+  calendar: Calendar,
+  viewer: Viewer,
+  id: Str,
+  outing: Outing,
+) -> Record {
+  Record {
+    id,
+    dog_id: outing.dog_id,
+    dog: access.dog(db, viewer, outing.dog_id).name,
+    walker: name_of(db, outing.walker_id),
+    standing: outing.standing().map(entry => show(calendar, entry)),
+    original: Revision {
+      by: name_of(db, outing.logged_by),
+      at: calendar.local(outing.logged_at),
+      reason: "",
+      entry: show(calendar, outing.original),
+    },
+    corrections: outing.corrections.map(correction => Revision {
+      by: name_of(db, correction.by),
+      at: calendar.local(correction.at),
+      reason: correction.reason,
+      entry: correction.entry.map(entry => show(calendar, entry)),
+    }),
+    is_open: outing.is_open(),
+    was_added_later: outing.logged_at > outing.original.out_at,
+    may_change: access.may_change(db, viewer.id, viewer.is_staff, outing),
+  }
+}
+
+fn show(calendar: Calendar, entry: Entry) -> ShownEntry {
+  ShownEntry {
+    out: calendar.local(entry.out_at),
+    length: entry.back.map(back => back.at - entry.out_at) else calendar.time_since(entry.out_at),
+    telling: telling_of(calendar, entry),
+  }
+}
