@@ -82,6 +82,13 @@ pub fn may_change(db: State, user_id: Str, is_staff: Bool, outing: Outing) -> Bo
   is_staff or (outing.walker_id == user_id and (is_cleared or outing.is_open()))
 }
 
+// The ids and names of the cleared people that the viewer may log an outing for.
+pub fn others_to_log_for(db: State, viewer: Viewer) -> List<(Text, UserName)> {
+  if not viewer.is_staff { return [] }
+  everyone = db.names.all().to_list()
+  everyone.filter(((id, _)) => id != viewer.id and db.clearance_of(id).latest() is not none)
+}
+
 pub fn walker_to_log_for(db: State, tx: Tx, id: Str) -> Text {
   if id != tx.user_id and tx.role < Role.staff.rank() {
     fail calls.forbidden("Only staff can log an outing for someone else.")

@@ -1,7 +1,7 @@
 // Putting the log right: correcting an outing, striking one out, and adding one that was missed.
 import calls { Edit, Seen }
 import zone { LocalTime }
-import server/backend { Tx, User }
+import server/backend { Now, Tx, User }
 import ../share/moods { Mood }
 import ./access
 import ./calendar { Calendar }
@@ -60,6 +60,26 @@ export mutation strike(edit db: State, edit tx: Tx, seen: Seen<Version>, reason:
 
   if outing.standing() is none { fail calls.invalid("That outing has been struck out.") }
   logbook.correct(edit db, tx, id, outing, none, reason)
+}
+
+pub data Choice { key id: Text, name: Text }
+
+// What the form for a missed walk offers.
+pub data Choices { dogs: List<Choice>, other_walkers: List<Choice>, suggested: Telling }
+
+export query choices(user: User, db: State, now: Now) -> Choices {
+  (viewer, calendar) = (access.viewer(db, user), db.calendar(now))
+  dogs = access.stays(db, viewer, calendar.now)
+    .map(stay => Choice { id: stay.id, name: "{stay.dog.name} ({stay.dog.kennel})" })
+  walkers = access.others_to_log_for(db, viewer).map(((id, name)) => Choice { id, name })
+  Choices {
+    dogs: dogs.sorted_by(dog => dog.name[..]),
+    other_walkers: walkers.sorted_by(walker => walker.name[..]),
+    suggested: Telling {
+      out: calendar.local(calendar.now - 30m),
+      back: calendar.local(calendar.now),
+    },
+  }
 }
 
 // The walker is the caller, unless staff name someone else.

@@ -1,3 +1,4 @@
+import test_tabs { css }
 import time
 import server/scenarios { TestClient, wait }
 import ./account { signed_in }
@@ -122,5 +123,55 @@ test "a screen that's behind can't overwrite or strike a newer correction" with 
     striking = Server.corrections.strike(Seen.of(Version { id: outing, is_open: false }), "No")
     expect ann.send(striking) fails e and e.code == "changed_elsewhere"
     expect offered_wait(ann) == 255m
+  })
+}
+
+// ## Through the page
+
+test "a walker corrects their outing, after a mistake that's explained" with scenarios, test_tabs {
+  play(() => {
+    Scene { ann, bo, outing, .. } = after_one_walk()
+    expect not bo.open_tab("/log/{outing}").is_visible("Correct")
+    tab = ann.open_tab("/log/{outing}")
+    tab.click("Correct")
+    tab.type("Came back", "2027-03-01T16:00")
+    tab.type("Reason", "We stayed out longer")
+    tab.click("Save correction")
+    expect tab.is_visible("That time hasn't come yet.")
+    tab.type("Came back", "2027-03-01T11:00")
+    tab.click("Save correction")
+    expect tab.is_visible("Reason: We stayed out longer") and offered_wait(bo) == 4h
+
+    tab.click("Strike out")
+    tab.type("Reason", "It was another dog")
+    tab.click("Strike it out")
+    expect tab.count(css("li del")) == 2 and offered_wait(bo) == 6h
+    expect not tab.is_visible("Correct")
+  })
+}
+
+test "a tap by mistake is taken back, and the clock carries on" with scenarios, test_tabs {
+  play(() => {
+    tab = after_one_walk().bo.open_tab("/walk")
+    tab.click("Take Rex out")
+    tab.click("We didn't go out after all")
+    tab.click("Strike it out")
+    expect tab.texts(css(".clock")) == ["4h 30m in the kennel"]
+  })
+}
+
+test "staff add a walk that a volunteer forgot to log" with scenarios, test_tabs {
+  play(() => {
+    Scene { admin, bo, .. } = after_one_walk()
+    expect bo.send(Server.corrections.choices()).other_walkers.is_empty()
+    tab = admin.open_tab("/log")
+    tab.click("Add a missed walk")
+    tab.type("Which dog", "Rex (A1)")
+    tab.type("Who walked", "bo")
+    tab.type("Came back", "2027-03-01T14:50")
+    tab.click("Add to the log")
+    expect tab.texts(css("td"))[..7]
+      == ["2:30 PM – 2:50 PM", "Rex", "bo", "20m", "Fine", "", "Added later"]
+    expect offered_wait(bo) == 10m
   })
 }

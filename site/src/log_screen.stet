@@ -3,6 +3,7 @@ import icons { Icon }
 import locale
 import time { Date }
 import ../../src/log
+import ./correction_forms { MissedWalkButton }
 import ./layout { Shell }
 import ./outings_table { OutingsTable }
 
@@ -25,6 +26,7 @@ view LogScreen(date: Date? = none) at "/log" in Shell {
       if @day.date < @day.today and @day.date.plus_days(1) is some(later) {
         <a class="button" href="/log?date={later}">"Day after"<Icon name={icons.chevron_right}/></a>
       }
+      <MissedWalkButton/>
     </div>
   </header>
   <OutingsTable

@@ -1,8 +1,11 @@
 // One outing: its original entry, and each correction since.
+import ../../src/corrections { Telling, Version }
 import ../../src/log { Record, Revision }
 import ./badges { MoodBadge }
+import ./correction_forms { CorrectDialog, StrikeDialog }
 import ./layout { Shell }
 import ./outings_table { span_of }
+import ./return_form { ReturnForm }
 import ./times
 
 view OutingScreen(id: Text) at "/log/{id}" in Shell {
@@ -28,7 +31,36 @@ view OutingScreen(id: Text) at "/log/{id}" in Shell {
         />
       }
     </ol>
+    if @record.may_change and @record.standing is some(entry) {
+      <Actions record={@record} telling={entry.telling}/>
+    }
   </div>
+}
+
+view Actions(record: Record, telling: Telling?) {
+  var is_correcting = false
+  var is_striking = false
+  live version = Version {
+    id: record.id,
+    is_open: record.is_open,
+    corrections: record.corrections.size,
+  }
+
+  if record.is_open {
+    <div class="card"><ReturnForm id={record.id} name={record.dog}/></div>
+  }
+  <div class="row">
+    if not record.is_open {
+      <button class="primary" on.click={@is_correcting = true}>"Correct"</button>
+    }
+    <button on.click={@is_striking = true}>"Strike out"</button>
+  </div>
+  if @is_correcting and telling is some(saved) {
+    <CorrectDialog id={record.id} telling={saved} on.close={@is_correcting = false}/>
+  }
+  if @is_striking {
+    <StrikeDialog version={@version} on.close={@is_striking = false}/>
+  }
 }
 
 view RevisionItem(revision: Revision, verb: Str, stands: Bool) {

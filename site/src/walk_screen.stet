@@ -1,8 +1,11 @@
 // A volunteer's own screen, made for a phone: the dog to take next, or the one that's out with
 // them.
+import calls { Seen }
 import icons { Icon }
+import widgets/dialog
 import ../../share/levels { Level }
 import ../../src/cards { Card, Trip }
+import ../../src/corrections { Version }
 import ../../src/walks { Board }
 import ./badges { LevelBadge, LevelMark, MoodBadge, Wait }
 import ./layout { Shell }
@@ -110,6 +113,21 @@ view OnTheWalk(dog: Card, trip: Trip) {
     <Advice dog={dog}/>
     <ReturnForm id={trip.id} name={dog.name}/>
   </article>
+  <button class="ghost" on.click={await take_back(dog.name, trip.id)}>
+    "We didn't go out after all"
+  </button>
+}
+
+// Logging the dog back instead would restart its clock, though it never left the kennel.
+fn take_back(name: Text, id: Text) {
+  detail = "The entry will be struck out, and the waiting clock will carry on from where it was."
+  if await dialog.confirm(
+    "Did {name} stay in the kennel?",
+    detail: detail,
+    accept: "Strike it out",
+  ) {
+    await Server.corrections.strike(Seen.of(Version { id, is_open: true }), "We didn't go out.")
+  }
 }
 
 view DogHeading(dog: Card, kicker: Str) {
