@@ -22,6 +22,7 @@ test "each route keeps users apart" with scenarios {
     :shared("/_calls/log/*"),
     :shared("/_calls/walks/board"),
     :shared("/_calls/walks/take_out"),
+    :shared("/_calls/week/ending"),
   ])
 }
 

@@ -7,8 +7,10 @@ import ./outing { Entry, Outing }
 // An outing that stands, as it was last corrected.
 pub data Walk { id: Text, walker_id: Text, entry: Entry }
 
-// The walks are in order of time.
-pub data Stay { id: Text, dog: Dog, walks: List<Walk> }
+pub type Stay { pub readonly id: Text, pub readonly dog: Dog, pub readonly walks: List<Walk> }
+  claim every i in 0..@walks.size, j in i..@walks.size {
+    @walks[i].entry.out_at <= @walks[j].entry.out_at
+  }
 
 pub fn Stay.new(id: Str, take dog: Dog, outings: [(Text, Outing)]) -> Stay {
   var walks = outings.filter_map(((outing_id, outing)) => {

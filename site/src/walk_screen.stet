@@ -126,6 +126,7 @@ fn take_back(name: Text, id: Text) {
     detail: detail,
     accept: "Strike it out",
   ) {
+    // allow(unchecked-edit): The server refuses this unless the dog is still out.
     await Server.corrections.strike(Seen.of(Version { id, is_open: true }), "We didn't go out.")
   }
 }

@@ -1,0 +1,58 @@
+// Unbroken time in the kennel, which is what the graphic measures.
+import ./stay { Stay, Walk }
+
+pub data Stretch { from: Moment, to: Moment }
+
+pub fn Stretch.length(self) -> Duration { @to - @from }
+
+// The dog's stretches in the kennel, from its arrival until `until`, earliest first.
+pub fn stretches(stay: Stay, until: Moment) -> List<Stretch> {
+  // They cover just the moments when the dog was in the shelter and wasn't out.
+  claim every moment: Moment {
+    is_in_any(result, moment)
+      == (stay.dog.arrived_at <= moment
+        and moment < until
+        and (stay.dog.left_at is not some(left_at) or moment < left_at)
+        and not is_out_at(stay.walks, moment))
+  }
+
+  // Nothing but an outing cuts one short, so a long wait is never shown as two lesser ones.
+  claim every stretch in result {
+    stretch.to == until
+      or stretch.to == stay.dog.left_at
+      or any walk in stay.walks { walk.entry.out_at == stretch.to }
+  }
+
+  end = min(until, stay.dog.left_at else until)
+  var found = List<Stretch>(), from = stay.dog.arrived_at
+  for done, walk in stay.walks {
+    invariant from >= stay.dog.arrived_at
+    invariant every moment: Moment {
+      is_in_any(found, moment)
+        == (stay.dog.arrived_at <= moment < min(from, end) and not is_out_at(stay.walks, moment))
+    }
+
+    invariant every i in 0..done { stay.walks[i].entry.is_over_by(from) }
+    invariant every stretch in found {
+      stretch.to == end or any cut in stay.walks { cut.entry.out_at == stretch.to }
+    }
+
+    to = min(walk.entry.out_at, end)
+    if from < to { found.push(Stretch { from, to }) }
+    back = walk.entry.back else return found
+    from = max(from, back.at)
+  }
+
+  if from < end { found.push(Stretch { from, to: end }) }
+  found
+}
+
+spec fn is_in_any(found: [Stretch], moment: Moment) -> Bool {
+  any stretch in found { stretch.from <= moment < stretch.to }
+}
+
+spec fn is_out_at(walks: [Walk], moment: Moment) -> Bool {
+  any walk in walks {
+    walk.entry.out_at <= moment and not walk.entry.is_over_by(moment)
+  }
+}
