@@ -6,6 +6,7 @@
 :root {
   --font-heading: Charter, "Iowan Old Style", Georgia, "Liberation Serif", serif;
   --radius: 6px;
+  --outing: light-dark(#1d6b86, #74c4e0);
   --green: light-dark(#2f7d4f, #6cc08b);
   --amber: light-dark(#c98400, #f0b53f);
   --red: light-dark(#b3261e, #f2796f);
@@ -30,6 +31,34 @@ del { color: var(--muted-foreground) }
 .choices { display: grid; grid-template-columns: repeat(auto-fit, minmax(8.5rem, 1fr)); gap: .5rem; padding: 0; border: 0 }
 .choices label { padding: .8rem; border: 1px solid var(--input); border-radius: var(--radius); cursor: pointer }
 .choices label:has(:checked) { border-color: var(--foreground); background: var(--muted); font-weight: 600 }
+
+/* A story: a headline, its standfirst, and a graphic. */
+.lede { display: grid; gap: .75rem; max-width: 54rem }
+.lede h1 { font-size: clamp(1.75rem, 4.4vw, 3.1rem); line-height: 1.08; letter-spacing: -.015em; overflow-wrap: anywhere }
+.lede p { color: var(--muted-foreground); font: clamp(1.05rem, 2vw, 1.25rem)/1.45 var(--font-heading) }
+.graphic { display: grid; gap: 1rem; margin-inline: 0; padding-top: .75rem; border-top: 2px solid var(--foreground) }
+.graphic figcaption { display: flex; flex-wrap: wrap; align-items: baseline; justify-content: space-between; gap: .5rem 2rem; color: inherit }
+.source { color: var(--muted-foreground); font-size: .8rem }
+
+/* Bands, each with a label before it and a figure after. On a phone those go above it. */
+.bands { --before-band: 9.5rem; --after-band: 5rem; position: relative; margin-bottom: .75rem; padding-top: 1.5rem }
+.line { position: relative; display: grid; grid-template-columns: var(--before-band) 1fr var(--after-band); align-items: end }
+.who, .figure { font-size: .875rem; line-height: 24px }
+.who { display: flex; align-items: center; gap: .45rem; min-width: 0; padding-right: .5rem; white-space: nowrap }
+.who b, .who a { overflow: hidden; color: inherit; font-weight: 500; text-decoration: none; text-overflow: ellipsis }
+.who a:hover { text-decoration: underline }
+.who small { color: var(--muted-foreground) }
+.figure { text-align: right }
+.figure-title { position: absolute; top: 0; right: 0; font-size: .75rem; font-weight: 700 }
+.out-now { color: var(--outing); font-weight: 600 }
+
+@media (max-width: 40rem) {
+  .bands { --before-band: 0px; --after-band: 0px }
+  .line { grid-template-columns: 1fr auto; margin-top: .35rem }
+  .line > div { grid-area: 2 / 1 / 3 / 3; margin-top: -6px }
+  .who, .figure { background: var(--background) }
+  .figure-title, .now { display: none }
+}
 
 /* Handling levels */
 .level { display: inline-flex; align-items: center; gap: .4em; white-space: nowrap }

@@ -53,14 +53,17 @@ pub data Piece { from: Int, to: Int, length: Seconds, began: LocalTime, ended: L
 // An outing, which cuts the band.
 pub data Cut { from: Int, to: Int, walker: Text, began: LocalTime, length: Seconds }
 
-pub data Band { pieces: List<Piece>, cuts: List<Cut>, minutes_here: Int }
+// `worst` is the longest of the pieces, and of equals, the latest.
+pub data Band { pieces: List<Piece>, worst: Piece?, cuts: List<Cut>, minutes_here: Int }
 
 pub fn Band.new(db: State, calendar: Calendar, window: Window, stay: Stay) -> Band {
   here_until = min(window.until, stay.dog.left_at else window.until)
+  pieces = stretches(stay, window.until)
+    .filter(stretch => stretch.to > window.from)
+    .map(stretch => piece_of(calendar, window, stay, stretch))
   Band {
-    pieces: stretches(stay, window.until)
-      .filter(stretch => stretch.to > window.from)
-      .map(stretch => piece_of(calendar, window, stay, stretch)),
+    worst: pieces.max_by(piece => (piece.length, piece.from)),
+    pieces,
     cuts: stay.walks
       .filter(walk => is_in(calendar, window, walk))
       .map(walk => cut_of(db, calendar, window, walk)),
@@ -96,6 +99,3 @@ fn cut_of(db: State, calendar: Calendar, window: Window, walk: Walk) -> Cut {
     length: end - out_at,
   }
 }
-
-// Of equals, this is the latest.
-pub fn Band.worst(self) -> read Piece? { @pieces.max_by(piece => (piece.length, piece.from)) }

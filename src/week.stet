@@ -9,8 +9,8 @@ import ./state { State }
 
 const annotated_count = 3
 
-// `worst` is the dog's longest stretch. The week's worst few are annotated, one to a dog.
-pub data Line { key id: Text, dog: Card, band: Band, worst: Piece?, is_annotated: Bool = false }
+// The week's worst few stretches are annotated, one to a dog.
+pub data Line { key id: Text, dog: Card, band: Band, is_annotated: Bool = false }
 
 // This week's lines are in order of the dogs' waiting clocks, and an earlier week's are in order of
 // their worst stretches.
@@ -25,12 +25,12 @@ export query ending(user: User, db: State, now: Now, date: Date?) -> Week {
   for stay in access.stays(db, viewer, window.from) {
     if calendar.local(stay.dog.arrived_at).date > window.last_day { continue }
     band = Band(db, calendar, window, stay)
-    lines.push(Line { id: stay.id, dog: Card(db, calendar, stay), band, worst: band.worst() })
+    lines.push(Line { id: stay.id, dog: Card(db, calendar, stay), band })
   }
 
-  lines.sort_by(line => -(line.worst?.length else 0s))
+  lines.sort_by(line => -(line.band.worst?.length else 0s))
   for i in 0..min(annotated_count, lines.size) {
-    lines[i].is_annotated = lines[i].worst is not none
+    lines[i].is_annotated = lines[i].band.worst is not none
   }
 
   if axis.now is not none { lines.sort_by(line => place_in_queue(line.dog)) }

@@ -1,4 +1,6 @@
-import server/scenarios { TestClient, wait }
+import calls { Edit }
+import test_tabs { BrowserTab, css }
+import server/scenarios { TestClient, becomes_true, wait }
 import ../share/levels { Level }
 import ./account { joined, signed_in }
 import ./calendar { Calendar }
@@ -6,6 +8,7 @@ import ./corrections { Telling, march }
 import ./dogs { add_dog }
 import ./main { play }
 import ./volunteers { clear }
+import ./walks
 
 pub data Shelter { admin: TestClient, dogs: Map<Text, Text>, rexs_walk: Text }
 
@@ -70,4 +73,78 @@ test "the day that the clocks go forward is an hour shorter" {
   axis = Axis(calendar, Window(calendar, calendar.today()))
   expect axis.days.map(day => (day.to - day.from) / 60) == [24, 24, 24, 24, 24, 23, 24]
   expect axis.minutes == 167 * 60 and axis.now == 155 * 60
+}
+
+// ## Through the page
+
+test "the headline, the clocks and the annotations are right" with scenarios, test_tabs {
+  play(() => {
+    tab = second_week().admin.open_tab("/")
+    expect tab.texts(css(".lede > *")) == [
+      "Rex has waited longest: 71 hours without leaving the kennel",
+      "Rex was last out on Sat, Mar 6, with Admin. 2 of 4 dogs have been waiting a day or more. Pip went out most, 4 times in the week.",
+    ]
+    expect tab.texts(css(".figure")) == ["71h 00m", "48h 00m", "19h 00m", "3h 00m"]
+    expect tab.texts(css(".annotation")) == [
+      "94 hours from Tue, Mar 2, 1:30 PM to Sat 12:00 PM",
+      "146 hours from Mon, Mar 1, 9:00 AM to Sun 11:00 AM",
+      "98 hours from Mon, Mar 1, 9:00 AM to Fri 11:00 AM",
+    ]
+
+    tab.click("Week before")
+    expect tab.texts(css("h1"))
+      == ["Pip and Mo waited longest: 39 hours without leaving the kennel"]
+    expect tab.texts(css(".figure")) == ["39h 00m", "39h 00m", "28h 00m", "19h 00m"]
+  })
+}
+
+// Where each part of the first dog's band is drawn. A style's properties may come in any order.
+fn first_band(tab: BrowserTab) -> List<Text> {
+  parts = ".line:nth-of-type(2) .band > span"
+  List.filled_by(tab.count(css(parts)), i => {
+    part = css("{parts}:nth-child({i + 1})")
+    (class, style) = (tab.attribute(part, "class") else "", tab.attribute(part, "style") else "")
+    properties = style.split(';').list().map(it => Text(it.trim())).sorted()
+    "{class.cut(' ').0}{properties.join(" ")}"
+  })
+}
+
+test "an open front page follows a correction, and then a walk" with scenarios, test_tabs {
+  play(() => {
+    Shelter { admin, dogs, rexs_walk } = second_week()
+    tab = admin.open_tab("/week")
+
+    // The week has 168 hours. Rex was out for the 85th, and has been in for 71 since.
+    expect first_band(tab) == [
+      "piece left: 0% width: 50%",
+      "piece left: 50.6% width: 42.26%",
+      "cut left: 50% width: 0.6%",
+    ]
+
+    was = Telling { out: march(6, "12:00"), back: march(6, "13:00") }
+    change = Edit.of(was, Telling { out: march(8, "06:00"), back: march(8, "07:00") })
+    _ = admin.send(Server.corrections.correct(rexs_walk, change, "Wrong day"))
+    expect becomes_true(3s, () => tab.has_text(css("h1"), "Mo has waited longest: 48 hours"))
+    expect tab.texts(css(".annotation b")) == ["146 hours", "136 hours", "98 hours"]
+
+    _ = admin.send(Server.walks.take_out(dogs["Mo"]))
+    expect becomes_true(3s, () => tab.has_text(css("h1"), "Rex has waited longest: 29 hours"))
+    expect tab.texts(css(".figure")) == ["29h 00m", "19h 00m", "3h 00m", "Out now"]
+    expect first_band(tab) == [
+      "piece left: 0% width: 75%",
+      "piece left: 75.6% width: 17.26%",
+      "cut left: 75% width: 0.6%",
+    ]
+  })
+}
+
+test "the front page copes with no dogs, and with none waiting" with scenarios, test_tabs {
+  play(() => {
+    admin = signed_in("admin")
+    tab = admin.open_tab("/")
+    expect tab.is_visible("Add your dogs") and tab.is_visible("Load the sample shelter")
+    clear(admin, "Admin", :green)
+    _ = admin.send(Server.walks.take_out(add_dog(admin, "Rex")))
+    expect becomes_true(3s, () => tab.is_visible("No dog is waiting in a kennel"))
+  })
 }

@@ -2,6 +2,7 @@
 import calls { CallError }
 import router
 import site
+import ../../src/account
 import ./layout { Layout, Masthead, Shell }
 import ./account_screen
 import ./dogs_screen
@@ -14,11 +15,17 @@ import ./sign_in { SignInForm }
 import ./volunteer_screen
 import ./volunteers_screen
 import ./walk_screen
+import ./week_screen
 
 const config = site.Config {}
 
+// Staff start at the graphic, and volunteers at their next dog.
 view Home() at "/" in Shell {
-  task redirect { router.replace("/walk") }
+  live me = await Server.account.me()
+
+  task redirect {
+    router.replace(if @me.is_staff { "/week" } else { "/walk" })
+  }
 }
 
 // This takes a screen's place if there's no such address, or if a query that the screen awaits is

@@ -48,6 +48,7 @@ pub view Shell(children: view()) in Layout {
       <nav>
         <a href="/walk" aria-current={current("walk")}><Icon name={icons.footprints}/>"Walk"</a>
         if @me.may_see_dogs {
+          <a href="/week" aria-current={current("week")}><Icon name={icons.newspaper}/>"Week"</a>
           <a href="/log" aria-current={current("log")}><Icon name={icons.notebook_pen}/>"Log"</a>
         }
         if @me.is_staff {

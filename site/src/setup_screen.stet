@@ -32,7 +32,18 @@ view SetupScreen() at "/setup" in Shell {
   }
 }
 
-pub view LoadSample() {
+// What the front page offers staff while it has nothing to show.
+pub view GettingStarted() {
+  live current = Server.setup.current()
+
+  <p>"Each dog gets a band here, from the moment that you add it."</p>
+  <div class="row">
+    <a class="button primary" href="/dogs">"Add your dogs"</a>
+    if @current?.has_dogs == false { <LoadSample/> }
+  </div>
+}
+
+view LoadSample() {
   <button
     on.click={
       detail = "The log is never erased, so the sample stays. Use it on a trial copy of the app."

@@ -11,6 +11,10 @@ pub fn day(date: time.Date) -> Text {
 
 pub fn day_and_clock(local: LocalTime) -> Text { "{day(local.date)}, {clock(local)}" }
 
+pub fn weekday_and_clock(local: LocalTime) -> Text {
+  "{locale.weekday_name(local.date.weekday(), short: true)} {clock(local)}"
+}
+
 // Long waits stay in hours, so that any two can be compared at a glance.
 pub fn short(length: Duration) -> Text {
   (hours, minutes) = (length / 1h, length / 1m % 60)

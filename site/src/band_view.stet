@@ -1,0 +1,108 @@
+// The parts of the graphic: the days along its top, a dog's band, and the key.
+import locale
+import ../../src/bands { Axis, Band, Cut, Piece }
+import ./times
+
+// The longer a stretch is, the darker it's drawn.
+table Shade | least: Duration | label: Str {
+  short     | 0h              | "Under 12 hours"
+  long      | 12h             | "12 to 24"
+  day       | 24h             | "24 to 48"
+  days      | 48h             | "48 or more"
+}
+
+fn shade_of(length: Duration) -> Shade {
+  Shade.all.last_where(it => it.least <= length) else :short
+}
+
+expect [719m, 12h, 1439m, 24h, 2879m, 48h].map(shade_of)
+  == [:short, :long, :long, :day, :day, :days]
+
+fn percent(axis: Axis, minutes: Int) -> F64 {
+  (F64(minutes) * 10_000.0 / F64(axis.minutes)).round() / 100.0
+}
+
+// The days' names, and lines that run down behind all the bands in the same box.
+pub view Days(axis: Axis, with_dates: Bool = true) {
+  <div class="days" aria-hidden="true">
+    for day in axis.days key day.date {
+      <div style.width="{percent(axis, day.to - day.from)}%">
+        <b>{locale.weekday_name(day.date.weekday(), short: true)}</b>
+        if with_dates { <span>" {day.date.day}"</span> }
+      </div>
+    }
+  </div>
+}
+
+pub view NowLine(axis: Axis) {
+  if axis.now is some(now) {
+    <div class="now" aria-hidden="true"><i style.left="{percent(axis, now)}%"></i></div>
+  }
+}
+
+pub view BandView(axis: Axis, band: Band, annotated: Piece? = none) {
+  <div class="plot">
+    if annotated is some(piece) { <Annotation axis={axis} piece={piece}/> }
+    <div class="band" role="img" aria-label={summary(band)}>
+      for i, piece in band.pieces key i {
+        <span
+          class="piece shade-{shade_of(piece.length).name}"
+          style.left="{percent(axis, piece.from)}%"
+          style.width="{percent(axis, piece.to - piece.from)}%"
+          data-tip="{times.short(piece.length)} in the kennel, {period(axis, piece)}"
+        ></span>
+      }
+      for i, cut in band.cuts key i {
+        <span
+          class="cut"
+          style.left="{percent(axis, cut.from)}%"
+          style.width="{percent(axis, cut.to - cut.from)}%"
+          data-tip="{times.short(cut.length)} out with {cut.walker}, {times.day_and_clock(cut.began)}"
+        ></span>
+      }
+    </div>
+  </div>
+}
+
+fn summary(band: Band) -> Text {
+  outings = band.cuts.size.with_noun("outing", "outings")
+  worst = band.worst else return outings
+  "{outings}, and a longest stretch of {times.in_words(worst.length)}"
+}
+
+fn period(axis: Axis, piece: Piece) -> Text {
+  is_in_week = piece.began.date >= axis.first_day
+  began = if is_in_week {
+    times.weekday_and_clock(piece.began)
+  } else {
+    times.day_and_clock(piece.began)
+  }
+
+  if piece.ended is some(ended) { return "from {began} to {times.weekday_and_clock(ended)}" }
+  if axis.now is none { "from {began} to the week's end" } else { "since {began}, and counting" }
+}
+
+// The words start from whichever end of the stretch leaves them more room.
+view Annotation(axis: Axis, piece: Piece) {
+  (before, after) = (percent(axis, piece.from), percent(axis, axis.minutes - piece.to))
+  is_from_end = before > after
+
+  <p
+    class="annotation"
+    class.from-end={is_from_end}
+    style.margin-left="{if is_from_end { 0.0 } else { before }}%"
+    style.margin-right="{if is_from_end { after } else { 0.0 }}%"
+  >
+    <span><b>{times.in_words(piece.length)}</b> " {period(axis, piece)}"</span>
+  </p>
+  <div class="bracket" style.margin-left="{before}%" style.margin-right="{after}%"></div>
+}
+
+pub view Key() {
+  <ul class="key">
+    for shade in Shade.all {
+      <li><span class="swatch shade-{shade.name}"></span>{shade.label}</li>
+    }
+    <li><span class="swatch shade-short"><span class="cut"></span></span>"Outing"</li>
+  </ul>
+}
