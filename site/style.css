@@ -13,7 +13,7 @@
 }
 
 h1 { font-size: 2rem; font-weight: 700 }
-h2 { font-size: 1.35rem; font-weight: 700 }
+h2 { font: 700 1.35rem/1.25 var(--font-heading) }
 .brand { font: 700 1.25rem var(--font-heading) }
 .me { display: flex; text-decoration: none }
 .big { width: 100%; min-height: 3.25rem; font-size: 1.1rem }
@@ -34,6 +34,7 @@ del { color: var(--muted-foreground) }
 
 /* A story: a headline, its standfirst, and a graphic. */
 .lede { display: grid; gap: .75rem; max-width: 54rem }
+.lede > *, .graphic p, .graphic h2 { max-width: none; margin-block: 0 }
 .lede h1 { font-size: clamp(1.75rem, 4.4vw, 3.1rem); line-height: 1.08; letter-spacing: -.015em; overflow-wrap: anywhere }
 .lede p { color: var(--muted-foreground); font: clamp(1.05rem, 2vw, 1.25rem)/1.45 var(--font-heading) }
 .graphic { display: grid; gap: 1rem; margin-inline: 0; padding-top: .75rem; border-top: 2px solid var(--foreground) }
@@ -57,7 +58,7 @@ del { color: var(--muted-foreground) }
   .line { grid-template-columns: 1fr auto; margin-top: .35rem }
   .line > div { grid-area: 2 / 1 / 3 / 3; margin-top: -6px }
   .who, .figure { background: var(--background) }
-  .figure-title, .now { display: none }
+  .figure-title { display: none }
 }
 
 /* Handling levels */

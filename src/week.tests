@@ -124,11 +124,11 @@ test "an open front page follows a correction, and then a walk" with scenarios, 
     was = Telling { out: march(6, "12:00"), back: march(6, "13:00") }
     change = Edit.of(was, Telling { out: march(8, "06:00"), back: march(8, "07:00") })
     _ = admin.send(Server.corrections.correct(rexs_walk, change, "Wrong day"))
-    expect becomes_true(3s, () => tab.has_text(css("h1"), "Mo has waited longest: 48 hours"))
+    expect becomes_true(3s, () => tab.has_text(css("h1"), "Mo has waited longest: 48\u{a0}hours"))
     expect tab.texts(css(".annotation b")) == ["146 hours", "136 hours", "98 hours"]
 
     _ = admin.send(Server.walks.take_out(dogs["Mo"]))
-    expect becomes_true(3s, () => tab.has_text(css("h1"), "Rex has waited longest: 29 hours"))
+    expect becomes_true(3s, () => tab.has_text(css("h1"), "Rex has waited longest: 29\u{a0}hours"))
     expect tab.texts(css(".figure")) == ["29h 00m", "19h 00m", "3h 00m", "Out now"]
     expect first_band(tab) == [
       "piece left: 0% width: 75%",
@@ -146,5 +146,31 @@ test "the front page copes with no dogs, and with none waiting" with scenarios, 
     clear(admin, "Admin", :green)
     _ = admin.send(Server.walks.take_out(add_dog(admin, "Rex")))
     expect becomes_true(3s, () => tab.is_visible("No dog is waiting in a kennel"))
+  })
+}
+
+test "the panels show walks by level, and a dog that hasn't been logged back"
+    with scenarios, test_tabs {
+  play(() => {
+    Shelter { admin, dogs, .. } = second_week()
+
+    // In 6.5 days, the two Green dogs had 7 outings between them, and the others one each.
+    tab = admin.open_tab("/week")
+    expect tab.texts(css(".rate b")) == ["0.5", "0.2", "0.2"]
+    expect tab.is_visible("Choose the shelter's time zone")
+    tab.close()
+
+    _ = admin.send(Server.walks.take_out(dogs["Mo"]))
+    wait(2h)
+    later = admin.open_tab("/week")
+    expect later.texts(css(".out small, .out .wait")) == ["With Admin since 12:00 PM", "2h 00m"]
+    expect later.has_text(
+      css("body"),
+      "Mo went out with Admin 2 hours ago, and hasn't been logged back.",
+    )
+    later.click("Open the outing")
+    later.click("Fine")
+    later.click("Log Mo back")
+    expect later.is_visible("Tue, Mar 9, 12:00 PM – 2:00 PM")
   })
 }

@@ -30,3 +30,7 @@
 .key li { display: flex; align-items: center; gap: .4rem; margin: 0 }
 .swatch { position: relative; width: 1.4rem; height: 10px }
 .swatch .cut { left: calc(50% - 1.5px) }
+
+@media (max-width: 40rem) {
+  .now { display: none }
+}

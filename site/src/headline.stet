@@ -22,7 +22,8 @@ pub fn headline(week: Week) -> Text {
     "have waited"
   }
 
-  "{list_of(names)} {verb} longest: {times.in_words(longest)} without leaving the kennel"
+  length = times.in_words(longest).replace(" ", "\u{a0}")  // A line never breaks inside this.
+  "{list_of(names)} {verb} longest: {length} without leaving the kennel"
 }
 
 fn list_of(names: List<Text>) -> Text {

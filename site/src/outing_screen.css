@@ -3,4 +3,5 @@
 .revisions li:last-child { padding-bottom: 0; border-color: transparent }
 .revisions li::before { content: ""; position: absolute; top: .3rem; left: calc(-.4rem - 1px); width: .8rem; height: .8rem; border: 2px solid var(--muted-foreground); border-radius: 50%; background: var(--background) }
 .revisions .stands::before { border-color: var(--primary); background: var(--primary) }
+.revisions p { margin: 0 }
 .when { font: 700 1.25rem var(--font-heading) }

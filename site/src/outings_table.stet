@@ -57,9 +57,9 @@ pub fn span_of(entry: ShownEntry, with_day: Bool) -> Text {
 pub view OutingsTable(records: List<Record>, is_one_dog: Bool, empty: Str) {
   live columns = [
     data_table.column("began", "Out and back", searchable: false),
-    data_table.column("dog", "Dog", hidden: is_one_dog),
+    data_table.column("dog", "Dog", hidden: is_one_dog, cell_class: "card-top"),
     data_table.column("walker", "Walker"),
-    data_table.column("length", "Length", numeric: true),
+    data_table.column("length", "Length", numeric: true, cell_class: "wide-only"),
     data_table.column("mood", "How it went", filter: true),
     data_table.column("note", "Note", sortable: false, cell_class: "wrap"),
     data_table.column("entry", "Entry"),

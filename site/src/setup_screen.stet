@@ -57,7 +57,18 @@ view LoadSample() {
   </button>
 }
 
-pub view UseDeviceZone(current: Text?) {
+// Days and shifts would be hours out if a shelter were left on UTC by mistake.
+pub view ZoneReminder() {
+  live current = Server.setup.current()
+
+  if @current is some(saved) and saved.time_zone is none and saved.has_dogs {
+    <p class="alert warning">
+      <span>"These times are in UTC. " <a href="/setup">"Choose the shelter's time zone"</a></span>
+    </p>
+  }
+}
+
+view UseDeviceZone(current: Text?) {
   if locale.zone_name() is some(name) and current != name {
     <div>
       <button on.click={await Server.setup.set_time_zone(name)}>

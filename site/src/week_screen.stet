@@ -9,14 +9,16 @@ import ./badges { LevelMark, Wait }
 import ./band_view { BandView, Days, Key, NowLine }
 import ./headline { figure, headline, standfirst }
 import ./layout { Shell }
-import ./setup_screen { GettingStarted }
+import ./setup_screen { GettingStarted, ZoneReminder }
 import ./times
+import ./week_panels { OutNow, OverdueAlerts, WalksByLevel }
 
 view WeekScreen(ending: Date? = none) at "/week" in Shell {
   live week = await Server.week.ending(ending)
   live me = await Server.account.me()
 
   <title>"The week in the kennels"</title>
+  if @me.is_staff { <ZoneReminder/> }
   <Dateline week={@week}/>
   if @week.lines.is_empty() {
     <div class="empty">
@@ -29,7 +31,12 @@ view WeekScreen(ending: Date? = none) at "/week" in Shell {
       <h1>{headline(@week)}</h1>
       <p>{standfirst(@week)}</p>
     </div>
+    if @week.axis.now is not none { <OverdueAlerts lines={@week.lines}/> }
     <Graphic week={@week}/>
+    <div class="columns">
+      <WalksByLevel lines={@week.lines}/>
+      if @week.axis.now is not none { <OutNow lines={@week.lines}/> }
+    </div>
   }
 }
 
