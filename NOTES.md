@@ -4,7 +4,7 @@
 
 The brief leaves these open. Each says what the app does until the owner decides otherwise.
 
-- **Who was on a shift?** There's no rota. A shift's walkers are the people who had a dog out during it, so a qualified person who came and walked no dog isn't counted.
+- **Who was on a shift?** There's no rota. A shift's walkers are the people who took a dog out during it, so a qualified person who came and walked no dog isn't counted.
 - **May volunteers see the graphic?** Yes, once they're cleared. The report on shifts is for staff, since it shows people's clearances.
 - **Should a dog on kennel rest be in the headline?** It is, if it has waited longest, and the graphic says that it's resting.
 - **Can a walk be logged if the walker wasn't cleared at the time?** No, even by staff and even if it really happened. The dog's clock keeps running.

@@ -67,7 +67,10 @@ fn set_up_users(name: Str) -> Customer {
   Customer {
     people: [user],
     staff: [copy admin, copy clerk],  // They may see every user's data.
-    staff_only: ["/_calls/people/*", "/_calls/dogs/*", "/_calls/setup/*", "/_calls/volunteers/*"],
+    staff_only: [
+      "/_calls/people/*", "/_calls/coverage/*", "/_calls/dogs/*", "/_calls/setup/*",
+      "/_calls/volunteers/*",
+    ],
     refused: [
       (signed_out, "/_calls/account/me"),
       (newcomer, only_for_the_cleared),

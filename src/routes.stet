@@ -4,6 +4,7 @@ import server/http
 import ./account
 import ./account_mail
 import ./corrections
+import ./coverage
 import ./dogs
 import ./log
 import ./people
@@ -25,6 +26,7 @@ pub fn config() -> http.Config {
 pub fn add(edit router: backend.Router) {
   account.add_routes(edit router)
   corrections.add_routes(edit router)
+  coverage.add_routes(edit router)
   dogs.add_routes(edit router)
   log.add_routes(edit router)
   people.add_routes(edit router)

@@ -1,0 +1,95 @@
+import calls { Edit }
+import server/scenarios { TestClient, wait }
+import ./account { signed_in }
+import ./corrections { Telling, march }
+import ./dogs { add_dog, set_handling }
+import ./main { play }
+import ./volunteers { clear, cleared, volunteer_named }
+import ./walks
+
+data Fortnight { admin: TestClient, dogs: Map<Text, Text>, cys_walk: Text }
+
+fn log_for(admin: TestClient, name: Str, dog_id: Str, day: Int, out: Str, back: Str) -> Text {
+  telling = Telling { out: march(day, out), back: march(day, back) }
+  admin.send(Server.corrections.add_missed(dog_id, volunteer_named(admin, name).id, telling))
+}
+
+// It's 13:00 on Tuesday, March 16. Rex is Red and Mo is Amber, as are Cy and Bo, and Pip and Ann
+// are Green. Cy has walked Pip in every shift but these, so a qualified walker was there:
+// - Tuesday evenings: only Ann came on the 2nd, and only Bo on the 9th.
+// - Friday morning, the 5th: nobody came.
+// `cys_walk` is the one on the afternoon of the 9th.
+fn fortnight() -> Fortnight {
+  setting_up = signed_in("admin")
+  var dogs = Map<Text, Text>(), cys_walk = ""
+  cast: [(Str, Str, Level)] = [("Rex", "cy", :red), ("Mo", "bo", :amber), ("Pip", "ann", :green)]
+  for (dog, walker, level) in cast {
+    dogs[dog] = add_dog(setting_up, dog, level)
+    _ = cleared(setting_up, walker, level)
+  }
+
+  wait(15 * 24h + 4h)
+  admin = signed_in("admin")
+  for day in 1..=16 {
+    for hour in [10, 13, 17] {
+      if [(2, 17), (9, 17), (5, 10), (16, 13), (16, 17)].has((day, hour)) { continue }
+      id = log_for(admin, "cy", dogs["Pip"], day, "{hour}:00", "{hour}:30")
+      if (day, hour) == (9, 13) { cys_walk = id }
+    }
+  }
+
+  _ = log_for(admin, "ann", dogs["Pip"], 2, "16:00", "16:30")
+  _ = log_for(admin, "bo", dogs["Pip"], 9, "17:00", "17:30")
+  Fortnight { admin, dogs, cys_walk }
+}
+
+fn gaps(admin: TestClient) -> List<Text> {
+  admin.send(Server.coverage.slots()).flat_map(slot => {
+    slot.sittings
+      .filter(it => not it.stranded.is_empty())
+      .map(
+        it => Text(
+          "{it.date.day} {slot.shift.name}: {it.stranded.map(dog => copy dog.name).join(" ")}"
+        )
+      )
+  })
+}
+
+const fortnights_gaps: List<Text> = ["2 evening: Rex Mo", "9 evening: Rex", "5 morning: Rex Mo"]
+
+test "a dog is stranded when nobody on the shift was cleared for it" with scenarios {
+  play(() => {
+    Fortnight { admin, dogs, .. } = fortnight()
+    expect gaps(admin) == fortnights_gaps
+
+    // Today's changes don't rewrite the past.
+    clear(admin, "ann", :red)
+    set_handling(admin, dogs["Pip"], :red)
+    set_handling(admin, dogs["Rex"], :green, is_resting: true)
+    expect gaps(admin) == fortnights_gaps
+    expect signed_in("ann").send(Server.coverage.slots()) fails e and e.kind is :forbidden
+  })
+}
+
+test "a correction moves a walker to another shift" with scenarios {
+  play(() => {
+    Fortnight { admin, cys_walk, .. } = fortnight()
+    was = Telling { out: march(9, "13:00"), back: march(9, "13:30") }
+    change = Edit.of(was, Telling { out: march(9, "16:00"), back: march(9, "16:30") })
+    _ = admin.send(Server.corrections.correct(cys_walk, change, "Wrong time"))
+    expect gaps(admin) == ["9 afternoon: Rex Mo", "2 evening: Rex Mo", "5 morning: Rex Mo"]
+  })
+}
+
+test "a dog who is resting, or is still out from the last shift, isn't stranded" with scenarios {
+  play(() => {
+    admin = signed_in("admin")
+    clear(admin, "Admin", :red)
+    (rex, mo, _) =
+      (add_dog(admin, "Rex", :red), add_dog(admin, "Mo", :red), add_dog(admin, "Bea", :red))
+    set_handling(admin, mo, :red, is_resting: true)
+    _ = admin.send(Server.walks.take_out(rex))
+    wait(7h)
+    expect gaps(admin) == ["1 afternoon: Bea"]
+  })
+}
