@@ -33,10 +33,10 @@ del { color: var(--muted-foreground) }
 .choices label:has(:checked) { border-color: var(--foreground); background: var(--muted); font-weight: 600 }
 
 /* A story: a headline, its standfirst, and a graphic. */
-.lede { display: grid; gap: .75rem; max-width: 54rem }
+.lede { display: grid; gap: .75rem; max-width: 58rem; padding-bottom: .75rem }
 .lede > *, .graphic p, .graphic h2 { max-width: none; margin-block: 0 }
 .lede h1 { font-size: clamp(1.75rem, 4.4vw, 3.1rem); line-height: 1.08; letter-spacing: -.015em; overflow-wrap: anywhere }
-.lede p { color: var(--muted-foreground); font: clamp(1.05rem, 2vw, 1.25rem)/1.45 var(--font-heading) }
+.lede h1 + p { color: var(--muted-foreground); font: clamp(1.05rem, 2vw, 1.25rem)/1.45 var(--font-heading) }
 .graphic { display: grid; gap: 1rem; margin-inline: 0; padding-top: .75rem; border-top: 2px solid var(--foreground) }
 .graphic figcaption { display: flex; flex-wrap: wrap; align-items: baseline; justify-content: space-between; gap: .5rem 2rem; color: inherit }
 .source { color: var(--muted-foreground); font-size: .8rem }

@@ -11,6 +11,9 @@ import ./stay { Stay }
 
 const weeks = 4
 
+// Monday is 1.
+pub type Weekday = Int where 1 <= it <= 7
+
 // `clearance` is the one that they had then.
 pub data Walker { key id: Text, name: Text, clearance: Level? }
 pub data StrandedDog { key id: Text, name: Text, level: Level }
@@ -26,7 +29,7 @@ pub data Sitting {
 
 // A shift that comes round each week, such as Tuesday evening, with its last four finished
 // sittings, earliest first.
-pub data Slot { weekday: Int, shift: Shift, sittings: List<Sitting> }
+pub data Slot { weekday: Weekday, shift: Shift, sittings: List<Sitting> }
 
 // The slots are in the week's order, from Monday morning.
 export query slots(staff: Staff, db: State, now: Now) -> List<Slot> {

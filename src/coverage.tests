@@ -1,4 +1,5 @@
 import calls { Edit }
+import test_tabs { css }
 import server/scenarios { TestClient, wait }
 import ./account { signed_in }
 import ./corrections { Telling, march }
@@ -91,5 +92,34 @@ test "a dog who is resting, or is still out from the last shift, isn't stranded"
     _ = admin.send(Server.walks.take_out(rex))
     wait(7h)
     expect gaps(admin) == ["1 afternoon: Bea"]
+  })
+}
+
+test "the report names the worst shift, and shows who was there" with scenarios, test_tabs {
+  play(() => {
+    tab = fortnight().admin.open_tab("/shifts")
+
+    // There have been 15 days of three shifts and this morning, less the morning that the dogs
+    // came.
+    expect tab.texts(css(".lede h1, .lede h1 + p")) == [
+      "Tuesday evenings keep leaving difficult dogs without a qualified walker",
+      "In 3 of the last 45 shifts, an Amber or Red dog stayed in because nobody there was cleared for it.",
+    ]
+    expect tab.texts(css(".count")) == ["2 of 2", "1 of 2"]
+    expect ["unqualified", "nobody", "covered"].map(mark => tab.count(css(".grid .mark-{mark}")))
+      == [2, 1, 42]
+    expect tab.texts(css(".sitting a")) == ["Tue, Mar 9", "Tue, Mar 2"]
+    expect tab.texts(css(".sitting .level")) == ["bo", "Rex", "ann", "Rex", "Mo"]
+
+    tab.click("Friday mornings: 1 of 2")
+    expect tab.texts(css(".sitting .muted")) == ["Covered", "Nobody walked"]
+  })
+}
+
+test "the report says when it has nothing to go on" with scenarios, test_tabs {
+  play(() => {
+    expect signed_in("admin")
+      .open_tab("/shifts")
+      .is_visible("No shift has had a difficult dog to walk yet")
   })
 }

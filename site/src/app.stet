@@ -11,6 +11,7 @@ import ./outing_screen
 import ./people_screen
 import ./reset_screens
 import ./setup_screen
+import ./shifts_screen
 import ./sign_in { SignInForm }
 import ./volunteer_screen
 import ./volunteers_screen

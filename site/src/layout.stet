@@ -52,6 +52,9 @@ pub view Shell(children: view()) in Layout {
           <a href="/log" aria-current={current("log")}><Icon name={icons.notebook_pen}/>"Log"</a>
         }
         if @me.is_staff {
+          <a href="/shifts" aria-current={current("shifts")}>
+            <Icon name={icons.calendar_clock}/>"Shifts"
+          </a>
           <a href="/dogs" aria-current={current("dogs")}><Icon name={icons.dog}/>"Dogs"</a>
           <a href="/team" aria-current={current("team")}><Icon name={icons.users}/>"Team"</a>
         }

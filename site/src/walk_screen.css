@@ -3,7 +3,7 @@
 .phone > *, .ticket p, .ticket h1 { margin-block: 0 }
 .ticket > :global(form) { margin-block: 0 }
 .phone > h2 { margin-top: 1rem }
-.clearance { text-align: center }
+.clearance { display: flex; justify-content: center; gap: .5em }
 
 .ticket { --gap: .9rem; border-top: 4px solid var(--primary-text); overflow-wrap: anywhere }
 .ticket.is-out { border-top-color: var(--green) }
@@ -17,5 +17,5 @@
 .advice { font: 1.1rem/1.45 var(--font-heading) }
 .last { color: var(--muted-foreground) }
 
-.list li { flex-wrap: nowrap }
+.list li { flex-wrap: nowrap; align-items: center; gap: .6rem }
 .list li > div { flex: 1; min-width: 0; overflow-wrap: anywhere }

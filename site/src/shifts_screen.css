@@ -1,0 +1,31 @@
+.report { display: grid; grid-template-columns: minmax(0, 3fr) minmax(0, 2fr); align-items: start; gap: 2rem 2.5rem }
+.report > * { margin-block: 0 }
+
+.grid { display: grid; grid-template-columns: 2.6rem repeat(3, minmax(0, 1fr)); align-items: center; gap: 4px }
+.shift { display: grid; padding-inline: .6rem }
+.shift small { color: var(--muted-foreground) }
+.cell { display: flex; flex-wrap: wrap; align-items: center; justify-content: space-between; gap: .1rem .5rem; height: 3.1rem; padding: .3rem .6rem; border-radius: 3px; background: var(--muted); cursor: pointer }
+.cell.recurs { background: color-mix(in srgb, var(--red) 14%, var(--background)) }
+.cell:hover, .cell[aria-pressed=true] { box-shadow: inset 0 0 0 2px var(--foreground) }
+.count { color: var(--muted-foreground); font-size: .85rem }
+.recurs .count { color: var(--red); font-weight: 700 }
+
+.marks { display: flex; gap: 3px }
+.mark { flex: none; width: 1rem; height: 1rem; print-color-adjust: exact }
+.mark-unqualified { background: var(--red) }
+.mark-nobody { border: 3px solid var(--red) }
+.mark-covered { background: light-dark(#d3c9b6, #5b5347) }
+.mark-blank { border: 1px dashed var(--input) }
+
+.legend { display: flex; flex-wrap: wrap; gap: .35rem 1.1rem; margin: 0; padding: 0; font-size: .8rem; list-style: none }
+.legend li, .when { display: flex; align-items: center; gap: .5rem; margin: 0 }
+
+.sitting { display: grid; gap: .4rem; margin: 0; padding-top: .9rem; border-top: 1px solid var(--border) }
+.when a { color: inherit; font-weight: 700 }
+.names { display: grid; grid-template-columns: 4.5rem 1fr; align-items: baseline }
+.names small { color: var(--muted-foreground) }
+.names > span { display: flex; flex-wrap: wrap; gap: .1rem .9rem }
+
+@media (max-width: 56rem) {
+  .report { grid-template-columns: minmax(0, 1fr) }
+}
