@@ -2,10 +2,11 @@
 // test the user themselves.
 import calls
 import server/backend { Staff, Tx, User }
+import server/private_rows
 import ./dog { Dog }
 import ./outing { Outing }
 import ./roles { Role }
-import ./state { State, UserName }
+import ./state { Note, State, UserName }
 import ./stay { Stay }
 
 // Someone who may see the dogs and the log. Only this module can make one, so a query can't skip
@@ -106,4 +107,14 @@ pub fn people(db: State, _: Staff) -> Map<Text, UserName> { db.names.all().to_ma
 // Returns their name.
 pub fn person(db: State, _: Staff, id: Str) -> Text {
   db.names.get(id) else fail calls.not_found("There's no such volunteer.")
+}
+
+// Notes belong to the staff as a whole, and not to whoever wrote them.
+pub const notes_owner = "staff"
+
+// This is the only way to look inside a note, as main.stet claims, and it takes a `Staff`.
+pub fn notes_about(db: State, _: Staff, person_id: Str) -> List<(Text, Note)> {
+  reader = private_rows.read_as(notes_owner)
+  rows = db.notes.all().under(person_id).to_list()
+  rows.filter_map(((key, stored)) => (copy key.1, copy (try stored.read(reader))))
 }

@@ -7,6 +7,7 @@ import ./corrections
 import ./coverage
 import ./dogs
 import ./log
+import ./notes
 import ./people
 import ./reset
 import ./setup
@@ -29,6 +30,7 @@ pub fn add(edit router: backend.Router) {
   coverage.add_routes(edit router)
   dogs.add_routes(edit router)
   log.add_routes(edit router)
+  notes.add_routes(edit router)
   people.add_routes(edit router)
   reset.add_routes(edit router)
   setup.add_routes(edit router)

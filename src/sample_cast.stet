@@ -3,7 +3,7 @@ import ../share/levels { Level }
 import ../share/moods { Mood }
 import ../share/shifts { Shift }
 import ./dog { DogName, Kennel, Remark }
-import ./state { UserName }
+import ./state { NoteText, UserName }
 
 // `charm` is how likely a walker is to pick the dog. Nobody has for the last `missed_hours`.
 pub table SampleDog | title: DogName | kennel: Kennel | level: Level | charm: Int | days_here: Int
@@ -77,4 +77,11 @@ pub table remarks(mood: Mood) -> List<Remark> {
   :fine    => ["Pulled at first, then settled.", "A quick loop, in the rain.", "Drank plenty after."]
   :nervous => ["Took a while to leave the kennel.", "Spooked by a truck.", "Wouldn't take treats."]
   :hard    => ["Barked at a dog by the gate.", "Grabbed the lead, so we came back early."]
+}
+
+pub table SampleWalker.staff_note(self) -> NoteText? {
+  :hana  => "Shadowed two Amber walks and did well. Clearing her would help Tuesday and Thursday evenings."
+  :jonah => "Very patient with Juniper. Has asked about the Red course."
+  :walt  => "Recovering from a shoulder injury, so keep him on Green for now."
+  else   => none
 }

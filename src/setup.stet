@@ -7,6 +7,7 @@ import ./clashes
 import ./dog { Dog, Handling }
 import ./history { History }
 import ./logbook
+import ./notes
 import ./sample_cast { SampleDog, SampleWalker }
 import ./sample_weeks
 import ./state { State }
@@ -39,7 +40,7 @@ export mutation load_sample(_: Staff, edit db: State, edit tx: Tx, device_zone: 
   }
 
   calendar = db.calendar(tx.now)
-  for walker in SampleWalker.all { add_sample_walker(edit db, walker) }
+  for walker in SampleWalker.all { add_sample_walker(edit db, edit tx, walker) }
   for dog in SampleDog.all { add_sample_dog(edit db, dog, calendar.now) }
   spec start = db
   for outing in sample_weeks.outings(calendar) {
@@ -51,10 +52,11 @@ export mutation load_sample(_: Staff, edit db: State, edit tx: Tx, device_zone: 
 }
 
 // They have no account, so nobody can sign in as them.
-fn add_sample_walker(edit db: State, walker: SampleWalker) {
+fn add_sample_walker(edit db: State, edit tx: Tx, walker: SampleWalker) {
   id = sample_weeks.walker_id(walker)
   db.names.put(id, walker.full_name)
   db.clearances.put(id, History<Level?> { first: walker.level })
+  if walker.staff_note() is some(text) { notes.write(edit db, edit tx, id, text) }
 }
 
 fn add_sample_dog(edit db: State, dog: SampleDog, now: Moment) {

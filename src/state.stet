@@ -1,6 +1,7 @@
 // What the server saves, and the rules that it follows. Rows are held in memory, and each change is
 // synced to a log on disk before the reply is sent.
 import server/members
+import server/private_rows { Private }
 import server/saved_state
 import server/store
 import ../share/levels { Level }
@@ -15,6 +16,12 @@ import ./roles { Role }
 // A form shows the message that follows each `where`.
 pub type UserName = Text
   where not it.is_blank() and it.char_count() <= 100, "Enter a name of up to 100 characters."
+
+pub type NoteText = Text
+  where not it.is_blank() and it.char_count() <= 2_000, "Enter a note of up to 2,000 characters."
+
+// What staff have written about a volunteer.
+pub data Note { text: NoteText, by: Text, at: Moment }
 
 // `open_with` finds the outing that a walker is on. One that was struck out keeps its first time in
 // `began`, so that it stays in that day's log.
@@ -36,6 +43,7 @@ pub type State {
   // By user id. Show these to others, and not email addresses.
   pub names: store.Table<Text, UserName> = store.Table(),
   pub clearances: store.Table<Text, History<Level?>> = store.Table(),  // by user id
+  pub notes: store.Table<(Text, Text), Private<Note>> = store.Table(),  // by user id and id
   pub dogs: store.Table<Text, Dog> = store.Table(),  // by id
   pub outings: store.Table<Text, Outing, store.InMemory, OutingIndexes> = store.Table(),  // by id
   pub time_zone: Text? = none,
@@ -71,7 +79,7 @@ pub State is saved_state.Stored {
   // This runs after every change, whichever mutation, job or sign-up made it. If a rule is broken,
   // nothing is saved.
   fn rules(before: State, after: State, edit tx: saved_state.Tx) {
-    State { names, clearances, dogs, outings, time_zone } = after
+    State { names, clearances, notes, dogs, outings, time_zone } = after
     is_staff = tx.role >= Role.staff.rank()
 
     only_own_name = names.all_changes(before.names, (member_id, _, _) => member_id == tx.user_id)
@@ -80,6 +88,10 @@ pub State is saved_state.Stored {
     only_staff_clear = clearances.all_changes(before.clearances, (_, _, _) => is_staff)
     kept_clearances = tx.keeps_rule("only staff change a clearance", only_staff_clear)
     proved require kept_clearances
+
+    only_staff_note = notes.all_changes(before.notes, (_, _, _) => is_staff)
+    kept_notes = tx.keeps_rule("only staff write or delete a note", only_staff_note)
+    proved require kept_notes
 
     only_staff_edit_dogs = dogs.all_changes(before.dogs, (_, _, _) => is_staff)
     kept_dogs = tx.keeps_rule("only staff change a dog's details", only_staff_edit_dogs)

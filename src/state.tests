@@ -70,6 +70,13 @@ test "only staff change a clearance" {
     == "only staff change a clearance"
 }
 
+test "only staff write or delete a note" {
+  note = Private("staff", Note { text: "Splendid.", by: "ann", at: noon })
+  expect broken_by("sam", db => db.notes.put(("ann", "1"), note)) is none
+  expect broken_by("ann", db => db.notes.put(("ann", "1"), note))
+    == "only staff write or delete a note"
+}
+
 test "only staff change the time zone" {
   expect broken_by("sam", db => db.time_zone = "Asia/Tokyo") is none
   expect broken_by("ann", db => db.time_zone = "Asia/Tokyo") == "only staff change the time zone"

@@ -1,15 +1,18 @@
 // What staff know about one volunteer.
 import calls
 import ../../share/levels { Level }
+import ../../src/notes
 import ../../src/people
 import ../../src/volunteers { ClearanceChange, Volunteer }
 import ./badges { ClearanceBadge }
 import ./layout { Shell }
+import ./staff_notes { StaffNotes }
 import ./times
 import ./volunteers_screen { account_of }
 
 view VolunteerScreen(id: Text) at "/team/{id}" in Shell {
   live file = await Server.volunteers.file(id)
+  live notes = await Server.notes.about(id)
   live accounts = await Server.people.list()
 
   <title>{@file.volunteer.name}</title>
@@ -20,6 +23,7 @@ view VolunteerScreen(id: Text) at "/team/{id}" in Shell {
       <ClearancePicker volunteer={@file.volunteer}/>
       <ClearanceHistory changes={@file.changes}/>
     </section>
+    <section><StaffNotes person_id={id} notes={@notes}/></section>
   </div>
 }
 
