@@ -46,7 +46,7 @@ del { color: var(--muted-foreground) }
 .line { position: relative; display: grid; grid-template-columns: var(--before-band) 1fr var(--after-band); align-items: end }
 .who, .figure { font-size: .875rem; line-height: 24px }
 .who { display: flex; align-items: center; gap: .45rem; min-width: 0; padding-right: .5rem; white-space: nowrap }
-.who b, .who a { overflow: hidden; color: inherit; font-weight: 500; text-decoration: none; text-overflow: ellipsis }
+.who a { overflow: hidden; color: inherit; font-weight: 500; text-decoration: none; text-overflow: ellipsis }
 .who a:hover { text-decoration: underline }
 .who small { color: var(--muted-foreground) }
 .figure { text-align: right }

@@ -31,6 +31,8 @@ pub fn dog(db: State, _: Viewer, id: Str) -> Dog {
   db.dogs.get(id) else fail calls.not_found("There's no such dog.")
 }
 
+pub fn stay(db: State, viewer: Viewer, id: Str) -> Stay { stay_of(db, id, dog(db, viewer, id)) }
+
 // The dogs who were in the shelter at any time from `since` on.
 pub fn stays(db: State, _: Viewer, since: Moment) -> List<Stay> {
   db.dogs.all()
@@ -61,6 +63,10 @@ pub fn dog_to_change(db: State, _: Staff, id: Str) -> Dog {
 
 pub fn outing(db: State, _: Viewer, id: Str) -> Outing {
   db.outings.get(id) else fail calls.not_found("There's no such outing.")
+}
+
+pub fn outings_of(db: State, _: Viewer, dog_id: Str) -> List<(Text, Outing)> {
+  db.outings.all_with_key(it => it.dog, dog_id).to_list()
 }
 
 // The outings that began from `from` until just before `to`, earliest first.

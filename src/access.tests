@@ -19,6 +19,7 @@ test "each route keeps users apart" with scenarios {
     :shared("/_calls/reset/*"),
     :shared_input("/_calls/corrections/add_missed", "dog_id"),
     :shared("/_calls/corrections/choices"),
+    :shared("/_calls/dog_file/get"),
     :shared("/_calls/log/*"),
     :shared("/_calls/walks/board"),
     :shared("/_calls/walks/take_out"),

@@ -23,6 +23,10 @@ pub fn Window.new(calendar: Calendar, last_day: Date) -> Window {
   }
 }
 
+pub fn Window.week_before(self, calendar: Calendar) -> Window {
+  Window(calendar, days_after(@last_day, -7))
+}
+
 fn Window.place(self, moment: Moment) -> Int { max(moment - @from, 0s) / 1m }
 
 // A day has 23 or 25 hours when the clocks change, so each has its own place.

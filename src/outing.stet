@@ -34,6 +34,9 @@ pub fn Outing.standing(self) -> Entry? {
   if @corrections.last() is some(latest) { latest.entry } else { @original }
 }
 
+// When it's listed. One that was struck out keeps its first time, so that it stays in the log.
+pub fn Outing.began(self) -> Moment { @standing()?.out_at else @original.out_at }
+
 // Whether the dog is still out. An outing can't be corrected into that state.
 pub fn Outing.is_open(self) -> Bool { @corrections.is_empty() and @original.back is none }
 

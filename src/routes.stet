@@ -5,6 +5,7 @@ import ./account
 import ./account_mail
 import ./corrections
 import ./coverage
+import ./dog_file
 import ./dogs
 import ./log
 import ./notes
@@ -28,6 +29,7 @@ pub fn add(edit router: backend.Router) {
   account.add_routes(edit router)
   corrections.add_routes(edit router)
   coverage.add_routes(edit router)
+  dog_file.add_routes(edit router)
   dogs.add_routes(edit router)
   log.add_routes(edit router)
   notes.add_routes(edit router)

@@ -23,8 +23,7 @@ pub type NoteText = Text
 // What staff have written about a volunteer.
 pub data Note { text: NoteText, by: Text, at: Moment }
 
-// `open_with` finds the outing that a walker is on. One that was struck out keeps its first time in
-// `began`, so that it stays in that day's log.
+// `open_with` finds the outing that a walker is on.
 pub data OutingIndexes {
   dog: store.Index<Text>,
   open_with: store.Index<Text>,
@@ -34,7 +33,7 @@ pub data OutingIndexes {
 pub OutingIndexes is store.Indexes<Text, Outing> {
   fn add_keys(edit self, _id: Text, outing: Outing) {
     @dog.add(outing.dog_id)
-    @began.add(outing.standing()?.out_at else outing.original.out_at)
+    @began.add(outing.began())
     if outing.is_open() { @open_with.add(outing.walker_id) }
   }
 }

@@ -106,7 +106,7 @@ test "each volunteer is offered the longest-waiting dog that they may take"
     (admin, _) = open_shelter()
     amber = cleared(admin, "ann", :amber).open_tab("/")
     expect amber.texts(css("h1")) == ["Mo"] and amber.texts(css(".clock .wait")) == ["26h 00m"]
-    expect amber.texts(css(".available b")) == ["Pip"]
+    expect amber.texts(css(".available a")) == ["Pip"]
     expect amber.texts(css(".unavailable small")) == ["Needs Red clearance", "On kennel rest"]
     expect amber.texts(css(".list .wait")) == ["2h 00m", "30h 00m", "5h 00m"]
     expect cleared(admin, "bo", :green).open_tab("/").texts(css("h1")) == ["Pip"]

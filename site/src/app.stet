@@ -5,6 +5,7 @@ import site
 import ../../src/account
 import ./layout { Layout, Masthead, Shell }
 import ./account_screen
+import ./dog_screen
 import ./dogs_screen
 import ./log_screen
 import ./outing_screen

@@ -47,6 +47,7 @@ view DogsScreen() at "/dogs" in Shell {
   <DataTable table={@table} label="Dogs" empty="No dogs yet. A dog's clock starts when you add it.">
     view cell(row, field) {
       match field {
+        "name" => <a href="/dogs/{row.id}">{row.name}</a>
         "level" => <LevelBadge level={row.level}/>
         "actions" => <button
           class="small"

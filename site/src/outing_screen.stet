@@ -15,7 +15,7 @@ view OutingScreen(id: Text) at "/log/{id}" in Shell {
   <div class="stack column">
     <hgroup>
       <p class="kicker">"Outing"</p>
-      <h1>"{@record.dog} with {@record.walker}"</h1>
+      <h1><a href="/dogs/{@record.dog_id}">{@record.dog}</a> " with {@record.walker}"</h1>
     </hgroup>
     <ol class="revisions">
       <RevisionItem

@@ -19,3 +19,4 @@
 
 .list li { flex-wrap: nowrap; align-items: center; gap: .6rem }
 .list li > div { flex: 1; min-width: 0; overflow-wrap: anywhere }
+.list a { color: inherit; font-weight: 600; text-decoration: none }

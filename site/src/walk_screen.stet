@@ -73,7 +73,7 @@ view DogRow(dog: Card, remark: Str, children: view()) {
   <li>
     <LevelMark level={dog.level}/>
     <div>
-      <b>{dog.name}</b>
+      <a href="/dogs/{dog.id}">{dog.name}</a>
       <small>
         if remark.is_empty() { "Kennel {dog.kennel}" } else { {remark} }
       </small>

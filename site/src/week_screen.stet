@@ -97,7 +97,7 @@ view DogLine(week: Week, line: Line) {
   <div class="line" class.is-annotated={line.is_annotated}>
     <p class="who">
       <LevelMark level={dog.level}/>
-      <b>{dog.name}</b>
+      <a href="/dogs/{dog.id}">{dog.name}</a>
       <small>
         if dog.is_resting and week.axis.now is not none { "resting" } else { {dog.kennel} }
       </small>
