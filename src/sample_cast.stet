@@ -8,22 +8,22 @@ import ./state { NoteText, UserName }
 // `charm` is how likely a walker is to pick the dog. Nobody has for the last `missed_hours`.
 pub table SampleDog | title: DogName | kennel: Kennel | level: Level | charm: Int | days_here: Int
     | missed_hours: Int {
-  biscuit | "Biscuit" | "A1" | :green | 60 | 40  | 0
-  waffles | "Waffles" | "A2" | :green | 40 | 26  | 0
-  poppy   | "Poppy"   | "A3" | :green | 30 | 19  | 0
-  moose   | "Moose"   | "A4" | :amber | 14 | 52  | 0
-  olive   | "Olive"   | "A5" | :green | 14 | 33  | 0
-  ziggy   | "Ziggy"   | "A6" | :green | 20 | 4   | 0
-  hazel   | "Hazel"   | "B1" | :green | 9  | 45  | 0
-  tank    | "Tank"    | "B2" | :red   | 14 | 90  | 0
-  pepper  | "Pepper"  | "B3" | :amber | 11 | 38  | 0
-  otis    | "Otis"    | "B4" | :green | 7  | 61  | 0
-  luna    | "Luna"    | "B5" | :amber | 9  | 24  | 0
-  scout   | "Scout"   | "B6" | :green | 10 | 12  | 0
-  mabel   | "Mabel"   | "C1" | :green | 5  | 70  | 0
-  rocco   | "Rocco"   | "C2" | :red   | 9  | 120 | 38
-  fern    | "Fern"    | "C3" | :amber | 5  | 30  | 26
-  juniper | "Juniper" | "C4" | :amber | 3  | 84  | 66
+  biscuit | "Biscuit" | "A1" | :green | 60 | 34 | 0
+  waffles | "Waffles" | "A2" | :green | 40 | 26 | 0
+  poppy   | "Poppy"   | "A3" | :green | 30 | 19 | 0
+  moose   | "Moose"   | "A4" | :amber | 14 | 34 | 0
+  olive   | "Olive"   | "A5" | :green | 14 | 33 | 0
+  ziggy   | "Ziggy"   | "A6" | :green | 20 | 4  | 0
+  hazel   | "Hazel"   | "B1" | :green | 9  | 34 | 0
+  tank    | "Tank"    | "B2" | :red   | 14 | 34 | 0
+  pepper  | "Pepper"  | "B3" | :amber | 11 | 34 | 0
+  otis    | "Otis"    | "B4" | :green | 7  | 34 | 0
+  luna    | "Luna"    | "B5" | :amber | 9  | 24 | 0
+  scout   | "Scout"   | "B6" | :green | 10 | 12 | 0
+  mabel   | "Mabel"   | "C1" | :green | 5  | 34 | 0
+  rocco   | "Rocco"   | "C2" | :red   | 9  | 34 | 38
+  fern    | "Fern"    | "C3" | :amber | 5  | 30 | 26
+  juniper | "Juniper" | "C4" | :amber | 3  | 34 | 66
 }
 
 pub table SampleDog.advice(self) -> Remark {

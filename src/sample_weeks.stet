@@ -8,7 +8,10 @@ import ./calendar { Calendar }
 import ./outing { Correction, Entry, Outing, Return }
 import ./sample_cast { crew, remarks, SampleDog, SampleWalker }
 
-const days_of_history = 30
+// No sample dog arrived before this, or its band would begin with weeks that nobody logged.
+const days_of_history = 34
+
+expect SampleDog.all.all(dog => dog.days_here <= days_of_history)
 
 pub fn dog_id(dog: SampleDog) -> Text { "sample-{dog.name}" }
 pub fn walker_id(walker: SampleWalker) -> Text { "sample-{walker.name}" }

@@ -1,10 +1,11 @@
 import test_tabs { css }
-import server/scenarios
+import server/scenarios { wait }
 import ./account { signed_in }
 import ./main { play }
 import ./volunteers { cleared }
 import ./dogs
 import ./walks
+import ./week
 
 test "staff choose the shelter's time zone, which has to exist" with scenarios, test_tabs {
   play(() => {
@@ -31,5 +32,18 @@ test "staff load the sample once, and its shy dog is the first to be offered"
     expect admin.send(Server.dogs.list()).size == 16
     expect ann.send(Server.walks.board()).offered?.name == "Juniper"
     expect admin.send(Server.setup.load_sample(none)) fails e and e.kind is :invalid
+  })
+}
+
+test "the sample obeys the rules at any time of day, in any zone" with scenarios {
+  set_time_limit(2m)
+  (later, zone) =
+    each((190m, "UTC"), (910m, "UTC"), (14 * 24h + 5h, "America/New_York"), (1h, "Asia/Kolkata"))
+  play(() => {
+    wait(later)
+    admin = signed_in("admin")
+    admin.send(Server.setup.load_sample(zone))
+    expect admin.send(Server.setup.current()).time_zone == zone
+    expect admin.send(Server.week.ending(none)).lines.size == 16
   })
 }
