@@ -160,6 +160,20 @@ test "a tap by mistake is taken back, and the clock carries on" with scenarios, 
   })
 }
 
+test "someone who forgot to log a dog back is led on to correct the time"
+    with scenarios, test_tabs {
+  play(() => {
+    Scene { bo, rex, .. } = after_one_walk()
+    outing = bo.send(Server.walks.take_out(rex))
+    wait(3h)
+    tab = bo.open_tab("/walk")
+    expect tab.is_visible("Did Rex come back earlier? Log it now, and then correct the time.")
+    tab.click("Great")
+    tab.click("Log Rex back")
+    expect tab.address() == "/log/{outing}" and tab.is_visible("Correct")
+  })
+}
+
 test "staff add a walk that a volunteer forgot to log" with scenarios, test_tabs {
   play(() => {
     Scene { admin, bo, .. } = after_one_walk()

@@ -1,6 +1,6 @@
 // One outing: its original entry, and each correction since.
-import ../../src/corrections { Telling, Version }
-import ../../src/log { Record, Revision }
+import ../../src/corrections { Version }
+import ../../src/log { Record, Revision, ShownEntry }
 import ./badges { MoodBadge }
 import ./correction_forms { CorrectDialog, StrikeDialog }
 import ./layout { Shell }
@@ -32,12 +32,12 @@ view OutingScreen(id: Text) at "/log/{id}" in Shell {
       }
     </ol>
     if @record.may_change and @record.standing is some(entry) {
-      <Actions record={@record} telling={entry.telling}/>
+      <Actions record={@record} entry={entry}/>
     }
   </div>
 }
 
-view Actions(record: Record, telling: Telling?) {
+view Actions(record: Record, entry: ShownEntry) {
   var is_correcting = false
   var is_striking = false
   live version = Version {
@@ -47,7 +47,7 @@ view Actions(record: Record, telling: Telling?) {
   }
 
   if record.is_open {
-    <div class="card"><ReturnForm id={record.id} name={record.dog}/></div>
+    <div class="card"><ReturnForm id={record.id} name={record.dog} length={entry.length}/></div>
   }
   <div class="row">
     if not record.is_open {
@@ -55,7 +55,7 @@ view Actions(record: Record, telling: Telling?) {
     }
     <button on.click={@is_striking = true}>"Strike out"</button>
   </div>
-  if @is_correcting and telling is some(saved) {
+  if @is_correcting and entry.telling is some(saved) {
     <CorrectDialog id={record.id} telling={saved} on.close={@is_correcting = false}/>
   }
   if @is_striking {

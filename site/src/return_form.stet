@@ -1,15 +1,26 @@
 // The form that logs a dog back, with how it went.
+import router
 import widgets/toasts
 import ../../share/moods { Mood }
 import ../../src/walks
 
-pub view ReturnForm(id: Text, name: Text) {
+// After this long, someone has probably forgotten to log the dog back. It would then look as if it
+// were still having a lovely time, while it waits in its kennel.
+pub fn is_overdue(length: Duration) -> Bool { length >= 2h }
+
+pub view ReturnForm(id: Text, name: Text, length: Duration) {
   <form
     on.submit={
       await Server.walks.bring_back(id, form)
       toasts.show("{name} is back in the kennel. Thank you!", kind: :success)
+      if is_overdue(length) { router.push("/log/{id}") }
     }
   >
+    if is_overdue(length) {
+      <p class="alert warning">
+        "Did {name} come back earlier? Log it now, and then correct the time."
+      </p>
+    }
     <fieldset name="mood" class="choices">
       <legend>"How did it go?"</legend>
       for mood in Mood.all {

@@ -111,7 +111,7 @@ view OnTheWalk(dog: Card, trip: Trip) {
       <span>" since {times.clock(trip.since)}"</span>
     </p>
     <Advice dog={dog}/>
-    <ReturnForm id={trip.id} name={dog.name}/>
+    <ReturnForm id={trip.id} name={dog.name} length={trip.length}/>
   </article>
   <button class="ghost" on.click={await take_back(dog.name, trip.id)}>
     "We didn't go out after all"

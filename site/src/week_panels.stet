@@ -3,14 +3,12 @@ import ../../share/levels { Level }
 import ../../src/cards { Card, Trip }
 import ../../src/week { Line }
 import ./badges { LevelBadge }
+import ./return_form { is_overdue }
 import ./times
-
-// A dog that nobody logs back would look as if it were still having a lovely time.
-const overdue_after = 2h
 
 pub view OverdueAlerts(lines: List<Line>) {
   for line in lines {
-    if line.dog.status is :out(trip) and trip.length >= overdue_after {
+    if line.dog.status is :out(trip) and is_overdue(trip.length) {
       <p class="alert warning">
         <span>
           "{line.dog.name} went out with {trip.walker} {times.in_words(trip.length)} ago, and hasn't been logged back. "
