@@ -15,6 +15,7 @@
 h1 { font-size: 2rem; font-weight: 700 }
 h2 { font: 700 1.35rem/1.25 var(--font-heading) }
 .brand { font: 700 1.25rem var(--font-heading) }
+.empty { gap: .75rem }
 .me { display: flex; text-decoration: none }
 .big { width: 100%; min-height: 3.25rem; font-size: 1.1rem }
 .column { width: 100%; max-width: 36rem; margin-inline: auto; --gap: 1.5rem }
@@ -72,10 +73,12 @@ del { color: var(--muted-foreground) }
 .segmented button { gap: .4em }
 
 /* Signing in */
-.masthead { padding-block: 2rem 1rem; border-bottom: 3px double; font-family: var(--font-heading); text-align: center }
+.masthead { margin-bottom: 2rem; padding-block: 2rem 1rem; border-bottom: 3px double; font-family: var(--font-heading); text-align: center }
+.masthead p { max-width: none; margin: 0 }
 .masthead p:first-child { display: flex; align-items: center; justify-content: center; gap: .3em; font-size: clamp(2rem, 9vw, 3rem); font-weight: 700 }
 .masthead svg { width: .8em; height: .8em; color: var(--primary-text) }
 .masthead p:last-child { color: var(--muted-foreground); font-size: 1.1rem; font-style: italic }
+.sign-in button { width: 100%; min-height: 2.5rem }
 .sign-in { width: 100%; max-width: 24rem; margin-inline: auto }
 .signed-out { visibility: hidden }
 .sign-in-again { width: 26rem; border: 0; background: none; box-shadow: none }

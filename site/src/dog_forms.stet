@@ -52,7 +52,7 @@ pub view EditDogDialog(profile: Profile, on.close) {
             on.close()
           }
         >
-          if profile.has_left { "Mark as still here" } else { "Mark as left" }
+          if profile.has_left { "Mark as still here" } else { "Mark as adopted or moved" }
         </button>
         <button type="button" class="end" on.click={on.close()}>"Cancel"</button>
         <button class="primary">"Save"</button>

@@ -5,3 +5,5 @@
 .revisions .stands::before { border-color: var(--primary); background: var(--primary) }
 .revisions p { margin: 0 }
 .when { font: 700 1.25rem var(--font-heading) }
+.when del { font-weight: 400; text-decoration-thickness: 1px }
+h1 a { color: inherit }

@@ -96,6 +96,6 @@ view ZoneForm(zones: List<Text>) {
         required
       />
     </label>
-    <footer><button>"Change time zone"</button></footer>
+    <div><button>"Change time zone"</button></div>
   </form>
 }

@@ -17,7 +17,7 @@ pub view StaffNotes(person_id: Text, notes: List<ShownNote>) {
     }
   >
     <textarea name="text" aria-label="New note" placeholder="Write a note" required></textarea>
-    <footer><button class="primary">"Add note"</button></footer>
+    <div><button class="primary">"Add note"</button></div>
   </form>
   <ul class="list notes">
     for note in notes {

@@ -55,7 +55,7 @@ view ClearanceHistory(changes: List<ClearanceChange>) {
     for i, change in changes key i {
       <li>
         <ClearanceBadge clearance={change.clearance}/>
-        <span class="muted end">"{change.by}, {times.day_and_clock(change.at)}"</span>
+        <span class="muted end">"Set by {change.by}, {times.day_and_clock(change.at)}"</span>
       </li>
     }
   </ul>

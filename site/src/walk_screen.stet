@@ -4,6 +4,7 @@ import calls { Seen }
 import icons { Icon }
 import widgets/dialog
 import ../../share/levels { Level }
+import ../../src/account
 import ../../src/cards { Card, Trip }
 import ../../src/corrections { Version }
 import ../../src/walks { Board }
@@ -13,6 +14,7 @@ import ./return_form { ReturnForm }
 import ./times
 
 view WalkScreen() at "/walk" in Shell {
+  live me = await Server.account.me()
   live board = await Server.walks.board()
 
   <title>"Walk a dog"</title>
@@ -26,6 +28,7 @@ view WalkScreen() at "/walk" in Shell {
         <Icon name={icons.hourglass}/>
         <h1>"You aren't cleared to walk yet"</h1>
         <p>"Once the staff give you a handling level, your first dog will appear here."</p>
+        if @me.is_staff { <a class="button" href="/team">"Set your clearance"</a> }
       </div>
     }
   </div>

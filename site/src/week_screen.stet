@@ -84,7 +84,7 @@ view Graphic(week: Week) {
       <NowLine axis={week.axis}/>
     </div>
     <p class="source">
-      "Nights count as time in the kennel. Corrected outings are drawn at their corrected times. Source: "
+      "Nights count, and a stretch that began before the week is measured from its start. Outings are drawn at their corrected times. Source: "
       <a href="/log">"the volunteers' log"</a>
     </p>
   </figure>
