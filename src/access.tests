@@ -1,5 +1,6 @@
 import calls { Edit, Seen }
 import server/access_test { Customer }
+import server/request_search
 import server/scenarios { TestClient, anonymous }
 import server/two_worlds
 import ./account { joined, signed_in }
@@ -7,8 +8,9 @@ import ./corrections { Telling, Version }
 import ./dogs { add_dog }
 import ./main { play }
 import ./people { invited }
-import ./volunteers { cleared, clear }
+import ./volunteers { cleared, volunteer_named }
 import ./walks
+import ./notes
 
 // This fails if a user can see or change what's another's, or use what's only for staff. It finds
 // each export by itself, so what's meant to be shared has to be listed here.
@@ -27,7 +29,14 @@ test "each route keeps users apart" with scenarios {
   ])
 }
 
-// The test above lets a `:shared` route send anything. This one plays a scene twice, changing only
+// This sends generated requests, moves the clock and restarts the server. It fails if a request
+// gets past a mutation's own checks to break a rule, or panics.
+test "no request breaks a rule" (seed: request_search.Seed) with scenarios {
+  set_time_limit(10m)
+  request_search.run(play, seed, set_up_users)
+}
+
+// The first test lets a `:shared` route send anything. This one plays a scene twice, changing only
 // a secret, and fails if any route then sends an outsider something different. Copy it for each
 // thing that your app hides, such as a private title or a bid.
 test "only staff can tell what a member's email address is" with scenarios {
@@ -64,7 +73,7 @@ fn set_up_users(name: Str) -> Customer {
   ((clerk, _), (leaver, leaver_id)) =
     (invited("clerk-{name}", :staff), invited("left-{name}", :staff))
   log_outings(user, dog)
-  clear(admin, name, :amber)
+  admin.send(Server.notes.add(volunteer_named(admin, name).id, "About {name}."))
   Customer {
     people: [user],
     staff: [copy admin, copy clerk],  // They may see every user's data.

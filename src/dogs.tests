@@ -38,7 +38,7 @@ test "staff add a dog, edit it, and mark it as left" with scenarios, test_tabs {
     expect tab.is_visible("1 in the shelter")
 
     tab.click("Edit Rex")
-    tab.click("Mark as left")
+    tab.click("Mark as adopted or moved")
     expect tab.is_visible("0 in the shelter")
   })
 }
