@@ -6,6 +6,7 @@ import ./dogs { add_dog, set_handling }
 import ./main { play }
 import ./volunteers { clear, cleared, volunteer_named }
 import ./walks
+import ./people
 
 // Scenes start at 9:00 on Monday, March 1.
 pub fn march(day: Int, clock: Str) -> LocalTime {
@@ -123,6 +124,18 @@ test "a screen that's behind can't overwrite or strike a newer correction" with 
     striking = Server.corrections.strike(Seen.of(Version { id: outing, is_open: false }), "No")
     expect ann.send(striking) fails e and e.code == "changed_elsewhere"
     expect offered_wait(ann) == 255m
+  })
+}
+
+test "an invitation can't be withdrawn once the log names that person" with scenarios {
+  play(() => {
+    Scene { admin, rex, .. } = after_one_walk()
+    admin.send(Server.people.invite("cy", "cy@example.com", :member))
+    clear(admin, "cy", :green)
+    cy = volunteer_named(admin, "cy").id
+    expect add_for(admin, rex, monday("15:00", "15:00"), cy) == "Saved"
+    expect admin.send(Server.people.withdraw(cy)) fails e
+      and e.message.contains("outings in the log")
   })
 }
 
