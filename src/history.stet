@@ -6,10 +6,23 @@ pub data Change<T> { since: Moment, by: Text, value: T }
 pub data History<T> { first: T, changes: List<Change<T>> = [] }
 
 pub fn History.latest<T: Copy>(self) -> T {
+  claim identical(
+    result,
+    if @changes.is_empty() { @first } else { @changes[@changes.size - 1].value },
+  )
+
   if @changes.last() is some(change) { change.value } else { @first }
 }
 
 pub fn History.at<T: Copy>(self, moment: Moment) -> T {
+  // The rules and the code both call this, so only these claims would notice a mistake in it.
+  claim if @changes.all(change => moment < change.since) { identical(result, @first) }
+  claim every i, change in @changes {
+    if change.since <= moment and every j in i + 1..@changes.size { moment < @changes[j].since } {
+      identical(result, change.value)
+    }
+  }
+
   if @changes.last_where(it => it.since <= moment) is some(change) { change.value } else { @first }
 }
 

@@ -11,8 +11,10 @@ pub data Return { at: Moment, mood: Mood, note: Remark }
 pub data Entry { out_at: Moment, back: Return? = none }
   where @back is not some(end) or @out_at <= end.at
 
-// A correction with no entry strikes the outing out, as one that never happened.
+// A correction with no entry strikes the outing out, as one that never happened. Any other
+// describes a finished outing.
 pub data Correction { by: Text, at: Moment, reason: Reason, entry: Entry? }
+  where @entry is not some(corrected) or corrected.back is not none
 
 pub data Outing {
   dog_id: Text,
@@ -37,7 +39,7 @@ pub fn Outing.standing(self) -> Entry? {
 // When it's listed. One that was struck out keeps its first time, so that it stays in the log.
 pub fn Outing.began(self) -> Moment { @standing()?.out_at else @original.out_at }
 
-// Whether the dog is still out. An outing can't be corrected into that state.
+// Whether the dog is still out.
 pub fn Outing.is_open(self) -> Bool { @corrections.is_empty() and @original.back is none }
 
 pub fn Entry.is_over_by(self, moment: Moment) -> Bool { @back is some(back) and back.at <= moment }

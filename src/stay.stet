@@ -13,6 +13,17 @@ pub type Stay { pub readonly id: Text, pub readonly dog: Dog, pub readonly walks
   }
 
 pub fn Stay.new(id: Str, take dog: Dog, outings: [(Text, Outing)]) -> Stay {
+  // Every outing counts as it was last corrected, unless it was struck out, and nothing else does.
+  claim every (_, outing) in outings {
+    if outing.standing() is some(entry) {
+      any walk in result.walks { walk.entry == entry }
+    }
+  }
+
+  claim every walk in result.walks {
+    any (_, outing) in outings { outing.standing() == walk.entry }
+  }
+
   var walks = outings.filter_map(((outing_id, outing)) => {
     Walk { id: outing_id, walker_id: outing.walker_id, entry: try outing.standing() }
   })
@@ -30,7 +41,7 @@ pub fn Stay.waiting_since(self) -> Moment? {
     == (@dog.left_at is not none or @walks.any(walk => walk.entry.back is none))
   claim if result is some(since) {
     since >= @dog.arrived_at
-      and every walk in @walks { walk.entry.is_over_by(since) }
+      and every walk in @walks { walk.entry.back is some(back) and back.at <= since }
       and (since == @dog.arrived_at or any walk in @walks { walk.entry.back?.at == since })
   }
 
@@ -42,6 +53,12 @@ pub fn Stay.waiting_since(self) -> Moment? {
 
 // Whether someone with this clearance could take the dog out now.
 pub fn Stay.is_available_to(self, clearance: Level?) -> Bool {
+  claim result
+    == (@dog.left_at is none
+      and every walk in @walks { walk.entry.back is not none }
+      and not @dog.handling.latest().is_resting
+      and covers(clearance, @dog.handling.latest().level))
+
   handling = @dog.handling.latest()
   @waiting_since() is not none and covers(clearance, handling.level) and not handling.is_resting
 }
@@ -51,9 +68,14 @@ pub fn Stay.is_available_to(self, clearance: Level?) -> Bool {
 pub fn offer(stays: [Stay], clearance: Level?) -> Int? {
   claim (result is none) == every stay in stays { not stay.is_available_to(clearance) }
   claim if result is some(at) {
-    0 <= at < stays.size and stays[at].is_available_to(clearance) and every stay in stays {
-      if stay.is_available_to(clearance) { stays[at].clock_start() <= stay.clock_start() }
-    }
+    0 <= at < stays.size
+      and stays[at].is_available_to(clearance)
+      and stays[at].waiting_since() is some(offered_since)
+      and every stay in stays {
+        if stay.is_available_to(clearance) and stay.waiting_since() is some(since) {
+          offered_since <= since
+        }
+      }
   }
 
   // Nobody is sent to an empty kennel, or to a dog that's too much for them.

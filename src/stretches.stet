@@ -53,6 +53,6 @@ spec fn is_in_any(found: [Stretch], moment: Moment) -> Bool {
 
 spec fn is_out_at(walks: [Walk], moment: Moment) -> Bool {
   any walk in walks {
-    walk.entry.out_at <= moment and not walk.entry.is_over_by(moment)
+    walk.entry.out_at <= moment and (walk.entry.back is not some(back) or moment < back.at)
   }
 }

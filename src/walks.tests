@@ -6,6 +6,7 @@ import ./account { joined, signed_in }
 import ./dogs { add_dog, profile_of, set_handling }
 import ./main { play }
 import ./volunteers { clear, cleared }
+import ./log
 
 // Returns why the dog couldn't be taken out.
 fn refusal(walker: TestClient, dog_id: Str) -> Text {
@@ -60,6 +61,18 @@ test "a dog is still out after a restart, and a repeated request logs no more" w
     kill()
     start([])
     expect ann.send(Server.walks.take_out(rex)) == outing
+    expect refusal(bo, rex) == "Rex is already out with ann."
+  })
+}
+
+test "a dog goes out once, even if the server crashes or its disk fails" with scenarios {
+  play(() => {
+    admin = signed_in("admin")
+    (rex, bo) = (add_dog(admin, "Rex"), cleared(admin, "bo", :green))
+    ann = cleared(admin, "ann", :green).with_header("idempotency-key", "first")
+    _ = simulate(() => ann.post_call(Server.walks.take_out(rex)))
+    _ = ann.send(Server.walks.take_out(rex))
+    expect bo.send(Server.log.day(none)).records.size == 1
     expect refusal(bo, rex) == "Rex is already out with ann."
   })
 }
