@@ -1,9 +1,9 @@
-import calls { Edit }
+import calls { Edit, Seen }
 import test_tabs { css }
 import server/scenarios { TestClient, wait }
 import ./account { signed_in }
 import ./corrections { Telling, march }
-import ./dogs { add_dog, set_handling }
+import ./dogs { add_dog, profile_of, set_handling }
 import ./main { play }
 import ./volunteers { clear, cleared, volunteer_named }
 import ./walks
@@ -92,6 +92,31 @@ test "a dog who is resting, or is still out from the last shift, isn't stranded"
     _ = admin.send(Server.walks.take_out(rex))
     wait(7h)
     expect gaps(admin) == ["1 afternoon: Bea"]
+  })
+}
+
+test "a dog who left during a shift isn't counted for it" with scenarios {
+  play(() => {
+    admin = signed_in("admin")
+    rex = add_dog(admin, "Rex", :red)
+    wait(8h)
+    admin.send(Server.dogs.set_left(Seen.of(profile_of(admin, rex)), true))
+    wait(8h)
+    expect gaps(admin) == ["1 afternoon: Rex"]
+  })
+}
+
+test "of shifts that fail equally often, the one that strands most dogs comes first"
+    with scenarios, test_tabs {
+  play(() => {
+    admin = signed_in("admin")
+    _ = add_dog(admin, "Rex", :red)
+    wait(6h)
+    _ = add_dog(admin, "Mo", :amber)
+    wait(9h)
+    tab = admin.open_tab("/shifts")
+    expect tab.texts(css("h1, .detail h2"))
+      == ["No shift has left difficult dogs without a qualified walker twice", "Monday evenings"]
   })
 }
 

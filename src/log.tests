@@ -1,7 +1,8 @@
+import calls { Seen }
 import test_tabs { css }
 import server/scenarios { wait }
 import ./account { joined }
-import ./corrections { Scene, after_one_walk, march, monday, retime }
+import ./corrections { Scene, Version, after_one_walk, march, monday, retime }
 import ./main { play }
 import ./setup
 
@@ -43,6 +44,18 @@ test "an outing is listed on its corrected day, by the shelter's clock" with sce
     admin.send(Server.setup.set_time_zone("America/New_York"))
     tab.reload()
     expect tab.is_visible("9:00 PM – 9:30 PM")
+  })
+}
+
+test "an outing that was struck out stays in the log, but isn't counted" with scenarios, test_tabs {
+  play(() => {
+    Scene { ann, outing, .. } = after_one_walk()
+    ann.send(
+      Server.corrections.strike(Seen.of(Version { id: outing, is_open: false }), "Wrong dog")
+    )
+    tab = ann.open_tab("/log")
+    expect tab.is_visible("Monday, March 1, 2027: 0 outings") and tab.is_visible("Struck out")
+    expect tab.texts(css("td del")) == ["10:00 AM – 10:30 AM"]
   })
 }
 

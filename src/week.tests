@@ -1,11 +1,11 @@
-import calls { Edit }
+import calls { Edit, Seen }
 import test_tabs { BrowserTab, css }
 import server/scenarios { TestClient, becomes_true, wait }
 import ../share/levels { Level }
 import ./account { joined, signed_in }
 import ./calendar { Calendar }
 import ./corrections { Telling, march }
-import ./dogs { add_dog }
+import ./dogs { add_dog, profile_of }
 import ./main { play }
 import ./volunteers { clear }
 import ./walks
@@ -172,5 +172,48 @@ test "the panels show walks by level, and a dog that hasn't been logged back"
     later.click("Fine")
     later.click("Log Mo back")
     expect later.is_visible("Tue, Mar 9, 12:00 PM – 2:00 PM")
+  })
+}
+
+test "a stretch is shaded by its whole length, and its bracket spans it" with scenarios, test_tabs {
+  play(() => {
+    tab = second_week().admin.open_tab("/week?ending=2027-03-08")
+
+    // Mo's 146 hours end 131 hours into this week. Rex's first 28 hours have only 13 inside it.
+    expect ["short", "long", "day", "days"].map(it => tab.count(css(".piece.shade-{it}")))
+      == [2, 2, 5, 5]
+    bracket = tab.attribute(css(".line:nth-of-type(2) .bracket"), "style") else ""
+    expect bracket.contains("margin-left: 0%") and bracket.contains("margin-right: 22.02%")
+  })
+}
+
+test "a dog who has left keeps its band for that week, but isn't waiting"
+    with scenarios, test_tabs {
+  play(() => {
+    Shelter { admin, dogs, .. } = second_week()
+    admin.send(Server.dogs.set_left(Seen.of(profile_of(admin, dogs["Rex"])), true))
+    wait(1h)
+    expect add_walk(admin, dogs["Rex"], 9, "11:30", "12:01") fails e
+      and e.message == "Rex had left the shelter by then."
+
+    tab = admin.open_tab("/week")
+    expect tab.texts(css(".figure")) == ["49h 00m", "20h 00m", "4h 00m", "Left"]
+    expect tab.has_text(css(".lede p"), "1 of 3 dogs has been waiting a day or more.")
+    tab.close()
+
+    wait(7 * 24h)
+    expect signed_in("admin").send(Server.week.ending(none)).lines.size == 3
+  })
+}
+
+test "a night away cuts the bands of both weeks" with scenarios {
+  play(() => {
+    Shelter { admin, dogs, .. } = second_week()
+    night = Telling { out: march(2, "20:00"), back: march(3, "08:00") }
+    _ = admin.send(Server.corrections.add_missed(dogs["Mo"], none, night))
+    (date, expected) = each((Date.of(2027, 3, 2), (164 * 60, 168 * 60)), (none, (0, 8 * 60)))
+    mo = admin.send(Server.week.ending(date)).lines.first_where(it => it.dog.name == "Mo")
+      else never
+    expect (mo.band.cuts[0].from, mo.band.cuts[0].to) == expected
   })
 }
