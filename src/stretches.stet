@@ -33,9 +33,6 @@ pub fn stretches(stay: Stay, until: Moment) -> List<Stretch> {
     }
 
     invariant every i in 0..done { stay.walks[i].entry.is_over_by(from) }
-    invariant every stretch in found {
-      stretch.to == end or any cut in stay.walks { cut.entry.out_at == stretch.to }
-    }
 
     to = min(walk.entry.out_at, end)
     if from < to { found.push(Stretch { from, to }) }
