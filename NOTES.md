@@ -5,6 +5,7 @@
 The brief leaves these open. Each says what the app does until the owner decides otherwise.
 
 - **Who was on a shift?** There's no rota. A shift's walkers are the people who took a dog out during it, so a qualified person who came and walked no dog isn't counted.
+- **What are the shifts?** Three a day, every day, set in share/shifts.stet. If the shelter is shut for one, the report shows it as a shift when nobody walked.
 - **May volunteers see the graphic?** Yes, once they're cleared. The report on shifts is for staff, since it shows people's clearances.
 - **Should a dog on kennel rest be in the headline?** It is, if it has waited longest, and the graphic says that it's resting.
 - **Can a walk be logged if the walker wasn't cleared at the time?** No, even by staff and even if it really happened. The dog's clock keeps running.
@@ -32,3 +33,23 @@ The rules:
 9. No outing is logged in the future, or ends before it begins.
 10. Only staff change a clearance, a dog's details or the shelter's time zone.
 11. Only staff read or write notes about volunteers. Nobody else can tell that there are any.
+
+## Other rules that people will notice
+
+- A clearance covers its own level and those below it. Amber and Red dogs are the difficult ones.
+- A person takes out one dog at a time. Walks that are added or corrected later aren't held to that.
+- Times are kept to the minute, and shown in the shelter's time zone, which is UTC until staff choose one. One outing may begin in the minute that another ends.
+- Any outing restarts the dog's clock, however short it is. One that never happened should be struck out.
+- A walk that's added or moved is judged by the clearance and the dog's level at the time that it began. It has to fall within the dog's stay.
+- A correction needs a reason, and can change the times, how it went and the note. For the wrong dog or walker, strike the outing out and add the right one. A strike is final.
+- A dog has to be logged back before its outing can be corrected, or before it's marked as adopted or moved.
+- An outing that's been open for two hours is flagged on the front page. The dog counts as out until someone logs it back.
+- Someone who loses their clearance can still end or strike out the outing that they're on.
+- A dog's first clock starts when staff add it. Taking back "adopted or moved" treats it as never having left, so add a returned dog as a new one.
+- The graphic's week is the seven days that end today. Nights count. A stretch that began earlier keeps its whole length, and an earlier week is measured as it stood at its last midnight.
+- The three dogs with the longest stretches in the week each have their worst one annotated.
+- Of dogs who have waited equally long, the one that was added first is offered.
+- The shifts are before noon, noon to 4, and after 4. The report has the last four of each that have finished.
+- A shift leaves a dog without a qualified walker if the dog was difficult, was there throughout, wasn't resting at its start or end, and stayed in while none of the shift's walkers was cleared for it.
+- Any member of staff can read or delete any note, including one about themselves, and can set their own clearance.
+- An invitation can't be withdrawn once that person has outings in the log.
