@@ -14,7 +14,7 @@
 
 h1 { font-size: 2rem; font-weight: 700 }
 h2 { font: 700 1.35rem/1.25 var(--font-heading) }
-.brand { font: 700 1.25rem var(--font-heading) }
+.brand { font: 700 1.25rem var(--font-heading); white-space: nowrap }
 .empty { gap: .75rem }
 .me { display: flex; text-decoration: none }
 .big { width: 100%; min-height: 3.25rem; font-size: 1.1rem }
@@ -60,6 +60,11 @@ del { color: var(--muted-foreground) }
   .line > div { grid-area: 2 / 1 / 3 / 3; margin-top: -6px }
   .who, .figure { background: var(--background) }
   .figure-title { display: none }
+}
+
+/* On a tablet, the staff's six links only fit beside the name without their icons. */
+@media (48rem <= width < 60rem) {
+  .shell > header nav svg { display: none }
 }
 
 /* Handling levels */

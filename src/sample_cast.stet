@@ -5,7 +5,8 @@ import ../share/shifts { Shift }
 import ./dog { DogName, Kennel, Remark }
 import ./state { NoteText, UserName }
 
-// `charm` is how likely a walker is to pick the dog. Nobody has picked it in the last `missed_hours`.
+// `charm` is how likely a walker is to pick the dog. Nobody has picked it in the last
+// `missed_hours`.
 pub table SampleDog | title: DogName | kennel: Kennel | level: Level | charm: Int | days_here: Int
     | missed_hours: Int {
   biscuit | "Biscuit" | "A1" | :green | 60 | 34 | 0

@@ -26,7 +26,7 @@ view SetupScreen() at "/setup" in Shell {
   if not @current.has_dogs {
     <section class="stack slim">
       <h2>"Sample shelter"</h2>
-      <p>"Try the app with sixteen made-up dogs, ten volunteers and a month of walks."</p>
+      <p>"Try the app with sixteen made-up dogs, ten volunteers and five weeks of walks."</p>
       <div><LoadSample/></div>
     </section>
   }
