@@ -52,6 +52,24 @@ pub fn Record.new(
   id: Str,
   outing: Outing,
 ) -> Record {
+  // The original stays in view, however many corrections follow it.
+  claim if succeeds {
+    result.original.by == name_of(db, outing.logged_by)
+      and result.original.at == calendar.local(outing.logged_at)
+      and tells(calendar, result.original.entry, outing.original)
+  }
+
+  // Each correction is beside it, in order, with who made it, when and why.
+  claim if succeeds {
+    result.corrections.size == outing.corrections.size
+      and every i, correction in outing.corrections {
+        result.corrections[i].by == name_of(db, correction.by)
+          and result.corrections[i].at == calendar.local(correction.at)
+          and result.corrections[i].reason == correction.reason
+          and tells(calendar, result.corrections[i].entry, correction.entry)
+      }
+  }
+
   Record {
     id,
     dog_id: outing.dog_id,
@@ -82,4 +100,12 @@ fn show(calendar: Calendar, entry: Entry) -> ShownEntry {
     length: entry.back.map(back => back.at - entry.out_at) else calendar.time_since(entry.out_at),
     telling: telling_of(calendar, entry),
   }
+}
+
+// Whether what's shown has the entry's times, by the shelter's clock, its mood and its note.
+spec fn tells(calendar: Calendar, shown: ShownEntry?, entry: Entry?) -> Bool {
+  shown?.out == entry.map(it => calendar.local(it.out_at))
+    and shown?.telling?.back == (entry?.back).map(it => calendar.local(it.at))
+    and shown?.telling?.mood == entry?.back?.mood
+    and shown?.telling?.note == entry?.back?.note
 }

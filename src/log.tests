@@ -1,10 +1,11 @@
-import calls { Seen }
+import calls { Edit, Seen }
 import test_tabs { css }
 import server/scenarios { wait }
 import ./account { joined }
 import ./corrections { Scene, Version, after_one_walk, march, monday, retime }
 import ./main { play }
 import ./setup
+import ./volunteers { volunteer_named }
 
 test "a corrected outing shows its original entry too" with scenarios, test_tabs {
   play(() => {
@@ -26,6 +27,54 @@ test "a corrected outing shows its original entry too" with scenarios, test_tabs
       "Reason: Wrong time",
     ]
     expect tab.texts(css("li del")) == ["Mon, Mar 1, 10:00 AM – 10:30 AM"]
+  })
+}
+
+test "the original stays first through two corrections and a strike" with scenarios, test_tabs {
+  play(() => {
+    Scene { admin, ann, bo, rex, outing } = after_one_walk()
+    (second, third) =
+      (monday("11:00", "11:20"), Telling { ..monday("12:00", "12:40"), mood: :hard })
+    expect retime(ann, outing, second) == "Saved"
+    wait(10m)
+    _ = admin.send(Server.corrections.correct(outing, Edit.of(second, third), "Still wrong"))
+    for address in ["/log", "/dogs/{rex}"] {
+      expect bo.open_tab(address)
+          .texts(css("td a span, td del"))
+          .map(span => Text(span.strip_prefix("Mon, Mar 1, ") else span))
+        == ["12:00 PM – 12:40 PM", "10:00 AM – 10:30 AM"]
+    }
+
+    wait(1m)
+    seen = Version { id: outing, is_open: false, corrections: 2 }
+    ann.send(Server.corrections.strike(Seen.of(seen), "Wrong dog"))
+    expect bo.open_tab("/log/{outing}").texts(css("li p")) == [
+      "Logged by ann, Mon, Mar 1, 10:00 AM",
+      "Mon, Mar 1, 10:00 AM – 10:30 AM",
+      "Fine 30m",
+      "Corrected by ann, Mon, Mar 1, 3:00 PM",
+      "Mon, Mar 1, 11:00 AM – 11:20 AM",
+      "Fine 20m",
+      "Reason: Wrong time",
+      "Corrected by Admin, Mon, Mar 1, 3:10 PM",
+      "Mon, Mar 1, 12:00 PM – 12:40 PM",
+      "Hard going 40m",
+      "Reason: Still wrong",
+      "Struck out by ann, Mon, Mar 1, 3:11 PM",
+      "This outing doesn't count",
+      "Reason: Wrong dog",
+    ]
+  })
+}
+
+test "a walk that staff add later says who logged it, and when" with scenarios {
+  play(() => {
+    Scene { admin, bo, rex, .. } = after_one_walk()
+    bo_id = volunteer_named(admin, "bo").id
+    id = admin.send(Server.corrections.add_missed(rex, bo_id, monday("12:00", "12:30")))
+    Record { walker, original, was_added_later, .. } = bo.send(Server.log.record(id))
+    expect walker == "bo" and was_added_later
+    expect original.by == "Admin" and original.at == march(1, "15:00")
   })
 }
 
