@@ -52,6 +52,13 @@ test "stretches run between outings, whatever order those were logged in" {
   expect stay.waiting_since() == minute(60)
 }
 
+test "an outing that ends in the minute that it began still restarts the clock" {
+  stay = stay_with([outing(entry(30, 30)), outing(entry(30, 30)), outing(entry(0, 0))])
+  expect spans(stay, 100) == [(0, 30), (30, 100)]
+  expect spans(stay, 30) == [(0, 30)]
+  expect stay.waiting_since() == minute(30)
+}
+
 test "only an outing's last correction counts" {
   moved = outing(entry(10, 20), [entry(70, 80), entry(30, 40)])
   struck = outing(entry(50, 60), [none])

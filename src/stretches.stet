@@ -23,6 +23,15 @@ pub fn stretches(stay: Stay, until: Moment) -> List<Stretch> {
       or any walk in stay.walks { walk.entry.out_at == stretch.to }
   }
 
+  // None is empty, and each is over before the next begins, so no time is counted twice.
+  claim every stretch in result { stretch.from < stretch.to }
+  claim every j in 0..result.size, i in 0..j { result[i].to <= result[j].from }
+
+  // Any outing restarts the clock, even one that ends in the minute that it began.
+  claim every stretch in result, walk in stay.walks {
+    not (stretch.from < walk.entry.out_at < stretch.to)
+  }
+
   end = min(until, stay.dog.left_at else until)
   var found = List<Stretch>(), from = stay.dog.arrived_at
   for done, walk in stay.walks {
@@ -42,6 +51,13 @@ pub fn stretches(stay: Stay, until: Moment) -> List<Stretch> {
 
   if from < end { found.push(Stretch { from, to: end }) }
   found
+}
+
+// The graphic and the headline agree: a waiting dog's last stretch is the time on its clock.
+pub proof fn last_stretch_is_the_clock(stay: Stay, now: Moment) {
+  claim if stay.waiting_since() is some(since) and since < now {
+    stretches(stay, now).last() == Stretch { from: since, to: now }
+  }
 }
 
 spec fn is_in_any(found: [Stretch], moment: Moment) -> Bool {
