@@ -27,6 +27,10 @@ pub data Card {
 }
 
 pub fn Card.new(db: State, calendar: Calendar, stay: Stay) -> Card {
+  // The clock on the card is the dog's own.
+  claim result.id == stay.id
+  claim result.wait() == clock_of(calendar, stay)
+
   handling = stay.dog.handling.latest()
   Card {
     id: stay.id,
@@ -38,6 +42,12 @@ pub fn Card.new(db: State, calendar: Calendar, stay: Stay) -> Card {
     status: status_of(db, calendar, stay),
     last: last_outing(db, calendar, stay),
   }
+}
+
+pub spec fn Card.wait(self) -> Duration? { if @status is :waiting(length) { length } else { none } }
+
+pub spec fn clock_of(calendar: Calendar, stay: Stay) -> Duration? {
+  stay.waiting_since().map(since => max(calendar.now - since, 0s))
 }
 
 fn status_of(db: State, calendar: Calendar, stay: Stay) -> Status {

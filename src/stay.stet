@@ -78,6 +78,11 @@ pub fn offer(stays: [Stay], clearance: Level?) -> Int? {
       }
   }
 
+  // Of dogs who have waited equally long, it's the one that was added first, wherever it's listed.
+  claim if result is some(at) {
+    every stay in stays { not (stay.is_available_to(clearance) and is_ahead(stay, stays[at])) }
+  }
+
   // Nobody is sent to an empty kennel, or to a dog that's too much for them.
   claim if result is some(at) {
     stays[at].dog.left_at is none
@@ -89,10 +94,37 @@ pub fn offer(stays: [Stay], clearance: Level?) -> Int? {
   var best: Int? = none
   for i, stay in stays {
     if not stay.is_available_to(clearance) { continue }
-    if best is not some(at) or stay.clock_start() < stays[at].clock_start() { best = i }
+    if best is not some(at) or stay.place() < stays[at].place() { best = i }
   }
 
   best
 }
 
-fn Stay.clock_start(self) -> Moment { @waiting_since() else @dog.arrived_at }
+// Puts the dog that has waited longest first, and those who aren't waiting last.
+pub fn queue(take stays: List<Stay>) -> List<Stay> {
+  claim is_permutation(result, old stays)
+  claim every j in 0..result.size, i in 0..j { not is_ahead(result[j], result[i]) }
+
+  stays.sort_by(stay => stay.place())
+  stays
+}
+
+// The lowest place is at the head of the queue.
+fn Stay.place(self) -> (Bool, Moment, Moment, Str) {
+  since = @waiting_since()
+  (since is none, since else @dog.arrived_at, @dog.arrived_at, @id[..])
+}
+
+// Whether `one` is waiting, and is owed a walk before `other`.
+spec fn is_ahead(one: Stay, other: Stay) -> Bool {
+  match (one.waiting_since(), other.waiting_since()) {
+    (some(own), some(others)) => own < others or (own == others and was_added_first(one, other))
+    (own, _) => own is not none
+  }
+}
+
+// Arrivals are kept to the minute, and within one, a later id sorts after an earlier one.
+spec fn was_added_first(one: Stay, other: Stay) -> Bool {
+  one.dog.arrived_at < other.dog.arrived_at
+    or (one.dog.arrived_at == other.dog.arrived_at and one.id < other.id)
+}

@@ -7,6 +7,7 @@ import ./dogs { add_dog, profile_of, set_handling }
 import ./main { play }
 import ./volunteers { clear, cleared }
 import ./log
+import ./setup
 
 // Returns why the dog couldn't be taken out.
 fn refusal(walker: TestClient, dog_id: Str) -> Text {
@@ -88,6 +89,65 @@ test "only its walker or staff log a dog back, once, even with no clearance left
     ann.send(ending)
     expect admin.send(ending) fails e and e.message == "That outing has already been ended."
     admin.send(Server.walks.bring_back(bo.send(Server.walks.take_out(rex)), :fine, ""))
+  })
+}
+
+// ## The order of the queue
+
+// The dog on offer, and then those under "Also waiting".
+fn queue_for(walker: TestClient) -> List<Text> {
+  Board { offered, also_available, .. } = walker.send(Server.walks.board())
+  [Text(offered?.name else "Nobody")] + also_available.map(card => copy card.name)
+}
+
+fn walk_briefly(walker: TestClient, dog_id: Str) {
+  walker.send(Server.walks.bring_back(walker.send(Server.walks.take_out(dog_id)), :fine, ""))
+}
+
+test "both lists go by how long the dogs have waited, and not by when they came"
+    with scenarios, test_tabs {
+  play(() => {
+    admin = signed_in("admin")
+    cy = cleared(admin, "cy", :red)
+    greens = ["Bea", "Dot", "Ace", "Cub"].map(name => add_dog(admin, name))
+    reds = ["Rex", "Tig", "Sal", "Uma"].map(name => add_dog(admin, name, :red))
+    for i in [1, 3, 0] {
+      wait(10m)
+      walk_briefly(cy, greens[i])
+      walk_briefly(cy, reds[i])
+    }
+
+    _ = cy.send(Server.walks.take_out(reds[1]))
+    tab = cleared(admin, "ann", :green).open_tab("/walk")
+    expect tab.texts(css("h1, .available a")) == ["Ace", "Dot", "Cub", "Bea"]
+    expect tab.texts(css(".unavailable a")) == ["Sal", "Uma", "Rex", "Tig"]
+  })
+}
+
+test "of dogs who have waited equally long, the one that was added first leads" with scenarios {
+  play(() => {
+    admin = signed_in("admin")
+    (ann, rex, bea) = (cleared(admin, "ann", :green), add_dog(admin, "Rex"), add_dog(admin, "Bea"))
+    expect queue_for(ann) == ["Rex", "Bea"]
+    wait(10m)
+    _ = add_dog(admin, "Mo")
+    walk_briefly(ann, bea)
+    walk_briefly(ann, rex)
+    expect queue_for(ann) == ["Rex", "Bea", "Mo"]
+  })
+}
+
+// The sample's ids sort after those of the dogs that are added later.
+test "a sample dog wins a tie with one that was added after it" with scenarios {
+  set_time_limit(2m)
+  play(() => {
+    admin = signed_in("admin")
+    admin.send(Server.setup.load_sample(none))
+    ann = cleared(admin, "ann", :amber)
+    _ = add_dog(admin, "Rex")
+    walk_briefly(ann, "sample-juniper")
+    queue = queue_for(ann)
+    expect queue[queue.size - 2..] == ["Juniper", "Rex"]
   })
 }
 
