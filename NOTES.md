@@ -33,6 +33,7 @@ The rules:
 9. No outing is logged in the future, or ends before it begins.
 10. Only staff change a clearance, a dog's details or the shelter's time zone.
 11. Only staff read or write notes about volunteers. Nobody else can tell that there are any.
+12. Not even staff rewrite the past of a clearance, or of a dog's level, rest or arrival. A change counts from the start of the minute in which it's made.
 
 ## Other rules that people will notice
 

@@ -44,7 +44,9 @@ pub fn Card.new(db: State, calendar: Calendar, stay: Stay) -> Card {
   }
 }
 
-pub spec fn Card.wait(self) -> Duration? { if @status is :waiting(length) { length } else { none } }
+pub spec fn Card.wait(self) -> Duration? {
+  if @status is :waiting(length) { length } else { none }
+}
 
 pub spec fn clock_of(calendar: Calendar, stay: Stay) -> Duration? {
   stay.waiting_since().map(since => max(calendar.now - since, 0s))

@@ -50,7 +50,7 @@ export mutation update(
   details = change.over(Profile(id, saved).details)
   (saved.name, saved.kennel, saved.advice) = (details.name, details.kennel, details.advice)
   handling = Handling { level: details.level, is_resting: details.is_resting }
-  saved.handling.set(handling, to_minute(tx.now), staff.id)
+  saved.handling.set(handling, to_minute(tx.now), tx.user_id)
   db.dogs.put(id, saved)
   details
 }

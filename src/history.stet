@@ -33,6 +33,19 @@ pub fn History.set<T: Copy + Equal>(edit self, take value: T, since: Moment, by:
   if value != @latest() { @changes.push(Change { since, by, value }) }
 }
 
+// Whether this is `earlier` with at most one more change, which `by` made at `now`.
+pub fn History.follows<T: Copy + Equal>(self, earlier: History<T>, by: Str, now: Moment) -> Bool {
+  // Whatever held at an earlier moment still held then.
+  claim if result {
+    every moment: Moment {
+      if moment < now { @at(moment) == earlier.at(moment) }
+    }
+  }
+
+  change = Change { since: now, by, value: @latest() }
+  self == earlier or self == History { ..earlier, changes: earlier.changes + [change] }
+}
+
 test "a change holds from its own moment until the next one" {
   start = Moment.epoch()
   var level = History { first: 1 }

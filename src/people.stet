@@ -71,7 +71,7 @@ Invitation is backend.Change {
 
 // Removes someone who hasn't accepted, which ends their link and frees their address.
 export mutation withdraw(staff: Staff, edit db: State, edit tx: Tx, id: Text) {
-  if db.outings.all().values().any(outing => outing.walker_id == id) {
+  if db.has_outings(id) {
     fail calls.invalid("They have outings in the log, so disable their account instead.")
   }
 

@@ -5,10 +5,11 @@ import server/private_rows { Private }
 import server/saved_state
 import server/store
 import ../share/levels { Level }
-import ./calendar { Calendar }
+import ./calendar { Calendar, to_minute }
 import ./clashes
 import ./dog { Dog }
 import ./history { History }
+import ./history_rules { is_made_up }
 import ./outing { Entry, Outing }
 import ./outing_rules
 import ./roles { Role }
@@ -55,6 +56,13 @@ pub fn State.clearance_of(self, person_id: Str) -> History<Level?> {
   @clearances.get(person_id) else History<Level?> { first: none }
 }
 
+// This reads the whole log, and is only needed when an invitation is withdrawn.
+pub fn State.has_outings(self, person_id: Str) -> Bool {
+  claim result == any id: Text { @outings.row(id)?.walker_id == person_id }
+
+  @outings.all().values().any(outing => outing.walker_id == person_id)
+}
+
 pub fn State.calendar(self, now: Moment) -> Calendar { Calendar(@time_zone, now) }
 
 pub const database = saved_state.Database<State>.new()
@@ -79,14 +87,28 @@ pub State is saved_state.Stored {
   // nothing is saved.
   fn rules(before: State, after: State, edit tx: saved_state.Tx) {
     State { names, clearances, notes, dogs, outings, time_zone } = after
-    is_staff = tx.role >= Role.staff.rank()
+    (is_staff, minute) = (tx.role >= Role.staff.rank(), to_minute(tx.now))
 
     only_own_name = names.all_changes(before.names, (member_id, _, _) => member_id == tx.user_id)
     tx.guard_rule("only staff can set someone else's name", only_own_name or is_staff)
 
+    walkers_stay = names.all_changes(before.names, (id, _, name) => {
+      name is not none or not after.has_outings(id)
+    })
+
+    kept_walkers = tx.keeps_rule("a walker in the log keeps their name", walkers_stay)
+    proved require kept_walkers
+
     only_staff_clear = clearances.all_changes(before.clearances, (_, _, _) => is_staff)
     kept_clearances = tx.keeps_rule("only staff change a clearance", only_staff_clear)
     proved require kept_clearances
+
+    clearances_follow = clearances.all_changes(before.clearances, (id, _, _) => {
+      is_made_up(before, id) or history_rules.keeps_clearance(before, after, id, tx.user_id, minute)
+    })
+
+    kept_past_clearances = tx.keeps_rule("a clearance's past is never rewritten", clearances_follow)
+    proved require kept_past_clearances
 
     only_staff_note = notes.all_changes(before.notes, (_, _, _) => is_staff)
     kept_notes = tx.keeps_rule("only staff write or delete a note", only_staff_note)
@@ -95,6 +117,13 @@ pub State is saved_state.Stored {
     only_staff_edit_dogs = dogs.all_changes(before.dogs, (_, _, _) => is_staff)
     kept_dogs = tx.keeps_rule("only staff change a dog's details", only_staff_edit_dogs)
     proved require kept_dogs
+
+    dogs_follow = dogs.all_changes(before.dogs, (id, previous, changed) => {
+      is_made_up(before, id) or history_rules.keeps_dog(previous, changed, tx.user_id, minute)
+    })
+
+    kept_past_dogs = tx.keeps_rule("a dog's past is never rewritten", dogs_follow)
+    proved require kept_past_dogs
 
     may_set_zone = is_staff or time_zone == before.time_zone
     kept_zone = tx.keeps_rule("only staff change the time zone", may_set_zone)

@@ -28,6 +28,16 @@ fn correct(edit db: State, by: Str, entry: Entry?) {
   _ = db.outings.update("first", outing => outing.corrections.push(correction))
 }
 
+fn clear(edit db: State, id: Str, level: Level?, since: Moment = noon, by: Str = "sam") {
+  var history = db.clearance_of(id)
+  history.set(level, since, by)
+  db.clearances.put(id, history)
+}
+
+fn change_rex(edit db: State, make_edit: fn(edit Dog)) {
+  _ = db.dogs.update("rex", dog => make_edit(edit dog))
+}
+
 // Rex is Amber. Ann has been cleared for that since 8:00, Bo is cleared for Green, and Cy for Red.
 // Ann had Rex out from 9:00 to 10:00.
 fn shelter() -> State {
@@ -36,6 +46,7 @@ fn shelter() -> State {
   db.clearances.insert("ann", anns)
   db.clearances.insert("bo", History<Level?> { first: :green })
   db.clearances.insert("cy", History<Level?> { first: :red })
+  for id in ["ann", "bo"] { db.names.insert(id, "A volunteer") }
   db.dogs.insert("rex", dog_at(:amber))
   db.outings.insert("first", outing_by("ann", walk(9h, 10h)))
   db
@@ -43,7 +54,10 @@ fn shelter() -> State {
 
 // Returns the name of the rule that this edit breaks, if any. Only Sam is staff.
 fn broken_by(user_id: Str, make_edit: fn(edit State)) -> Text? {
-  before = shelter()
+  broken_in(shelter(), user_id, make_edit)
+}
+
+fn broken_in(before: State, user_id: Str, make_edit: fn(edit State)) -> Text? {
   role = if user_id == "sam" { Role.staff } else { Role.member }
   var after = copy before, tx = saved_state.fake_tx(user_id, noon, role.rank())
   make_edit(edit after)
@@ -58,16 +72,65 @@ test "only staff can set someone else's name" {
 }
 
 test "only staff change a dog's details" {
-  expect broken_by("sam", db => db.dogs.put("rex", dog_at(:green))) is none
+  green = Handling { level: :green }
+  expect broken_by("sam", db => change_rex(edit db, rex => rex.handling.set(green, noon, "sam")))
+    is none
   expect broken_by("ann", db => db.dogs.put(each("rex", "new"), dog_at(:green)))
     == "only staff change a dog's details"
 }
 
 test "only staff change a clearance" {
   red = History<Level?> { first: :red }
-  expect broken_by("sam", db => db.clearances.put("ann", red)) is none
+  expect broken_by("sam", db => clear(edit db, each("ann", "new"), :red)) is none
   expect broken_by("ann", db => db.clearances.put(each("ann", "bo"), red))
     == "only staff change a clearance"
+}
+
+test "a clearance's past is never rewritten" {
+  rule = "a clearance's past is never rewritten"
+  (id, red) = (each("ann", "bo", "new"), History<Level?> { first: :red })
+  expect broken_by("sam", db => db.clearances.put(id, red)) == rule
+  expect broken_by("sam", db => clear(edit db, id, :red, since: noon + each(-1m, 1m))) == rule
+  expect broken_by("sam", db => clear(edit db, id, :red, by: "cy")) == rule
+  expect broken_by("sam", db => _ = db.clearances.update("ann", it => it.changes.clear())) == rule
+}
+
+test "someone is only forgotten if they have no outings" {
+  expect broken_by("sam", db => db.clearances.remove("bo")) is none
+  expect broken_by("sam", db => db.names.remove("bo")) is none
+  expect broken_by("sam", db => db.clearances.remove("ann"))
+    == "a clearance's past is never rewritten"
+  expect broken_by("sam", db => db.names.remove("ann")) == "a walker in the log keeps their name"
+}
+
+test "a dog's past is never rewritten" {
+  (rule, green) = ("a dog's past is never rewritten", Handling { level: :green })
+  expect broken_by("sam", db => db.dogs.put(each("rex", "new"), dog_at(:green))) == rule
+  expect broken_by("sam", db => db.dogs.put("new", Dog { ..dog_at(:green), arrived_at: noon }))
+    is none
+  expect broken_by("sam", db => db.dogs.remove("rex")) == rule
+  expect broken_by("sam", db => change_rex(edit db, rex => rex.arrived_at = noon)) == rule
+  (since, by) = each((noon - 1m, "sam"), (noon + 1m, "sam"), (noon, "cy"))
+  expect broken_by("sam", db => change_rex(edit db, rex => rex.handling.set(green, since, by)))
+    == rule
+}
+
+test "a dog leaves when it's marked as gone, which can be taken back but not moved" {
+  rule = "a dog's past is never rewritten"
+  expect broken_by("sam", db => change_rex(edit db, rex => rex.left_at = noon)) is none
+  expect broken_by("sam", db => change_rex(edit db, rex => rex.left_at = noon - 1m)) == rule
+  var gone = shelter()
+  change_rex(edit gone, rex => rex.left_at = noon - 1h)
+  expect broken_in(gone, "sam", db => change_rex(edit db, rex => rex.left_at = none)) is none
+  expect broken_in(gone, "sam", db => change_rex(edit db, rex => rex.left_at = noon)) == rule
+}
+
+test "only the sample has a made-up past, and only in a shelter with no dogs" {
+  red = History<Level?> { first: :red }
+  (before, id) = (each(State {}, shelter()), each("sample-zed", "zed"))
+  is_allowed = before.dogs.size() == 0 and id == "sample-zed"
+  expect (broken_in(before, "sam", db => db.clearances.put(id, red)) is none) == is_allowed
+  expect (broken_in(before, "sam", db => db.dogs.put(id, dog_at(:red))) is none) == is_allowed
 }
 
 test "only staff write or delete a note" {

@@ -80,7 +80,9 @@ pub fn offer(stays: [Stay], clearance: Level?) -> Int? {
 
   // Of dogs who have waited equally long, it's the one that was added first, wherever it's listed.
   claim if result is some(at) {
-    every stay in stays { not (stay.is_available_to(clearance) and is_ahead(stay, stays[at])) }
+    every stay in stays {
+      not (stay.is_available_to(clearance) and is_ahead(stay, stays[at]))
+    }
   }
 
   // Nobody is sent to an empty kennel, or to a dog that's too much for them.

@@ -45,6 +45,6 @@ export mutation set_clearance(
   name = access.person(db, staff, id)
   var history = db.clearance_of(id)
   seen.check_unchanged(Volunteer { id, name, clearance: history.latest() })
-  history.set(clearance, to_minute(tx.now), staff.id)
+  history.set(clearance, to_minute(tx.now), tx.user_id)
   db.clearances.put(id, history)
 }
