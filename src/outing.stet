@@ -42,6 +42,10 @@ pub fn Outing.began(self) -> Moment { @standing()?.out_at else @original.out_at 
 // Whether the dog is still out.
 pub fn Outing.is_open(self) -> Bool { @corrections.is_empty() and @original.back is none }
 
+pub fn Outing.names_only_its_walker(self) -> Bool {
+  @logged_by == @walker_id and @corrections.all(correction => correction.by == @walker_id)
+}
+
 pub fn Entry.is_over_by(self, moment: Moment) -> Bool { @back is some(back) and back.at <= moment }
 
 // One outing may begin in the minute that another ends.

@@ -1,5 +1,6 @@
 // What `State.rules` asks of each outing that's added or changed. `previous` is none for a new one.
 import ../share/levels { covers }
+import ./history_rules { is_made_up }
 import ./outing { Entry, Outing }
 import ./state { State }
 
@@ -16,14 +17,23 @@ pub fn is_cleared(db: State, previous: Outing?, outing: Outing) -> Bool {
   was_cleared and (entry.back is not none or is_still_cleared)
 }
 
+// A new outing says who really logged it and when, and nobody has corrected it yet. One in the
+// sample names nobody but its made-up walker.
+pub fn is_signed(before: State, outing: Outing, user_id: Str, minute: Moment) -> Bool {
+  is_own = outing.logged_by == user_id and outing.logged_at == minute and outing.corrections.is_empty()
+  is_own or (is_made_up(before, outing.walker_id) and outing.names_only_its_walker())
+}
+
 // All that can happen to an outing is that the dog is logged back, or that a correction is added
-// in the name of whoever makes it.
-pub fn keeps_record(previous: Outing, outing: Outing, user_id: Str) -> Bool {
+// which says who really made it and when. A strike is final.
+pub fn keeps_record(previous: Outing, outing: Outing, user_id: Str, minute: Moment) -> Bool {
   is_logged_back = previous.is_open()
     and outing.original.out_at == previous.original.out_at
     and outing == Outing { ..previous, original: outing.original }
   is_corrected = outing.corrections.last() is some(latest)
     and latest.by == user_id
+    and latest.at == minute
+    and previous.standing() is not none
     and outing == Outing { ..previous, corrections: previous.corrections + [latest] }
   is_logged_back or is_corrected
 }

@@ -23,8 +23,15 @@ type Story {
   last_back: Map<SampleDog, Moment> = Map(),
   outings: List<Outing> = [],
 }
+  claim every outing in @outings { names_nobody_real(outing) }
+
+spec fn names_nobody_real(outing: Outing) -> Bool {
+  outing.walker_id.starts_with("sample-") and outing.names_only_its_walker()
+}
 
 pub fn outings(calendar: Calendar) -> List<Outing> {
+  claim every outing in result { names_nobody_real(outing) }
+
   var story = Story { now: calendar.now, rng: random.new(7) }
   for day in calendar.days_ago(days_of_history).through(calendar.today()) {
     for shift in Shift.all { story.play_shift(calendar, day, shift) }

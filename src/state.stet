@@ -143,9 +143,17 @@ pub State is saved_state.Stored {
     kept_cleared = tx.keeps_rule("a dog only goes out with someone cleared for it", all_cleared)
     proved require kept_cleared
 
+    all_signed = outings.all_changes(before.outings, (_, previous, changed) => {
+      outing = changed else return true
+      previous is not none or outing_rules.is_signed(before, outing, tx.user_id, minute)
+    })
+
+    kept_signed = tx.keeps_rule("a new outing says who logged it, and when", all_signed)
+    proved require kept_signed
+
     all_kept = outings.all_changes(before.outings, (_, old_outing, changed) => {
       previous = old_outing else return true
-      changed is some(outing) and outing_rules.keeps_record(previous, outing, tx.user_id)
+      changed is some(outing) and outing_rules.keeps_record(previous, outing, tx.user_id, minute)
     })
 
     kept_record = tx.keeps_rule("an entry is never erased or rewritten", all_kept)

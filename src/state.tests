@@ -23,8 +23,8 @@ fn outing_by(walker_id: Str, original: Entry) -> Outing {
   Outing { dog_id: "rex", walker_id, logged_by: walker_id, logged_at: noon, original }
 }
 
-fn correct(edit db: State, by: Str, entry: Entry?) {
-  correction = Correction { by, at: noon, reason: "A slip", entry }
+fn correct(edit db: State, by: Str, entry: Entry?, at: Moment = noon) {
+  correction = Correction { by, at, reason: "A slip", entry }
   _ = db.outings.update("first", outing => outing.corrections.push(correction))
 }
 
@@ -148,7 +148,8 @@ test "only staff change the time zone" {
 test "only its walker or staff log an outing" {
   rule = "only its walker or staff log an outing"
   anns = outing_by("ann", Entry { out_at: noon })
-  expect broken_by(each("ann", "sam"), db => db.outings.put("new", anns)) is none
+  by = each("ann", "sam")
+  expect broken_by(by, db => db.outings.put("new", Outing { ..anns, logged_by: by })) is none
   expect broken_by("cy", db => db.outings.put("new", anns)) == rule
   expect broken_by("cy", db => correct(edit db, "cy", none)) == rule
 }
@@ -175,6 +176,70 @@ test "an entry is never erased or rewritten" {
   expect broken_by("sam", db => db.outings.remove("first")) == rule
   expect broken_by("sam", db => db.outings.put("first", outing_by("ann", walk(9h, 11h)))) == rule
   expect broken_by("sam", db => db.outings.put("first", outing_by("cy", walk(9h, 10h)))) == rule
+}
+
+test "a correction has its real time, can't be replaced, and can't undo a strike" {
+  rule = "an entry is never erased or rewritten"
+  expect broken_by("ann", db => correct(edit db, "ann", none, at: noon + each(-1m, 1m))) == rule
+
+  var corrected = shelter()
+  correct(edit corrected, "ann", walk(9h, 11h))
+  expect broken_in(corrected, "sam", db => correct(edit db, "sam", walk(9h, 10h))) is none
+  is_replaced = each(true, false)
+  expect broken_in(corrected, "sam", db => {
+    _ = db.outings.update("first", outing => outing.corrections.clear())
+    if is_replaced { correct(edit db, "sam", none) }
+  }) == rule
+
+  correct(edit corrected, "ann", none)
+  expect broken_in(corrected, "sam", db => correct(edit db, "sam", walk(9h, 10h))) == rule
+}
+
+test "logging a dog back can't change when it went out, or who logged that" {
+  var out = shelter()
+  out.outings.put("open", outing_by("cy", Entry { out_at: noon - 1h }))
+  ended = outing_by("cy", walk(11h, 12h))
+  expect broken_in(out, "cy", db => db.outings.put("open", ended)) is none
+  forged = each(outing_by("cy", walk(10h, 12h)), Outing { ..ended, logged_by: "ann" })
+  expect broken_in(out, "cy", db => db.outings.put("open", forged))
+    == "an entry is never erased or rewritten"
+}
+
+fn strike_by(by: Str) -> Correction { Correction { by, at: noon, reason: "A slip", entry: none } }
+
+test "a new outing says who logged it, and when" {
+  by = each("ann", "sam")
+  honest = Outing { ..outing_by("ann", walk(10h, 11h)), logged_by: by }
+  expect broken_by(by, db => db.outings.put("new", honest)) is none
+  forged = each(
+    Outing { ..honest, logged_by: if by == "sam" { "ann" } else { "sam" } },
+    Outing { ..honest, logged_at: noon - 2h },
+    Outing { ..honest, corrections: [strike_by("cy")] },
+  )
+  expect broken_by(by, db => db.outings.put("new", forged))
+    == "a new outing says who logged it, and when"
+}
+
+fn add_sample_cast(edit db: State) {
+  db.clearances.put("sample-zed", History<Level?> { first: :red })
+  db.dogs.put("sample-pip", dog_at(:green))
+}
+
+test "the sample's outings name no real person, and only go into a shelter with no dogs" {
+  rule = "a new outing says who logged it, and when"
+  zeds = outing_by("sample-zed", walk(10h, 11h))
+  var loaded = State {}
+  add_sample_cast(edit loaded)
+  (before, outing, broken) = each<(State, Outing, Str?)>(
+    (State {}, zeds, none),
+    (loaded, zeds, rule),
+    (State {}, Outing { ..zeds, logged_by: "ann" }, rule),
+    (State {}, Outing { ..zeds, corrections: [strike_by("ann")] }, rule),
+  )
+  expect broken_in(before, "sam", db => {
+    add_sample_cast(edit db)
+    db.outings.put("new", Outing { ..outing, dog_id: "sample-pip" })
+  }) == broken
 }
 
 test "no outing is in the future" {
