@@ -51,6 +51,6 @@ The rules:
 - The three dogs with the longest stretches in the week each have their worst one annotated.
 - Of dogs who have waited equally long, the one that was added first is offered. The lists below the offer are in the same order, and end with the dogs who are out.
 - The shifts are before noon, noon to 4, and after 4. The report has the last four of each that have finished.
-- A shift leaves a dog without a qualified walker if the dog was difficult, was there throughout, wasn't resting at its start or end, and stayed in while none of the shift's walkers was cleared for it.
+- A shift leaves a dog without a qualified walker if the dog was difficult, was there throughout, wasn't resting at its start or end, and stayed in while none of the shift's walkers was cleared for it. A dog counts with its level at the shift's end, and a walker with the highest clearance that they took a dog out with.
 - Any member of staff can read or delete any note, including one about themselves, and can set their own clearance.
 - An invitation can't be withdrawn once that person has outings in the log.

@@ -7,7 +7,7 @@ import ./access
 import ./account { name_of }
 import ./calendar { Calendar }
 import ./state { State }
-import ./stay { Stay }
+import ./stay { Stay, Walk }
 
 const weeks = 4
 
@@ -58,6 +58,19 @@ fn hours_of(calendar: Calendar, date: Date, shift: Shift) -> Hours {
 }
 
 fn sitting(db: State, stays: [Stay], date: Date, hours: Hours) -> Sitting {
+  claim result.has_difficult_dogs == any stay in stays { needs_a_handler(stay, hours) }
+
+  // No stranded dog is missed, and no shift is blamed for a dog that it didn't strand.
+  claim every stay in stays {
+    if is_stranded(db, stays, stay, hours) {
+      any dog in result.stranded { dog.id == stay.id }
+    }
+  }
+
+  claim every dog in result.stranded {
+    any stay in stays { dog.id == stay.id and is_stranded(db, stays, stay, hours) }
+  }
+
   walkers = walkers_in(db, stays, hours)
   var found = Sitting { date, has_difficult_dogs: false, walkers, stranded: [] }
   for stay in stays {
@@ -73,18 +86,49 @@ fn sitting(db: State, stays: [Stay], date: Date, hours: Hours) -> Sitting {
 
 // Everyone who took a dog out in these hours.
 fn walkers_in(db: State, stays: [Stay], hours: Hours) -> List<Walker> {
-  var found = Map<Text, Walker>()
-  for stay in stays {
-    for walk in stay.walks {
-      if not (hours.from <= walk.entry.out_at < hours.to) { continue }
-      id = walk.walker_id
-      clearance = db.clearance_of(id).at(walk.entry.out_at)
+  // Each has the highest clearance that they took a dog out with.
+  claim every walker in result {
+    any stay in stays, walk in stay.walks {
+      began_in(walk, hours)
+        and walker.id == walk.walker_id
+        and walker.clearance == clearance_on(db, walk)
+    }
+  }
 
-      // Someone whose clearance changed during the shift is shown with the higher one.
-      if found.get(id) is not some(known)
-          or (clearance?.rank else 0) > (known.clearance?.rank else 0) {
-        found[id] = Walker { id, name: name_of(db, id), clearance }
+  claim every stay in stays, walk in stay.walks {
+    if began_in(walk, hours) {
+      any walker in result {
+        walker.id == walk.walker_id and rank_of(walker.clearance) >= rank_of(clearance_on(db, walk))
       }
+    }
+  }
+
+  once_each(stays.flat_map(stay => stay.walks.filter_map(walk => {
+    (id, out_at) = (walk.walker_id, walk.entry.out_at)
+    if not (hours.from <= out_at < hours.to) { return none }
+    Walker { id, name: name_of(db, id), clearance: db.clearance_of(id).at(out_at) }
+  })))
+}
+
+// Someone whose clearance changed between two walks is shown with the higher one.
+fn once_each(walkers: [Walker]) -> List<Walker> {
+  claim every kept in result { walkers.has(kept) }
+  claim every walker in walkers {
+    any kept in result {
+      kept.id == walker.id and rank_of(kept.clearance) >= rank_of(walker.clearance)
+    }
+  }
+
+  var found = Map<Text, Walker>()
+  for done, walker in walkers {
+    invariant every id, kept in found { kept.id == id and walkers.has(kept) }
+    invariant every earlier in walkers[..done] {
+      found.get(earlier.id) is some(kept) and rank_of(kept.clearance) >= rank_of(earlier.clearance)
+    }
+
+    if found.get(walker.id) is not some(known)
+        or (walker.clearance?.rank else 0) > (known.clearance?.rank else 0) {
+      found[walker.id] = walker
     }
   }
 
@@ -100,5 +144,40 @@ fn difficulty(stay: Stay, hours: Hours) -> Level? {
 }
 
 fn was_out(stay: Stay, hours: Hours) -> Bool {
-  stay.walks.any(walk => walk.entry.out_at < hours.to and not walk.entry.is_over_by(hours.from))
+  stay.walks.any(walk => {
+    out_at = walk.entry.out_at
+    if out_at < hours.from { not walk.entry.is_over_by(hours.from) } else { out_at < hours.to }
+  })
 }
+
+// ## What the report means
+
+spec fn is_stranded(db: State, stays: [Stay], stay: Stay, hours: Hours) -> Bool {
+  needs_a_handler(stay, hours)
+    and every walk in stay.walks { not began_in(walk, hours) and not ran_into(walk, hours) }
+    and every other in stays, walk in other.walks {
+      not (began_in(walk, hours) and covers(clearance_on(db, walk), last_level(stay, hours)))
+    }
+}
+
+spec fn needs_a_handler(stay: Stay, hours: Hours) -> Bool {
+  last_level(stay, hours) is :amber | :red
+    and stay.dog.arrived_at <= hours.from
+    and (stay.dog.left_at is not some(left_at) or hours.to <= left_at)
+    and not stay.dog.handling.at(hours.from).is_resting
+    and not stay.dog.handling.at(hours.to - 1m).is_resting
+}
+
+spec fn last_level(stay: Stay, hours: Hours) -> Level { stay.dog.handling.at(hours.to - 1m).level }
+
+spec fn began_in(walk: Walk, hours: Hours) -> Bool { hours.from <= walk.entry.out_at < hours.to }
+
+spec fn ran_into(walk: Walk, hours: Hours) -> Bool {
+  walk.entry.out_at < hours.from and (walk.entry.back is not some(back) or hours.from < back.at)
+}
+
+spec fn clearance_on(db: State, walk: Walk) -> Level? {
+  db.clearance_of(walk.walker_id).at(walk.entry.out_at)
+}
+
+spec fn rank_of(clearance: Level?) -> Int { clearance?.rank else 0 }

@@ -106,6 +106,81 @@ test "a dog who left during a shift isn't counted for it" with scenarios {
   })
 }
 
+// Scenes start at 9:00, so this is the first shift that their dogs are there for.
+fn first_afternoon(admin: TestClient) -> Sitting {
+  copy (admin.send(Server.coverage.slots())[1].sittings.last() else panic("it has four"))
+}
+
+test "rest excuses a shift only if it covers the shift's first or last minute" with scenarios {
+  // These are from 9:00, so the afternoon runs from 3h until 7h.
+  (from, to, is_stranded) =
+    each((2h, 3h, true), (2h, 181m, false), (181m, 419m, true), (419m, 7h, false), (7h, 8h, true))
+
+  play(() => {
+    admin = signed_in("admin")
+    rex = add_dog(admin, "Rex", :red)
+    wait(from)
+    set_handling(admin, rex, :red, is_resting: true)
+    wait(to - from)
+    set_handling(admin, rex, :red)
+    wait(9h - to)
+    Sitting { stranded, has_difficult_dogs, .. } = first_afternoon(admin)
+    expect (stranded.size == 1) == is_stranded and has_difficult_dogs == is_stranded
+  })
+}
+
+test "a walker whose clearance changes between walks counts with the higher one" with scenarios {
+  (first, second) = each((Level.green, Level.red), (Level.red, Level.green))
+  play(() => {
+    admin = signed_in("admin")
+    (_, pip, _) = (add_dog(admin, "Rex", :red), add_dog(admin, "Pip"), cleared(admin, "ann", first))
+    wait(5h)
+    clear(admin, "ann", second)
+    wait(2h)
+    _ = log_for(admin, "ann", pip, 1, "13:00", "13:30")
+    expect first_afternoon(admin).walkers.map(walker => walker.clearance) == [some(first)]
+    _ = log_for(admin, "ann", pip, 1, "15:00", "15:30")
+    expect first_afternoon(admin).walkers.map(walker => walker.clearance) == [some(Level.red)]
+    expect gaps(admin).is_empty()
+  })
+}
+
+test "a dog whose level changes during a shift is judged by its level at the end" with scenarios {
+  play(() => {
+    admin = signed_in("admin")
+    (rex, pip) = (add_dog(admin, "Rex", :red), add_dog(admin, "Pip"))
+    wait(5h)
+    set_handling(admin, rex, :green)
+    set_handling(admin, pip, :amber)
+    wait(2h)
+    expect first_afternoon(admin).stranded == [StrandedDog { id: pip, name: "Pip", level: :amber }]
+  })
+}
+
+test "a dog who was out and back in a shift's first minute didn't stay in" with scenarios {
+  play(() => {
+    admin = signed_in("admin")
+    (mo, bea) = (add_dog(admin, "Mo", :amber), add_dog(admin, "Bea", :amber))
+    _ = cleared(admin, "bo", :amber)
+    wait(5h)
+    for id in [mo, bea] { set_handling(admin, id, :red) }
+    wait(2h)
+    _ = log_for(admin, "bo", mo, 1, "12:00", "12:00")
+    _ = log_for(admin, "bo", bea, 1, "11:30", "12:00")
+    expect gaps(admin) == ["1 afternoon: Bea"]
+  })
+}
+
+test "the report has the last four of each shift that have finished" with scenarios {
+  play(() => {
+    wait(3h)
+    listed = signed_in("admin").send(Server.coverage.slots())
+    expect listed.size == 21 and listed.all(slot => slot.sittings.size == 4)
+    expect listed[..4].map(slot => slot.sittings.map(it => it.date.day))
+      == [[8, 15, 22, 1], [1, 8, 15, 22], [1, 8, 15, 22], [2, 9, 16, 23]]
+  })
+}
+
 test "of shifts that fail equally often, the one that strands most dogs comes first"
     with scenarios, test_tabs {
   play(() => {
