@@ -16,6 +16,11 @@ pub fn take_out(edit db: State, edit tx: Tx, dog_id: Str) -> Text {
   // The clocks are worked out from the log, so a refusal leaves them all running.
   claim if fails { identical(db, old db) }
 
+  // A person takes out one dog at a time, and is only refused for a reason.
+  spec entry = Entry { out_at: to_minute(old tx.now) }
+  claim succeeds == (has_no_dog_out(old db, old tx.user_id) and may_log(old db, old tx.now, dog_id, old tx.user_id, entry))
+  claim if succeeds { is_logged(db, result, dog_id, old tx.user_id, entry) }
+
   (walker_id, now) = (copy tx.user_id, to_minute(tx.now))
   if db.outings.count_by(it => it.open_with, walker_id) > 0 {
     fail calls.invalid("You already have a dog out. Log that one back first.")
@@ -25,6 +30,9 @@ pub fn take_out(edit db: State, edit tx: Tx, dog_id: Str) -> Text {
 }
 
 pub fn add(edit db: State, edit tx: Tx, dog_id: Str, walker_id: Str, original: Entry) -> Text {
+  claim succeeds == may_log(old db, old tx.now, dog_id, walker_id, original)
+  claim if fails { identical(db, old db) } else { is_logged(db, result, dog_id, walker_id, original) }
+
   logged_at = to_minute(tx.now)
   insert(edit db, edit tx, Outing { dog_id, walker_id, logged_by: tx.user_id, logged_at, original })
 }
@@ -47,6 +55,11 @@ pub fn insert(edit db: State, edit tx: Tx, take outing: Outing) -> Text {
 }
 
 pub fn bring_back(edit db: State, now: Moment, id: Str, outing: Outing, mood: Mood, note: Remark) {
+  // A dog that's out can always be logged back, whatever has happened to it or its walker since.
+  claim if clashes.is_free(old db, id, outing.dog_id, outing.original) { succeeds == outing.is_open() }
+  spec back = Return { at: max(to_minute(now), outing.original.out_at), mood, note }
+  claim if fails { identical(db, old db) } else { db.outings.row(id)?.standing()?.back == back }
+
   if not outing.is_open() { fail calls.invalid("That outing has already been ended.") }
   out_at = outing.original.out_at
   original = Entry { out_at, back: Return { at: max(to_minute(now), out_at), mood, note } }
@@ -55,6 +68,9 @@ pub fn bring_back(edit db: State, now: Moment, id: Str, outing: Outing, mood: Mo
 
 // With no entry, this strikes the outing out.
 pub fn correct(edit db: State, tx: Tx, id: Str, outing: Outing, entry: Entry?, reason: Reason) {
+  claim succeeds == (entry is not some(corrected) or may_move(old db, tx.now, id, outing, corrected))
+  claim if fails { identical(db, old db) } else { db.outings.row(id) is some(saved) and saved.standing() == entry }
+
   if entry is some(corrected) {
     dog = dog_with(db, outing.dog_id)
     check_times(dog, corrected, tx.now)
@@ -114,4 +130,51 @@ fn save(edit db: State, id: Str, take outing: Outing) {
   }
 
   db.outings.put(id, outing)
+}
+
+// ## What's accepted
+// A log that refused everything would keep `State.rules` too.
+
+spec fn may_log(db: State, now: Moment, dog_id: Str, walker_id: Str, entry: Entry) -> Bool {
+  dog = db.dogs.row(dog_id) else return false
+  clearance = db.clearance_of(walker_id)
+  is_within_stay(dog, entry, now)
+    and may_handle(clearance.at(entry.out_at), dog.handling.at(entry.out_at))
+    and (entry.back is not none or may_handle(clearance.latest(), dog.handling.latest()))
+    and every id: Text {
+      if db.outings.row(id) is some(other) and other.dog_id == dog_id { not other.overlaps(entry) }
+    }
+}
+
+// The walker isn't judged again unless the outing's start moves.
+spec fn may_move(db: State, now: Moment, id: Str, outing: Outing, entry: Entry) -> Bool {
+  dog = db.dogs.row(outing.dog_id) else return false
+  clearance = db.clearance_of(outing.walker_id).at(entry.out_at)
+  is_within_stay(dog, entry, now)
+    and (outing.standing()?.out_at == entry.out_at or may_handle(clearance, dog.handling.at(entry.out_at)))
+    and clashes.is_free(db, id, outing.dog_id, entry)
+}
+
+spec fn is_within_stay(dog: Dog, entry: Entry, now: Moment) -> Bool {
+  dog.arrived_at <= entry.out_at <= now and match entry.back {
+    some(back) => back.at <= now and (dog.left_at is not some(left_at) or back.at <= left_at)
+    none => dog.left_at is none
+  }
+}
+
+spec fn may_handle(clearance: Level?, handling: Handling) -> Bool {
+  covers(clearance, handling.level) and not handling.is_resting
+}
+
+spec fn has_no_dog_out(db: State, walker_id: Str) -> Bool {
+  every id: Text {
+    if db.outings.row(id) is some(outing) and outing.walker_id == walker_id { not outing.is_open() }
+  }
+}
+
+spec fn is_logged(db: State, id: Str, dog_id: Str, walker_id: Str, entry: Entry) -> Bool {
+  db.outings.row(id) is some(outing)
+    and outing.dog_id == dog_id
+    and outing.walker_id == walker_id
+    and outing.standing() == entry
 }

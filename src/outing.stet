@@ -40,7 +40,11 @@ pub fn Outing.standing(self) -> Entry? {
 pub fn Outing.began(self) -> Moment { @standing()?.out_at else @original.out_at }
 
 // Whether the dog is still out.
-pub fn Outing.is_open(self) -> Bool { @corrections.is_empty() and @original.back is none }
+pub fn Outing.is_open(self) -> Bool {
+  claim result == (@standing() is some(entry) and entry.back is none)
+
+  @corrections.is_empty() and @original.back is none
+}
 
 pub fn Outing.names_only_its_walker(self) -> Bool {
   @logged_by == @walker_id and @corrections.all(correction => correction.by == @walker_id)
@@ -50,5 +54,10 @@ pub fn Entry.is_over_by(self, moment: Moment) -> Bool { @back is some(back) and 
 
 // One outing may begin in the minute that another ends.
 pub fn Outing.overlaps(self, entry: Entry) -> Bool {
+  // Each began before the other ended. The rules and the code both call this.
+  claim result == (@standing() is some(own)
+    and (own.back is not some(back) or entry.out_at < back.at)
+    and (entry.back is not some(end) or own.out_at < end.at))
+
   @standing() is some(own) and not own.is_over_by(entry.out_at) and not entry.is_over_by(own.out_at)
 }
