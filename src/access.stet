@@ -7,7 +7,7 @@ import ./dog { Dog }
 import ./outing { Outing }
 import ./roles { Role }
 import ./state { Note, State, UserName }
-import ./stay { Stay }
+import ./stay { Stay, Walk }
 
 // Someone who may see the dogs and the log. Only this module can make one, so a query can't skip
 // the check.
@@ -15,6 +15,9 @@ pub check Viewer { pub readonly id: Text, pub readonly is_staff: Bool }
 
 // Anyone can create an account, so it takes a clearance or a job on the staff to see anything.
 pub fn find_viewer(db: State, user: User) -> Viewer? {
+  claim (result is none) == (user.role < Role.staff.rank() and db.clearance_of(user.id).latest() is none)
+  claim if result is some(found) { found.id == user.id and found.is_staff == (user.role >= Role.staff.rank()) }
+
   is_staff = user.role >= Role.staff.rank()
   if not is_staff and db.clearance_of(user.id).latest() is none { return none }
   Viewer { id: user.id, is_staff }
@@ -35,6 +38,13 @@ pub fn stay(db: State, viewer: Viewer, id: Str) -> Stay { stay_of(db, id, dog(db
 
 // The dogs who were in the shelter at any time from `since` on.
 pub fn stays(db: State, _: Viewer, since: Moment) -> List<Stay> {
+  // No dog that's in the shelter is overlooked.
+  claim every id: Text {
+    if db.dogs.row(id) is some(saved) and saved.left_at is none { any found in result { found.id == id } }
+  }
+
+  claim every found in result { db.dogs.row(found.id) == found.dog and follows_the_log(db, found) }
+
   db.dogs.all()
     .to_list()
     .filter(((_, dog)) => dog.left_at is not some(left_at) or left_at > since)
@@ -49,7 +59,23 @@ pub fn dog_out_with(db: State, user: User) -> Stay? {
 }
 
 fn stay_of(db: State, id: Str, take dog: Dog) -> Stay {
+  claim result.id == id and result.dog == old dog and follows_the_log(db, result)
+
   Stay(id, dog, db.outings.all_with_key(it => it.dog, id).to_list())
+}
+
+// The stay has each of the dog's outings as it was last corrected, and no other dog's.
+spec fn follows_the_log(db: State, found: Stay) -> Bool {
+  every id: Text {
+    if db.outings.row(id) is some(saved) and saved.dog_id == found.id and saved.standing() is some(entry) {
+      found.walks.has(Walk { id, walker_id: saved.walker_id, entry })
+    }
+  } and every walk in found.walks {
+    db.outings.row(walk.id) is some(saved)
+      and saved.dog_id == found.id
+      and saved.walker_id == walk.walker_id
+      and saved.standing() == walk.entry
+  }
 }
 
 // Every dog that the shelter has had, by id.

@@ -13,15 +13,21 @@ pub type Stay { pub readonly id: Text, pub readonly dog: Dog, pub readonly walks
   }
 
 pub fn Stay.new(id: Str, take dog: Dog, outings: [(Text, Outing)]) -> Stay {
+  claim result.id == id and result.dog == old dog
+
   // Every outing counts as it was last corrected, unless it was struck out, and nothing else does.
-  claim every (_, outing) in outings {
+  claim every (outing_id, outing) in outings {
     if outing.standing() is some(entry) {
-      any walk in result.walks { walk.entry == entry }
+      result.walks.has(Walk { id: outing_id, walker_id: outing.walker_id, entry })
     }
   }
 
   claim every walk in result.walks {
-    any (_, outing) in outings { outing.standing() == walk.entry }
+    any (outing_id, outing) in outings {
+      walk.id == outing_id
+        and walk.walker_id == outing.walker_id
+        and outing.standing() == walk.entry
+    }
   }
 
   var walks = outings.filter_map(((outing_id, outing)) => {
