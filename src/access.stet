@@ -15,8 +15,11 @@ pub check Viewer { pub readonly id: Text, pub readonly is_staff: Bool }
 
 // Anyone can create an account, so it takes a clearance or a job on the staff to see anything.
 pub fn find_viewer(db: State, user: User) -> Viewer? {
-  claim (result is none) == (user.role < Role.staff.rank() and db.clearance_of(user.id).latest() is none)
-  claim if result is some(found) { found.id == user.id and found.is_staff == (user.role >= Role.staff.rank()) }
+  claim (result is none)
+    == (user.role < Role.staff.rank() and db.clearance_of(user.id).latest() is none)
+  claim if result is some(found) {
+    found.id == user.id and found.is_staff == (user.role >= Role.staff.rank())
+  }
 
   is_staff = user.role >= Role.staff.rank()
   if not is_staff and db.clearance_of(user.id).latest() is none { return none }
@@ -40,10 +43,14 @@ pub fn stay(db: State, viewer: Viewer, id: Str) -> Stay { stay_of(db, id, dog(db
 pub fn stays(db: State, _: Viewer, since: Moment) -> List<Stay> {
   // No dog that's in the shelter is overlooked.
   claim every id: Text {
-    if db.dogs.row(id) is some(saved) and saved.left_at is none { any found in result { found.id == id } }
+    if db.dogs.row(id) is some(saved) and saved.left_at is none {
+      any found in result { found.id == id }
+    }
   }
 
-  claim every found in result { db.dogs.row(found.id) == found.dog and follows_the_log(db, found) }
+  claim every found in result {
+    db.dogs.row(found.id) == found.dog and follows_the_log(db, found)
+  }
 
   db.dogs.all()
     .to_list()
@@ -67,15 +74,18 @@ fn stay_of(db: State, id: Str, take dog: Dog) -> Stay {
 // The stay has each of the dog's outings as it was last corrected, and no other dog's.
 spec fn follows_the_log(db: State, found: Stay) -> Bool {
   every id: Text {
-    if db.outings.row(id) is some(saved) and saved.dog_id == found.id and saved.standing() is some(entry) {
+    if db.outings.row(id) is some(saved)
+        and saved.dog_id == found.id
+        and saved.standing() is some(entry) {
       found.walks.has(Walk { id, walker_id: saved.walker_id, entry })
     }
-  } and every walk in found.walks {
-    db.outings.row(walk.id) is some(saved)
-      and saved.dog_id == found.id
-      and saved.walker_id == walk.walker_id
-      and saved.standing() == walk.entry
   }
+    and every walk in found.walks {
+      db.outings.row(walk.id) is some(saved)
+        and saved.dog_id == found.id
+        and saved.walker_id == walk.walker_id
+        and saved.standing() == walk.entry
+    }
 }
 
 // Every dog that the shelter has had, by id.

@@ -91,7 +91,7 @@ fn set_up_users(name: Str) -> Customer {
 }
 
 // These calls only work in this order, which the test wouldn't find by itself.
-fn log_outings(walker: TestClient, dog_id: Str) {
+pub fn log_outings(walker: TestClient, dog_id: Str) {
   first = walker.send(Server.walks.take_out(dog_id))
   some(:out(trip)) = walker.send(Server.walks.board()).out_with_me?.status else panic("it's out")
   walker.send(Server.walks.bring_back(first, :fine, ""))

@@ -18,7 +18,9 @@ pub fn take_out(edit db: State, edit tx: Tx, dog_id: Str) -> Text {
 
   // A person takes out one dog at a time, and is only refused for a reason.
   spec entry = Entry { out_at: to_minute(old tx.now) }
-  claim succeeds == (has_no_dog_out(old db, old tx.user_id) and may_log(old db, old tx.now, dog_id, old tx.user_id, entry))
+  claim succeeds
+    == (has_no_dog_out(old db, old tx.user_id)
+      and may_log(old db, old tx.now, dog_id, old tx.user_id, entry))
   claim if succeeds { is_logged(db, result, dog_id, old tx.user_id, entry) }
 
   (walker_id, now) = (copy tx.user_id, to_minute(tx.now))
@@ -31,7 +33,11 @@ pub fn take_out(edit db: State, edit tx: Tx, dog_id: Str) -> Text {
 
 pub fn add(edit db: State, edit tx: Tx, dog_id: Str, walker_id: Str, original: Entry) -> Text {
   claim succeeds == may_log(old db, old tx.now, dog_id, walker_id, original)
-  claim if fails { identical(db, old db) } else { is_logged(db, result, dog_id, walker_id, original) }
+  claim if fails {
+    identical(db, old db)
+  } else {
+    is_logged(db, result, dog_id, walker_id, original)
+  }
 
   logged_at = to_minute(tx.now)
   insert(edit db, edit tx, Outing { dog_id, walker_id, logged_by: tx.user_id, logged_at, original })
@@ -56,7 +62,10 @@ pub fn insert(edit db: State, edit tx: Tx, take outing: Outing) -> Text {
 
 pub fn bring_back(edit db: State, now: Moment, id: Str, outing: Outing, mood: Mood, note: Remark) {
   // A dog that's out can always be logged back, whatever has happened to it or its walker since.
-  claim if clashes.is_free(old db, id, outing.dog_id, outing.original) { succeeds == outing.is_open() }
+  claim if clashes.is_free(old db, id, outing.dog_id, outing.original) {
+    succeeds == outing.is_open()
+  }
+
   spec back = Return { at: max(to_minute(now), outing.original.out_at), mood, note }
   claim if fails { identical(db, old db) } else { db.outings.row(id)?.standing()?.back == back }
 
@@ -68,8 +77,13 @@ pub fn bring_back(edit db: State, now: Moment, id: Str, outing: Outing, mood: Mo
 
 // With no entry, this strikes the outing out.
 pub fn correct(edit db: State, tx: Tx, id: Str, outing: Outing, entry: Entry?, reason: Reason) {
-  claim succeeds == (entry is not some(corrected) or may_move(old db, tx.now, id, outing, corrected))
-  claim if fails { identical(db, old db) } else { db.outings.row(id) is some(saved) and saved.standing() == entry }
+  claim succeeds
+    == (entry is not some(corrected) or may_move(old db, tx.now, id, outing, corrected))
+  claim if fails {
+    identical(db, old db)
+  } else {
+    db.outings.row(id) is some(saved) and saved.standing() == entry
+  }
 
   if entry is some(corrected) {
     dog = dog_with(db, outing.dog_id)
@@ -151,7 +165,8 @@ spec fn may_move(db: State, now: Moment, id: Str, outing: Outing, entry: Entry) 
   dog = db.dogs.row(outing.dog_id) else return false
   clearance = db.clearance_of(outing.walker_id).at(entry.out_at)
   is_within_stay(dog, entry, now)
-    and (outing.standing()?.out_at == entry.out_at or may_handle(clearance, dog.handling.at(entry.out_at)))
+    and (outing.standing()?.out_at == entry.out_at
+      or may_handle(clearance, dog.handling.at(entry.out_at)))
     and clashes.is_free(db, id, outing.dog_id, entry)
 }
 

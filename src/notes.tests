@@ -1,10 +1,15 @@
+import calls { Edit }
 import test_tabs { css }
 import server/scenarios { anonymous }
 import server/two_worlds
+import ./access { log_outings }
 import ./account { signed_in }
+import ./corrections { monday }
+import ./dogs { add_dog, set_handling }
 import ./main { play }
 import ./people { invited }
-import ./volunteers { cleared, volunteer_named }
+import ./volunteers { clear, cleared, volunteer_named }
+import ./walks
 
 test "staff write a note, which other staff read and delete" with scenarios, test_tabs {
   play(() => {
@@ -45,10 +50,24 @@ test "a volunteer can't tell that there's a note about them" with scenarios {
   two_worlds.run(play, worlds => {
     admin = signed_in("admin")
     (ann, id) = (cleared(admin, "ann", :red), volunteer_named(admin, "ann").id)
+    (rex, mo) = (add_dog(admin, "Rex"), add_dog(admin, "Mo"))
+    set_handling(admin, mo, :green, is_resting: true)
     _ = worlds.secretly(
       owner: admin,
       outsiders: [ann, anonymous()],
       () => admin.post_call(Server.notes.add(id, "Often late.")),
     )
+
+    // With no dogs or outings, most replies would have nowhere to leak it.
+    log_outings(ann, rex)
+    expect ann.send(Server.walks.take_out(mo)) fails e and e.kind is :invalid
+    (now, later) = (monday("09:00", "09:00"), monday("09:00", "10:00"))
+    outing = ann.send(Server.corrections.add_missed(rex, none, now))
+    expect ann.send(Server.corrections.add_missed(mo, none, now)) fails e and e.kind is :invalid
+    moving = Server.corrections.correct(outing, Edit.of(now, later), "A slip")
+    expect ann.send(moving) fails e and e.kind is :invalid
+    clear(admin, "ann", :green)
+    set_handling(admin, rex, :red)
+    expect ann.send(Server.walks.take_out(rex)) fails e and e.kind is :forbidden
   })
 }

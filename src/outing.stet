@@ -55,9 +55,10 @@ pub fn Entry.is_over_by(self, moment: Moment) -> Bool { @back is some(back) and 
 // One outing may begin in the minute that another ends.
 pub fn Outing.overlaps(self, entry: Entry) -> Bool {
   // Each began before the other ended. The rules and the code both call this.
-  claim result == (@standing() is some(own)
-    and (own.back is not some(back) or entry.out_at < back.at)
-    and (entry.back is not some(end) or own.out_at < end.at))
+  claim result
+    == (@standing() is some(own)
+      and (own.back is not some(back) or entry.out_at < back.at)
+      and (entry.back is not some(end) or own.out_at < end.at))
 
   @standing() is some(own) and not own.is_over_by(entry.out_at) and not entry.is_over_by(own.out_at)
 }

@@ -20,7 +20,8 @@ pub fn is_cleared(db: State, previous: Outing?, outing: Outing) -> Bool {
 // A new outing says who really logged it and when, and nobody has corrected it yet. One in the
 // sample names nobody but its made-up walker.
 pub fn is_signed(before: State, outing: Outing, user_id: Str, minute: Moment) -> Bool {
-  is_own = outing.logged_by == user_id and outing.logged_at == minute and outing.corrections.is_empty()
+  is_own =
+    outing.logged_by == user_id and outing.logged_at == minute and outing.corrections.is_empty()
   is_own or (is_made_up(before, outing.walker_id) and outing.names_only_its_walker())
 }
 

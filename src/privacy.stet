@@ -1,0 +1,103 @@
+// Proves that the staff's notes make no difference to what a volunteer is told about the shelter.
+// Nothing calls this code. Add to it for each new export that takes `db` and doesn't take `Staff`.
+import calls { Seen }
+import time { Date }
+import server/backend { Now, Tx, User }
+import server/private_rows { Private }
+import server/store
+import ../share/moods { Mood }
+import ./account
+import ./corrections { Version }
+import ./dog { Remark }
+import ./dog_file
+import ./log
+import ./outing { Reason }
+import ./state { Note, State }
+import ./walks
+import ./week
+
+type Notes = store.Table<(Text, Text), Private<Note>>
+
+// One call, made to the shelter as it is, and again with any other notes, or none.
+pub type Worlds { db: State, other_notes: Notes, user: User, tx: Tx }
+
+pub type Read = me | board | choices | day(Date?) | week(Date?) | record(Text) | dog(Text)
+
+// Each query has the same reply, or the same refusal.
+pub fn notes_change_no_read(worlds: Worlds, now: Now, asked: Read) -> ProofOnly<Bool>
+    fails nothing {
+  claim result
+
+  user = worlds.user
+  match asked {
+    :me => worlds.read_alike(db => account.me(user, db))
+    :board => worlds.read_alike(db => walks.board(user, db, now))
+    :choices => worlds.read_alike(db => corrections.choices(user, db, now))
+    :day(date) => worlds.read_alike(db => log.day(user, db, now, date))
+    :week(date) => worlds.read_alike(db => week.ending(user, db, now, date))
+    :record(id) => worlds.read_alike(db => log.record(user, db, now, id))
+    :dog(id) => worlds.read_alike(db => dog_file.get(user, db, now, id))
+  }
+}
+
+// The same goes for these mutations, and for what they save, so none copies a note into the log.
+// For `add_missed` and `correct` the proof is too slow or gets stuck, so notes.tests covers them.
+pub fn notes_change_no_take_out(worlds: Worlds, id: Text) -> ProofOnly<Bool> fails nothing {
+  claim result
+
+  worlds.write_alike((db, tx) => walks.take_out(worlds.user, edit db, edit tx, id))
+}
+
+pub fn notes_change_no_return(worlds: Worlds, id: Text, mood: Mood, note: Remark) -> ProofOnly<Bool>
+    fails nothing {
+  claim result
+
+  worlds.write_alike((db, tx) => walks.bring_back(edit db, edit tx, id, mood, note))
+}
+
+pub fn notes_change_no_strike(
+  worlds: Worlds,
+  seen: Seen<Version>,
+  reason: Reason,
+) -> ProofOnly<Bool> fails nothing {
+  claim result
+
+  worlds.write_alike((db, tx) => corrections.strike(edit db, edit tx, seen, reason))
+}
+
+type Outcome<T, E> = replied(T) | refused(E)
+
+fn outcome<T: Owned, E: Owned>(ask: fn() -> T fails E) -> Outcome<T, E> {
+  :replied(ask() catch refusal { return :refused(refusal) })
+}
+
+fn with_notes(take db: State, take notes: Notes) -> State {
+  db.notes = notes
+  db
+}
+
+fn Worlds.read_alike<T: Owned, E: Owned>(self, ask: fn(State) -> T fails E) -> ProofOnly<Bool> {
+  other = with_notes(copy @db, copy @other_notes)
+  (first, second) = (outcome(() => ask(@db)), outcome(() => ask(other)))
+  proof_only(identical(first, second))
+}
+
+fn Worlds.write_alike<T: Owned, E: Owned>(
+  self,
+  ask: fn(edit State, edit Tx) -> T fails E,
+) -> ProofOnly<Bool> {
+  first = run(copy @db, copy @tx, ask)
+  second = run(with_notes(copy @db, copy @other_notes), copy @tx, ask)
+  proof_only(identical(first, second))
+}
+
+// Returns how the mutation ended, and all that's saved afterward but the notes.
+fn run<T: Owned, E: Owned>(
+  take db: State,
+  take tx: Tx,
+  ask: fn(edit State, edit Tx) -> T fails E,
+) -> (Outcome<T, E>, State) {
+  // allow(lost-edit): This is a dry run.
+  ending = outcome(() => ask(edit db, edit tx))
+  (ending, with_notes(db, store.Table()))
+}
