@@ -1,8 +1,12 @@
+import calls { Edit, Seen }
 import test_tabs { css }
-import server/scenarios
-import ./account { joined }
+import server/scenarios { wait }
+import ./account { joined, signed_in }
+import ./corrections { Telling, march }
+import ./dogs { add_dog, profile_of }
 import ./main { play }
-import ./week { Shelter, second_week }
+import ./volunteers { clear }
+import ./week { Shelter, add_walk, second_week }
 
 test "a dog's page has its own weeks and outings" with scenarios, test_tabs {
   play(() => {
@@ -19,5 +23,26 @@ test "a dog's page has its own weeks and outings" with scenarios, test_tabs {
     expect joined("mal").send(Server.dog_file.get(dogs["Rex"])) fails e and e.kind is :forbidden
     tab.visit("/dogs/nobody")
     expect tab.is_visible("There's no such dog.")
+  })
+}
+
+test "a dog's page has the last four weeks of its stay, by the corrected times" with scenarios {
+  play(() => {
+    setting_up = signed_in("admin")
+    clear(setting_up, "Admin", :green)
+    rex = add_dog(setting_up, "Rex")
+    wait(30 * 24h)
+    admin = signed_in("admin")
+    admin.send(Server.dogs.set_left(Seen.of(profile_of(admin, rex)), true))
+    wait(24h)
+    outing = add_walk(admin, rex, 3, "10:00", "11:00")
+    file = admin.send(Server.dog_file.get(rex))
+    expect file.weeks.map(it => it.axis.first_day.day) == [25, 18, 11, 4]
+      and file.records.is_empty()
+
+    was = Telling { out: march(3, "10:00"), back: march(3, "11:00") }
+    change = Edit.of(was, Telling { out: march(4, "00:00"), back: march(4, "01:00") })
+    _ = admin.send(Server.corrections.correct(outing, change, "Wrong day"))
+    expect admin.send(Server.dog_file.get(rex)).records.map(it => copy it.id) == [outing]
   })
 }

@@ -44,6 +44,19 @@ test "a volunteer can't read, write or delete notes, and nor can former staff" w
   })
 }
 
+test "withdrawing an invitation forgets that person, and nobody else's notes" with scenarios {
+  play(() => {
+    admin = signed_in("admin")
+    admin.send(Server.people.invite("cy", "cy@example.com", :member))
+    clear(admin, "cy", :green)
+    ids = ["cy", "Admin"].map(name => copy volunteer_named(admin, name).id)
+    for id in ids { admin.send(Server.notes.add(id, "Keen.")) }
+    admin.send(Server.people.withdraw(ids[0]))
+    expect ids.map(id => admin.send(Server.notes.about(id)).size) == [0, 1]
+    expect admin.send(Server.volunteers.list()).map(it => copy it.name) == ["Admin"]
+  })
+}
+
 // This plays the scene with the note and without it, and compares every reply that Ann can get.
 test "a volunteer can't tell that there's a note about them" with scenarios {
   set_time_limit(5m)

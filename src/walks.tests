@@ -236,6 +236,23 @@ test "a dog goes out once, whatever the network does" with scenarios, test_tabs 
   })
 }
 
+test "someone who loses their clearance on a walk can still end it on their phone"
+    with scenarios, test_tabs {
+  play(() => {
+    admin = signed_in("admin")
+    (rex, _, ann) = (add_dog(admin, "Rex"), add_dog(admin, "Pip"), cleared(admin, "ann", :green))
+    _ = ann.send(Server.walks.take_out(rex))
+    clear(admin, "ann", none)
+    expect ann.send(Server.walks.board()).unavailable.is_empty()
+    tab = ann.open_tab("/walk")
+    (first, second) =
+      each(("Fine", "Log Rex back"), ("We didn't go out after all", "Strike it out"))
+    tab.click(first)
+    tab.click(second)
+    expect ann.send(Server.walks.board()) == Board { clearance: none, out_with_me: none }
+  })
+}
+
 test "a newcomer sees no dog until they're cleared" with scenarios, test_tabs {
   play(() => {
     (admin, ann) = (signed_in("admin"), joined("ann"))

@@ -68,6 +68,38 @@ test "an earlier week ends at its own last midnight" with scenarios {
   })
 }
 
+fn only_band(viewer: TestClient) -> Band {
+  copy viewer.send(Server.week.ending(none)).lines[0].band
+}
+
+test "a stretch is over from the minute that the dog goes out or leaves" with scenarios {
+  play(() => {
+    admin = signed_in("admin")
+    clear(admin, "Admin", :green)
+    rex = add_dog(admin, "Rex")
+    wait(2h)
+    outing = admin.send(Server.walks.take_out(rex))
+    expect only_band(admin).worst?.ended == march(1, "11:00")
+    admin.send(Server.walks.bring_back(outing, :fine, ""))
+    wait(2h)
+    admin.send(Server.dogs.set_left(Seen.of(profile_of(admin, rex)), true))
+
+    // Of two that are equally long, the later is the worst.
+    expect only_band(admin).worst?.ended == march(1, "13:00")
+    wait(1h)
+    band = only_band(admin)
+    expect band.pieces.map(piece => piece.length / 1m) == [120, 120] and band.minutes_here == 240
+  })
+}
+
+test "a stretch that ends at the week's first midnight isn't in that week" with scenarios {
+  play(() => {
+    Shelter { admin, dogs, .. } = second_week()
+    _ = add_walk(admin, dogs["Mo"], 3, "00:00", "01:00")
+    expect hours_of(admin.send(Server.week.ending(none)).lines[1]) == [106, 48]
+  })
+}
+
 test "the day that the clocks go forward is an hour shorter" {
   calendar = Calendar("America/New_York", time.parse("2027-03-15T16:00:00Z") else never)
   axis = Axis(calendar, Window(calendar, calendar.today()))
