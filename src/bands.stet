@@ -94,10 +94,13 @@ fn is_in(calendar: Calendar, window: Window, walk: Walk) -> Bool {
 }
 
 fn cut_of(db: State, calendar: Calendar, window: Window, walk: Walk) -> Cut {
-  (out_at, end) = (walk.entry.out_at, walk.entry.back?.at else calendar.now)
+  claim result.length >= 0s  // even if the server's clock has been set back
+
+  out_at = walk.entry.out_at
+  end = walk.entry.back?.at else max(calendar.now, out_at)
   Cut {
     from: window.place(out_at),
-    to: window.place(min(end, window.until)),
+    to: window.place(max(min(end, window.until), out_at)),
     walker: name_of(db, walk.walker_id),
     began: calendar.local(out_at),
     length: end - out_at,

@@ -1,6 +1,6 @@
 import calls { Edit, Seen }
 import test_tabs { BrowserTab, css }
-import server/scenarios { TestClient, becomes_true, wait }
+import server/scenarios { TestClient, becomes_true, move_clock, wait }
 import ../share/levels { Level }
 import ./account { joined, signed_in }
 import ./calendar { Calendar }
@@ -89,6 +89,20 @@ test "a stretch is over from the minute that the dog goes out or leaves" with sc
     wait(1h)
     band = only_band(admin)
     expect band.pieces.map(piece => piece.length / 1m) == [120, 120] and band.minutes_here == 240
+  })
+}
+
+test "an outing has no negative length if the server's clock is set back" with scenarios {
+  play(() => {
+    admin = signed_in("admin")
+    clear(admin, "Admin", :green)
+    rex = add_dog(admin, "Rex")
+    wait(1h)
+    outing = admin.send(Server.walks.take_out(rex))
+    move_clock(-10m)
+    expect only_band(admin).cuts.map(cut => (cut.length / 1m, cut.to - cut.from)) == [(0, 0)]
+    admin.send(Server.walks.bring_back(outing, :fine, ""))
+    expect admin.send(Server.walks.board()).offered?.status == :waiting(0s)
   })
 }
 
