@@ -52,6 +52,23 @@ test "only staff can tell what a member's email address is" with scenarios {
   })
 }
 
+test "a volunteer can't tell how far someone else is cleared" with scenarios {
+  set_time_limit(5m)
+  two_worlds.run(play, worlds => {
+    admin = signed_in("admin")
+    (ann, bo, rex) = (joined("ann"), cleared(admin, "bo", :red), add_dog(admin, "Rex"))
+    seen = Seen.of(volunteer_named(admin, "ann"))
+    _ = worlds.secretly_either(
+      owner: admin,
+      outsiders: [bo],
+      () => admin.post_call(Server.volunteers.set_clearance(seen, :green)),
+      () => admin.post_call(Server.volunteers.set_clearance(seen, :amber)),
+    )
+
+    log_outings(ann, rex)
+  })
+}
+
 // List what a lower role may use after `except`, so that a route that's added later is refused too.
 const only_for_admins = """
   /_calls/people/* except /_calls/people/list /_calls/people/invite /_calls/people/withdraw

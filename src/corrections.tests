@@ -1,3 +1,4 @@
+import tasks
 import test_tabs { css }
 import time
 import server/scenarios { TestClient, wait }
@@ -124,6 +125,23 @@ test "a screen that's behind can't overwrite or strike a newer correction" with 
     striking = Server.corrections.strike(Seen.of(Version { id: outing, is_open: false }), "No")
     expect ann.send(striking) fails e and e.code == "changed_elsewhere"
     expect offered_wait(ann) == 255m
+  })
+}
+
+test "of two corrections and a missed walk that race for one hour, one is saved" with scenarios {
+  play(() => {
+    Scene { admin, ann, bo, rex, outing } = after_one_walk()
+    simulate(only: [], () => {
+      replies = tasks.map_index(3, i => match i {
+        0 => retime(ann, outing, monday("12:00", "12:20"))
+        1 => retime(admin, outing, monday("12:00", "12:40"))
+        else => add_for(bo, rex, monday("12:10", "13:00"))
+      })
+
+      expect replies.count(reply => reply == "Saved") == 1
+      winner = replies.find_where(reply => reply == "Saved") else never
+      expect offered_wait(bo) == [160m, 140m, 120m][winner]
+    })
   })
 }
 
