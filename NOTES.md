@@ -9,6 +9,7 @@ The brief leaves these open. Each says what the app does until the owner decides
 - **May volunteers see the graphic?** Yes, once they're cleared. The report on shifts is for staff, since it shows people's clearances.
 - **Should a dog on kennel rest be in the headline?** It is, if it has waited longest, and the graphic says that it's resting.
 - **Can a walk be logged if the walker wasn't cleared at the time?** No, even by staff and even if it really happened. The dog's clock keeps running.
+- **What if a clearance is taken away in the minute that a walk began?** The walk stands. The change counts from the start of that minute, so the report on shifts shows the walker with the new clearance.
 
 ## Rules that always hold
 

@@ -14,30 +14,53 @@ For a real shelter, choose its time zone under Setup, and add its dogs under Dog
 
 ## What's proved
 
-These hold for every change that the server can make, and are also checked as each is saved (`State.rules` in src/state.stet):
+### For every change
+
+These hold for every change that this build can make, and are also checked as each is saved (`State.rules` in src/state.stet):
 
 - There's no moment at which a dog is out with two people, by the corrected times.
-- An outing's walker was cleared for the dog when it went out, and the dog wasn't on kennel rest.
-- An entry is never erased or rewritten. It can only be logged back, or given a correction in the name of whoever makes it.
+- When an outing is logged or its start is moved, its walker was cleared for the dog at that start, and the dog wasn't on kennel rest.
+- A new outing says who really logged it and when, and has no corrections.
+- An entry is never erased or rewritten. It can only be logged back, or given a correction that says who really made it and when. A strike is final.
 - Only its walker or staff log or change an outing, and no outing is in the future.
 - Only staff change a clearance, a dog or the time zone, or write or delete a note.
+- A change to a clearance, or to a dog's level or rest, names who made it and leaves every earlier minute as it was.
+- A dog arrives and leaves in the minute that staff say so. It's never removed, and its arrival never moves.
+- A person's name or clearance is only removed if they've walked no dog.
 
-These are proved of the functions that work things out. Finding a dog's outings in the store, and putting the answers on a screen, are only tested.
+There are two exceptions. In a shelter with no dogs, staff may add dogs and walkers whose ids begin with "sample-", with a made-up past that names no real person. And time goes by the server's clock, so if that's set back, a change counts from the earlier time, and an outing may still end at the minute that it was first logged out.
 
-- A refused attempt to take a dog out changes nothing (src/logbook.stet).
-- A dog's clock starts at its latest corrected return, or else at its arrival (src/stay.stet).
-- Someone is offered a dog whenever there's one that they may take, and it's the one that has waited longest (src/stay.stet).
-- A dog's stretches cover just the time when it was in the shelter and not out, and each runs on until an outing, its leaving or the end of the time asked about (src/stretches.stet).
+### Of single functions
+
+| What's proved | Only tested, beyond that |
+|-|-|
+| Taking a dog out, adding a walk and correcting one are accepted just when the rules allow, and a dog that's out can be logged back. Each saves what was asked, and a refusal changes nothing (src/logbook.stet). | The exports' own checks, of who is asking and whether their screen is behind, and reading a typed time |
+| No dog in the shelter is overlooked, and each has just its own stored outings, as last corrected (`stays` in src/access.stet). | Which dogs who have left belong in an earlier week or shift |
+| A dog's clock starts at its latest corrected return, or else at its arrival, and its card has that clock (src/stay.stet, src/cards.stet). | The rest of the card |
+| Someone is offered a dog whenever there's one that they may take. It's the one that has waited longest, and in a tie, the one that arrived first, and then the one with the lower id (src/stay.stet). The lists below it go by waiting time (src/walks.stet). | That the board uses the caller's clearance, has every other dog in the right list, and shows ties in that order |
+| A dog's stretches cover just the time when it was in the shelter and not out, in order and once each. Every outing cuts one, however short it is, and nothing else does but the dog's leaving or the end of the time asked about. A waiting dog's last one matches its clock (src/stretches.stet). | Fitting them into a week, choosing the worst, and the order of the bands |
+| An outing's record has its original entry and every correction, with who, when and why (src/log.stet). | Which day or page lists it |
+| A shift strands just the dogs that NOTES.md says it does, and each walker counts with the highest clearance that they took a dog out with (src/coverage.stet). | Each shift's dates and hours, and ranking the shifts |
+| The staff's notes make no difference to any query about the shelter that a volunteer can make, or to taking a dog out, logging it back or striking an outing out. That includes refusals (src/privacy.stet). | Adding or correcting a walk, signing in, and any export that isn't added to that file. Nothing checks how long a reply takes |
 
 The compiler checks that only one function can look inside a saved note, and that function takes a member of staff.
 
+The proofs take the store's word for saving and finding rows, and say nothing about a call that panics.
+
+## What's only checked as it runs
+
+- Only staff set someone else's name.
+- Rows that another build saved are checked at the start for a dog that's out twice. The other rules don't look at them.
+
 ## What's only tested
 
-- That a proper request is accepted, and that each refusal explains itself.
-- That newcomers see nothing, that only staff see other people's clearances, and that a volunteer can't tell whether there's a note about them.
-- The report on shifts, time zones, and fitting stretches into a week.
+As well as the table's second column:
+
+- That each refusal explains itself, and that requests don't panic.
+- That newcomers see nothing, that someone who loses their clearance can only finish their outing, and that only staff are sent other people's clearances. A volunteer can still infer one from the dogs that the log shows that person walking.
+- Time zones.
 - Everything on the page: the headlines, the figures, and where the bands are drawn.
-- Races for one dog, screens that are out of date, lost replies, crashes and restarts.
+- Races for one dog or one outing, screens that are out of date, lost replies, crashes and restarts.
 
 ## The code
 
