@@ -45,6 +45,7 @@ fn lay_out(db: State, calendar: Calendar, take stays: List<Stay>, clearance: Lev
   if offer(stays, clearance) is some(at) { mine.offered = Card(db, calendar, stays.remove(at)) }
   others = queue(stays)
   for done, stay in others {
+    // Both lists stay in order, since no dog still to come has waited longer than one in them.
     invariant is_longest_first(mine.also_available) and is_longest_first(mine.unavailable)
     invariant every later in done..others.size {
       every card in mine.also_available {
