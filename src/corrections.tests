@@ -2,6 +2,7 @@ import tasks
 import test_tabs { css }
 import time
 import server/scenarios { TestClient, wait }
+import ../share/levels { Level }
 import ./account { signed_in }
 import ./dogs { add_dog, set_handling }
 import ./main { play }
@@ -98,6 +99,44 @@ test "a past walk goes by the clearance and the level of its own time" with scen
       == "ann wasn't cleared for Red dogs at that time."
     expect add_for(ann, rex, monday("14:10", "14:30")) == "Saved"
     expect add_for(ann, rex, monday("16:00", "16:30")) == "Saved"
+  })
+}
+
+test "a walk isn't stretched over a time when its walker couldn't take the dog" with scenarios {
+  (clearance, level, is_resting, refusal) = each<(Level, Level, Bool, Str)>(
+    (:amber, :red, false, "ann wasn't cleared for Red dogs during that time."),
+    (:green, :amber, false, "ann wasn't cleared for Amber dogs during that time."),
+    (:red, :green, true, "Rex was on kennel rest during that time."),
+  )
+
+  play(() => {
+    Scene { admin, ann, rex, outing, .. } = after_one_walk()
+    clear(admin, "ann", clearance)
+    set_handling(admin, rex, level, is_resting)
+    wait(2h)
+
+    // It's over by now, so neither end of the walk would give it away.
+    set_handling(admin, rex, :green)
+    wait(1h)
+    expect retime(ann, outing, monday("10:00", "18:00")) == refusal
+    expect retime(admin, outing, monday("10:00", "15:01")) == refusal
+    expect add_for(ann, rex, monday("14:59", "18:00")) == refusal
+    expect offered_wait(ann) == 450m
+    expect retime(ann, outing, monday("10:00", "15:00")) == "Saved"
+  })
+}
+
+test "a walk that was under way when its dog was put on rest can be put right" with scenarios {
+  play(() => {
+    Scene { admin, ann, rex, .. } = after_one_walk()
+    outing = ann.send(Server.walks.take_out(rex))
+    wait(10m)
+    set_handling(admin, rex, :green, is_resting: true)
+    wait(170m)
+    ann.send(Server.walks.bring_back(outing, :fine, ""))
+    change = Edit.of(monday("15:00", "18:00"), monday("14:55", "15:30"))
+    expect ann.send(Server.corrections.correct(outing, change, "I forgot"))
+      == monday("14:55", "15:30")
   })
 }
 
