@@ -26,6 +26,11 @@ pub fn History.at<T: Copy>(self, moment: Moment) -> T {
   if @changes.last_where(it => it.since <= moment) is some(change) { change.value } else { @first }
 }
 
+pub proof fn History.holds_between<T: Copy>(self, from: Moment, to: Moment) {
+  require from <= to and every change in @changes { not (from < change.since <= to) }
+  claim identical(@at(from), @at(to))
+}
+
 // Setting the value that it already has leaves no trace.
 pub fn History.set<T: Copy + Equal>(edit self, take value: T, since: Moment, by: Str) {
   claim @latest() == value

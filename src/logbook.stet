@@ -8,6 +8,7 @@ import ./account { name_of }
 import ./calendar { to_minute }
 import ./clashes
 import ./dog { Dog, Handling, Remark }
+import ./lapses { may_handle }
 import ./outing { Correction, Entry, Outing, Reason, Return }
 import ./state { State }
 
@@ -175,10 +176,6 @@ spec fn is_within_stay(dog: Dog, entry: Entry, now: Moment) -> Bool {
     some(back) => back.at <= now and (dog.left_at is not some(left_at) or back.at <= left_at)
     none => dog.left_at is none
   }
-}
-
-spec fn may_handle(clearance: Level?, handling: Handling) -> Bool {
-  covers(clearance, handling.level) and not handling.is_resting
 }
 
 spec fn has_no_dog_out(db: State, walker_id: Str) -> Bool {

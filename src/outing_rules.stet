@@ -1,6 +1,7 @@
 // What `State.rules` asks of each outing that's added or changed. `previous` is none for a new one.
 import ../share/levels { covers }
 import ./history_rules { is_made_up }
+import ./lapses
 import ./outing { Entry, Outing }
 import ./state { State }
 
@@ -15,6 +16,13 @@ pub fn is_cleared(db: State, previous: Outing?, outing: Outing) -> Bool {
   was_cleared = covers(clearance.at(entry.out_at), then.level) and not then.is_resting
   is_still_cleared = covers(clearance.latest(), now.level) and not now.is_resting
   was_cleared and (entry.back is not none or is_still_cleared)
+}
+
+// Nor may a walk be added, or made longer, so that it covers any later time when they weren't.
+pub fn adds_no_lapse(db: State, previous: Outing?, outing: Outing) -> Bool {
+  entry = outing.standing() else return true
+  dog = db.dogs.get(outing.dog_id) else return true  // `is_cleared` refuses that.
+  lapses.find(db.clearance_of(outing.walker_id), dog.handling, entry, previous?.standing()) is none
 }
 
 // A new outing says who really logged it and when, and nobody has corrected it yet. One in the

@@ -143,6 +143,13 @@ pub State is saved_state.Stored {
     kept_cleared = tx.keeps_rule("a dog only goes out with someone cleared for it", all_cleared)
     proved require kept_cleared
 
+    no_lapses = outings.all_changes(before.outings, (_, previous, changed) => {
+      changed is not some(outing) or outing_rules.adds_no_lapse(after, previous, outing)
+    })
+
+    kept_throughout = tx.keeps_rule("a walker was cleared for all the time that's added", no_lapses)
+    proved require kept_throughout
+
     all_signed = outings.all_changes(before.outings, (_, previous, changed) => {
       outing = changed else return true
       previous is not none or outing_rules.is_signed(before, outing, tx.user_id, minute)

@@ -169,6 +169,28 @@ test "a dog only goes out with someone cleared for it" {
   }) == rule
 }
 
+test "a walker was cleared for all the time that's added" {
+  rule = "a walker was cleared for all the time that's added"
+  (since, until) = (Moment.epoch() + 10h, Moment.epoch() + 11h)
+  var before = shelter()
+  if each(true, false) {
+    clear(edit before, "ann", :green, since)
+    clear(edit before, "ann", :amber, until)
+  } else {
+    change_rex(edit before, rex => {
+      rex.handling.set(Handling { level: :amber, is_resting: true }, since, "sam")
+      rex.handling.set(Handling { level: :amber }, until, "sam")
+    })
+  }
+
+  expect broken_in(before, "ann", db => correct(edit db, "ann", walk(8h, 10h))) is none
+  expect broken_in(before, "ann", db => correct(edit db, "ann", walk(9h, each(601m, 12h)))) == rule
+
+  correct(edit before, "ann", none)
+  expect broken_in(before, "ann", db => db.outings.put("new", outing_by("ann", walk(9h, 12h))))
+    == rule
+}
+
 test "an entry is never erased or rewritten" {
   rule = "an entry is never erased or rewritten"
   expect broken_by("sam", db => correct(edit db, "sam", none)) is none
