@@ -19,7 +19,7 @@ For a real shelter, choose its time zone under Setup, and add its dogs under Dog
 These hold for every change that this build can make, and are also checked as each is saved (`State.rules` in src/state.stet):
 
 - There's no moment at which a dog is out with two people, by the corrected times.
-- When an outing is logged or its start is moved, its walker was cleared for the dog at that start, and the dog wasn't on kennel rest.
+- When an outing is logged or its start is moved, its walker was cleared for the dog at that start, and the dog wasn't on kennel rest. The same goes for every moment of a walk that's added later, and every moment that a correction adds to one.
 - A new outing says who really logged it and when, and has no corrections.
 - An entry is never erased or rewritten. It can only be logged back, or given a correction that says who really made it and when. A strike is final.
 - Only its walker or staff log or change an outing, and no outing is in the future.

@@ -53,6 +53,7 @@ pub fn insert(edit db: State, edit tx: Tx, take outing: Outing) -> Text {
 
     check_times(dog, entry, tx.now)
     check_was_cleared(db, dog, outing.walker_id, entry.out_at)
+    check_no_lapse(db, dog, outing.walker_id, entry, none)
   }
 
   id = tx.new_id()
@@ -92,6 +93,8 @@ pub fn correct(edit db: State, tx: Tx, id: Str, outing: Outing, entry: Entry?, r
     if corrected.out_at != outing.standing()?.out_at {
       check_was_cleared(db, dog, outing.walker_id, corrected.out_at)
     }
+
+    check_no_lapse(db, dog, outing.walker_id, corrected, outing.standing())
   }
 
   correction = Correction { by: tx.user_id, at: to_minute(tx.now), reason, entry }
@@ -135,6 +138,17 @@ fn check_was_cleared(db: State, dog: Dog, walker_id: Str, at: Moment) {
   }
 }
 
+fn check_no_lapse(db: State, dog: Dog, walker_id: Str, entry: Entry, was: Entry?) {
+  lapse = lapses.find(db.clearance_of(walker_id), dog.handling, entry, was) else return
+  Handling { level, is_resting } = dog.handling.at(lapse)
+  if is_resting {
+    fail calls.invalid("{dog.name} was on kennel rest during that time.")
+  }
+
+  walker = name_of(db, walker_id)
+  fail calls.forbidden("{walker} wasn't cleared for {level.label} dogs during that time.")
+}
+
 // Every change to the log ends here.
 fn save(edit db: State, id: Str, take outing: Outing) {
   if outing.standing() is some(entry)
@@ -156,18 +170,20 @@ spec fn may_log(db: State, now: Moment, dog_id: Str, walker_id: Str, entry: Entr
   is_within_stay(dog, entry, now)
     and may_handle(clearance.at(entry.out_at), dog.handling.at(entry.out_at))
     and (entry.back is not none or may_handle(clearance.latest(), dog.handling.latest()))
+    and lapses.adds_none(clearance, dog.handling, entry, none)
     and every id: Text {
       if db.outings.row(id) is some(other) and other.dog_id == dog_id { not other.overlaps(entry) }
     }
 }
 
-// The walker isn't judged again unless the outing's start moves.
+// The walker is only judged again for a new start, and for time that the outing didn't have.
 spec fn may_move(db: State, now: Moment, id: Str, outing: Outing, entry: Entry) -> Bool {
   dog = db.dogs.row(outing.dog_id) else return false
-  clearance = db.clearance_of(outing.walker_id).at(entry.out_at)
+  clearance = db.clearance_of(outing.walker_id)
   is_within_stay(dog, entry, now)
     and (outing.standing()?.out_at == entry.out_at
-      or may_handle(clearance, dog.handling.at(entry.out_at)))
+      or may_handle(clearance.at(entry.out_at), dog.handling.at(entry.out_at)))
+    and lapses.adds_none(clearance, dog.handling, entry, outing.standing())
     and clashes.is_free(db, id, outing.dog_id, entry)
 }
 

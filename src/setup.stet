@@ -8,6 +8,7 @@ import ./dog { Dog, Handling }
 import ./history { History }
 import ./logbook
 import ./notes
+import ./outing_rules
 import ./sample_cast { SampleDog, SampleWalker }
 import ./sample_weeks
 import ./state { State }
@@ -46,8 +47,21 @@ export mutation load_sample(_: Staff, edit db: State, edit tx: Tx, device_zone: 
   for outing in sample_weeks.outings(calendar) {
     invariant clashes.changes_are_free(start, db)
     invariant if clashes.no_dog_is_out_twice(start) { clashes.no_dog_is_out_twice(db) }
+    invariant changes_are_cleared(start, db)
 
     _ = logbook.insert(edit db, edit tx, outing)
+  }
+}
+
+// Whether each outing that's new since `before` had a walker who was cleared for all of it.
+spec fn changes_are_cleared(before: State, after: State) -> Bool {
+  every id: Text {
+    if after.outings.row(id) is some(outing) and before.outings.row(id) is none {
+      outing_rules.is_cleared(after, none, outing)
+        and outing_rules.adds_no_lapse(after, none, outing)
+    } else {
+      identical(before.outings.row(id), after.outings.row(id))
+    }
   }
 }
 
