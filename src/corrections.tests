@@ -156,6 +156,27 @@ test "only staff put someone else's outings right" with scenarios {
   })
 }
 
+test "an outing can be corrected twenty times, and after that only struck out" with scenarios {
+  play(() => {
+    Scene { admin, ann, rex, outing, .. } = after_one_walk()
+    var was = monday("10:00", "10:30")
+    for count in 1..=20 {
+      change = Edit.of(was, Telling { ..was, note: "Take {count}" })
+      was = ann.send(Server.corrections.correct(outing, change, "A slip"))
+    }
+
+    right = monday("10:00", "10:45")
+    for person in [copy ann, admin] {
+      expect person.send(Server.corrections.correct(outing, Edit.of(was, right), "A slip")) fails e
+        and e.message == "That outing has been corrected 20 times. Strike it out and add it again."
+    }
+
+    seen = Version { id: outing, is_open: false, corrections: 20 }
+    ann.send(Server.corrections.strike(Seen.of(seen), "Starting again"))
+    expect add_for(ann, rex, right) == "Saved" and offered_wait(ann) == 255m
+  })
+}
+
 test "a screen that's behind can't overwrite or strike a newer correction" with scenarios {
   play(() => {
     Scene { admin, ann, outing, .. } = after_one_walk()
