@@ -16,6 +16,9 @@ pub data Entry { out_at: Moment, back: Return? = none }
 pub data Correction { by: Text, at: Moment, reason: Reason, entry: Entry? }
   where @entry is not some(corrected) or corrected.back is not none
 
+// Each correction saves the whole outing again, so with no limit, a few thousand would fill a disk.
+pub const most_corrections = 20
+
 pub data Outing {
   dog_id: Text,
   walker_id: Text,

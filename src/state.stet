@@ -10,7 +10,7 @@ import ./clashes
 import ./dog { Dog }
 import ./history { History }
 import ./history_rules { is_made_up }
-import ./outing { Entry, Outing }
+import ./outing { Entry, Outing, most_corrections }
 import ./outing_rules
 import ./roles { Role }
 
@@ -165,6 +165,15 @@ pub State is saved_state.Stored {
 
     kept_record = tx.keeps_rule("an entry is never erased or rewritten", all_kept)
     proved require kept_record
+
+    // A strike is final, so there's always room for one.
+    all_small = outings.all_changes(before.outings, (_, _, changed) => {
+      outing = changed else return true
+      outing.corrections.size <= most_corrections or outing.standing() is none
+    })
+
+    kept_small = tx.keeps_rule("an outing can't grow without end", all_small)
+    proved require kept_small
 
     all_past = outings.all_changes(before.outings, (_, previous, changed) => {
       changed is not some(outing) or outing_rules.is_in_the_past(previous, outing, tx.now)

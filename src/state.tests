@@ -217,6 +217,15 @@ test "a correction has its real time, can't be replaced, and can't undo a strike
   expect broken_in(corrected, "sam", db => correct(edit db, "sam", walk(9h, 10h))) == rule
 }
 
+test "an outing can't grow without end" {
+  var before = shelter()
+  count = each(19, 20, 30)
+  for _ in 0..count { correct(edit before, "ann", walk(9h, 11h)) }
+  expect broken_in(before, "sam", db => correct(edit db, "sam", walk(9h, 10h)))
+    == if count < 20 { none } else { some("an outing can't grow without end") }
+  expect broken_in(before, "sam", db => correct(edit db, "sam", none)) is none
+}
+
 test "logging a dog back can't change when it went out, or who logged that" {
   var out = shelter()
   out.outings.put("open", outing_by("cy", Entry { out_at: noon - 1h }))
