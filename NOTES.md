@@ -44,6 +44,7 @@ The rules:
 - Any outing restarts the dog's clock, however short it is. One that never happened should be struck out.
 - A walk that's added or corrected has to fall within the dog's stay. It's judged by the clearance, level and rest at the time that it began, and in every minute that's added to it. A walk that was under way when one of those changed can still be logged back, and made shorter.
 - A correction needs a reason, and can change the times, how it went and the note. For the wrong dog or walker, strike the outing out and add the right one. A strike is final.
+- An outing can be corrected 20 times. After that it can only be struck out, and added again.
 - A dog has to be logged back before its outing can be corrected, or before it's marked as adopted or moved.
 - An outing that's been open for two hours is flagged on the front page. The dog counts as out until someone logs it back.
 - Someone who loses their clearance can still end or strike out the outing that they're on.

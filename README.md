@@ -22,6 +22,7 @@ These hold for every change that this build can make, and are also checked as ea
 - When an outing is logged or its start is moved, its walker was cleared for the dog at that start, and the dog wasn't on kennel rest. The same goes for every moment of a walk that's added later, and every moment that a correction adds to one.
 - A new outing says who really logged it and when, and has no corrections.
 - An entry is never erased or rewritten. It can only be logged back, or given a correction that says who really made it and when. A strike is final.
+- An outing that stands is never given more than 20 corrections.
 - Only its walker or staff log or change an outing, and no outing is in the future.
 - Only staff change a clearance, a dog or the time zone, or write or delete a note.
 - A change to a clearance, or to a dog's level or rest, names who made it and leaves every earlier minute as it was.

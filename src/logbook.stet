@@ -9,7 +9,7 @@ import ./calendar { to_minute }
 import ./clashes
 import ./dog { Dog, Handling, Remark }
 import ./lapses { may_handle }
-import ./outing { Correction, Entry, Outing, Reason, Return }
+import ./outing { Correction, Entry, Outing, Reason, Return, most_corrections }
 import ./state { State }
 
 // Logs the dog as out with the caller, from now.
@@ -151,6 +151,10 @@ fn check_no_lapse(db: State, dog: Dog, walker_id: Str, entry: Entry, was: Entry?
 
 // Every change to the log ends here.
 fn save(edit db: State, id: Str, take outing: Outing) {
+  if outing.standing() is not none and outing.corrections.size > most_corrections {
+    fail calls.invalid("That outing has been corrected {most_corrections} times. Strike it out and add it again.")
+  }
+
   if outing.standing() is some(entry)
       and clashes.find(db, id, outing.dog_id, entry) is some(other) {
     (dog, walker) = (dog_with(db, outing.dog_id).name, name_of(db, other.walker_id))
@@ -180,7 +184,8 @@ spec fn may_log(db: State, now: Moment, dog_id: Str, walker_id: Str, entry: Entr
 spec fn may_move(db: State, now: Moment, id: Str, outing: Outing, entry: Entry) -> Bool {
   dog = db.dogs.row(outing.dog_id) else return false
   clearance = db.clearance_of(outing.walker_id)
-  is_within_stay(dog, entry, now)
+  outing.corrections.size < most_corrections
+    and is_within_stay(dog, entry, now)
     and (outing.standing()?.out_at == entry.out_at
       or may_handle(clearance.at(entry.out_at), dog.handling.at(entry.out_at)))
     and lapses.adds_none(clearance, dog.handling, entry, outing.standing())
