@@ -1,11 +1,12 @@
 import calls { Edit, Seen }
 import test_tabs { css }
-import server/scenarios { wait }
+import server/scenarios { TestClient, wait }
 import ./account { joined }
 import ./corrections { Scene, Version, after_one_walk, march, monday, retime }
 import ./main { play }
 import ./setup
 import ./volunteers { volunteer_named }
+import ./walks
 
 test "a corrected outing shows its original entry too" with scenarios, test_tabs {
   play(() => {
@@ -75,6 +76,22 @@ test "a walk that staff add later says who logged it, and when" with scenarios {
     Record { walker, original, was_added_later, .. } = bo.send(Server.log.record(id))
     expect walker == "bo" and was_added_later
     expect original.by == "Admin" and original.at == march(1, "15:00")
+  })
+}
+
+test "a return that someone else logged isn't shown as the walker's" with scenarios, test_tabs {
+  play(() => {
+    Scene { admin, ann, rex, .. } = after_one_walk()
+    outing = ann.send(Server.walks.take_out(rex))
+    wait(1h)
+    (person, byline) = each<(TestClient, Str)>(
+      (admin, "Logged by ann, Mon, Mar 1, 3:00 PM, and logged back by Admin"),
+      (copy ann, "Logged by ann, Mon, Mar 1, 3:00 PM"),
+    )
+
+    person.send(Server.walks.bring_back(outing, :hard, "Found loose."))
+    expect ann.open_tab("/log/{outing}").texts(css("li p"))
+      == [byline, "Mon, Mar 1, 3:00 PM – 4:00 PM", "Hard going 1h 00m “Found loose.”"]
   })
 }
 
