@@ -26,6 +26,9 @@ pub data Outing {
   logged_at: Moment,
   original: Entry,
   corrections: List<Correction> = [],
+
+  // Who logged the dog back. It's none for a walk that was added later, and for older outings.
+  returned_by: Text? = none,
 }
 
 // The entry that counts, which every clock and chart goes by. It's none if it was struck out.
@@ -50,7 +53,7 @@ pub fn Outing.is_open(self) -> Bool {
 }
 
 pub fn Outing.names_only_its_walker(self) -> Bool {
-  @logged_by == @walker_id and @corrections.all(correction => correction.by == @walker_id)
+  @logged_by == @walker_id and @returned_by is none and @corrections.all(correction => correction.by == @walker_id)
 }
 
 pub fn Entry.is_over_by(self, moment: Moment) -> Bool { @back is some(back) and back.at <= moment }

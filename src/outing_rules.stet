@@ -28,17 +28,20 @@ pub fn adds_no_lapse(db: State, previous: Outing?, outing: Outing) -> Bool {
 // A new outing says who really logged it and when, and nobody has corrected it yet. One in the
 // sample names nobody but its made-up walker.
 pub fn is_signed(before: State, outing: Outing, user_id: Str, minute: Moment) -> Bool {
-  is_own =
-    outing.logged_by == user_id and outing.logged_at == minute and outing.corrections.is_empty()
+  is_own = outing.logged_by == user_id
+    and outing.logged_at == minute
+    and outing.returned_by is none
+    and outing.corrections.is_empty()
   is_own or (is_made_up(before, outing.walker_id) and outing.names_only_its_walker())
 }
 
-// All that can happen to an outing is that the dog is logged back, or that a correction is added
-// which says who really made it and when. A strike is final.
+// All that can happen to an outing is that the dog is logged back, or that a correction is added.
+// Either one says who really did it and when. A strike is final.
 pub fn keeps_record(previous: Outing, outing: Outing, user_id: Str, minute: Moment) -> Bool {
   is_logged_back = previous.is_open()
     and outing.original.out_at == previous.original.out_at
-    and outing == Outing { ..previous, original: outing.original }
+    and outing.original.back?.at == max(minute, previous.original.out_at)
+    and outing == Outing { ..previous, original: outing.original, returned_by: user_id }
   is_corrected = outing.corrections.last() is some(latest)
     and latest.by == user_id
     and latest.at == minute

@@ -226,13 +226,20 @@ test "an outing can't grow without end" {
   expect broken_in(before, "sam", db => correct(edit db, "sam", none)) is none
 }
 
-test "logging a dog back can't change when it went out, or who logged that" {
+test "a return says who logged it and when, and can't change how the dog went out" {
   var out = shelter()
   out.outings.put("open", outing_by("cy", Entry { out_at: noon - 1h }))
-  ended = outing_by("cy", walk(11h, 12h))
-  expect broken_in(out, "cy", db => db.outings.put("open", ended)) is none
-  forged = each(outing_by("cy", walk(10h, 12h)), Outing { ..ended, logged_by: "ann" })
-  expect broken_in(out, "cy", db => db.outings.put("open", forged))
+  by = each("cy", "sam")
+  ended = Outing { ..outing_by("cy", walk(11h, 12h)), returned_by: by }
+  expect broken_in(out, by, db => db.outings.put("open", ended)) is none
+  forged = each(
+    Outing { ..ended, original: walk(10h, 12h) },
+    Outing { ..ended, original: walk(11h, 719m) },
+    Outing { ..ended, logged_by: "ann" },
+    Outing { ..ended, returned_by: "ann" },
+    Outing { ..ended, returned_by: none },
+  )
+  expect broken_in(out, by, db => db.outings.put("open", forged))
     == "an entry is never erased or rewritten"
 }
 
@@ -245,6 +252,7 @@ test "a new outing says who logged it, and when" {
   forged = each(
     Outing { ..honest, logged_by: if by == "sam" { "ann" } else { "sam" } },
     Outing { ..honest, logged_at: noon - 2h },
+    Outing { ..honest, returned_by: "cy" },
     Outing { ..honest, corrections: [strike_by("cy")] },
   )
   expect broken_by(by, db => db.outings.put("new", forged))
@@ -265,6 +273,7 @@ test "the sample's outings name no real person, and only go into a shelter with 
     (State {}, zeds, none),
     (loaded, zeds, rule),
     (State {}, Outing { ..zeds, logged_by: "ann" }, rule),
+    (State {}, Outing { ..zeds, returned_by: "ann" }, rule),
     (State {}, Outing { ..zeds, corrections: [strike_by("ann")] }, rule),
   )
   expect broken_in(before, "sam", db => {
