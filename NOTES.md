@@ -28,7 +28,7 @@ The rules:
 3. A refused attempt changes nothing, so the dog's waiting clock keeps running.
 4. A dog's clock runs from the end of its last outing, or from its arrival if it hasn't been out.
 5. Each volunteer is offered the dog that has waited longest, of those that they may take.
-6. An entry says who logged it and when, and is never erased or rewritten. A correction goes beside it, with who made it, when and why.
+6. An entry says who logged it and when, and who logged the dog back. It's never erased or rewritten. A correction goes beside it, with who made it, when and why.
 7. Every clock, chart and offer follows the corrected times.
 8. Only an outing's walker, or staff, can log it, end it or correct it.
 9. No outing is logged in the future, or ends before it begins.

@@ -21,7 +21,7 @@ These hold for every change that this build can make, and are also checked as ea
 - There's no moment at which a dog is out with two people, by the corrected times.
 - When an outing is logged or its start is moved, its walker was cleared for the dog at that start, and the dog wasn't on kennel rest. The same goes for every moment of a walk that's added later, and every moment that a correction adds to one.
 - A new outing says who really logged it and when, and has no corrections.
-- An entry is never erased or rewritten. It can only be logged back, or given a correction that says who really made it and when. A strike is final.
+- An entry is never erased or rewritten. It can only be logged back or given a correction, and either one says who really did that and when. A strike is final.
 - An outing that stands is never given more than 20 corrections.
 - Only its walker or staff log or change an outing, and no outing is in the future.
 - Only staff change a clearance, a dog or the time zone, or write or delete a note.
@@ -40,7 +40,7 @@ There are two exceptions. In a shelter with no dogs, staff may add dogs and walk
 | A dog's clock starts at its latest corrected return, or else at its arrival, and its card has that clock (src/stay.stet, src/cards.stet). | The rest of the card |
 | Someone is offered a dog whenever there's one that they may take. It's the one that has waited longest, and in a tie, the one that arrived first, and then the one with the lower id (src/stay.stet). The lists below it go by waiting time (src/walks.stet). | That the board uses the caller's clearance, has every other dog in the right list, and shows ties in that order |
 | A dog's stretches cover just the time when it was in the shelter and not out, in order and once each. Every outing cuts one, however short it is, and nothing else does but the dog's leaving or the end of the time asked about. A waiting dog's last one matches its clock (src/stretches.stet). | Fitting them into a week, choosing the worst, and the order of the bands |
-| An outing's record has its original entry and every correction, with who, when and why (src/log.stet). | Which day or page lists it |
+| An outing's record has its original entry and every correction, with who, when and why, and names anyone else who logged the dog back (src/log.stet). | Which day or page lists it |
 | A shift strands just the dogs that NOTES.md says it does, and each walker counts with the highest clearance that they took a dog out with (src/coverage.stet). | Each shift's dates and hours, and ranking the shifts |
 | The staff's notes make no difference to any query about the shelter that a volunteer can make, or to taking a dog out, logging it back or striking an outing out. That includes refusals (src/privacy.stet). | Adding or correcting a walk, signing in, and any export that isn't added to that file. Nothing checks how long a reply takes |
 

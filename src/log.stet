@@ -22,6 +22,7 @@ pub data Record {
   walker: Text,
   standing: ShownEntry?,
   original: Revision,
+  returned_by: Text?,  // Who logged the dog back, if that isn't who logged it out.
   corrections: List<Revision>,
   is_open: Bool,
   was_added_later: Bool,
@@ -59,6 +60,11 @@ pub fn Record.new(
       and tells(calendar, result.original.entry, outing.original)
   }
 
+  // Nobody is shown as the author of a return that someone else logged.
+  claim if succeeds and outing.returned_by is some(returner) and returner != outing.logged_by {
+    result.returned_by == name_of(db, returner)
+  }
+
   // Each correction is beside it, in order, with who made it, when and why.
   claim if succeeds {
     result.corrections.size == outing.corrections.size
@@ -81,6 +87,11 @@ pub fn Record.new(
       at: calendar.local(outing.logged_at),
       reason: "",
       entry: show(calendar, outing.original),
+    },
+    returned_by: if outing.returned_by is some(returner) and returner != outing.logged_by {
+      name_of(db, returner)
+    } else {
+      none
     },
     corrections: outing.corrections.map(correction => Revision {
       by: name_of(db, correction.by),

@@ -62,19 +62,19 @@ pub fn insert(edit db: State, edit tx: Tx, take outing: Outing) -> Text {
   id
 }
 
-pub fn bring_back(edit db: State, now: Moment, id: Str, outing: Outing, mood: Mood, note: Remark) {
+pub fn bring_back(edit db: State, tx: Tx, id: Str, outing: Outing, mood: Mood, note: Remark) {
   // A dog that's out can always be logged back, whatever has happened to it or its walker since.
   claim if clashes.is_free(old db, id, outing.dog_id, outing.original) {
     succeeds == outing.is_open()
   }
 
-  spec back = Return { at: max(to_minute(now), outing.original.out_at), mood, note }
+  spec back = Return { at: max(to_minute(tx.now), outing.original.out_at), mood, note }
   claim if fails { identical(db, old db) } else { db.outings.row(id)?.standing()?.back == back }
 
   if not outing.is_open() { fail calls.invalid("That outing has already been ended.") }
   out_at = outing.original.out_at
-  original = Entry { out_at, back: Return { at: max(to_minute(now), out_at), mood, note } }
-  save(edit db, id, Outing { ..outing, original })
+  original = Entry { out_at, back: Return { at: max(to_minute(tx.now), out_at), mood, note } }
+  save(edit db, id, Outing { ..outing, original, returned_by: tx.user_id })
 }
 
 // With no entry, this strikes the outing out.

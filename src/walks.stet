@@ -80,5 +80,5 @@ export mutation take_out(user: User, edit db: State, edit tx: Tx, dog_id: Text) 
 
 export mutation bring_back(edit db: State, edit tx: Tx, id: Text, mood: Mood, note: Remark) {
   outing = access.outing_to_change(db, tx, id)
-  logbook.bring_back(edit db, tx.now, id, outing, mood, note)
+  logbook.bring_back(edit db, tx, id, outing, mood, note)
 }

@@ -21,6 +21,7 @@ view OutingScreen(id: Text) at "/log/{id}" in Shell {
       <RevisionItem
         revision={@record.original}
         verb="Logged"
+        returned_by={@record.returned_by}
         stands={@record.corrections.is_empty()}
       />
       for i, correction in @record.corrections key i {
@@ -63,9 +64,12 @@ view Actions(record: Record, entry: ShownEntry) {
   }
 }
 
-view RevisionItem(revision: Revision, verb: Str, stands: Bool) {
+view RevisionItem(revision: Revision, verb: Str, stands: Bool, returned_by: Text? = none) {
   <li class.stands={stands}>
-    <p class="muted">"{verb} by {revision.by}, {times.day_and_clock(revision.at)}"</p>
+    <p class="muted">
+      "{verb} by {revision.by}, {times.day_and_clock(revision.at)}"
+      if returned_by is some(name) { ", and logged back by {name}" }
+    </p>
     if revision.entry is some(entry) {
       span = span_of(entry, with_day: true)
       <p class="when">
