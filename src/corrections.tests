@@ -9,6 +9,8 @@ import ./main { play }
 import ./volunteers { clear, cleared, volunteer_named }
 import ./walks
 import ./people
+import ./log
+import ./setup
 
 // Scenes start at 9:00 on Monday, March 1.
 pub fn march(day: Int, clock: Str) -> LocalTime {
@@ -214,6 +216,35 @@ test "an invitation can't be withdrawn once the log names that person" with scen
     expect add_for(admin, rex, monday("15:00", "15:00"), cy) == "Saved"
     expect admin.send(Server.people.withdraw(cy)) fails e
       and e.message.contains("outings in the log")
+  })
+}
+
+// ## The night that the clocks go back
+
+fn sydney(clock: Str) -> LocalTime {
+  LocalTime { ..march(1, clock), date: time.Date.of(2027, 4, 4) else never }
+}
+
+test "a walk in the hour that comes twice can be corrected, or added" with scenarios {
+  play(() => {
+    setting_up = signed_in("admin")
+    setting_up.send(Server.setup.set_time_zone("Australia/Sydney"))
+    clear(setting_up, "Admin", :green)
+    (rex, mo) = (add_dog(setting_up, "Rex"), add_dog(setting_up, "Mo"))
+
+    // At 3:00 on April 4, which is 16:00 on the 3rd in UTC, it's 2:00 again.
+    wait(33 * 24h + 7h + 15m)
+    admin = signed_in("admin")
+    outing = admin.send(Server.walks.take_out(rex))
+    wait(30m)
+    admin.send(Server.walks.bring_back(outing, :fine, ""))
+    was = Telling { out: sydney("02:15"), back: sydney("02:45") }
+    change = Edit.of(was, Telling { ..was, out: sydney("02:10") })
+    _ = admin.send(Server.corrections.correct(outing, change, "We left earlier"))
+    expect admin.send(Server.log.record(outing)).standing?.length == 35m
+
+    expect add_for(admin, mo, Telling { out: sydney("02:50"), back: sydney("02:10") }) == "Saved"
+    expect offered_wait(admin) == 35m
   })
 }
 
