@@ -248,6 +248,59 @@ test "a walk in the hour that comes twice can be corrected, or added" with scena
   })
 }
 
+type Minutes = Int where 0 <= it < 60
+type Offset = Int where -150 <= it <= 150
+
+// The clocks go back, and then forward, in a zone on each side of UTC.
+fn near_a_change(offset: Offset) -> (Text, Moment) {
+  (zone, change) = each(
+    ("America/New_York", "2027-11-07T06:00:00Z"),
+    ("Australia/Sydney", "2027-04-03T16:00:00Z"),
+    ("America/New_York", "2027-03-14T07:00:00Z"),
+    ("Australia/Sydney", "2027-10-02T16:00:00Z"),
+  )
+
+  (Text(zone), (time.parse(change) else never) + 1m * offset)
+}
+
+fn lasting(out_at: Moment, minutes: Int) -> Entry {
+  Entry { out_at, back: Return { at: out_at + 1m * minutes, mood: :fine, note: "" } }
+}
+
+fn typed_in(calendar: Calendar, real: Entry, saved: Entry? = none) -> Entry {
+  entry_of(calendar, telling_of(calendar, real) else never, saved)
+}
+
+test "a walk of under an hour that has just ended is read as it happened" (
+  offset: Offset,
+  length: Minutes,
+) {
+  (zone, out_at) = near_a_change(offset)
+  real = lasting(out_at, length)
+  expect typed_in(Calendar(zone, out_at + 1m * length), real) == real
+}
+
+test "correcting one end of a walk to within an hour of the other moves just that end" (
+  offset: Offset,
+  length: Minutes,
+  error: Minutes,
+) {
+  (zone, out_at) = near_a_change(offset)
+  (calendar, real) = (Calendar(zone, out_at + 24h), lasting(out_at, length))
+  for saved in [lasting(out_at, error), lasting(out_at + 1m * (length - error), error)] {
+    expect typed_in(calendar, real, saved) == real
+  }
+}
+
+test "times that are left as they were don't move, however long the walk" (
+  offset: Offset,
+  length: u8,
+) {
+  (zone, out_at) = near_a_change(offset)
+  saved = lasting(out_at, length)
+  expect typed_in(Calendar(zone, out_at + 24h), saved, saved) == saved
+}
+
 // ## Through the page
 
 test "a walker corrects their outing, after a mistake that's explained" with scenarios, test_tabs {
