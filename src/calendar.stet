@@ -38,15 +38,17 @@ pub fn days_after(day: time.Date, count: Int) -> time.Date {
 // Hour 24 is the end of the day.
 pub fn Calendar.at_hour(self, day: time.Date, hour: Int) -> Moment {
   clock = time.TimeOfDay.of(hour, 0, 0) else return @start_of(days_after(day, 1))
-  @moment(LocalTime { date: day, time: clock })
+  @readings(LocalTime { date: day, time: clock })[0]
 }
 
-// When the clocks go back, a time comes twice. It's taken as the first, unless the second is the
-// one that's already `saved`.
-pub fn Calendar.moment(self, local: LocalTime, saved: Moment? = none) -> Moment {
+// What a typed time could mean, earliest first. When the clocks go back, a time comes twice, but
+// if it's the one that's already `saved`, it means that.
+pub fn Calendar.readings(self, local: LocalTime, saved: Moment? = none) -> List<Moment> {
   match @zone.to_moment(local) {
-    :ambiguous(_, second) if second == saved => second
-    :unique(moment) | :ambiguous(moment, _) | :skipped(_, moment) => to_minute(moment)
+    :ambiguous(first, _) if first == saved => [first]
+    :ambiguous(_, second) if second == saved => [second]
+    :ambiguous(first, second) => [to_minute(first), to_minute(second)]
+    :unique(moment) | :skipped(_, moment) => [to_minute(moment)]
   }
 }
 
@@ -54,6 +56,7 @@ test "a time that comes twice isn't moved by being typed again" {
   second = time.parse("2027-11-07T06:30:00Z") else never
   new_york = Calendar("America/New_York", second)
   half_past_one = new_york.local(second)
-  expect new_york.moment(half_past_one, second) == second
-  expect new_york.moment(half_past_one) == second - 1h
+  saved = each(second - 1h, second)
+  expect new_york.readings(half_past_one, saved) == [saved]
+  expect new_york.readings(half_past_one) == [second - 1h, second]
 }

@@ -19,12 +19,15 @@ pub fn telling_of(calendar: Calendar, entry: Entry) -> Telling? {
   Telling { out: calendar.local(entry.out_at), back: calendar.local(at), mood, note }
 }
 
+// If a time came twice, this takes the shortest walk that it could mean. Of two as short, it takes
+// one that's over, and then the nearest to where the outing was, or else to the present.
 fn entry_of(calendar: Calendar, telling: Telling, saved: Entry? = none) -> Entry {
-  out_at = calendar.moment(telling.out, saved?.out_at)
-  at = calendar.moment(telling.back, saved?.back?.at)
-  if at < out_at {
-    fail calls.invalid("A dog can't come back before it goes out.")
-  }
+  backs = calendar.readings(telling.back, saved?.back?.at)
+  spans = calendar.readings(telling.out, saved?.out_at)
+    .filter_map(from => (from, try backs.first_where(to => from <= to)))
+  near = saved?.out_at else calendar.now
+  (out_at, at) = spans.min_by(((from, to)) => (to - from, to > calendar.now, (from - near).abs()))
+    else fail calls.invalid("A dog can't come back before it goes out.")
 
   Entry { out_at, back: Return { at, mood: telling.mood, note: telling.note } }
 }
