@@ -4,7 +4,7 @@ import time
 import server/scenarios { TestClient, wait }
 import ../share/levels { Level }
 import ./account { signed_in }
-import ./dogs { add_dog, set_handling }
+import ./dogs { add_dog, profile_of, set_handling }
 import ./main { play }
 import ./volunteers { clear, cleared, volunteer_named }
 import ./walks
@@ -362,5 +362,20 @@ test "staff add a walk that a volunteer forgot to log" with scenarios, test_tabs
     expect tab.texts(css("td"))[..7]
       == ["2:30 PM – 2:50 PM", "Rex", "bo", "20m", "Fine", "", "Added later"]
     expect offered_wait(bo) == 10m
+  })
+}
+
+test "a missed walk can be added after the dog has left and its walker has stopped"
+    with scenarios, test_tabs {
+  play(() => {
+    Scene { admin, rex, .. } = after_one_walk()
+    admin.send(Server.dogs.set_left(Seen.of(profile_of(admin, rex)), true))
+    clear(admin, "bo", none)
+    tab = admin.open_tab("/log")
+    tab.click("Add a missed walk")
+    tab.type("Which dog", "Rex (A1, has left)")
+    tab.type("Who walked", "bo")
+    tab.click("Add to the log")
+    expect tab.texts(css("td"))[..3] == ["2:30 PM – 3:00 PM", "Rex", "bo"]
   })
 }
