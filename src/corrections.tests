@@ -3,7 +3,7 @@ import test_tabs { css }
 import time
 import server/scenarios { TestClient, wait }
 import ../share/levels { Level }
-import ./account { signed_in }
+import ./account { joined, signed_in }
 import ./dogs { add_dog, profile_of, set_handling }
 import ./main { play }
 import ./volunteers { clear, cleared, volunteer_named }
@@ -204,6 +204,26 @@ test "of two corrections and a missed walk that race for one hour, one is saved"
       winner = replies.find_where(reply => reply == "Saved") else never
       expect offered_wait(bo) == [160m, 140m, 120m][winner]
     })
+  })
+}
+
+test "the form offers just the dogs and walkers that a recent walk can be added for"
+    with scenarios {
+  (has_left, clearance, days) = (each(false, true), each<Level?>(:green, none), each(0, 28))
+  play(() => {
+    Scene { admin: earlier, rex, .. } = after_one_walk()
+    _ = joined("mal")
+    earlier.send(Server.dogs.set_left(Seen.of(profile_of(earlier, rex)), has_left))
+    clear(earlier, "bo", clearance)
+    wait(24h * days)
+
+    admin = signed_in("admin")
+    Choices { dogs, other_walkers, .. } = admin.send(Server.corrections.choices())
+    for (name, clock) in [("ann", "11:00"), ("bo", "12:00"), ("mal", "13:00")] {
+      id = volunteer_named(admin, name).id
+      is_offered = dogs.any(it => it.id == rex) and other_walkers.any(it => it.id == id)
+      expect is_offered == (add_for(admin, rex, monday(clock, clock), id) == "Saved")
+    }
   })
 }
 
