@@ -4,6 +4,7 @@ import calls
 import server/backend { Staff, Tx, User }
 import server/private_rows
 import ./dog { Dog }
+import ./history { History }
 import ./outing { Outing }
 import ./roles { Role }
 import ./state { Note, State, UserName }
@@ -125,11 +126,14 @@ pub fn may_change(db: State, user_id: Str, is_staff: Bool, outing: Outing) -> Bo
   is_staff or (outing.walker_id == user_id and (is_cleared or outing.is_open()))
 }
 
-// The ids and names of the cleared people that the viewer may log an outing for.
+// The ids and names of those whom the viewer may log an outing for. A past walk goes by the
+// clearance of its own time, so that's anyone who has ever had one.
 pub fn others_to_log_for(db: State, viewer: Viewer) -> List<(Text, UserName)> {
   if not viewer.is_staff { return [] }
-  everyone = db.names.all().to_list()
-  everyone.filter(((id, _)) => id != viewer.id and db.clearance_of(id).latest() is not none)
+  db.names.all().to_list().filter(((id, _)) => {
+    History { first, changes } = db.clearance_of(id)
+    id != viewer.id and (first is not none or changes.any(change => change.value is not none))
+  })
 }
 
 pub fn walker_to_log_for(db: State, tx: Tx, id: Str) -> Text {

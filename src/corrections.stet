@@ -5,7 +5,7 @@ import server/backend { Now, Tx, User }
 import ../share/moods { Mood }
 import ./access
 import ./calendar { Calendar }
-import ./dog { Remark }
+import ./dog { Dog, Remark }
 import ./logbook
 import ./outing { Entry, Reason, Return }
 import ./state { State }
@@ -67,16 +67,24 @@ export mutation strike(edit db: State, edit tx: Tx, seen: Seen<Version>, reason:
 
 pub data Choice { key id: Text, name: Text }
 
+// A dog who has left is still offered for as long as the report on shifts looks back.
+const days_after_leaving = 28
+
+fn label_of(dog: Dog) -> Text {
+  "{dog.name} ({dog.kennel}{if dog.left_at is none { "" } else { ", has left" }})"
+}
+
 // What the form for a missed walk offers.
 pub data Choices { dogs: List<Choice>, other_walkers: List<Choice>, suggested: Telling }
 
 export query choices(user: User, db: State, now: Now) -> Choices {
   (viewer, calendar) = (access.viewer(db, user), db.calendar(now))
-  dogs = access.stays(db, viewer, calendar.now)
-    .map(stay => Choice { id: stay.id, name: "{stay.dog.name} ({stay.dog.kennel})" })
+  dogs = access.stays(db, viewer, calendar.start_of(calendar.days_ago(days_after_leaving)))
+    .sorted_by(stay => (stay.dog.left_at is not none, stay.dog.name[..]))
+    .map(stay => Choice { id: stay.id, name: label_of(stay.dog) })
   walkers = access.others_to_log_for(db, viewer).map(((id, name)) => Choice { id, name })
   Choices {
-    dogs: dogs.sorted_by(dog => dog.name[..]),
+    dogs,
     other_walkers: walkers.sorted_by(walker => walker.name[..]),
     suggested: Telling {
       out: calendar.local(calendar.now - 30m),
