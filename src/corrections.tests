@@ -369,6 +369,22 @@ test "someone who forgot to log a dog back is led on to correct the time"
   })
 }
 
+test "someone with no clearance left isn't led to a correction that they can't make"
+    with scenarios, test_tabs {
+  play(() => {
+    Scene { admin, bo, rex, .. } = after_one_walk()
+    _ = bo.send(Server.walks.take_out(rex))
+    clear(admin, "bo", none)
+    wait(3h)
+    tab = bo.open_tab("/walk")
+    advice = tab.texts(css(".alert"))
+    tab.click("Great")
+    tab.click("Log Rex back")
+    expect tab.address() == "/walk"
+    expect advice == ["Did Rex come back earlier? Log it now, and ask staff to correct the time."]
+  })
+}
+
 test "staff add a walk that a volunteer forgot to log" with scenarios, test_tabs {
   play(() => {
     Scene { admin, bo, .. } = after_one_walk()
