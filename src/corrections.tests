@@ -385,6 +385,29 @@ test "someone with no clearance left isn't led to a correction that they can't m
   })
 }
 
+test "a return leads on to a correction just when it's late and the server would take one"
+    with scenarios, test_tabs {
+  (name, clearance, length) = (each("bo", "Admin"), each<Level?>(:green, none), each(119m, 2h))
+  play(() => {
+    Scene { admin, bo, rex, .. } = after_one_walk()
+    walker = if name == "bo" { bo } else { copy admin }
+    clear(admin, name, :green)
+    outing = walker.send(Server.walks.take_out(rex))
+    clear(admin, name, clearance)
+    wait(length)
+    tab = walker.open_tab("/walk")
+    is_promised = tab.has_text(css("body"), "and then correct the time")
+    tab.click("Fine")
+    tab.click("Log Rex back")
+
+    was = admin.send(Server.log.record(outing)).standing?.telling else never
+    fixing = Server.corrections.correct(outing, Edit.of(was, monday("15:00", "15:30")), "I forgot")
+    should_lead_on = length >= 2h and walker.post_call(fixing).status() == 200
+    expect is_promised == should_lead_on and tab.is_visible("Correct") == should_lead_on
+    expect tab.address() == if should_lead_on { "/log/{outing}" } else { "/walk" }
+  })
+}
+
 test "staff add a walk that a volunteer forgot to log" with scenarios, test_tabs {
   play(() => {
     Scene { admin, bo, .. } = after_one_walk()
