@@ -49,7 +49,7 @@ The rules:
 - An outing can be corrected 20 times. After that it can only be struck out, and added again.
 - A dog has to be logged back before its outing can be corrected, or before it's marked as adopted or moved.
 - An outing that's been open for two hours is flagged on the front page. The dog counts as out until someone logs it back.
-- Someone who loses their clearance can still end or strike out the outing that they're on.
+- Someone who loses their clearance can still end or strike out the outing that they're on. Only staff can correct it afterward.
 - A dog's first clock starts when staff add it. Taking back "adopted or moved" treats it as never having left, so add a returned dog as a new one.
 - The graphic's week is the seven days that end today. Nights count. A stretch that began earlier keeps its whole length, and an earlier week is measured as it stood at its last midnight.
 - The three dogs with the longest stretches in the week each have their worst one annotated.

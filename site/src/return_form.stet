@@ -8,17 +8,19 @@ import ../../src/walks
 // were still having a lovely time, while it waits in its kennel.
 pub fn is_overdue(length: Duration) -> Bool { length >= 2h }
 
-pub view ReturnForm(id: Text, name: Text, length: Duration) {
+// Someone who has lost their clearance can end their outing, but can't correct it afterward.
+pub view ReturnForm(id: Text, name: Text, length: Duration, may_correct: Bool) {
   <form
     on.submit={
       await Server.walks.bring_back(id, form)
       toasts.show("{name} is back in the kennel. Thank you!", kind: :success)
-      if is_overdue(length) { router.push("/log/{id}") }
+      if is_overdue(length) and may_correct { router.push("/log/{id}") }
     }
   >
     if is_overdue(length) {
       <p class="alert warning">
-        "Did {name} come back earlier? Log it now, and then correct the time."
+        "Did {name} come back earlier? Log it now, and "
+        if may_correct { "then correct the time." } else { "ask staff to correct the time." }
       </p>
     }
     <fieldset name="mood" class="choices">

@@ -20,7 +20,7 @@ view WalkScreen() at "/walk" in Shell {
   <title>"Walk a dog"</title>
   <div class="phone">
     if @board.out_with_me is some(dog) and dog.status is :out(trip) {
-      <OnTheWalk key={trip.id} dog={dog} trip={trip}/>
+      <OnTheWalk key={trip.id} dog={dog} trip={trip} may_correct={@me.may_see_dogs}/>
     } else if @board.clearance is some(level) {
       <Choices board={@board} level={level}/>
     } else {
@@ -106,7 +106,7 @@ view Offer(dog: Card) {
   </article>
 }
 
-view OnTheWalk(dog: Card, trip: Trip) {
+view OnTheWalk(dog: Card, trip: Trip, may_correct: Bool) {
   <article class="card stack ticket is-out">
     <DogHeading dog={dog} kicker="Out with you"/>
     <p class="clock">
@@ -114,7 +114,7 @@ view OnTheWalk(dog: Card, trip: Trip) {
       <span>" since {times.clock(trip.since)}"</span>
     </p>
     <Advice dog={dog}/>
-    <ReturnForm id={trip.id} name={dog.name} length={trip.length}/>
+    <ReturnForm id={trip.id} name={dog.name} length={trip.length} may_correct={may_correct}/>
   </article>
   <button class="ghost" on.click={await take_back(dog.name, trip.id)}>
     "We didn't go out after all"
