@@ -1,5 +1,5 @@
 import test_tabs { css }
-import server/scenarios { TestClient }
+import server/scenarios { TestClient, wait }
 import ./account { joined, signed_in }
 import ./main { play }
 
@@ -40,6 +40,25 @@ test "staff add a dog, edit it, and mark it as left" with scenarios, test_tabs {
     tab.click("Edit Rex")
     tab.click("Mark as adopted or moved")
     expect tab.is_visible("0 in the shelter")
+  })
+}
+
+test "staff are warned before a dog that left is treated as never having gone"
+    with scenarios, test_tabs {
+  play(() => {
+    earlier = signed_in("admin")
+    rex = add_dog(earlier, "Rex", :red)
+    earlier.send(Server.dogs.set_left(Seen.of(profile_of(earlier, rex)), true))
+    wait(20 * 24h)
+
+    admin = signed_in("admin")
+    tab = admin.open_tab("/dogs")
+    tab.click("Edit Rex")
+    tab.click("Mark as still here")
+    expect profile_of(admin, rex).has_left
+    expect tab.has_text(css("body"), "If Rex went away and has come back, add a new dog instead.")
+    tab.click("Rex never left")
+    expect tab.is_visible("1 in the shelter") and not tab.is_visible("Save")
   })
 }
 
