@@ -1,9 +1,13 @@
+import calls { Seen }
 import test_tabs { css }
-import server/scenarios { wait }
+import server/scenarios { TestClient, wait }
 import ./account { signed_in }
 import ./main { play }
-import ./volunteers { cleared }
-import ./dogs
+import ./volunteers { clear, cleared, volunteer_named }
+import ./dogs { add_dog, profile_of }
+import ./log
+import ./notes
+import ./people
 import ./walks
 import ./week
 
@@ -32,6 +36,49 @@ test "staff load the sample once, and its shy dog is the first to be offered"
     expect admin.send(Server.dogs.list()).size == 16
     expect ann.send(Server.walks.board()).offered?.name == "Juniper"
     expect admin.send(Server.setup.load_sample(none)) fails e and e.kind is :invalid
+  })
+}
+
+// All that staff can see of the dogs, the team, the notes about one person, and today's log.
+fn records(staff: TestClient, person_id: Str) -> List<Text> {
+  [
+    staff.post_call(Server.dogs.list()),
+    staff.post_call(Server.volunteers.list()),
+    staff.post_call(Server.notes.about(person_id)),
+    staff.post_call(Server.log.day(none)),
+  ].map(reply => copy reply.body)
+}
+
+// List here any new button whose work can't be undone.
+test "nothing that can't be undone is done until it's confirmed" with scenarios, test_tabs {
+  set_time_limit(2m)
+  (address, clicks, confirmation) = each<(Str, List<Str>, Str)>(
+    ("/people", ["Delete cy@example.com"], "Delete"),
+    ("/team/CY", ["Delete the note of Mon, Mar 1, 9:00 AM"], "Delete"),
+    ("/dogs", ["Edit Rex", "Mark as still here"], "Rex never left"),
+    ("/walk", ["We didn't go out after all"], "Strike it out"),
+    ("/setup", ["Load the sample shelter"], "Load it"),
+  )
+
+  play(() => {
+    admin = signed_in("admin")
+    admin.send(Server.people.invite("cy", "cy@example.com", :member))
+    cy = volunteer_named(admin, "cy").id
+    admin.send(Server.notes.add(cy, "Keen."))
+    if address != "/setup" {
+      clear(admin, "Admin", :green)
+      _ = admin.send(Server.walks.take_out(add_dog(admin, "Mo")))
+      admin.send(Server.dogs.set_left(Seen.of(profile_of(admin, add_dog(admin, "Rex"))), true))
+    }
+
+    (tab, before) = (admin.open_tab(address.replace("CY", cy)), records(admin, cy))
+    for label in clicks { tab.click(label) }
+    expect records(admin, cy) == before
+    tab.press("escape")
+    expect records(admin, cy) == before
+    tab.click(clicks[clicks.size - 1])
+    tab.click(confirmation)
+    expect records(admin, cy) != before
   })
 }
 
