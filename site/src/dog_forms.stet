@@ -48,7 +48,9 @@ pub view EditDogDialog(profile: Profile, on.close) {
           type="button"
           class="ghost"
           on.click={
-            await Server.dogs.set_left(@decision.seen, not profile.has_left)
+            is_leaving = not profile.has_left
+            if not is_leaving and not await confirm_never_left(profile.details.name) { return }
+            await Server.dogs.set_left(@decision.seen, is_leaving)
             on.close()
           }
         >
@@ -59,6 +61,15 @@ pub view EditDogDialog(profile: Profile, on.close) {
       </footer>
     </form>
   </dialog.Dialog>
+}
+
+// The date that the dog left is forgotten, so marking it as gone again wouldn't undo this.
+fn confirm_never_left(name: Text) -> Bool {
+  await dialog.confirm(
+    "Has {name} been here all along?",
+    detail: "All the time since {name} was marked as gone will count as time in the kennel, in the graphic and the report on shifts. That can't be undone. If {name} went away and has come back, add a new dog instead.",
+    accept: "{name} never left",
+  )
 }
 
 view DogFields(edit dog: Draft<Details>) {

@@ -1,4 +1,5 @@
 // The staff's list of accounts. For anyone else the query is refused, and they get the error page.
+import widgets/dialog
 import ../../src/account
 import ../../src/people { Person }
 import ../../src/roles { Role }
@@ -66,11 +67,22 @@ view PersonRow(person: Person, is_admin: Bool) {
       if person.is_invited {
         <button
           aria-label="Delete {person.email}"
-          on.click={await Server.people.withdraw(person.id)}
+          on.click={await withdraw(person.id, person.name)}
         >
           "Delete"
         </button>
       }
     }
   </li>
+}
+
+fn withdraw(id: Text, name: Text) {
+  if await dialog.confirm(
+    "Delete {name}'s invitation?",
+    detail: "Their clearance, and any notes about them, are deleted too.",
+    accept: "Delete",
+    is_destructive: true,
+  ) {
+    await Server.people.withdraw(id)
+  }
 }
