@@ -233,6 +233,18 @@ test "a stretch is shaded by its whole length, and its bracket spans it" with sc
   })
 }
 
+test "someone with only a keyboard can read a stretch that isn't annotated"
+    with scenarios, test_tabs {
+  play(() => {
+    tab = second_week().admin.open_tab("/week")
+    tab.press_in("Bea", "tab")
+    tab.press("left")
+    wait(1s)
+    expect tab.texts(css("[role=tooltip]"))
+      == ["47h 00m in the kennel, from Sun 9:00 AM to Tue 8:00 AM"]
+  })
+}
+
 test "a dog who has left keeps its band for that week, but isn't waiting"
     with scenarios, test_tabs {
   play(() => {
