@@ -245,6 +245,33 @@ test "someone with only a keyboard can read a stretch that isn't annotated"
   })
 }
 
+test "the keys reach every stretch that the pointer can, on each screen with bands"
+    with scenarios, test_tabs {
+  set_time_limit(2m)
+  play(() => {
+    Shelter { admin, dogs, .. } = second_week()
+    tab = admin.open_tab(each<Text>("/week", "/week?ending=2027-03-02", "/dogs/{dogs["Pip"]}"))
+    for row in 0..tab.count(css(".line")) {
+      line = ".line:nth-of-type({row + 2})"
+      tips = List.filled_by(tab.count(css("{line} .piece")), i => {
+        tab.attribute(css("{line} .piece:nth-child({i + 1})"), "data-tip")
+      })
+
+      // Tab goes from the band's link to its latest stretch.
+      tab.press_in(css("{line} a"), "tab")
+      for (key, expected) in [("left", tips.reversed()), ("right", copy tips)] {
+        for tip in expected {
+          expect tab.count(css(".piece:focus")) == 1
+          expect tab.attribute(css(".piece:focus"), "data-tip") == tip
+          tab.press(key)
+        }
+      }
+    }
+
+    expect tab.count(css(".piece")) > 0
+  })
+}
+
 test "a dog who has left keeps its band for that week, but isn't waiting"
     with scenarios, test_tabs {
   play(() => {
