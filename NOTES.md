@@ -53,6 +53,7 @@ The rules:
 - A dog's first clock starts when staff add it. Taking back "adopted or moved" treats it as never having left, so add a returned dog as a new one.
 - The graphic's week is the seven days that end today. Nights count. A stretch that began earlier keeps its whole length, and an earlier week is measured as it stood at its last midnight.
 - The three dogs with the longest stretches in the week each have their worst one annotated.
+- With a keyboard, Tab stops at each band's latest stretch, and the left and right arrows go to the others.
 - Of dogs who have waited equally long, the one that was added first is offered. The lists below the offer are in the same order, and end with the dogs who are out.
 - The shifts are before noon, noon to 4, and after 4. The report has the last four of each that have finished.
 - A shift leaves a dog without a qualified walker if the dog was difficult, was there throughout, wasn't resting at its start or end, and stayed in while none of the shift's walkers was cleared for it. A dog counts with its level at the shift's end, and a walker with the highest clearance that they took a dog out with.

@@ -15,6 +15,7 @@
 .piece, .cut { position: absolute; inset-block: 0 }
 .piece, .cut, .swatch { print-color-adjust: exact }
 .piece:hover { filter: brightness(.9) }
+.piece:focus-visible { z-index: 1; outline: 2px solid var(--foreground); outline-offset: 1px }
 
 /* An outing is a gap in the band. It's never too thin to see, and has a dot beneath it. */
 .cut { min-width: 3px; background: var(--background) }

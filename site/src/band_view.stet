@@ -40,16 +40,26 @@ pub view NowLine(axis: Axis) {
   }
 }
 
-pub view BandView(axis: Axis, band: Band, annotated: Piece? = none) {
+// Tab stops at the latest stretch, and the arrow keys go to the others. The keyboard finds the
+// outings in the log. No two bands on a screen may have the same `id`.
+pub view BandView(id: Text, axis: Axis, band: Band, annotated: Piece? = none) {
   <div class="plot">
     if annotated is some(piece) { <Annotation axis={axis} piece={piece}/> }
-    <div class="band" role="img" aria-label={summary(band)}>
+    <div class="band" role="group" aria-label={summary(band)}>
       for i, piece in band.pieces key i {
+        is_latest = i == band.pieces.size - 1
+        tip = "{times.short(piece.length)} in the kennel, {period(axis, piece)}"
         <span
+          id="stretch-{id}-{i}"
+          role="img"
+          aria-label={tip}
+          tabindex={if is_latest { 0 } else { -1 }}
+          on.keydown.left.prevent={if i > 0 { Window.focus("stretch-{id}-{i - 1}") }}
+          on.keydown.right.prevent={if not is_latest { Window.focus("stretch-{id}-{i + 1}") }}
           class="piece shade-{shade_of(piece.length).name}"
           style.left="{percent(axis, piece.from)}%"
           style.width="{percent(axis, piece.to - piece.from)}%"
-          data-tip="{times.short(piece.length)} in the kennel, {period(axis, piece)}"
+          data-tip={tip}
         ></span>
       }
       for i, cut in band.cuts key i {

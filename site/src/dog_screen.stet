@@ -54,6 +54,7 @@ view Weeks(weeks: List<DogWeek>) {
             </a>
           </p>
           <BandView
+            id="{last}"
             axis={week.axis}
             band={week.band}
             annotated={if last == @worst { week.band.worst } else { none }}

@@ -103,6 +103,7 @@ view DogLine(week: Week, line: Line) {
       </small>
     </p>
     <BandView
+      id={line.id}
       axis={week.axis}
       band={line.band}
       annotated={if line.is_annotated { line.band.worst } else { none }}
