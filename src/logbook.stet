@@ -152,7 +152,9 @@ fn check_no_lapse(db: State, dog: Dog, walker_id: Str, entry: Entry, was: Entry?
 // Every change to the log ends here.
 fn save(edit db: State, id: Str, take outing: Outing) {
   if outing.standing() is not none and outing.corrections.size > most_corrections {
-    fail calls.invalid("That outing has been corrected {most_corrections} times. Strike it out and add it again.")
+    fail calls.invalid(
+      "That outing has been corrected {most_corrections} times. Strike it out and add it again."
+    )
   }
 
   if outing.standing() is some(entry)

@@ -53,7 +53,9 @@ pub fn Outing.is_open(self) -> Bool {
 }
 
 pub fn Outing.names_only_its_walker(self) -> Bool {
-  @logged_by == @walker_id and @returned_by is none and @corrections.all(correction => correction.by == @walker_id)
+  @logged_by == @walker_id
+    and @returned_by is none
+    and @corrections.all(correction => correction.by == @walker_id)
 }
 
 pub fn Entry.is_over_by(self, moment: Moment) -> Bool { @back is some(back) and back.at <= moment }

@@ -48,7 +48,9 @@ view Actions(record: Record, entry: ShownEntry) {
   }
 
   if record.is_open {
-    <div class="card"><ReturnForm id={record.id} name={record.dog} length={entry.length} may_correct={true}/></div>
+    <div class="card">
+      <ReturnForm id={record.id} name={record.dog} length={entry.length} may_correct={true}/>
+    </div>
   }
   <div class="row">
     if not record.is_open {
