@@ -42,7 +42,7 @@ There are two exceptions. In a shelter with no dogs, staff may add dogs and walk
 | A dog's stretches cover just the time when it was in the shelter and not out, in order and once each. Every outing cuts one, however short it is, and nothing else does but the dog's leaving or the end of the time asked about. A waiting dog's last one matches its clock (src/stretches.stet). | Fitting them into a week, choosing the worst, and the order of the bands |
 | An outing's record has its original entry and every correction, with who, when and why, and names anyone else who logged the dog back (src/log.stet). | Which day or page lists it |
 | A shift strands just the dogs that NOTES.md says it does, and each walker counts with the highest clearance that they took a dog out with (src/coverage.stet). | Each shift's dates and hours, and ranking the shifts |
-| The staff's notes make no difference to any query about the shelter that a volunteer can make, or to taking a dog out, logging it back or striking an outing out. That includes refusals (src/privacy.stet). | Adding or correcting a walk, signing in, and any export that isn't added to that file. Nothing checks how long a reply takes |
+| The staff's notes make no difference to any query about the shelter that a volunteer can make, or to taking a dog out, logging it back, adding a missed walk or striking an outing out. That includes refusals (src/privacy.stet). | Correcting a walk, signing in, and any export that isn't added to that file. Nothing checks how long a reply takes |
 
 The compiler checks that only one function can look inside a saved note, and that function takes a member of staff.
 

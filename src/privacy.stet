@@ -7,7 +7,7 @@ import server/private_rows { Private }
 import server/store
 import ../share/moods { Mood }
 import ./account
-import ./corrections { Version }
+import ./corrections { Telling, Version }
 import ./dog { Remark }
 import ./dog_file
 import ./log
@@ -41,7 +41,7 @@ pub fn notes_change_no_read(worlds: Worlds, now: Now, asked: Read) -> ProofOnly<
 }
 
 // The same goes for these mutations, and for what they save, so none copies a note into the log.
-// For `add_missed` and `correct` the proof is too slow or gets stuck, so notes.tests covers them.
+// For `correct` the proof gets stuck, so notes.tests covers that.
 pub fn notes_change_no_take_out(worlds: Worlds, id: Text) -> ProofOnly<Bool> fails nothing {
   claim result
 
@@ -63,6 +63,19 @@ pub fn notes_change_no_strike(
   claim result
 
   worlds.write_alike((db, tx) => corrections.strike(edit db, edit tx, seen, reason))
+}
+
+pub fn notes_change_no_missed_walk(
+  worlds: Worlds,
+  dog_id: Text,
+  walker_id: Text?,
+  telling: Telling,
+) -> ProofOnly<Bool> fails nothing {
+  claim result
+
+  worlds.write_alike((db, tx) => {
+    corrections.add_missed(worlds.user, edit db, edit tx, dog_id, walker_id, telling)
+  })
 }
 
 type Outcome<T, E> = replied(T) | refused(E)
