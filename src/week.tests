@@ -5,8 +5,12 @@ import ../share/levels { Level }
 import ./account { joined, signed_in }
 import ./calendar { Calendar }
 import ./corrections { Telling, march }
+import ./dog { Dog, Handling }
 import ./dogs { add_dog, profile_of }
+import ./history { History }
 import ./main { play }
+import ./outing { Entry, Outing, Return }
+import ./stay { Stay }
 import ./volunteers { clear }
 import ./walks
 
@@ -119,6 +123,62 @@ test "the day that the clocks go forward is an hour shorter" {
   axis = Axis(calendar, Window(calendar, calendar.today()))
   expect axis.days.map(day => (day.to - day.from) / 60) == [24, 24, 24, 24, 24, 23, 24]
   expect axis.minutes == 167 * 60 and axis.now == 155 * 60
+}
+
+// ## Against a plain model
+
+type Wait = Int where 1 <= it <= 100
+type Length = Int where 1 <= it <= 30
+type DaysAgo = Int where 0 <= it <= 20
+
+// The lengths of the runs of hours in the kennel that end after `from`.
+fn runs_in(is_in: [Bool], from: Int) -> List<Int> {
+  var runs = List<Int>(), length = 0
+  for hour in 0..=is_in.size {
+    if is_in.get(hour) == true {
+      length += 1
+      continue
+    }
+
+    if length > 0 and hour > from { runs.push(length) }
+    length = 0
+  }
+
+  runs
+}
+
+test "any week's band matches the kennel, counted hour by hour" (
+  walks: List<(Wait, Length)>,
+  last_wait: Wait,
+  days_ago: DaysAgo,
+) {
+  arrived_at = time.parse("2027-03-01T00:00:00Z") else never
+  var is_in = List<Bool>(), outings = List<(Text, Outing)>()
+  for (waited, length) in walks {
+    is_in.grow_by(waited, true)
+    out_at = arrived_at + 1h * is_in.size
+    is_in.grow_by(length, false)
+    original = Entry { out_at, back: Return { at: out_at + 1h * length, mood: :fine, note: "" } }
+    outing = Outing { dog_id: "", walker_id: "", logged_by: "", logged_at: out_at, original }
+    outings.push(("{outings.size}", outing))
+  }
+
+  is_in.grow_by(last_wait, true)
+  handling = History { first: Handling { level: :green } }
+  stay = Stay("", Dog { name: "Rex", kennel: "A1", advice: "", handling, arrived_at }, outings)
+  calendar = Calendar(none, arrived_at + 1h * is_in.size)
+  band = Band(State {}, calendar, Window(calendar, calendar.days_ago(days_ago)), stay)
+
+  end = (is_in.size / 24 - days_ago + 1) * 24
+  (from, so_far) = (end - 7 * 24, is_in[..end.clamp(0, is_in.size)])
+  runs = runs_in(so_far, from)
+  expect band.pieces.map(piece => piece.length / 1h) == runs
+  expect band.worst.map(piece => piece.length / 1h) == runs.max()
+  for hour in from..end {
+    at = (hour - from) * 60
+    expect band.pieces.any(it => it.from <= at < it.to) == (so_far.get(hour) == true)
+    expect band.cuts.any(it => it.from <= at < it.to) == (so_far.get(hour) == false)
+  }
 }
 
 // ## Through the page
