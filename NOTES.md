@@ -8,8 +8,12 @@ The brief leaves these open. Each says what the app does until the owner decides
 - **What are the shifts?** Three a day, every day, set in share/shifts.stet. If the shelter is shut for one, the report shows it as a shift when nobody walked.
 - **May volunteers see the graphic?** Yes, once they're cleared. The report on shifts is for staff, since it shows people's clearances.
 - **Should a dog on kennel rest be in the headline?** It is, if it has waited longest, and the graphic says that it's resting.
-- **Can a walk be logged if the walker wasn't cleared at the time?** No, even by staff and even if it really happened. The dog's clock keeps running.
-- **What if a clearance is taken away in the minute that a walk began?** The walk stands. The change counts from the start of that minute, so the report on shifts shows the walker with the new clearance.
+- **Can a walk be logged if the walker wasn't cleared at the time?** No, even by staff and even if it really happened. The dog's clock keeps running. If the clearance, level or rest changed partway through a walk that nobody logged out, it can only be added up to that change. Staff could be allowed the rest of it.
+- **What if a clearance is taken away in the minute that a walk began?** The walk stands. The change counts from the start of that minute, so the report on shifts shows the walker with the new clearance, and can blame that shift for having nobody qualified. Telling which came first would mean keeping seconds.
+- **What about a dog who is adopted and then returned?** Staff add it as a new dog, with a new history. Taking back "adopted or moved" is for a mistake: after a warning, it counts all the time since as time in the kennel, however long ago that was, and can't be undone. A dog could have several stays instead.
+- **Who may log back a dog that someone forgot?** Only its walker or staff. Until then nobody else can take it, and it's missing from the headline, the offers and the report on shifts. The front page flags it after two hours. Any cleared volunteer could be allowed to.
+- **Is a volunteer's word enough?** Yes. They can add any number of walks for dogs that they're cleared for, of any length from no minutes to weeks, and each restarts the clock. A wrong date can hide a long wait until someone corrects it. Nothing limits how many one account adds, so staff would have to disable it, and strike them out one by one.
+- **Should staff be kept from their own file?** They aren't. Any member of staff can read or delete any note, including one about themselves, and can set their own clearance.
 
 ## Rules that always hold
 
@@ -24,7 +28,7 @@ Who may see and do what:
 The rules:
 
 1. A dog is never out with two people at once, whether the times were logged live, added later or corrected.
-2. Nobody takes out a dog that they aren't cleared for, or one that's on kennel rest.
+2. Nobody takes out a dog that they aren't cleared for, or one that's on kennel rest. Nor can such time be typed into the log afterward.
 3. A refused attempt changes nothing, so the dog's waiting clock keeps running.
 4. A dog's clock runs from the end of its last outing, or from its arrival if it hasn't been out.
 5. Each volunteer is offered the dog that has waited longest, of those that they may take.
@@ -50,12 +54,11 @@ The rules:
 - A dog has to be logged back before its outing can be corrected, or before it's marked as adopted or moved.
 - An outing that's been open for two hours is flagged on the front page. The dog counts as out until someone logs it back.
 - Someone who loses their clearance can still end or strike out the outing that they're on. Only staff can correct it afterward.
-- A dog's first clock starts when staff add it. Taking back "adopted or moved" treats it as never having left, so add a returned dog as a new one.
+- A dog's first clock starts when staff add it.
 - The graphic's week is the seven days that end today. Nights count. A stretch that began earlier keeps its whole length, and an earlier week is measured as it stood at its last midnight.
 - The three dogs with the longest stretches in the week each have their worst one annotated.
 - With a keyboard, Tab stops at each band's latest stretch, and the left and right arrows go to the others.
 - Of dogs who have waited equally long, the one that was added first is offered. The lists below the offer are in the same order, and end with the dogs who are out.
 - The shifts are before noon, noon to 4, and after 4. The report has the last four of each that have finished.
 - A shift leaves a dog without a qualified walker if the dog was difficult, was there throughout, wasn't resting at its start or end, and stayed in while none of the shift's walkers was cleared for it. A dog counts with its level at the shift's end, and a walker with the highest clearance that they took a dog out with.
-- Any member of staff can read or delete any note, including one about themselves, and can set their own clearance.
-- An invitation can't be withdrawn once that person has outings in the log.
+- An invitation can't be withdrawn once that person has outings in the log. Withdrawing one deletes their clearance and any notes about them.

@@ -26,7 +26,7 @@ These hold for every change that this build can make, and are also checked as ea
 - Only its walker or staff log or change an outing, and no outing is in the future.
 - Only staff change a clearance, a dog or the time zone, or write or delete a note.
 - A change to a clearance, or to a dog's level or rest, names who made it and leaves every earlier minute as it was.
-- A dog arrives and leaves in the minute that staff say so. It's never removed, and its arrival never moves.
+- A dog arrives and leaves in the minute that staff say so. It's never removed, and its arrival never moves. Staff can take back its leaving at any time, which does change its past.
 - A person's name or clearance is only removed if they've walked no dog.
 
 There are two exceptions. In a shelter with no dogs, staff may add dogs and walkers whose ids begin with "sample-", with a made-up past that names no real person. And time goes by the server's clock, so if that's set back, a change counts from the earlier time, and an outing may still end at the minute that it was first logged out.
@@ -41,7 +41,7 @@ There are two exceptions. In a shelter with no dogs, staff may add dogs and walk
 | Someone is offered a dog whenever there's one that they may take. It's the one that has waited longest, and in a tie, the one that arrived first, and then the one with the lower id (src/stay.stet). The lists below it go by waiting time (src/walks.stet). | That the board uses the caller's clearance, has every other dog in the right list, and shows ties in that order |
 | A dog's stretches cover just the time when it was in the shelter and not out, in order and once each. Every outing cuts one, however short it is, and nothing else does but the dog's leaving or the end of the time asked about. A waiting dog's last one matches its clock (src/stretches.stet). | Fitting them into a week, choosing the worst, and the order of the bands |
 | An outing's record has its original entry and every correction, with who, when and why, and names anyone else who logged the dog back (src/log.stet). | Which day or page lists it |
-| A shift strands just the dogs that NOTES.md says it does, and each walker counts with the highest clearance that they took a dog out with (src/coverage.stet). | Each shift's dates and hours, and ranking the shifts |
+| A shift strands just the dogs that NOTES.md says it does, and each walker counts with the highest clearance that they had in a minute when they took a dog out, going by any change made within that minute (src/coverage.stet). | Each shift's dates and hours, and ranking the shifts |
 | The staff's notes make no difference to any query about the shelter that a volunteer can make, or to taking a dog out, logging it back, adding a missed walk or striking an outing out. That includes refusals (src/privacy.stet). | Correcting a walk, signing in, and any export that isn't added to that file. Nothing checks how long a reply takes |
 
 The compiler checks that only one function can look inside a saved note, and that function takes a member of staff.
@@ -59,7 +59,8 @@ As well as the table's second column:
 
 - That each refusal explains itself, and that requests don't panic.
 - That newcomers see nothing, that someone who loses their clearance can only finish their outing, and that only staff are sent other people's clearances. A volunteer can still infer one from the dogs that the log shows that person walking.
-- Time zones.
+- Time zones, and the night that the clocks go back.
+- Which dogs and walkers the form for a missed walk lists.
 - Everything on the page: the headlines, the figures, and where the bands are drawn.
 - Races for one dog or one outing, screens that are out of date, lost replies, crashes and restarts.
 
