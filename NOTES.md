@@ -11,7 +11,6 @@ The brief leaves these open. Each says what the app does until the owner decides
 - **Can a walk be logged if the walker wasn't cleared at the time?** No, even by staff and even if it really happened. The dog's clock keeps running. If the clearance, level or rest changed partway through a walk that nobody logged out, it can only be added up to that change. Staff could be allowed the rest of it.
 - **What if a clearance is taken away in the minute that a walk began?** The walk stands. The change counts from the start of that minute, so the report on shifts shows the walker with the new clearance, and can blame that shift for having nobody qualified. Telling which came first would mean keeping seconds.
 - **What about a dog who is adopted and then returned?** Staff add it as a new dog, with a new history. Taking back "adopted or moved" is for a mistake: after a warning, it counts all the time since as time in the kennel, however long ago that was, and can't be undone. A dog could have several stays instead.
-- **Who may log back a dog that someone forgot?** Only its walker or staff. Until then nobody else can take it, and it's missing from the headline, the offers and the report on shifts. The front page flags it after two hours. Any cleared volunteer could be allowed to.
 - **Is a volunteer's word enough?** Yes. They can add any number of walks for dogs that they're cleared for, of any length from no minutes to weeks, and each restarts the clock. A wrong date can hide a long wait until someone corrects it. Nothing limits how many one account adds, so staff would have to disable it, and strike them out one by one.
 - **Should staff be kept from their own file?** They aren't. Any member of staff can read or delete any note, including one about themselves, and can set their own clearance.
 
@@ -32,9 +31,9 @@ The rules:
 3. A refused attempt changes nothing, so the dog's waiting clock keeps running.
 4. A dog's clock runs from the end of its last outing, or from its arrival if it hasn't been out.
 5. Each volunteer is offered the dog that has waited longest, of those that they may take.
-6. An entry says who logged it and when, and who logged the dog back. It's never erased or rewritten. A correction goes beside it, with who made it, when and why.
+6. An entry says who logged it and when, and who logged the dog back or found it. It's never erased or rewritten. A correction goes beside it, with who made it, when and why.
 7. Every clock, chart and offer follows the corrected times.
-8. Only an outing's walker, or staff, can log it, end it or correct it.
+8. Only an outing's walker, or staff, can log it, end it or correct it. The one exception is that once it has been open for two hours, staff or anyone with a clearance can say that they found the dog in its kennel. That gives them no other right.
 9. No outing is logged in the future, or ends before it begins.
 10. Only staff change a clearance, a dog's details or the shelter's time zone.
 11. Only staff read or write notes about volunteers. Nobody else can tell that there are any.
@@ -52,8 +51,9 @@ The rules:
 - A correction needs a reason, and can change the times, how it went and the note. For the wrong dog or walker, strike the outing out and add the right one. A strike is final.
 - An outing can be corrected 20 times. After that it can only be struck out, and added again.
 - A dog has to be logged back before its outing can be corrected, or before it's marked as adopted or moved.
-- An outing that's been open for two hours is flagged on the front page. The dog counts as out until someone logs it back.
-- Someone who loses their clearance can still end or strike out the outing that they're on. Only staff can correct it afterward.
+- An outing that's been open for two hours is flagged on the front page. The dog counts as out until someone logs it back or finds it.
+- A found dog's outing ends 30 minutes after it began, with no mood. A correction of it has to say how it went, and its end is then no longer assumed, even if the time stays the same.
+- Someone who loses their clearance can still log back or strike out the outing that they're on. Only staff can correct it afterward.
 - A dog's first clock starts when staff add it.
 - The graphic's week is the seven days that end today. Nights count. A stretch that began earlier keeps its whole length, and an earlier week is measured as it stood at its last midnight.
 - The three dogs with the longest stretches in the week each have their worst one annotated.

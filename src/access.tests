@@ -1,7 +1,7 @@
 import calls { Edit, Seen }
 import server/access_test { Customer }
 import server/request_search
-import server/scenarios { TestClient, anonymous }
+import server/scenarios { TestClient, anonymous, wait }
 import server/two_worlds
 import ./account { joined, signed_in }
 import ./corrections { Telling, Version }
@@ -24,6 +24,7 @@ test "each route keeps users apart" with scenarios {
     :shared("/_calls/dog_file/get"),
     :shared("/_calls/log/*"),
     :shared("/_calls/walks/board"),
+    :shared("/_calls/walks/mark_found"),
     :shared("/_calls/walks/take_out"),
     :shared("/_calls/week/ending"),
   ])
@@ -89,6 +90,9 @@ fn set_up_users(name: Str) -> Customer {
   expect signed_out.post("/_calls/sign_out", "").status() == 204
   ((clerk, _), (leaver, leaver_id)) =
     (invited("clerk-{name}", :staff), invited("left-{name}", :staff))
+  forgotten = user.send(Server.walks.take_out(dog))
+  wait(2h)
+  user.send(Server.walks.mark_found(forgotten))
   log_outings(user, dog)
   admin.send(Server.notes.add(volunteer_named(admin, name).id, "About {name}."))
   Customer {

@@ -13,7 +13,7 @@ pub data Trip { id: Text, walker: Text, since: LocalTime, length: Seconds }
 
 pub type Status = waiting(Seconds) | out(Trip) | left
 
-pub data LastOuting { walker: Text, back: LocalTime, mood: Mood, note: Text }
+pub data LastOuting { walker: Text, back: LocalTime, mood: Mood?, note: Text }
 
 pub data Card {
   key id: Text,

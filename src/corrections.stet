@@ -10,8 +10,9 @@ import ./logbook
 import ./outing { Entry, Reason, Return }
 import ./state { State }
 
-// A finished outing, as someone types it, by the shelter's clock.
-pub data Telling { out: LocalTime, back: LocalTime, mood: Mood = :fine, note: Remark = "" }
+// A finished outing, as someone types it, by the shelter's clock. If its end is assumed, it has no
+// mood until they choose one.
+pub data Telling { out: LocalTime, back: LocalTime, mood: Mood? = :fine, note: Remark = "" }
 
 // It's none while the dog is out.
 pub fn telling_of(calendar: Calendar, entry: Entry) -> Telling? {
@@ -29,7 +30,8 @@ fn entry_of(calendar: Calendar, telling: Telling, saved: Entry? = none) -> Entry
   (out_at, at) = spans.min_by(((from, to)) => (to - from, to > calendar.now, (from - near).abs()))
     else fail calls.invalid("A dog can't come back before it goes out.")
 
-  Entry { out_at, back: Return { at, mood: telling.mood, note: telling.note } }
+  mood = telling.mood else fail calls.invalid("Say how it went.")
+  Entry { out_at, back: Return { at, mood, note: telling.note } }
 }
 
 export mutation correct(

@@ -1,9 +1,13 @@
 // A dog that nobody logged back, and that someone finds in its kennel.
+import calls { Edit, Seen }
+import tasks
 import test_tabs { css }
-import server/scenarios { wait }
-import ./account { signed_in }
+import server/scenarios { TestClient, wait }
+import ./account { joined, signed_in }
 import ./cast { Cast, wait_until, waited }
+import ./corrections { Telling, Version, march }
 import ./dogs { set_handling }
+import ./log
 import ./main { play }
 import ./volunteers { clear }
 import ./walks
@@ -15,6 +19,122 @@ fn forget_rex() -> (Cast, Text) {
   outing = everyone.ann.send(Server.walks.take_out(everyone.rex))
   (everyone, outing)
 }
+
+// Returns "Saved", or else why it was refused.
+fn find(person: TestClient, outing: Str) -> Text {
+  person.send(Server.walks.mark_found(outing)) catch e { return e.message }
+  "Saved"
+}
+
+fn assumed_walk() -> Telling {
+  Telling { out: march(5, "15:40"), back: march(5, "16:10"), mood: none }
+}
+
+test "a dog is only found after two hours, and not by someone with no clearance" with scenarios {
+  play(() => {
+    (Cast { admin, ann, bo, rex, .. }, outing) = forget_rex()
+    wait_until(5, "17:39")
+    for person in [copy bo, copy ann, copy admin] {
+      expect find(person, outing)
+        == "For its first two hours, only its walker or staff can end an outing."
+    }
+
+    wait_until(5, "17:40")
+    clear(admin, "ann", none)
+    for person in [joined("mal"), ann] {
+      expect find(person, outing) == "The coordinator hasn't cleared you to walk dogs."
+    }
+
+    expect waited(bo, rex) is none
+    expect find(bo, outing) == "Saved" and waited(bo, rex) == 90m
+  })
+}
+
+test "finding a dog gives no other right over it or its outing" with scenarios {
+  play(() => {
+    (Cast { bo, rex, .. }, outing) = forget_rex()
+    wait_until(6, "09:00")
+    expect find(bo, outing) == "Saved"
+    record = bo.send(Server.log.record(outing))
+    expect record.standing?.telling == assumed_walk() and not record.may_change
+
+    change = Edit.of(assumed_walk(), Telling { ..assumed_walk(), mood: :fine })
+    seen = Seen.of(Version { id: outing, is_open: false })
+    expect bo.send(Server.corrections.correct(outing, change, "No")) fails e
+      and e.kind is :forbidden
+    expect bo.send(Server.corrections.strike(seen, "No")) fails e and e.kind is :forbidden
+    expect bo.send(Server.walks.take_out(rex)) fails e and e.kind is :forbidden
+    expect bo.send(Server.log.record(outing)) == record
+  })
+}
+
+test "a dog can't be found once its outing has been ended, in any way" with scenarios {
+  play(() => {
+    Cast { ann, bo, cy, rex, .. } = Cast()
+    outing = ann.send(Server.walks.take_out(rex))
+    wait_until(1, "12:00")
+    (way, length) = each(("logged back", 1m), ("found", 151m), ("struck out", 181m))
+    match way {
+      "logged back" => ann.send(Server.walks.bring_back(outing, :fine, ""))
+      "found" => cy.send(Server.walks.mark_found(outing))
+      else =>
+        ann.send(Server.corrections.strike(Seen.of(Version { id: outing, is_open: true }), "No"))
+    }
+
+    wait_until(1, "12:01")
+    expect find(bo, outing) == "That outing has already been ended." and waited(bo, rex) == length
+
+    // Nor does a screen that's behind end the dog's next outing.
+    _ = cy.send(Server.walks.take_out(rex))
+    wait(2h)
+    expect find(bo, outing) == "That outing has already been ended." and waited(bo, rex) is none
+  })
+}
+
+test "of two finders and the walker, who act at once, one ends the outing" with scenarios {
+  play(() => {
+    Cast { ann, bo, cy, rex, .. } = Cast()
+    outing = ann.send(Server.walks.take_out(rex))
+    wait(3h)
+    simulate(only: [], () => {
+      replies = tasks.map_index(3, i => match i {
+        0 => ann.post_call(Server.walks.bring_back(outing, :fine, ""))
+        1 => bo.post_call(Server.walks.mark_found(outing))
+        else => cy.post_call(Server.walks.mark_found(outing))
+      })
+
+      refused = replies.map(reply => reply.contains("That outing has already been ended."))
+      expect refused.count(it => it) == 2
+      expect waited(bo, rex) == if refused[0] { 150m } else { 0s }
+    })
+  })
+}
+
+test "a walk that's typed in has to say how it went, so its end is never assumed" with scenarios {
+  play(() => {
+    (Cast { ann, bo, zed, .. }, outing) = forget_rex()
+    wait(2h)
+    expect find(bo, outing) == "Saved"
+    moved = Telling { ..assumed_walk(), back: march(5, "16:25") }
+    correcting = Server.corrections.correct(outing, Edit.of(assumed_walk(), moved), "I forgot")
+    expect ann.send(correcting) fails e and e.message == "Say how it went."
+    expect ann.send(Server.corrections.add_missed(zed, none, moved)) fails e
+      and e.message == "Say how it went."
+  })
+}
+
+test "its walker or staff can strike out an outing whose dog was found" with scenarios {
+  play(() => {
+    (Cast { admin, ann, bo, rex, .. }, outing) = forget_rex()
+    wait_until(6, "09:00")
+    expect find(bo, outing) == "Saved"
+    seen = Seen.of(Version { id: outing, is_open: false })
+    each(ann, admin).send(Server.corrections.strike(seen, "We never went"))
+    expect waited(bo, rex) == 120h
+  })
+}
+
+// ## Through the page
 
 test "a volunteer who finds a forgotten dog frees it, and its walker" with scenarios, test_tabs {
   play(() => {

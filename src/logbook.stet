@@ -4,12 +4,13 @@ import calls
 import server/backend { Tx }
 import ../share/levels { covers, Level }
 import ../share/moods { Mood }
+import ../share/overdue { assumed_length, is_overdue }
 import ./account { name_of }
 import ./calendar { to_minute }
 import ./clashes
 import ./dog { Dog, Handling, Remark }
 import ./lapses { may_handle }
-import ./outing { Correction, Entry, Outing, Reason, Return, most_corrections }
+import ./outing { Correction, Entry, Finding, Outing, Reason, Return, most_corrections }
 import ./state { State }
 
 // Logs the dog as out with the caller, from now.
@@ -75,6 +76,26 @@ pub fn bring_back(edit db: State, tx: Tx, id: Str, outing: Outing, mood: Mood, n
   out_at = outing.original.out_at
   original = Entry { out_at, back: Return { at: max(to_minute(tx.now), out_at), mood, note } }
   save(edit db, id, Outing { ..outing, original, returned_by: tx.user_id })
+}
+
+// The caller has seen the dog in its kennel.
+pub fn mark_found(edit db: State, tx: Tx, id: Str, outing: Outing) {
+  // It works from two hours on, whatever has happened to the dog or its walker since.
+  claim if clashes.is_free(old db, id, outing.dog_id, outing.original) {
+    succeeds == (outing.is_open() and to_minute(tx.now) - outing.original.out_at >= 2h)
+  }
+
+  spec assumed = Return { at: outing.original.out_at + 30m, mood: none, note: "" }
+  claim if fails { identical(db, old db) } else { db.outings.row(id)?.standing()?.back == assumed }
+
+  if not outing.is_open() { fail calls.invalid("That outing has already been ended.") }
+  (out_at, now) = (outing.original.out_at, to_minute(tx.now))
+  if not is_overdue(now - out_at) {
+    fail calls.invalid("For its first two hours, only its walker or staff can end an outing.")
+  }
+
+  original = Entry { out_at, back: Return { at: out_at + assumed_length, mood: none, note: "" } }
+  save(edit db, id, Outing { ..outing, original, found: Finding { by: tx.user_id, at: now } })
 }
 
 // With no entry, this strikes the outing out.

@@ -5,7 +5,10 @@ import ./dog { Remark }
 pub type Reason = Text
   where not it.is_blank() and it.char_count() <= 200, "Say why, in up to 200 characters."
 
-pub data Return { at: Moment, mood: Mood, note: Remark }
+pub data Return { at: Moment, mood: Mood?, note: Remark }
+
+// Whoever logs or types a return says how it went, so one with no mood is one that nobody reported.
+pub fn Return.is_assumed(self) -> Bool { @mood is none }
 
 // One telling of an outing. It has no `back` while the dog is still out.
 pub data Entry { out_at: Moment, back: Return? = none }
@@ -19,6 +22,9 @@ pub data Correction { by: Text, at: Moment, reason: Reason, entry: Entry? }
 // Each correction saves the whole outing again, so with no limit, a few thousand would fill a disk.
 pub const most_corrections = 20
 
+// Someone saw the dog in its kennel, though nobody had logged it back.
+pub data Finding { by: Text, at: Moment }
+
 pub data Outing {
   dog_id: Text,
   walker_id: Text,
@@ -27,8 +33,10 @@ pub data Outing {
   original: Entry,
   corrections: List<Correction> = [],
 
-  // Who logged the dog back. It's none for a walk that was added later, and for older outings.
+  // Who logged the dog back. It's none for a walk that was added later, for a dog that was found,
+  // and for older outings.
   returned_by: Text? = none,
+  found: Finding? = none,
 }
 
 // The entry that counts, which every clock and chart goes by. It's none if it was struck out.
@@ -55,6 +63,7 @@ pub fn Outing.is_open(self) -> Bool {
 pub fn Outing.names_only_its_walker(self) -> Bool {
   @logged_by == @walker_id
     and @returned_by is none
+    and @found is none
     and @corrections.all(correction => correction.by == @walker_id)
 }
 

@@ -2,7 +2,7 @@
 import ../share/levels { covers }
 import ./history_rules { is_made_up }
 import ./lapses
-import ./outing { Entry, Outing }
+import ./outing { Entry, Finding, Outing }
 import ./state { State }
 
 // A walker has to have been cleared when the dog went out, even if that time is logged later or
@@ -25,29 +25,49 @@ pub fn adds_no_lapse(db: State, previous: Outing?, outing: Outing) -> Bool {
   lapses.find(db.clearance_of(outing.walker_id), dog.handling, entry, previous?.standing()) is none
 }
 
-// A new outing says who really logged it and when, and nobody has corrected it yet. One in the
-// sample names nobody but its made-up walker.
+// A new outing says who really logged it and when, and nobody has found its dog or corrected it
+// yet. One in the sample names nobody but its made-up walker.
 pub fn is_signed(before: State, outing: Outing, user_id: Str, minute: Moment) -> Bool {
   is_own = outing.logged_by == user_id
     and outing.logged_at == minute
     and outing.returned_by is none
+    and outing.found is none
+    and outing.original.back?.is_assumed() != true
     and outing.corrections.is_empty()
   is_own or (is_made_up(before, outing.walker_id) and outing.names_only_its_walker())
 }
 
-// All that can happen to an outing is that the dog is logged back, or that a correction is added.
-// Either one says who really did it and when. A strike is final.
+// All that can happen to an outing is that the dog is logged back or found, or that a correction is
+// added. Each says who really did it and when, and only finding assumes an end. A strike is final.
 pub fn keeps_record(previous: Outing, outing: Outing, user_id: Str, minute: Moment) -> Bool {
   is_logged_back = previous.is_open()
     and outing.original.out_at == previous.original.out_at
     and outing.original.back?.at == max(minute, previous.original.out_at)
+    and outing.original.back?.is_assumed() != true
     and outing == Outing { ..previous, original: outing.original, returned_by: user_id }
   is_corrected = outing.corrections.last() is some(latest)
     and latest.by == user_id
     and latest.at == minute
+    and latest.entry?.back?.is_assumed() != true
     and previous.standing() is not none
     and outing == Outing { ..previous, corrections: previous.corrections + [latest] }
-  is_logged_back or is_corrected
+  is_logged_back or is_corrected or is_finding(previous, outing, user_id, minute)
+}
+
+// Finding a dog ends an outing that has been open for two hours, 30 minutes after it began, and
+// changes nothing else. The figures are spelled out, so that a slip in the code's own would show.
+pub fn is_finding(previous: Outing?, outing: Outing, user_id: Str, minute: Moment) -> Bool {
+  open = previous else return false
+  Entry { out_at, back } = outing.original
+  open.is_open()
+    and out_at == open.original.out_at
+    and minute - out_at >= 2h
+    and back is some(end)
+    and end.at - out_at == 30m
+    and end.mood is none
+    and end.note.is_empty()
+    and outing
+      == Outing { ..open, original: outing.original, found: Finding { by: user_id, at: minute } }
 }
 
 // If the clock has been set back since a dog went out, it can still be logged back at that minute.

@@ -129,12 +129,24 @@ pub State is saved_state.Stored {
     kept_zone = tx.keeps_rule("only staff change the time zone", may_set_zone)
     proved require kept_zone
 
-    only_own_outings = outings.all_changes(before.outings, (_, _, outing) => {
-      is_staff or outing?.walker_id == tx.user_id
+    // The one exception is finding its dog in the kennel.
+    only_own_outings = outings.all_changes(before.outings, (_, previous, changed) => {
+      is_staff
+        or changed?.walker_id == tx.user_id
+        or (changed is some(outing)
+          and outing_rules.is_finding(previous, outing, tx.user_id, minute))
     })
 
     kept_own = tx.keeps_rule("only its walker or staff log an outing", only_own_outings)
     proved require kept_own
+
+    may_find = is_staff or before.clearance_of(tx.user_id).latest() is not none
+    only_team_finds = outings.all_changes(before.outings, (_, previous, changed) => {
+      may_find or changed?.found == previous?.found
+    })
+
+    kept_finders = tx.keeps_rule("only staff or someone cleared find a dog", only_team_finds)
+    proved require kept_finders
 
     all_cleared = outings.all_changes(before.outings, (_, previous, changed) => {
       changed is not some(outing) or outing_rules.is_cleared(after, previous, outing)

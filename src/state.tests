@@ -2,7 +2,7 @@
 // would notice if a rule were weakened or removed.
 import ../share/levels { Level }
 import ./dog { Handling }
-import ./outing { Correction, Return }
+import ./outing { Correction, Finding, Return }
 import ./history { History }
 
 const noon = Moment.epoch() + 12h
@@ -243,6 +243,65 @@ test "a return says who logged it and when, and can't change how the dog went ou
     == "an entry is never erased or rewritten"
 }
 
+// Cy took Rex out at `out`, and never logged him back.
+fn forgotten_since(out: Duration) -> State {
+  var db = shelter()
+  db.outings.put("open", outing_by("cy", Entry { out_at: Moment.epoch() + out }))
+  db
+}
+
+fn assumed(from: Duration, to: Duration, note: Str = "") -> Entry {
+  Entry { ..walk(from, to), back: Return { at: Moment.epoch() + to, mood: none, note } }
+}
+
+fn found_by(by: Str, original: Entry) -> Outing {
+  Outing { ..outing_by("cy", original), found: Finding { by, at: noon } }
+}
+
+test "finding a dog says who did and when, and only ends its outing after 30 minutes" {
+  (by, rule) = each(
+    ("bo", "only its walker or staff log an outing"),
+    ("cy", "an entry is never erased or rewritten"),
+    ("sam", "an entry is never erased or rewritten"),
+  )
+
+  (out, found) = (forgotten_since(10h), found_by(by, assumed(10h, 630m)))
+  expect broken_in(out, by, db => db.outings.put("open", found)) is none
+  var ended = copy out
+  ended.outings.put("open", outing_by("cy", walk(10h, 11h)))
+  (before, forged) = each(
+    (forgotten_since(601m), found_by(by, assumed(601m, 631m))),
+    (ended, found),
+    (out, found_by("ann", assumed(10h, 630m))),
+    (out, found_by(by, assumed(10h, 631m))),
+    (out, found_by(by, assumed(8h, 510m))),
+    (out, found_by(by, assumed(10h, 630m, note: "Muddy."))),
+    (out, found_by(by, walk(10h, 630m))),
+    (out, Outing { ..found, found: Finding { by, at: noon - 1m } }),
+    (out, Outing { ..found, found: none }),
+    (out, Outing { ..found, returned_by: "cy" }),
+  )
+  expect broken_in(before, by, db => db.outings.put("open", forged)) == rule
+}
+
+test "only staff or someone cleared find a dog" {
+  var out = forgotten_since(10h)
+  clear(edit out, "cy", none)
+  by = each("cy", "newcomer")
+  expect broken_in(out, by, db => db.outings.put("open", found_by(by, assumed(10h, 630m))))
+    == "only staff or someone cleared find a dog"
+}
+
+test "no end is assumed in a new walk, a return or a correction" {
+  rule = "an entry is never erased or rewritten"
+  cys = outing_by("cy", assumed(10h, 12h))
+  expect broken_by("cy", db => db.outings.put("new", cys))
+    == "a new outing says who logged it, and when"
+  ended = Outing { ..cys, returned_by: "cy" }
+  expect broken_in(forgotten_since(10h), "cy", db => db.outings.put("open", ended)) == rule
+  expect broken_by("ann", db => correct(edit db, "ann", assumed(9h, 10h))) == rule
+}
+
 fn strike_by(by: Str) -> Correction { Correction { by, at: noon, reason: "A slip", entry: none } }
 
 test "a new outing says who logged it, and when" {
@@ -253,6 +312,7 @@ test "a new outing says who logged it, and when" {
     Outing { ..honest, logged_by: if by == "sam" { "ann" } else { "sam" } },
     Outing { ..honest, logged_at: noon - 2h },
     Outing { ..honest, returned_by: "cy" },
+    Outing { ..honest, found: Finding { by: "cy", at: noon } },
     Outing { ..honest, corrections: [strike_by("cy")] },
   )
   expect broken_by(by, db => db.outings.put("new", forged))
@@ -274,6 +334,7 @@ test "the sample's outings name no real person, and only go into a shelter with 
     (loaded, zeds, rule),
     (State {}, Outing { ..zeds, logged_by: "ann" }, rule),
     (State {}, Outing { ..zeds, returned_by: "ann" }, rule),
+    (State {}, Outing { ..zeds, found: Finding { by: "ann", at: noon } }, rule),
     (State {}, Outing { ..zeds, corrections: [strike_by("ann")] }, rule),
   )
   expect broken_in(before, "sam", db => {

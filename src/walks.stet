@@ -82,3 +82,9 @@ export mutation bring_back(edit db: State, edit tx: Tx, id: Text, mood: Mood, no
   outing = access.outing_to_change(db, tx, id)
   logbook.bring_back(edit db, tx, id, outing, mood, note)
 }
+
+// Anyone who may see the dogs may say that one is back in its kennel, whoever took it out.
+export mutation mark_found(user: User, edit db: State, edit tx: Tx, id: Text) {
+  outing = access.outing(db, access.viewer(db, user), id)
+  logbook.mark_found(edit db, tx, id, outing)
+}

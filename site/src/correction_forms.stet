@@ -109,7 +109,8 @@ view TellingFields(edit telling: Draft<Telling>) {
   <Field label="Came back" type="datetime-local" value={edit @telling.back} required/>
   <label>
     "How did it go?"
-    <select value={edit @telling.mood}>
+    <select value={edit @telling.mood} required>
+      if @telling.mood.text().is_empty() { <option value="">"Choose…"</option> }
       for mood in Mood.all { <option value={mood.name}>{mood.label}</option> }
     </select>
   </label>

@@ -1,8 +1,10 @@
 // One outing: its original entry, and each correction since.
+import ../../share/overdue { is_overdue }
 import ../../src/corrections { Version }
 import ../../src/log { Record, Revision, ShownEntry }
 import ./badges { MoodBadge }
 import ./correction_forms { CorrectDialog, StrikeDialog }
+import ./forgotten_dog { FoundButton }
 import ./layout { Shell }
 import ./outings_table { span_of }
 import ./return_form { ReturnForm }
@@ -32,6 +34,9 @@ view OutingScreen(id: Text) at "/log/{id}" in Shell {
         />
       }
     </ol>
+    if @record.is_open and @record.standing is some(open) and is_overdue(open.length) {
+      <div class="row"><FoundButton id={id} name={@record.dog}/></div>
+    }
     if @record.may_change and @record.standing is some(entry) {
       <Actions record={@record} entry={entry}/>
     }
@@ -79,7 +84,7 @@ view RevisionItem(revision: Revision, verb: Str, stands: Bool, returned_by: Text
       </p>
       if entry.telling is some(telling) {
         <p>
-          <MoodBadge mood={telling.mood}/>
+          if telling.mood is some(mood) { <MoodBadge mood={mood}/> }
           " {times.short(entry.length)}"
           if not telling.note.is_blank() { <i>" “{telling.note}”"</i> }
         </p>

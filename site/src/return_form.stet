@@ -2,11 +2,8 @@
 import router
 import widgets/toasts
 import ../../share/moods { Mood }
+import ../../share/overdue { is_overdue }
 import ../../src/walks
-
-// After this long, someone has probably forgotten to log the dog back. It would then look as if it
-// were still having a lovely time, while it waits in its kennel.
-pub fn is_overdue(length: Duration) -> Bool { length >= 2h }
 
 // Someone who has lost their clearance can end their outing, but can't correct it afterward.
 pub view ReturnForm(id: Text, name: Text, length: Duration, may_correct: Bool) {

@@ -9,6 +9,7 @@ import ../../src/cards { Card, Trip }
 import ../../src/corrections { Version }
 import ../../src/walks { Board }
 import ./badges { LevelBadge, LevelMark, MoodBadge, Wait }
+import ./forgotten_dog { OverdueAlert }
 import ./layout { Shell }
 import ./return_form { ReturnForm }
 import ./times
@@ -19,6 +20,7 @@ view WalkScreen() at "/walk" in Shell {
 
   <title>"Walk a dog"</title>
   <div class="phone">
+    for dog in @board.unavailable { <OverdueAlert dog={dog}/> }
     if @board.out_with_me is some(dog) and dog.status is :out(trip) {
       <OnTheWalk key={trip.id} dog={dog} trip={trip} may_correct={@me.may_see_dogs}/>
     } else if @board.clearance is some(level) {
@@ -95,7 +97,7 @@ view Offer(dog: Card) {
     <Advice dog={dog}/>
     if dog.last is some(last) {
       <p class="last">
-        <MoodBadge mood={last.mood}/>
+        if last.mood is some(mood) { <MoodBadge mood={mood}/> }
         <span>" Last out with {last.walker}, {times.day_and_clock(last.back)}."</span>
         if not last.note.is_blank() { <i>" “{last.note}”"</i> }
       </p>

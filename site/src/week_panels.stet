@@ -3,21 +3,7 @@ import ../../share/levels { Level }
 import ../../src/cards { Card, Trip }
 import ../../src/week { Line }
 import ./badges { LevelBadge }
-import ./return_form { is_overdue }
 import ./times
-
-pub view OverdueAlerts(lines: List<Line>) {
-  for line in lines {
-    if line.dog.status is :out(trip) and is_overdue(trip.length) {
-      <p class="alert warning">
-        <span>
-          "{line.dog.name} went out with {trip.walker} {times.in_words(trip.length)} ago, and hasn't been logged back. "
-          <a href="/log/{trip.id}">"Open the outing"</a>
-        </span>
-      </p>
-    }
-  }
-}
 
 pub view OutNow(lines: List<Line>) {
   live out = lines.filter(line => line.dog.status is :out(_))

@@ -7,11 +7,12 @@ import ../../src/account
 import ../../src/week { Line, Week }
 import ./badges { LevelMark, Wait }
 import ./band_view { BandView, Days, Key, NowLine }
+import ./forgotten_dog { OverdueAlert }
 import ./headline { figure, headline, standfirst }
 import ./layout { Shell }
 import ./setup_screen { GettingStarted, ZoneReminder }
 import ./times
-import ./week_panels { OutNow, OverdueAlerts, WalksByLevel }
+import ./week_panels { OutNow, WalksByLevel }
 
 view WeekScreen(ending: Date? = none) at "/week" in Shell {
   live week = await Server.week.ending(ending)
@@ -31,7 +32,9 @@ view WeekScreen(ending: Date? = none) at "/week" in Shell {
       <h1>{headline(@week)}</h1>
       <p>{standfirst(@week)}</p>
     </div>
-    if @week.axis.now is not none { <OverdueAlerts lines={@week.lines}/> }
+    if @week.axis.now is not none {
+      for line in @week.lines { <OverdueAlert dog={line.dog}/> }
+    }
     <Graphic week={@week}/>
     <div class="columns">
       <WalksByLevel lines={@week.lines}/>
