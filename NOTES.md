@@ -53,6 +53,7 @@ The rules:
 - A dog has to be logged back before its outing can be corrected, or before it's marked as adopted or moved.
 - An outing that's been open for two hours is flagged on the front page. The dog counts as out until someone logs it back or finds it.
 - A found dog's outing ends 30 minutes after it began, with no mood. A correction of it has to say how it went, and its end is then no longer assumed, even if the time stays the same.
+- Wherever an assumed end is written, it says so. That includes the start of the next stretch in the graphic. Waiting clocks run from it, and aren't marked.
 - Someone who loses their clearance can still log back or strike out the outing that they're on. Only staff can correct it afterward.
 - A dog's first clock starts when staff add it.
 - The graphic's week is the seven days that end today. Nights count. A stretch that began earlier keeps its whole length, and an earlier week is measured as it stood at its last midnight.

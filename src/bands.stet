@@ -52,10 +52,24 @@ pub fn Axis.new(calendar: Calendar, window: Window) -> Axis {
 
 // A stretch in the kennel. One that began before the week is drawn from its edge, but keeps its
 // whole length. `ended` is none if the dog was still waiting at the end of the window.
-pub data Piece { from: Int, to: Int, length: Seconds, began: LocalTime, ended: LocalTime? }
+pub data Piece {
+  from: Int,
+  to: Int,
+  length: Seconds,
+  began: LocalTime,
+  is_start_assumed: Bool,
+  ended: LocalTime?,
+}
 
 // An outing, which cuts the band.
-pub data Cut { from: Int, to: Int, walker: Text, began: LocalTime, length: Seconds }
+pub data Cut {
+  from: Int,
+  to: Int,
+  walker: Text,
+  began: LocalTime,
+  length: Seconds,
+  is_end_assumed: Bool,
+}
 
 // `worst` is the longest of the pieces, and of equals, the latest.
 pub data Band { pieces: List<Piece>, worst: Piece?, cuts: List<Cut>, minutes_here: Int }
@@ -79,11 +93,13 @@ fn piece_of(calendar: Calendar, window: Window, stay: Stay, stretch: Stretch) ->
   has_ended = stretch.to < window.until
     or stay.dog.left_at == stretch.to
     or stay.walks.any(walk => walk.entry.out_at == stretch.to)
+  walk_before = stay.walks.last_where(walk => walk.entry.back?.at == stretch.from)
   Piece {
     from: window.place(stretch.from),
     to: window.place(stretch.to),
     length: stretch.length(),
     began: calendar.local(stretch.from),
+    is_start_assumed: walk_before is some(walk) and walk.entry.is_end_assumed(),
     ended: if has_ended { calendar.local(stretch.to) } else { none },
   }
 }
@@ -104,5 +120,6 @@ fn cut_of(db: State, calendar: Calendar, window: Window, walk: Walk) -> Cut {
     walker: name_of(db, walk.walker_id),
     began: calendar.local(out_at),
     length: end - out_at,
+    is_end_assumed: walk.entry.is_end_assumed(),
   }
 }

@@ -13,7 +13,7 @@ pub data Trip { id: Text, walker: Text, since: LocalTime, length: Seconds }
 
 pub type Status = waiting(Seconds) | out(Trip) | left
 
-pub data LastOuting { walker: Text, back: LocalTime, mood: Mood?, note: Text }
+pub data LastOuting { walker: Text, back: LocalTime, is_end_assumed: Bool, mood: Mood?, note: Text }
 
 pub data Card {
   key id: Text,
@@ -69,6 +69,7 @@ fn last_outing(db: State, calendar: Calendar, stay: Stay) -> LastOuting? {
   LastOuting {
     walker: name_of(db, walk.walker_id),
     back: calendar.local(back.at),
+    is_end_assumed: walk.entry.is_end_assumed(),
     mood: back.mood,
     note: back.note,
   }

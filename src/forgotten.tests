@@ -10,7 +10,7 @@ import ./dogs { set_handling }
 import ./log
 import ./main { play }
 import ./volunteers { clear }
-import ./walks
+import ./walks { walk_briefly }
 
 // Ann takes Rex out at 15:40 on Friday the 5th, and goes home. Returns the outing's id too.
 fn forget_rex() -> (Cast, Text) {
@@ -186,5 +186,87 @@ test "whoever can see the dogs can free one after two hours, from each screen th
     tab.click("I found Rex in the kennel")
     tab.click("Yes, I've seen Rex")
     expect waited(admin, rex) == 90m and not tab.is_visible("I found Rex in the kennel")
+  })
+}
+
+test "every screen that has a found outing's times says that its end is assumed"
+    with scenarios, test_tabs {
+  play(() => {
+    (Cast { bo, cy, rex, zed, pip, .. }, outing) = forget_rex()
+    wait_until(6, "09:00")
+    expect find(bo, outing) == "Saved"
+
+    // This puts Rex in the headline, and on offer to Cy.
+    for dog in [zed, pip] { walk_briefly(cy, dog) }
+    span = "3:40 PM – 4:10 PM (end assumed)"
+    tab = bo.open_tab("/log/{outing}")
+    expect tab.texts(css("li p")) == [
+      "Logged by ann, Fri, Mar 5, 3:40 PM",
+      "Fri, Mar 5, {span}",
+      "30m",
+      "Found in the kennel by bo, Sat, Mar 6, 9:00 AM",
+    ]
+    expect tab.count(css("main button")) == 0
+
+    tab.visit("/log?date=2027-03-05")
+    expect tab.texts(css("td")) == [span, "Rex", "ann", "30m", "", "", ""]
+    tab.visit("/dogs/{rex}")
+    expect tab.texts(css("td a")) == ["Fri, Mar 5, {span}"]
+    for address in ["/dogs/{rex}", Text("/week")] {
+      tab.visit(address)
+      expect [1, 2, 3].map(
+        i => tab.attribute(css(".line:nth-of-type(2) .band > :nth-child({i})"), "data-tip") else ""
+      )
+        == [
+          "102h 40m in the kennel, from Mon 9:00 AM to Fri 3:40 PM",
+          "16h 50m in the kennel, since Fri 4:10 PM (assumed), and counting",
+          "30m out with ann, Fri, Mar 5, 3:40 PM (end assumed)",
+        ]
+    }
+
+    expect tab.texts(css(".figure")) == ["16h 50m", "0m", "0m"]
+    expect tab.is_visible("Rex was last out on Fri, Mar 5 (end assumed), with ann.")
+    expect cy.open_tab("/walk").texts(css(".clock, .last"))
+      == ["16h 50m in the kennel", "Last out with ann, Fri, Mar 5, 4:10 PM (end assumed)."]
+  })
+}
+
+test "a corrected end isn't assumed, and the assumed entry stays in view"
+    with scenarios, test_tabs {
+  // The guess may have been right.
+  (back, shown, length, wait_now) =
+    each(("16:25", "4:25 PM", "45m", 16h + 35m), ("16:10", "4:10 PM", "30m", 16h + 50m))
+
+  play(() => {
+    (Cast { ann, bo, rex, .. }, outing) = forget_rex()
+    wait_until(6, "09:00")
+    expect find(bo, outing) == "Saved"
+    tab = ann.open_tab("/log/{outing}")
+    tab.click("Correct")
+    expect tab.has_text(css("dialog"), "The end is assumed.") and tab.value("How did it go?") == ""
+    tab.type("Came back", "2027-03-05T{back}")
+    tab.type("Reason", "I forgot")
+    tab.click("Save correction")
+    expect ann.send(Server.log.record(outing)).corrections.is_empty()
+
+    tab.type("How did it go?", "Fine")
+    tab.click("Save correction")
+    expect waited(bo, rex) == wait_now
+    expect tab.texts(css("li p")) == [
+      "Logged by ann, Fri, Mar 5, 3:40 PM",
+      "Fri, Mar 5, 3:40 PM – 4:10 PM (end assumed)",
+      "30m",
+      "Found in the kennel by bo, Sat, Mar 6, 9:00 AM",
+      "Corrected by ann, Sat, Mar 6, 9:00 AM",
+      "Fri, Mar 5, 3:40 PM – {shown}",
+      "Fine {length}",
+      "Reason: I forgot",
+    ]
+
+    tab.visit("/log?date=2027-03-05")
+    expect tab.texts(css("td a span, td del"))
+      == ["3:40 PM – {shown}", "3:40 PM – 4:10 PM (end assumed)"]
+    tab.visit("/week")
+    expect tab.count(css("[data-tip]")) == 5 and tab.count(css("[data-tip*=assumed]")) == 0
   })
 }

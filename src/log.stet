@@ -10,10 +10,12 @@ import ./outing { Entry, Outing }
 import ./state { State }
 
 // `telling` is none if the dog hadn't been logged back, and `length` is then the time so far.
-pub data ShownEntry { out: LocalTime, length: Seconds, telling: Telling? }
+pub data ShownEntry { out: LocalTime, length: Seconds, telling: Telling?, is_end_assumed: Bool }
 
 // One step in an outing's history. A strike has no entry, and the original has no reason.
 pub data Revision { by: Text, at: LocalTime, reason: Text, entry: ShownEntry? }
+
+pub data ShownFinding { by: Text, at: LocalTime }
 
 pub data Record {
   key id: Text,
@@ -23,6 +25,7 @@ pub data Record {
   standing: ShownEntry?,
   original: Revision,
   returned_by: Text?,  // Who logged the dog back, if that isn't who logged it out.
+  found: ShownFinding?,
   corrections: List<Revision>,
   is_open: Bool,
   was_added_later: Bool,
@@ -65,6 +68,12 @@ pub fn Record.new(
     result.returned_by == name_of(db, returner)
   }
 
+  // It says who found the dog and when, even after a correction, and otherwise names no finder.
+  claim if succeeds {
+    result.found?.by == outing.found.map(it => name_of(db, it.by))
+      and result.found?.at == outing.found.map(it => calendar.local(it.at))
+  }
+
   // Each correction is beside it, in order, with who made it, when and why.
   claim if succeeds {
     result.corrections.size == outing.corrections.size
@@ -93,6 +102,10 @@ pub fn Record.new(
     } else {
       none
     },
+    found: outing.found.map(it => ShownFinding {
+      by: name_of(db, it.by),
+      at: calendar.local(it.at),
+    }),
     corrections: outing.corrections.map(correction => Revision {
       by: name_of(db, correction.by),
       at: calendar.local(correction.at),
@@ -110,13 +123,16 @@ fn show(calendar: Calendar, entry: Entry) -> ShownEntry {
     out: calendar.local(entry.out_at),
     length: entry.back.map(back => back.at - entry.out_at) else calendar.time_since(entry.out_at),
     telling: telling_of(calendar, entry),
+    is_end_assumed: entry.is_end_assumed(),
   }
 }
 
-// Whether what's shown has the entry's times, by the shelter's clock, its mood and its note.
+// Whether what's shown has the entry's times, by the shelter's clock, its mood and its note, and
+// calls its end assumed just if it is.
 spec fn tells(calendar: Calendar, shown: ShownEntry?, entry: Entry?) -> Bool {
   shown?.out == entry.map(it => calendar.local(it.out_at))
     and shown?.telling?.back == (entry?.back).map(it => calendar.local(it.at))
     and shown?.telling?.mood == entry?.back?.mood
     and shown?.telling?.note == entry?.back?.note
+    and shown?.is_end_assumed == entry?.is_end_assumed()
 }

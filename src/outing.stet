@@ -7,9 +7,6 @@ pub type Reason = Text
 
 pub data Return { at: Moment, mood: Mood?, note: Remark }
 
-// Whoever logs or types a return says how it went, so one with no mood is one that nobody reported.
-pub fn Return.is_assumed(self) -> Bool { @mood is none }
-
 // One telling of an outing. It has no `back` while the dog is still out.
 pub data Entry { out_at: Moment, back: Return? = none }
   where @back is not some(end) or @out_at <= end.at
@@ -66,6 +63,9 @@ pub fn Outing.names_only_its_walker(self) -> Bool {
     and @found is none
     and @corrections.all(correction => correction.by == @walker_id)
 }
+
+// Whoever logs or types a return says how it went, so one with no mood is one that nobody reported.
+pub fn Entry.is_end_assumed(self) -> Bool { @back is some(back) and back.mood is none }
 
 pub fn Entry.is_over_by(self, moment: Moment) -> Bool { @back is some(back) and back.at <= moment }
 

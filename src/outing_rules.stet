@@ -32,7 +32,7 @@ pub fn is_signed(before: State, outing: Outing, user_id: Str, minute: Moment) ->
     and outing.logged_at == minute
     and outing.returned_by is none
     and outing.found is none
-    and outing.original.back?.is_assumed() != true
+    and not outing.original.is_end_assumed()
     and outing.corrections.is_empty()
   is_own or (is_made_up(before, outing.walker_id) and outing.names_only_its_walker())
 }
@@ -43,12 +43,12 @@ pub fn keeps_record(previous: Outing, outing: Outing, user_id: Str, minute: Mome
   is_logged_back = previous.is_open()
     and outing.original.out_at == previous.original.out_at
     and outing.original.back?.at == max(minute, previous.original.out_at)
-    and outing.original.back?.is_assumed() != true
+    and not outing.original.is_end_assumed()
     and outing == Outing { ..previous, original: outing.original, returned_by: user_id }
   is_corrected = outing.corrections.last() is some(latest)
     and latest.by == user_id
     and latest.at == minute
-    and latest.entry?.back?.is_assumed() != true
+    and latest.entry?.is_end_assumed() != true
     and previous.standing() is not none
     and outing == Outing { ..previous, corrections: previous.corrections + [latest] }
   is_logged_back or is_corrected or is_finding(previous, outing, user_id, minute)

@@ -100,7 +100,7 @@ fn queue_for(walker: TestClient) -> List<Text> {
   [Text(offered?.name else "Nobody")] + also_available.map(card => copy card.name)
 }
 
-fn walk_briefly(walker: TestClient, dog_id: Str) {
+pub fn walk_briefly(walker: TestClient, dog_id: Str) {
   walker.send(Server.walks.bring_back(walker.send(Server.walks.take_out(dog_id)), :fine, ""))
 }
 

@@ -63,11 +63,12 @@ pub view BandView(id: Text, axis: Axis, band: Band, annotated: Piece? = none) {
         ></span>
       }
       for i, cut in band.cuts key i {
+        when = "{times.day_and_clock(cut.began)}{times.end_caveat(cut.is_end_assumed)}"
         <span
           class="cut"
           style.left="{percent(axis, cut.from)}%"
           style.width="{percent(axis, cut.to - cut.from)}%"
-          data-tip="{times.short(cut.length)} out with {cut.walker}, {times.day_and_clock(cut.began)}"
+          data-tip="{times.short(cut.length)} out with {cut.walker}, {when}"
         ></span>
       }
     </div>
@@ -82,12 +83,13 @@ fn summary(band: Band) -> Text {
 
 fn period(axis: Axis, piece: Piece) -> Text {
   is_in_week = piece.began.date >= axis.first_day
-  began = if is_in_week {
+  start = if is_in_week {
     times.weekday_and_clock(piece.began)
   } else {
     times.day_and_clock(piece.began)
   }
 
+  began = "{start}{if piece.is_start_assumed { " (assumed)" } else { "" }}"
   if piece.ended is some(ended) { return "from {began} to {times.weekday_and_clock(ended)}" }
   if axis.now is none { "from {began} to the week's end" } else { "since {began}, and counting" }
 }

@@ -7,7 +7,7 @@ import ../../share/moods { Mood }
 import ../../src/corrections { Choices, Telling, Version }
 import ./layout { Field }
 
-pub view CorrectDialog(id: Text, telling: Telling, on.close) {
+pub view CorrectDialog(id: Text, telling: Telling, is_end_assumed: Bool, on.close) {
   var draft = Draft.of(telling)
 
   <dialog.Dialog aria-label="Correct this outing" on.close={on.close()}>
@@ -21,6 +21,11 @@ pub view CorrectDialog(id: Text, telling: Telling, on.close) {
     >
       <h2>"Correct this outing"</h2>
       <p class="muted">"The original stays in the log, and the charts follow the new times."</p>
+      if is_end_assumed {
+        <p class="alert warning">
+          "The end is assumed. Check it, since it will be saved as the real one."
+        </p>
+      }
       <TellingFields telling={edit @draft}/>
       <Field label="Reason" name="reason" required autocomplete="off"/>
       <footer>

@@ -40,7 +40,8 @@ fn last_out(week: Week, dog: Card) -> Text? {
   if week.axis.now is none or dog.status is not :waiting(_) { return none }
   rest = if dog.is_resting { ", and is on kennel rest" } else { "" }
   last = dog.last else return "{dog.name} hasn't been out since arriving{rest}."
-  "{dog.name} was last out on {times.day(last.back.date)}, with {last.walker}{rest}."
+  caveat = times.end_caveat(last.is_end_assumed)
+  "{dog.name} was last out on {times.day(last.back.date)}{caveat}, with {last.walker}{rest}."
 }
 
 fn over_a_day(week: Week) -> Text? {

@@ -1,7 +1,7 @@
 // One outing: its original entry, and each correction since.
 import ../../share/overdue { is_overdue }
 import ../../src/corrections { Version }
-import ../../src/log { Record, Revision, ShownEntry }
+import ../../src/log { Record, Revision, ShownEntry, ShownFinding }
 import ./badges { MoodBadge }
 import ./correction_forms { CorrectDialog, StrikeDialog }
 import ./forgotten_dog { FoundButton }
@@ -24,6 +24,7 @@ view OutingScreen(id: Text) at "/log/{id}" in Shell {
         revision={@record.original}
         verb="Logged"
         returned_by={@record.returned_by}
+        found={@record.found}
         stands={@record.corrections.is_empty()}
       />
       for i, correction in @record.corrections key i {
@@ -64,14 +65,25 @@ view Actions(record: Record, entry: ShownEntry) {
     <button on.click={@is_striking = true}>"Strike out"</button>
   </div>
   if @is_correcting and entry.telling is some(saved) {
-    <CorrectDialog id={record.id} telling={saved} on.close={@is_correcting = false}/>
+    <CorrectDialog
+      id={record.id}
+      telling={saved}
+      is_end_assumed={entry.is_end_assumed}
+      on.close={@is_correcting = false}
+    />
   }
   if @is_striking {
     <StrikeDialog version={@version} on.close={@is_striking = false}/>
   }
 }
 
-view RevisionItem(revision: Revision, verb: Str, stands: Bool, returned_by: Text? = none) {
+view RevisionItem(
+  revision: Revision,
+  verb: Str,
+  stands: Bool,
+  returned_by: Text? = none,
+  found: ShownFinding? = none,
+) {
   <li class.stands={stands}>
     <p class="muted">
       "{verb} by {revision.by}, {times.day_and_clock(revision.at)}"
@@ -91,6 +103,9 @@ view RevisionItem(revision: Revision, verb: Str, stands: Bool, returned_by: Text
       }
     } else {
       <p class="when">"This outing doesn't count"</p>
+    }
+    if found is some(finding) {
+      <p>"Found in the kennel by {finding.by}, {times.day_and_clock(finding.at)}"</p>
     }
     if not revision.reason.is_empty() { <p>"Reason: {revision.reason}"</p> }
   </li>

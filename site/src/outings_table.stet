@@ -50,7 +50,8 @@ fn state_of(record: Record) -> Str {
 pub fn span_of(entry: ShownEntry, with_day: Bool) -> Text {
   out = if with_day { times.day_and_clock(entry.out) } else { times.clock(entry.out) }
   back = entry.telling?.back else return "From {out}"
-  "{out} – {if back.date == entry.out.date { times.clock(back) } else { times.day_and_clock(back) }}"
+  end = if back.date == entry.out.date { times.clock(back) } else { times.day_and_clock(back) }
+  "{out} – {end}{times.end_caveat(entry.is_end_assumed)}"
 }
 
 // One dog's table covers many days, and one day's covers many dogs.

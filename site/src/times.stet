@@ -15,6 +15,11 @@ pub fn weekday_and_clock(local: LocalTime) -> Text {
   "{locale.weekday_name(local.date.weekday(), short: true)} {clock(local)}"
 }
 
+// This follows an outing's times, wherever they're written.
+pub fn end_caveat(is_assumed: Bool) -> Str {
+  if is_assumed { " (end assumed)" } else { "" }
+}
+
 // Long waits stay in hours, so that any two can be compared at a glance.
 pub fn short(length: Duration) -> Text {
   (hours, minutes) = (length / 1h, length / 1m % 60)

@@ -96,9 +96,10 @@ view Offer(dog: Card) {
     }
     <Advice dog={dog}/>
     if dog.last is some(last) {
+      caveat = times.end_caveat(last.is_end_assumed)
       <p class="last">
         if last.mood is some(mood) { <MoodBadge mood={mood}/> }
-        <span>" Last out with {last.walker}, {times.day_and_clock(last.back)}."</span>
+        <span>" Last out with {last.walker}, {times.day_and_clock(last.back)}{caveat}."</span>
         if not last.note.is_blank() { <i>" “{last.note}”"</i> }
       </p>
     }
