@@ -46,7 +46,7 @@ pub fn retime(person: TestClient, id: Str, telling: Telling) -> Text {
   "Saved"
 }
 
-fn add_for(person: TestClient, dog_id: Str, telling: Telling, walker_id: Text? = none) -> Text {
+pub fn add_for(person: TestClient, dog_id: Str, telling: Telling, walker_id: Text? = none) -> Text {
   _ = person.send(Server.corrections.add_missed(dog_id, walker_id, telling)) catch e {
     return e.message
   }
