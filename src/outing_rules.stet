@@ -25,6 +25,19 @@ pub fn adds_no_lapse(db: State, previous: Outing?, outing: Outing) -> Bool {
   lapses.find(db.clearance_of(outing.walker_id), dog.handling, entry, previous?.standing()) is none
 }
 
+// Times that are typed in, for a new walk or a correction, span at most four hours, unless they lie
+// within the finished walk that they replace.
+pub fn types_no_long_walk(previous: Outing?, outing: Outing) -> Bool {
+  if previous is not none and outing.corrections.is_empty() { return true }
+  entry = outing.standing() else return true
+  back = entry.back else return true
+  back.at - entry.out_at <= 4h
+    or (previous?.standing() is some(was)
+      and was.out_at <= entry.out_at
+      and was.back is some(end)
+      and back.at <= end.at)
+}
+
 // A new outing says who really logged it and when, and nobody has found its dog or corrected it
 // yet. One in the sample names nobody but its made-up walker.
 pub fn is_signed(before: State, outing: Outing, user_id: Str, minute: Moment) -> Bool {

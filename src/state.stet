@@ -162,6 +162,13 @@ pub State is saved_state.Stored {
     kept_throughout = tx.keeps_rule("a walker was cleared for all the time that's added", no_lapses)
     proved require kept_throughout
 
+    all_short = outings.all_changes(before.outings, (_, previous, changed) => {
+      is_staff or changed is not some(outing) or outing_rules.types_no_long_walk(previous, outing)
+    })
+
+    kept_short = tx.keeps_rule("only staff type in a walk of over four hours", all_short)
+    proved require kept_short
+
     all_signed = outings.all_changes(before.outings, (_, previous, changed) => {
       outing = changed else return true
       previous is not none or outing_rules.is_signed(before, outing, tx.user_id, minute)

@@ -302,6 +302,31 @@ test "no end is assumed in a new walk, a return or a correction" {
   expect broken_by("ann", db => correct(edit db, "ann", assumed(9h, 10h))) == rule
 }
 
+test "only staff type in a walk of over four hours" {
+  (by, rule) =
+    each<(Str, Str?)>(("cy", "only staff type in a walk of over four hours"), ("sam", none))
+  missed = Outing { ..outing_by("cy", walk(1h, 5h)), logged_by: by }
+  expect broken_by(by, db => db.outings.put("new", missed)) is none
+  longer = Outing { ..missed, original: walk(1h, 301m) }
+  expect broken_by(by, db => db.outings.put("new", longer)) == rule
+
+  // A dog can be logged back after any time.
+  var before = shelter()
+  before.outings.put("first", outing_by("cy", Entry { out_at: Moment.epoch() + 2h }))
+  ended = Outing { ..outing_by("cy", walk(2h, 12h)), returned_by: by }
+  expect broken_in(before, by, db => db.outings.put("first", ended)) is none
+  expect broken_in(before, by, db => correct(edit db, by, walk(2h, 12h))) == rule
+
+  before.outings.put("first", outing_by("cy", walk(2h, 8h)))
+  for entry in [walk(2h, 8h), walk(121m, 479m), walk(7h, 11h)] {
+    expect broken_in(before, by, db => correct(edit db, by, entry)) is none
+  }
+
+  for entry in [walk(2h, 481m), walk(119m, 7h), walk(7h, 661m)] {
+    expect broken_in(before, by, db => correct(edit db, by, entry)) == rule
+  }
+}
+
 fn strike_by(by: Str) -> Correction { Correction { by, at: noon, reason: "A slip", entry: none } }
 
 test "a new outing says who logged it, and when" {
