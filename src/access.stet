@@ -126,6 +126,9 @@ pub fn may_change(db: State, user_id: Str, is_staff: Bool, outing: Outing) -> Bo
   is_staff or (outing.walker_id == user_id and (is_cleared or outing.is_open()))
 }
 
+// Staff may enter a day trip or a sleepover.
+pub fn may_type_any_length(tx: Tx) -> Bool { tx.role >= Role.staff.rank() }
+
 // The ids and names of those whom the viewer may log an outing for. A past walk goes by the
 // clearance of its own time, so that's anyone who has ever had one.
 pub fn others_to_log_for(db: State, viewer: Viewer) -> List<(Text, UserName)> {

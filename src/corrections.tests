@@ -124,7 +124,7 @@ test "a walk isn't stretched over a time when its walker couldn't take the dog" 
     expect retime(admin, outing, monday("10:00", "15:01")) == refusal
     expect add_for(ann, rex, monday("14:59", "18:00")) == refusal
     expect offered_wait(ann) == 450m
-    expect retime(ann, outing, monday("10:00", "15:00")) == "Saved"
+    expect retime(ann, outing, monday("11:00", "15:00")) == "Saved"
   })
 }
 

@@ -5,13 +5,18 @@ import server/backend { Tx }
 import ../share/levels { covers, Level }
 import ../share/moods { Mood }
 import ../share/overdue { assumed_length, is_overdue }
+import ./access
 import ./account { name_of }
 import ./calendar { to_minute }
 import ./clashes
 import ./dog { Dog, Handling, Remark }
 import ./lapses { may_handle }
 import ./outing { Correction, Entry, Finding, Outing, Reason, Return, most_corrections }
+import ./roles { Role }
 import ./state { State }
+
+// A longer walk probably has a wrong date, and would hide a long wait.
+const longest_typed = 4h
 
 // Logs the dog as out with the caller, from now.
 pub fn take_out(edit db: State, edit tx: Tx, dog_id: Str) -> Text {
@@ -34,7 +39,9 @@ pub fn take_out(edit db: State, edit tx: Tx, dog_id: Str) -> Text {
 }
 
 pub fn add(edit db: State, edit tx: Tx, dog_id: Str, walker_id: Str, original: Entry) -> Text {
-  claim succeeds == may_log(old db, old tx.now, dog_id, walker_id, original)
+  claim succeeds
+    == (may_log(old db, old tx.now, dog_id, walker_id, original)
+      and may_last(old tx.role, original, none))
   claim if fails {
     identical(db, old db)
   } else {
@@ -55,6 +62,7 @@ pub fn insert(edit db: State, edit tx: Tx, take outing: Outing) -> Text {
     check_times(dog, entry, tx.now)
     check_was_cleared(db, dog, outing.walker_id, entry.out_at)
     check_no_lapse(db, dog, outing.walker_id, entry, none)
+    check_length(tx, entry, none)
   }
 
   id = tx.new_id()
@@ -101,7 +109,9 @@ pub fn mark_found(edit db: State, tx: Tx, id: Str, outing: Outing) {
 // With no entry, this strikes the outing out.
 pub fn correct(edit db: State, tx: Tx, id: Str, outing: Outing, entry: Entry?, reason: Reason) {
   claim succeeds
-    == (entry is not some(corrected) or may_move(old db, tx.now, id, outing, corrected))
+    == (entry is not some(corrected)
+      or (may_move(old db, tx.now, id, outing, corrected)
+        and may_last(tx.role, corrected, outing.standing())))
   claim if fails {
     identical(db, old db)
   } else {
@@ -116,6 +126,7 @@ pub fn correct(edit db: State, tx: Tx, id: Str, outing: Outing, entry: Entry?, r
     }
 
     check_no_lapse(db, dog, outing.walker_id, corrected, outing.standing())
+    check_length(tx, corrected, outing.standing())
   }
 
   correction = Correction { by: tx.user_id, at: to_minute(tx.now), reason, entry }
@@ -170,6 +181,21 @@ fn check_no_lapse(db: State, dog: Dog, walker_id: Str, entry: Entry, was: Entry?
   fail calls.forbidden("{walker} wasn't cleared for {level.label} dogs during that time.")
 }
 
+// A long walk that's already in the log can still be shortened, or given a new mood or note.
+fn check_length(tx: Tx, entry: Entry, was: Entry?) {
+  back = entry.back else return
+  length = back.at - entry.out_at
+  if length <= longest_typed or access.may_type_any_length(tx) { return }
+  if was is some(before) and before.back is some(end) {
+    if before.out_at <= entry.out_at and back.at <= end.at { return }
+  }
+
+  shown = "{length / 1h}h {(length / 1m % 60).zero_pad(2)}m"
+  fail calls.invalid(
+    "That walk would last {shown}, which is over {longest_typed / 1h} hours. Check the dates, or ask staff to enter it."
+  )
+}
+
 // Every change to the log ends here.
 fn save(edit db: State, id: Str, take outing: Outing) {
   if outing.standing() is not none and outing.corrections.size > most_corrections {
@@ -213,6 +239,16 @@ spec fn may_move(db: State, now: Moment, id: Str, outing: Outing, entry: Entry) 
       or may_handle(clearance.at(entry.out_at), dog.handling.at(entry.out_at)))
     and lapses.adds_none(clearance, dog.handling, entry, outing.standing())
     and clashes.is_free(db, id, outing.dog_id, entry)
+}
+
+// A volunteer is only refused if the walk is over four hours long and has a moment that's new.
+spec fn may_last(role: Int, entry: Entry, was: Entry?) -> Bool {
+  back = entry.back else return true
+  role >= Role.staff.rank() or back.at - entry.out_at <= 4h or every moment: Moment {
+    if entry.out_at <= moment < back.at {
+      was is some(before) and before.back is some(end) and before.out_at <= moment < end.at
+    }
+  }
 }
 
 spec fn is_within_stay(dog: Dog, entry: Entry, now: Moment) -> Bool {
