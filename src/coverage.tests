@@ -2,6 +2,7 @@ import calls { Edit, Seen }
 import test_tabs { css }
 import server/scenarios { TestClient, wait }
 import ./account { signed_in }
+import ./cast { Cast, wait_until }
 import ./corrections { Telling, march }
 import ./dogs { add_dog, profile_of, set_handling }
 import ./main { play }
@@ -142,6 +143,31 @@ test "a walker whose clearance changes between walks counts with the higher one"
     _ = log_for(admin, "ann", pip, 1, "15:00", "15:30")
     expect first_afternoon(admin).walkers.map(walker => walker.clearance) == [some(Level.red)]
     expect gaps(admin).is_empty()
+  })
+}
+
+test "a walker who is lowered just after going out counts as they were" with scenarios {
+  is_lowered_first = each(false, true)
+  play(() => {
+    Cast { admin, ann, rex, pip, .. } = Cast()
+    wait_until(2, "12:59")
+    if is_lowered_first { clear(admin, "ann", :green) }
+    wait_until(2, "13:00")
+    outing = ann.send(Server.walks.take_out(if is_lowered_first { pip } else { rex }))
+    wait(30s)
+    clear(admin, "ann", :green)
+    wait_until(2, "13:20")
+    ann.send(Server.walks.bring_back(outing, :fine, ""))
+    wait_until(2, "16:00")
+
+    afternoon = copy (admin.send(Server.coverage.slots())[4].sittings.last() else never)
+    shown = afternoon.walkers.map(walker => walker.clearance)
+    stranded = afternoon.stranded.map(dog => copy dog.name)
+    if is_lowered_first {
+      expect shown == [some(Level.green)] and stranded == ["Rex", "Zed"]
+    } else {
+      expect shown == [some(Level.red)] and stranded.is_empty()
+    }
   })
 }
 
