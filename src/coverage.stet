@@ -176,8 +176,15 @@ spec fn ran_into(walk: Walk, hours: Hours) -> Bool {
   walk.entry.out_at < hours.from and (walk.entry.back is not some(back) or hours.from < back.at)
 }
 
+// The highest level that they were cleared for just before the walk's first minute, or at its end.
 spec fn clearance_on(db: State, walk: Walk) -> Level? {
-  db.clearance_of(walk.walker_id).at(walk.entry.out_at)
+  (history, minute) = (db.clearance_of(walk.walker_id), walk.entry.out_at)
+  match (history.at(minute - 1m), history.at(minute)) {
+    (some(:red), _) | (_, some(:red)) => :red
+    (some(:amber), _) | (_, some(:amber)) => :amber
+    (some(:green), _) | (_, some(:green)) => :green
+    (none, none) => none
+  }
 }
 
 spec fn rank_of(clearance: Level?) -> Int { clearance?.rank else 0 }

@@ -2,10 +2,14 @@ import calls { Edit, Seen }
 import test_tabs { css }
 import server/scenarios { TestClient, wait }
 import ./account { signed_in }
+import ./calendar { to_minute }
 import ./cast { Cast, wait_until }
 import ./corrections { Telling, march }
+import ./dog { Dog, Handling }
 import ./dogs { add_dog, profile_of, set_handling }
+import ./history { History }
 import ./main { play }
+import ./outing { Entry, Outing }
 import ./volunteers { clear, cleared, volunteer_named }
 import ./walks
 
@@ -169,6 +173,33 @@ test "a walker who is lowered just after going out counts as they were" with sce
       expect shown == [some(Level.red)] and stranded.is_empty()
     }
   })
+}
+
+type Second = Int where 0 <= it < 240
+
+// The log has no seconds, so this knows which came first, and the report doesn't.
+test "one change of clearance never gets a shift blamed when its walker was really qualified" (
+  changed: Second,
+  went_out: Second,
+  first: Level?,
+  second: Level?,
+  level: Level,
+) {
+  noon = Moment.epoch() + 12h
+  (since, out_at) = (to_minute(noon + 1s * changed), to_minute(noon + 1s * went_out))
+  var db = State {}, anns = History { first }
+  anns.set(second, since, "sam")
+  db.clearances.put("ann", anns)
+  handling = History { first: Handling { level } }
+  rex = Dog { name: "Rex", kennel: "A1", advice: "", handling, arrived_at: Moment.epoch() }
+  original = Entry { out_at }
+  walk = Outing { dog_id: "out", walker_id: "ann", logged_by: "ann", logged_at: out_at, original }
+  stays = [Stay("out", rex, [("1", walk)]), Stay("in", rex, [])]
+  report = sitting(db, stays, time.date(noon), Hours { from: noon, to: noon + 4h })
+
+  real = if went_out < changed { first } else { second }
+  if covers(real, level) { expect report.stranded.is_empty() }
+  if since != out_at { expect report.walkers[0].clearance == real }
 }
 
 test "a dog whose level changes during a shift is judged by its level at the end" with scenarios {
