@@ -9,7 +9,6 @@ The brief leaves these open. Each says what the app does until the owner decides
 - **May volunteers see the graphic?** Yes, once they're cleared. The report on shifts is for staff, since it shows people's clearances.
 - **Should a dog on kennel rest be in the headline?** It is, if it has waited longest, and the graphic says that it's resting.
 - **Can a walk be logged if the walker wasn't cleared at the time?** No, even by staff and even if it really happened. The dog's clock keeps running. If the clearance, level or rest changed partway through a walk that nobody logged out, it can only be added up to that change. Staff could be allowed the rest of it.
-- **What if a clearance is taken away in the minute that a walk began?** The walk stands. The change counts from the start of that minute, so the report on shifts shows the walker with the new clearance, and can blame that shift for having nobody qualified. Telling which came first would mean keeping seconds.
 - **What about a dog who is adopted and then returned?** Staff add it as a new dog, with a new history. Taking back "adopted or moved" is for a mistake: after a warning, it counts all the time since as time in the kennel, however long ago that was, and can't be undone. A dog could have several stays instead.
 - **Is a volunteer's word enough?** Yes. They can add any number of walks for dogs that they're cleared for, of up to four hours, and each restarts the clock. Nothing limits how many one account adds, so staff would have to disable it, and strike them out one by one.
 - **Should staff be kept from their own file?** They aren't. Any member of staff can read or delete any note, including one about themselves, and can set their own clearance.

@@ -2,6 +2,8 @@
 
 An outing log for a dog shelter. Volunteers log each dog out and back on their phones, and each is offered the longest-waiting dog that they're cleared for. The front page draws every dog's unbroken time in the kennel as a live newspaper graphic, and a report shows staff which shifts keep leaving difficult dogs without a qualified walker. NOTES.md says who may do what.
 
+Times are kept to the minute, which limits that report. If a walk began in the minute when its walker's clearance changed, it counts the higher of what they had just before that minute and at its end. So a shift can be credited with a clearance that was lost seconds before the walk, or given seconds after, and one that's both given and taken away within that minute isn't counted.
+
 ## Starting it
 
     ADMIN_EMAIL=you@example.com ADMIN_PASSWORD=a-long-password stet run --watch
@@ -41,7 +43,7 @@ There are two exceptions. In a shelter with no dogs, staff may add dogs and walk
 | Someone is offered a dog whenever there's one that they may take. It's the one that has waited longest, and in a tie, the one that arrived first, and then the one with the lower id (src/stay.stet). The lists below it go by waiting time (src/walks.stet). | That the board uses the caller's clearance, has every other dog in the right list, and shows ties in that order |
 | A dog's stretches cover just the time when it was in the shelter and not out, in order and once each. Every outing cuts one, however short it is, and nothing else does but the dog's leaving or the end of the time asked about. A waiting dog's last one matches its clock (src/stretches.stet). | Fitting them into a week, choosing the worst, and the order of the bands |
 | An outing's record has its original entry and every correction, with who, when and why, and names anyone else who logged the dog back (src/log.stet). | Which day or page lists it |
-| A shift strands just the dogs that NOTES.md says it does, and each walker counts with the highest clearance that they had in a minute when they took a dog out, going by any change made within that minute (src/coverage.stet). | Each shift's dates and hours, and ranking the shifts |
+| A shift strands just the dogs that NOTES.md says it does, and each walker counts with the highest clearance that they had just before, or at the end of, a minute when they took a dog out (src/coverage.stet). | Each shift's dates and hours, and ranking the shifts |
 | The staff's notes make no difference to any query about the shelter that a volunteer can make, or to taking a dog out, logging it back, adding a missed walk or striking an outing out. That includes refusals (src/privacy.stet). | Correcting a walk, signing in, and any export that isn't added to that file. Nothing checks how long a reply takes |
 
 The compiler checks that only one function can look inside a saved note, and that function takes a member of staff.

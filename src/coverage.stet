@@ -106,9 +106,18 @@ fn walkers_in(db: State, stays: [Stay], hours: Hours) -> List<Walker> {
   once_each(stays.flat_map(stay => stay.walks.filter_map(walk => {
     (id, out_at) = (walk.walker_id, walk.entry.out_at)
     if not (hours.from <= out_at < hours.to) { return none }
-    Walker { id, name: name_of(db, id), clearance: db.clearance_of(id).at(out_at) }
+    Walker { id, name: name_of(db, id), clearance: counted_clearance(db, id, out_at) }
   })))
 }
+
+// The log can't tell whether a change in a walk's first minute came before the walk or after it.
+fn counted_clearance(db: State, walker_id: Str, out_at: Moment) -> Level? {
+  history = db.clearance_of(walker_id)
+  (before, after) = (history.at(out_at - 1m), history.at(out_at))
+  if is_higher(before, after) { before } else { after }
+}
+
+fn is_higher(one: Level?, other: Level?) -> Bool { (one?.rank else 0) > (other?.rank else 0) }
 
 // Someone whose clearance changed between two walks is shown with the higher one.
 fn once_each(walkers: [Walker]) -> List<Walker> {
@@ -126,8 +135,7 @@ fn once_each(walkers: [Walker]) -> List<Walker> {
       found.get(earlier.id) is some(kept) and rank_of(kept.clearance) >= rank_of(earlier.clearance)
     }
 
-    if found.get(walker.id) is not some(known)
-        or (walker.clearance?.rank else 0) > (known.clearance?.rank else 0) {
+    if found.get(walker.id) is not some(known) or is_higher(walker.clearance, known.clearance) {
       found[walker.id] = walker
     }
   }
