@@ -4,7 +4,8 @@ import server/scenarios { anonymous }
 import server/two_worlds
 import ./access { log_outings }
 import ./account { signed_in }
-import ./corrections { monday }
+import ./cast { Cast, wait_until }
+import ./corrections { Telling, march, monday }
 import ./dogs { add_dog, set_handling }
 import ./main { play }
 import ./people { invited }
@@ -82,5 +83,36 @@ test "a volunteer can't tell that there's a note about them" with scenarios {
     clear(admin, "ann", :green)
     set_handling(admin, rex, :red)
     expect ann.send(Server.walks.take_out(rex)) fails e and e.kind is :forbidden
+  })
+}
+
+// The test above can't make up a correction, or wait for a dog to be overdue.
+test "a note changes no reply to a correction, or to finding a dog" with scenarios {
+  set_time_limit(5m)
+  two_worlds.run(play, worlds => {
+    Cast { admin, ann, cy, rex, .. } = Cast()
+    id = volunteer_named(admin, "ann").id
+    _ = worlds.secretly(
+      owner: admin,
+      outsiders: [ann],
+      () => admin.post_call(Server.notes.add(id, "Often late.")),
+    )
+
+    wait_until(2, "09:10")
+    outing = ann.send(Server.walks.take_out(rex))
+    wait_until(2, "09:30")
+    ann.send(Server.walks.bring_back(outing, :fine, ""))
+    wait_until(2, "10:00")
+    was = Telling { out: march(2, "09:10"), back: march(2, "09:30") }
+    moved = Telling { ..was, out: march(2, "09:05") }
+    expect ann.send(Server.corrections.correct(outing, Edit.of(was, moved), "A slip")) == moved
+    expect ann.send(Server.corrections.correct(outing, Edit.of(moved, moved), "A slip")) fails e
+      and e.message == "Nothing has been changed."
+
+    finding = Server.walks.mark_found(cy.send(Server.walks.take_out(rex)))
+    expect ann.send(finding) fails e and e.kind is :invalid
+    wait_until(2, "12:00")
+    ann.send(finding)
+    expect ann.send(finding) fails e and e.kind is :invalid
   })
 }
