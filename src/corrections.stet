@@ -7,7 +7,7 @@ import ./access
 import ./calendar { Calendar }
 import ./dog { Dog, Remark }
 import ./logbook
-import ./outing { Entry, Reason, Return }
+import ./outing { Entry, Outing, Reason, Return }
 import ./state { State }
 
 // A finished outing, as someone types it, by the shelter's clock. If its end is assumed, it has no
@@ -42,12 +42,18 @@ export mutation correct(
   reason: Reason,
 ) -> Telling {
   (outing, calendar) = (access.outing_to_change(db, tx, id), db.calendar(tx.now))
+  entry = corrected_entry(calendar, outing, change)
+  logbook.correct(edit db, tx, id, outing, entry, reason)
+  telling_of(calendar, entry) else panic("a corrected outing is a finished one")
+}
+
+// This doesn't take `db`, so the proof in privacy.stet needn't look inside it.
+fn corrected_entry(calendar: Calendar, outing: Outing, change: Edit<Telling>) -> Entry {
   saved = outing.standing() else fail calls.invalid("That outing has been struck out.")
   was = telling_of(calendar, saved) else fail calls.invalid("Log the dog back first.")
   entry = entry_of(calendar, change.over(was), saved)
   if entry == saved { fail calls.invalid("Nothing has been changed.") }
-  logbook.correct(edit db, tx, id, outing, entry, reason)
-  telling_of(calendar, entry) else panic("a corrected outing is a finished one")
+  entry
 }
 
 // An outing as it was shown to someone who decides to strike it out.

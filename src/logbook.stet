@@ -130,7 +130,7 @@ pub fn correct(edit db: State, tx: Tx, id: Str, outing: Outing, entry: Entry?, r
   }
 
   correction = Correction { by: tx.user_id, at: to_minute(tx.now), reason, entry }
-  save(edit db, id, Outing { ..outing, corrections: outing.corrections + [correction] })
+  save(edit db, id, outing.with_correction(correction))
 }
 
 fn dog_with(db: State, id: Str) -> Dog {
@@ -215,9 +215,11 @@ fn save(edit db: State, id: Str, take outing: Outing) {
 }
 
 // ## What's accepted
-// A log that refused everything would keep `State.rules` too.
+// A log that refused everything would keep `State.rules` too. The large definitions are `opaque`,
+// since they'd only slow down the proofs in privacy.stet.
 
 spec fn may_log(db: State, now: Moment, dog_id: Str, walker_id: Str, entry: Entry) -> Bool {
+  opaque
   dog = db.dogs.row(dog_id) else return false
   clearance = db.clearance_of(walker_id)
   is_within_stay(dog, entry, now)
@@ -231,6 +233,7 @@ spec fn may_log(db: State, now: Moment, dog_id: Str, walker_id: Str, entry: Entr
 
 // The walker is only judged again for a new start, and for time that the outing didn't have.
 spec fn may_move(db: State, now: Moment, id: Str, outing: Outing, entry: Entry) -> Bool {
+  opaque
   dog = db.dogs.row(outing.dog_id) else return false
   clearance = db.clearance_of(outing.walker_id)
   outing.corrections.size < most_corrections
@@ -243,6 +246,7 @@ spec fn may_move(db: State, now: Moment, id: Str, outing: Outing, entry: Entry) 
 
 // A volunteer is only refused if the walk is over four hours long and has a moment that's new.
 spec fn may_last(role: Int, entry: Entry, was: Entry?) -> Bool {
+  opaque
   back = entry.back else return true
   role >= Role.staff.rank() or back.at - entry.out_at <= 4h or every moment: Moment {
     if entry.out_at <= moment < back.at {

@@ -36,6 +36,10 @@ pub data Outing {
   found: Finding? = none,
 }
 
+pub fn Outing.with_correction(self, correction: Correction) -> Outing {
+  Outing { ..self, corrections: @corrections + [correction] }
+}
+
 // The entry that counts, which every clock and chart goes by. It's none if it was struck out.
 pub fn Outing.standing(self) -> Entry? {
   claim if @corrections.is_empty() {

@@ -1,6 +1,6 @@
 // Proves that the staff's notes make no difference to what a volunteer is told about the shelter.
 // Nothing calls this code. Add to it for each new export that takes `db` and doesn't take `Staff`.
-import calls { Seen }
+import calls { Edit, Seen }
 import time { Date }
 import server/backend { Now, Tx, User }
 import server/private_rows { Private }
@@ -41,7 +41,6 @@ pub fn notes_change_no_read(worlds: Worlds, now: Now, asked: Read) -> ProofOnly<
 }
 
 // The same goes for these mutations, and for what they save, so none copies a note into the log.
-// For `correct` the proof gets stuck, so notes.tests covers that.
 pub fn notes_change_no_take_out(worlds: Worlds, id: Text) -> ProofOnly<Bool> fails nothing {
   claim result
 
@@ -53,6 +52,23 @@ pub fn notes_change_no_return(worlds: Worlds, id: Text, mood: Mood, note: Remark
   claim result
 
   worlds.write_alike((db, tx) => walks.bring_back(edit db, edit tx, id, mood, note))
+}
+
+pub fn notes_change_no_finding(worlds: Worlds, id: Text) -> ProofOnly<Bool> fails nothing {
+  claim result
+
+  worlds.write_alike((db, tx) => walks.mark_found(worlds.user, edit db, edit tx, id))
+}
+
+pub fn notes_change_no_correction(
+  worlds: Worlds,
+  id: Text,
+  change: Edit<Telling>,
+  reason: Reason,
+) -> ProofOnly<Bool> fails nothing {
+  claim result
+
+  worlds.write_alike((db, tx) => corrections.correct(edit db, edit tx, id, change, reason))
 }
 
 pub fn notes_change_no_strike(
