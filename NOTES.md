@@ -2,16 +2,10 @@
 
 ## Open questions
 
-The brief leaves these open. Each says what the app does until the owner decides otherwise.
+Each says what the app does until the owner decides otherwise.
 
-- **Who was on a shift?** There's no rota. A shift's walkers are the people who took a dog out during it, so a qualified person who came and walked no dog isn't counted.
-- **What are the shifts?** Three a day, every day, set in share/shifts.stet. If the shelter is shut for one, the report shows it as a shift when nobody walked.
-- **May volunteers see the graphic?** Yes, once they're cleared. The report on shifts is for staff, since it shows people's clearances.
-- **Should a dog on kennel rest be in the headline?** It is, if it has waited longest, and the graphic says that it's resting.
-- **Can a walk be logged if the walker wasn't cleared at the time?** No, even by staff and even if it really happened. The dog's clock keeps running. If the clearance, level or rest changed partway through a walk that nobody logged out, it can only be added up to that change. Staff could be allowed the rest of it.
-- **What about a dog who is adopted and then returned?** Staff add it as a new dog, with a new history. Taking back "adopted or moved" is for a mistake: after a warning, it counts all the time since as time in the kennel, however long ago that was, and can't be undone. A dog could have several stays instead.
-- **Is a volunteer's word enough?** Yes. They can add any number of walks for dogs that they're cleared for, of up to four hours, and each restarts the clock. Nothing limits how many one account adds, so staff would have to disable it, and strike them out one by one.
-- **Should staff be kept from their own file?** They aren't. Any member of staff can read or delete any note, including one about themselves, and can set their own clearance.
+- **Must a correction of a found dog's outing say how it went?** Yes, as any other does. So staff who only know when the dog came back have to choose a mood too.
+- **What if a dog is "found" while it's really still out?** That can't be taken back. The dog is offered to others until its walker or staff correct the outing, once it's over. If it lasted over four hours, only staff can.
 
 ## Rules that always hold
 
@@ -50,8 +44,8 @@ The rules:
 - A walk that's added or corrected has to fall within the dog's stay. It's judged by the clearance, level and rest at the time that it began, and in every minute that's added to it. A walk that was under way when one of those changed can still be logged back, and made shorter.
 - A correction needs a reason, and can change the times, how it went and the note. For the wrong dog or walker, strike the outing out and add the right one. A strike is final.
 - An outing can be corrected 20 times. After that it can only be struck out, and added again.
-- A dog has to be logged back before its outing can be corrected, or before it's marked as adopted or moved.
-- An outing that's been open for two hours is flagged on the front page. The dog counts as out until someone logs it back or finds it.
+- A dog has to be logged back or found before its outing can be corrected, or before it's marked as adopted or moved.
+- An outing that's been open for two hours is flagged on the front page and the walking screen. The dog counts as out until someone logs it back or finds it.
 - A found dog's outing ends 30 minutes after it began, with no mood. A correction of it has to say how it went, and its end is then no longer assumed, even if the time stays the same.
 - Wherever an assumed end is written, it says so. That includes the start of the next stretch in the graphic. Waiting clocks run from it, and aren't marked.
 - Someone who loses their clearance can still log back or strike out the outing that they're on. Only staff can correct it afterward.
@@ -63,3 +57,13 @@ The rules:
 - The shifts are before noon, noon to 4, and after 4. The report has the last four of each that have finished.
 - A shift leaves a dog without a qualified walker if the dog was difficult, was there throughout, wasn't resting at its start or end, and stayed in while none of the shift's walkers was cleared for it. A dog counts with its level at the shift's end, and a walker with the highest clearance that they took a dog out with.
 - An invitation can't be withdrawn once that person has outings in the log. Withdrawing one deletes their clearance and any notes about them.
+
+The owner has decided these:
+
+- Cleared volunteers see the graphic. The report on shifts is for staff, since it shows people's clearances.
+- A resting dog is in the headline if it has waited longest, and the graphic says that it's resting.
+- Time when a walker wasn't cleared can't be typed in, even by staff, and even if the walk really happened. If the clearance, level or rest changed partway through a walk, it can only be added or lengthened up to that change. That goes for moving an assumed end too.
+- A dog who is adopted and then returned is added as a new dog. Taking back "adopted or moved" is for a mistake: after a warning, it counts all the time since as time in the kennel, and can't be undone.
+- There's no limit on how many walks someone adds.
+- Any member of staff can set their own clearance, and read or delete any note, including one about themselves.
+- For now, there are three shifts every day, and no rota. A shift's walkers are the people who took a dog out during it, so one when the shelter was shut shows as a shift when nobody walked.

@@ -22,10 +22,12 @@ These hold for every change that this build can make, and are also checked as ea
 
 - There's no moment at which a dog is out with two people, by the corrected times.
 - When an outing is logged or its start is moved, its walker was cleared for the dog at that start, and the dog wasn't on kennel rest. The same goes for every moment of a walk that's added later, and every moment that a correction adds to one.
+- A volunteer never adds a walk of over four hours. If their correction leaves a walk that long, it covers no moment that the walk didn't.
 - A new outing says who really logged it and when, and has no corrections.
-- An entry is never erased or rewritten. It can only be logged back or given a correction, and either one says who really did that and when. A strike is final.
+- An entry is never erased or rewritten. It can only be logged back, ended by finding its dog, or given a correction, and each says who really did that and when. A strike is final.
 - An outing that stands is never given more than 20 corrections.
-- Only its walker or staff log or change an outing, and no outing is in the future.
+- Only its walker or staff log or change an outing, except by finding its dog. No outing is in the future.
+- Only staff or someone with a clearance find a dog, and only while its outing is open and at least two hours old. That ends it 30 minutes after it began, with no mood, and changes nothing else in it. No other change gives an outing an assumed end.
 - Only staff change a clearance, a dog or the time zone, or write or delete a note.
 - A change to a clearance, or to a dog's level or rest, names who made it and leaves every earlier minute as it was.
 - A dog arrives and leaves in the minute that staff say so. It's never removed, and its arrival never moves. Staff can take back its leaving at any time, which does change its past.
@@ -37,14 +39,14 @@ There are two exceptions. In a shelter with no dogs, staff may add dogs and walk
 
 | What's proved | Only tested, beyond that |
 |-|-|
-| Taking a dog out, adding a walk and correcting one are accepted just when the rules allow, and a dog that's out can be logged back. Each saves what was asked, and a refusal changes nothing (src/logbook.stet). | The exports' own checks, of who is asking and whether their screen is behind, and reading a typed time |
+| Taking a dog out, finding one, adding a walk and correcting one are accepted just when the rules allow, and a dog that's out can be logged back. Each saves what was asked, and a refusal changes nothing (src/logbook.stet). | The exports' own checks, of who is asking and whether their screen is behind, and reading a typed time |
 | No dog in the shelter is overlooked, and each has just its own stored outings, as last corrected (`stays` in src/access.stet). | Which dogs who have left belong in an earlier week or shift |
 | A dog's clock starts at its latest corrected return, or else at its arrival, and its card has that clock (src/stay.stet, src/cards.stet). | The rest of the card |
 | Someone is offered a dog whenever there's one that they may take. It's the one that has waited longest, and in a tie, the one that arrived first, and then the one with the lower id (src/stay.stet). The lists below it go by waiting time (src/walks.stet). | That the board uses the caller's clearance, has every other dog in the right list, and shows ties in that order |
 | A dog's stretches cover just the time when it was in the shelter and not out, in order and once each. Every outing cuts one, however short it is, and nothing else does but the dog's leaving or the end of the time asked about. A waiting dog's last one matches its clock (src/stretches.stet). | Fitting them into a week, choosing the worst, and the order of the bands |
-| An outing's record has its original entry and every correction, with who, when and why, and names anyone else who logged the dog back (src/log.stet). | Which day or page lists it |
+| An outing's record has its original entry and every correction, with who, when and why, and names anyone else who logged the dog back. It says who found the dog and when, and which of those entries has an assumed end (src/log.stet). | Which day or page lists it |
 | A shift strands just the dogs that NOTES.md says it does, and each walker counts with the highest clearance that they had just before, or at the end of, a minute when they took a dog out (src/coverage.stet). | Each shift's dates and hours, and ranking the shifts |
-| The staff's notes make no difference to any query about the shelter that a volunteer can make, or to taking a dog out, logging it back, adding a missed walk or striking an outing out. That includes refusals (src/privacy.stet). | Correcting a walk, signing in, and any export that isn't added to that file. Nothing checks how long a reply takes |
+| The staff's notes make no difference to any query about the shelter that a volunteer can make, or to taking a dog out, logging it back, finding it, adding a missed walk, correcting one or striking an outing out. That includes refusals (src/privacy.stet). | Signing in, a refusal by `State.rules`, and any export that isn't added to that file. Nothing checks how long a reply takes |
 
 The compiler checks that only one function can look inside a saved note, and that function takes a member of staff.
 
@@ -63,12 +65,12 @@ As well as the table's second column:
 - That newcomers see nothing, that someone who loses their clearance can only finish their outing, and that only staff are sent other people's clearances. A volunteer can still infer one from the dogs that the log shows that person walking.
 - Time zones, and the night that the clocks go back.
 - Which dogs and walkers the form for a missed walk lists.
-- Everything on the page: the headlines, the figures, and where the bands are drawn.
+- Everything on the page: the headlines, the figures, where the bands are drawn, and that an assumed end says so wherever it's written.
 - Races for one dog or one outing, screens that are out of date, lost replies, crashes and restarts.
 
 ## The code
 
-src/ is the server. Start at state.stet, which has the data and its rules, and access.stet, which says who may see what. logbook.stet makes every change to the log, and stay.stet and stretches.stet turn it into clocks. site/ is the page, with a file for each screen, and share/ has the levels, moods and shifts. After changing a saved type, run `stet accept`.
+src/ is the server. Start at state.stet, which has the data and its rules, and access.stet, which says who may see what. logbook.stet makes every change to the log, and stay.stet and stretches.stet turn it into clocks. site/ is the page, with a file for each screen, and share/ has the levels, moods and shifts, and when an outing is overdue. After changing a saved type, run `stet accept`.
 
 The page uses Stet's look, data tables, dialogs, toasts, tooltips, combobox and icons. It leaves out these parts:
 
