@@ -4,8 +4,8 @@
 
 Each says what the app does until the owner decides otherwise.
 
-- **Must a correction of a found dog's outing say how it went?** Yes, as any other does. So staff who only know when the dog came back have to choose a mood too.
-- **What if a dog is "found" while it's really still out?** That can't be taken back. The dog is offered to others until its walker or staff correct the outing, once it's over. If it lasted over four hours, only staff can.
+- **Should a new time zone change the report on shifts that are over?** It does, as it always has, since a new zone is nearly always a correction. Each date keeps its hours on the clock and its sign-ups, but the walks are read in the new zone, so they may fall in another shift.
+- **Should volunteers see the staff's headline on the rota?** No, since it would tell them about the clearance of whoever is coming. Theirs names the next shift that needs them.
 
 ## Rules that always hold
 
@@ -13,8 +13,8 @@ Who may see and do what:
 
 - A **visitor** can only sign in or create an account.
 - A **newcomer** has an account but no clearance. They see nothing of the shelter until staff clear them.
-- A **volunteer** is cleared up to Green, Amber or Red. They see the dogs, the graphic and the log. They log their own outings, and correct them.
-- **Staff**, such as the coordinator, also look after the list of dogs, change clearances, keep notes about volunteers, see the report on shifts, and log or correct anyone's outing. To walk a dog they need a clearance too.
+- A **volunteer** is cleared up to Green, Amber or Red. They see the dogs, the graphic, the log and their own places on the rota. They log their own outings, and correct them, and sign up for shifts.
+- **Staff**, such as the coordinator, also look after the list of dogs, change clearances, keep notes about volunteers, set the timetable, see the whole rota and the report on shifts, sign anyone up who has a clearance, and log or correct anyone's outing. To walk a dog or be on the rota, they need a clearance too.
 - An **admin** is staff who can also give out roles.
 
 The rules:
@@ -32,6 +32,10 @@ The rules:
 11. Only staff read or write notes about volunteers. Nobody else can tell that there are any.
 12. Not even staff rewrite the past of a clearance, or of a dog's level, rest or arrival. A change counts from the start of the minute in which it's made.
 13. A volunteer never makes a walk longer than four hours by typing times. If a correction of theirs leaves it longer, it covers no minute that the walk didn't. Staff can enter any length, and a dog can be logged back after any time.
+14. Once a shift has begun, nobody can change its hours or who had signed up for it. Changing the time zone doesn't reopen it.
+15. Only staff change the timetable, or see or change which shifts someone else has signed up for.
+16. Signing up never lets anyone take a dog that they aren't cleared for, and nobody has to sign up to walk one.
+17. Only someone with a clearance, who isn't disabled, has a place on a shift that hasn't begun. Losing all clearance, or being disabled, cancels those places for good.
 
 ## Other rules that people will notice
 
@@ -54,9 +58,30 @@ The rules:
 - The three dogs with the longest stretches in the week each have their worst one annotated.
 - With a keyboard, Tab stops at each band's latest stretch, and the left and right arrows go to the others.
 - Of dogs who have waited equally long, the one that was added first is offered. The lists below the offer are in the same order, and end with the dogs who are out.
-- The shifts are before noon, noon to 4, and after 4. The report has the last four of each that have finished.
-- A shift leaves a dog without a qualified walker if the dog was difficult, was there throughout, wasn't resting at its start or end, and stayed in while none of the shift's walkers was cleared for it. A dog counts with its level at the shift's end, and a walker with the highest clearance that they took a dog out with.
-- An invitation can't be withdrawn once that person has outings in the log. Withdrawing one deletes their clearance and any notes about them.
+- An invitation can't be withdrawn once that person has outings in the log, or was on the rota of a shift that has begun. Withdrawing one deletes their clearance, their places and any notes about them.
+
+The timetable:
+
+- Each weekday has up to six shifts, or none. A shift has a name of up to 30 characters, which needn't be unique, and a start and a later end within that day, by the shelter's clock. Shifts can't overlap, but one may begin as another ends. An end that's typed as 0:00 is the midnight that ends the day.
+- Every shelter starts with Morning (0:00 to 12:00), Afternoon (12:00 to 16:00) and Evening (16:00 to 24:00).
+- A change counts from tomorrow. An edited shift keeps its history and its sign-ups. Removing one cancels its sign-ups from tomorrow for good, so staff are first told whose, and asked. One that's added again is a new shift.
+- If a new time zone puts the clock back, the shifts that had begun stay closed. If it goes back past midnight, a change to the timetable counts from the day after the one that had begun. Neither goes for the first zone of a shelter that has no dogs and no sign-ups.
+- When the clocks go back, a shift begins or ends the first time that the clock shows that time. When they go forward, a time that's skipped is the moment of the jump, and a shift that's skipped altogether isn't in the report.
+
+The rota:
+
+- It has today and the next 13 days. Someone signs up for a shift in it once, or every week from that date on, which also restores any later date that they had dropped. They drop one date in it, or that date and all later ones. Both close when the shift begins.
+- A shift's uncovered dogs are the Amber and Red dogs, in the shelter and not resting, that nobody on its rota is cleared for, as things stand now. A shift that has begun has none.
+- Staff see who's coming, with the clearances that they have now, and the uncovered dogs. Their headline names the next shift that has one.
+- A volunteer sees their own places and how many people are coming, themselves included. A shift says "Needs you" to anyone who is cleared for one of its uncovered dogs.
+- The sample's volunteers are only signed up for shifts that haven't begun when it's loaded.
+
+The report on shifts:
+
+- It has the shifts in today's timetable, under today's names, and the last four of each that have finished. Each date is judged by the hours that it had then. Time outside a shift is never a gap.
+- A shift's walkers are those who took a dog out during it. Someone on its rota is one too if they took a dog out up to an hour before it began, and were still out after it began. Each counts with the highest clearance of those walks. Signing up alone never covers a shift.
+- A shift leaves a dog without a qualified walker if the dog was difficult, was there throughout, wasn't resting at its start or end, and stayed in while none of the shift's walkers was cleared for it. A dog counts with its level at the shift's end.
+- Each date lists anyone on its rota who isn't one of its walkers, with their clearance at its start, which includes a change made in its first minute. Each gap says whether one of them was cleared for a dog that it stranded.
 
 The owner has decided these:
 
@@ -66,4 +91,5 @@ The owner has decided these:
 - A dog who is adopted and then returned is added as a new dog. Taking back "adopted or moved" is for a mistake: after a warning, it counts all the time since as time in the kennel, and can't be undone.
 - There's no limit on how many walks someone adds.
 - Any member of staff can set their own clearance, and read or delete any note, including one about themselves.
-- For now, there are three shifts every day, and no rota. A shift's walkers are the people who took a dog out during it, so one when the shelter was shut shows as a shift when nobody walked.
+- A correction of a found dog's outing has to say how it went, even if it's made by staff who only know when the dog came back.
+- A finding can't be taken back. If the dog was really still out, it's offered to others until its walker or staff correct the outing, once it's over. If it lasted over four hours, only staff can.
