@@ -1,7 +1,26 @@
-// The shifts cover the whole day, so an early or a late walk still counts for one.
+// What a weekday's shifts may be, and those that every shelter starts with.
+import time { TimeOfDay }
 
-pub table Shift | from_hour: Int | to_hour: Int | label: Str  | hours: Str {
-  morning       | 0              | 12           | "Morning"   | "before noon"
-  afternoon     | 12             | 16           | "Afternoon" | "noon to 4"
-  evening       | 16             | 24           | "Evening"   | "after 4"
+pub const most_shifts = 6
+
+// A form shows the message that follows the `where`.
+pub type ShiftName = Text
+  where not it.is_blank() and it.char_count() <= 30, "Enter a name of up to 30 characters."
+
+// A time on the shelter's clock, in minutes from midnight. 1,440 is the end of the day.
+pub type Minute = Int where 0 <= it <= 1_440
+
+pub fn minute_of(clock: TimeOfDay) -> Minute { Int(clock.hour) * 60 + clock.minute }
+
+// The end of the day shows as 0:00.
+pub fn on_the_clock(minute: Minute) -> TimeOfDay {
+  TimeOfDay.from_ms_since_midnight(minute % 1_440 * 60_000)
+}
+
+pub data Hours { from: Minute, to: Minute } where from < to
+
+pub table UsualShift | from: Minute | to: Minute | label: ShiftName | hours: Str {
+  morning            | 0            | 720        | "Morning"        | "before noon"
+  afternoon          | 720          | 960        | "Afternoon"      | "noon to 4"
+  evening            | 960          | 1_440      | "Evening"        | "after 4"
 }

@@ -3,6 +3,7 @@
 import time
 import tzdata
 import zone { LocalTime, Zone }
+import ../share/shifts { Minute, minute_of }
 
 // Every time is logged to the minute, so what a screen shows is just what's saved, and a time that
 // someone types can't clash with another over seconds that they can't see.
@@ -18,6 +19,22 @@ pub fn Calendar.new(zone_name: Text?, now: Moment) -> Calendar {
 pub fn Calendar.local(self, moment: Moment) -> LocalTime { @zone.to_local(moment) }
 
 pub fn Calendar.today(self) -> time.Date { @local(@now).date }
+
+// What the shelter's clock shows. Shifts go by this, whatever the zone.
+pub data ClockFace { date: time.Date, minute: Minute }
+
+pub ClockFace is Ordered
+
+// The latest time that the clock has shown. That isn't the present just after the clocks go back.
+pub fn Calendar.furthest(self) -> ClockFace {
+  change = @zone.previous_change(@now + 1m) else @now
+  max(@face_at(@now), @face_at(change - 1m))
+}
+
+fn Calendar.face_at(self, moment: Moment) -> ClockFace {
+  local = @local(moment)
+  ClockFace { date: local.date, minute: minute_of(local.time) }
+}
 
 // This is never negative, even if the server's clock has been set back.
 pub fn Calendar.time_since(self, moment: Moment) -> Duration { max(@now - moment, 0s) }

@@ -2,7 +2,7 @@
 import time { Date }
 import server/backend { Now, Staff, User }
 import ../share/levels { covers, Level }
-import ../share/shifts { Shift }
+import ../share/shifts { UsualShift }
 import ./access
 import ./account { name_of }
 import ./calendar { Calendar }
@@ -29,7 +29,7 @@ pub data Sitting {
 
 // A shift that comes round each week, such as Tuesday evening, with its last four finished
 // sittings, earliest first.
-pub data Slot { weekday: Weekday, shift: Shift, sittings: List<Sitting> }
+pub data Slot { weekday: Weekday, shift: UsualShift, sittings: List<Sitting> }
 
 // The slots are in the week's order, from Monday morning.
 export query slots(staff: Staff, db: State, now: Now) -> List<Slot> {
@@ -38,7 +38,7 @@ export query slots(staff: Staff, db: State, now: Now) -> List<Slot> {
   stays = access.stays(db, access.viewer(db, User.of_staff(staff)), calendar.start_of(days[0]))
   var found = List<Slot>()
   for weekday in 1..=7 {
-    for shift in Shift.all {
+    for shift in UsualShift.all {
       dates =
         days.filter(day => day.weekday() == weekday and hours_of(calendar, day, shift).to <= now)
       sittings = dates[max(dates.size - weeks, 0)..].map(
@@ -53,8 +53,8 @@ export query slots(staff: Staff, db: State, now: Now) -> List<Slot> {
 
 data Hours { from: Moment, to: Moment }
 
-fn hours_of(calendar: Calendar, date: Date, shift: Shift) -> Hours {
-  Hours { from: calendar.at_hour(date, shift.from_hour), to: calendar.at_hour(date, shift.to_hour) }
+fn hours_of(calendar: Calendar, date: Date, shift: UsualShift) -> Hours {
+  Hours { from: calendar.at_hour(date, shift.from / 60), to: calendar.at_hour(date, shift.to / 60) }
 }
 
 fn sitting(db: State, stays: [Stay], date: Date, hours: Hours) -> Sitting {

@@ -13,6 +13,7 @@ import ./people
 import ./reset
 import ./setup
 import ./state { database }
+import ./timetable
 import ./volunteers
 import ./walks
 import ./week
@@ -36,6 +37,7 @@ pub fn add(edit router: backend.Router) {
   people.add_routes(edit router)
   reset.add_routes(edit router)
   setup.add_routes(edit router)
+  timetable.add_routes(edit router)
   volunteers.add_routes(edit router)
   walks.add_routes(edit router)
   week.add_routes(edit router)

@@ -1,7 +1,7 @@
 // The made-up dogs and volunteers of the sample shelter.
 import ../share/levels { Level }
 import ../share/moods { Mood }
-import ../share/shifts { Shift }
+import ../share/shifts { UsualShift }
 import ./dog { DogName, Kennel, Remark }
 import ./state { NoteText, UserName }
 
@@ -60,7 +60,7 @@ pub table SampleWalker | full_name: UserName | level: Level {
 }
 
 // Who usually comes, from Monday, which is 1. Some shifts have nobody for the difficult dogs.
-pub table crew(weekday: Int, shift: Shift) -> List<SampleWalker> {
+pub table crew(weekday: Int, shift: UsualShift) -> List<SampleWalker> {
   1 or 3 or 5 | :morning   => [:maya, :walt, :priya]
   2 or 4      | :morning   => [:tom, :walt]
   7           | :morning   => [:grace, :leo, :hana]

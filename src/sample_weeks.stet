@@ -3,7 +3,7 @@ import random { Rng }
 import time
 import ../share/levels { covers }
 import ../share/moods { Mood }
-import ../share/shifts { Shift }
+import ../share/shifts { UsualShift }
 import ./calendar { Calendar }
 import ./outing { Correction, Entry, Outing, Return }
 import ./sample_cast { crew, remarks, SampleDog, SampleWalker }
@@ -34,20 +34,20 @@ pub fn outings(calendar: Calendar) -> List<Outing> {
 
   var story = Story { now: calendar.now, rng: random.new(7) }
   for day in calendar.days_ago(days_of_history).through(calendar.today()) {
-    for shift in Shift.all { story.play_shift(calendar, day, shift) }
+    for shift in UsualShift.all { story.play_shift(calendar, day, shift) }
   }
 
   story.outings
 }
 
-table opening_hour(shift: Shift) -> Int {
+table opening_hour(shift: UsualShift) -> Int {
   :morning   => 8
   :afternoon => 12
   :evening   => 16
 }
 
 // Each walker takes a dog about once an hour, and now and then one of them doesn't come.
-fn Story.play_shift(edit self, calendar: Calendar, day: time.Date, shift: Shift) {
+fn Story.play_shift(edit self, calendar: Calendar, day: time.Date, shift: UsualShift) {
   var walkers = crew(day.weekday(), shift)
   if @rng.chance(0.15) { _ = walkers.swap_remove(@rng.below(walkers.size)) }
   for round in 0..4 {

@@ -1,11 +1,12 @@
 // What the server saves, and the rules that it follows. Rows are held in memory, and each change is
 // synced to a log on disk before the reply is sent.
+import time { Date }
 import server/members
 import server/private_rows { Private }
 import server/saved_state
 import server/store
 import ../share/levels { Level }
-import ./calendar { Calendar, to_minute }
+import ./calendar { Calendar, ClockFace, to_minute }
 import ./clashes
 import ./dog { Dog }
 import ./history { History }
@@ -13,6 +14,7 @@ import ./history_rules { is_made_up }
 import ./outing { Entry, Outing, most_corrections }
 import ./outing_rules
 import ./roles { Role }
+import ./shift { DayPlan, Shift, Weekday, day_after, plan_on, usual_plan }
 
 // A form shows the message that follows each `where`.
 pub type UserName = Text
@@ -46,6 +48,7 @@ pub type State {
   pub notes: store.Table<(Text, Text), Private<Note>> = store.Table(),  // by user id and id
   pub dogs: store.Table<Text, Dog> = store.Table(),  // by id
   pub outings: store.Table<Text, Outing, store.InMemory, OutingIndexes> = store.Table(),  // by id
+  pub timetable: store.Table<Int, History<DayPlan>> = store.Table(),  // by weekday
   pub time_zone: Text? = none,
 }
 
@@ -64,6 +67,17 @@ pub fn State.has_outings(self, person_id: Str) -> Bool {
 }
 
 pub fn State.calendar(self, now: Moment) -> Calendar { Calendar(@time_zone, now) }
+
+// How far the shelter's clock has got. Every shift that starts by then has begun.
+pub fn State.clock(self, now: Moment) -> ClockFace { @calendar(now).furthest() }
+
+pub fn State.plans_of(self, weekday: Int) -> History<DayPlan> {
+  @timetable.get(weekday) else History { first: usual_plan(weekday) }
+}
+
+pub fn State.shifts_on(self, date: Date) -> List<Shift> {
+  plan_on(@plans_of(date.weekday()), date).shifts
+}
 
 pub const database = saved_state.Database<State>.new()
 
@@ -86,7 +100,7 @@ pub State is saved_state.Stored {
   // This runs after every change, whichever mutation, job or sign-up made it. If a rule is broken,
   // nothing is saved.
   fn rules(before: State, after: State, edit tx: saved_state.Tx) {
-    State { names, clearances, notes, dogs, outings, time_zone } = after
+    State { names, clearances, notes, dogs, outings, timetable, time_zone } = after
     (is_staff, minute) = (tx.role >= Role.staff.rank(), to_minute(tx.now))
 
     only_own_name = names.all_changes(before.names, (member_id, _, _) => member_id == tx.user_id)
@@ -128,6 +142,18 @@ pub State is saved_state.Stored {
     may_set_zone = is_staff or time_zone == before.time_zone
     kept_zone = tx.keeps_rule("only staff change the time zone", may_set_zone)
     proved require kept_zone
+
+    only_staff_plan = timetable.all_changes(before.timetable, (_, _, _) => is_staff)
+    kept_timetable = tx.keeps_rule("only staff change the timetable", only_staff_plan)
+    proved require kept_timetable
+
+    plans_follow = timetable.all_changes(before.timetable, (weekday, _, _) => {
+      tomorrow = day_after(before.clock(tx.now).date)
+      after.plans_of(weekday).follows(before.plans_of(weekday), tx.user_id, tomorrow)
+    })
+
+    kept_past_plans = tx.keeps_rule("the timetable only changes from tomorrow", plans_follow)
+    proved require kept_past_plans
 
     // The one exception is finding its dog in the kennel.
     only_own_outings = outings.all_changes(before.outings, (_, previous, changed) => {

@@ -4,6 +4,7 @@ import ../share/levels { Level }
 import ./dog { Handling }
 import ./outing { Correction, Finding, Return }
 import ./history { History }
+import ./shift { DayPlan }
 
 const noon = Moment.epoch() + 12h
 
@@ -381,4 +382,28 @@ test "a dog is out with one person at a time" {
     each(walk(8h, 541m), walk(599m, 11h), walk(550m, 560m), Entry { out_at: Moment.epoch() })
   expect broken_by("cy", db => db.outings.put("new", outing_by("cy", clashing)))
     == "a dog is out with one person at a time"
+}
+
+// ## Shifts
+// It's noon on Thursday, January 1, 1970.
+
+fn close_thursdays(edit db: State, since: Duration, by: Str = "sam") {
+  var history = db.plans_of(4)
+  history.set(DayPlan { shifts: [] }, Moment.epoch() + since, by)
+  db.timetable.put(4, history)
+}
+
+test "only staff change the timetable" {
+  expect broken_by("sam", db => close_thursdays(edit db, 24h)) is none
+  expect broken_by("ann", db => close_thursdays(edit db, 24h, by: "ann"))
+    == "only staff change the timetable"
+}
+
+test "the timetable only changes from tomorrow" {
+  rule = "the timetable only changes from tomorrow"
+  expect broken_by("sam", db => close_thursdays(edit db, each(0h, 13h, 48h))) == rule
+  expect broken_by("sam", db => close_thursdays(edit db, 24h, by: "ann")) == rule
+  var closed = shelter()
+  close_thursdays(edit closed, 0h)
+  expect broken_in(closed, "sam", db => db.timetable.remove(4)) == rule
 }

@@ -1,6 +1,6 @@
 // The staff's report on which shifts lack a qualified walker.
 import locale
-import ../../share/shifts { Shift }
+import ../../share/shifts { UsualShift }
 import ../../src/coverage { Sitting, Slot }
 import ./badges { LevelMark }
 import ./layout { Shell }
@@ -52,7 +52,7 @@ fn mark_of(sitting: Sitting) -> Mark {
 view Grid(slots: List<Slot>, shown: Text, on.choose: Text) {
   <div class="grid">
     <span></span>
-    for shift in Shift.all {
+    for shift in UsualShift.all {
       <p class="shift"><b>{shift.label}</b> <small>{shift.hours}</small></p>
     }
     for slot in slots key (slot.weekday, Int(slot.shift)) {
