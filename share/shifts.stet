@@ -19,8 +19,8 @@ pub fn on_the_clock(minute: Minute) -> TimeOfDay {
 
 pub data Hours { from: Minute, to: Minute } where from < to
 
-pub table UsualShift | from: Minute | to: Minute | label: ShiftName | hours: Str {
-  morning            | 0            | 720        | "Morning"        | "before noon"
-  afternoon          | 720          | 960        | "Afternoon"      | "noon to 4"
-  evening            | 960          | 1_440      | "Evening"        | "after 4"
+pub table UsualShift | from: Minute | to: Minute | label: ShiftName {
+  morning            | 0            | 720        | "Morning"
+  afternoon          | 720          | 960        | "Afternoon"
+  evening            | 960          | 1_440      | "Evening"
 }

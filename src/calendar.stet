@@ -3,7 +3,7 @@
 import time
 import tzdata
 import zone { LocalTime, Zone }
-import ../share/shifts { Minute, minute_of }
+import ../share/shifts { Minute, minute_of, on_the_clock }
 
 // Every time is logged to the minute, so what a screen shows is just what's saved, and a time that
 // someone types can't clash with another over seconds that they can't see.
@@ -53,9 +53,16 @@ pub fn days_after(day: time.Date, count: Int) -> time.Date {
 }
 
 // Hour 24 is the end of the day.
-pub fn Calendar.at_hour(self, day: time.Date, hour: Int) -> Moment {
-  clock = time.TimeOfDay.of(hour, 0, 0) else return @start_of(days_after(day, 1))
-  @readings(LocalTime { date: day, time: clock })[0]
+pub fn Calendar.at_hour(self, day: time.Date, hour: Int) -> Moment { @at_minute(day, hour * 60) }
+
+// When the clock first shows this time, or jumps past it. So a later time is never an earlier
+// moment, and shifts that don't overlap on the clock never do.
+pub fn Calendar.at_minute(self, day: time.Date, minute: Minute) -> Moment {
+  if minute == 1_440 { return @start_of(days_after(day, 1)) }
+  to_minute(match @zone.to_moment(LocalTime { date: day, time: on_the_clock(minute) }) {
+    :unique(moment) | :ambiguous(moment, _) => moment
+    :skipped(before, _) => @zone.next_change(before) else panic("only a change skips a time")
+  })
 }
 
 // What a typed time could mean, earliest first. When the clocks go back, a time comes twice, but
@@ -76,4 +83,23 @@ test "a time that comes twice isn't moved by being typed again" {
   saved = each(second - 1h, second)
   expect new_york.readings(half_past_one, saved) == [saved]
   expect new_york.readings(half_past_one) == [second - 1h, second]
+}
+
+test "the clock has reached a time from just the moment when it first shows it, or jumps past it" {
+  (zone_name, change) = each(
+    ("America/New_York", "2027-03-14T07:00:00Z"),
+    ("America/New_York", "2027-11-07T06:00:00Z"),
+    ("America/Santiago", "2027-04-04T03:00:00Z"),
+    ("America/Santiago", "2027-09-05T04:00:00Z"),
+  )
+
+  for minutes in [-61, -60, -1, 0, 1, 29, 30, 59, 60, 61] {
+    calendar = Calendar(zone_name, (time.parse(change) else never) + 1m * minutes)
+    for date in calendar.days_ago(1).through(calendar.days_ago(-1)) {
+      for minute in 0..1_440 by 15 {
+        is_reached = ClockFace { date, minute } <= calendar.furthest()
+        expect is_reached == (calendar.at_minute(date, minute) <= calendar.now)
+      }
+    }
+  }
 }

@@ -5,6 +5,7 @@ import ./account { signed_in }
 import ./dog_file
 import ./dogs { add_dog }
 import ./volunteers { cleared }
+import ./walks
 
 // Ann and Cy are cleared for Red, and Bo for Green. Rex and Zed are Red, and Pip is Green.
 pub data Cast {
@@ -29,6 +30,39 @@ pub fn Cast.new() -> Cast {
     pip: add_dog(admin, "Pip"),
     admin,
   }
+}
+
+// The same people, with Rex, who is Red, Fern, who is Amber, and Pip, who is Green.
+pub data Shelter {
+  admin: TestClient,
+  ann: TestClient,
+  bo: TestClient,
+  cy: TestClient,
+  rex: Text,
+  fern: Text,
+  pip: Text,
+}
+
+pub fn Shelter.new() -> Shelter {
+  admin = signed_in("admin")
+  Shelter {
+    ann: cleared(admin, "ann", :red),
+    bo: cleared(admin, "bo", :green),
+    cy: cleared(admin, "cy", :red),
+    rex: add_dog(admin, "Rex", :red),
+    fern: add_dog(admin, "Fern", :amber),
+    pip: add_dog(admin, "Pip"),
+    admin,
+  }
+}
+
+// Logs a walk as it happens, on that day in March, and returns its id.
+pub fn walk_on(day: Int, walker: TestClient, dog_id: Str, out: Str, back: Str) -> Text {
+  wait_until(day, out)
+  outing = walker.send(Server.walks.take_out(dog_id))
+  wait_until(day, back)
+  walker.send(Server.walks.bring_back(outing, :fine, ""))
+  outing
 }
 
 // Waits for the start of that minute, on that day in March.

@@ -2,81 +2,83 @@
 import time { Date }
 import server/backend { Now, Staff, User }
 import ../share/levels { covers, Level }
-import ../share/shifts { UsualShift }
+import ../share/shifts { Hours }
 import ./access
 import ./account { name_of }
 import ./calendar { Calendar }
+import ./shift { Weekday, plan_on }
 import ./state { State }
 import ./stay { Stay, Walk }
 
 const weeks = 4
 
-// Monday is 1.
-pub type Weekday = Int where 1 <= it <= 7
-
 // `clearance` is the one that they had then.
 pub data Walker { key id: Text, name: Text, clearance: Level? }
 pub data StrandedDog { key id: Text, name: Text, level: Level }
 
-// One shift on one date. `stranded` has the Amber and Red dogs who stayed in, with no walker there
-// who was cleared for them.
+// One shift on one date, with the hours that it had then. `stranded` has the Amber and Red dogs who
+// stayed in, with no walker there who was cleared for them.
 pub data Sitting {
   key date: Date,
+  hours: Hours,
   has_difficult_dogs: Bool,
   walkers: List<Walker>,
   stranded: List<StrandedDog>,
 }
 
-// A shift that comes round each week, such as Tuesday evening, with its last four finished
-// sittings, earliest first.
-pub data Slot { weekday: Weekday, shift: UsualShift, sittings: List<Sitting> }
+// A shift that comes round each week, such as Tuesday evening, with today's name and hours, and its
+// last four finished sittings, earliest first.
+pub data Slot { key id: Text, weekday: Weekday, name: Text, hours: Hours, sittings: List<Sitting> }
 
-// The slots are in the week's order, from Monday morning.
+// The slots are those of today's timetable, in the week's order.
 export query slots(staff: Staff, db: State, now: Now) -> List<Slot> {
   calendar = db.calendar(now)
   days = calendar.days_ago(7 * weeks).through(calendar.today())
   stays = access.stays(db, access.viewer(db, User.of_staff(staff)), calendar.start_of(days[0]))
   var found = List<Slot>()
   for weekday in 1..=7 {
-    for shift in UsualShift.all {
-      dates =
-        days.filter(day => day.weekday() == weekday and hours_of(calendar, day, shift).to <= now)
-      sittings = dates[max(dates.size - weeks, 0)..].map(
-        date => sitting(db, stays, date, hours_of(calendar, date, shift))
-      )
-      found.push(Slot { weekday, shift, sittings })
+    dates = days.filter(day => day.weekday() == weekday)
+    for shift in plan_on(db.plans_of(weekday), calendar.today()).shifts {
+      finished =
+        dates.filter_map(date => period_of(db, calendar, shift.id, date)).filter(it => it.to <= now)
+      sittings = finished[max(finished.size - weeks, 0)..].map(period => sitting(db, stays, period))
+      found.push(Slot { id: shift.id, weekday, name: shift.name, hours: shift.hours, sittings })
     }
   }
 
   found
 }
 
-data Hours { from: Moment, to: Moment }
+// When a shift ran on one date.
+data Period { date: Date, hours: Hours, from: Moment, to: Moment }
 
-fn hours_of(calendar: Calendar, date: Date, shift: UsualShift) -> Hours {
-  Hours { from: calendar.at_hour(date, shift.from / 60), to: calendar.at_hour(date, shift.to / 60) }
+// Returns none if the shift wasn't in that date's timetable, or the clocks skipped all of it.
+fn period_of(db: State, calendar: Calendar, shift_id: Str, date: Date) -> Period? {
+  hours = (try db.shifts_on(date).first_where(it => it.id == shift_id)).hours
+  (from, to) = (calendar.at_minute(date, hours.from), calendar.at_minute(date, hours.to))
+  if from < to { Period { date, hours, from, to } } else { none }
 }
 
-fn sitting(db: State, stays: [Stay], date: Date, hours: Hours) -> Sitting {
-  claim result.has_difficult_dogs == any stay in stays { needs_a_handler(stay, hours) }
+fn sitting(db: State, stays: [Stay], period: Period) -> Sitting {
+  claim result.has_difficult_dogs == any stay in stays { needs_a_handler(stay, period) }
 
   // No stranded dog is missed, and no shift is blamed for a dog that it didn't strand.
   claim every stay in stays {
-    if is_stranded(db, stays, stay, hours) {
+    if is_stranded(db, stays, stay, period) {
       any dog in result.stranded { dog.id == stay.id }
     }
   }
 
   claim every dog in result.stranded {
-    any stay in stays { dog.id == stay.id and is_stranded(db, stays, stay, hours) }
+    any stay in stays { dog.id == stay.id and is_stranded(db, stays, stay, period) }
   }
 
-  walkers = walkers_in(db, stays, hours)
-  var found = Sitting { date, has_difficult_dogs: false, walkers, stranded: [] }
+  (date, hours, walkers) = (period.date, period.hours, walkers_in(db, stays, period))
+  var found = Sitting { date, hours, has_difficult_dogs: false, walkers, stranded: [] }
   for stay in stays {
-    level = difficulty(stay, hours) else continue
+    level = difficulty(stay, period) else continue
     found.has_difficult_dogs = true
-    if not was_out(stay, hours) and not walkers.any(walker => covers(walker.clearance, level)) {
+    if not was_out(stay, period) and not walkers.any(walker => covers(walker.clearance, level)) {
       found.stranded.push(StrandedDog { id: stay.id, name: stay.dog.name, level })
     }
   }
@@ -84,19 +86,19 @@ fn sitting(db: State, stays: [Stay], date: Date, hours: Hours) -> Sitting {
   found
 }
 
-// Everyone who took a dog out in these hours.
-fn walkers_in(db: State, stays: [Stay], hours: Hours) -> List<Walker> {
+// Everyone who took a dog out in this period.
+fn walkers_in(db: State, stays: [Stay], period: Period) -> List<Walker> {
   // Each has the highest clearance that they took a dog out with.
   claim every walker in result {
     any stay in stays, walk in stay.walks {
-      began_in(walk, hours)
+      began_in(walk, period)
         and walker.id == walk.walker_id
         and walker.clearance == clearance_on(db, walk)
     }
   }
 
   claim every stay in stays, walk in stay.walks {
-    if began_in(walk, hours) {
+    if began_in(walk, period) {
       any walker in result {
         walker.id == walk.walker_id and rank_of(walker.clearance) >= rank_of(clearance_on(db, walk))
       }
@@ -105,7 +107,7 @@ fn walkers_in(db: State, stays: [Stay], hours: Hours) -> List<Walker> {
 
   once_each(stays.flat_map(stay => stay.walks.filter_map(walk => {
     (id, out_at) = (walk.walker_id, walk.entry.out_at)
-    if not (hours.from <= out_at < hours.to) { return none }
+    if not (period.from <= out_at < period.to) { return none }
     Walker { id, name: name_of(db, id), clearance: counted_clearance(db, id, out_at) }
   })))
 }
@@ -144,44 +146,51 @@ fn once_each(walkers: [Walker]) -> List<Walker> {
 }
 
 // Returns the dog's level if it was a difficult dog who could have gone out all through the shift.
-fn difficulty(stay: Stay, hours: Hours) -> Level? {
-  if stay.dog.arrived_at > hours.from or (stay.dog.left_at else hours.to) < hours.to { return none }
-  (at_start, at_end) = (stay.dog.handling.at(hours.from), stay.dog.handling.at(hours.to - 1m))
+fn difficulty(stay: Stay, period: Period) -> Level? {
+  if stay.dog.arrived_at > period.from or (stay.dog.left_at else period.to) < period.to {
+    return none
+  }
+
+  (at_start, at_end) = (stay.dog.handling.at(period.from), stay.dog.handling.at(period.to - 1m))
   if at_start.is_resting or at_end.is_resting or at_end.level is :green { return none }
   at_end.level
 }
 
-fn was_out(stay: Stay, hours: Hours) -> Bool {
+fn was_out(stay: Stay, period: Period) -> Bool {
   stay.walks.any(walk => {
     out_at = walk.entry.out_at
-    if out_at < hours.from { not walk.entry.is_over_by(hours.from) } else { out_at < hours.to }
+    if out_at < period.from { not walk.entry.is_over_by(period.from) } else { out_at < period.to }
   })
 }
 
 // ## What the report means
 
-spec fn is_stranded(db: State, stays: [Stay], stay: Stay, hours: Hours) -> Bool {
-  needs_a_handler(stay, hours)
-    and every walk in stay.walks { not began_in(walk, hours) and not ran_into(walk, hours) }
+spec fn is_stranded(db: State, stays: [Stay], stay: Stay, period: Period) -> Bool {
+  needs_a_handler(stay, period)
+    and every walk in stay.walks { not began_in(walk, period) and not ran_into(walk, period) }
     and every other in stays, walk in other.walks {
-      not (began_in(walk, hours) and covers(clearance_on(db, walk), last_level(stay, hours)))
+      not (began_in(walk, period) and covers(clearance_on(db, walk), last_level(stay, period)))
     }
 }
 
-spec fn needs_a_handler(stay: Stay, hours: Hours) -> Bool {
-  last_level(stay, hours) is :amber | :red
-    and stay.dog.arrived_at <= hours.from
-    and (stay.dog.left_at is not some(left_at) or hours.to <= left_at)
-    and not stay.dog.handling.at(hours.from).is_resting
-    and not stay.dog.handling.at(hours.to - 1m).is_resting
+spec fn needs_a_handler(stay: Stay, period: Period) -> Bool {
+  last_level(stay, period) is :amber | :red
+    and stay.dog.arrived_at <= period.from
+    and (stay.dog.left_at is not some(left_at) or period.to <= left_at)
+    and not stay.dog.handling.at(period.from).is_resting
+    and not stay.dog.handling.at(period.to - 1m).is_resting
 }
 
-spec fn last_level(stay: Stay, hours: Hours) -> Level { stay.dog.handling.at(hours.to - 1m).level }
+spec fn last_level(stay: Stay, period: Period) -> Level {
+  stay.dog.handling.at(period.to - 1m).level
+}
 
-spec fn began_in(walk: Walk, hours: Hours) -> Bool { hours.from <= walk.entry.out_at < hours.to }
+spec fn began_in(walk: Walk, period: Period) -> Bool {
+  period.from <= walk.entry.out_at < period.to
+}
 
-spec fn ran_into(walk: Walk, hours: Hours) -> Bool {
-  walk.entry.out_at < hours.from and (walk.entry.back is not some(back) or hours.from < back.at)
+spec fn ran_into(walk: Walk, period: Period) -> Bool {
+  walk.entry.out_at < period.from and (walk.entry.back is not some(back) or period.from < back.at)
 }
 
 // The highest level that they were cleared for just before the walk's first minute, or at its end.

@@ -3,13 +3,15 @@ import test_tabs { css }
 import server/scenarios { TestClient, wait }
 import ./account { signed_in }
 import ./calendar { to_minute }
-import ./cast { Cast, wait_until }
+import ./cast { Cast, Shelter, wait_until, waited, walk_on }
 import ./corrections { Telling, march }
 import ./dog { Dog, Handling }
 import ./dogs { add_dog, profile_of, set_handling }
 import ./history { History }
 import ./main { play }
 import ./outing { Entry, Outing }
+import ./setup
+import ./timetable { edit_shift, listed, remove_shift, shift_of }
 import ./volunteers { clear, cleared, volunteer_named }
 import ./walks
 
@@ -55,7 +57,7 @@ fn gaps(admin: TestClient) -> List<Text> {
       .filter(it => not it.stranded.is_empty())
       .map(
         it => Text(
-          "{it.date.day} {slot.shift.name}: {it.stranded.map(dog => copy dog.name).join(" ")}"
+          "{it.date.day} {slot.name.lower_ascii()}: {it.stranded.map(dog => copy dog.name).join(" ")}"
         )
       )
   })
@@ -195,7 +197,8 @@ test "one change of clearance never gets a shift blamed when its walker was real
   original = Entry { out_at }
   walk = Outing { dog_id: "out", walker_id: "ann", logged_by: "ann", logged_at: out_at, original }
   stays = [Stay("out", rex, [("1", walk)]), Stay("in", rex, [])]
-  report = sitting(db, stays, time.date(noon), Hours { from: noon, to: noon + 4h })
+  hours = Hours { from: 720, to: 960 }
+  report = sitting(db, stays, Period { date: time.date(noon), hours, from: noon, to: noon + 4h })
 
   real = if went_out < changed { first } else { second }
   if covers(real, level) { expect report.stranded.is_empty() }
@@ -231,9 +234,9 @@ test "a dog who was out and back in a shift's first minute didn't stay in" with 
 test "the report has the last four of each shift that have finished" with scenarios {
   play(() => {
     wait(3h)
-    listed = signed_in("admin").send(Server.coverage.slots())
-    expect listed.size == 21 and listed.all(slot => slot.sittings.size == 4)
-    expect listed[..4].map(slot => slot.sittings.map(it => it.date.day))
+    shown = signed_in("admin").send(Server.coverage.slots())
+    expect shown.size == 21 and shown.all(slot => slot.sittings.size == 4)
+    expect shown[..4].map(slot => slot.sittings.map(it => it.date.day))
       == [[8, 15, 22, 1], [1, 8, 15, 22], [1, 8, 15, 22], [2, 9, 16, 23]]
   })
 }
@@ -278,5 +281,95 @@ test "the report says when it has nothing to go on" with scenarios, test_tabs {
     expect signed_in("admin")
       .open_tab("/shifts")
       .is_visible("No shift has had a difficult dog to walk yet")
+  })
+}
+
+// ## The shelter's own shifts
+
+pub fn slot_named(staff: TestClient, weekday: Int, name: Str) -> Slot {
+  shown = staff.send(Server.coverage.slots())
+  copy (shown.first_where(it => it.weekday == weekday and it.name == name) else panic("not listed"))
+}
+
+test "time outside a shift is never a gap, and dogs can still be walked then" with scenarios {
+  play(() => {
+    Shelter { admin, ann, bo, rex, pip, .. } = Shelter()
+    for weekday in 1..=7 { remove_shift(admin, weekday, "Evening") }
+    expect admin.send(Server.coverage.slots()).size == 21
+    for day in 1..=7 {
+      _ = walk_on(day, ann, rex, "10:00", "10:20")
+      _ = walk_on(day, ann, rex, "14:00", "14:20")
+      if day == 3 {
+        _ = walk_on(day, bo, pip, "18:00", "18:20")
+        expect waited(bo, pip) == 0s
+      }
+    }
+
+    wait_until(8, "09:00")
+    shown = admin.send(Server.coverage.slots())
+    expect shown.size == 14
+      and shown.all(slot => slot.name != "Evening" and slot.sittings.size == 4)
+    expect gaps(admin).is_empty()
+  })
+}
+
+test "each date is judged by the hours that its shift had then" with scenarios, test_tabs {
+  play(() => {
+    Shelter { admin, ann, rex, .. } = Shelter()
+    edit_shift(admin, listed(admin, 2, "Morning"), shift_of("Morning", "09:00", "12:00"))
+    _ = walk_on(2, ann, rex, "10:00", "10:20")
+    wait_until(3, "09:00")
+    edit_shift(admin, listed(admin, 2, "Morning"), shift_of("Early", "07:00", "08:00"))
+    _ = walk_on(9, ann, rex, "10:00", "10:20")
+    wait_until(9, "13:00")
+
+    tab = admin.open_tab("/shifts")
+    tab.click("Tuesday Early shifts: 1 of 2")
+    expect tab.texts(css(".when > *:not(.mark)")) == [
+      "Tue, Mar 9", "7:00 AM to 8:00 AM", "Nobody walked",
+      "Tue, Mar 2", "9:00 AM to noon", "Covered",
+    ]
+    expect tab.texts(css(".stranded .level")) == ["Rex", "Fern"]
+  })
+}
+
+test "a change to today's shift leaves today as it was" with scenarios {
+  play(() => {
+    admin = Shelter().admin
+    edit_shift(admin, listed(admin, 1, "Afternoon"), shift_of("Lunch", "12:00", "13:00"))
+    wait_until(1, "16:00")
+    expect gaps(admin) == ["1 afternoon: Rex Fern"]
+    wait_until(8, "13:00")
+    expect slot_named(admin, 1, "Lunch").sittings.map(it => (Int(it.date.day), Int(it.hours.to)))
+      == [(15, 960), (22, 960), (1, 960), (8, 780)]
+  })
+}
+
+test "a shift that the clocks skip is no gap" with scenarios {
+  play(() => {
+    admin = Shelter().admin
+    admin.send(Server.setup.set_time_zone("America/New_York"))
+    edit_shift(admin, listed(admin, 7, "Morning"), shift_of("Night", "02:00", "02:45"))
+    wait_until(15, "09:00")
+    expect gaps(admin).filter(gap => gap.contains("night")) == ["7 night: Rex Fern"]
+  })
+}
+
+test "the report works with one shift, or none" with scenarios, test_tabs {
+  play(() => {
+    admin = Shelter().admin
+    for shift in admin.send(Server.timetable.current()).shifts[1..] {
+      admin.send(Server.timetable.remove(Seen.of(shift)))
+    }
+
+    wait_until(15, "12:00")
+    tab = admin.open_tab("/shifts")
+    expect tab.texts(css("h1"))
+      == ["Monday mornings keep leaving difficult dogs without a qualified walker"]
+    expect tab.count(css(".closed")) == 6
+    remove_shift(admin, 1, "Morning")
+    wait_until(16, "00:00")
+    tab.reload()
+    expect tab.texts(css("h1")) == ["There are no shifts in today's timetable"]
   })
 }

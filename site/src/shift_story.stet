@@ -1,8 +1,16 @@
 // The words at the top of the report on shifts.
 import locale
+import ../../share/shifts { UsualShift }
 import ../../src/coverage { Slot }
 
-pub fn name_of(slot: Slot) -> Text { "{locale.weekday_name(slot.weekday)} {slot.shift.name}s" }
+// "Tuesday evenings", or for a name of the shelter's own, which may have no plural, "Tuesday Early
+// shifts".
+pub fn name_of(slot: Slot) -> Text {
+  weekday = locale.weekday_name(slot.weekday)
+  usual = UsualShift.all.first_where(it => it.label == slot.name)
+    else return "{weekday} {slot.name} shifts"
+  "{weekday} {usual.name}s"
+}
 
 pub fn gap_count(slot: Slot) -> Int { slot.sittings.count(it => not it.stranded.is_empty()) }
 
@@ -15,6 +23,7 @@ pub fn worst_first(slots: [Slot]) -> List<Slot> {
 }
 
 pub fn headline(slots: [Slot]) -> Text {
+  if slots.is_empty() { return "There are no shifts in today's timetable" }
   if slots.all(slot => sitting_count(slot) == 0) {
     return "No shift has had a difficult dog to walk yet"
   }
@@ -29,7 +38,7 @@ pub fn headline(slots: [Slot]) -> Text {
     return "No shift has left difficult dogs without a qualified walker twice"
   }
 
-  names = ranked[..2].filter(slot => gap_count(slot) == most).map(name_of)
+  names = ranked[..min(ranked.size, 2)].filter(slot => gap_count(slot) == most).map(name_of)
   "{locale.list(names)} keep leaving difficult dogs without a qualified walker"
 }
 

@@ -1,10 +1,12 @@
 .report { display: grid; grid-template-columns: minmax(0, 3fr) minmax(0, 2fr); align-items: start; gap: 2rem 2.5rem }
 .report > * { margin-block: 0 }
 
-.grid { display: grid; grid-template-columns: 2.6rem repeat(3, minmax(0, 1fr)); align-items: center; gap: 4px }
-.shift { display: grid; padding-inline: .6rem }
-.shift small { color: var(--muted-foreground) }
-.cell { display: flex; flex-wrap: wrap; align-items: center; justify-content: space-between; gap: .1rem .5rem; height: 3.1rem; padding: .3rem .6rem; border-radius: 3px; background: var(--muted); cursor: pointer }
+.grid { display: grid; grid-template-columns: 2.6rem minmax(0, 1fr); align-items: center; gap: 10px 4px }
+.cells { display: grid; grid-template-columns: repeat(3, minmax(0, 1fr)); gap: 4px }
+.closed { padding: .6rem }
+.shift { display: grid; width: 100%; font-size: .85rem; line-height: 1.25; text-align: start; white-space: normal; overflow-wrap: anywhere }
+.shift small, .when small { color: var(--muted-foreground) }
+.cell { display: flex; flex-wrap: wrap; align-content: space-between; align-items: center; justify-content: space-between; gap: .25rem .5rem; height: auto; padding: .45rem .6rem; border-radius: 3px; background: var(--muted); cursor: pointer }
 .cell.recurs { background: color-mix(in srgb, var(--red) 14%, var(--background)) }
 .cell:hover, .cell[aria-pressed=true] { box-shadow: inset 0 0 0 2px var(--foreground) }
 .count { color: var(--muted-foreground); font-size: .85rem }
@@ -21,6 +23,7 @@
 .legend li, .when { display: flex; align-items: center; gap: .5rem; margin: 0 }
 
 .sitting { display: grid; gap: .4rem; margin: 0; padding-top: .9rem; border-top: 1px solid var(--border) }
+.when { flex-wrap: wrap; row-gap: 0 }
 .when a { color: inherit; font-weight: 700 }
 .names { display: grid; grid-template-columns: 4.5rem 1fr; align-items: baseline }
 .names small { color: var(--muted-foreground) }

@@ -1,6 +1,5 @@
 // The staff's report on which shifts lack a qualified walker.
 import locale
-import ../../share/shifts { UsualShift }
 import ../../src/coverage { Sitting, Slot }
 import ./badges { LevelMark }
 import ./layout { Shell }
@@ -11,7 +10,7 @@ view ShiftsScreen() at "/shifts" in Shell {
   live slots = await Server.coverage.slots()
   var chosen: Text? = none
   live ranked = worst_first(@slots)
-  live shown = @ranked.first_where(slot => name_of(slot) == @chosen) else @ranked[0]
+  live shown = @ranked.first_where(slot => slot.id == @chosen) else @ranked.first()
 
   <title>"Shifts"</title>
   <div class="lede">
@@ -19,21 +18,23 @@ view ShiftsScreen() at "/shifts" in Shell {
     <h1>{headline(@slots)}</h1>
     <p>{standfirst(@slots)}</p>
   </div>
-  <div class="report">
-    <figure class="graphic">
-      <figcaption><h2>"Weeks with no qualified walker"</h2></figcaption>
-      <Grid slots={@slots} shown={name_of(@shown)} on.choose={@chosen = value}/>
-      <ul class="legend">
-        for mark in Mark.all {
-          <li><span class="mark mark-{mark.name}"></span>{mark.label}</li>
-        }
-      </ul>
-      <p class="source">
-        "Each square is one week, oldest first. A shift's walkers are those who took a dog out during it, with the clearances that they had then."
-      </p>
-    </figure>
-    <Detail slot={@shown}/>
-  </div>
+  if @shown is some(shown) {
+    <div class="report">
+      <figure class="graphic">
+        <figcaption><h2>"Weeks with no qualified walker"</h2></figcaption>
+        <Grid slots={@slots} shown={shown.id} on.choose={@chosen = value}/>
+        <ul class="legend">
+          for mark in Mark.all {
+            <li><span class="mark mark-{mark.name}"></span>{mark.label}</li>
+          }
+        </ul>
+        <p class="source">
+          "Each square is one week, oldest first. A shift's walkers are those who took a dog out during it, with the clearances that they had then."
+        </p>
+      </figure>
+      <Detail slot={shown}/>
+    </div>
+  }
 }
 
 table Mark    | label: Str {
@@ -51,27 +52,34 @@ fn mark_of(sitting: Sitting) -> Mark {
 
 view Grid(slots: List<Slot>, shown: Text, on.choose: Text) {
   <div class="grid">
-    <span></span>
-    for shift in UsualShift.all {
-      <p class="shift"><b>{shift.label}</b> <small>{shift.hours}</small></p>
-    }
-    for slot in slots key (slot.weekday, Int(slot.shift)) {
-      if slot.shift is :morning { <b>{locale.weekday_name(slot.weekday, short: true)}</b> }
-      (gaps, sittings) = (gap_count(slot), sitting_count(slot))
-      <button
-        class="plain cell"
-        class.recurs={gaps >= 2}
-        aria-label="{name_of(slot)}: {gaps} of {sittings}"
-        aria-pressed={name_of(slot) == shown}
-        on.click={on.choose(name_of(slot))}
-      >
-        <span class="marks">
-          for sitting in slot.sittings { <span class="mark mark-{mark_of(sitting).name}"></span> }
-        </span>
-        if gaps > 0 { <span class="count">"{gaps} of {sittings}"</span> }
-      </button>
+    for weekday in 1..=7 {
+      <b>{locale.weekday_name(weekday, short: true)}</b>
+      <div class="cells">
+        if not slots.any(it => it.weekday == weekday) { <p class="muted closed">"No shifts"</p> }
+        for slot in slots if slot.weekday == weekday {
+          <Cell slot={slot} is_shown={slot.id == shown} on.choose={on.choose(slot.id)}/>
+        }
+      </div>
     }
   </div>
+}
+
+view Cell(slot: Slot, is_shown: Bool, on.choose) {
+  (gaps, sittings) = (gap_count(slot), sitting_count(slot))
+
+  <button
+    class="plain cell"
+    class.recurs={gaps >= 2}
+    aria-label="{name_of(slot)}: {gaps} of {sittings}"
+    aria-pressed={is_shown}
+    on.click={on.choose()}
+  >
+    <span class="shift"><b>{slot.name}</b> <small>{times.hours(slot.hours)}</small></span>
+    <span class="marks">
+      for sitting in slot.sittings { <span class="mark mark-{mark_of(sitting).name}"></span> }
+    </span>
+    if gaps > 0 { <span class="count">"{gaps} of {sittings}"</span> }
+  </button>
 }
 
 view Detail(slot: Slot) {
@@ -93,6 +101,7 @@ view SittingItem(sitting: Sitting) {
     <p class="when">
       <span class="mark mark-{mark.name}"></span>
       <a href="/log?date={sitting.date}">{times.day(sitting.date)}</a>
+      <small>{times.hours(sitting.hours)}</small>
       <span class="muted">{mark.label}</span>
     </p>
     if not sitting.walkers.is_empty() {

@@ -2,6 +2,7 @@
 import locale
 import time
 import zone { LocalTime }
+import ../../share/shifts { Hours, Minute, on_the_clock }
 
 pub fn clock(local: LocalTime) -> Text { locale.time(local.time) }
 
@@ -13,6 +14,17 @@ pub fn day_and_clock(local: LocalTime) -> Text { "{day(local.date)}, {clock(loca
 
 pub fn weekday_and_clock(local: LocalTime) -> Text {
   "{locale.weekday_name(local.date.weekday(), short: true)} {clock(local)}"
+}
+
+// A shift's hours, such as "9:00 AM to noon".
+pub fn hours(span: Hours) -> Text { "{minute(span.from)} to {minute(span.to)}" }
+
+fn minute(of_day: Minute) -> Text {
+  match of_day {
+    0 | 1_440 => "midnight"
+    720 => "noon"
+    else => locale.time(on_the_clock(of_day))
+  }
 }
 
 // This follows an outing's times, wherever they're written.
