@@ -8,6 +8,7 @@ import ./dogs { add_dog, profile_of }
 import ./log
 import ./notes
 import ./people
+import ./timetable
 import ./walks
 import ./week
 
@@ -39,13 +40,15 @@ test "staff load the sample once, and its shy dog is the first to be offered"
   })
 }
 
-// All that staff can see of the dogs, the team, the notes about one person, and today's log.
+// All that staff can see of the dogs, the team, the notes about one person, today's log and the
+// timetable.
 fn records(staff: TestClient, person_id: Str) -> List<Text> {
   [
     staff.post_call(Server.dogs.list()),
     staff.post_call(Server.volunteers.list()),
     staff.post_call(Server.notes.about(person_id)),
     staff.post_call(Server.log.day(none)),
+    staff.post_call(Server.timetable.current()),
   ].map(reply => copy reply.body)
 }
 
@@ -57,6 +60,7 @@ test "nothing that can't be undone is done until it's confirmed" with scenarios,
     ("/team/CY", ["Delete the note of Mon, Mar 1, 9:00 AM"], "Delete"),
     ("/dogs", ["Edit Rex", "Mark as still here"], "Rex never left"),
     ("/walk", ["We didn't go out after all"], "Strike it out"),
+    ("/timetable", ["Edit Monday's Evening", "Remove this shift"], "Remove"),
     ("/setup", ["Load the sample shelter"], "Load it"),
   )
 

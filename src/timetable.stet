@@ -12,7 +12,7 @@ pub type ClockTime = TimeOfDay where it.second == 0 and it.ms == 0, "Enter hours
 // What staff can edit. A time field has no 24:00, so an `end` of 0:00 is the end of the day.
 pub data Details { name: ShiftName, start: ClockTime, end: ClockTime }
 
-pub data Listed { key id: Text, weekday: Weekday, details: Details }
+pub data Listed { key id: Text, weekday: Weekday, hours: Hours, details: Details }
 
 // The shifts as they'll be from `since` on, in the week's order.
 pub data Timetable { since: Date, shifts: List<Listed> }
@@ -90,7 +90,8 @@ fn arrange(take shifts: List<Shift>) -> DayPlan {
 
 fn Listed.new(weekday: Weekday, shift: Shift) -> Listed {
   (start, end) = (on_the_clock(shift.hours.from), on_the_clock(shift.hours.to))
-  Listed { id: shift.id, weekday, details: Details { name: shift.name, start, end } }
+  details = Details { name: shift.name, start, end }
+  Listed { id: shift.id, weekday, hours: shift.hours, details }
 }
 
 fn Details.to_shift(self, id: Str) -> Shift {

@@ -1,4 +1,5 @@
 import tasks
+import test_tabs { css }
 import server/scenarios { TestClient }
 import ./account { signed_in }
 import ./main { play }
@@ -65,7 +66,8 @@ test "a shift ends after it starts, overlaps no other, and is only changed by st
     expect ann.send(Server.timetable.remove(Seen.of(morning))) fails e and e.kind is :forbidden
     expect ann.send(Server.timetable.add(2, later)) fails e and e.kind is :forbidden
     edit_shift(admin, morning, later)
-    expect listed(admin, 2, "Morning") == Listed { ..morning, details: later }
+    hours = Hours { from: 540, to: 720 }
+    expect listed(admin, 2, "Morning") == Listed { ..morning, hours, details: later }
 
     // A screen that's behind can't undo that, or remove what it hasn't seen.
     expect edit_shift(admin, morning, shift_of("Dawn", "00:00", "12:00")) fails e
@@ -102,5 +104,35 @@ test "of overlapping shifts that are added at once, only one is saved" with scen
     })
 
     expect shifts_of(admin, 1).size == 3
+  })
+}
+
+test "staff add, edit and remove a shift on the page" with scenarios, test_tabs {
+  play(() => {
+    tab = signed_in("admin").open_tab("/setup")
+    tab.click("Edit the timetable")
+    expect tab.is_visible("These are the shifts from Tue, Mar 2. A change never affects today.")
+    tab.click("Edit Monday's Evening")
+    tab.type("Starts", "18:30")
+    tab.click("Save")
+
+    tab.click("Add a Monday shift")
+    tab.type("Name", "x".repeat(31))
+    tab.type("Starts", "16:00")
+    tab.type("Ends", "18:31")
+    tab.click("Add")
+    expect tab.is_visible("Enter a name of up to 30 characters.")
+    tab.type("Name", "Teatime")
+    tab.click("Add")
+    expect tab.is_visible("Teatime and Evening would overlap.")
+    tab.type("Ends", "18:30")
+    tab.click("Add")
+
+    tab.click("Edit Monday's Morning")
+    tab.click("Remove this shift")
+    tab.click("Remove")
+    expect tab.texts(css(".day:first-child li small"))
+      == ["noon to 4:00 PM", "4:00 PM to 6:30 PM", "6:30 PM to midnight"]
+    expect tab.count(css("dialog")) == 0
   })
 }

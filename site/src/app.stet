@@ -14,6 +14,7 @@ import ./reset_screens
 import ./setup_screen
 import ./shifts_screen
 import ./sign_in { SignInForm }
+import ./timetable_screen
 import ./volunteer_screen
 import ./volunteers_screen
 import ./walk_screen

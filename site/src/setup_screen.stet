@@ -23,6 +23,11 @@ view SetupScreen() at "/setup" in Shell {
     <UseDeviceZone current={@current.time_zone}/>
     <ZoneForm zones={@zones}/>
   </section>
+  <section class="stack slim">
+    <h2>"Shifts"</h2>
+    <p>"Each weekday has its own shifts. Time outside them is never counted as a gap."</p>
+    <div><a class="button" href="/timetable">"Edit the timetable"</a></div>
+  </section>
   if not @current.has_dogs {
     <section class="stack slim">
       <h2>"Sample shelter"</h2>

@@ -17,6 +17,7 @@ view ShiftsScreen() at "/shifts" in Shell {
     <p class="kicker">"Shifts · the last four weeks"</p>
     <h1>{headline(@slots)}</h1>
     <p>{standfirst(@slots)}</p>
+    <p><a href="/timetable">"Edit the timetable"</a></p>
   </div>
   if @shown is some(shown) {
     <div class="report">
