@@ -1,11 +1,13 @@
 // Who may see and do what. Queries and mutations get their rows from these functions, and don't
 // test the user themselves.
 import calls
+import time { Date }
 import server/backend { Staff, Tx, User }
 import server/private_rows
 import ./dog { Dog }
 import ./history { History }
 import ./outing { Outing }
+import ./places { Places }
 import ./roles { Role }
 import ./state { Note, State, UserName }
 import ./stay { Stay, Walk }
@@ -145,6 +147,32 @@ pub fn walker_to_log_for(db: State, tx: Tx, id: Str) -> Text {
   }
 
   if not db.names.has(id) { fail calls.not_found("There's no such volunteer.") }
+  id
+}
+
+// ## The rota
+
+// Everyone's places from this date on, by id. A volunteer may only be sent their own, and a count.
+pub fn places_from(db: State, _: Viewer, date: Date) -> List<(Text, Places)> {
+  db.sign_ups.all().to_list().map(((id, places)) => (copy id, places.since(date.day_number())))
+}
+
+pub fn only_for_staff<T>(viewer: Viewer, take details: T) -> T? {
+  if viewer.is_staff { details } else { none }
+}
+
+// Returns their id. With none asked for, it's the caller's.
+pub fn person_to_sign_up(db: State, tx: Tx, _: Viewer, asked_for: Text?) -> Text {
+  id = asked_for else tx.user_id
+  if id != tx.user_id and tx.role < Role.staff.rank() {
+    fail calls.forbidden("Only staff can change someone else's shifts.")
+  }
+
+  name = db.names.get(id) else fail calls.not_found("There's no such volunteer.")
+  if db.clearance_of(id).latest() is none {
+    fail calls.invalid("{name} isn't cleared to walk dogs.")
+  }
+
   id
 }
 

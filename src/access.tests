@@ -8,6 +8,7 @@ import ./corrections { Telling, Version }
 import ./dogs { add_dog }
 import ./main { play }
 import ./people { invited }
+import ./sign_ups { drop_out, sign_up }
 import ./volunteers { cleared, volunteer_named }
 import ./walks
 import ./notes
@@ -23,6 +24,7 @@ test "each route keeps users apart" with scenarios {
     :shared("/_calls/corrections/choices"),
     :shared("/_calls/dog_file/get"),
     :shared("/_calls/log/*"),
+    :shared("/_calls/rota/days"),
     :shared("/_calls/walks/board"),
     :shared("/_calls/walks/mark_found"),
     :shared("/_calls/walks/take_out"),
@@ -94,6 +96,9 @@ fn set_up_users(name: Str) -> Customer {
   wait(2h)
   user.send(Server.walks.mark_found(forgotten))
   log_outings(user, dog)
+  sign_up(user, 2, "Morning", :onward)
+  drop_out(user, 9, "Morning", whom: volunteer_named(admin, name).id)
+  sign_up(user, 3, "Morning", whom: volunteer_named(admin, name).id)
   admin.send(Server.notes.add(volunteer_named(admin, name).id, "About {name}."))
   Customer {
     people: [user],

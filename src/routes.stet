@@ -11,7 +11,9 @@ import ./log
 import ./notes
 import ./people
 import ./reset
+import ./rota
 import ./setup
+import ./sign_ups
 import ./state { database }
 import ./timetable
 import ./volunteers
@@ -36,7 +38,9 @@ pub fn add(edit router: backend.Router) {
   notes.add_routes(edit router)
   people.add_routes(edit router)
   reset.add_routes(edit router)
+  rota.add_routes(edit router)
   setup.add_routes(edit router)
+  sign_ups.add_routes(edit router)
   timetable.add_routes(edit router)
   volunteers.add_routes(edit router)
   walks.add_routes(edit router)

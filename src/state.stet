@@ -13,6 +13,7 @@ import ./history { History }
 import ./history_rules { is_made_up }
 import ./outing { Entry, Outing, most_corrections }
 import ./outing_rules
+import ./places { Begun, Places }
 import ./roles { Role }
 import ./shift { DayPlan, Shift, Weekday, day_after, plan_on, usual_plan }
 
@@ -49,6 +50,7 @@ pub type State {
   pub dogs: store.Table<Text, Dog> = store.Table(),  // by id
   pub outings: store.Table<Text, Outing, store.InMemory, OutingIndexes> = store.Table(),  // by id
   pub timetable: store.Table<Int, History<DayPlan>> = store.Table(),  // by weekday
+  pub sign_ups: store.Table<Text, Places> = store.Table(),  // by user id
   pub time_zone: Text? = none,
 }
 
@@ -79,6 +81,19 @@ pub fn State.shifts_on(self, date: Date) -> List<Shift> {
   plan_on(@plans_of(date.weekday()), date).shifts
 }
 
+// Whether a shift on this date is still in the timetable that counts from tomorrow.
+pub fn State.goes_on(self, shift_id: Str, date: Date) -> Bool {
+  @plans_of(date.weekday()).latest().shifts.any(shift => shift.id == shift_id)
+}
+
+pub fn State.begun(self, now: Moment) -> Begun {
+  ClockFace { date, minute } = @clock(now)
+  started = @shifts_on(date).filter(shift => shift.hours.from <= minute)
+  Begun { day: date.day_number(), shift_ids: started.map(shift => copy shift.id) }
+}
+
+pub fn State.places_of(self, person_id: Str) -> Places { @sign_ups.get(person_id) else Places {} }
+
 pub const database = saved_state.Database<State>.new()
 
 // Users sign in with an email address that they've shown is theirs. Their session is in a cookie.
@@ -100,7 +115,7 @@ pub State is saved_state.Stored {
   // This runs after every change, whichever mutation, job or sign-up made it. If a rule is broken,
   // nothing is saved.
   fn rules(before: State, after: State, edit tx: saved_state.Tx) {
-    State { names, clearances, notes, dogs, outings, timetable, time_zone } = after
+    State { names, clearances, notes, dogs, outings, timetable, sign_ups, time_zone } = after
     (is_staff, minute) = (tx.role >= Role.staff.rank(), to_minute(tx.now))
 
     only_own_name = names.all_changes(before.names, (member_id, _, _) => member_id == tx.user_id)
@@ -154,6 +169,20 @@ pub State is saved_state.Stored {
 
     kept_past_plans = tx.keeps_rule("the timetable only changes from tomorrow", plans_follow)
     proved require kept_past_plans
+
+    only_own_places =
+      sign_ups.all_changes(before.sign_ups, (id, _, _) => { is_staff or id == tx.user_id })
+
+    kept_places = tx.keeps_rule("only staff change someone else's sign-ups", only_own_places)
+    proved require kept_places
+
+    all_settled = sign_ups.all_changes(before.sign_ups, (id, _, _) => {
+      begun = before.begun(tx.now)
+      after.places_of(id).settled(begun) == before.places_of(id).settled(begun)
+    })
+
+    kept_settled = tx.keeps_rule("a shift that has begun keeps its sign-ups", all_settled)
+    proved require kept_settled
 
     // The one exception is finding its dog in the kennel.
     only_own_outings = outings.all_changes(before.outings, (_, previous, changed) => {

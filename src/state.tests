@@ -4,6 +4,7 @@ import ../share/levels { Level }
 import ./dog { Handling }
 import ./outing { Correction, Finding, Return }
 import ./history { History }
+import ./places { Run }
 import ./shift { DayPlan }
 
 const noon = Moment.epoch() + 12h
@@ -406,4 +407,39 @@ test "the timetable only changes from tomorrow" {
   var closed = shelter()
   close_thursdays(edit closed, 0h)
   expect broken_in(closed, "sam", db => db.timetable.remove(4)) == rule
+}
+
+fn sign_up(edit db: State, id: Str, shift_id: Str, from: Int) {
+  db.sign_ups.put(id, db.places_of(id).adding(Run { shift_id, from, until: none }))
+}
+
+fn drop_out(edit db: State, id: Str, shift_id: Str, from: Int) {
+  db.sign_ups.put(id, db.places_of(id).dropping(Run { shift_id, from, until: from + 7 }))
+}
+
+// Bo has been on Thursday's Afternoon and Evening since last week.
+fn with_regular() -> State {
+  var db = shelter()
+  for shift_id in ["4-afternoon", "4-evening"] { sign_up(edit db, "bo", shift_id, -7) }
+  db
+}
+
+test "only staff change someone else's sign-ups" {
+  rule = "only staff change someone else's sign-ups"
+  expect broken_by(each("bo", "sam"), db => sign_up(edit db, "bo", "4-evening", 0)) is none
+  expect broken_by("ann", db => sign_up(edit db, "bo", "4-evening", 0)) == rule
+  expect broken_in(with_regular(), "ann", db => drop_out(edit db, "bo", "4-evening", 0)) == rule
+}
+
+test "a shift that has begun keeps its sign-ups" {
+  rule = "a shift that has begun keeps its sign-ups"
+  (shift_id, day, broken) = each<(Str, Int, Str?)>(
+    ("4-evening", 0, none),
+    ("4-afternoon", 7, none),
+    ("4-afternoon", 0, rule),
+    ("4-evening", -7, rule),
+  )
+  expect broken_by("sam", db => sign_up(edit db, "bo", shift_id, day)) == broken
+  expect broken_in(with_regular(), "sam", db => drop_out(edit db, "bo", shift_id, day)) == broken
+  expect broken_in(with_regular(), "sam", db => db.sign_ups.remove("bo")) == rule
 }

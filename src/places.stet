@@ -1,0 +1,66 @@
+// One person's places on the rota, as they're saved. Each date is its `day_number`.
+
+// They're on this shift each week from `from`, and before `until`. With no `until`, it never ends.
+pub data Run { shift_id: Text, from: Int, until: Int? }
+  where @until is not some(end) or @from < end
+
+pub fn Run.has(self, shift_id: Str, day: Int) -> Bool {
+  @shift_id == shift_id and @from <= day and (@until is not some(end) or day < end)
+}
+
+fn Run.part_before(self, day: Int) -> Run? {
+  if day <= @from { return none }
+  Run { ..self, until: min(@until else day, day) }
+}
+
+fn Run.part_from(self, day: Int) -> Run? {
+  if @until is some(end) and end <= day { return none }
+  Run { ..self, from: max(@from, day) }
+}
+
+// Which shifts have begun: every one before `day`, and on that day, those with these ids.
+pub data Begun { day: Int, shift_ids: List<Text> }
+
+// The shift hasn't begun on this day, or on any later one.
+pub fn Begun.first_open(self, shift_id: Str) -> Int {
+  if @shift_ids.has(shift_id) { @day + 1 } else { @day }
+}
+
+pub fn Begun.has(self, shift_id: Str, day: Int) -> Bool { day < @first_open(shift_id) }
+
+pub data Places { runs: List<Run> = [] }
+
+pub fn Places.has(self, shift_id: Str, day: Int) -> Bool {
+  @runs.any(run => run.has(shift_id, day))
+}
+
+pub fn Places.is_weekly(self, shift_id: Str) -> Bool {
+  @runs.any(run => run.shift_id == shift_id and run.until is none)
+}
+
+// Whatever it overlaps is cut away first, so signing up again and again doesn't grow the list.
+pub fn Places.adding(self, added: Run) -> Places {
+  Places { runs: @dropping(added).runs + [added] }
+}
+
+pub fn Places.dropping(self, dropped: Run) -> Places {
+  earlier = @runs.filter_map(run => {
+    if run.shift_id == dropped.shift_id { run.part_before(dropped.from) } else { run }
+  })
+
+  later = @runs.filter_map(run => {
+    if run.shift_id == dropped.shift_id { run.part_from(try dropped.until) } else { none }
+  })
+
+  Places { runs: earlier + later }
+}
+
+// Just the places from this day on.
+pub fn Places.since(self, day: Int) -> Places {
+  Places { runs: @runs.filter_map(run => run.part_from(day)) }
+}
+
+// Just the places on shifts that have begun.
+pub fn Places.settled(self, begun: Begun) -> Places {
+  Places { runs: @runs.filter_map(run => run.part_before(begun.first_open(run.shift_id))) }
+}

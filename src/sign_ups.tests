@@ -1,0 +1,121 @@
+import tasks
+import server/scenarios { TestClient, kill, start }
+import ./account { joined, signed_in }
+import ./cast { Shelter, wait_until }
+import ./main { play }
+import ./rota { march_date, session_of, whole_rota }
+import ./timetable { edit_shift, listed, remove_shift, shift_of }
+import ./volunteers { volunteer_named }
+import ./walks
+
+pub fn sign_up(user: TestClient, day: Int, name: Str, reach: Reach = :once, whom: Text? = none) {
+  user.send(Server.sign_ups.add(session_of(user, day, name).shift_id, march_date(day), reach, whom))
+}
+
+pub fn drop_out(user: TestClient, day: Int, name: Str, reach: Reach = :once, whom: Text? = none) {
+  shift_id = copy session_of(user, day, name).shift_id
+  user.send(Server.sign_ups.drop(shift_id, march_date(day), reach, whom))
+}
+
+test "anyone with a clearance signs up for a shift in the next two weeks" with scenarios {
+  play(() => {
+    Shelter { admin, bo, .. } = Shelter()
+    sign_up(bo, 14, "Evening")
+    (mondays, tuesdays) = (listed(admin, 1, "Morning").id, listed(admin, 2, "Morning").id)
+    expect bo.send(Server.sign_ups.add(mondays, march_date(15), :once, none)) fails e
+      and e.message == "The rota only has today and the next 13 days."
+    expect bo.send(Server.sign_ups.add(mondays, march_date(2), :once, none)) fails e
+      and e.kind is :not_found
+
+    dee = joined("dee")
+    expect dee.send(Server.rota.days()) fails e and e.kind is :forbidden
+    expect dee.send(Server.sign_ups.add(tuesdays, march_date(2), :once, none)) fails e
+      and e.kind is :forbidden
+    for name in ["dee", "Admin"] {
+      expect sign_up(admin, 2, "Morning", whom: volunteer_named(admin, name).id) fails e
+        and e.message == "{name} isn't cleared to walk dogs."
+    }
+
+    sign_up(admin, 2, "Morning", whom: volunteer_named(admin, "cy").id)
+    expect whole_rota(admin) == ["2 Morning: cy", "14 Evening: bo"]
+  })
+}
+
+test "a weekly place can be dropped for one date, or from a date on" with scenarios {
+  play(() => {
+    Shelter { admin, ann, bo, .. } = Shelter()
+    sign_up(ann, 2, "Afternoon", :onward)
+    drop_out(ann, 9, "Afternoon")
+    anns = volunteer_named(admin, "ann").id
+    expect drop_out(bo, 2, "Afternoon", whom: anns) fails e and e.kind is :forbidden
+    expect sign_up(bo, 9, "Afternoon", whom: anns) fails e and e.kind is :forbidden
+    expect whole_rota(admin) == ["2 Afternoon: ann"]
+
+    wait_until(10, "09:00")
+    kill()
+    start([])
+    expect whole_rota(admin) == ["16 Afternoon: ann", "23 Afternoon: ann"]
+    drop_out(ann, 23, "Afternoon", :onward)
+    expect whole_rota(admin) == ["16 Afternoon: ann"]
+    wait_until(17, "09:00")
+    expect whole_rota(admin).is_empty()
+  })
+}
+
+test "signing up and dropping out close when the shift begins" with scenarios {
+  play(() => {
+    Shelter { admin, ann, bo, cy, .. } = Shelter()
+    for walker in [ann, cy] { sign_up(walker, 2, "Afternoon") }
+    wait_until(2, "11:59")
+    drop_out(cy, 2, "Afternoon")
+    wait_until(2, "12:00")
+    (anns, closed) = (volunteer_named(admin, "ann").id, "That shift has already begun.")
+    for reach in Reach.all {
+      expect drop_out(ann, 2, "Afternoon", reach) fails e and e.message == closed
+      expect drop_out(admin, 2, "Afternoon", reach, anns) fails e and e.message == closed
+      expect sign_up(bo, 2, "Afternoon", reach) fails e and e.message == closed
+    }
+
+    expect whole_rota(admin) == ["2 Afternoon: ann"]
+  })
+}
+
+test "an edited shift keeps its sign-ups, and closes at its new start" with scenarios {
+  play(() => {
+    Shelter { admin, ann, .. } = Shelter()
+    sign_up(ann, 2, "Afternoon", :onward)
+    edit_shift(admin, listed(admin, 2, "Afternoon"), shift_of("Late", "14:00", "16:00"))
+    expect whole_rota(admin) == ["2 Late: ann", "9 Late: ann"]
+    wait_until(2, "13:59")
+    drop_out(ann, 2, "Late")
+    expect whole_rota(admin) == ["9 Late: ann"]
+  })
+}
+
+test "a removed shift is on today's rota, and no later one" with scenarios {
+  play(() => {
+    Shelter { admin, ann, .. } = Shelter()
+    for weekday in 1..=7 { remove_shift(admin, weekday, "Evening") }
+    expect ann.send(Server.rota.days()).map(day => day.sessions.size) == [3] + List.filled(13, 2)
+    sign_up(ann, 1, "Evening", :onward)
+    expect session_of(ann, 1, "Evening").mine == rota.Place { is_coming: true, is_weekly: false }
+  })
+}
+
+test "signing up clears nobody for a dog" with scenarios {
+  play(() => {
+    Shelter { ann, bo, rex, .. } = Shelter()
+    for walker in [ann, bo] { sign_up(walker, 1, "Afternoon") }
+    wait_until(1, "13:00")
+    expect bo.send(Server.walks.take_out(rex)) fails e and e.kind is :forbidden
+  })
+}
+
+test "people who sign up at once each get one place" with scenarios {
+  play(() => {
+    Shelter { admin, ann, bo, cy, .. } = Shelter()
+    people = [ann, bo, cy, ann]
+    simulate(only: [], () => _ = tasks.map_index(4, i => sign_up(people[i], 2, "Morning")))
+    expect whole_rota(admin) == ["2 Morning: ann bo cy"]
+  })
+}
