@@ -173,6 +173,7 @@ pub fn person_to_sign_up(db: State, tx: Tx, _: Viewer, asked_for: Text?) -> Text
     fail calls.invalid("{name} isn't cleared to walk dogs.")
   }
 
+  if tx.members.get(id)?.disabled == true { fail calls.invalid("{name}'s account is disabled.") }
   id
 }
 

@@ -13,6 +13,7 @@ import ./account { UserName }
 import ./account_mail
 import ./roles
 import ./roles { Role }
+import ./sign_ups
 import ./state { database, State }
 
 // If the role went to whoever joined first, a stranger could take over a new server. If no admin
@@ -75,9 +76,14 @@ export mutation withdraw(staff: Staff, edit db: State, edit tx: Tx, id: Text) {
     fail calls.invalid("They have outings in the log, so disable their account instead.")
   }
 
+  if not db.places_of(id).settled(db.begun(tx.now)).runs.is_empty() {
+    fail calls.invalid("They were on a shift that has begun, so disable their account instead.")
+  }
+
   members.withdraw_invitation(edit tx, id, members.as_staff(staff), database)
   db.names.remove(id)
   db.clearances.remove(id)
+  db.sign_ups.remove(id)
   _ = db.notes.remove_range(:under(id))
 }
 
@@ -86,16 +92,18 @@ export mutation set_role(staff: Staff, edit _db: State, edit tx: Tx, id: Text, r
   members.set_role(edit tx, id, role.rank(), members.as_staff(staff), database)
 }
 
-// For someone who has left. They're signed out and can't sign in, and their rows stay.
+// For someone who has left. They're signed out and can't sign in, and their rows stay, apart from
+// their places on shifts that haven't begun.
 export mutation set_disabled(
   staff: Staff,
-  edit _db: State,
+  edit db: State,
   edit tx: Tx,
   id: Text,
   is_disabled: Bool,
 ) {
   if is_disabled {
     members.disable(edit tx, id, members.as_staff(staff), database)
+    sign_ups.cancel_ahead(edit db, tx.now, id)
   } else {
     members.enable(edit tx, id, members.as_staff(staff), database)
   }

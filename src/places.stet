@@ -64,3 +64,7 @@ pub fn Places.since(self, day: Int) -> Places {
 pub fn Places.settled(self, begun: Begun) -> Places {
   Places { runs: @runs.filter_map(run => run.part_before(begun.first_open(run.shift_id))) }
 }
+
+pub fn Places.has_any_ahead(self, begun: Begun) -> Bool {
+  @runs.any(run => run.until is not some(end) or begun.first_open(run.shift_id) < end)
+}

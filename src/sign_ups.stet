@@ -43,6 +43,12 @@ export mutation drop(
   db.sign_ups.put(id, db.places_of(id).dropping(run_of(shift_id, date, reach)))
 }
 
+// Cancels their places on every shift that hasn't begun. Nothing remembers them afterward.
+pub fn cancel_ahead(edit db: State, now: Moment, person_id: Str) {
+  begun = db.begun(now)
+  if db.sign_ups.get(person_id) is some(saved) { db.sign_ups.put(person_id, saved.settled(begun)) }
+}
+
 fn run_of(shift_id: Str, date: Date, reach: Reach) -> Run {
   from = Int(date.day_number())
   Run { shift_id, from, until: if reach is :once { from + 7 } else { none } }

@@ -1,11 +1,15 @@
+import calls { Seen }
 import tasks
-import server/scenarios { TestClient, kill, start }
+import test_tabs { css }
+import server/scenarios { TestClient, kill, start, wait }
 import ./account { joined, signed_in }
 import ./cast { Shelter, wait_until }
 import ./main { play }
+import ./coverage { slot_named }
+import ./people
 import ./rota { march_date, session_of, whole_rota }
 import ./timetable { edit_shift, listed, remove_shift, shift_of }
-import ./volunteers { volunteer_named }
+import ./volunteers { clear, volunteer_named }
 import ./walks
 
 pub fn sign_up(user: TestClient, day: Int, name: Str, reach: Reach = :once, whom: Text? = none) {
@@ -117,5 +121,114 @@ test "people who sign up at once each get one place" with scenarios {
     people = [ann, bo, cy, ann]
     simulate(only: [], () => _ = tasks.map_index(4, i => sign_up(people[i], 2, "Morning")))
     expect whole_rota(admin) == ["2 Morning: ann bo cy"]
+  })
+}
+
+// ## What cancels a place
+
+test "losing all clearance, or being disabled, cancels what hasn't begun, for good" with scenarios {
+  is_disabled = each(false, true)
+  play(() => {
+    Shelter { admin, ann, bo, .. } = Shelter()
+    sign_up(ann, 2, "Afternoon", :onward)
+    for walker in [ann, bo] { sign_up(walker, 2, "Evening") }
+    anns = volunteer_named(admin, "ann").id
+    clear(admin, "ann", :green)
+    expect whole_rota(admin) == ["2 Afternoon: ann", "2 Evening: ann bo", "9 Afternoon: ann"]
+
+    wait_until(2, "12:30")
+    if is_disabled {
+      admin.send(Server.people.set_disabled(anns, true))
+    } else {
+      clear(admin, "ann", none)
+    }
+
+    expect sign_up(admin, 3, "Morning", whom: anns) fails e and e.kind is :invalid
+    wait_until(2, "13:00")
+    if is_disabled {
+      admin.send(Server.people.set_disabled(anns, false))
+    } else {
+      clear(admin, "ann", :red)
+    }
+
+    expect whole_rota(admin) == ["2 Afternoon: ann", "2 Evening: bo"]
+    wait_until(16, "09:00")
+    expect whole_rota(admin).is_empty()
+  })
+}
+
+test "someone who signs up as their clearance goes is left with no place" with scenarios {
+  play(() => {
+    Shelter { admin, ann, .. } = Shelter()
+    adding = Server.sign_ups.add(listed(admin, 2, "Morning").id, march_date(2), :onward, none)
+    clearing = Server.volunteers.set_clearance(Seen.of(volunteer_named(admin, "ann")), none)
+    simulate(only: [], () => {
+      replies = tasks.map_index(2, i => {
+        if i == 0 { ann.post_call(adding) } else { admin.post_call(clearing) }
+      })
+
+      expect replies[0].status() is 200 | 403 and replies[1].status() == 200
+    })
+
+    expect whole_rota(admin).is_empty()
+  })
+}
+
+test "removing a shift says whose places it cancels, and they don't come back"
+    with scenarios, test_tabs {
+  play(() => {
+    Shelter { admin, bo, cy, .. } = Shelter()
+    sign_up(cy, 1, "Evening", :onward)
+    sign_up(bo, 1, "Evening")
+    tab = admin.open_tab("/timetable")
+    tab.click("Edit Monday's Evening")
+    tab.click("Remove this shift")
+    expect tab.has_text(css(".confirm"), "This cancels the places of cy, from tomorrow on.")
+    tab.click("Remove")
+    tab.close()
+    expect whole_rota(admin) == ["1 Evening: bo cy"]
+    expect not session_of(cy, 1, "Evening").mine.is_weekly
+
+    _ = admin.send(Server.timetable.add(1, shift_of("Evening", "16:00", "00:00")))
+    expect session_of(admin, 8, "Evening").head_count == 0
+    wait_until(9, "09:00")
+    expect slot_named(admin, 1, "Evening").sittings.map(it => it.date) == [march_date(8)]
+  })
+}
+
+test "a removal is refused if someone signs up while staff are being asked"
+    with scenarios, test_tabs {
+  play(() => {
+    Shelter { admin, ann, .. } = Shelter()
+    (tab, stale) = (admin.open_tab("/timetable"), Seen.of(listed(admin, 1, "Evening")))
+    tab.click("Edit Monday's Evening")
+    tab.click("Remove this shift")
+    expect tab.has_text(css(".confirm"), "Nobody has signed up for it after today.")
+    sign_up(ann, 8, "Evening")
+    wait(each(0s, 5s))
+    tab.click("Remove")
+    expect admin.send(Server.timetable.remove(stale)) fails e and e.code == "changed_elsewhere"
+    expect whole_rota(admin) == ["8 Evening: ann"]
+  })
+}
+
+test "an invitation is only withdrawn if none of that person's shifts has begun" with scenarios {
+  (now, is_removed, is_refused) =
+    each(("11:59", false, false), ("12:00", false, true), ("12:00", true, false))
+  play(() => {
+    admin = signed_in("admin")
+    admin.send(Server.people.invite("dee", "dee@example.com", :member))
+    clear(admin, "dee", :green)
+    dees = volunteer_named(admin, "dee").id
+    sign_up(admin, 2, "Afternoon", :onward, dees)
+    if is_removed { remove_shift(admin, 2, "Afternoon") }
+    wait_until(2, now)
+    if is_refused {
+      expect admin.send(Server.people.withdraw(dees)) fails e and e.kind is :invalid
+      expect whole_rota(admin) == ["2 Afternoon: dee", "9 Afternoon: dee"]
+    } else {
+      admin.send(Server.people.withdraw(dees))
+      expect whole_rota(admin).is_empty()
+    }
   })
 }

@@ -94,6 +94,16 @@ pub fn State.begun(self, now: Moment) -> Begun {
 
 pub fn State.places_of(self, person_id: Str) -> Places { @sign_ups.get(person_id) else Places {} }
 
+// Whether a change hasn't left someone with no clearance on a shift that's still to begin.
+fn keeps_places_cleared(before: State, after: State, id: Str, now: Moment) -> Bool {
+  begun = before.begun(now)
+  not after.is_coming_uncleared(id, begun) or before.is_coming_uncleared(id, begun)
+}
+
+fn State.is_coming_uncleared(self, id: Str, begun: Begun) -> Bool {
+  @clearance_of(id).latest() is none and @places_of(id).has_any_ahead(begun)
+}
+
 pub const database = saved_state.Database<State>.new()
 
 // Users sign in with an email address that they've shown is theirs. Their session is in a cookie.
@@ -183,6 +193,26 @@ pub State is saved_state.Stored {
 
     kept_settled = tx.keeps_rule("a shift that has begun keeps its sign-ups", all_settled)
     proved require kept_settled
+
+    only_cleared_sign_up = sign_ups.all_changes(before.sign_ups, (id, _, _) => {
+      keeps_places_cleared(before, after, id, tx.now)
+    })
+
+    kept_rota = tx.keeps_rule("only someone cleared is signed up", only_cleared_sign_up)
+    proved require kept_rota
+
+    places_go_too = clearances.all_changes(before.clearances, (id, _, _) => {
+      keeps_places_cleared(before, after, id, tx.now)
+    })
+
+    kept_cancelled = tx.keeps_rule("losing all clearance cancels sign-ups", places_go_too)
+    proved require kept_cancelled
+
+    names_stay =
+      names.all_changes(before.names, (id, _, name) => { name is not none or not sign_ups.has(id) })
+
+    kept_names = tx.keeps_rule("someone on the rota keeps their name", names_stay)
+    proved require kept_names
 
     // The one exception is finding its dog in the kennel.
     only_own_outings = outings.all_changes(before.outings, (_, previous, changed) => {

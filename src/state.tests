@@ -443,3 +443,19 @@ test "a shift that has begun keeps its sign-ups" {
   expect broken_in(with_regular(), "sam", db => drop_out(edit db, "bo", shift_id, day)) == broken
   expect broken_in(with_regular(), "sam", db => db.sign_ups.remove("bo")) == rule
 }
+
+test "only someone cleared has a place on a shift that hasn't begun" {
+  expect broken_by(each("new", "sam"), db => sign_up(edit db, "new", "4-evening", 0))
+    == "only someone cleared is signed up"
+  expect broken_in(with_regular(), "sam", db => clear(edit db, "bo", none))
+    == "losing all clearance cancels sign-ups"
+  expect broken_in(with_regular(), "sam", db => {
+    clear(edit db, "bo", none)
+    db.sign_ups.put("bo", db.places_of("bo").settled(db.begun(noon)))
+  }) is none
+}
+
+test "someone on the rota keeps their name" {
+  expect broken_in(with_regular(), "sam", db => db.names.remove("bo"))
+    == "someone on the rota keeps their name"
+}

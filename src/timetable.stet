@@ -1,9 +1,12 @@
 // Where staff set each weekday's shifts. A change counts from tomorrow.
 import calls { Edit, Seen }
 import time { Date, TimeOfDay }
-import server/backend { Now, Staff, Tx }
+import server/backend { Now, Staff, Tx, User }
 import ../share/shifts { Hours, ShiftName, minute_of, most_shifts, on_the_clock }
+import ./access
+import ./account { name_of }
 import ./calendar { days_after }
+import ./places { Places, Run }
 import ./shift { DayPlan, Shift, Weekday, day_after }
 import ./state { State }
 
@@ -12,18 +15,29 @@ pub type ClockTime = TimeOfDay where it.second == 0 and it.ms == 0, "Enter hours
 // What staff can edit. A time field has no 24:00, so an `end` of 0:00 is the end of the day.
 pub data Details { name: ShiftName, start: ClockTime, end: ClockTime }
 
-pub data Listed { key id: Text, weekday: Weekday, hours: Hours, details: Details }
+// `signed_up` names everyone who would lose a place if the shift were removed.
+pub data Listed {
+  key id: Text,
+  weekday: Weekday,
+  hours: Hours,
+  details: Details,
+  signed_up: List<Text>,
+}
 
 // The shifts as they'll be from `since` on, in the week's order.
 pub data Timetable { since: Date, shifts: List<Listed> }
 
-export query current(_: Staff, db: State, now: Now) -> Timetable {
+export query current(staff: Staff, db: State, now: Now) -> Timetable {
+  since = days_after(db.clock(now).date, 1)
+  team = access.places_from(db, access.viewer(db, User.of_staff(staff)), since)
   var shifts = List<Listed>()
   for weekday in 1..=7 {
-    for shift in db.plans_of(weekday).latest().shifts { shifts.push(Listed(weekday, shift)) }
+    for shift in db.plans_of(weekday).latest().shifts {
+      shifts.push(Listed(db, weekday, shift, losing_places(team, shift.id, weekday, since)))
+    }
   }
 
-  Timetable { since: days_after(db.clock(now).date, 1), shifts }
+  Timetable { since, shifts }
 }
 
 export mutation add(
@@ -46,15 +60,34 @@ export mutation update(
   id: Text,
   change: Edit<Details>,
 ) -> Details {
-  details = change.over(Listed(weekday, find(db, weekday, id)).details)
+  details = change.over(Details(find(db, weekday, id)))
   save(edit db, tx, weekday, all_but(db, weekday, id) + [details.to_shift(id)])
   details
 }
 
-export mutation remove(_: Staff, edit db: State, edit tx: Tx, seen: Seen<Listed>) {
+// If someone has signed up since the staff were told whose places would go, they're asked again.
+export mutation remove(staff: Staff, edit db: State, edit tx: Tx, seen: Seen<Listed>) {
   Listed { id, weekday, .. } = seen.value
-  seen.check_unchanged(Listed(weekday, find(db, weekday, id)))
+  today = db.clock(tx.now).date
+  since = days_after(today, 1)
+  team = access.places_from(db, access.viewer(db, User.of_staff(staff)), since)
+  people = losing_places(team, id, weekday, since)
+  seen.check_unchanged(Listed(db, weekday, find(db, weekday, id), people))
+
+  cancelled = Run { shift_id: id, from: Int(today.day_number()) + 1, until: none }
+  for person in people {
+    db.sign_ups.put(person, db.places_of(person).dropping(cancelled))
+  }
+
   save(edit db, tx, weekday, all_but(db, weekday, id))
+}
+
+// The ids of those who have a place on this shift from `since` on.
+fn losing_places(team: [(Text, Places)], id: Str, weekday: Weekday, since: Date) -> List<Text> {
+  next = days_after(since, (weekday - since.weekday()).floor_mod(7)).day_number()
+  team
+    .filter(((_, places)) => places.since(next).runs.any(run => run.shift_id == id))
+    .map(((person, _)) => copy person)
 }
 
 fn find(db: State, weekday: Weekday, id: Str) -> Shift {
@@ -88,10 +121,14 @@ fn arrange(take shifts: List<Shift>) -> DayPlan {
   DayPlan { shifts }
 }
 
-fn Listed.new(weekday: Weekday, shift: Shift) -> Listed {
-  (start, end) = (on_the_clock(shift.hours.from), on_the_clock(shift.hours.to))
-  details = Details { name: shift.name, start, end }
-  Listed { id: shift.id, weekday, hours: shift.hours, details }
+fn Listed.new(db: State, weekday: Weekday, shift: Shift, people: [Text]) -> Listed {
+  signed_up = people.map(person => name_of(db, person)).sorted()
+  Listed { id: shift.id, weekday, hours: shift.hours, details: Details(shift), signed_up }
+}
+
+fn Details.new(shift: Shift) -> Details {
+  Hours { from, to } = shift.hours
+  Details { name: shift.name, start: on_the_clock(from), end: on_the_clock(to) }
 }
 
 fn Details.to_shift(self, id: Str) -> Shift {

@@ -79,7 +79,7 @@ view PersonRow(person: Person, is_admin: Bool) {
 fn withdraw(id: Text, name: Text) {
   if await dialog.confirm(
     "Delete {name}'s invitation?",
-    detail: "Their clearance, and any notes about them, are deleted too.",
+    detail: "Their clearance, their places on the rota and any notes about them are deleted too.",
     accept: "Delete",
     is_destructive: true,
   ) {

@@ -122,9 +122,15 @@ view EditShiftDialog(shift: Listed, on.close) {
 }
 
 fn confirm_removal(shift: Listed) -> Bool {
+  places = if shift.signed_up.is_empty() {
+    "Nobody has signed up for it after today."
+  } else {
+    "This cancels the places of {locale.list(shift.signed_up)}, from tomorrow on."
+  }
+
   await dialog.confirm(
     "Remove {title_of(shift)}?",
-    detail: "From tomorrow, it leaves the report too. That can't be undone.",
+    detail: "{places} Tomorrow it leaves the report too. That can't be undone.",
     accept: "Remove",
     is_destructive: true,
   )
