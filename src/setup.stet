@@ -21,12 +21,18 @@ export query current(_: Staff, db: State) -> Setup {
 
 export query time_zones(_: Staff) -> List<Text> { tzdata.names() }
 
-export mutation set_time_zone(_: Staff, edit db: State, name: Text) {
+export mutation set_time_zone(_: Staff, edit db: State, edit tx: Tx, name: Text) {
   if tzdata.load(name) is none {
     fail calls.invalid("Choose a time zone from the list.", field: "name")
   }
 
-  db.time_zone = name
+  move_clock(edit db, tx.now, name)
+}
+
+// If this puts the clock back, the shifts that have begun stay closed.
+fn move_clock(edit db: State, now: Moment, zone_name: Str) {
+  if not db.is_brand_new() { db.clock_reached = db.clock(now) }
+  db.time_zone = zone_name
 }
 
 // The sample's outings go through the same checks as real ones. If no time zone has been chosen,
@@ -37,7 +43,7 @@ export mutation load_sample(_: Staff, edit db: State, edit tx: Tx, device_zone: 
   }
 
   if db.time_zone is none and device_zone is some(name) and tzdata.load(name) is not none {
-    db.time_zone = name
+    move_clock(edit db, tx.now, name)
   }
 
   calendar = db.calendar(tx.now)

@@ -8,6 +8,7 @@ import ./main { play }
 import ./coverage { slot_named }
 import ./people
 import ./rota { march_date, session_of, whole_rota }
+import ./setup
 import ./timetable { edit_shift, listed, remove_shift, shift_of }
 import ./volunteers { clear, volunteer_named }
 import ./walks
@@ -229,6 +230,62 @@ test "an invitation is only withdrawn if none of that person's shifts has begun"
     } else {
       admin.send(Server.people.withdraw(dees))
       expect whole_rota(admin).is_empty()
+    }
+  })
+}
+
+// ## When the clock goes back
+
+test "a new time zone doesn't reopen a shift, or let its hours be changed" with scenarios {
+  play(() => {
+    Shelter { admin, ann, bo, .. } = Shelter()
+    sign_up(ann, 2, "Morning", :onward)
+    wait_until(2, "00:30")
+
+    // It's then Monday evening in New York, and then Monday afternoon in Honolulu.
+    for zone_name in ["America/New_York", "Pacific/Honolulu"] {
+      admin.send(Server.setup.set_time_zone(zone_name))
+      expect drop_out(admin, 2, "Morning", whom: volunteer_named(admin, "ann").id) fails e
+        and e.message == "That shift has already begun."
+      expect sign_up(bo, 2, "Morning") fails e and e.message == "That shift has already begun."
+    }
+
+    sign_up(bo, 2, "Afternoon")
+    expect admin.send(Server.timetable.current()).since == march_date(3)
+    edit_shift(admin, listed(admin, 2, "Morning"), shift_of("Early", "07:00", "08:00"))
+    expect whole_rota(admin) == ["2 Morning: ann", "2 Afternoon: bo", "9 Early: ann"]
+    remove_shift(admin, 2, "Early")
+    clear(admin, "ann", none)
+    admin.send(Server.setup.set_time_zone("UTC"))
+    expect whole_rota(admin) == ["2 Morning: ann", "2 Afternoon: bo"]
+    expect session_of(admin, 2, "Morning").hours.to == 720
+  })
+}
+
+test "a brand-new shelter's first zone closes nothing that's still to come there" with scenarios {
+  play(() => {
+    admin = signed_in("admin")
+    wait_until(2, "01:00")
+    admin.send(Server.setup.set_time_zone("Pacific/Honolulu"))
+    expect not session_of(admin, 1, "Evening").has_begun
+    expect admin.send(Server.timetable.current()).since == march_date(2)
+  })
+}
+
+test "a shift stays closed in the hour that comes twice" with scenarios {
+  play(() => {
+    // On April 4, Sydney's clocks go from 3:00 back to 2:00, at 16:00 UTC on the 3rd.
+    wait_until(30, "09:00")
+    Shelter { admin, ann, .. } = Shelter()
+    admin.send(Server.setup.set_time_zone("Australia/Sydney"))
+    edit_shift(admin, listed(admin, 7, "Morning"), shift_of("Night", "02:30", "04:00"))
+    (night, sunday) = (listed(admin, 7, "Night").id, Date.of(2027, 4, 4) else never)
+    wait(sunday.start_of_day() - 511m - Clock.now())
+    ann.send(Server.sign_ups.add(night, sunday, :once, none))
+    for later in [1m, 30m, 29m] {
+      wait(later)
+      expect ann.send(Server.sign_ups.drop(night, sunday, :once, none)) fails e
+        and e.message == "That shift has already begun."
     }
   })
 }

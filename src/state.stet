@@ -52,6 +52,7 @@ pub type State {
   pub timetable: store.Table<Int, History<DayPlan>> = store.Table(),  // by weekday
   pub sign_ups: store.Table<Text, Places> = store.Table(),  // by user id
   pub time_zone: Text? = none,
+  pub clock_reached: ClockFace? = none,  // How far it had got when the zone was last changed.
 }
 
 pub State is store.Tables
@@ -70,8 +71,16 @@ pub fn State.has_outings(self, person_id: Str) -> Bool {
 
 pub fn State.calendar(self, now: Moment) -> Calendar { Calendar(@time_zone, now) }
 
-// How far the shelter's clock has got. Every shift that starts by then has begun.
-pub fn State.clock(self, now: Moment) -> ClockFace { @calendar(now).furthest() }
+// How far the shelter's clock has got, in any zone. Every shift that starts by then has begun.
+pub fn State.clock(self, now: Moment) -> ClockFace {
+  in_this_zone = @calendar(now).furthest()
+  if @clock_reached is some(reached) { max(reached, in_this_zone) } else { in_this_zone }
+}
+
+// Until a shelter has a zone, a dog or a sign-up, UTC is only a stand-in for its clock.
+pub fn State.is_brand_new(self) -> Bool {
+  @time_zone is none and @dogs.size() == 0 and @sign_ups.size() == 0
+}
 
 pub fn State.plans_of(self, weekday: Int) -> History<DayPlan> {
   @timetable.get(weekday) else History { first: usual_plan(weekday) }
@@ -125,7 +134,18 @@ pub State is saved_state.Stored {
   // This runs after every change, whichever mutation, job or sign-up made it. If a rule is broken,
   // nothing is saved.
   fn rules(before: State, after: State, edit tx: saved_state.Tx) {
-    State { names, clearances, notes, dogs, outings, timetable, sign_ups, time_zone } = after
+    State {
+      names,
+      clearances,
+      notes,
+      dogs,
+      outings,
+      timetable,
+      sign_ups,
+      time_zone,
+      clock_reached,
+    } = after
+
     (is_staff, minute) = (tx.role >= Role.staff.rank(), to_minute(tx.now))
 
     only_own_name = names.all_changes(before.names, (member_id, _, _) => member_id == tx.user_id)
@@ -167,6 +187,12 @@ pub State is saved_state.Stored {
     may_set_zone = is_staff or time_zone == before.time_zone
     kept_zone = tx.keeps_rule("only staff change the time zone", may_set_zone)
     proved require kept_zone
+
+    same_clock = clock_reached == before.clock_reached
+      and (time_zone == before.time_zone or before.is_brand_new())
+    goes_forward = same_clock or (is_staff and clock_reached == before.clock(tx.now))
+    kept_clock = tx.keeps_rule("a new time zone reopens no shift", goes_forward)
+    proved require kept_clock
 
     only_staff_plan = timetable.all_changes(before.timetable, (_, _, _) => is_staff)
     kept_timetable = tx.keeps_rule("only staff change the timetable", only_staff_plan)

@@ -143,7 +143,11 @@ test "only staff write or delete a note" {
 }
 
 test "only staff change the time zone" {
-  expect broken_by("sam", db => db.time_zone = "Asia/Tokyo") is none
+  expect broken_by("sam", db => {
+    db.clock_reached = db.clock(noon)
+    db.time_zone = "Asia/Tokyo"
+  }) is none
+
   expect broken_by("ann", db => db.time_zone = "Asia/Tokyo") == "only staff change the time zone"
 }
 
@@ -458,4 +462,13 @@ test "only someone cleared has a place on a shift that hasn't begun" {
 test "someone on the rota keeps their name" {
   expect broken_in(with_regular(), "sam", db => db.names.remove("bo"))
     == "someone on the rota keeps their name"
+}
+
+test "a new time zone reopens no shift" {
+  rule = "a new time zone reopens no shift"
+  expect broken_in(State {}, "sam", db => db.time_zone = "America/Lima") is none
+  expect broken_by("sam", db => db.time_zone = "America/Lima") == rule
+  var moved = shelter()
+  moved.clock_reached = moved.clock(noon)
+  expect broken_in(moved, "sam", db => db.clock_reached = none) == rule
 }
