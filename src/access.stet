@@ -61,6 +61,11 @@ pub fn stays(db: State, _: Viewer, since: Moment) -> List<Stay> {
     .map(((id, dog)) => stay_of(db, id, dog))
 }
 
+// The dogs who are in the shelter now, by id.
+pub fn dogs_here(db: State, _: Viewer) -> List<(Text, Dog)> {
+  db.dogs.all().to_list().filter(((_, dog)) => dog.left_at is none)
+}
+
 // Anyone may see the dog that they have out, even if they've since lost their clearance.
 pub fn dog_out_with(db: State, user: User) -> Stay? {
   open = db.outings.all_with_key(it => it.open_with, user.id).values()

@@ -1,12 +1,14 @@
-// The shifts of today and the next 13 days, and who's coming to each.
+// The shifts of today and the next 13 days, who's coming to each, and which dogs none of them
+// could walk.
 import time { Date }
 import server/backend { Now, User }
-import ../share/levels { Level }
+import ../share/levels { covers, Level }
 import ../share/shifts { Hours }
 import ./access { Viewer }
 import ./account { name_of }
 import ./calendar { days_after }
-import ./places { Places }
+import ./dog { Handling }
+import ./places { Begun, Places }
 import ./shift { Shift }
 import ./sign_ups { days_ahead }
 import ./state { State }
@@ -17,7 +19,10 @@ pub data Place { is_coming: Bool, is_weekly: Bool }
 // `clearance` is the one that they have now.
 pub data Attendee { key id: Text, name: Text, clearance: Level?, is_weekly: Bool }
 
-pub data ForStaff { coming: List<Attendee> }
+pub data DifficultDog { key id: Text, name: Text, level: Level }
+
+// `uncovered` has the dogs that nobody who's coming is cleared for, until the shift begins.
+pub data ForStaff { coming: List<Attendee>, uncovered: List<DifficultDog> }
 
 // One shift on one date. Its last date is the day that it's removed.
 pub data Session {
@@ -29,6 +34,7 @@ pub data Session {
   is_last: Bool,
   head_count: Int,
   mine: Place,
+  needs_you: Bool,
   for_staff: ForStaff?,
 }
 
@@ -36,27 +42,31 @@ pub data RotaDay { key date: Date, sessions: List<Session> }
 
 export query days(user: User, db: State, now: Now) -> List<RotaDay> {
   viewer = access.viewer(db, user)
-  (today, begun) = (db.calendar(now).today(), db.begun(now))
-  dates = today.through(days_after(today, days_ahead - 1))
-  team = access.places_from(db, viewer, today)
-  dates.map(date => RotaDay {
+  today = db.calendar(now).today()
+  outlook = Outlook {
+    begun: db.begun(now),
+    team: access.places_from(db, viewer, today),
+    dogs: difficult_dogs(db, viewer),
+  }
+
+  today.through(days_after(today, days_ahead - 1)).map(date => RotaDay {
     date,
-    sessions: db.shifts_on(date).map(shift => {
-      session(db, viewer, team, shift, date, begun.has(shift.id, date.day_number()))
-    }),
+    sessions: db.shifts_on(date).map(shift => session(db, viewer, outlook, shift, date)),
   })
 }
 
-fn session(
-  db: State,
-  viewer: Viewer,
-  team: [(Text, Places)],
-  shift: Shift,
-  date: Date,
-  has_begun: Bool,
-) -> Session {
-  coming = attendees(db, team, shift.id, date)
-  is_weekly = team.any(((id, places)) => id == viewer.id and places.is_weekly(shift.id))
+// How things stand now.
+data Outlook { begun: Begun, team: List<(Text, Places)>, dogs: List<DifficultDog> }
+
+fn session(db: State, viewer: Viewer, outlook: Outlook, shift: Shift, date: Date) -> Session {
+  has_begun = outlook.begun.has(shift.id, date.day_number())
+  coming = attendees(db, outlook.team, shift.id, date)
+  uncovered = outlook.dogs.filter(dog => {
+    not has_begun and not coming.any(person => covers(person.clearance, dog.level))
+  })
+
+  clearance = db.clearance_of(viewer.id).latest()
+  is_weekly = outlook.team.any(((id, places)) => id == viewer.id and places.is_weekly(shift.id))
   Session {
     shift_id: shift.id,
     date,
@@ -66,8 +76,19 @@ fn session(
     is_last: not db.goes_on(shift.id, date),
     head_count: coming.size,
     mine: Place { is_coming: coming.any(person => person.id == viewer.id), is_weekly },
-    for_staff: access.only_for_staff(viewer, ForStaff { coming }),
+    needs_you: uncovered.any(dog => covers(clearance, dog.level)),
+    for_staff: access.only_for_staff(viewer, ForStaff { coming, uncovered }),
   }
+}
+
+// The Amber and Red dogs who are in the shelter and aren't resting, hardest first.
+fn difficult_dogs(db: State, viewer: Viewer) -> List<DifficultDog> {
+  found = access.dogs_here(db, viewer).filter_map(((id, dog)) => {
+    Handling { level, is_resting } = dog.handling.latest()
+    if is_resting or level is :green { none } else { DifficultDog { id, name: dog.name, level } }
+  })
+
+  found.sorted_by(dog => (-dog.level.rank, dog.name[..]))
 }
 
 fn attendees(db: State, team: [(Text, Places)], shift_id: Str, date: Date) -> List<Attendee> {
