@@ -70,7 +70,7 @@ del { color: var(--muted-foreground) }
   .figure-title { display: none }
 }
 
-/* On a tablet, the staff's six links only fit beside the name without their icons. */
+/* On a tablet, the staff's seven links only fit beside the name without their icons. */
 @media (48rem <= width < 60rem) {
   .shell > header nav svg { display: none }
 }

@@ -1,13 +1,16 @@
 import calls { Seen }
-import server/scenarios { TestClient }
+import test_tabs { BrowserTab, css }
+import server/scenarios { TestClient, wait }
 import server/two_worlds
+import ./account { joined }
 import ./cast { Shelter, wait_until }
 import ./corrections { march }
 import ./dogs { profile_of, set_handling }
 import ./main { play }
 import ./notes
+import ./people
 import ./sign_ups { drop_out, sign_up }
-import ./timetable { listed }
+import ./timetable { listed, remove_shift }
 import ./volunteers { clear, cleared, volunteer_named }
 import ./walks
 
@@ -110,5 +113,116 @@ test "a note changes nothing that a volunteer is sent about the rota" with scena
     clear(admin, "ann", :amber)
     expect who_is_needed([ann, bo, cy]) == [false, false, true]
     set_handling(admin, rex, :red, is_resting: true)
+  })
+}
+
+// ## The screen
+
+// These parts of the row for the Afternoon of March 2.
+fn afternoon(tab: BrowserTab, parts: Str) -> List<Text> {
+  tab.texts(css("[aria-label='Afternoon, Tue, Mar 2'] :is({parts})"))
+}
+
+test "a volunteer signs up and drops out on the page, and sees no other name"
+    with scenarios, test_tabs {
+  play(() => {
+    Shelter { admin, ann, bo, .. } = Shelter()
+    sign_up(bo, 2, "Afternoon")
+    tab = ann.open_tab("/")
+    tab.click("Rota")
+    expect tab.texts(css("h1")) == ["Today's Afternoon shift needs you"]
+    expect tab.count(css(".day")) == 14 and tab.texts(css(".begun b")) == ["Morning"]
+    expect afternoon(tab, ".badge, .facts") == ["Needs you", "noon to 4:00 PM · 1 coming"]
+    expect tab.count(css(".level, .begun button")) == 0
+
+    tab.click("Sign up: Afternoon, Tue, Mar 2")
+    tab.click("Just this date")
+    expect afternoon(tab, ".badge, .facts") == ["You're on", "noon to 4:00 PM · 2 coming"]
+    tab.click("Change: Afternoon, Tue, Mar 2")
+    tab.click("Every week from this date")
+    expect afternoon(tab, ".badge") == ["You're on, weekly"]
+    expect tab.is_visible("You're on 2 shifts ahead. The next is Afternoon, Tue, Mar 2.")
+
+    tab.click("Change: Afternoon, Tue, Mar 2")
+    tab.click("Drop this date")
+    expect whole_rota(admin) == ["2 Afternoon: bo", "9 Afternoon: ann"]
+    tab.click("Sign up: Afternoon, Tue, Mar 2")
+    tab.click("Drop this and all later dates")
+    expect whole_rota(admin) == ["2 Afternoon: bo"]
+    expect bo.open_tab("/rota").texts(css("h1")) == ["Choose the shifts that suit you"]
+  })
+}
+
+test "staff sign someone up and take them off, and see who's coming" with scenarios, test_tabs {
+  play(() => {
+    Shelter { admin, bo, .. } = Shelter()
+    sign_up(bo, 2, "Afternoon")
+    admin.send(Server.people.set_disabled(volunteer_named(admin, "cy").id, true))
+    tab = admin.open_tab("/rota")
+    expect afternoon(tab, ".level") == ["bo", "Rex", "Fern"]
+    expect tab.count(css(".coming .level-green")) == 1
+
+    tab.click("Change: Afternoon, Tue, Mar 2")
+    tab.type("Sign someone up", "e")
+    expect tab.texts(css("[role=option]")) == ["ann (Red)", "bo (Green)"]
+    tab.click("ann (Red)")
+    tab.type("How often", "onward")
+    tab.click("Sign up")
+    tab.click("Change: bo")
+    tab.click("Drop this date")
+    tab.click("Done")
+    expect afternoon(tab, ".level") == ["ann"]
+    expect whole_rota(admin) == ["2 Afternoon: ann", "9 Afternoon: ann"]
+  })
+}
+
+test "the staff's headline names the next shift with an uncovered dog, and is live"
+    with scenarios, test_tabs {
+  play(() => {
+    Shelter { admin, ann, rex, .. } = Shelter()
+    wait_until(1, "11:58")
+    tab = admin.open_tab("/rota")
+    expect tab.texts(css("h1, h1 + p")) == [
+      "Today's Afternoon shift has nobody cleared for Rex or Fern",
+      "On 41 of the next 41 shifts, nobody who has signed up could walk one of the Amber or Red dogs.",
+    ]
+    wait(3m)
+    expect tab.texts(css("h1")) == ["Today's Evening shift has nobody cleared for Rex or Fern"]
+
+    clear(admin, "ann", :amber)
+    sign_up(ann, 1, "Evening")
+    wait(5s)
+    expect tab.texts(css("h1")) == ["Today's Evening shift has nobody cleared for Rex"]
+    set_handling(admin, rex, :red, is_resting: true)
+    wait(5s)
+    expect tab.texts(css("h1")) == ["The Morning shift on Tue, Mar 2 has nobody cleared for Fern"]
+    for day in 2..=8 {
+      for name in ["Morning", "Afternoon", "Evening"] { sign_up(ann, day, name, :onward) }
+    }
+
+    wait(5s)
+    expect tab.texts(css("h1")) == ["All the shifts ahead are covered"]
+  })
+}
+
+test "a newcomer sees nothing of the rota, and an empty one says so" with scenarios, test_tabs {
+  play(() => {
+    Shelter { admin, ann, .. } = Shelter()
+    newcomer = joined("dee").open_tab("/")
+    expect not newcomer.is_visible("Rota")
+    newcomer.visit("/rota")
+    expect newcomer.texts(css("h1")) == ["The coordinator hasn't cleared you to walk dogs."]
+    newcomer.close()
+
+    for weekday in 1..=7 {
+      for name in ["Morning", "Afternoon", "Evening"] { remove_shift(admin, weekday, name) }
+    }
+
+    wait_until(2, "09:00")
+    for user in [admin, ann] {
+      tab = user.open_tab("/rota")
+      expect tab.texts(css("h1")) == ["There are no shifts ahead"]
+      expect tab.texts(css(".day p")) == List.filled(14, Text("No shifts"))
+    }
   })
 }

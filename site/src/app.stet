@@ -11,6 +11,7 @@ import ./log_screen
 import ./outing_screen
 import ./people_screen
 import ./reset_screens
+import ./rota_screen
 import ./setup_screen
 import ./shifts_screen
 import ./sign_in { SignInForm }

@@ -48,6 +48,9 @@ pub view Shell(children: view()) in Layout {
       <nav>
         <a href="/walk" aria-current={current("walk")}><Icon name={icons.footprints}/>"Walk"</a>
         if @me.may_see_dogs {
+          <a href="/rota" aria-current={current("rota")}>
+            <Icon name={icons.calendar_days}/>"Rota"
+          </a>
           <a href="/week" aria-current={current("week")}><Icon name={icons.newspaper}/>"Week"</a>
           <a href="/log" aria-current={current("log")}><Icon name={icons.notebook_pen}/>"Log"</a>
         }

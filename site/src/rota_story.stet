@@ -1,0 +1,48 @@
+// The words at the top of the rota.
+import locale
+import time { Date }
+import ../../src/rota { DifficultDog, RotaDay, Session }
+import ./times
+
+fn ahead(days: [RotaDay]) -> List<Session> {
+  days.flat_map(day => day.sessions.filter(session => not session.has_begun))
+}
+
+pub fn uncovered(session: Session) -> List<DifficultDog> { session.for_staff?.uncovered else [] }
+
+pub fn staff_headline(days: [RotaDay]) -> Text {
+  sessions = ahead(days)
+  if sessions.is_empty() { return "There are no shifts ahead" }
+  next = sessions.first_where(it => not uncovered(it).is_empty())
+    else return "All the shifts ahead are covered"
+  names = uncovered(next).map(dog => copy dog.name)
+  dogs = if names.size <= 3 { locale.list(names, :disjunction) } else { "{names.size} dogs" }
+  "{subject(next, days[0].date)} has nobody cleared for {dogs}"
+}
+
+pub fn staff_standfirst(days: [RotaDay]) -> Text {
+  sessions = ahead(days)
+  gaps = sessions.count(it => not uncovered(it).is_empty())
+  if gaps == 0 { return "No Amber or Red dog is left without someone who's cleared for it." }
+  total = sessions.size.with_noun("shift", "shifts")
+  "On {gaps} of the next {total}, nobody who has signed up could walk one of the Amber or Red dogs."
+}
+
+pub fn volunteer_headline(days: [RotaDay]) -> Text {
+  sessions = ahead(days)
+  if sessions.is_empty() { return "There are no shifts ahead" }
+  next = sessions.first_where(it => it.needs_you) else return "Choose the shifts that suit you"
+  "{subject(next, days[0].date)} needs you"
+}
+
+pub fn volunteer_standfirst(days: [RotaDay]) -> Text {
+  mine = ahead(days).filter(it => it.mine.is_coming)
+  next = mine.first() else return "You haven't signed up for a shift that's still to come here."
+  count = mine.size.with_noun("shift", "shifts")
+  "You're on {count} ahead. The next is {next.name}, {times.day(next.date)}."
+}
+
+fn subject(session: Session, today: Date) -> Text {
+  if session.date == today { return "Today's {session.name} shift" }
+  "The {session.name} shift on {times.day(session.date)}"
+}

@@ -1,0 +1,123 @@
+// How people sign up for a shift and drop out, and how staff do that for them.
+import text_search
+import widgets/combobox { Option, SearchableSelect }
+import widgets/dialog
+import widgets/menus { Menu, MenuItem }
+import ../../src/people
+import ../../src/rota { Attendee, Place, Session }
+import ../../src/sign_ups { Reach }
+import ../../src/volunteers
+import ./badges { ClearanceBadge }
+import ./times
+
+pub fn title_of(session: Session) -> Text { "{session.name}, {times.day(session.date)}" }
+
+// With no `person_id`, the place is the user's own.
+pub view PlaceMenu(session: Session, place: Place, about: Text, person_id: Text? = none) {
+  live verb: Text = if place.is_coming { "Change" } else { "Sign up" }
+
+  fn add(reach: Reach) {
+    await Server.sign_ups.add(session.shift_id, session.date, reach, person_id)
+  }
+
+  fn drop(reach: Reach) {
+    await Server.sign_ups.drop(session.shift_id, session.date, reach, person_id)
+  }
+
+  <Menu aria-label="{@verb}: {about}">
+    view label() { {@verb} }
+    if place.is_coming {
+      <MenuItem on.click={await drop(:once)}>"Drop this date"</MenuItem>
+    } else {
+      <MenuItem on.click={await add(:once)}>"Just this date"</MenuItem>
+    }
+    if not session.is_last {
+      if place.is_coming or place.is_weekly {
+        <MenuItem on.click={await drop(:onward)}>"Drop this and all later dates"</MenuItem>
+      }
+      if not (place.is_coming and place.is_weekly) {
+        <MenuItem on.click={await add(:onward)}>"Every week from this date"</MenuItem>
+      }
+    }
+  </Menu>
+}
+
+pub view PeopleButton(session: Session, coming: List<Attendee>) {
+  var is_open = false
+
+  <button aria-label="Change: {title_of(session)}" on.click={@is_open = true}>"Change"</button>
+  if @is_open {
+    <dialog.Dialog aria-label="Who's coming" on.close={@is_open = false}>
+      <div class="stack">
+        <hgroup><h2>{title_of(session)}</h2><p>{times.hours(session.hours)}</p></hgroup>
+        if coming.is_empty() { <p class="muted">"Nobody has signed up."</p> }
+        <ul class="list">
+          for person in coming { <AttendeeRow session={session} person={person}/> }
+        </ul>
+        <AddSomeone session={session} on.close={@is_open = false}/>
+      </div>
+    </dialog.Dialog>
+  }
+}
+
+view AttendeeRow(session: Session, person: Attendee) {
+  place = Place { is_coming: true, is_weekly: person.is_weekly }
+
+  <li>
+    <div>
+      {person.name}
+      if person.is_weekly { <small>"Every week"</small> }
+    </div>
+    <ClearanceBadge clearance={person.clearance}/>
+    <PlaceMenu session={session} place={place} about={person.name} person_id={person.id}/>
+  </li>
+}
+
+view AddSomeone(session: Session, on.close) {
+  var search = ""
+  live team = Server.volunteers.list()
+  live accounts = Server.people.list()
+  live options =
+    choices(@team else [], @accounts else []).filter(it => text_search.contains(it.label, @search))
+
+  fn add(person_id: Text, reach: Reach) {
+    await Server.sign_ups.add(session.shift_id, session.date, reach, person_id)
+  }
+
+  <form
+    on.submit={
+      await add(form)
+      form.reset()
+    }
+  >
+    <label>
+      "Sign someone up"
+      <SearchableSelect
+        name="person_id"
+        options={@options}
+        on.search={@search = value}
+        placeholder="Type a name"
+        required
+      />
+    </label>
+    <label>
+      "How often"
+      <select name="reach">
+        <option value="once">"Just this date"</option>
+        if not session.is_last { <option value="onward">"Every week from this date"</option> }
+      </select>
+    </label>
+    <footer>
+      <button type="button" on.click={on.close()}>"Done"</button>
+      <button class="primary">"Sign up"</button>
+    </footer>
+  </form>
+}
+
+// Everyone who has a clearance, and isn't disabled.
+fn choices(team: [volunteers.Volunteer], accounts: [people.Person]) -> List<Option> {
+  team.sorted_by(person => person.name[..]).filter_map(person => {
+    if accounts.any(it => it.id == person.id and it.is_disabled) { return none }
+    Option { value: person.id, label: "{person.name} ({(try person.clearance).label})" }
+  })
+}
