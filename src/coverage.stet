@@ -6,11 +6,15 @@ import ../share/shifts { Hours }
 import ./access
 import ./account { name_of }
 import ./calendar { Calendar }
+import ./places { Places }
 import ./shift { Weekday, plan_on }
 import ./state { State }
 import ./stay { Stay, Walk }
 
 const weeks = 4
+
+// How long before a shift someone on its rota may take a dog out, and count as one of its walkers.
+const head_start = 1h
 
 // `clearance` is the one that they had then.
 pub data Walker { key id: Text, name: Text, clearance: Level? }
@@ -24,6 +28,10 @@ pub data Sitting {
   has_difficult_dogs: Bool,
   walkers: List<Walker>,
   stranded: List<StrandedDog>,
+
+  // Those on its rota who aren't among its walkers, with their clearances at its start.
+  absent: List<Walker>,
+  was_qualified_absent: Bool,  // Whether one of them was cleared for a stranded dog.
 }
 
 // A shift that comes round each week, such as Tuesday evening, with today's name and hours, and its
@@ -34,13 +42,15 @@ pub data Slot { key id: Text, weekday: Weekday, name: Text, hours: Hours, sittin
 export query slots(staff: Staff, db: State, now: Now) -> List<Slot> {
   calendar = db.calendar(now)
   days = calendar.days_ago(7 * weeks).through(calendar.today())
-  stays = access.stays(db, access.viewer(db, User.of_staff(staff)), calendar.start_of(days[0]))
+  viewer = access.viewer(db, User.of_staff(staff))
+  stays = access.stays(db, viewer, calendar.start_of(days[0]))
+  team = access.places_from(db, viewer, days[0])
   var found = List<Slot>()
   for weekday in 1..=7 {
     dates = days.filter(day => day.weekday() == weekday)
     for shift in plan_on(db.plans_of(weekday), calendar.today()).shifts {
-      finished =
-        dates.filter_map(date => period_of(db, calendar, shift.id, date)).filter(it => it.to <= now)
+      periods = dates.filter_map(date => period_of(db, calendar, team, shift.id, date))
+      finished = periods.filter(period => period.to <= now)
       sittings = finished[max(finished.size - weeks, 0)..].map(period => sitting(db, stays, period))
       found.push(Slot { id: shift.id, weekday, name: shift.name, hours: shift.hours, sittings })
     }
@@ -49,14 +59,22 @@ export query slots(staff: Staff, db: State, now: Now) -> List<Slot> {
   found
 }
 
-// When a shift ran on one date.
-data Period { date: Date, hours: Hours, from: Moment, to: Moment }
+// When a shift ran on one date, and the ids of those on its rota.
+data Period { date: Date, hours: Hours, from: Moment, to: Moment, signed_up: List<Text> = [] }
 
 // Returns none if the shift wasn't in that date's timetable, or the clocks skipped all of it.
-fn period_of(db: State, calendar: Calendar, shift_id: Str, date: Date) -> Period? {
+fn period_of(
+  db: State,
+  calendar: Calendar,
+  team: [(Text, Places)],
+  shift_id: Str,
+  date: Date,
+) -> Period? {
   hours = (try db.shifts_on(date).first_where(it => it.id == shift_id)).hours
   (from, to) = (calendar.at_minute(date, hours.from), calendar.at_minute(date, hours.to))
-  if from < to { Period { date, hours, from, to } } else { none }
+  if to <= from { return none }
+  coming = team.filter(((_, places)) => places.has(shift_id, date.day_number()))
+  Period { date, hours, from, to, signed_up: coming.map(((id, _)) => copy id) }
 }
 
 fn sitting(db: State, stays: [Stay], period: Period) -> Sitting {
@@ -73,32 +91,44 @@ fn sitting(db: State, stays: [Stay], period: Period) -> Sitting {
     any stay in stays { dog.id == stay.id and is_stranded(db, stays, stay, period) }
   }
 
-  (date, hours, walkers) = (period.date, period.hours, walkers_in(db, stays, period))
-  var found = Sitting { date, hours, has_difficult_dogs: false, walkers, stranded: [] }
+  walkers = walkers_in(db, stays, period)
+  var has_difficult_dogs = false, stranded = List<StrandedDog>()
   for stay in stays {
     level = difficulty(stay, period) else continue
-    found.has_difficult_dogs = true
+    has_difficult_dogs = true
     if not was_out(stay, period) and not walkers.any(walker => covers(walker.clearance, level)) {
-      found.stranded.push(StrandedDog { id: stay.id, name: stay.dog.name, level })
+      stranded.push(StrandedDog { id: stay.id, name: stay.dog.name, level })
     }
   }
 
-  found
+  absent = absent_from(db, period, walkers)
+  was_qualified_absent = absent.any(one => stranded.any(dog => covers(one.clearance, dog.level)))
+  (date, hours) = (period.date, period.hours)
+  Sitting { date, hours, has_difficult_dogs, walkers, stranded, absent, was_qualified_absent }
 }
 
-// Everyone who took a dog out in this period.
+fn absent_from(db: State, period: Period, walkers: [Walker]) -> List<Walker> {
+  missing = period.signed_up.filter(id => not walkers.any(walker => walker.id == id))
+  absent = missing.map(id => {
+    Walker { id, name: name_of(db, id), clearance: db.clearance_of(id).at(period.from) }
+  })
+
+  absent.sorted_by(person => person.name[..])
+}
+
+// Everyone who took a dog out in this period, or was on its rota and went out a little early.
 fn walkers_in(db: State, stays: [Stay], period: Period) -> List<Walker> {
   // Each has the highest clearance that they took a dog out with.
   claim every walker in result {
     any stay in stays, walk in stay.walks {
-      began_in(walk, period)
+      counts_for(walk, period)
         and walker.id == walk.walker_id
         and walker.clearance == clearance_on(db, walk)
     }
   }
 
   claim every stay in stays, walk in stay.walks {
-    if began_in(walk, period) {
+    if counts_for(walk, period) {
       any walker in result {
         walker.id == walk.walker_id and rank_of(walker.clearance) >= rank_of(clearance_on(db, walk))
       }
@@ -107,9 +137,15 @@ fn walkers_in(db: State, stays: [Stay], period: Period) -> List<Walker> {
 
   once_each(stays.flat_map(stay => stay.walks.filter_map(walk => {
     (id, out_at) = (walk.walker_id, walk.entry.out_at)
-    if not (period.from <= out_at < period.to) { return none }
+    if not (period.from <= out_at < period.to or went_out_early(walk, period)) { return none }
     Walker { id, name: name_of(db, id), clearance: counted_clearance(db, id, out_at) }
   })))
+}
+
+fn went_out_early(walk: Walk, period: Period) -> Bool {
+  period.from - head_start <= walk.entry.out_at < period.from
+    and not walk.entry.is_over_by(period.from)
+    and period.signed_up.has(walk.walker_id)
 }
 
 // The log can't tell whether a change in a walk's first minute came before the walk or after it.
@@ -169,7 +205,7 @@ spec fn is_stranded(db: State, stays: [Stay], stay: Stay, period: Period) -> Boo
   needs_a_handler(stay, period)
     and every walk in stay.walks { not began_in(walk, period) and not ran_into(walk, period) }
     and every other in stays, walk in other.walks {
-      not (began_in(walk, period) and covers(clearance_on(db, walk), last_level(stay, period)))
+      not (counts_for(walk, period) and covers(clearance_on(db, walk), last_level(stay, period)))
     }
 }
 
@@ -183,6 +219,14 @@ spec fn needs_a_handler(stay: Stay, period: Period) -> Bool {
 
 spec fn last_level(stay: Stay, period: Period) -> Level {
   stay.dog.handling.at(period.to - 1m).level
+}
+
+// Whether this walk makes its walker one of the shift's.
+spec fn counts_for(walk: Walk, period: Period) -> Bool {
+  began_in(walk, period)
+    or (period.signed_up.has(walk.walker_id)
+      and ran_into(walk, period)
+      and period.from - 1h <= walk.entry.out_at)
 }
 
 spec fn began_in(walk: Walk, period: Period) -> Bool {

@@ -4,13 +4,14 @@ import server/scenarios { TestClient, wait }
 import ./account { signed_in }
 import ./calendar { to_minute }
 import ./cast { Cast, Shelter, wait_until, waited, walk_on }
-import ./corrections { Telling, march }
+import ./corrections { Telling, Version, march }
 import ./dog { Dog, Handling }
 import ./dogs { add_dog, profile_of, set_handling }
 import ./history { History }
 import ./main { play }
 import ./outing { Entry, Outing }
 import ./setup
+import ./sign_ups { drop_out, sign_up }
 import ./timetable { edit_shift, listed, remove_shift, shift_of }
 import ./volunteers { clear, cleared, volunteer_named }
 import ./walks
@@ -371,5 +372,119 @@ test "the report works with one shift, or none" with scenarios, test_tabs {
     wait_until(16, "00:00")
     tab.reload()
     expect tab.texts(css("h1")) == ["There are no shifts in today's timetable"]
+  })
+}
+
+// ## The rota
+
+// One of Tuesday's shifts in March, in words.
+fn account_of(staff: TestClient, day: Int, name: Str = "Afternoon") -> Text {
+  sittings = slot_named(staff, 2, name).sittings
+  found = sittings.first_where(it => it.date == march(day, "00:00").date) else panic("not listed")
+  (walkers, absent) = (names_of(found.walkers), names_of(found.absent))
+  dogs = found.stranded.map(dog => copy dog.name).join(" ")
+  remedy = if found.was_qualified_absent { ", remind" } else { "" }
+  "walked [{walkers}], absent [{absent}], stranded [{dogs}]{remedy}"
+}
+
+fn names_of(people: [Walker]) -> Text { people.map(person => copy person.name).join(" ") }
+
+test "the report keeps who had signed up, after they drop later dates" with scenarios {
+  play(() => {
+    Shelter { admin, ann, .. } = Shelter()
+    sign_up(ann, 2, "Afternoon", :onward)
+    drop_out(ann, 9, "Afternoon")
+    wait_until(10, "09:00")
+    drop_out(ann, 23, "Afternoon", :onward)
+    wait_until(17, "09:00")
+    expect account_of(admin, each(2, 16)) == "walked [], absent [ann], stranded [Rex Fern], remind"
+    expect account_of(admin, 9) == "walked [], absent [], stranded [Rex Fern]"
+  })
+}
+
+test "someone who signed up and didn't walk is listed, by the log as it's corrected"
+    with scenarios, test_tabs {
+  play(() => {
+    Shelter { admin, ann, bo, cy, rex, pip, .. } = Shelter()
+    for walker in [ann, cy] { sign_up(walker, 2, "Afternoon") }
+    wait_until(2, "11:59")
+    drop_out(cy, 2, "Afternoon")
+    _ = walk_on(2, bo, pip, "13:00", "13:20")
+    wait_until(2, "16:00")
+    missed = "walked [bo], absent [ann], stranded [Rex Fern], remind"
+    expect account_of(admin, 2) == missed
+
+    tab = admin.open_tab("/shifts")
+    tab.click("Tuesday afternoons: 1 of 1")
+    expect tab.texts(css(".walkers .level, .absent .level, .remedy"))
+      == ["bo", "ann", "Remind: someone qualified had signed up."]
+    tab.click("Tuesday mornings: 1 of 1")
+    expect tab.texts(css(".absent, .remedy")) == ["Recruit: nobody qualified had signed up."]
+
+    was = Telling { out: march(2, "14:00"), back: march(2, "14:20") }
+    id = ann.send(Server.corrections.add_missed(rex, none, was))
+    expect account_of(admin, 2) == "walked [ann bo], absent [], stranded []"
+    earlier = Telling { out: march(2, "10:59"), back: march(2, "12:20") }
+    _ = ann.send(Server.corrections.correct(id, Edit.of(was, earlier), "Wrong time"))
+    expect account_of(admin, 2) == "walked [bo], absent [ann], stranded [Fern], remind"
+    version = Version { id, is_open: false, corrections: 1 }
+    ann.send(Server.corrections.strike(Seen.of(version), "Wrong day"))
+    expect account_of(admin, 2) == missed
+  })
+}
+
+test "someone on the rota counts if they went out up to an hour early, and were still out"
+    with scenarios {
+  (has_signed_up, out, back, expected) = each<(Bool, Str, Str, Str)>(
+    (true, "11:00", "13:00", "walked [ann], absent [], stranded []"),
+    (true, "11:59", "12:01", "walked [ann], absent [], stranded []"),
+    (true, "10:59", "13:00", "walked [], absent [ann], stranded [Fern], remind"),
+    (true, "11:30", "12:00", "walked [], absent [ann], stranded [Rex Fern], remind"),
+    (false, "11:00", "13:00", "walked [], absent [], stranded [Fern]"),
+  )
+
+  play(() => {
+    Shelter { admin, ann, rex, .. } = Shelter()
+    if has_signed_up { sign_up(ann, 2, "Afternoon") }
+    _ = walk_on(2, ann, rex, out, back)
+    wait_until(2, "16:00")
+    expect account_of(admin, 2) == expected
+    expect account_of(admin, 2, "Morning") == "walked [ann], absent [], stranded []"
+  })
+}
+
+test "an early walker counts with that walk's clearance, and an absent one with the start's"
+    with scenarios {
+  (does_walk, first, second, expected) = each<(Bool, Level, Level, Str)>(
+    (true, :amber, :red, "walked [bo], absent [], stranded [Rex]"),
+    (true, :red, :green, "walked [bo], absent [], stranded []"),
+    (false, :red, :green, "walked [], absent [bo], stranded [Rex Fern]"),
+    (false, :green, :amber, "walked [], absent [bo], stranded [Rex Fern], remind"),
+  )
+
+  play(() => {
+    Shelter { admin, bo, pip, .. } = Shelter()
+    clear(admin, "bo", first)
+    sign_up(bo, 2, "Afternoon")
+    wait_until(2, "11:30")
+    if does_walk { _ = bo.send(Server.walks.take_out(pip)) }
+    wait_until(2, "11:59")
+    clear(admin, "bo", second)
+    wait_until(2, "12:01")
+    clear(admin, "bo", first)
+    wait_until(2, "16:00")
+    expect account_of(admin, 2) == expected
+  })
+}
+
+test "someone who is absent is listed even if there's no difficult dog" with scenarios, test_tabs {
+  play(() => {
+    admin = signed_in("admin")
+    sign_up(cleared(admin, "ann", :green), 1, "Afternoon")
+    wait_until(1, "16:00")
+    tab = admin.open_tab("/shifts")
+    tab.click("Monday afternoons: 0 of 0")
+    expect tab.texts(css(".sitting .muted, .absent .level, .remedy"))
+      == ["No difficult dogs", "ann"]
   })
 }

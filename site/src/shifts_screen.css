@@ -25,9 +25,10 @@
 .sitting { display: grid; gap: .4rem; margin: 0; padding-top: .9rem; border-top: 1px solid var(--border) }
 .when { flex-wrap: wrap; row-gap: 0 }
 .when a { color: inherit; font-weight: 700 }
-.names { display: grid; grid-template-columns: 4.5rem 1fr; align-items: baseline }
+.names { display: grid; grid-template-columns: 5.5rem 1fr; align-items: baseline }
 .names small { color: var(--muted-foreground) }
 .names > span { display: flex; flex-wrap: wrap; gap: .1rem .9rem }
+.remedy { font-size: .85rem }
 
 @media (max-width: 56rem) {
   .report { grid-template-columns: minmax(0, 1fr) }

@@ -1,6 +1,6 @@
 // The staff's report on which shifts lack a qualified walker.
 import locale
-import ../../src/coverage { Sitting, Slot }
+import ../../src/coverage { Sitting, Slot, Walker }
 import ./badges { LevelMark }
 import ./layout { Shell }
 import ./shift_story { gap_count, headline, name_of, sitting_count, standfirst, worst_first }
@@ -30,7 +30,7 @@ view ShiftsScreen() at "/shifts" in Shell {
           }
         </ul>
         <p class="source">
-          "Each square is one week, oldest first. A shift's walkers are those who took a dog out during it, with the clearances that they had then."
+          "Each square is one week, oldest first. A shift's walkers are those who took a dog out during it, and anyone on its rota who went out up to an hour early and was still out, with the clearances that they had then."
         </p>
       </figure>
       <Detail slot={shown}/>
@@ -84,14 +84,12 @@ view Cell(slot: Slot, is_shown: Bool, on.choose) {
 }
 
 view Detail(slot: Slot) {
+  sittings = slot.sittings.filter(it => it.has_difficult_dogs or not it.absent.is_empty())
+
   <section class="graphic detail" aria-live="polite">
     <h2>{name_of(slot)}</h2>
-    if sitting_count(slot) == 0 {
-      <p class="muted">"There's nothing to report for this shift yet."</p>
-    }
-    for sitting in slot.sittings.reversed() if sitting.has_difficult_dogs {
-      <SittingItem sitting={sitting}/>
-    }
+    if sittings.is_empty() { <p class="muted">"There's nothing to report for this shift yet."</p> }
+    for sitting in sittings.reversed() { <SittingItem sitting={sitting}/> }
   </section>
 }
 
@@ -108,14 +106,13 @@ view SittingItem(sitting: Sitting) {
     if not sitting.walkers.is_empty() {
       <p class="names walkers">
         <small>"Walking"</small>
-        <span>
-          for walker in sitting.walkers {
-            <span class="level">
-              if walker.clearance is some(level) { <LevelMark level={level}/> }
-              {walker.name}
-            </span>
-          }
-        </span>
+        <span>for walker in sitting.walkers { <Person person={walker}/> }</span>
+      </p>
+    }
+    if not sitting.absent.is_empty() {
+      <p class="names absent">
+        <small>"Signed up, didn't walk"</small>
+        <span>for person in sitting.absent { <Person person={person}/> }</span>
       </p>
     }
     if not sitting.stranded.is_empty() {
@@ -127,6 +124,20 @@ view SittingItem(sitting: Sitting) {
           }
         </span>
       </p>
+      <p class="remedy">
+        if sitting.was_qualified_absent {
+          <b>"Remind: "</b> "someone qualified had signed up."
+        } else {
+          <b>"Recruit: "</b> "nobody qualified had signed up."
+        }
+      </p>
     }
   </div>
+}
+
+view Person(person: Walker) {
+  <span class="level">
+    if person.clearance is some(level) { <LevelMark level={level}/> }
+    {person.name}
+  </span>
 }
