@@ -1,12 +1,14 @@
-// Invents the sample shelter's last few weeks, by having its volunteers pick dogs as people do.
+// Invents the sample shelter's last few weeks, by having its volunteers pick dogs as people do, and
+// its rota.
 import random { Rng }
 import time
 import ../share/levels { covers }
 import ../share/moods { Mood }
 import ../share/shifts { UsualShift }
-import ./calendar { Calendar }
+import ./calendar { Calendar, days_after }
 import ./outing { Correction, Entry, Outing, Return }
 import ./sample_cast { crew, remarks, SampleDog, SampleWalker }
+import ./state { State }
 
 // No sample dog arrived before this, or its band would begin with weeks that nobody logged.
 const days_of_history = 34
@@ -38,6 +40,26 @@ pub fn outings(calendar: Calendar) -> List<Outing> {
   }
 
   story.outings
+}
+
+pub data SamplePlace { walker: SampleWalker, shift_id: Text, date: time.Date }
+
+// The usual crews, on each shift up to a week from today that hasn't begun. If staff have already
+// set their own shifts, each gets the crew for the part of the day in which it starts.
+pub fn rota(db: State, now: Moment) -> List<SamplePlace> {
+  (today, begun) = (db.calendar(now).today(), db.begun(now))
+  var places = List<SamplePlace>()
+  for date in today.through(days_after(today, 7)) {
+    for shift in db.shifts_on(date) {
+      if begun.has(shift.id, date.day_number()) { continue }
+      usual = UsualShift.all.last_where(it => it.from <= shift.hours.from) else never
+      for walker in crew(date.weekday(), usual) {
+        places.push(SamplePlace { walker, shift_id: shift.id, date })
+      }
+    }
+  }
+
+  places
 }
 
 table opening_hour(shift: UsualShift) -> Int {

@@ -11,6 +11,7 @@ import ./notes
 import ./outing_rules
 import ./sample_cast { SampleDog, SampleWalker }
 import ./sample_weeks
+import ./sign_ups
 import ./state { State }
 
 pub data Setup { time_zone: Text?, has_dogs: Bool }
@@ -35,8 +36,8 @@ fn move_clock(edit db: State, now: Moment, zone_name: Str) {
   db.time_zone = zone_name
 }
 
-// The sample's outings go through the same checks as real ones. If no time zone has been chosen,
-// the shelter takes the device's, so that the walks fall in its daytime.
+// The sample's outings and sign-ups go through the same checks as real ones. If no time zone has
+// been chosen, the shelter takes the device's, so that the walks fall in its daytime.
 export mutation load_sample(_: Staff, edit db: State, edit tx: Tx, device_zone: Text?) {
   if db.dogs.size() > 0 {
     fail calls.invalid("The sample is only for a shelter that has no dogs.")
@@ -49,6 +50,11 @@ export mutation load_sample(_: Staff, edit db: State, edit tx: Tx, device_zone: 
   calendar = db.calendar(tx.now)
   for walker in SampleWalker.all { add_sample_walker(edit db, edit tx, walker) }
   for dog in SampleDog.all { add_sample_dog(edit db, dog, calendar.now) }
+  for place in sample_weeks.rota(db, tx.now) {
+    id = sample_weeks.walker_id(place.walker)
+    sign_ups.book(edit db, tx.now, id, place.shift_id, place.date, :onward)
+  }
+
   spec start = db
   for outing in sample_weeks.outings(calendar) {
     invariant clashes.changes_are_free(start, db)

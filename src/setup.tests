@@ -8,7 +8,8 @@ import ./dogs { add_dog, profile_of }
 import ./log
 import ./notes
 import ./people
-import ./timetable
+import ./rota { session_of }
+import ./timetable { edit_shift, listed, remove_shift, shift_of }
 import ./walks
 import ./week
 
@@ -96,5 +97,24 @@ test "the sample obeys the rules at any time of day, in any zone" with scenarios
     admin.send(Server.setup.load_sample(zone))
     expect admin.send(Server.setup.current()).time_zone == zone
     expect admin.send(Server.week.ending(none)).lines.size == 16
+    for day in admin.send(Server.rota.days()) {
+      expect day.sessions.all(session => (session.head_count == 0) == session.has_begun)
+    }
+  })
+}
+
+test "the sample's rota has some gaps ahead, and fits the shelter's own shifts" with scenarios {
+  set_time_limit(2m)
+  play(() => {
+    admin = signed_in("admin")
+    remove_shift(admin, 4, "Evening")
+    edit_shift(admin, listed(admin, 2, "Evening"), shift_of("Late", "18:00", "20:00"))
+    admin.send(Server.setup.load_sample(none))
+    sessions = admin.send(Server.rota.days()).flat_map(day => copy day.sessions)
+    gaps = sessions.filter(it => not (it.for_staff else never).uncovered.is_empty())
+    expect gaps.map(it => Text("{it.date.day} {it.name}"))
+      == ["2 Late", "3 Afternoon", "7 Morning", "9 Late", "10 Afternoon", "14 Morning"]
+    expect (session_of(admin, 9, "Late").for_staff else never).coming.map(it => copy it.name)
+      == ["Hana Sato", "Leo Martin"]
   })
 }

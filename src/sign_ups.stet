@@ -22,11 +22,15 @@ export mutation add(
   person_id: Text?,
 ) {
   id = access.person_to_sign_up(db, tx, access.viewer(db, user), person_id)
-  check_open(db, tx.now, shift_id, date)
+  book(edit db, tx.now, id, shift_id, date, reach)
+}
+
+pub fn book(edit db: State, now: Moment, person_id: Str, shift_id: Str, date: Date, reach: Reach) {
+  check_open(db, now, shift_id, date)
 
   // A shift that has been removed is still on today, but has no later weeks.
   run = run_of(shift_id, date, if db.goes_on(shift_id, date) { reach } else { :once })
-  db.sign_ups.put(id, db.places_of(id).adding(run))
+  db.sign_ups.put(person_id, db.places_of(person_id).adding(run))
 }
 
 export mutation drop(

@@ -103,9 +103,14 @@ pub fn State.begun(self, now: Moment) -> Begun {
 
 pub fn State.places_of(self, person_id: Str) -> Places { @sign_ups.get(person_id) else Places {} }
 
+// The sample chooses a zone as it adds a rota, and that rota goes by the new zone.
+fn begun_by(before: State, after: State, now: Moment) -> Begun {
+  if after.time_zone == before.time_zone { before.begun(now) } else { after.begun(now) }
+}
+
 // Whether a change hasn't left someone with no clearance on a shift that's still to begin.
 fn keeps_places_cleared(before: State, after: State, id: Str, now: Moment) -> Bool {
-  begun = before.begun(now)
+  begun = begun_by(before, after, now)
   not after.is_coming_uncleared(id, begun) or before.is_coming_uncleared(id, begun)
 }
 
@@ -213,7 +218,7 @@ pub State is saved_state.Stored {
     proved require kept_places
 
     all_settled = sign_ups.all_changes(before.sign_ups, (id, _, _) => {
-      begun = before.begun(tx.now)
+      begun = begun_by(before, after, tx.now)
       after.places_of(id).settled(begun) == before.places_of(id).settled(begun)
     })
 
