@@ -184,7 +184,7 @@ test "the staff's headline names the next shift with an uncovered dog, and is li
     tab = admin.open_tab("/rota")
     expect tab.texts(css("h1, h1 + p")) == [
       "Today's Afternoon shift has nobody cleared for Rex or Fern",
-      "On 41 of the next 41 shifts, nobody who has signed up could walk one of the Amber or Red dogs.",
+      "On 41 of the next 41 shifts, there's an Amber or Red dog that nobody coming is cleared for.",
     ]
     wait(3m)
     expect tab.texts(css("h1")) == ["Today's Evening shift has nobody cleared for Rex or Fern"]
@@ -195,13 +195,16 @@ test "the staff's headline names the next shift with an uncovered dog, and is li
     expect tab.texts(css("h1")) == ["Today's Evening shift has nobody cleared for Rex"]
     set_handling(admin, rex, :red, is_resting: true)
     wait(5s)
-    expect tab.texts(css("h1")) == ["The Morning shift on Tue, Mar 2 has nobody cleared for Fern"]
+    expect tab.texts(css("h1")) == ["Tomorrow's Morning shift has nobody cleared for Fern"]
     for day in 2..=8 {
       for name in ["Morning", "Afternoon", "Evening"] { sign_up(ann, day, name, :onward) }
     }
 
     wait(5s)
     expect tab.texts(css("h1")) == ["All the shifts ahead are covered"]
+    drop_out(ann, 14, "Evening")
+    wait(5s)
+    expect tab.texts(css("h1")) == ["The Evening shift on Sun, Mar 14 has nobody cleared for Fern"]
   })
 }
 

@@ -77,7 +77,7 @@ view SessionRow(session: Session) {
       }
     </div>
     if session.has_begun {
-      <span class="muted">"Closed"</span>
+      <span class="muted">"Begun"</span>
     } else if session.for_staff is some(details) {
       <PeopleButton session={session} coming={details.coming}/>
     } else {

@@ -25,7 +25,7 @@ pub fn staff_standfirst(days: [RotaDay]) -> Text {
   gaps = sessions.count(it => not uncovered(it).is_empty())
   if gaps == 0 { return "No Amber or Red dog is left without someone who's cleared for it." }
   total = sessions.size.with_noun("shift", "shifts")
-  "On {gaps} of the next {total}, nobody who has signed up could walk one of the Amber or Red dogs."
+  "On {gaps} of the next {total}, there's an Amber or Red dog that nobody coming is cleared for."
 }
 
 pub fn volunteer_headline(days: [RotaDay]) -> Text {
@@ -44,5 +44,6 @@ pub fn volunteer_standfirst(days: [RotaDay]) -> Text {
 
 fn subject(session: Session, today: Date) -> Text {
   if session.date == today { return "Today's {session.name} shift" }
+  if session.date == today.plus_days(1) { return "Tomorrow's {session.name} shift" }
   "The {session.name} shift on {times.day(session.date)}"
 }

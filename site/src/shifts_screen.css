@@ -6,7 +6,7 @@
 .closed { padding: .6rem }
 .shift { display: grid; width: 100%; font-size: .85rem; line-height: 1.25; text-align: start; white-space: normal; overflow-wrap: anywhere }
 .shift small, .when small { color: var(--muted-foreground) }
-.cell { display: flex; flex-wrap: wrap; align-content: space-between; align-items: center; justify-content: space-between; gap: .25rem .5rem; height: auto; padding: .45rem .6rem; border-radius: 3px; background: var(--muted); cursor: pointer }
+.cell { display: flex; flex-wrap: wrap; align-content: start; align-items: center; justify-content: space-between; gap: .25rem .5rem; height: auto; padding: .45rem .6rem; border-radius: 3px; background: var(--muted); cursor: pointer }
 .cell.recurs { background: color-mix(in srgb, var(--red) 14%, var(--background)) }
 .cell:hover, .cell[aria-pressed=true] { box-shadow: inset 0 0 0 2px var(--foreground) }
 .count { color: var(--muted-foreground); font-size: .85rem }

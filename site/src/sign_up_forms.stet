@@ -84,6 +84,7 @@ view AddSomeone(session: Session, on.close) {
     await Server.sign_ups.add(session.shift_id, session.date, reach, person_id)
   }
 
+  // allow(unchecked-edit): The fields start empty, and only add a place.
   <form
     on.submit={
       await add(form)
