@@ -91,6 +91,15 @@ fn sitting(db: State, stays: [Stay], period: Period) -> Sitting {
     any stay in stays { dog.id == stay.id and is_stranded(db, stays, stay, period) }
   }
 
+  // Someone on the rota is absent just if they're not a walker.
+  claim every id: Text {
+    result.absent.any(person => person.id == id) == is_absent(stays, period, id)
+  }
+
+  claim result.was_qualified_absent == any person in result.absent, dog in result.stranded {
+    covers(db.clearance_of(person.id).at(period.from), dog.level)
+  }
+
   walkers = walkers_in(db, stays, period)
   var has_difficult_dogs = false, stranded = List<StrandedDog>()
   for stay in stays {
@@ -108,6 +117,15 @@ fn sitting(db: State, stays: [Stay], period: Period) -> Sitting {
 }
 
 fn absent_from(db: State, period: Period, walkers: [Walker]) -> List<Walker> {
+  claim every id: Text {
+    result.any(person => person.id == id)
+      == (period.signed_up.has(id) and not walkers.any(walker => walker.id == id))
+  }
+
+  claim every person in result {
+    person.clearance == db.clearance_of(person.id).at(period.from)
+  }
+
   missing = period.signed_up.filter(id => not walkers.any(walker => walker.id == id))
   absent = missing.map(id => {
     Walker { id, name: name_of(db, id), clearance: db.clearance_of(id).at(period.from) }
@@ -135,17 +153,21 @@ fn walkers_in(db: State, stays: [Stay], period: Period) -> List<Walker> {
     }
   }
 
-  once_each(stays.flat_map(stay => stay.walks.filter_map(walk => {
-    (id, out_at) = (walk.walker_id, walk.entry.out_at)
-    if not (period.from <= out_at < period.to or went_out_early(walk, period)) { return none }
-    Walker { id, name: name_of(db, id), clearance: counted_clearance(db, id, out_at) }
-  })))
+  once_each(stays.flat_map(stay => stay.walks.filter_map(walk => walker_on(db, walk, period))))
 }
 
-fn went_out_early(walk: Walk, period: Period) -> Bool {
-  period.from - head_start <= walk.entry.out_at < period.from
+fn walker_on(db: State, walk: Walk, period: Period) -> Walker? {
+  claim (result is not none) == counts_for(walk, period)
+  claim if result is some(walker) {
+    walker.id == walk.walker_id and walker.clearance == clearance_on(db, walk)
+  }
+
+  (id, out_at) = (walk.walker_id, walk.entry.out_at)
+  went_out_early = period.from - head_start <= out_at < period.from
     and not walk.entry.is_over_by(period.from)
-    and period.signed_up.has(walk.walker_id)
+    and period.signed_up.has(id)
+  if not (period.from <= out_at < period.to or went_out_early) { return none }
+  Walker { id, name: name_of(db, id), clearance: counted_clearance(db, id, out_at) }
 }
 
 // The log can't tell whether a change in a walk's first minute came before the walk or after it.
@@ -207,6 +229,12 @@ spec fn is_stranded(db: State, stays: [Stay], stay: Stay, period: Period) -> Boo
     and every other in stays, walk in other.walks {
       not (counts_for(walk, period) and covers(clearance_on(db, walk), last_level(stay, period)))
     }
+}
+
+spec fn is_absent(stays: [Stay], period: Period, id: Str) -> Bool {
+  period.signed_up.has(id) and every stay in stays, walk in stay.walks {
+    not (walk.walker_id == id and counts_for(walk, period))
+  }
 }
 
 spec fn needs_a_handler(stay: Stay, period: Period) -> Bool {

@@ -34,6 +34,7 @@ pub proof fn History.holds_between<T: Copy>(self, from: Moment, to: Moment) {
 // Setting the value that it already has leaves no trace.
 pub fn History.set<T: Copy + Equal>(edit self, take value: T, since: Moment, by: Str) {
   claim @latest() == value
+  claim @follows(old self, by, since)
 
   if value != @latest() { @changes.push(Change { since, by, value }) }
 }
@@ -45,6 +46,13 @@ pub fn History.follows<T: Copy + Equal>(self, earlier: History<T>, by: Str, now:
     every moment: Moment {
       if moment < now { @at(moment) == earlier.at(moment) }
     }
+  }
+
+  // Leaving it alone, or setting it, always passes.
+  claim if identical(self, earlier) { result }
+  claim if identical(@first, earlier.first)
+      and identical(@changes, earlier.changes + [Change { since: now, by, value: @latest() }]) {
+    result
   }
 
   change = Change { since: now, by, value: @latest() }

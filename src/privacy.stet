@@ -12,6 +12,8 @@ import ./dog { Remark }
 import ./dog_file
 import ./log
 import ./outing { Reason }
+import ./rota
+import ./sign_ups { Reach }
 import ./state { Note, State }
 import ./walks
 import ./week
@@ -21,7 +23,7 @@ type Notes = store.Table<(Text, Text), Private<Note>>
 // One call, made to the shelter as it is, and again with any other notes, or none.
 pub type Worlds { db: State, other_notes: Notes, user: User, tx: Tx }
 
-pub type Read = me | board | choices | day(Date?) | week(Date?) | record(Text) | dog(Text)
+pub type Read = me | board | choices | rota | day(Date?) | week(Date?) | record(Text) | dog(Text)
 
 // Each query has the same reply, or the same refusal.
 pub fn notes_change_no_read(worlds: Worlds, now: Now, asked: Read) -> ProofOnly<Bool>
@@ -33,6 +35,7 @@ pub fn notes_change_no_read(worlds: Worlds, now: Now, asked: Read) -> ProofOnly<
     :me => worlds.read_alike(db => account.me(user, db))
     :board => worlds.read_alike(db => walks.board(user, db, now))
     :choices => worlds.read_alike(db => corrections.choices(user, db, now))
+    :rota => worlds.read_alike(db => rota.days(user, db, now))
     :day(date) => worlds.read_alike(db => log.day(user, db, now, date))
     :week(date) => worlds.read_alike(db => week.ending(user, db, now, date))
     :record(id) => worlds.read_alike(db => log.record(user, db, now, id))
@@ -91,6 +94,34 @@ pub fn notes_change_no_missed_walk(
 
   worlds.write_alike((db, tx) => {
     corrections.add_missed(worlds.user, edit db, edit tx, dog_id, walker_id, telling)
+  })
+}
+
+pub fn notes_change_no_sign_up(
+  worlds: Worlds,
+  shift_id: Text,
+  date: Date,
+  reach: Reach,
+  person_id: Text?,
+) -> ProofOnly<Bool> fails nothing {
+  claim result
+
+  worlds.write_alike((db, tx) => {
+    sign_ups.add(worlds.user, edit db, edit tx, shift_id, date, reach, person_id)
+  })
+}
+
+pub fn notes_change_no_drop(
+  worlds: Worlds,
+  shift_id: Text,
+  date: Date,
+  reach: Reach,
+  person_id: Text?,
+) -> ProofOnly<Bool> fails nothing {
+  claim result
+
+  worlds.write_alike((db, tx) => {
+    sign_ups.drop(worlds.user, edit db, edit tx, shift_id, date, reach, person_id)
   })
 }
 

@@ -7,7 +7,7 @@ import ../share/shifts { Hours }
 import ./access { Viewer }
 import ./account { name_of }
 import ./calendar { days_after }
-import ./dog { Handling }
+import ./dog { Dog, Handling }
 import ./places { Begun, Places }
 import ./shift { Shift }
 import ./sign_ups { days_ahead }
@@ -59,6 +59,20 @@ export query days(user: User, db: State, now: Now) -> List<RotaDay> {
 data Outlook { begun: Begun, team: List<(Text, Places)>, dogs: List<DifficultDog> }
 
 fn session(db: State, viewer: Viewer, outlook: Outlook, shift: Shift, date: Date) -> Session {
+  claim (result.for_staff is not none) == viewer.is_staff
+
+  // No gap is hidden from staff, and none is made up.
+  claim if result.for_staff is some(details) {
+    every dog in outlook.dogs {
+      details.uncovered.has(dog) == is_uncovered(db, outlook, shift.id, date, dog.level)
+    } and every dog in details.uncovered { outlook.dogs.has(dog) }
+  }
+
+  claim result.needs_you == any dog in outlook.dogs {
+    is_uncovered(db, outlook, shift.id, date, dog.level)
+      and covers(db.clearance_of(viewer.id).latest(), dog.level)
+  }
+
   has_begun = outlook.begun.has(shift.id, date.day_number())
   coming = attendees(db, outlook.team, shift.id, date)
   uncovered = outlook.dogs.filter(dog => {
@@ -83,6 +97,18 @@ fn session(db: State, viewer: Viewer, outlook: Outlook, shift: Shift, date: Date
 
 // The Amber and Red dogs who are in the shelter and aren't resting, hardest first.
 fn difficult_dogs(db: State, viewer: Viewer) -> List<DifficultDog> {
+  claim every id: Text {
+    if db.dogs.row(id) is some(dog) and needs_a_handler(dog) {
+      any found in result { found.id == id }
+    }
+  }
+
+  claim every found in result {
+    db.dogs.row(found.id) is some(dog)
+      and needs_a_handler(dog)
+      and found.level == dog.handling.latest().level
+  }
+
   found = access.dogs_here(db, viewer).filter_map(((id, dog)) => {
     Handling { level, is_resting } = dog.handling.latest()
     if is_resting or level is :green { none } else { DifficultDog { id, name: dog.name, level } }
@@ -92,6 +118,17 @@ fn difficult_dogs(db: State, viewer: Viewer) -> List<DifficultDog> {
 }
 
 fn attendees(db: State, team: [(Text, Places)], shift_id: Str, date: Date) -> List<Attendee> {
+  claim every (id, places) in team {
+    if places.has(shift_id, date.day_number()) {
+      any person in result { person.id == id }
+    }
+  }
+
+  claim every person in result {
+    person.clearance == db.clearance_of(person.id).latest()
+      and any (id, places) in team { id == person.id and places.has(shift_id, date.day_number()) }
+  }
+
   coming = team.filter_map(((id, places)) => {
     if not places.has(shift_id, date.day_number()) { return none }
     (name, clearance) = (name_of(db, id), db.clearance_of(id).latest())
@@ -99,4 +136,17 @@ fn attendees(db: State, team: [(Text, Places)], shift_id: Str, date: Date) -> Li
   })
 
   coming.sorted_by(person => person.name[..])
+}
+
+// ## What the rota means
+
+spec fn needs_a_handler(dog: Dog) -> Bool {
+  handling = dog.handling.latest()
+  dog.left_at is none and not handling.is_resting and handling.level is :amber | :red
+}
+
+spec fn is_uncovered(db: State, outlook: Outlook, shift_id: Str, date: Date, level: Level) -> Bool {
+  not outlook.begun.has(shift_id, date.day_number()) and every (id, places) in outlook.team {
+    not (places.has(shift_id, date.day_number()) and covers(db.clearance_of(id).latest(), level))
+  }
 }

@@ -7,7 +7,9 @@ import ../share/moods { Mood }
 import ../share/shifts { UsualShift }
 import ./calendar { Calendar, days_after }
 import ./outing { Correction, Entry, Outing, Return }
+import ./places { Begun, Places, Run }
 import ./sample_cast { crew, remarks, SampleDog, SampleWalker }
+import ./sign_ups
 import ./state { State }
 
 // No sample dog arrived before this, or its band would begin with weeks that nobody logged.
@@ -42,24 +44,32 @@ pub fn outings(calendar: Calendar) -> List<Outing> {
   story.outings
 }
 
-pub data SamplePlace { walker: SampleWalker, shift_id: Text, date: time.Date }
+pub data Regulars { crew: List<SampleWalker>, run: Run }
 
-// The usual crews, on each shift up to a week from today that hasn't begun. If staff have already
-// set their own shifts, each gets the crew for the part of the day in which it starts.
-pub fn rota(db: State, now: Moment) -> List<SamplePlace> {
-  (today, begun) = (db.calendar(now).today(), db.begun(now))
-  var places = List<SamplePlace>()
-  for date in today.through(days_after(today, 7)) {
-    for shift in db.shifts_on(date) {
-      if begun.has(shift.id, date.day_number()) { continue }
-      usual = UsualShift.all.last_where(it => it.from <= shift.hours.from) else never
-      for walker in crew(date.weekday(), usual) {
-        places.push(SamplePlace { walker, shift_id: shift.id, date })
-      }
+// The usual crew of each shift, up to a week from today. If staff have already set their own
+// shifts, each gets the crew for the part of the day in which it starts.
+pub fn regulars(db: State, today: time.Date) -> List<Regulars> {
+  today.through(days_after(today, 7)).flat_map(date => db.shifts_on(date).map(shift => {
+    usual = UsualShift.all.last_where(it => it.from <= shift.hours.from) else never
+    run = sign_ups.run_to_add(db, shift.id, date, :onward)
+    Regulars { crew: crew(date.weekday(), usual), run }
+  }))
+}
+
+// Even the sample signs nobody up for a shift that has begun.
+pub fn sign_up(places: Places, walker: SampleWalker, week: [Regulars], begun: Begun) -> Places {
+  claim result.has_same_past(places, begun)
+
+  var booked = copy places
+  for shift in week {
+    invariant booked.has_same_past(places, begun)
+
+    if shift.crew.has(walker) and not begun.has(shift.run.shift_id, shift.run.from) {
+      booked = booked.adding(shift.run)
     }
   }
 
-  places
+  booked
 }
 
 table opening_hour(shift: UsualShift) -> Int {

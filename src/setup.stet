@@ -9,9 +9,9 @@ import ./history { History }
 import ./logbook
 import ./notes
 import ./outing_rules
+import ./places { Begun }
 import ./sample_cast { SampleDog, SampleWalker }
-import ./sample_weeks
-import ./sign_ups
+import ./sample_weeks { Regulars }
 import ./state { State }
 
 pub data Setup { time_zone: Text?, has_dogs: Bool }
@@ -36,8 +36,8 @@ fn move_clock(edit db: State, now: Moment, zone_name: Str) {
   db.time_zone = zone_name
 }
 
-// The sample's outings and sign-ups go through the same checks as real ones. If no time zone has
-// been chosen, the shelter takes the device's, so that the walks fall in its daytime.
+// The sample's outings go through the same checks as real ones. If no time zone has been chosen,
+// the shelter takes the device's, so that the walks fall in its daytime.
 export mutation load_sample(_: Staff, edit db: State, edit tx: Tx, device_zone: Text?) {
   if db.dogs.size() > 0 {
     fail calls.invalid("The sample is only for a shelter that has no dogs.")
@@ -50,11 +50,6 @@ export mutation load_sample(_: Staff, edit db: State, edit tx: Tx, device_zone: 
   calendar = db.calendar(tx.now)
   for walker in SampleWalker.all { add_sample_walker(edit db, edit tx, walker) }
   for dog in SampleDog.all { add_sample_dog(edit db, dog, calendar.now) }
-  for place in sample_weeks.rota(db, tx.now) {
-    id = sample_weeks.walker_id(place.walker)
-    sign_ups.book(edit db, tx.now, id, place.shift_id, place.date, :onward)
-  }
-
   spec start = db
   for outing in sample_weeks.outings(calendar) {
     invariant clashes.changes_are_free(start, db)
@@ -62,6 +57,31 @@ export mutation load_sample(_: Staff, edit db: State, edit tx: Tx, device_zone: 
     invariant changes_are_cleared(start, db)
 
     _ = logbook.insert(edit db, edit tx, outing)
+  }
+
+  add_sample_rota(edit db, sample_weeks.regulars(db, calendar.today()), db.begun(tx.now))
+}
+
+fn add_sample_rota(edit db: State, week: [Regulars], begun: Begun) {
+  claim identical(db, State { ..old db, sign_ups: db.sign_ups })
+  claim only_books_ahead(old db, db, begun)
+
+  spec start = db
+  for walker in SampleWalker.all {
+    invariant only_books_ahead(start, db, begun)
+
+    id = sample_weeks.walker_id(walker)
+    if db.clearance_of(id).latest() is none { panic("the sample's walkers are all cleared") }
+    db.sign_ups.put(id, sample_weeks.sign_up(db.places_of(id), walker, week, begun))
+  }
+}
+
+// Whether the only new places are those of people who are cleared, on shifts that haven't begun.
+spec fn only_books_ahead(before: State, after: State, begun: Begun) -> Bool {
+  every id: Text {
+    after.places_of(id).has_same_past(before.places_of(id), begun)
+      and (identical(after.sign_ups.row(id), before.sign_ups.row(id))
+        or before.clearance_of(id).latest() is not none)
   }
 }
 

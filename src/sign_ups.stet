@@ -3,7 +3,7 @@ import calls
 import time { Date }
 import server/backend { Tx, User }
 import ./access
-import ./places { Run }
+import ./places { Begun, Run }
 import ./state { State }
 
 // Today is the first.
@@ -22,15 +22,8 @@ export mutation add(
   person_id: Text?,
 ) {
   id = access.person_to_sign_up(db, tx, access.viewer(db, user), person_id)
-  book(edit db, tx.now, id, shift_id, date, reach)
-}
-
-pub fn book(edit db: State, now: Moment, person_id: Str, shift_id: Str, date: Date, reach: Reach) {
-  check_open(db, now, shift_id, date)
-
-  // A shift that has been removed is still on today, but has no later weeks.
-  run = run_of(shift_id, date, if db.goes_on(shift_id, date) { reach } else { :once })
-  db.sign_ups.put(person_id, db.places_of(person_id).adding(run))
+  check_open(db, tx.now, shift_id, date)
+  db.sign_ups.put(id, db.places_of(id).adding(run_to_add(db, shift_id, date, reach)))
 }
 
 export mutation drop(
@@ -49,8 +42,39 @@ export mutation drop(
 
 // Cancels their places on every shift that hasn't begun. Nothing remembers them afterward.
 pub fn cancel_ahead(edit db: State, now: Moment, person_id: Str) {
+  claim not db.places_of(person_id).has_any_ahead(old db.begun(now))
+
   begun = db.begun(now)
   if db.sign_ups.get(person_id) is some(saved) { db.sign_ups.put(person_id, saved.settled(begun)) }
+}
+
+// Takes these people off a shift that's being removed, from the day after `today`.
+pub fn cancel_shift(edit db: State, people: [Text], shift_id: Str, today: Date) {
+  claim identical(db, State { ..old db, sign_ups: db.sign_ups })
+  claim only_cancels_after(old db, db, today)
+
+  spec start = db
+  cancelled = Run { shift_id, from: Int(today.day_number()) + 1, until: none }
+  for person in people {
+    invariant only_cancels_after(start, db, today)
+
+    db.sign_ups.put(person, db.places_of(person).dropping(cancelled))
+  }
+}
+
+spec fn only_cancels_after(before: State, after: State, today: Date) -> Bool {
+  every id: Text, begun: Begun {
+    if begun.day == today.day_number() {
+      after.places_of(id).has_same_past(before.places_of(id), begun)
+        and (before.places_of(id).has_any_ahead(begun)
+          or not after.places_of(id).has_any_ahead(begun))
+    }
+  }
+}
+
+// A shift that has been removed is still on today, but has no later weeks.
+pub fn run_to_add(db: State, shift_id: Str, date: Date, reach: Reach) -> Run {
+  run_of(shift_id, date, if db.goes_on(shift_id, date) { reach } else { :once })
 }
 
 fn run_of(shift_id: Str, date: Date, reach: Reach) -> Run {

@@ -15,6 +15,7 @@ import ./outing { Entry, Outing, most_corrections }
 import ./outing_rules
 import ./places { Begun, Places }
 import ./roles { Role }
+import ./rota_rules
 import ./shift { DayPlan, Shift, Weekday, day_after, plan_on, usual_plan }
 
 // A form shows the message that follows each `where`.
@@ -96,27 +97,14 @@ pub fn State.goes_on(self, shift_id: Str, date: Date) -> Bool {
 }
 
 pub fn State.begun(self, now: Moment) -> Begun {
+  claim result.day == @clock(now).date.day_number()
+
   ClockFace { date, minute } = @clock(now)
   started = @shifts_on(date).filter(shift => shift.hours.from <= minute)
   Begun { day: date.day_number(), shift_ids: started.map(shift => copy shift.id) }
 }
 
 pub fn State.places_of(self, person_id: Str) -> Places { @sign_ups.get(person_id) else Places {} }
-
-// The sample chooses a zone as it adds a rota, and that rota goes by the new zone.
-fn begun_by(before: State, after: State, now: Moment) -> Begun {
-  if after.time_zone == before.time_zone { before.begun(now) } else { after.begun(now) }
-}
-
-// Whether a change hasn't left someone with no clearance on a shift that's still to begin.
-fn keeps_places_cleared(before: State, after: State, id: Str, now: Moment) -> Bool {
-  begun = begun_by(before, after, now)
-  not after.is_coming_uncleared(id, begun) or before.is_coming_uncleared(id, begun)
-}
-
-fn State.is_coming_uncleared(self, id: Str, begun: Begun) -> Bool {
-  @clearance_of(id).latest() is none and @places_of(id).has_any_ahead(begun)
-}
 
 pub const database = saved_state.Database<State>.new()
 
@@ -212,35 +200,43 @@ pub State is saved_state.Stored {
     proved require kept_past_plans
 
     only_own_places =
-      sign_ups.all_changes(before.sign_ups, (id, _, _) => { is_staff or id == tx.user_id })
+      sign_ups.all_changes(before.sign_ups, (id, _, _) => is_staff or id == tx.user_id)
 
     kept_places = tx.keeps_rule("only staff change someone else's sign-ups", only_own_places)
     proved require kept_places
 
-    all_settled = sign_ups.all_changes(before.sign_ups, (id, _, _) => {
-      begun = begun_by(before, after, tx.now)
-      after.places_of(id).settled(begun) == before.places_of(id).settled(begun)
-    })
+    is_rota_unchanged = sign_ups.all_changes(before.sign_ups, (_, _, _) => false)
+    if not is_rota_unchanged {
+      begun = rota_rules.begun_by(before, after, tx.now)
+      all_settled = sign_ups.all_changes(before.sign_ups, (id, _, _) => {
+        after.places_of(id).settled(begun) == before.places_of(id).settled(begun)
+      })
 
-    kept_settled = tx.keeps_rule("a shift that has begun keeps its sign-ups", all_settled)
-    proved require kept_settled
+      // The guard compares the saved lists, and the proof is about the dates that they stand for.
+      tx.guard_rule("a shift that has begun keeps its sign-ups", all_settled)
+      if not tx.skips_proof {
+        proved require every id: Text {
+          after.places_of(id).has_same_past(before.places_of(id), begun)
+        }
+      }
+    }
 
     only_cleared_sign_up = sign_ups.all_changes(before.sign_ups, (id, _, _) => {
-      keeps_places_cleared(before, after, id, tx.now)
+      rota_rules.keeps_places_cleared(before, after, id, tx.now)
     })
 
     kept_rota = tx.keeps_rule("only someone cleared is signed up", only_cleared_sign_up)
     proved require kept_rota
 
     places_go_too = clearances.all_changes(before.clearances, (id, _, _) => {
-      keeps_places_cleared(before, after, id, tx.now)
+      rota_rules.keeps_places_cleared(before, after, id, tx.now)
     })
 
     kept_cancelled = tx.keeps_rule("losing all clearance cancels sign-ups", places_go_too)
     proved require kept_cancelled
 
     names_stay =
-      names.all_changes(before.names, (id, _, name) => { name is not none or not sign_ups.has(id) })
+      names.all_changes(before.names, (id, _, name) => name is not none or not sign_ups.has(id))
 
     kept_names = tx.keeps_rule("someone on the rota keeps their name", names_stay)
     proved require kept_names

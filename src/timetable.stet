@@ -6,8 +6,9 @@ import ../share/shifts { Hours, ShiftName, minute_of, most_shifts, on_the_clock 
 import ./access
 import ./account { name_of }
 import ./calendar { days_after }
-import ./places { Places, Run }
+import ./places { Places }
 import ./shift { DayPlan, Shift, Weekday, day_after }
+import ./sign_ups
 import ./state { State }
 
 pub type ClockTime = TimeOfDay where it.second == 0 and it.ms == 0, "Enter hours and minutes."
@@ -65,21 +66,21 @@ export mutation update(
   details
 }
 
-// If someone has signed up since the staff were told whose places would go, they're asked again.
 export mutation remove(staff: Staff, edit db: State, edit tx: Tx, seen: Seen<Listed>) {
   Listed { id, weekday, .. } = seen.value
   today = db.clock(tx.now).date
-  since = days_after(today, 1)
+  people = confirmed_losses(db, staff, seen, days_after(today, 1))
+  save(edit db, tx, weekday, all_but(db, weekday, id))
+  sign_ups.cancel_shift(edit db, people, id, today)
+}
+
+// If someone has signed up since the staff were told whose places would go, they're asked again.
+fn confirmed_losses(db: State, staff: Staff, seen: Seen<Listed>, since: Date) -> List<Text> {
+  Listed { id, weekday, .. } = seen.value
   team = access.places_from(db, access.viewer(db, User.of_staff(staff)), since)
   people = losing_places(team, id, weekday, since)
   seen.check_unchanged(Listed(db, weekday, find(db, weekday, id), people))
-
-  cancelled = Run { shift_id: id, from: Int(today.day_number()) + 1, until: none }
-  for person in people {
-    db.sign_ups.put(person, db.places_of(person).dropping(cancelled))
-  }
-
-  save(edit db, tx, weekday, all_but(db, weekday, id))
+  people
 }
 
 // The ids of those who have a place on this shift from `since` on.
@@ -101,6 +102,11 @@ fn all_but(db: State, weekday: Weekday, id: Str) -> List<Shift> {
 
 // Every change to the timetable ends here.
 fn save(edit db: State, tx: Tx, weekday: Weekday, take shifts: List<Shift>) {
+  claim if succeeds {
+    db.plans_of(weekday)
+      .follows(old db.plans_of(weekday), tx.user_id, day_after(old db.clock(tx.now).date))
+  }
+
   var history = db.plans_of(weekday)
   history.set(arrange(shifts), day_after(db.clock(tx.now).date), tx.user_id)
   db.timetable.put(weekday, history)

@@ -72,7 +72,9 @@ view SessionRow(session: Session) {
       if not dogs.is_empty() {
         <p class="names uncovered">
           <b>"Uncovered"</b>
-          for dog in dogs { <span class="level"><LevelMark level={dog.level}/>{dog.name}</span> }
+          for dog in dogs {
+            <span class="level"><LevelMark level={dog.level}/>{dog.name}</span>
+          }
         </p>
       }
     </div>

@@ -23,7 +23,10 @@ pub fn staff_headline(days: [RotaDay]) -> Text {
 pub fn staff_standfirst(days: [RotaDay]) -> Text {
   sessions = ahead(days)
   gaps = sessions.count(it => not uncovered(it).is_empty())
-  if gaps == 0 { return "No Amber or Red dog is left without someone who's cleared for it." }
+  if gaps == 0 {
+    return "No Amber or Red dog is left without someone who's cleared for it."
+  }
+
   total = sessions.size.with_noun("shift", "shifts")
   "On {gaps} of the next {total}, there's an Amber or Red dog that nobody coming is cleared for."
 }

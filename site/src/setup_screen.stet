@@ -31,7 +31,9 @@ view SetupScreen() at "/setup" in Shell {
   if not @current.has_dogs {
     <section class="stack slim">
       <h2>"Sample shelter"</h2>
-      <p>"Try the app with sixteen made-up dogs, ten volunteers, five weeks of walks and a rota."</p>
+      <p>
+        "Try the app with sixteen made-up dogs, ten volunteers, five weeks of walks and a rota."
+      </p>
       <div><LoadSample/></div>
     </section>
   }

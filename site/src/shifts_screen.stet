@@ -88,7 +88,9 @@ view Detail(slot: Slot) {
 
   <section class="graphic detail" aria-live="polite">
     <h2>{name_of(slot)}</h2>
-    if sittings.is_empty() { <p class="muted">"There's nothing to report for this shift yet."</p> }
+    if sittings.is_empty() {
+      <p class="muted">"There's nothing to report for this shift yet."</p>
+    }
     for sitting in sittings.reversed() { <SittingItem sitting={sitting}/> }
   </section>
 }
@@ -106,13 +108,17 @@ view SittingItem(sitting: Sitting) {
     if not sitting.walkers.is_empty() {
       <p class="names walkers">
         <small>"Walking"</small>
-        <span>for walker in sitting.walkers { <Person person={walker}/> }</span>
+        <span>
+          for walker in sitting.walkers { <Person person={walker}/> }
+        </span>
       </p>
     }
     if not sitting.absent.is_empty() {
       <p class="names absent">
         <small>"Signed up, didn't walk"</small>
-        <span>for person in sitting.absent { <Person person={person}/> }</span>
+        <span>
+          for person in sitting.absent { <Person person={person}/> }
+        </span>
       </p>
     }
     if not sitting.stranded.is_empty() {

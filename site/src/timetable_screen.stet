@@ -62,7 +62,9 @@ view Weekday(name: Text, shifts: List<Listed>, on.add, on.edit: Text) {
   </section>
 }
 
-fn title_of(shift: Listed) -> Text { "{locale.weekday_name(shift.weekday)}'s {shift.details.name}" }
+fn title_of(shift: Listed) -> Text {
+  "{locale.weekday_name(shift.weekday)}'s {shift.details.name}"
+}
 
 view NewShiftDialog(weekday: Int, on.close) {
   var draft = Draft<Details>.blank()

@@ -1,0 +1,18 @@
+// What `State.rules` asks of each person's places on the rota.
+import ./places { Begun }
+import ./state { State }
+
+// The sample chooses a zone as it adds a rota, and that rota goes by the new zone.
+pub fn begun_by(before: State, after: State, now: Moment) -> Begun {
+  if after.time_zone == before.time_zone { before.begun(now) } else { after.begun(now) }
+}
+
+// Whether a change hasn't left someone with no clearance on a shift that's still to begin.
+pub fn keeps_places_cleared(before: State, after: State, id: Str, now: Moment) -> Bool {
+  begun = begun_by(before, after, now)
+  not is_coming_uncleared(after, id, begun) or is_coming_uncleared(before, id, begun)
+}
+
+fn is_coming_uncleared(db: State, id: Str, begun: Begun) -> Bool {
+  db.clearance_of(id).latest() is none and db.places_of(id).has_any_ahead(begun)
+}
