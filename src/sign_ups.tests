@@ -2,6 +2,7 @@ import calls { Seen }
 import tasks
 import test_tabs { css }
 import server/scenarios { TestClient, kill, start, wait }
+import ../share/levels { Level }
 import ./account { joined, signed_in }
 import ./cast { Shelter, wait_until }
 import ./main { play }
@@ -10,7 +11,7 @@ import ./people
 import ./rota { march_date, session_of, whole_rota }
 import ./setup
 import ./timetable { edit_shift, listed, remove_shift, shift_of }
-import ./volunteers { clear, volunteer_named }
+import ./volunteers { clear, cleared, volunteer_named }
 import ./walks
 
 pub fn sign_up(user: TestClient, day: Int, name: Str, reach: Reach = :once, whom: Text? = none) {
@@ -287,5 +288,74 @@ test "a shift stays closed in the hour that comes twice" with scenarios {
       expect ann.send(Server.sign_ups.drop(night, sunday, :once, none)) fails e
         and e.message == "That shift has already begun."
     }
+  })
+}
+
+// ## A plain model
+
+type Week = Int where 0 <= it <= 2
+
+// Each is about Ann and Tuesday's Afternoon. A week counts from the latest Tuesday or the next.
+type Step = join(Week, Reach) | leave(Week, Reach) | lose_clearance | replace_shift | pass_time
+type Steps = List<Step> where it.size <= 14
+
+// Days of March, and hours. The shift is at noon on the 2nd, the 9th and so on.
+const stops: List<(Int, Int)> = [(1, 10), (2, 11), (2, 12), (3, 9), (9, 11), (9, 13), (10, 9)]
+
+test "the rota and the report agree with a plain list of dates" (steps: Steps) with scenarios {
+  set_time_limit(5m)
+  play(() => {
+    admin = signed_in("admin")
+    ann = cleared(admin, "ann", :red)
+    tuesdays = [2, 9, 16, 23, 30]
+    var coming = List<Int>(), stop = 0, replaced_on = 0
+    wait_until(1, "10:00")
+    for step in steps {
+      (today, hour) = stops[stop]
+      open = tuesdays.filter(day => (day, 12) > (today, hour))
+      match step {
+        :join(week, reach) | :leave(week, reach) => {
+          day = tuesdays[week] + if today >= 9 { 7 } else { 0 }
+          if day < today or day > today + 13 { continue }
+          is_joining = step is :join(_, _)
+          (id, date) = (session_of(ann, day, "Afternoon").shift_id, march_date(day))
+          reply = if is_joining {
+            ann.post_call(Server.sign_ups.add(id, date, reach, none))
+          } else {
+            ann.post_call(Server.sign_ups.drop(id, date, reach, none))
+          }
+
+          expect reply.status() == if open.has(day) { 200 } else { 400 }
+          if not open.has(day) { continue }
+          is_weekly = reach is :onward and day != replaced_on
+          dates = tuesdays.filter(it => it == day or (is_weekly and it > day))
+          coming.retain(it => not dates.has(it))
+          if is_joining { coming.extend(dates) }
+        }
+        :lose_clearance => {
+          for level in [none, some(Level.red)] { clear(admin, "ann", level) }
+          coming.retain(day => not open.has(day))
+        }
+        :replace_shift => {
+          remove_shift(admin, 2, "Afternoon")
+          _ = admin.send(Server.timetable.add(2, shift_of("Afternoon", "12:00", "16:00")))
+          coming.retain(day => day <= today)
+          replaced_on = today
+        }
+        :pass_time => if stop + 1 < stops.size {
+          stop += 1
+          wait_until(stops[stop].0, "{stops[stop].1.zero_pad(2)}:00")
+        }
+      }
+
+      first = stops[stop].0
+      shown = tuesdays.filter(day => coming.has(day) and first <= day <= first + 13)
+      expect whole_rota(admin) == shown.map(day => Text("{day} Afternoon: ann"))
+    }
+
+    wait_until(24, "09:00")
+    sittings = slot_named(admin, 2, "Afternoon").sittings
+    expect sittings.map(it => (Int(it.date.day), it.absent.size == 1))
+      == tuesdays[..4].filter(day => day > replaced_on).map(day => (day, coming.has(day)))
   })
 }
