@@ -9,6 +9,7 @@ import ./dogs { add_dog }
 import ./main { play }
 import ./people { invited }
 import ./sign_ups { drop_out, sign_up }
+import ./timetable { edit_shift, listed, remove_shift, shift_of }
 import ./volunteers { cleared, volunteer_named }
 import ./walks
 import ./notes
@@ -99,6 +100,9 @@ fn set_up_users(name: Str) -> Customer {
   sign_up(user, 2, "Morning", :onward)
   drop_out(user, 9, "Morning", whom: volunteer_named(admin, name).id)
   sign_up(user, 3, "Morning", whom: volunteer_named(admin, name).id)
+  edit_shift(admin, listed(admin, 2, "Morning"), shift_of("Morning", "09:00", "12:00"))
+  remove_shift(admin, 5, "Evening")
+  _ = admin.send(Server.timetable.add(5, shift_of("Evening", "17:00", "19:00")))
   admin.send(Server.notes.add(volunteer_named(admin, name).id, "About {name}."))
   Customer {
     people: [user],
