@@ -8,8 +8,8 @@ import ./corrections { Telling, Version }
 import ./dogs { add_dog }
 import ./main { play }
 import ./people { invited }
-import ./sign_ups { drop_out, sign_up }
-import ./timetable { edit_shift, listed, remove_shift, shift_of }
+import ./rota
+import ./sign_ups
 import ./volunteers { cleared, volunteer_named }
 import ./walks
 import ./notes
@@ -93,16 +93,11 @@ fn set_up_users(name: Str) -> Customer {
   expect signed_out.post("/_calls/sign_out", "").status() == 204
   ((clerk, _), (leaver, leaver_id)) =
     (invited("clerk-{name}", :staff), invited("left-{name}", :staff))
+  take_shifts(user, volunteer_named(admin, name).id)
   forgotten = user.send(Server.walks.take_out(dog))
   wait(2h)
   user.send(Server.walks.mark_found(forgotten))
   log_outings(user, dog)
-  sign_up(user, 2, "Morning", :onward)
-  drop_out(user, 9, "Morning", whom: volunteer_named(admin, name).id)
-  sign_up(user, 3, "Morning", whom: volunteer_named(admin, name).id)
-  edit_shift(admin, listed(admin, 2, "Morning"), shift_of("Morning", "09:00", "12:00"))
-  remove_shift(admin, 5, "Evening")
-  _ = admin.send(Server.timetable.add(5, shift_of("Evening", "17:00", "19:00")))
   admin.send(Server.notes.add(volunteer_named(admin, name).id, "About {name}."))
   Customer {
     people: [user],
@@ -130,4 +125,13 @@ pub fn log_outings(walker: TestClient, dog_id: Str) {
   second = walker.send(Server.corrections.add_missed(dog_id, none, instant))
   change = Edit.of(instant, Telling { ..instant, mood: :great })
   _ = walker.send(Server.corrections.correct(second, change, "A slip"))
+}
+
+// The test's staff may have changed the timetable by now, so this takes whichever shift comes last.
+fn take_shifts(walker: TestClient, own_id: Text) {
+  sessions = walker.send(Server.rota.days()).flat_map(day => copy day.sessions)
+  rota.Session { shift_id, date, .. } = sessions.last() else panic("there are no shifts")
+  walker.send(Server.sign_ups.add(shift_id, date, :onward, none))
+  walker.send(Server.sign_ups.drop(shift_id, date, :once, own_id))
+  walker.send(Server.sign_ups.add(shift_id, date, :once, own_id))
 }
