@@ -4,8 +4,8 @@
 
 Each says what the app does until the owner decides otherwise.
 
-- **Should a new time zone change the report on shifts that are over?** It does, as it always has, since a new zone is nearly always a correction. Each date keeps its hours on the clock and its sign-ups, but the walks are read in the new zone, so they may fall in another shift.
-- **Should volunteers see the staff's headline on the rota?** No, since it would tell them about the clearance of whoever is coming. Theirs names the next shift that needs them.
+- **When staff close today, what about a shift that has begun with someone on it?** It stays open, keeps its sign-ups and is reported as usual, since closing it would break rule 14 or rule 19. The day's other shifts close, even those that are over, and staff are first told which stay open. The usual Morning begins at midnight, so its regulars are still listed as absent on a snow day unless it's closed the day before.
+- **When staff reopen today, what about a closed shift that has begun?** It stays closed, with its reason, since it can't take sign-ups any more and would otherwise count as a gap.
 
 ## Rules that always hold
 
@@ -14,7 +14,7 @@ Who may see and do what:
 - A **visitor** can only sign in or create an account.
 - A **newcomer** has an account but no clearance. They see nothing of the shelter until staff clear them.
 - A **volunteer** is cleared up to Green, Amber or Red. They see the dogs, the graphic, the log and their own places on the rota. They log their own outings, and correct them, and sign up for shifts.
-- **Staff**, such as the coordinator, also look after the list of dogs, change clearances, keep notes about volunteers, set the timetable, see the whole rota and the report on shifts, sign anyone up who has a clearance, and log or correct anyone's outing. To walk a dog or be on the rota, they need a clearance too.
+- **Staff**, such as the coordinator, also look after the list of dogs, change clearances, keep notes about volunteers, set the timetable, close and reopen dates, see the whole rota and the report on shifts, sign anyone up who has a clearance, and log or correct anyone's outing. To walk a dog or be on the rota, they need a clearance too.
 - An **admin** is staff who can also give out roles.
 
 The rules:
@@ -32,10 +32,13 @@ The rules:
 11. Only staff read or write notes about volunteers. Nobody else can tell that there are any.
 12. Not even staff rewrite the past of a clearance, or of a dog's level, rest or arrival. A change counts from the start of the minute in which it's made.
 13. A volunteer never makes a walk longer than four hours by typing times. If a correction of theirs leaves it longer, it covers no minute that the walk didn't. Staff can enter any length, and a dog can be logged back after any time.
-14. Once a shift has begun, nobody can change its hours or who had signed up for it. Changing the time zone doesn't reopen it.
+14. Once a shift has begun, nobody can change its hours or who had signed up for it. Changing the time zone doesn't undo its beginning.
 15. Only staff change the timetable, or see or change which shifts someone else has signed up for.
 16. Signing up never lets anyone take a dog that they aren't cleared for, and nobody has to sign up to walk one.
 17. Only someone with a clearance, who isn't disabled, has a place on a shift that hasn't begun. Losing all clearance, or being disabled, cancels those places for good.
+18. Only staff close or reopen a date.
+19. Nobody has a place on a closed shift.
+20. Closing a date never changes how long a dog has waited, or who may take it out.
 
 ## Other rules that people will notice
 
@@ -65,20 +68,29 @@ The timetable:
 - Each weekday has up to six shifts, or none. A shift has a name of up to 30 characters, which needn't be unique, and a start and a later end within that day, by the shelter's clock. Shifts can't overlap, but one may begin as another ends. An end that's typed as 0:00 is the midnight that ends the day.
 - Every shelter starts with Morning (0:00 to 12:00), Afternoon (12:00 to 16:00) and Evening (16:00 to 24:00).
 - A change counts from tomorrow. An edited shift keeps its history and its sign-ups. Removing one cancels its sign-ups from tomorrow for good, so staff are first told whose, and asked. One that's added again is a new shift.
-- If a new time zone puts the clock back, the shifts that had begun stay closed. If it goes back past midnight, a change to the timetable counts from the day after the one that had begun. Neither goes for the first zone of a shelter that has no dogs and no sign-ups.
+- If a new time zone puts the clock back, the shifts that had begun still count as begun. If it goes back past midnight, a change to the timetable counts from the day after the one that had begun. Neither goes for the first zone of a shelter that has no dogs and no sign-ups.
 - When the clocks go back, a shift begins or ends the first time that the clock shows that time. When they go forward, a time that's skipped is the moment of the jump, and a shift that's skipped altogether isn't in the report.
 
 The rota:
 
-- It has today and the next 13 days. Someone signs up for a shift in it once, or every week from that date on, which also restores any later date that they had dropped. They drop one date in it, or that date and all later ones. Both close when the shift begins.
-- A shift's uncovered dogs are the Amber and Red dogs, in the shelter and not resting, that nobody on its rota is cleared for, as things stand now. A shift that has begun has none.
+- It has today and the next 13 days. Someone signs up for a shift in it once, or every week from that date on, which also restores any later date that they had dropped, unless it's closed. They drop one date in it, or that date and all later ones. Neither can be done once the shift begins.
+- A shift's uncovered dogs are the Amber and Red dogs, in the shelter and not resting, that nobody on its rota is cleared for, as things stand now. A shift that has begun, or is closed, has none.
 - Staff see who's coming, with the clearances that they have now, and the uncovered dogs. Their headline names the next shift that has one.
 - A volunteer sees their own places and how many people are coming, themselves included. A shift says "Needs you" to anyone who is cleared for one of its uncovered dogs.
-- The sample's volunteers are only signed up for shifts that haven't begun when it's loaded.
+- The sample's volunteers are only signed up for shifts that haven't begun, and aren't closed, when it's loaded.
+
+Closed dates:
+
+- Staff close any date on the rota, even one with no shifts, with a reason of 1 to 60 characters that isn't blank. Everyone who sees the rota sees that it's closed, and why. To change the reason, they reopen it and close it again.
+- That closes its shifts, and any that's added for it later. It cancels the places on them for good, so staff are first told whose, and asked. Weekly places carry on in other weeks.
+- Nobody signs up for a closed shift, or is signed up for it, so a weekly place can't start on one. A weekly place that starts earlier skips it, and one can still be dropped from it on.
+- A closed shift never says "Needs you", and is left out of the rota's headlines and totals.
+- Staff can reopen a closed date while it's on the rota. The shifts that reopen have nobody on them, not even those who come weekly.
 
 The report on shifts:
 
 - It has the shifts in today's timetable, under today's names, and the last four of each that have finished. Each date is judged by the hours that it had then. Time outside a shift is never a gap.
+- A closed shift keeps its place among the four, marked as closed, with the reason. It's never a gap, lists no person or dog, even if someone walked, and is left out of every total.
 - A shift's walkers are those who took a dog out during it. Someone on its rota is one too if they took a dog out up to an hour before it began, and were still out after it began. Each counts with the highest clearance of those walks. Signing up alone never covers a shift.
 - A shift leaves a dog without a qualified walker if the dog was difficult, was there throughout, wasn't resting at its start or end, and stayed in while none of the shift's walkers was cleared for it. A dog counts with its level at the shift's end.
 - Each date lists anyone on its rota who isn't one of its walkers, with their clearance at its start, which includes a change made in its first minute. Each gap says whether one of them was cleared for a dog that it stranded.
@@ -93,3 +105,6 @@ The owner has decided these:
 - Any member of staff can set their own clearance, and read or delete any note, including one about themselves.
 - A correction of a found dog's outing has to say how it went, even if it's made by staff who only know when the dog came back.
 - A finding can't be taken back. If the dog was really still out, it's offered to others until its walker or staff correct the outing, once it's over. If it lasted over four hours, only staff can.
+- A new time zone changes the report on shifts that are over. Each date keeps its hours on the clock and its sign-ups, but the walks are read in the new zone, so they may fall in another shift.
+- Volunteers get their own headline on the rota, which names the next shift that needs them.
+- It's fine that a shift's count and "Needs you" hint at the clearance of whoever is coming.
