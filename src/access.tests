@@ -103,8 +103,8 @@ fn set_up_users(name: Str) -> Customer {
     people: [user],
     staff: [copy admin, copy clerk],  // They may see every user's data.
     staff_only: [
-      "/_calls/people/*", "/_calls/coverage/*", "/_calls/dogs/*", "/_calls/notes/*",
-      "/_calls/setup/*", "/_calls/timetable/*", "/_calls/volunteers/*",
+      "/_calls/people/*", "/_calls/closures/*", "/_calls/coverage/*", "/_calls/dogs/*",
+      "/_calls/notes/*", "/_calls/setup/*", "/_calls/timetable/*", "/_calls/volunteers/*",
     ],
     refused: [
       (signed_out, "/_calls/account/me"),

@@ -67,6 +67,12 @@ pub fn Places.dropping(self, dropped: Run) -> Places {
   Places { runs: earlier + later }
 }
 
+pub fn Places.dropping_all(self, dropped: [Run]) -> Places {
+  var kept = copy self
+  for run in dropped { kept = kept.dropping(run) }
+  kept
+}
+
 // Just the places from this day on.
 pub fn Places.since(self, first: Int) -> Places {
   claim every shift_id: Text, day: Int {

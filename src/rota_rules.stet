@@ -16,3 +16,13 @@ pub fn keeps_places_cleared(before: State, after: State, id: Str, now: Moment) -
 fn is_coming_uncleared(db: State, id: Str, begun: Begun) -> Bool {
   db.clearance_of(id).latest() is none and db.places_of(id).has_any_ahead(begun)
 }
+
+// This leaves out earlier dates, whose sign-ups can't change.
+pub fn is_off_closed_shifts(db: State, id: Str, now: Moment) -> Bool {
+  places = db.places_of(id)
+  db.closures.all().from(db.calendar(now).today()).keys().all(date => {
+    db.shifts_on(date).all(shift => {
+      db.closed_for(shift.id, date) is none or not places.has(shift.id, date.day_number())
+    })
+  })
+}

@@ -3,6 +3,7 @@ import server/backend
 import server/http
 import ./account
 import ./account_mail
+import ./closures
 import ./corrections
 import ./coverage
 import ./dog_file
@@ -30,6 +31,7 @@ pub fn config() -> http.Config {
 // A file's add_routes serves its queries and mutations.
 pub fn add(edit router: backend.Router) {
   account.add_routes(edit router)
+  closures.add_routes(edit router)
   corrections.add_routes(edit router)
   coverage.add_routes(edit router)
   dog_file.add_routes(edit router)

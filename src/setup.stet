@@ -12,6 +12,7 @@ import ./outing_rules
 import ./places { Begun }
 import ./sample_cast { SampleDog, SampleWalker }
 import ./sample_weeks { Regulars }
+import ./sign_ups
 import ./state { State }
 
 pub data Setup { time_zone: Text?, has_dogs: Bool }
@@ -30,7 +31,7 @@ export mutation set_time_zone(_: Staff, edit db: State, edit tx: Tx, name: Text)
   move_clock(edit db, tx.now, name)
 }
 
-// If this puts the clock back, the shifts that have begun stay closed.
+// If this puts the clock back, the shifts that have begun still count as begun.
 fn move_clock(edit db: State, now: Moment, zone_name: Str) {
   if not db.is_brand_new() { db.clock_reached = db.clock(now) }
   db.time_zone = zone_name
@@ -66,13 +67,15 @@ fn add_sample_rota(edit db: State, week: [Regulars], begun: Begun) {
   claim identical(db, State { ..old db, sign_ups: db.sign_ups })
   claim only_books_ahead(old db, db, begun)
 
+  closed = sign_ups.closed_ahead(db, begun)
   spec start = db
   for walker in SampleWalker.all {
     invariant only_books_ahead(start, db, begun)
 
     id = sample_weeks.walker_id(walker)
     if db.clearance_of(id).latest() is none { panic("the sample's walkers are all cleared") }
-    db.sign_ups.put(id, sample_weeks.sign_up(db.places_of(id), walker, week, begun))
+    booked = sample_weeks.sign_up(db.places_of(id), walker, week, begun)
+    db.sign_ups.put(id, booked.dropping_all(closed))
   }
 }
 

@@ -8,6 +8,7 @@ import server/store
 import ../share/levels { Level }
 import ./calendar { Calendar, ClockFace, to_minute }
 import ./clashes
+import ./closure { ClosingReason, Closure }
 import ./dog { Dog }
 import ./history { History }
 import ./history_rules { is_made_up }
@@ -52,6 +53,7 @@ pub type State {
   pub outings: store.Table<Text, Outing, store.InMemory, OutingIndexes> = store.Table(),  // by id
   pub timetable: store.Table<Int, History<DayPlan>> = store.Table(),  // by weekday
   pub sign_ups: store.Table<Text, Places> = store.Table(),  // by user id
+  pub closures: store.Table<Date, Closure> = store.Table(),
   pub time_zone: Text? = none,
   pub clock_reached: ClockFace? = none,  // How far it had got when the zone was last changed.
 }
@@ -106,6 +108,17 @@ pub fn State.begun(self, now: Moment) -> Begun {
 
 pub fn State.places_of(self, person_id: Str) -> Places { @sign_ups.get(person_id) else Places {} }
 
+pub fn State.has_anyone_on(self, shift_id: Str, date: Date) -> Bool {
+  @sign_ups.all().values().any(places => places.has(shift_id, date.day_number()))
+}
+
+pub fn State.closure_on(self, date: Date) -> Closure { @closures.get(date) else Closure {} }
+
+// Why one of this date's shifts is closed, or none if it's open.
+pub fn State.closed_for(self, shift_id: Str, date: Date) -> ClosingReason? {
+  @closure_on(date).reason_for(shift_id)
+}
+
 pub const database = saved_state.Database<State>.new()
 
 // Users sign in with an email address that they've shown is theirs. Their session is in a cookie.
@@ -135,6 +148,7 @@ pub State is saved_state.Stored {
       outings,
       timetable,
       sign_ups,
+      closures,
       time_zone,
       clock_reached,
     } = after
@@ -240,6 +254,22 @@ pub State is saved_state.Stored {
 
     kept_names = tx.keeps_rule("someone on the rota keeps their name", names_stay)
     proved require kept_names
+
+    only_staff_close = closures.all_changes(before.closures, (_, _, _) => is_staff)
+    kept_closures = tx.keeps_rule("only staff close or reopen a date", only_staff_close)
+    proved require kept_closures
+
+    is_timetable_unchanged = timetable.all_changes(before.timetable, (_, _, _) => false)
+    are_closures_unchanged = closures.all_changes(before.closures, (_, _, _) => false)
+    all_kept_off = if is_timetable_unchanged and are_closures_unchanged {
+      sign_ups.all_changes(before.sign_ups, (id, _, _) => {
+        rota_rules.is_off_closed_shifts(after, id, tx.now)
+      })
+    } else {
+      sign_ups.all().keys().all(id => rota_rules.is_off_closed_shifts(after, id, tx.now))
+    }
+
+    tx.guard_rule("nobody has a place on a closed shift", all_kept_off)
 
     // The one exception is finding its dog in the kennel.
     only_own_outings = outings.all_changes(before.outings, (_, previous, changed) => {

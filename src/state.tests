@@ -1,6 +1,7 @@
 // These tests break each rule in `State.rules` on purpose. The mutations never do, so nothing else
 // would notice if a rule were weakened or removed.
 import ../share/levels { Level }
+import ./closure { Unchanged }
 import ./dog { Handling }
 import ./outing { Correction, Finding, Return }
 import ./history { History }
@@ -471,4 +472,42 @@ test "a new time zone reopens no shift" {
   var moved = shelter()
   moved.clock_reached = moved.clock(noon)
   expect broken_in(moved, "sam", db => db.clock_reached = none) == rule
+}
+
+fn close(edit db: State, day: time.DayNumber, unchanged: List<Unchanged> = []) {
+  db.closures.put(Date.from_day_number(day), Closure { reason: "Snow", unchanged })
+}
+
+test "only staff close or reopen a date" {
+  (by, broken) = each<(Str, Str?)>(("sam", none), ("ann", "only staff close or reopen a date"))
+  expect broken_by(by, db => close(edit db, 7)) == broken
+  var closed = shelter()
+  close(edit closed, 7)
+  expect broken_in(closed, by, db => db.closures.put(Date.from_day_number(7), Closure {})) == broken
+  expect broken_in(closed, by, db => db.closures.clear()) == broken
+}
+
+test "nobody has a place on a closed shift" {
+  rule = "nobody has a place on a closed shift"
+  expect broken_in(with_regular(), "sam", db => close(edit db, each(0, 7))) == rule
+  expect broken_in(with_regular(), "sam", db => close(edit db, 1)) is none
+  expect broken_in(with_regular(), "sam", db => {
+    close(edit db, 0, unchanged: [Unchanged { shift_id: "4-afternoon", reason: none }])
+    drop_out(edit db, "bo", "4-evening", 0)
+  }) is none
+
+  var closed = shelter()
+  close(edit closed, 7)
+  expect broken_in(closed, "bo", db => sign_up(edit db, "bo", "4-evening", each(0, 7))) == rule
+  expect broken_in(closed, "bo", db => sign_up(edit db, "bo", "4-evening", 14)) is none
+}
+
+test "a shift that has people on it can't be moved to a closed date" {
+  var before = with_regular()
+  close(edit before, 1)
+  expect broken_in(before, "sam", db => {
+    var fridays = db.plans_of(5)
+    fridays.set(usual_plan(4), Moment.epoch() + 24h, "sam")
+    db.timetable.put(5, fridays)
+  }) == "nobody has a place on a closed shift"
 }

@@ -1,0 +1,64 @@
+// Where staff close a date on the rota to volunteers.
+import calls { Seen }
+import time { Date }
+import server/backend { Now, Staff, Tx, User }
+import ./access
+import ./account { name_of }
+import ./closure { ClosingReason, Closure, Unchanged }
+import ./places { Begun }
+import ./sign_ups
+import ./state { State }
+
+// What closing a date would do. `losing` names everyone who would lose a place, and `staying_open`
+// the shifts that have begun with someone on them.
+pub data Closing { date: Date, losing: List<Text>, staying_open: List<Text> }
+
+export query preview(staff: Staff, db: State, now: Now, date: Date) -> Closing {
+  check_on_rota(db, now, date)
+  closing(db, staff, db.begun(now), date)
+}
+
+// If someone has signed up since the staff were told whose places would go, they're asked again.
+export mutation close(
+  staff: Staff,
+  edit db: State,
+  edit tx: Tx,
+  seen: Seen<Closing>,
+  reason: ClosingReason,
+) {
+  (date, begun) = (seen.value.date, db.begun(tx.now))
+  check_on_rota(db, tx.now, date)
+  if db.closure_on(date).reason is not none { fail calls.invalid("That date is already closed.") }
+  seen.check_unchanged(closing(db, staff, begun, date))
+  db.closures.put(date, Closure { reason, unchanged: unchanged_on(db, begun, date) })
+  sign_ups.cancel_closed(edit db, begun, date)
+}
+
+fn closing(db: State, staff: Staff, begun: Begun, date: Date) -> Closing {
+  (day, shifts) = (date.day_number(), db.shifts_on(date))
+  team = access.places_from(db, access.viewer(db, User.of_staff(staff)), date)
+  losing = team.filter(((_, places)) => {
+    shifts.any(shift => places.has(shift.id, day) and not begun.has(shift.id, day))
+  })
+
+  staying_open = shifts.filter(it => begun.has(it.id, day) and db.has_anyone_on(it.id, date))
+  Closing {
+    date,
+    losing: losing.map(((id, _)) => name_of(db, id)).sorted(),
+    staying_open: staying_open.map(shift => Text(shift.name)),
+  }
+}
+
+// A shift that has begun keeps its sign-ups, so it can't close if it has any.
+fn unchanged_on(db: State, begun: Begun, date: Date) -> List<Unchanged> {
+  db.shifts_on(date).filter_map(shift => {
+    if not begun.has(shift.id, date.day_number()) { return none }
+    if not db.has_anyone_on(shift.id, date) { return none }
+    Unchanged { shift_id: shift.id, reason: db.closed_for(shift.id, date) }
+  })
+}
+
+fn check_on_rota(db: State, now: Moment, date: Date) {
+  days_away = Int(date.day_number()) - db.calendar(now).today().day_number()
+  if not (0 <= days_away < sign_ups.days_ahead) { fail sign_ups.not_on_rota() }
+}

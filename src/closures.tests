@@ -1,0 +1,146 @@
+import tasks
+import server/scenarios { TestClient }
+import ./account { signed_in }
+import ./cast { Shelter, wait_until }
+import ./main { play }
+import ./people
+import ./rota { march_date, session_of, whole_rota }
+import ./setup
+import ./sign_ups { drop_out, sign_up }
+import ./timetable { listed, remove_shift, shift_of }
+import ./volunteers { clear, volunteer_named }
+
+// What staff are told before they close that day in March.
+fn preview_of(staff: TestClient, day: Int) -> Closing {
+  staff.send(Server.closures.preview(march_date(day)))
+}
+
+pub fn close_day(staff: TestClient, day: Int, reason: ClosingReason = "Snow") {
+  staff.send(Server.closures.close(Seen.of(preview_of(staff, day)), reason))
+}
+
+// As if they had been told that closing that day affects nobody.
+fn harmless(day: Int) -> Seen<Closing> {
+  Seen.of(Closing { date: march_date(day), losing: [], staying_open: [] })
+}
+
+test "closing a date cancels its places, and nobody can sign up for it" with scenarios {
+  play(() => {
+    Shelter { admin, ann, bo, cy, .. } = Shelter()
+    sign_up(ann, 2, "Afternoon", :onward)
+    sign_up(bo, 2, "Morning")
+    sign_up(cy, 3, "Morning")
+    expect preview_of(admin, 2).losing == ["ann", "bo"]
+    close_day(admin, 2, "Staff training")
+    expect whole_rota(admin) == ["3 Morning: cy", "9 Afternoon: ann"]
+
+    (cys, closed) = (volunteer_named(admin, "cy").id, "That shift is closed.")
+    for name in ["Morning", "Afternoon", "Evening"] {
+      for reach in sign_ups.Reach.all {
+        expect sign_up(cy, 2, name, reach) fails e and e.message == closed
+        expect sign_up(admin, 2, name, reach, cys) fails e and e.message == closed
+      }
+    }
+
+    drop_out(ann, 2, "Afternoon", :onward)
+    expect whole_rota(admin) == ["3 Morning: cy"]
+  })
+}
+
+test "only staff close a date, once, with a reason, and only on the rota" with scenarios {
+  play(() => {
+    Shelter { admin, ann, .. } = Shelter()
+    expect preview_of(ann, 14) fails e and e.kind is :forbidden
+    expect ann.send(Server.closures.close(harmless(14), "Snow")) fails e and e.kind is :forbidden
+    close_day(admin, 14, "é".repeat(60))
+    expect close_day(admin, 14) fails e and e.message == "That date is already closed."
+
+    off_rota = "The rota only has today and the next 13 days."
+    expect admin.send(Server.closures.close(harmless(15), "Snow")) fails e and e.message == off_rota
+    wait_until(2, "00:00")
+    expect admin.send(Server.closures.close(harmless(1), "Snow")) fails e and e.message == off_rota
+    close_day(admin, 15)
+  })
+}
+
+test "a new weekly place skips a closed date, and a shift that's added for it is closed"
+    with scenarios {
+  play(() => {
+    Shelter { admin, ann, bo, .. } = Shelter()
+    close_day(admin, 2)
+    remove_shift(admin, 2, "Evening")
+    _ = admin.send(Server.timetable.add(2, shift_of("Late", "18:00", "20:00")))
+    expect sign_up(ann, 2, "Late") fails e and e.message == "That shift is closed."
+    sign_up(ann, 9, "Late")
+
+    close_day(admin, 10)
+    sign_up(bo, 3, "Morning", :onward)
+    expect whole_rota(admin) == ["3 Morning: bo", "9 Late: ann"]
+    wait_until(4, "09:00")
+    expect whole_rota(admin) == ["9 Late: ann", "17 Morning: bo"]
+  })
+}
+
+test "closing today leaves people on the shifts that have begun" with scenarios {
+  (now, losing, staying_open, rota) = each<(Str, List<Text>, List<Text>, List<Text>)>(
+    ("11:59", ["ann", "bo"], [], ["8 Afternoon: ann"]),
+    ("12:00", ["bo"], ["Afternoon"], ["1 Afternoon: ann", "8 Afternoon: ann"]),
+  )
+
+  play(() => {
+    Shelter { admin, ann, bo, .. } = Shelter()
+    sign_up(ann, 1, "Afternoon", :onward)
+    sign_up(bo, 1, "Evening")
+    wait_until(1, now)
+    expect preview_of(admin, 1) == Closing { date: march_date(1), losing, staying_open }
+    close_day(admin, 1)
+    expect whole_rota(admin) == rota
+  })
+}
+
+test "someone who signs up as a date closes has no place on it, or the staff are asked again"
+    with scenarios {
+  day = each(2, 9)
+  play(() => {
+    Shelter { admin, ann, .. } = Shelter()
+    adding = Server.sign_ups.add(listed(admin, 2, "Morning").id, march_date(2), :onward, none)
+    simulate(only: [], () => {
+      replies = tasks.map_index(2, i => {
+        if i == 0 { return ann.post_call(adding) }
+        admin.post_call(Server.closures.close(harmless(day), "Snow"))
+      })
+
+      outcome = (Int(replies[0].status()), Int(replies[1].status()), whole_rota(admin))
+      if replies[1].contains("changed_elsewhere") {
+        expect outcome == (200, 400, ["2 Morning: ann", "9 Morning: ann"])
+      } else {
+        expect outcome == if day == 2 { (400, 200, []) } else { (200, 200, ["2 Morning: ann"]) }
+      }
+    })
+  })
+}
+
+test "a place that closing cancelled doesn't stop an invitation from being withdrawn"
+    with scenarios {
+  play(() => {
+    admin = signed_in("admin")
+    admin.send(Server.people.invite("dee", "dee@example.com", :member))
+    clear(admin, "dee", :green)
+    dees = volunteer_named(admin, "dee").id
+    sign_up(admin, 2, "Afternoon", :onward, dees)
+    close_day(admin, 2)
+    wait_until(8, "09:00")
+    expect admin.send(Server.people.withdraw(dees)) succeeds
+  })
+}
+
+test "the sample signs nobody up for a closed shift" with scenarios {
+  set_time_limit(2m)
+  play(() => {
+    admin = signed_in("admin")
+    for day in [2, 10] { close_day(admin, day) }
+    admin.send(Server.setup.load_sample(none))
+    expect [2, 3, 9, 10].map(day => session_of(admin, day, "Evening").head_count > 0)
+      == [false, true, true, false]
+  })
+}
