@@ -1,10 +1,11 @@
 import tasks
-import server/scenarios { TestClient }
+import test_tabs { BrowserTab, css }
+import server/scenarios { TestClient, wait }
 import ./account { signed_in }
 import ./cast { Shelter, wait_until }
 import ./main { play }
 import ./people
-import ./rota { march_date, session_of, whole_rota }
+import ./rota { march_date, session_of, uncovered, whole_rota }
 import ./setup
 import ./sign_ups { drop_out, sign_up }
 import ./timetable { listed, remove_shift, shift_of }
@@ -142,5 +143,64 @@ test "the sample signs nobody up for a closed shift" with scenarios {
     admin.send(Server.setup.load_sample(none))
     expect [2, 3, 9, 10].map(day => session_of(admin, day, "Evening").head_count > 0)
       == [false, true, true, false]
+  })
+}
+
+// ## The rota's screen
+
+// These parts of each of the rows for a day, such as "Tue, Mar 2".
+fn rows(tab: BrowserTab, day: Str, parts: Str) -> List<Text> {
+  tab.texts(css(".session[aria-label$=', {day}'] :is({parts})"))
+}
+
+test "a volunteer sees that a date is closed and why, and can only end a weekly place from it"
+    with scenarios, test_tabs {
+  play(() => {
+    Shelter { admin, ann, .. } = Shelter()
+    sign_up(ann, 2, "Afternoon", :onward)
+    close_day(admin, 2, "Staff training")
+    tab = ann.open_tab("/rota")
+    expect tab.texts(css(".day:has(.closure) :is(h2, .closure)"))
+      == ["Tue, Mar 2", "Closed: Staff training"]
+    expect rows(tab, "Tue, Mar 2", ".badge, .facts, button") == [
+      "midnight to noon · Closed",
+      "noon to 4:00 PM · Closed",
+      "Change",
+      "4:00 PM to midnight · Closed",
+    ]
+    expect rows(tab, "Tue, Mar 9", ".success") == ["You're on, weekly"]
+    expect tab.is_visible("You're on 1 shift ahead. The next is Afternoon, Tue, Mar 9.")
+
+    tab.click("Change: Afternoon, Tue, Mar 2")
+    expect tab.texts(css("[role=menuitem]")) == ["Drop this and all later dates"]
+    tab.click("Drop this and all later dates")
+    expect whole_rota(admin).is_empty() and rows(tab, "Tue, Mar 2", "button").is_empty()
+  })
+}
+
+test "a closed shift needs nobody, and is left out of the headlines and totals"
+    with scenarios, test_tabs {
+  play(() => {
+    Shelter { admin, ann, cy, .. } = Shelter()
+    for name in ["Afternoon", "Evening"] { sign_up(ann, 1, name) }
+    (staffs, cys) = (admin.open_tab("/rota"), cy.open_tab("/rota"))
+    gap = "there's an Amber or Red dog that nobody coming is cleared for."
+    expect staffs.texts(css("h1, h1 + p")) == [
+      "Tomorrow's Morning shift has nobody cleared for Rex or Fern",
+      "On 39 of the next 41 shifts, {gap}",
+    ]
+    expect rows(cys, "Tue, Mar 2", ".badge") == List.filled(3, Text("Needs you"))
+
+    close_day(admin, 2)
+    wait(5s)
+    expect staffs.texts(css("h1, h1 + p")) == [
+      "The Morning shift on Wed, Mar 3 has nobody cleared for Rex or Fern",
+      "On 36 of the next 38 shifts, {gap}",
+    ]
+    expect uncovered(admin, 2).is_empty() and not session_of(cy, 2, "Afternoon").needs_you
+    expect rows(staffs, "Tue, Mar 2", ".level, button").is_empty()
+    expect cys.texts(css("h1")) == ["The Morning shift on Wed, Mar 3 needs you"]
+    expect rows(cys, "Tue, Mar 2", ".badge, button").is_empty()
+    expect rows(cys, "Wed, Mar 3", ".badge") == List.filled(3, Text("Needs you"))
   })
 }

@@ -21,7 +21,8 @@ pub data Attendee { key id: Text, name: Text, clearance: Level?, is_weekly: Bool
 
 pub data DifficultDog { key id: Text, name: Text, level: Level }
 
-// `uncovered` has the dogs that nobody who's coming is cleared for, until the shift begins.
+// `uncovered` has the dogs that nobody who's coming is cleared for, until the shift begins or
+// closes.
 pub data ForStaff { coming: List<Attendee>, uncovered: List<DifficultDog> }
 
 // One shift on one date. Its last date is the day that it's removed.
@@ -31,6 +32,7 @@ pub data Session {
   name: Text,
   hours: Hours,
   has_begun: Bool,
+  closed_for: Text?,
   is_last: Bool,
   head_count: Int,
   mine: Place,
@@ -38,7 +40,8 @@ pub data Session {
   for_staff: ForStaff?,
 }
 
-pub data RotaDay { key date: Date, sessions: List<Session> }
+// `closed_for` is the reason. A shift that has begun may be open on a closed date, or the reverse.
+pub data RotaDay { key date: Date, closed_for: Text?, sessions: List<Session> }
 
 export query days(user: User, db: State, now: Now) -> List<RotaDay> {
   viewer = access.viewer(db, user)
@@ -51,6 +54,7 @@ export query days(user: User, db: State, now: Now) -> List<RotaDay> {
 
   today.through(days_after(today, days_ahead - 1)).map(date => RotaDay {
     date,
+    closed_for: db.closure_on(date).reason,
     sessions: db.shifts_on(date).map(shift => session(db, viewer, outlook, shift, date)),
   })
 }
@@ -73,10 +77,19 @@ fn session(db: State, viewer: Viewer, outlook: Outlook, shift: Shift, date: Date
       and covers(db.clearance_of(viewer.id).latest(), dog.level)
   }
 
+  // Nobody is asked to come to a closed shift.
+  claim result.closed_for == db.closed_for(shift.id, date)
+  claim if result.closed_for is not none {
+    not result.needs_you and (result.for_staff is not some(details) or details.uncovered.is_empty())
+  }
+
   has_begun = outlook.begun.has(shift.id, date.day_number())
+  closed_for = db.closed_for(shift.id, date)
   coming = attendees(db, outlook.team, shift.id, date)
   uncovered = outlook.dogs.filter(dog => {
-    not has_begun and not coming.any(person => covers(person.clearance, dog.level))
+    not has_begun
+      and closed_for is none
+      and not coming.any(person => covers(person.clearance, dog.level))
   })
 
   clearance = db.clearance_of(viewer.id).latest()
@@ -87,6 +100,7 @@ fn session(db: State, viewer: Viewer, outlook: Outlook, shift: Shift, date: Date
     name: shift.name,
     hours: shift.hours,
     has_begun,
+    closed_for,
     is_last: not db.goes_on(shift.id, date),
     head_count: coming.size,
     mine: Place { is_coming: coming.any(person => person.id == viewer.id), is_weekly },
@@ -146,7 +160,9 @@ spec fn needs_a_handler(dog: Dog) -> Bool {
 }
 
 spec fn is_uncovered(db: State, outlook: Outlook, shift_id: Str, date: Date, level: Level) -> Bool {
-  not outlook.begun.has(shift_id, date.day_number()) and every (id, places) in outlook.team {
-    not (places.has(shift_id, date.day_number()) and covers(db.clearance_of(id).latest(), level))
-  }
+  not outlook.begun.has(shift_id, date.day_number())
+    and db.closed_for(shift_id, date) is none
+    and every (id, places) in outlook.team {
+      not (places.has(shift_id, date.day_number()) and covers(db.clearance_of(id).latest(), level))
+    }
 }

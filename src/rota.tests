@@ -33,7 +33,7 @@ pub fn whole_rota(staff: TestClient) -> List<Text> {
   })
 }
 
-fn uncovered(staff: TestClient, day: Int = 2, name: Str = "Afternoon") -> List<Text> {
+pub fn uncovered(staff: TestClient, day: Int = 2, name: Str = "Afternoon") -> List<Text> {
   (session_of(staff, day, name).for_staff else never).uncovered.map(dog => copy dog.name)
 }
 

@@ -4,4 +4,5 @@
 .session .names { margin-top: .3rem; font-size: .85rem }
 .names .level { white-space: normal }
 .uncovered b { color: var(--red) }
-.begun .title b { color: var(--muted-foreground) }
+.begun .title b, .closed .title b { color: var(--muted-foreground) }
+.closure { margin: .4rem 0; padding: .4rem .6rem; border-radius: 3px; background: var(--muted); overflow-wrap: anywhere }

@@ -1,6 +1,6 @@
 // The next two weeks' shifts, made for a phone.
 import ../../src/account
-import ../../src/rota { Session }
+import ../../src/rota { RotaDay, Session }
 import ./badges { LevelMark }
 import ./layout { Shell }
 import ./rota_story {
@@ -26,19 +26,44 @@ view RotaScreen() at "/rota" in Shell {
     }
   </div>
   <div class="days">
-    for i, day in @days {
-      <section class="day">
-        <h2>
-          if i == 0 { "Today · " }
-          {times.day(day.date)}
-        </h2>
-        if day.sessions.is_empty() { <p class="muted">"No shifts"</p> }
-        <ul class="list">
-          for session in day.sessions { <SessionRow session={session}/> }
-        </ul>
-      </section>
-    }
+    for i, day in @days { <Day day={day} is_today={i == 0}/> }
   </div>
+}
+
+view Day(day: RotaDay, is_today: Bool) {
+  <section class="day">
+    <h2>
+      if is_today { "Today · " }
+      {times.day(day.date)}
+    </h2>
+    if day.closed_for is some(reason) { <p class="closure"><b>"Closed: "</b>{reason}</p> }
+    if day.sessions.is_empty() { <p class="muted">"No shifts"</p> }
+    <ul class="list">
+      for session in day.sessions {
+        if session.closed_for is not none {
+          <ClosedRow session={session} days_reason={day.closed_for}/>
+        } else {
+          <SessionRow session={session}/>
+        }
+      }
+    </ul>
+  </section>
+}
+
+// A shift that stayed closed when its date was reopened gives its own reason.
+view ClosedRow(session: Session, days_reason: Text?) {
+  <li class="session closed" aria-label={title_of(session)}>
+    <div>
+      <p class="title"><b>{session.name}</b></p>
+      <small class="facts">
+        "{times.hours(session.hours)} · Closed"
+        if session.closed_for is some(reason) and reason != days_reason { ": {reason}" }
+      </small>
+    </div>
+    if session.mine.is_weekly and not session.has_begun and session.for_staff is none {
+      <PlaceMenu session={session} place={session.mine} about={title_of(session)}/>
+    }
+  </li>
 }
 
 view SessionRow(session: Session) {

@@ -4,8 +4,11 @@ import time { Date }
 import ../../src/rota { DifficultDog, RotaDay, Session }
 import ./times
 
+// The open shifts that haven't begun.
 fn ahead(days: [RotaDay]) -> List<Session> {
-  days.flat_map(day => day.sessions.filter(session => not session.has_begun))
+  days.flat_map(
+    day => day.sessions.filter(session => not session.has_begun and session.closed_for is none)
+  )
 }
 
 pub fn uncovered(session: Session) -> List<DifficultDog> { session.for_staff?.uncovered else [] }

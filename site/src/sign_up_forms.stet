@@ -12,9 +12,11 @@ import ./times
 
 pub fn title_of(session: Session) -> Text { "{session.name}, {times.day(session.date)}" }
 
-// With no `person_id`, the place is the user's own.
+// With no `person_id`, the place is the user's own. From a closed shift, a weekly place can only be
+// dropped.
 pub view PlaceMenu(session: Session, place: Place, about: Text, person_id: Text? = none) {
-  live verb: Text = if place.is_coming { "Change" } else { "Sign up" }
+  live is_closed = session.closed_for is not none
+  live verb: Text = if place.is_coming or @is_closed { "Change" } else { "Sign up" }
 
   fn add(reach: Reach) {
     await Server.sign_ups.add(session.shift_id, session.date, reach, person_id)
@@ -28,14 +30,14 @@ pub view PlaceMenu(session: Session, place: Place, about: Text, person_id: Text?
     view label() { {@verb} }
     if place.is_coming {
       <MenuItem on.click={await drop(:once)}>"Drop this date"</MenuItem>
-    } else {
+    } else if not @is_closed {
       <MenuItem on.click={await add(:once)}>"Just this date"</MenuItem>
     }
     if not session.is_last {
       if place.is_coming or place.is_weekly {
         <MenuItem on.click={await drop(:onward)}>"Drop this and all later dates"</MenuItem>
       }
-      if not (place.is_coming and place.is_weekly) {
+      if not (place.is_coming and place.is_weekly) and not @is_closed {
         <MenuItem on.click={await add(:onward)}>"Every week from this date"</MenuItem>
       }
     }
