@@ -1,4 +1,4 @@
-// Where staff close a date on the rota to volunteers.
+// Where staff close a date on the rota to volunteers, and reopen it.
 import calls { Seen }
 import time { Date }
 import server/backend { Now, Staff, Tx, User }
@@ -12,6 +12,8 @@ import ./state { State }
 // What closing a date would do. `losing` names everyone who would lose a place, and `staying_open`
 // the shifts that have begun with someone on them.
 pub data Closing { date: Date, losing: List<Text>, staying_open: List<Text> }
+
+pub data Closed { date: Date, reason: Text }
 
 export query preview(staff: Staff, db: State, now: Now, date: Date) -> Closing {
   check_on_rota(db, now, date)
@@ -34,6 +36,15 @@ export mutation close(
   sign_ups.cancel_closed(edit db, begun, date)
 }
 
+// Nothing remembers the places that closing cancelled, so none comes back.
+export mutation reopen(_: Staff, edit db: State, edit tx: Tx, seen: Seen<Closed>) {
+  date = seen.value.date
+  check_on_rota(db, tx.now, date)
+  reason = db.closure_on(date).reason else fail calls.invalid("That date isn't closed.")
+  seen.check_unchanged(Closed { date, reason })
+  db.closures.put(date, Closure { unchanged: unchanged_on(db, db.begun(tx.now), date) })
+}
+
 fn closing(db: State, staff: Staff, begun: Begun, date: Date) -> Closing {
   (day, shifts) = (date.day_number(), db.shifts_on(date))
   team = access.places_from(db, access.viewer(db, User.of_staff(staff)), date)
@@ -49,12 +60,14 @@ fn closing(db: State, staff: Staff, begun: Begun, date: Date) -> Closing {
   }
 }
 
-// A shift that has begun keeps its sign-ups, so it can't close if it has any.
+// A shift that has begun keeps its sign-ups, so it can't close if it has any. Nor can it reopen,
+// since nobody could then sign up for it.
 fn unchanged_on(db: State, begun: Begun, date: Date) -> List<Unchanged> {
   db.shifts_on(date).filter_map(shift => {
     if not begun.has(shift.id, date.day_number()) { return none }
-    if not db.has_anyone_on(shift.id, date) { return none }
-    Unchanged { shift_id: shift.id, reason: db.closed_for(shift.id, date) }
+    reason = db.closed_for(shift.id, date)
+    if reason is none and not db.has_anyone_on(shift.id, date) { return none }
+    Unchanged { shift_id: shift.id, reason }
   })
 }
 

@@ -1,6 +1,6 @@
 import tasks
 import test_tabs { BrowserTab, css }
-import server/scenarios { TestClient, wait }
+import server/scenarios { TestClient, kill, start, wait }
 import ./account { signed_in }
 import ./cast { Shelter, wait_until }
 import ./main { play }
@@ -18,6 +18,17 @@ fn preview_of(staff: TestClient, day: Int) -> Closing {
 
 pub fn close_day(staff: TestClient, day: Int, reason: ClosingReason = "Snow") {
   staff.send(Server.closures.close(Seen.of(preview_of(staff, day)), reason))
+}
+
+pub fn reopen_day(staff: TestClient, day: Int, reason: Text = "Snow") {
+  staff.send(Server.closures.reopen(Seen.of(Closed { date: march_date(day), reason })))
+}
+
+// Why that day is closed, and then why each of its shifts is. It's "" if open.
+fn reasons(user: TestClient, day: Int) -> List<Text> {
+  days = user.send(Server.rota.days())
+  found = days.first_where(it => it.date == march_date(day)) else panic("not on the rota")
+  [Text(found.closed_for else "")] + found.sessions.map(it => Text(it.closed_for else ""))
 }
 
 // As if they had been told that closing that day affects nobody.
@@ -143,6 +154,81 @@ test "the sample signs nobody up for a closed shift" with scenarios {
     admin.send(Server.setup.load_sample(none))
     expect [2, 3, 9, 10].map(day => session_of(admin, day, "Evening").head_count > 0)
       == [false, true, true, false]
+  })
+}
+
+// ## Reopening
+
+test "only staff reopen a date, if it's closed as they saw it and is still on the rota"
+    with scenarios {
+  play(() => {
+    Shelter { admin, ann, .. } = Shelter()
+    expect reopen_day(admin, 14) fails e and e.message == "That date isn't closed."
+    for day in [2, 14] { close_day(admin, day) }
+    expect reopen_day(ann, 14) fails e and e.kind is :forbidden
+    expect reopen_day(admin, 14, "Holiday") fails e and e.code == "changed_elsewhere"
+    expect reasons(ann, 14) == ["Snow", "Snow", "Snow", "Snow"]
+    reopen_day(admin, 14)
+    expect reasons(ann, 14) == ["", "", "", ""]
+    wait_until(3, "00:00")
+    expect reopen_day(admin, 2) fails e and e.message.starts_with("The rota only has today")
+  })
+}
+
+test "a date stays closed after a restart, and reopens with nobody on it" with scenarios {
+  play(() => {
+    Shelter { admin, ann, cy, .. } = Shelter()
+    sign_up(ann, 2, "Afternoon", :onward)
+    close_day(admin, 9)
+    sign_up(cy, 2, "Afternoon", :onward)
+    wait_until(3, "09:00")
+    kill()
+    start([])
+    expect reasons(ann, 9) == ["Snow", "Snow", "Snow", "Snow"]
+
+    reopen_day(admin, 9)
+    expect whole_rota(admin) == ["16 Afternoon: ann cy"] and uncovered(admin, 9) == ["Rex", "Fern"]
+    sign_up(cy, 9, "Afternoon")
+    expect whole_rota(admin) == ["9 Afternoon: cy", "16 Afternoon: ann cy"]
+  })
+}
+
+test "a shift that has begun stays closed for its own reason, or open if someone is on it"
+    with scenarios {
+  play(() => {
+    Shelter { admin, ann, .. } = Shelter()
+    close_day(admin, 1)
+    expect reasons(ann, 1) == ["Snow", "Snow", "Snow", "Snow"]
+    wait_until(1, "11:59")
+    reopen_day(admin, 1)
+    expect reasons(ann, 1) == ["", "Snow", "", ""]
+
+    sign_up(ann, 1, "Afternoon")
+    wait_until(1, "12:00")
+    close_day(admin, 1, "Flood")
+    expect reasons(ann, 1) == ["Flood", "Snow", "", "Flood"]
+    wait_until(1, "16:00")
+    reopen_day(admin, 1, "Flood")
+    expect reasons(ann, 1) == ["", "Snow", "", "Flood"]
+    expect whole_rota(admin) == ["1 Afternoon: ann"]
+  })
+}
+
+test "a new time zone doesn't let a shift that has begun lose its people, or reopen"
+    with scenarios {
+  play(() => {
+    Shelter { admin, ann, .. } = Shelter()
+    sign_up(ann, 2, "Morning")
+    close_day(admin, 1)
+    wait_until(2, "00:30")
+
+    // It's then Monday afternoon again.
+    admin.send(Server.setup.set_time_zone("Pacific/Honolulu"))
+    reopen_day(admin, 1)
+    close_day(admin, 2)
+    expect reasons(ann, 1) == ["", "Snow", "Snow", "Snow"]
+    expect reasons(ann, 2) == ["Snow", "", "Snow", "Snow"]
+    expect whole_rota(admin) == ["2 Morning: ann"]
   })
 }
 
