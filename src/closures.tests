@@ -290,3 +290,91 @@ test "a closed shift needs nobody, and is left out of the headlines and totals"
     expect rows(cys, "Wed, Mar 3", ".badge") == List.filled(3, Text("Needs you"))
   })
 }
+
+test "staff are told whose places closing cancels, and asked, and can then reopen"
+    with scenarios, test_tabs {
+  play(() => {
+    Shelter { admin, ann, bo, .. } = Shelter()
+    sign_up(ann, 2, "Afternoon", :onward)
+    sign_up(bo, 2, "Morning")
+    tab = admin.open_tab("/rota")
+    tab.click("Close Tue, Mar 2")
+    expect tab.texts(css("dialog[open] :is(h2, h2 + p, .alert)")) == [
+      "Close Tue, Mar 2 to volunteers?",
+      "This cancels the places of ann and bo on that date, even if you reopen it. Weekly places carry on in other weeks.",
+    ]
+    tab.type("Reason", "Staff training")
+    tab.click("Cancel")
+    expect whole_rota(admin) == ["2 Morning: bo", "2 Afternoon: ann", "9 Afternoon: ann"]
+
+    tab.click("Close Tue, Mar 2")
+    tab.type("Reason", "Staff training")
+    tab.click("Close this date")
+    expect tab.texts(css("dialog[open], .closure")) == ["Closed: Staff training"]
+    expect whole_rota(admin) == ["9 Afternoon: ann"]
+    expect ann.open_tab("/rota").count(css(".day > header button")) == 0
+
+    tab.click("Reopen Tue, Mar 2")
+    expect tab.count(css("dialog[open], .closure")) == 0
+    expect rows(tab, "Tue, Mar 2", ".uncovered b").size == 3
+  })
+}
+
+test "a reason has 1 to 60 characters, and isn't blank" with scenarios, test_tabs {
+  play(() => {
+    admin = signed_in("admin")
+    tab = admin.open_tab("/rota")
+    tab.click("Close Sun, Mar 14")
+    for reason in ["   ", "x".repeat(61)] {
+      tab.type("Reason", reason)
+      tab.click("Close this date")
+      expect tab.is_visible("Enter a reason of up to 60 characters.")
+      expect reasons(admin, 14)[0] == ""
+    }
+
+    tab.type("Reason", "x".repeat(60))
+    tab.click("Close this date")
+    expect reasons(admin, 14)[0] == "x".repeat(60)
+  })
+}
+
+test "staff are asked again if someone signs up while they decide" with scenarios, test_tabs {
+  play(() => {
+    Shelter { admin, ann, .. } = Shelter()
+    tab = admin.open_tab("/rota")
+    tab.click("Close Tue, Mar 2")
+    tab.type("Reason", "Snow")
+    expect tab.is_visible("This cancels nobody's place.")
+    sign_up(ann, 2, "Evening")
+    wait(each(0s, 5s))
+    tab.click("Close this date")
+    expect whole_rota(admin) == ["2 Evening: ann"]
+    expect tab.has_text(css("dialog[open]"), "This cancels the places of ann on that date")
+    tab.click("Close this date")
+    expect whole_rota(admin).is_empty()
+  })
+}
+
+test "the page says which of today's shifts stay open, or stay closed" with scenarios, test_tabs {
+  play(() => {
+    Shelter { admin, ann, .. } = Shelter()
+    sign_up(ann, 1, "Afternoon")
+    wait_until(1, "13:00")
+    tab = admin.open_tab("/rota")
+    tab.click("Close Mon, Mar 1")
+    expect tab.is_visible("A shift that has begun with someone on it stays open: Afternoon.")
+    tab.type("Reason", "Snow")
+    tab.click("Close this date")
+    expect rows(tab, "Mon, Mar 1", ".facts") == [
+      "midnight to noon · Closed",
+      "noon to 4:00 PM · 1 signed up",
+      "4:00 PM to midnight · Closed",
+    ]
+    tab.click("Reopen Mon, Mar 1")
+    expect rows(tab, "Mon, Mar 1", ".facts") == [
+      "midnight to noon · Closed: Snow",
+      "noon to 4:00 PM · 1 signed up",
+      "4:00 PM to midnight · Nobody coming",
+    ]
+  })
+}

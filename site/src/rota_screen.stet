@@ -1,7 +1,9 @@
 // The next two weeks' shifts, made for a phone.
 import ../../src/account
+import ../../src/closures { Closed }
 import ../../src/rota { RotaDay, Session }
 import ./badges { LevelMark }
+import ./closing_forms { CloseButton, ReopenButton }
 import ./layout { Shell }
 import ./rota_story {
   staff_headline, staff_standfirst, uncovered, volunteer_headline, volunteer_standfirst,
@@ -26,16 +28,26 @@ view RotaScreen() at "/rota" in Shell {
     }
   </div>
   <div class="days">
-    for i, day in @days { <Day day={day} is_today={i == 0}/> }
+    for i, day in @days {
+      <Day day={day} is_today={i == 0} is_staff={@me.is_staff}/>
+    }
   </div>
 }
 
-view Day(day: RotaDay, is_today: Bool) {
+view Day(day: RotaDay, is_today: Bool, is_staff: Bool) {
   <section class="day">
-    <h2>
-      if is_today { "Today · " }
-      {times.day(day.date)}
-    </h2>
+    <header>
+      <h2>
+        if is_today { "Today · " }
+        {times.day(day.date)}
+      </h2>
+      if is_staff {
+        match day.closed_for {
+          some(reason) => <ReopenButton closed={Closed { date: day.date, reason }}/>
+          none => <CloseButton date={day.date}/>
+        }
+      }
+    </header>
     if day.closed_for is some(reason) { <p class="closure"><b>"Closed: "</b>{reason}</p> }
     if day.sessions.is_empty() { <p class="muted">"No shifts"</p> }
     <ul class="list">
