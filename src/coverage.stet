@@ -25,13 +25,14 @@ pub data StrandedDog { key id: Text, name: Text, level: Level }
 pub data Sitting {
   key date: Date,
   hours: Hours,
-  has_difficult_dogs: Bool,
-  walkers: List<Walker>,
-  stranded: List<StrandedDog>,
+  closed_for: Text? = none,  // If it was closed, this says why, and the rest is empty.
+  has_difficult_dogs: Bool = false,
+  walkers: List<Walker> = [],
+  stranded: List<StrandedDog> = [],
 
   // Those on its rota who aren't among its walkers, with their clearances at its start.
-  absent: List<Walker>,
-  was_qualified_absent: Bool,  // Whether one of them was cleared for a stranded dog.
+  absent: List<Walker> = [],
+  was_qualified_absent: Bool = false,  // Whether one of them was cleared for a stranded dog.
 }
 
 // A shift that comes round each week, such as Tuesday evening, with today's name and hours, and its
@@ -51,7 +52,8 @@ export query slots(staff: Staff, db: State, now: Now) -> List<Slot> {
     for shift in plan_on(db.plans_of(weekday), calendar.today()).shifts {
       periods = dates.filter_map(date => period_of(db, calendar, team, shift.id, date))
       finished = periods.filter(period => period.to <= now)
-      sittings = finished[max(finished.size - weeks, 0)..].map(period => sitting(db, stays, period))
+      latest = finished[max(finished.size - weeks, 0)..]
+      sittings = latest.map(period => report_on(db, stays, shift.id, period))
       found.push(Slot { id: shift.id, weekday, name: shift.name, hours: shift.hours, sittings })
     }
   }
@@ -77,7 +79,26 @@ fn period_of(
   Period { date, hours, from, to, signed_up: coming.map(((id, _)) => copy id) }
 }
 
+fn report_on(db: State, stays: [Stay], shift_id: Str, period: Period) -> Sitting {
+  claim result.closed_for == db.closed_for(shift_id, period.date)
+  claim result.date == period.date
+  claim if result.closed_for is none { identical(result, sitting(db, stays, period)) }
+
+  // A closed shift blames nobody, and has nothing for a total to count.
+  claim if result.closed_for is not none {
+    result.stranded.is_empty()
+      and result.absent.is_empty()
+      and result.walkers.is_empty()
+      and not result.has_difficult_dogs
+  }
+
+  reason = db.closed_for(shift_id, period.date) else return sitting(db, stays, period)
+  Sitting { date: period.date, hours: period.hours, closed_for: reason }
+}
+
+// A shift that was open.
 fn sitting(db: State, stays: [Stay], period: Period) -> Sitting {
+  claim result.date == period.date and result.closed_for is none
   claim result.has_difficult_dogs == any stay in stays { needs_a_handler(stay, period) }
 
   // No stranded dog is missed, and no shift is blamed for a dog that it didn't strand.

@@ -4,6 +4,7 @@ import server/scenarios { TestClient, wait }
 import ./account { signed_in }
 import ./calendar { to_minute }
 import ./cast { Cast, Shelter, wait_until, waited, walk_on }
+import ./closures { close_day, reopen_day }
 import ./corrections { Telling, Version, march }
 import ./dog { Dog, Handling }
 import ./dogs { add_dog, profile_of, set_handling }
@@ -486,5 +487,65 @@ test "someone who is absent is listed even if there's no difficult dog" with sce
     tab.click("Monday afternoons: 0 of 0")
     expect tab.texts(css(".sitting .muted, .absent .level, .remedy"))
       == ["No difficult dogs", "ann"]
+  })
+}
+
+// ## Closed dates
+
+test "a closed shift keeps its place in the report, and is left out of its totals"
+    with scenarios, test_tabs {
+  play(() => {
+    Shelter { admin, ann, bo, rex, pip, .. } = Shelter()
+    sign_up(ann, 2, "Afternoon", :onward)
+    close_day(admin, 9, "Holiday")
+    _ = walk_on(2, ann, rex, "13:00", "13:20")
+    if each(false, true) { _ = walk_on(9, bo, pip, "13:00", "13:20") }
+    _ = walk_on(16, ann, rex, "13:00", "13:20")
+    wait_until(23, "17:00")
+    expect account_of(admin, 9) == "walked [], absent [], stranded []"
+    expect account_of(admin, 23) == "walked [], absent [ann], stranded [Rex Fern], remind"
+
+    tab = admin.open_tab("/shifts")
+    tab.click("Tuesday afternoons: 1 of 3")
+    expect tab.texts(css("[aria-pressed=true] .count")) == ["1 of 3"]
+    expect tab.texts(css(".sitting :is(a, .muted, .level)")) == [
+      "Tue, Mar 23", "Nobody walked", "ann", "Rex", "Fern",
+      "Tue, Mar 16", "Covered", "ann",
+      "Tue, Mar 9", "Closed: Holiday",
+      "Tue, Mar 2", "Covered", "ann",
+    ]
+
+    // There have been 22 days of three shifts and two today, less the morning that the dogs came
+    // and the three that were closed. Ann covered two.
+    expect tab.count(css(".grid .mark-closed")) == 3
+    expect tab.has_text(css(".lede"), "In 62 of the last 64 shifts")
+  })
+}
+
+test "closing or reopening today doesn't hide who had signed up, or make a gap of a closed shift"
+    with scenarios {
+  play(() => {
+    Shelter { admin, ann, .. } = Shelter()
+    for name in ["Afternoon", "Evening"] { sign_up(ann, 2, name) }
+    wait_until(2, "13:00")
+    close_day(admin, 2)
+    wait_until(2, "15:00")
+    reopen_day(admin, 2)
+    wait_until(3, "00:00")
+    expect ["Morning", "Afternoon", "Evening"].map(name => account_of(admin, 2, name)) == [
+      "walked [], absent [], stranded []",
+      "walked [], absent [ann], stranded [Rex Fern], remind",
+      "walked [], absent [], stranded [Rex Fern]",
+    ]
+  })
+}
+
+test "the report says when every shift with a difficult dog was closed" with scenarios, test_tabs {
+  play(() => {
+    admin = Shelter().admin
+    close_day(admin, 1)
+    wait_until(2, "09:00")
+    expect admin.open_tab("/shifts").texts(css("h1"))
+      == ["No open shift has had a difficult dog to walk yet"]
   })
 }

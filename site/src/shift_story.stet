@@ -14,7 +14,7 @@ pub fn name_of(slot: Slot) -> Text {
 
 pub fn gap_count(slot: Slot) -> Int { slot.sittings.count(it => not it.stranded.is_empty()) }
 
-// A sitting only counts if the shelter had a difficult dog then.
+// A sitting only counts if it was open, and the shelter had a difficult dog then.
 pub fn sitting_count(slot: Slot) -> Int { slot.sittings.count(it => it.has_difficult_dogs) }
 
 // The shifts that left a gap most often come first, and of those, the ones that stranded most dogs.
@@ -25,7 +25,9 @@ pub fn worst_first(slots: [Slot]) -> List<Slot> {
 pub fn headline(slots: [Slot]) -> Text {
   if slots.is_empty() { return "There are no shifts in today's timetable" }
   if slots.all(slot => sitting_count(slot) == 0) {
-    return "No shift has had a difficult dog to walk yet"
+    was_any_closed = slots.any(slot => slot.sittings.any(it => it.closed_for is not none))
+    shift: Str = if was_any_closed { "open shift" } else { "shift" }
+    return "No {shift} has had a difficult dog to walk yet"
   }
 
   ranked = worst_first(slots)

@@ -18,12 +18,13 @@
 .mark-nobody { border: 3px solid var(--red) }
 .mark-covered { background: light-dark(#d3c9b6, #5b5347) }
 .mark-blank { border: 1px dashed var(--input) }
+.mark-closed { border: 1px solid var(--muted-foreground); background: repeating-linear-gradient(-45deg, var(--muted-foreground) 0 1px, transparent 1px 4px) }
 
 .legend { display: flex; flex-wrap: wrap; gap: .35rem 1.1rem; margin: 0; padding: 0; font-size: .8rem; list-style: none }
 .legend li, .when { display: flex; align-items: center; gap: .5rem; margin: 0 }
 
 .sitting { display: grid; gap: .4rem; margin: 0; padding-top: .9rem; border-top: 1px solid var(--border) }
-.when { flex-wrap: wrap; row-gap: 0 }
+.when { flex-wrap: wrap; row-gap: 0; overflow-wrap: anywhere }
 .when a { color: inherit; font-weight: 700 }
 .names { display: grid; grid-template-columns: 5.5rem 1fr; align-items: baseline }
 .names small { color: var(--muted-foreground) }

@@ -43,9 +43,11 @@ table Mark    | label: Str {
   nobody      | "Nobody walked"
   covered     | "Covered"
   blank       | "No difficult dogs"
+  closed      | "Closed"
 }
 
 fn mark_of(sitting: Sitting) -> Mark {
+  if sitting.closed_for is not none { return :closed }
   if not sitting.has_difficult_dogs { return :blank }
   if sitting.stranded.is_empty() { return :covered }
   if sitting.walkers.is_empty() { :nobody } else { :unqualified }
@@ -84,7 +86,7 @@ view Cell(slot: Slot, is_shown: Bool, on.choose) {
 }
 
 view Detail(slot: Slot) {
-  sittings = slot.sittings.filter(it => it.has_difficult_dogs or not it.absent.is_empty())
+  sittings = slot.sittings.filter(it => mark_of(it) is not :blank or not it.absent.is_empty())
 
   <section class="graphic detail" aria-live="polite">
     <h2>{name_of(slot)}</h2>
@@ -103,7 +105,10 @@ view SittingItem(sitting: Sitting) {
       <span class="mark mark-{mark.name}"></span>
       <a href="/log?date={sitting.date}">{times.day(sitting.date)}</a>
       <small>{times.hours(sitting.hours)}</small>
-      <span class="muted">{mark.label}</span>
+      <span class="muted">
+        {mark.label}
+        if sitting.closed_for is some(reason) { ": {reason}" }
+      </span>
     </p>
     if not sitting.walkers.is_empty() {
       <p class="names walkers">
