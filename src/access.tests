@@ -4,6 +4,7 @@ import server/request_search
 import server/scenarios { TestClient, anonymous, wait }
 import server/two_worlds
 import ./account { joined, signed_in }
+import ./closures { Closed }
 import ./corrections { Telling, Version }
 import ./dogs { add_dog }
 import ./main { play }
@@ -99,6 +100,7 @@ fn set_up_users(name: Str) -> Customer {
   user.send(Server.walks.mark_found(forgotten))
   log_outings(user, dog)
   admin.send(Server.notes.add(volunteer_named(admin, name).id, "About {name}."))
+  close_and_reopen(admin)
   Customer {
     people: [user],
     staff: [copy admin, copy clerk],  // They may see every user's data.
@@ -127,11 +129,20 @@ pub fn log_outings(walker: TestClient, dog_id: Str) {
   _ = walker.send(Server.corrections.correct(second, change, "A slip"))
 }
 
-// The test's staff may have changed the timetable by now, so this takes whichever shift comes last.
+// The test's staff may have changed the timetable or closed a date by now, so this takes whichever
+// open shift comes last.
 fn take_shifts(walker: TestClient, own_id: Text) {
   sessions = walker.send(Server.rota.days()).flat_map(day => copy day.sessions)
-  rota.Session { shift_id, date, .. } = sessions.last() else panic("there are no shifts")
+  rota.Session { shift_id, date, .. } =
+    sessions.last_where(it => it.closed_for is none) else panic("there are no shifts")
   walker.send(Server.sign_ups.add(shift_id, date, :onward, none))
   walker.send(Server.sign_ups.drop(shift_id, date, :once, own_id))
   walker.send(Server.sign_ups.add(shift_id, date, :once, own_id))
+}
+
+fn close_and_reopen(staff: TestClient) {
+  days = staff.send(Server.rota.days())
+  date = (days.last_where(day => day.closed_for is none) else panic("they're all closed")).date
+  staff.send(Server.closures.close(Seen.of(staff.send(Server.closures.preview(date))), "Snow"))
+  staff.send(Server.closures.reopen(Seen.of(Closed { date, reason: "Snow" })))
 }

@@ -2,7 +2,8 @@ import tasks
 import test_tabs { BrowserTab, css }
 import server/scenarios { TestClient, kill, start, wait }
 import ./account { signed_in }
-import ./cast { Shelter, wait_until }
+import ./cast { Shelter, wait_until, waited, walk_on }
+import ./log
 import ./main { play }
 import ./people
 import ./rota { march_date, session_of, uncovered, whole_rota }
@@ -10,6 +11,8 @@ import ./setup
 import ./sign_ups { drop_out, sign_up }
 import ./timetable { listed, remove_shift, shift_of }
 import ./volunteers { clear, volunteer_named }
+import ./walks
+import ./week
 
 // What staff are told before they close that day in March.
 fn preview_of(staff: TestClient, day: Int) -> Closing {
@@ -154,6 +157,21 @@ test "the sample signs nobody up for a closed shift" with scenarios {
     admin.send(Server.setup.load_sample(none))
     expect [2, 3, 9, 10].map(day => session_of(admin, day, "Evening").head_count > 0)
       == [false, true, true, false]
+  })
+}
+
+test "dogs are walked and logged on a closed day, and their clocks keep running" with scenarios {
+  play(() => {
+    Shelter { admin, ann, bo, rex, fern, .. } = Shelter()
+    close_day(admin, 2)
+    outing = walk_on(2, ann, rex, "10:00", "10:20")
+    expect bo.send(Server.walks.take_out(fern)) fails e and e.kind is :forbidden
+    wait_until(2, "12:00")
+    expect waited(bo, rex) == 100m and waited(bo, fern) == 27h
+    expect bo.send(Server.log.day(none)).records.map(it => copy it.id) == [outing]
+    rexs = bo.send(Server.week.ending(none)).lines.filter(line => line.id == rex)
+    expect rexs[0].band.pieces.map(piece => piece.length / 1m) == [25 * 60, 100]
+    expect rexs[0].band.cuts.size == 1
   })
 }
 

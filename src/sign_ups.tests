@@ -5,6 +5,7 @@ import server/scenarios { TestClient, kill, start, wait }
 import ../share/levels { Level }
 import ./account { joined, signed_in }
 import ./cast { Shelter, wait_until }
+import ./closures { close_day, reopen_day }
 import ./main { play }
 import ./coverage { slot_named }
 import ./people
@@ -296,7 +297,15 @@ test "a shift stays closed in the hour that comes twice" with scenarios {
 type Week = Int where 0 <= it <= 2
 
 // Each is about Ann and Tuesday's Afternoon. A week counts from the latest Tuesday or the next.
-type Step = join(Week, Reach) | leave(Week, Reach) | lose_clearance | replace_shift | pass_time
+type Step =
+  | join(Week, Reach)
+  | leave(Week, Reach)
+  | close(Week)
+  | reopen(Week)
+  | lose_clearance
+  | replace_shift
+  | pass_time
+
 type Steps = List<Step> where it.size <= 14
 
 // Days of March, and hours. The shift is at noon on the 2nd, the 9th and so on.
@@ -309,10 +318,11 @@ test "the rota and the report agree with a plain list of dates" (steps: Steps) w
     ann = cleared(admin, "ann", :red)
     tuesdays = [2, 9, 16, 23, 30]
     var coming = List<Int>(), stop = 0, replaced_on = 0
+    var closed_dates = List<Int>(), closed_shifts = List<Int>()
     wait_until(1, "10:00")
     for step in steps {
       (today, hour) = stops[stop]
-      open = tuesdays.filter(day => (day, 12) > (today, hour))
+      ahead = tuesdays.filter(day => (day, 12) > (today, hour))
       match step {
         :join(week, reach) | :leave(week, reach) => {
           day = tuesdays[week] + if today >= 9 { 7 } else { 0 }
@@ -325,16 +335,40 @@ test "the rota and the report agree with a plain list of dates" (steps: Steps) w
             ann.post_call(Server.sign_ups.drop(id, date, reach, none))
           }
 
-          expect reply.status() == if open.has(day) { 200 } else { 400 }
-          if not open.has(day) { continue }
+          is_allowed = ahead.has(day) and not (is_joining and closed_shifts.has(day))
+          expect reply.status() == if is_allowed { 200 } else { 400 }
+          if not is_allowed { continue }
           is_weekly = reach is :onward and day != replaced_on
           dates = tuesdays.filter(it => it == day or (is_weekly and it > day))
           coming.retain(it => not dates.has(it))
-          if is_joining { coming.extend(dates) }
+          if is_joining { coming.extend(dates.filter(it => not closed_shifts.has(it))) }
+        }
+        :close(week) => {
+          day = tuesdays[week] + if today >= 9 { 7 } else { 0 }
+          if day < today or day > today + 13 or closed_dates.has(day) {
+            expect close_day(admin, day) fails e and e.kind is :invalid
+            continue
+          }
+
+          close_day(admin, day)
+          closed_dates.push(day)
+          if ahead.has(day) { coming.retain(it => it != day) }
+          if not coming.has(day) { closed_shifts.push(day) }
+        }
+        :reopen(week) => {
+          day = tuesdays[week] + if today >= 9 { 7 } else { 0 }
+          if day < today or not closed_dates.has(day) {
+            expect reopen_day(admin, day) fails e and e.kind is :invalid
+            continue
+          }
+
+          reopen_day(admin, day)
+          closed_dates.retain(it => it != day)
+          if ahead.has(day) { closed_shifts.retain(it => it != day) }
         }
         :lose_clearance => {
           for level in [none, some(Level.red)] { clear(admin, "ann", level) }
-          coming.retain(day => not open.has(day))
+          coming.retain(day => not ahead.has(day))
         }
         :replace_shift => {
           remove_shift(admin, 2, "Afternoon")
@@ -355,7 +389,8 @@ test "the rota and the report agree with a plain list of dates" (steps: Steps) w
 
     wait_until(24, "09:00")
     sittings = slot_named(admin, 2, "Afternoon").sittings
-    expect sittings.map(it => (Int(it.date.day), it.absent.size == 1))
-      == tuesdays[..4].filter(day => day > replaced_on).map(day => (day, coming.has(day)))
+    reported = tuesdays[..4].filter(day => day > replaced_on)
+    expect sittings.map(it => (Int(it.date.day), it.absent.size == 1, it.closed_for is not none))
+      == reported.map(day => (day, coming.has(day), closed_shifts.has(day)))
   })
 }
