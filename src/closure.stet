@@ -13,6 +13,12 @@ pub data Closure { reason: ClosingReason? = none, unchanged: List<Unchanged> = [
 
 // Why this shift is closed, or none if it's open.
 pub fn Closure.reason_for(self, shift_id: Str) -> ClosingReason? {
+  // The rules and the code both call this, so only these claims would notice a mistake in it.
+  claim if @unchanged.all(it => it.shift_id != shift_id) { result == @reason }
+  claim if @unchanged.any(it => it.shift_id == shift_id) {
+    any it in @unchanged { it.shift_id == shift_id and it.reason == result }
+  }
+
   if @unchanged.first_where(it => it.shift_id == shift_id) is some(shift) { return shift.reason }
   @reason
 }

@@ -28,6 +28,17 @@ export mutation close(
   seen: Seen<Closing>,
   reason: ClosingReason,
 ) {
+  // No dog, outing or clearance is touched.
+  claim identical(db, State { ..old db, closures: db.closures, sign_ups: db.sign_ups })
+
+  // Every shift that hasn't begun closes, for this reason.
+  claim if succeeds {
+    every shift_id: Text {
+      old db.begun(tx.now).has(shift_id, seen.value.date.day_number())
+        or db.closed_for(shift_id, seen.value.date) == reason
+    }
+  }
+
   (date, begun) = (seen.value.date, db.begun(tx.now))
   check_on_rota(db, tx.now, date)
   if db.closure_on(date).reason is not none { fail calls.invalid("That date is already closed.") }
@@ -38,6 +49,8 @@ export mutation close(
 
 // Nothing remembers the places that closing cancelled, so none comes back.
 export mutation reopen(_: Staff, edit db: State, edit tx: Tx, seen: Seen<Closed>) {
+  claim identical(db, State { ..old db, closures: db.closures })
+
   date = seen.value.date
   check_on_rota(db, tx.now, date)
   reason = db.closure_on(date).reason else fail calls.invalid("That date isn't closed.")
@@ -63,6 +76,16 @@ fn closing(db: State, staff: Staff, begun: Begun, date: Date) -> Closing {
 // A shift that has begun keeps its sign-ups, so it can't close if it has any. Nor can it reopen,
 // since nobody could then sign up for it.
 fn unchanged_on(db: State, begun: Begun, date: Date) -> List<Unchanged> {
+  claim every it in result {
+    begun.has(it.shift_id, date.day_number()) and it.reason == db.closed_for(it.shift_id, date)
+  }
+
+  claim every shift in db.shifts_on(date) {
+    result.any(it => it.shift_id == shift.id)
+      == (begun.has(shift.id, date.day_number())
+        and (db.closed_for(shift.id, date) is not none or db.has_anyone_on(shift.id, date)))
+  }
+
   db.shifts_on(date).filter_map(shift => {
     if not begun.has(shift.id, date.day_number()) { return none }
     reason = db.closed_for(shift.id, date)

@@ -68,6 +68,21 @@ pub fn Places.dropping(self, dropped: Run) -> Places {
 }
 
 pub fn Places.dropping_all(self, dropped: [Run]) -> Places {
+  claim every shift_id: Text, day: Int {
+    result.has(shift_id, day)
+      == (@has(shift_id, day) and not dropped.any(run => run.has(shift_id, day)))
+  }
+
+  claim every begun: Begun {
+    if result.has_any_ahead(begun) { @has_any_ahead(begun) }
+  }
+
+  claim every begun: Begun {
+    if dropped.all(run => not begun.has(run.shift_id, run.from)) {
+      result.has_same_past(self, begun)
+    }
+  }
+
   var kept = copy self
   for run in dropped { kept = kept.dropping(run) }
   kept

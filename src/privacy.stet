@@ -125,9 +125,9 @@ pub fn notes_change_no_drop(
   })
 }
 
-type Outcome<T, E> = replied(T) | refused(E)
+pub type Outcome<T, E> = replied(T) | refused(E)
 
-fn outcome<T: Owned, E: Owned>(ask: fn() -> T fails E) -> Outcome<T, E> {
+pub fn outcome<T: Owned, E: Owned>(ask: fn() -> T fails E) -> Outcome<T, E> {
   :replied(ask() catch refusal { return :refused(refusal) })
 }
 
@@ -152,7 +152,7 @@ fn Worlds.write_alike<T: Owned, E: Owned>(
 }
 
 // Returns how the mutation ended, and all that's saved afterward but the notes.
-fn run<T: Owned, E: Owned>(
+pub fn run<T: Owned, E: Owned>(
   take db: State,
   take tx: Tx,
   ask: fn(edit State, edit Tx) -> T fails E,

@@ -1,4 +1,5 @@
 // What `State.rules` asks of each person's places on the rota.
+import time { Date }
 import ./places { Begun }
 import ./state { State }
 
@@ -25,4 +26,17 @@ pub fn is_off_closed_shifts(db: State, id: Str, now: Moment) -> Bool {
       db.closed_for(shift.id, date) is none or not places.has(shift.id, date.day_number())
     })
   })
+}
+
+// No change gives anyone a place on a closed shift, or closes one and leaves them on it.
+pub spec fn keeps_closed_shifts_empty(before: State, after: State) -> Bool {
+  every id: Text, date: Date {
+    every shift in after.shifts_on(date) {
+      if is_on_closed(after, id, shift.id, date) { is_on_closed(before, id, shift.id, date) }
+    }
+  }
+}
+
+spec fn is_on_closed(db: State, id: Str, shift_id: Str, date: Date) -> Bool {
+  db.closed_for(shift_id, date) is not none and db.places_of(id).has(shift_id, date.day_number())
 }

@@ -10,6 +10,7 @@ import ./logbook
 import ./notes
 import ./outing_rules
 import ./places { Begun }
+import ./rota_rules { keeps_closed_shifts_empty }
 import ./sample_cast { SampleDog, SampleWalker }
 import ./sample_weeks { Regulars }
 import ./sign_ups
@@ -66,11 +67,13 @@ export mutation load_sample(_: Staff, edit db: State, edit tx: Tx, device_zone: 
 fn add_sample_rota(edit db: State, week: [Regulars], begun: Begun) {
   claim identical(db, State { ..old db, sign_ups: db.sign_ups })
   claim only_books_ahead(old db, db, begun)
+  claim keeps_closed_shifts_empty(old db, db)
 
   closed = sign_ups.closed_ahead(db, begun)
   spec start = db
   for walker in SampleWalker.all {
     invariant only_books_ahead(start, db, begun)
+    invariant keeps_closed_shifts_empty(start, db)
 
     id = sample_weeks.walker_id(walker)
     if db.clearance_of(id).latest() is none { panic("the sample's walkers are all cleared") }

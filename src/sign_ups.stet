@@ -53,14 +53,20 @@ pub fn cancel_ahead(edit db: State, now: Moment, person_id: Str) {
 // Takes these people off a shift that's being removed, from the day after `today`.
 pub fn cancel_shift(edit db: State, people: [Text], shift_id: Str, today: Date) {
   claim identical(db, State { ..old db, sign_ups: db.sign_ups })
-  claim only_cancels_after(old db, db, today)
+  claim only_cancels_after(old db, db, today) and adds_no_place(old db, db)
 
   spec start = db
   cancelled = Run { shift_id, from: Int(today.day_number()) + 1, until: none }
   for person in people {
-    invariant only_cancels_after(start, db, today)
+    invariant only_cancels_after(start, db, today) and adds_no_place(start, db)
 
     db.sign_ups.put(person, db.places_of(person).dropping(cancelled))
+  }
+}
+
+spec fn adds_no_place(before: State, after: State) -> Bool {
+  every id: Text, shift_id: Text, day: Int {
+    if after.places_of(id).has(shift_id, day) { before.places_of(id).has(shift_id, day) }
   }
 }
 
@@ -76,26 +82,88 @@ spec fn only_cancels_after(before: State, after: State, today: Date) -> Bool {
 
 // Takes everyone off the shifts that have just been closed on this date.
 pub fn cancel_closed(edit db: State, begun: Begun, date: Date) {
-  closed = closed_on(db, begun, date)
-  for (person, places) in db.sign_ups.all().to_list() {
+  claim identical(db, State { ..old db, sign_ups: db.sign_ups })
+  claim only_cancels_in_week(old db, db, begun, date)
+  claim every shift in db.shifts_on(date), id: Text {
+    not (is_closed_ahead(db, begun, shift.id, date)
+      and db.places_of(id).has(shift.id, date.day_number()))
+  }
+
+  (closed, people) = (closed_on(db, begun, date), db.sign_ups.all().keys())
+  spec start = db
+  for done, person in people {
+    invariant only_cancels_in_week(start, db, begun, date)
+    invariant every id in people[..done], run in closed {
+      not db.places_of(id).has(run.shift_id, run.from)
+    }
+
+    places = db.places_of(person)
     if closed.any(run => places.has(run.shift_id, run.from)) {
       db.sign_ups.put(person, places.dropping_all(closed))
     }
   }
 }
 
+// Whether the only change is that people lost places on this date's closed shifts, in its week.
+spec fn only_cancels_in_week(before: State, after: State, begun: Begun, date: Date) -> Bool {
+  every id: Text {
+    (had, has) = (before.places_of(id), after.places_of(id))
+    has.has_same_past(had, begun)
+      and (had.has_any_ahead(begun) or not has.has_any_ahead(begun))
+      and every shift_id: Text, day: Int {
+        has.has(shift_id, day) == had.has(shift_id, day)
+          or (had.has(shift_id, day)
+            and is_closed_ahead(before, begun, shift_id, date)
+            and 0 <= day - date.day_number() < 7)
+      }
+  }
+}
+
 // Each closed shift that hasn't begun, as the place that nobody may have.
 pub fn closed_ahead(db: State, begun: Begun) -> List<Run> {
+  claim every run in result { not begun.has(run.shift_id, run.from) }
+  claim every date: Date {
+    every shift in db.shifts_on(date) {
+      if is_closed_ahead(db, begun, shift.id, date) {
+        result.any(run => run.has(shift.id, date.day_number()))
+      }
+    }
+  }
+
   dates = db.closures.all().keys().filter(date => begun.day <= date.day_number())
-  dates.flat_map(date => closed_on(db, begun, date))
+  closed = dates.flat_map(date => closed_on(db, begun, date))
+  prove every date: Date {
+    if db.closures.row(date) is not none and begun.day <= date.day_number() { dates.has(date) }
+  }
+
+  prove every date in dates {
+    every shift in db.shifts_on(date) {
+      if is_closed_ahead(db, begun, shift.id, date) {
+        closed.any(run => run.has(shift.id, date.day_number()))
+      }
+    }
+  }
+
+  closed
 }
 
 fn closed_on(db: State, begun: Begun, date: Date) -> List<Run> {
-  closed = db.shifts_on(date).filter(shift => {
-    db.closed_for(shift.id, date) is not none and not begun.has(shift.id, date.day_number())
-  })
+  claim every run in result {
+    is_closed_ahead(db, begun, run.shift_id, date)
+      and run.from == date.day_number()
+      and run.until == run.from + 7
+  }
 
+  claim every shift in db.shifts_on(date) {
+    if is_closed_ahead(db, begun, shift.id, date) { result.any(run => run.shift_id == shift.id) }
+  }
+
+  closed = db.shifts_on(date).filter(shift => is_closed_ahead(db, begun, shift.id, date))
   closed.map(shift => run_of(shift.id, date, :once))
+}
+
+fn is_closed_ahead(db: State, begun: Begun, shift_id: Str, date: Date) -> Bool {
+  db.closed_for(shift_id, date) is not none and not begun.has(shift_id, date.day_number())
 }
 
 // A shift that has been removed is still on today, but has no later weeks.

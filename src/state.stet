@@ -109,6 +109,8 @@ pub fn State.begun(self, now: Moment) -> Begun {
 pub fn State.places_of(self, person_id: Str) -> Places { @sign_ups.get(person_id) else Places {} }
 
 pub fn State.has_anyone_on(self, shift_id: Str, date: Date) -> Bool {
+  claim result == any id: Text { @places_of(id).has(shift_id, date.day_number()) }
+
   @sign_ups.all().values().any(places => places.has(shift_id, date.day_number()))
 }
 
@@ -270,6 +272,9 @@ pub State is saved_state.Stored {
     }
 
     tx.guard_rule("nobody has a place on a closed shift", all_kept_off)
+    if not tx.skips_proof {
+      proved require rota_rules.keeps_closed_shifts_empty(before, after)
+    }
 
     // The one exception is finding its dog in the kennel.
     only_own_outings = outings.all_changes(before.outings, (_, previous, changed) => {
