@@ -67,7 +67,12 @@ test "only staff close a date, once, with a reason, and only on the rota" with s
     Shelter { admin, ann, .. } = Shelter()
     expect preview_of(ann, 14) fails e and e.kind is :forbidden
     expect ann.send(Server.closures.close(harmless(14), "Snow")) fails e and e.kind is :forbidden
-    close_day(admin, 14, "é".repeat(60))
+    call = admin.new_call(Server.closures.close(harmless(14), "Snow"))
+    for reason in ["", " ", "x".repeat(61)] {
+      expect admin.post(call.path, call.body.replace("Snow", reason)).status() == 400
+    }
+
+    expect admin.post(call.path, call.body.replace("Snow", "é".repeat(60))).status() == 200
     expect close_day(admin, 14) fails e and e.message == "That date is already closed."
 
     off_rota = "The rota only has today and the next 13 days."
