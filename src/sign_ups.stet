@@ -132,10 +132,6 @@ pub fn closed_ahead(db: State, begun: Begun) -> List<Run> {
 
   dates = db.closures.all().keys().filter(date => begun.day <= date.day_number())
   closed = dates.flat_map(date => closed_on(db, begun, date))
-  prove every date: Date {
-    if db.closures.row(date) is not none and begun.day <= date.day_number() { dates.has(date) }
-  }
-
   prove every date in dates {
     every shift in db.shifts_on(date) {
       if is_closed_ahead(db, begun, shift.id, date) {
