@@ -1,6 +1,6 @@
 # The Daily Walk
 
-An outing log for a dog shelter. Volunteers log each dog out and back on their phones, and each is offered the longest-waiting dog that they're cleared for. The front page draws every dog's unbroken time in the kennel as a live newspaper graphic, and a report shows staff which shifts keep leaving difficult dogs without a qualified walker. Staff set each weekday's shifts, people sign up for them on a two-week rota, and that shows the gaps before they happen. NOTES.md says who may do what.
+An outing log for a dog shelter. Volunteers log each dog out and back on their phones, and each is offered the longest-waiting dog that they're cleared for. The front page draws every dog's unbroken time in the kennel as a live newspaper graphic, and a report shows staff which shifts keep leaving difficult dogs without a qualified walker. Staff set each weekday's shifts, people sign up for them on a two-week rota, and that shows the gaps before they happen. Staff can close a date to volunteers, for a holiday or snow. NOTES.md says who may do what.
 
 Times are kept to the minute, which limits that report. If a walk began in the minute when its walker's clearance changed, it counts the higher of what they had just before that minute and at its end. So a shift can be credited with a clearance that was lost seconds before the walk, or given seconds after, and one that's both given and taken away within that minute isn't counted.
 
@@ -28,7 +28,7 @@ These hold for every change that this build can make, and are also checked as ea
 - An outing that stands is never given more than 20 corrections.
 - Only its walker or staff log or change an outing, except by finding its dog. No outing is in the future.
 - Only staff or someone with a clearance find a dog, and only while its outing is open and at least two hours old. That ends it 30 minutes after it began, with no mood, and changes nothing else in it. No other change gives an outing an assumed end.
-- Only staff change a clearance, a dog, the timetable, the time zone or someone else's sign-ups, or write or delete a note.
+- Only staff change a clearance, a dog, the timetable, the time zone or someone else's sign-ups, close or reopen a date, or write or delete a note.
 - A change to a clearance, or to a dog's level or rest, names who made it and leaves every earlier minute as it was.
 - A dog arrives and leaves in the minute that staff say so. It's never removed, and its arrival never moves. Staff can take back its leaving at any time, which does change its past.
 - A person's name or clearance is only removed if they've walked no dog, and their name stays while they have sign-ups.
@@ -36,10 +36,11 @@ These hold for every change that this build can make, and are also checked as ea
 - Nobody is added to or taken off a shift that has begun.
 - No change leaves someone without a clearance on a shift that hasn't begun.
 - A change of time zone records how far the shelter's clock had got, and the last three rules go by that until the clock passes it. That leaves out the first zone of a shelter with no dogs and no sign-ups.
+- Nobody is signed up for a closed shift, and no shift is closed with someone left on it.
 
 The rules and the code work out today's date, and which shifts have begun, with the same functions (`State.clock` and `State.begun`), and those are only tested. The rules about outings never look at the rota, so signing up clears nobody for a dog.
 
-There are two exceptions. In a shelter with no dogs, staff may add dogs and walkers whose ids begin with "sample-", with a made-up past that names no real person. And time goes by the server's clock, so if that's set back, a change counts from the earlier time, a shift can reopen, and an outing may still end at the minute that it was first logged out.
+There are two exceptions. In a shelter with no dogs, staff may add dogs and walkers whose ids begin with "sample-", with a made-up past that names no real person. And time goes by the server's clock, so if that's set back, a change counts from the earlier time, a shift that had begun can take sign-ups again, and an outing may still end at the minute that it was first logged out.
 
 ### Of single functions
 
@@ -51,9 +52,11 @@ There are two exceptions. In a shelter with no dogs, staff may add dogs and walk
 | Someone is offered a dog whenever there's one that they may take. It's the one that has waited longest, and in a tie, the one that arrived first, and then the one with the lower id (src/stay.stet). The lists below it go by waiting time (src/walks.stet). | That the board uses the caller's clearance, has every other dog in the right list, and shows ties in that order |
 | A dog's stretches cover just the time when it was in the shelter and not out, in order and once each. Every outing cuts one, however short it is, and nothing else does but the dog's leaving or the end of the time asked about. A waiting dog's last one matches its clock (src/stretches.stet). | Fitting them into a week, choosing the worst, and the order of the bands |
 | An outing's record has its original entry and every correction, with who, when and why, and names anyone else who logged the dog back. It says who found the dog and when, and which of those entries has an assumed end (src/log.stet). | Which day or page lists it |
-| A shift strands just the dogs that NOTES.md says it does, and each walker counts with the highest clearance that they had just before, or at the end of, a minute when they took a dog out during it. For someone on its rota, that includes a walk from up to an hour before it that was still under way. Everyone else on its rota is listed as absent, and it says whether one of them was cleared at its start for a stranded dog (src/coverage.stet). | Each shift's dates and hours, finding who was on its rota, and ranking the shifts |
+| An open shift strands just the dogs that NOTES.md says it does, and each walker counts with the highest clearance that they had just before, or at the end of, a minute when they took a dog out during it. For someone on its rota, that includes a walk from up to an hour before it that was still under way. Everyone else on its rota is listed as absent, and it says whether one of them was cleared at its start for a stranded dog. A closed shift has its reason, and no gap, person or dog (src/coverage.stet). | Each shift's dates and hours, finding who was on its rota, ranking the shifts, and the totals |
 | Adding or dropping a run of dates changes just those dates of that shift, and cancelling keeps just the shifts that have begun (src/places.stet). | Which dates a request stands for, when one is accepted, and that being disabled or a shift's removal cancels places |
-| A shift that hasn't begun shows staff just the Amber and Red dogs, here and not resting, that nobody on its rota is cleared for now. It needs someone just if they're cleared for one of them. Only staff get the part of it that lists people and dogs (src/rota.stet). | That the rota has the right dates and shifts, and is given everyone's places. The count of people, and a volunteer's own places |
+| Closing a date closes each of its shifts that hasn't begun, for the reason given. The step that cancels places takes no others (src/closures.stet, src/sign_ups.stet). | When closing or reopening is accepted, whom staff are told about, what becomes of a shift that has begun, that reopening opens the others, and that a new weekly place keeps its other weeks |
+| Closing or reopening a date changes nothing but the closed dates and the sign-ups. Those make no difference to the walking screen's data, the graphic's or a dog's, or to taking a dog out (src/closing_proofs.stet). | Logging a dog back, and the log, on a closed day |
+| An open shift that hasn't begun shows staff just the Amber and Red dogs, here and not resting, that nobody on its rota is cleared for now. It needs someone just if they're cleared for one of them. A closed shift has no such dogs, and needs nobody. Only staff get the part of it that lists people and dogs (src/rota.stet). | That the rota has the right dates and shifts, and is given everyone's places. The count of people, and a volunteer's own places |
 | The staff's notes make no difference to any query about the shelter that a volunteer can make, or to taking a dog out, logging it back, finding it, adding a missed walk, correcting one, striking an outing out, signing up for a shift or dropping one. That includes refusals (src/privacy.stet). | Signing in, a refusal by `State.rules`, and any export that isn't added to that file. Nothing checks how long a reply takes |
 
 The compiler checks that only one function can look inside a saved note, and that function takes a member of staff.
@@ -63,6 +66,7 @@ The proofs take the store's word for saving and finding rows, and say nothing ab
 ## What's only checked as it runs
 
 - Only staff set someone else's name.
+- A shift that's added to a closed date has nobody on it. A reason for closing has 1 to 60 characters, and isn't blank.
 - A day has at most six shifts, which don't overlap, and each ends after it starts. The saved types refuse anything else.
 - Rows that another build saved are checked at the start for a dog that's out twice. The other rules don't look at them.
 
@@ -73,15 +77,15 @@ As well as the table's second column:
 - That each refusal explains itself, and that requests don't panic.
 - That newcomers see nothing, that someone who loses their clearance can only finish their outing, and that only staff are sent other people's clearances. A volunteer can still infer one from the dogs that the log shows that person walking.
 - That a volunteer can't tell who else has signed up. From the count and "Needs you", they can still infer something about the clearance of whoever is coming.
-- Signing up, dropping out and cancelling, against a plain list of dates.
+- Signing up, dropping out, cancelling, closing and reopening, against a plain list of dates.
 - Time zones, and the nights that the clocks change.
 - Which dogs and walkers the form for a missed walk lists.
 - Everything on the page: the headlines, the figures, where the bands are drawn, and that an assumed end says so wherever it's written.
-- Races for one dog, one outing or one shift, screens that are out of date, lost replies, crashes and restarts.
+- Races for one dog, one outing, one shift or one date, screens that are out of date, lost replies, crashes and restarts.
 
 ## The code
 
-src/ is the server. Start at state.stet, which has the data and its rules, and access.stet, which says who may see what. logbook.stet makes every change to the log, and stay.stet and stretches.stet turn it into clocks. timetable.stet and sign_ups.stet change the shifts and who's on them, and rota.stet and coverage.stet look ahead and back. site/ is the page, with a file for each screen, and share/ has the levels, the moods, what a shift may be, and when an outing is overdue. After changing a saved type, run `stet accept`.
+src/ is the server. Start at state.stet, which has the data and its rules, and access.stet, which says who may see what. logbook.stet makes every change to the log, and stay.stet and stretches.stet turn it into clocks. timetable.stet, closures.stet and sign_ups.stet change the shifts, which are closed and who's on them, and rota.stet and coverage.stet look ahead and back. site/ is the page, with a file for each screen, and share/ has the levels, the moods, what a shift may be, and when an outing is overdue. After changing a saved type, run `stet accept`.
 
 The page uses Stet's look, data tables, dialogs, toasts, tooltips, menus, combobox and icons. It leaves out these parts:
 
