@@ -16,52 +16,65 @@ For a real shelter, choose its time zone and then its shifts under Setup, and ad
 
 ## What's proved
 
+The proofs are about the server. They take the store's word for saving and finding rows, and say nothing about a call that panics.
+
 ### For every change
 
-These hold for every change that this build can make, and are also checked as each is saved (`State.rules` in src/state.stet):
+These hold for every change that this build can make, and are also checked as each is saved (`State.rules` in src/state.stet).
 
-- There's no moment at which a dog is out with two people, by the corrected times.
-- When an outing is logged or its start is moved, its walker was cleared for the dog at that start, and the dog wasn't on kennel rest. The same goes for every moment of a walk that's added later, and every moment that a correction adds to one.
-- A volunteer never adds a walk of over four hours. If their correction leaves a walk that long, it covers no moment that the walk didn't.
+The log:
+
+- A dog is never out with two people at once, by the corrected times.
+- An outing only begins when its walker is cleared for the dog, and the dog isn't on kennel rest. The same goes for all of a walk that's added later, and for any time that a correction adds. The rota has no say in this.
+- A volunteer never adds a walk of over four hours. Their correction only leaves a walk that long if it adds no time to it.
+- No outing is in the future.
 - A new outing says who really logged it and when, and has no corrections.
-- An entry is never erased or rewritten. It can only be logged back, ended by finding its dog, or given a correction, and each says who really did that and when. A strike is final.
-- An outing that stands is never given more than 20 corrections.
-- Only its walker or staff log or change an outing, except by finding its dog. No outing is in the future.
-- Only staff or someone with a clearance find a dog, and only while its outing is open and at least two hours old. That ends it 30 minutes after it began, with no mood, and changes nothing else in it. No other change gives an outing an assumed end.
-- Only staff change a clearance, a dog, the timetable, the time zone or someone else's sign-ups, close or reopen a date, or write or delete a note.
+- An entry is never erased or rewritten. It can only be logged back, ended by finding its dog, corrected or struck out, and each says who really did that and when. A strike is final.
+- An outing is corrected at most 20 times, and can then only be struck out.
+- Only its walker or staff log or change an outing, except by finding its dog in the kennel.
+- Only staff or someone with a clearance find a dog, and only once it has been logged as out for two hours. That ends the outing 30 minutes after it began, with no mood, and changes nothing else in it. Nothing else gives an outing an assumed end.
+
+People and dogs:
+
+- Only staff change a clearance, a dog, the timetable, the time zone or someone else's sign-ups. Only staff close or reopen a date, or write or delete a note.
 - A change to a clearance, or to a dog's level or rest, names who made it and leaves every earlier minute as it was.
-- A dog arrives and leaves in the minute that staff say so. It's never removed, and its arrival never moves. Staff can take back its leaving at any time, which does change its past.
-- A person's name or clearance is only removed if they've walked no dog, and their name stays while they have sign-ups.
+- A dog's arrival and leaving can't be backdated. It's never removed, and its arrival never moves. Staff can take back its leaving at any time, which does change its past.
+- A person's name and past clearances are never deleted once they've walked a dog. Nor is their name while they have sign-ups.
+
+The timetable and the rota:
+
 - A change to the timetable names who made it, and leaves today and every earlier date as they were.
 - Nobody is added to or taken off a shift that has begun.
-- No change leaves someone without a clearance on a shift that hasn't begun.
-- A change of time zone records how far the shelter's clock had got, and the last three rules go by that until the clock passes it. That leaves out the first zone of a shelter with no dogs and no sign-ups.
+- Only someone with a clearance is signed up, and losing all clearance takes them off every shift that hasn't begun.
+- A change of time zone records how far the shelter's clock had got, so that a shift that has begun stays begun. The exception is the first zone of a shelter with no dogs and no sign-ups.
 - Nobody is signed up for a closed shift, and no shift is closed with someone left on it.
 
-The rules and the code work out today's date, and which shifts have begun, with the same functions (`State.clock` and `State.begun`), and those are only tested. The rules about outings never look at the rota, so signing up clears nobody for a dog.
+These rules have three limits:
 
-There are two exceptions. In a shelter with no dogs, staff may add dogs and walkers whose ids begin with "sample-", with a made-up past that names no real person. And time goes by the server's clock, so if that's set back, a change counts from the earlier time, a shift that had begun can take sign-ups again, and an outing may still end at the minute that it was first logged out.
+- **Working out the time is only tested.** That's the current minute, when today ends, and which shifts have begun. The rules and the code share those functions, so the proofs wouldn't notice a mistake in one.
+- **They trust the server's clock.** If it's set back, a change counts from the earlier time, a shift that had begun can take sign-ups again, and an outing that was already logged can seem to be in the future.
+- **The sample has a made-up past.** In a shelter with no dogs, staff may add dogs and walkers whose ids begin with "sample-", with a past that names no real person.
 
 ### Of single functions
 
+Each row is about one step of the server's work. Passing it the right data, and getting its answer to the screen, is only tested.
+
 | What's proved | Only tested, beyond that |
 |-|-|
-| Taking a dog out, finding one, adding a walk and correcting one are accepted just when the rules allow, and a dog that's out can be logged back. Each saves what was asked, and a refusal changes nothing (src/logbook.stet). | The exports' own checks, of who is asking and whether their screen is behind, and reading a typed time |
-| No dog in the shelter is overlooked, and each has just its own stored outings, as last corrected (`stays` in src/access.stet). | Which dogs who have left belong in an earlier week or shift |
+| Taking a dog out, finding one, adding a walk and correcting one are accepted just when the rules allow, and a dog that's out can be logged back. Each saves the times, mood and note that it should, and a refusal changes nothing (src/logbook.stet). | Checking who is asking and whether their screen is behind, reading a typed time, and saving a correction's reason |
+| The list that the clocks start from has every dog in the shelter, each with just its own outings, as last corrected (`stays` in src/access.stet). | That the graphic has a band for each of them, and which dogs who have left belong in an earlier week or shift |
 | A dog's clock starts at its latest corrected return, or else at its arrival, and its card has that clock (src/stay.stet, src/cards.stet). | The rest of the card |
-| Someone is offered a dog whenever there's one that they may take. It's the one that has waited longest, and in a tie, the one that arrived first, and then the one with the lower id (src/stay.stet). The lists below it go by waiting time (src/walks.stet). | That the board uses the caller's clearance, has every other dog in the right list, and shows ties in that order |
-| A dog's stretches cover just the time when it was in the shelter and not out, in order and once each. Every outing cuts one, however short it is, and nothing else does but the dog's leaving or the end of the time asked about. A waiting dog's last one matches its clock (src/stretches.stet). | Fitting them into a week, choosing the worst, and the order of the bands |
-| An outing's record has its original entry and every correction, with who, when and why, and names anyone else who logged the dog back. It says who found the dog and when, and which of those entries has an assumed end (src/log.stet). | Which day or page lists it |
-| An open shift strands just the dogs that NOTES.md says it does, and each walker counts with the highest clearance that they had just before, or at the end of, a minute when they took a dog out during it. For someone on its rota, that includes a walk from up to an hour before it that was still under way. Everyone else on its rota is listed as absent, and it says whether one of them was cleared at its start for a stranded dog. A closed shift has its reason, and no gap, person or dog (src/coverage.stet). | Each shift's dates and hours, finding who was on its rota, ranking the shifts, and the totals |
-| Adding or dropping a run of dates changes just those dates of that shift, and cancelling keeps just the shifts that have begun (src/places.stet). | Which dates a request stands for, when one is accepted, and that being disabled or a shift's removal cancels places |
-| Closing a date closes each of its shifts that hasn't begun, for the reason given. The step that cancels places takes no others (src/closures.stet, src/sign_ups.stet). | When closing or reopening is accepted, whom staff are told about, what becomes of a shift that has begun, that reopening opens the others, and that a new weekly place keeps its other weeks |
-| Closing or reopening a date changes nothing but the closed dates and the sign-ups. Those make no difference to the walking screen's data, the graphic's or a dog's, or to taking a dog out (src/closing_proofs.stet). | Logging a dog back, and the log, on a closed day |
-| An open shift that hasn't begun shows staff just the Amber and Red dogs, here and not resting, that nobody on its rota is cleared for now. It needs someone just if they're cleared for one of them. A closed shift has no such dogs, and needs nobody. Only staff get the part of it that lists people and dogs (src/rota.stet). | That the rota has the right dates and shifts, and is given everyone's places. The count of people, and a volunteer's own places |
-| The staff's notes make no difference to any query about the shelter that a volunteer can make, or to taking a dog out, logging it back, finding it, adding a missed walk, correcting one, striking an outing out, signing up for a shift or dropping one. That includes refusals (src/privacy.stet). | Signing in, a refusal by `State.rules`, and any export that isn't added to that file. Nothing checks how long a reply takes |
+| Someone is offered a dog whenever there's one that they may take, and it's the one that has waited longest. A tie goes to the dog that was added first (src/stay.stet). The lists below the offer go by waiting time (src/walks.stet). | That the walking screen uses the caller's clearance, has every other dog in the right list, and shows ties in that order |
+| A dog's stretches cover just the time when it was in the shelter and not out, in order and once each. Every outing cuts one, however short it is, and a long wait is never split in two. A waiting dog's last stretch matches its clock (src/stretches.stet). | Fitting them into a week, choosing the worst, and the order of the bands |
+| An outing's history has its original entry and every correction, with who, when and why, as they were saved. It names anyone else who logged the dog back, says who found the dog and when, and marks an assumed end (src/log.stet). | The dog, walker and current times that the log lists for it, and which day or page lists it |
+| The report blames an open shift for just the dogs that NOTES.md says it should, under "The report on shifts". It lists just those who signed up and didn't walk, and says whether one of them was cleared for such a dog. A closed shift has its reason, and no gap, person or dog (src/coverage.stet). | Each shift's dates and hours, finding who was on its rota, the list of walkers that's shown, ranking the shifts, and the totals |
+| Adding dates to someone's list of places, or removing dates, changes no others. Cancelling keeps just the shifts that have begun (src/places.stet). | When signing up or dropping out is accepted, that it saves the right dates and keeps the person's other places, and that being disabled or a shift's removal cancels places |
+| Closing a date closes each of its shifts that hasn't begun, for the reason given. The step that cancels their places leaves all others alone (src/closures.stet, src/sign_ups.stet). | When closing or reopening is accepted, that other dates stay as they were, whom staff are told about, what becomes of a shift that has begun, that reopening opens the rest, and that a new weekly place keeps its other weeks |
+| Closing or reopening a date changes nothing but the closed dates and the sign-ups. Those make no difference to taking a dog out, or to what's sent for the walking screen, the graphic or a dog's page (src/closing_proofs.stet). | Logging a dog back, and the log, on a closed day |
+| An open shift that hasn't begun lists as uncovered just the Amber and Red dogs, here and not resting, that nobody on it is cleared for now. It says "Needs you" just to those who are cleared for one of them. A closed shift does neither. Only staff are sent its lists of people and dogs (src/rota.stet). | That the rota has the right dates and shifts, the count of people, and a volunteer's own places |
+| The staff's notes make no difference to what a volunteer is told about the shelter, even in a refusal. That covers all that they can read, log, correct or strike out, and signing up and dropping out (src/privacy.stet). | Signing in, a refusal by `State.rules`, and any new export that isn't added to that file. Nothing checks how long a reply takes |
 
 The compiler checks that only one function can look inside a saved note, and that function takes a member of staff.
-
-The proofs take the store's word for saving and finding rows, and say nothing about a call that panics.
 
 ## What's only checked as it runs
 
@@ -80,7 +93,7 @@ As well as the table's second column:
 - Signing up, dropping out, cancelling, closing and reopening, against a plain list of dates.
 - Time zones, and the nights that the clocks change.
 - Which dogs and walkers the form for a missed walk lists.
-- Everything on the page: the headlines, the figures, where the bands are drawn, and that an assumed end says so wherever it's written.
+- The page: the headlines, the figures, where the bands are drawn, and that an assumed end says so wherever it's written. Nothing checks that the graphic's days line up with its bands.
 - Races for one dog, one outing, one shift or one date, screens that are out of date, lost replies, crashes and restarts.
 
 ## The code
