@@ -40,3 +40,45 @@ I saw each of these. They look deliberate, or NOTES.md or README.md allows them,
 6. **Staff can't end a weekly place from a closed shift,** even their own. A volunteer's closed shift has a "Change" button, and the staff's has none. With March 2 and 9 closed, the page gives staff no way to end a Tuesday place until March 16 is on the rota.
 
 Two smaller gaps in README.md are as it says. A walker who is lowered from Red to Green 20 seconds before a walk still covers that shift. And setting the server's clock back lets someone drop a shift that had begun.
+
+## 2027-01-09, a second review, at 09d8c95
+
+I looked where the review above didn't: the walking screen, the log's tables, accounts, mail and upgrades. I read the server and the page, ran scenes, and drove the built program in Chromium. These all worked:
+
+- Joining and being invited through an SMTP relay on the same machine, with refused and deferred addresses among good ones. Starting with no mail settings, and with ADMIN_EMAIL set to a new address or a member's.
+- Opening data that was saved by 34e49b8 and by 3c5714f, with a dog still out.
+- Two years of a 100-kennel shelter, with 1,929 dogs and 219,000 outings. The slow first start took 15 seconds, and later ones took 0.4, even after a change to the code. The walking screen's, graphic's, log's, rota's and report's queries each took 0.1 seconds or less.
+- A half-written note through a reload, a strike, someone else's return, 40 seconds offline, and a session that ends during the walk.
+- Back after signing out, being demoted or disabled with a staff note on the screen, and pages left open over midnight.
+- Six browser languages, old names for time zones such as Asia/Calcutta, plain HTTP under a name such as nas.lan, and reasons that are only Unicode spaces.
+
+I didn't try mail with TLS or a login. Nor did I try backups, since this machine's toolchain can't run `stet deploy docker`, which makes out/backup.
+
+### Bugs, worst first
+
+Both are small. The two in the review above are still open.
+
+**1. Searching a table for words that it shows can give "No results".** Staff who search a dog's page for its difficult walks are told that there were none.
+
+- *Input:* Someone logs Rex back as "Hard going". On /log, or on Rex's page, type "Hard going" in the search box. On /team, with a newcomer waiting, type "Not cleared".
+- *Right:* The rows that show those words. Searching those columns for "Fine" or "Red" finds theirs.
+- *Seen:* "No results", on all three pages. "Hard" alone finds the walk, and the log's filter calls that mood "Hard". The Team's filter offers Green, Amber and Red, and no way to choose those who aren't cleared.
+
+**2. A reopened date can keep a shift closed that hasn't begun, in a new shelter west of UTC.** It starts from the same state as bug 2 above, so try both when that one is fixed.
+
+- *Input:* It's Monday, March 1 at 18:00 in Los Angeles, which is Tuesday at 2:00 UTC. The shelter has no zone, dogs or sign-ups. Staff close March 2 for "Snow", reopen it, and then choose America/Los_Angeles.
+- *Right:* All of March 2 is open. NOTES.md only keeps a shift closed if it has begun, and says that such a shelter's first zone doesn't leave shifts counted as begun. That Morning is six hours away.
+- *Seen:* The date is open, but its Morning says "Closed: Snow", and Ann is refused with "That shift is closed." Closing and reopening the date again frees it.
+
+### For the owner to decide
+
+I saw each of these. No rule forbids them, but each could hurt someone.
+
+1. **The "Note for the next walker" often doesn't reach them.** Sam logs Rex back as "Hard going", with "Bit me. Use the muzzle." Ann is offered Pip, but takes Rex from "Also waiting". Her screen shows neither the note nor the mood, before or during the walk. They're only on the card of the dog that's offered, and in the log and on the dog's page. Should "Out with you" show them?
+2. **A walker isn't told when their dog is put on kennel rest.** Ann takes Rex out, and staff put him on rest. Her screen doesn't mention it. If she logged him out on her way to the kennel, she'll still walk him. Should it warn her?
+3. **"Add a missed walk" starts on today, even from an earlier day's log.** On Thursday at 15:00, Ann opens Tuesday's log to add Rex's walk, and changes just the times, to 14:00 and 14:30. It's saved for Thursday, so his clock drops from 78 hours to 30 minutes. She's told "The walk has been added", and Tuesday's log stays empty. Should the form start on the day that's shown?
+4. **People with the same name can't be told apart, and a member's name can't be changed.** "Sign someone up" lists two volunteers as "Sam (Red)" and "Sam (Red)", and the log only says "Sam". Every admin who is added by ADMIN_EMAIL is called "Admin" for good. Should staff be able to rename someone?
+5. **The rota says "All the shifts ahead are covered" when nobody is coming at all,** if every dog is Green. That follows NOTES.md, which only counts Amber and Red dogs, and the line below it says so. Should an empty shift count?
+6. **Staff aren't told when an invitation's mail is refused.** The list says "invited", as for any other, and only the server's log has the refusal. Also, inviting someone again gives them the form's role, which starts as "member", so a coordinator who is invited again can lose their staff role.
+
+One gap in README.md is as it says. Bo is given Red, takes Rex out, and is put back to Green, all within one minute. The report lists him as Green, and blames that shift for Fern.
