@@ -2,10 +2,7 @@
 
 ## Open questions
 
-Each says what the app does until the owner decides otherwise.
-
-- **When staff close today, what about a shift that has begun with someone on it?** It stays open, keeps its sign-ups and is reported as usual, since closing it would break rule 14 or rule 19. The day's other shifts close, even those that are over, and staff are first told which stay open. The usual Morning begins at midnight, so its regulars are still listed as absent on a snow day unless it's closed the day before.
-- **When staff reopen today, what about a closed shift that has begun?** It stays closed, with its reason, since it can't take sign-ups any more and would otherwise count as a gap.
+None.
 
 ## Rules that always hold
 
@@ -108,3 +105,5 @@ The owner has decided these:
 - A new time zone changes the report on shifts that are over. Each date keeps its hours on the clock and its sign-ups, but the walks are read in the new zone, so they may fall in another shift.
 - Volunteers get their own headline on the rota, which names the next shift that needs them.
 - It's fine that a shift's count and "Needs you" hint at the clearance of whoever is coming.
+- When staff close today, a shift that has begun with someone on it stays open, keeps its sign-ups and is reported as usual. The day's other shifts close, even those that are over, and staff are first told which stay open. The usual Morning begins at midnight, so its regulars are still listed as absent on a snow day unless it's closed the day before.
+- When staff reopen today, a closed shift that has begun stays closed, with its reason, since it can't take sign-ups any more and would otherwise count as a gap.
