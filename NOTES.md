@@ -36,6 +36,7 @@ The rules:
 18. Only staff close or reopen a date.
 19. Nobody has a place on a closed shift.
 20. Closing a date never changes how long a dog has waited, or who may take it out.
+21. The graphic draws every moment under its own day, on a phone and on a desk, with all seven days on the screen.
 
 ## Other rules that people will notice
 
@@ -55,6 +56,7 @@ The rules:
 - Someone who loses their clearance can still log back or strike out the outing that they're on. Only staff can correct it afterward.
 - A dog's first clock starts when staff add it.
 - The graphic's week is the seven days that end today. Nights count. A stretch that began earlier keeps its whole length, and an earlier week is measured as it stood at its last midnight.
+- The graphic's days are equally wide, even one on which the clocks change. A walk that's too short to see is drawn wider, but never into the next day.
 - The three dogs with the longest stretches in the week each have their worst one annotated.
 - With a keyboard, Tab stops at each band's latest stretch, and the left and right arrows go to the others.
 - Of dogs who have waited equally long, the one that was added first is offered. The lists below the offer are in the same order, and end with the dogs who are out.

@@ -12,7 +12,7 @@ Open http://127.0.0.1:8081 and sign in. The front page offers to load a sample s
 
 For a real shelter, choose its time zone and then its shifts under Setup, and add its dogs under Dogs. Volunteers create their own accounts, with a code that's mailed to them, and wait for staff to clear them under Team. That's also where an admin invites the coordinator as staff. Admins can demote or disable each other. `stet run` prints the mail that it would send.
 
-`stet test` runs the tests, and `stet prove` the proofs. The tests and `stet run --watch` need Node 22.15 or later.
+`stet test` runs the tests, and `stet prove` the proofs. The tests and `stet run --watch` need Node 22.15 or later, and the tests that measure the page need Chromium.
 
 ## What's proved
 
@@ -93,7 +93,8 @@ As well as the table's second column:
 - Signing up, dropping out, cancelling, closing and reopening, against a plain list of dates.
 - Time zones, and the nights that the clocks change.
 - Which dogs and walkers the form for a missed walk lists.
-- The page: the headlines, the figures, where the bands are drawn, and that an assumed end says so wherever it's written. Nothing checks that the graphic's days line up with its bands.
+- The page: the headlines, the figures, where the bands are drawn, and that an assumed end says so wherever it's written.
+- That the graphic's days fit the screen, with each walk and stretch under its own. That's measured in Chromium, from 320 to 1,920 pixels wide (src/bands.tests).
 - Races for one dog, one outing, one shift or one date, screens that are out of date, lost replies, crashes and restarts.
 
 ## The code

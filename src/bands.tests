@@ -22,13 +22,13 @@ fn is_across(x: F64, column: BoundingBox, share: F64) -> Bool {
   (x - (column.x + column.width * share)).abs() <= 1.0
 }
 
-// Returns the days' columns, which have to be side by side and all on the screen.
+// Returns the days' columns, which have to be side by side, on the screen, and hold their names.
 fn columns_at(tab: BrowserTab, width: Int) -> List<BoundingBox> {
   tab.resize(width, 800)
   columns = tab.bounding_boxes(css(day_columns))
   expect columns.size == 7 and columns[0].x >= 0.0 and right_of(columns[6]) <= F64(width)
   for i in 1..7 { expect is_across(columns[i].x, columns[i - 1], 1.0) }
-  expect not tab.overflows_horizontally(css("html"))
+  expect not tab.overflows_horizontally(css("html, {day_columns}"))
   columns
 }
 

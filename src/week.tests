@@ -224,7 +224,7 @@ test "an open front page follows a correction, and then a walk" with scenarios, 
     expect first_band(tab) == [
       "piece left: 0% width: 50%",
       "piece left: 50.6% width: 42.26%",
-      "cut left: 50% width: 0.6%",
+      "cut --room: 7.14% left: 50% width: 0.6%",
     ]
 
     was = Telling { out: march(6, "12:00"), back: march(6, "13:00") }
@@ -239,7 +239,7 @@ test "an open front page follows a correction, and then a walk" with scenarios, 
     expect first_band(tab) == [
       "piece left: 0% width: 75%",
       "piece left: 75.6% width: 17.26%",
-      "cut left: 75% width: 0.6%",
+      "cut --room: 10.71% left: 75% width: 0.6%",
     ]
   })
 }

@@ -3,10 +3,11 @@
 .shade-day { background: light-dark(#e58a3c, #c9772e) }
 .shade-days { background: light-dark(#9e1f16, #ff5c4d) }
 
-.days, .now { position: absolute; inset: 0 var(--after-band) 0 var(--before-band); display: flex; pointer-events: none }
-.days div { padding-left: .35rem; border-left: 1px solid var(--border); color: var(--muted-foreground); font-size: .75rem; white-space: nowrap }
-.days div:last-child { border-right: 1px solid var(--border) }
-.days b { color: var(--foreground) }
+.axis, .now { position: absolute; inset: 0 var(--after-band) 0 var(--before-band); pointer-events: none }
+.axis { display: grid; grid-template-columns: repeat(7, minmax(0, 1fr)) }
+.axis div { padding-left: min(.35rem, 1vw); border-left: 1px solid var(--border); color: var(--muted-foreground); font-size: min(.75rem, 3vw); white-space: nowrap }
+.axis div:last-child { border-right: 1px solid var(--border) }
+.axis b { color: var(--foreground) }
 .now i { position: absolute; top: 1.4rem; bottom: 0; border-left: 1.5px solid var(--foreground) }
 .now i::after { content: "Now"; position: absolute; top: 100%; translate: -50% 0; font-size: .7rem; font-style: normal; font-weight: 700 }
 
@@ -17,8 +18,9 @@
 .piece:hover { filter: brightness(.9) }
 .piece:focus-visible { z-index: 1; outline: 2px solid var(--foreground); outline-offset: 1px }
 
-/* An outing is a gap in the band. It's never too thin to see, and has a dot beneath it. */
-.cut { min-width: 3px; background: var(--background) }
+/* An outing is a gap in the band. It's never too thin to see, and has a dot beneath it. If that
+   takes more than the room that's left before midnight, it moves back to stay under its own day. */
+.cut { min-width: 3px; margin-left: min(0px, var(--room, 3px) - 3px); background: var(--background) }
 .cut::after { content: ""; position: absolute; top: calc(100% + 1px); left: calc(50% - 2px); width: 4px; height: 4px; border-radius: 50%; background: var(--outing) }
 
 .annotation { padding-top: .4rem; font: italic .9rem/1.25 var(--font-heading) }

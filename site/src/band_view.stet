@@ -1,6 +1,6 @@
 // The parts of the graphic: the days along its top, a dog's band, and the key.
 import locale
-import ../../src/bands { Axis, Band, Cut, Piece }
+import ../../src/bands { Axis, AxisDay, Band, Cut, Piece }
 import ./times
 
 // The longer a stretch is, the darker it's drawn.
@@ -18,15 +18,30 @@ fn shade_of(length: Duration) -> Shade {
 expect [719m, 12h, 1439m, 24h, 2879m, 48h].map(shade_of)
   == [:short, :long, :long, :day, :day, :days]
 
-fn percent(axis: Axis, minutes: Int) -> F64 {
-  (F64(minutes) * 10_000.0 / F64(axis.minutes)).round() / 100.0
+// The position in the week of the day that has this minute. The week's end belongs to its last day.
+fn day_of(axis: Axis, minute: Int) -> Int {
+  axis.days.find_where(day => minute < day.to) else axis.days.size - 1
+}
+
+// Every day is equally wide, even when the clocks change, since a dog's page draws several weeks
+// under one row of days.
+fn days_across(axis: Axis, minute: Int) -> F64 {
+  i = day_of(axis, minute)
+  AxisDay { from, to, .. } = axis.days[i]
+  F64(i) + F64(minute - from) / F64(to - from)
+}
+
+// How much of a band's width lies between these two minutes of its week.
+fn percent(axis: Axis, from: Int, to: Int) -> F64 {
+  days = days_across(axis, to) - days_across(axis, from)
+  (days * 10_000.0 / F64(axis.days.size)).round() / 100.0
 }
 
 // The days' names, and lines that run down behind all the bands in the same box.
 pub view Days(axis: Axis, with_dates: Bool = true) {
-  <div class="days" aria-hidden="true">
+  <div class="axis" aria-hidden="true">
     for day in axis.days key day.date {
-      <div style.width="{percent(axis, day.to - day.from)}%">
+      <div>
         <b>{locale.weekday_name(day.date.weekday(), short: true)}</b>
         if with_dates { <span>" {day.date.day}"</span> }
       </div>
@@ -36,7 +51,7 @@ pub view Days(axis: Axis, with_dates: Bool = true) {
 
 pub view NowLine(axis: Axis) {
   if axis.now is some(now) {
-    <div class="now" aria-hidden="true"><i style.left="{percent(axis, now)}%"></i></div>
+    <div class="now" aria-hidden="true"><i style.left="{percent(axis, 0, now)}%"></i></div>
   }
 }
 
@@ -57,17 +72,19 @@ pub view BandView(id: Text, axis: Axis, band: Band, annotated: Piece? = none) {
           on.keydown.left.prevent={if i > 0 { Window.focus("stretch-{id}-{i - 1}") }}
           on.keydown.right.prevent={if not is_latest { Window.focus("stretch-{id}-{i + 1}") }}
           class="piece shade-{shade_of(piece.length).name}"
-          style.left="{percent(axis, piece.from)}%"
-          style.width="{percent(axis, piece.to - piece.from)}%"
+          style.left="{percent(axis, 0, piece.from)}%"
+          style.width="{percent(axis, piece.from, piece.to)}%"
           data-tip={tip}
         ></span>
       }
       for i, cut in band.cuts key i {
         when = "{times.day_and_clock(cut.began)}{times.end_caveat(cut.is_end_assumed)}"
+        midnight = axis.days[day_of(axis, max(cut.from, cut.to - 1))].to
         <span
           class="cut"
-          style.left="{percent(axis, cut.from)}%"
-          style.width="{percent(axis, cut.to - cut.from)}%"
+          style.--room="{percent(axis, cut.from, midnight)}%"
+          style.left="{percent(axis, 0, cut.from)}%"
+          style.width="{percent(axis, cut.from, cut.to)}%"
           data-tip="{times.short(cut.length)} out with {cut.walker}, {when}"
         ></span>
       }
@@ -96,7 +113,7 @@ fn period(axis: Axis, piece: Piece) -> Text {
 
 // The words start from whichever end of the stretch leaves them more room.
 view Annotation(axis: Axis, piece: Piece) {
-  (before, after) = (percent(axis, piece.from), percent(axis, axis.minutes - piece.to))
+  (before, after) = (percent(axis, 0, piece.from), percent(axis, piece.to, axis.minutes))
   is_from_end = before > after
 
   <p
