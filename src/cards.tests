@@ -3,9 +3,12 @@ import calls { Edit, Seen }
 import test_tabs { BrowserTab, css }
 import server/scenarios { TestClient, wait }
 import ./cast { Shelter, wait_until }
-import ./corrections { Telling, Version, monday }
+import ./corrections { Telling, Version, march, monday }
+import ./dogs { add_dog, profile_of }
+import ./log
 import ./main { play }
-import ./walks
+import ./volunteers { cleared }
+import ./walks { walk_briefly }
 
 const own_note = "Note for the next walker"
 
@@ -75,5 +78,138 @@ test "the last outing follows a correction and a strike, and what's typed stays"
     wait(5s)
     expect last_said(tab) == ["Fine Last out with cy, Mon, Mar 1, 9:20 AM. “Likes the ball”"]
     expect tab.value(own_note) == "Pulled a bit"
+  })
+}
+
+// ## However the dog was chosen, and whatever its past
+
+type Way = offered | also_waiting | other_device
+
+// Ann takes Rex out, and this returns her screen. She's offered him once the others have been out.
+fn take_rex(shelter: Shelter, way: Way, prepare: fn(BrowserTab)) -> BrowserTab {
+  Shelter { ann, cy, rex, .. } = shelter
+  wait(1m)
+  while way is :offered and ann.send(Server.walks.board()).offered is some(dog) and dog.id != rex {
+    walk_briefly(cy, dog.id)
+  }
+
+  tab = ann.open_tab("/walk")
+  prepare(tab)
+  if way is :other_device {
+    _ = ann.send(Server.walks.take_out(rex))
+    wait(5s)
+  } else {
+    tab.click("Take Rex out")
+  }
+
+  tab
+}
+
+type Logging = live(Mood) | later(Mood) | found
+type Fate = stands | struck_out | moved_back(Mood)
+type Past = List<(Logging, Fate)> where it.size <= 4
+
+// That hour and minute of Tuesday, or of Monday if the hour is negative.
+fn tuesday(hour: Int, minute: Int = 0) -> LocalTime {
+  march(if hour < 0 { 1 } else { 2 }, "{hour.floor_mod(24).zero_pad(2)}:{minute.zero_pad(2)}")
+}
+
+// What's shown of a half-hour walk that began at that hour.
+fn saying(hour: Int, mood: Mood?, note: Str) -> Text {
+  day = if hour < 0 { "Mon, Mar 1" } else { "Tue, Mar 2" }
+  when = "{day}, {hour.floor_mod(12)}:30 {if hour < 0 { "PM" } else { "AM" }}"
+  how = mood else return "Last out with cy, {when} (end assumed)."
+  "{how.label} Last out with cy, {when}. “{note}”"
+}
+
+test "the walker is shown the latest outing that stands, as it was last corrected" (
+  past: Past,
+  way: Way,
+) with scenarios, test_tabs {
+  set_time_limit(2m)
+  play(() => {
+    shelter = Shelter()
+    Shelter { cy, rex, .. } = shelter
+
+    // Cy's walks begin at 1:00, 4:00 and so on. `said` has each one's hour, and what's shown of it.
+    var ids = Map<Int, Text>(), said = Map<Int, (Int, Text)>()
+    for i, (logging, _) in past {
+      hour = 3 * i + 1
+      wait_until(2, "{hour.zero_pad(2)}:00")
+      if logging is :later(_) { continue }
+      ids[i] = cy.send(Server.walks.take_out(rex))
+      if logging is :live(mood) {
+        wait(30m)
+        cy.send(Server.walks.bring_back(ids[i], mood, "Note {i}"))
+        said[i] = (hour, saying(hour, mood, "Note {i}"))
+      } else {
+        wait(2h)
+        cy.send(Server.walks.mark_found(ids[i]))
+        said[i] = (hour, saying(hour, none, ""))
+      }
+    }
+
+    wait_until(2, "13:00")
+    tab = take_rex(shelter, way, _ => {})
+    for i, (logging, fate) in past {
+      expect last_said(tab) == latest_of(said)
+      if logging is :later(mood) {
+        (hour, note) = (3 * i + 1, "Note {i}")
+        missed = Telling { out: tuesday(hour), back: tuesday(hour, 30), mood, note }
+        ids[i] = cy.send(Server.corrections.add_missed(rex, none, missed))
+        said[i] = (hour, saying(hour, mood, note))
+      }
+
+      if fate is :struck_out {
+        cy.send(Server.corrections.strike(Seen.of(Version { id: ids[i], is_open: false }), "No"))
+        _ = said.swap_remove(i)
+      } else if fate is :moved_back(mood) {
+        (hour, note) = (-1 - i, "Corrected {i}")
+        was = cy.send(Server.log.record(ids[i])).standing?.telling else never
+        moved = Telling { out: tuesday(hour), back: tuesday(hour, 30), mood, note }
+        _ = cy.send(Server.corrections.correct(ids[i], Edit.of(was, moved), "Wrong day"))
+        said[i] = (hour, saying(hour, mood, note))
+      }
+
+      wait(5s)
+    }
+
+    expect tab.is_visible("Out with you") and last_said(tab) == latest_of(said)
+  })
+}
+
+fn latest_of(said: Map<Int, (Int, Text)>) -> List<Text> {
+  (_, text) = said.values().max() else return []
+  [text]
+}
+
+test "the longest note is in sight on a phone, however much else the screen has"
+    with scenarios, test_tabs {
+  set_time_limit(2m)
+  way = each(Way.offered, Way.also_waiting, Way.other_device)
+  play(() => {
+    shelter = Shelter()
+    Shelter { admin, cy, rex, .. } = shelter
+    longest = "He pulls hard, so hold on. ".repeat(19).first_bytes(500)
+    was = profile_of(admin, rex).details
+    _ = admin.send(Server.dogs.update(rex, Edit.of(was, dogs.Details { ..was, advice: longest })))
+    for i in 0..12 { _ = add_dog(admin, "Dog {i}") }
+
+    // Three dogs haven't been logged back, and each has a warning.
+    for name in ["di", "ed", "flo"] {
+      _ = cleared(admin, name, :green).send(Server.walks.take_out(add_dog(admin, "With {name}")))
+    }
+
+    _ = walk_and_say(cy, rex, :hard, longest)
+    wait(2h)
+    tab = take_rex(shelter, way, phone => {
+      phone.resize(390, 660)
+      phone.scroll_by(css("main"), 0.0, 5_000.0)
+    })
+
+    expect tab.has_text(css(".is-out .last"), longest) and is_in_sight(tab, ".last")
+    expect tab.count(css(".alert")) == 3
+    tab.reload()
+    expect is_in_sight(tab, ".last")
   })
 }
