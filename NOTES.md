@@ -37,6 +37,7 @@ The rules:
 19. Nobody has a place on a closed shift.
 20. Closing a date never changes how long a dog has waited, or who may take it out.
 21. The graphic draws every moment under its own day, on a phone and on a desk, with all seven days on the screen.
+22. Whoever has a dog out is shown what its last walker said.
 
 ## Other rules that people will notice
 
@@ -51,6 +52,7 @@ The rules:
 - An outing can be corrected 20 times. After that it can only be struck out, and added again.
 - A dog has to be logged back or found before its outing can be corrected, or before it's marked as adopted or moved.
 - An outing that's been open for two hours is flagged on the front page and the walking screen. The dog counts as out until someone logs it back or finds it.
+- "Out with you" shows the dog's last finished outing, by the corrected times, as the offered dog's card does. To keep that in sight on a phone, the screen starts at its top, and the staff's advice and any warnings about other dogs come after it.
 - A found dog's outing ends 30 minutes after it began, with no mood. A correction of it has to say how it went, and its end is then no longer assumed, even if the time stays the same.
 - Wherever an assumed end is written, it says so. That includes the start of the next stretch in the graphic. Waiting clocks run from it, and aren't marked.
 - Someone who loses their clearance can still log back or strike out the outing that they're on. Only staff can correct it afterward.

@@ -20,18 +20,22 @@ view WalkScreen() at "/walk" in Shell {
 
   <title>"Walk a dog"</title>
   <div class="phone">
-    for dog in @board.unavailable { <OverdueAlert dog={dog}/> }
+    // The dog that's out with them comes first, so that nothing pushes its last outing out of sight.
     if @board.out_with_me is some(dog) and dog.status is :out(trip) {
       <OnTheWalk key={trip.id} dog={dog} trip={trip} may_correct={@me.may_see_dogs}/>
-    } else if @board.clearance is some(level) {
-      <Choices board={@board} level={level}/>
-    } else {
-      <div class="empty">
-        <Icon name={icons.hourglass}/>
-        <h1>"You aren't cleared to walk yet"</h1>
-        <p>"Once the staff give you a handling level, your first dog will appear here."</p>
-        if @me.is_staff { <a class="button" href="/team">"Set your clearance"</a> }
-      </div>
+    }
+    for dog in @board.unavailable { <OverdueAlert dog={dog}/> }
+    if @board.out_with_me is none {
+      if @board.clearance is some(level) {
+        <Choices board={@board} level={level}/>
+      } else {
+        <div class="empty">
+          <Icon name={icons.hourglass}/>
+          <h1>"You aren't cleared to walk yet"</h1>
+          <p>"Once the staff give you a handling level, your first dog will appear here."</p>
+          if @me.is_staff { <a class="button" href="/team">"Set your clearance"</a> }
+        </div>
+      }
     }
   </div>
 }
@@ -95,14 +99,7 @@ view Offer(dog: Card) {
       <p class="clock"><Wait length={length}/> <span>" in the kennel"</span></p>
     }
     <Advice dog={dog}/>
-    if dog.last is some(last) {
-      caveat = times.end_caveat(last.is_end_assumed)
-      <p class="last">
-        if last.mood is some(mood) { <MoodBadge mood={mood}/> }
-        <span>" Last out with {last.walker}, {times.day_and_clock(last.back)}{caveat}."</span>
-        if not last.note.is_blank() { <i>" “{last.note}”"</i> }
-      </p>
-    }
+    <LastSaid dog={dog}/>
     <button class="primary big" on.click={_ = await Server.walks.take_out(dog.id)}>
       "Take {dog.name} out"
     </button>
@@ -110,12 +107,16 @@ view Offer(dog: Card) {
 }
 
 view OnTheWalk(dog: Card, trip: Trip, may_correct: Bool) {
+  // They may have taken the dog from far down a list.
+  task start_at_the_top { Window.scroll("html", 0, 0) }
+
   <article class="card stack ticket is-out">
     <DogHeading dog={dog} kicker="Out with you"/>
     <p class="clock">
       <span class="wait">{times.short(trip.length)}</span>
       <span>" since {times.clock(trip.since)}"</span>
     </p>
+    <LastSaid dog={dog}/>
     <Advice dog={dog}/>
     <ReturnForm id={trip.id} name={dog.name} length={trip.length} may_correct={may_correct}/>
   </article>
@@ -150,4 +151,15 @@ view DogHeading(dog: Card, kicker: Str) {
 
 view Advice(dog: Card) {
   if not dog.advice.is_blank() { <p class="advice">{dog.advice}</p> }
+}
+
+view LastSaid(dog: Card) {
+  if dog.last is some(last) {
+    caveat = times.end_caveat(last.is_end_assumed)
+    <p class="last">
+      if last.mood is some(mood) { <MoodBadge mood={mood}/> }
+      <span>" Last out with {last.walker}, {times.day_and_clock(last.back)}{caveat}."</span>
+      if not last.note.is_blank() { <i>" “{last.note}”"</i> }
+    </p>
+  }
 }
