@@ -1,8 +1,9 @@
 // The form for a missed walk starts on the day whose log it was opened from.
 import test_tabs { BrowserTab, css }
-import server/scenarios
+import server/scenarios { wait }
 import ./cast { Shelter, wait_until, waited }
 import ./main { play }
+import ./setup
 
 fn typed_times(tab: BrowserTab) -> List<Text> { [tab.value("Went out"), tab.value("Came back")] }
 
@@ -25,5 +26,61 @@ test "a walk that's added from Tuesday's log is saved for Tuesday" with scenario
     expect tab.is_visible("Thursday, March 4, 2027: 0 outings")
     tab.click("Add a missed walk")
     expect typed_times(tab) == ["2027-03-04T14:30", "2027-03-04T15:00"]
+  })
+}
+
+// `change_mind` types another date into the form, and cancels it. `swipe_back` does so too, but
+// leaves it by the browser's Back.
+type Move = day_before | day_after | reload | change_mind | swipe_back
+type Moves = List<Move> where it.size <= 5
+type Hour = Int where 0 <= it <= 23
+
+test "a missed walk goes into the log that's on the screen, however that was reached" (
+  moves: Moves,
+  hour: Hour,
+) with scenarios, test_tabs {
+  set_time_limit(2m)
+  (zone_name, offset) = each(("Pacific/Honolulu", -10h), ("Asia/Tokyo", 9h))
+  play(() => {
+    Shelter { admin, ann, .. } = Shelter()
+    admin.send(Server.setup.set_time_zone(zone_name))
+
+    // It's 40 minutes past that hour on March 8 at the shelter, and the phone is on UTC.
+    wait_until(7, "00:40")
+    wait(24h + 1h * hour - offset)
+    tab = ann.open_tab("/log")
+    var shown = 8, earlier = List<Int>()
+    for move in moves {
+      match move {
+        :day_before | :day_after => if move is :day_before or shown < 8 {
+          earlier.push(shown)
+          shown += if move is :day_before { -1 } else { 1 }
+          tab.click(if move is :day_before { "Day before" } else { "Day after" })
+        }
+        :reload => tab.reload()
+        :change_mind | :swipe_back => {
+          tab.click("Add a missed walk")
+          tab.type("Went out", "2027-03-02T08:00")
+          if move is :swipe_back and earlier.pop() is some(day) {
+            tab.back()
+            shown = day
+          } else {
+            tab.click("Cancel")
+          }
+        }
+      }
+    }
+
+    tab.click("Add a missed walk")
+    clocks: List<Text> = if shown < 8 {
+      ["12:00", "12:30"]
+    } else {
+      ["{hour.zero_pad(2)}:10", "{hour.zero_pad(2)}:40"]
+    }
+
+    expect typed_times(tab) == clocks.map(clock => Text("2027-03-0{shown}T{clock}"))
+    tab.type("Which dog", "Rex (A1)")
+    tab.click("Add to the log")
+    expect tab.has_text(css("hgroup p"), "March {shown}, 2027: 1 outing")
   })
 }
