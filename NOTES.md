@@ -44,6 +44,7 @@ The rules:
 - A clearance covers its own level and those below it. Amber and Red dogs are the difficult ones.
 - A person takes out one dog at a time. Walks that are added or corrected later aren't held to that.
 - Times are kept to the minute, and shown in the shelter's time zone, which is UTC until staff choose one. One outing may begin in the minute that another ends.
+- From an earlier day's log, the form for a missed walk starts at 12:00 and 12:30 on that day. From today's, it starts with the last 30 minutes. Either date can be changed, and going Back to another day's log closes the form.
 - The form for a missed walk lists a dog for four weeks after it has left. For staff, it lists everyone who has ever been cleared.
 - On the night that the clocks go back, typed times are read as the shortest walk that they could mean, and a time that's left alone stays put. If that leaves two, it's the one nearer the outing's old start, or for a missed walk, the later one that's over.
 - Any outing restarts the dog's clock, however short it is. One that never happened should be struck out.

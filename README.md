@@ -92,7 +92,7 @@ As well as the table's second column:
 - That a volunteer can't tell who else has signed up. From the count and "Needs you", they can still infer something about the clearance of whoever is coming.
 - Signing up, dropping out, cancelling, closing and reopening, against a plain list of dates.
 - Time zones, and the nights that the clocks change.
-- Which dogs and walkers the form for a missed walk lists.
+- Which dogs and walkers the form for a missed walk lists, and which day it starts on.
 - The page: the headlines, the figures, where the bands are drawn, and that an assumed end says so wherever it's written.
 - That the graphic's days fit the screen, with each walk and stretch under its own. That's measured in Chromium, from 320 to 1,920 pixels wide (src/bands.tests).
 - That whoever has a dog out is shown its last outing, and that it's in sight on a phone of 390 by 660 pixels (src/cards.tests).

@@ -84,3 +84,15 @@ test "a missed walk goes into the log that's on the screen, however that was rea
     expect tab.has_text(css("hgroup p"), "March {shown}, 2027: 1 outing")
   })
 }
+
+test "a form that's open at midnight keeps what was typed" with scenarios, test_tabs {
+  play(() => {
+    ann = Shelter().ann
+    wait_until(1, "23:59")
+    tab = ann.open_tab(each("/log", "/log?date=2027-03-01"))
+    tab.click("Add a missed walk")
+    tab.type("Went out", "2027-03-01T23:00")
+    wait(2m)
+    expect typed_times(tab) == ["2027-03-01T23:00", "2027-03-01T23:59"]
+  })
+}

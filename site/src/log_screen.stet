@@ -26,7 +26,8 @@ view LogScreen(date: Date? = none) at "/log" in Shell {
       if @day.date < @day.today and @day.date.plus_days(1) is some(later) {
         <a class="button" href="/log?date={later}">"Day after"<Icon name={icons.chevron_right}/></a>
       }
-      <MissedWalkButton/>
+      // Going to another day's log closes the form, but midnight doesn't.
+      <MissedWalkButton key={date} earlier_day={if @day.date < @day.today { @day.date } else { none }}/>
     </div>
   </header>
   <OutingsTable
