@@ -27,7 +27,10 @@ view LogScreen(date: Date? = none) at "/log" in Shell {
         <a class="button" href="/log?date={later}">"Day after"<Icon name={icons.chevron_right}/></a>
       }
       // Going to another day's log closes the form, but midnight doesn't.
-      <MissedWalkButton key={date} earlier_day={if @day.date < @day.today { @day.date } else { none }}/>
+      <MissedWalkButton
+        key={date}
+        earlier_day={if @day.date < @day.today { @day.date } else { none }}
+      />
     </div>
   </header>
   <OutingsTable

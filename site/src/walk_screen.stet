@@ -20,7 +20,8 @@ view WalkScreen() at "/walk" in Shell {
 
   <title>"Walk a dog"</title>
   <div class="phone">
-    // The dog that's out with them comes first, so that nothing pushes its last outing out of sight.
+    // The dog that's out with them comes first, so that nothing pushes its last outing out of
+    // sight.
     if @board.out_with_me is some(dog) and dog.status is :out(trip) {
       <OnTheWalk key={trip.id} dog={dog} trip={trip} may_correct={@me.may_see_dogs}/>
     }
