@@ -63,6 +63,7 @@ The rules:
 - The three dogs with the longest stretches in the week each have their worst one annotated.
 - With a keyboard, Tab stops at each band's latest stretch, and the left and right arrows go to the others.
 - Of dogs who have waited equally long, the one that was added first is offered. The lists below the offer are in the same order, and end with the dogs who are out.
+- A table's search finds a row by the words that it shows, or any part of them, but not by its times or lengths. So "Red" on Team also finds "Not cleared". Its filters use the same words, and match them exactly. Moods sort from Great to Hard going, and clearances from Green to Red and then Not cleared.
 - An invitation can't be withdrawn once that person has outings in the log, or was on the rota of a shift that has begun. Withdrawing one deletes their clearance, their places and any notes about them.
 
 The timetable:

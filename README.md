@@ -96,6 +96,7 @@ As well as the table's second column:
 - The page: the headlines, the figures, where the bands are drawn, and that an assumed end says so wherever it's written.
 - That the graphic's days fit the screen, with each walk and stretch under its own. That's measured in Chromium, from 320 to 1,920 pixels wide (src/bands.tests).
 - That whoever has a dog out is shown its last outing, and that it's in sight on a phone of 390 by 660 pixels (src/cards.tests).
+- That each table's search and filters go by the words that it shows (src/searching.tests).
 - Races for one dog, one outing, one shift or one date, screens that are out of date, lost replies, crashes and restarts.
 
 ## The code

@@ -159,7 +159,7 @@ test "moods and clearances sort by their order, and not by their words" with sce
       "Cleared up to",
       "td :is(.badge, .level)",
       ["Green", "Amber", "Red", "Not cleared"],
-      ["Red", "Amber", "Green", "Not cleared"],
+      ["Not cleared", "Red", "Amber", "Green"],
     ),
   )
 

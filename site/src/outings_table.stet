@@ -1,6 +1,6 @@
 // A table of outings. A corrected one shows its original times too, crossed out.
 import fields
-import extra/data_table { DataTable }
+import extra/data_table { DataTable, FilterOption }
 import ../../share/moods { Mood }
 import ../../src/log { Record, ShownEntry }
 import ./badges { MoodBadge }
@@ -11,10 +11,12 @@ data Row {
   began: Text,  // This is only for sorting.
   span: Text?,
   original: Text?,
+  caveat: Text,  // This and `mood_label` are for the search, which can't see what a cell draws.
   dog: Text,
   walker: Text,
   length: Duration?,
   mood: Mood?,
+  mood_label: Text?,
   note: Text,
   entry: Text,
 }
@@ -31,10 +33,12 @@ fn Row.new(record: Record, with_day: Bool) -> Row {
     began: (standing?.out else original?.out).map(out => "{out}") else "",
     span,
     original: if first_span != span { first_span } else { none },
+    caveat: times.end_caveat(standing?.is_end_assumed == true or original?.is_end_assumed == true),
     dog: record.dog,
     walker: record.walker,
     length: standing?.length,
     mood: standing?.telling?.mood,
+    mood_label: standing?.telling?.mood?.label,
     note: standing?.telling?.note else "",
     entry: state_of(record),
   }
@@ -54,14 +58,17 @@ pub fn span_of(entry: ShownEntry, with_day: Bool) -> Text {
   "{out} – {end}{times.end_caveat(entry.is_end_assumed)}"
 }
 
+const mood_options: List<FilterOption> =
+  Mood.all.map(it => FilterOption { value: it.name, label: it.label })
+
 // One dog's table covers many days, and one day's covers many dogs.
 pub view OutingsTable(records: List<Record>, is_one_dog: Bool, empty: Str) {
   live columns = [
-    data_table.column("began", "Out and back", searchable: false),
+    data_table.column("began", "Out and back", searchable: false, also_shows: ["caveat"]),
     data_table.column("dog", "Dog", hidden: is_one_dog, cell_class: "card-top"),
     data_table.column("walker", "Walker"),
     data_table.column("length", "Length", numeric: true, cell_class: "wide-only"),
-    data_table.column("mood", "How it went", filter: true),
+    data_table.column("mood", "How it went", options: mood_options, also_shows: ["mood_label"]),
     data_table.column("note", "Note", sortable: false, cell_class: "wrap"),
     data_table.column("entry", "Entry"),
   ]

@@ -7,7 +7,17 @@ import ../../src/volunteers
 import ./badges { ClearanceBadge }
 import ./layout { Shell }
 
-data Row { id: Text, name: Text, email: Text, clearance: Level? }
+// The table searches and filters by a case's name, and can do neither by a blank.
+type ClearedUpTo = green | amber | red | not_cleared
+
+table cleared_up_to(clearance: Level?) -> ClearedUpTo {
+  some(:green) => :green
+  some(:amber) => :amber
+  some(:red)   => :red
+  none         => :not_cleared
+}
+
+data Row { id: Text, name: Text, email: Text, clearance: Level?, up_to: ClearedUpTo }
 
 Row is fields.Fields
 
@@ -23,7 +33,7 @@ view VolunteersScreen() at "/team" in Shell {
 
   live columns = [
     data_table.column("name", "Name"),
-    data_table.column("clearance", "Cleared up to", filter: true),
+    data_table.column("up_to", "Cleared up to", filter: true),
     data_table.column("email", "Account"),
   ]
   live rows = @team.sorted_by(it => (it.clearance is not none, it.name[..])).map(it => Row {
@@ -31,6 +41,7 @@ view VolunteersScreen() at "/team" in Shell {
     name: it.name,
     email: account_of(@accounts, it.id),
     clearance: it.clearance,
+    up_to: cleared_up_to(it.clearance),
   })
 
   live table = data_table.table(@rows, row => row.id, @columns)
@@ -47,7 +58,7 @@ view VolunteersScreen() at "/team" in Shell {
     view cell(row, field) {
       match field {
         "name" => <a class="row-link" href="/team/{row.id}">{row.name}</a>
-        "clearance" => <ClearanceBadge clearance={row.clearance}/>
+        "up_to" => <ClearanceBadge clearance={row.clearance}/>
         else => "{@table.cell_text(row, field)}"
       }
     }
