@@ -28,7 +28,7 @@ pub fn reopen_day(staff: TestClient, day: Int, reason: Text = "Snow") {
 }
 
 // Why that day is closed, and then why each of its shifts is. It's "" if open.
-fn reasons(user: TestClient, day: Int) -> List<Text> {
+pub fn reasons(user: TestClient, day: Int) -> List<Text> {
   days = user.send(Server.rota.days())
   found = days.first_where(it => it.date == march_date(day)) else panic("not on the rota")
   [Text(found.closed_for else "")] + found.sessions.map(it => Text(it.closed_for else ""))
