@@ -1,14 +1,16 @@
 // What staff did while UTC stood in for the shelter's clock, once they choose their first zone.
-import server/scenarios { TestClient }
+import calls { Seen }
+import server/scenarios { TestClient, wait }
 import ./account { signed_in }
 import ./cast { wait_until }
 import ./closures { close_day, reasons, reopen_day }
+import ./dogs { add_dog }
 import ./main { play }
-import ./rota { march_date, whole_rota }
+import ./rota { RotaDay, march_date, whole_rota }
 import ./setup
-import ./sign_ups { sign_up }
+import ./sign_ups { drop_out, sign_up }
 import ./timetable { listed, remove_shift, shift_of }
-import ./volunteers { cleared }
+import ./volunteers { clear, cleared }
 
 // It's Monday at 18:00 in Los Angeles, and Tuesday at 2:00 in UTC. Returns the admin and Ann.
 fn monday_evening() -> (TestClient, TestClient) {
@@ -55,5 +57,94 @@ test "a reopened date's shifts are open if they haven't begun in the first zone"
     } else {
       expect sign_up(ann, 2, "Morning") fails e and e.message == "That shift is closed."
     }
+  })
+}
+
+// ## In any order, at any hour
+
+type Day = Int where 0 <= it <= 2  // From the rota's first.
+type Hours = Int where 1 <= it <= 23
+
+table Place   | zone_name: Str {
+  pago_pago   | "Pacific/Pago_Pago"
+  los_angeles | "America/Los_Angeles"
+  utc         | "UTC"
+  kiritimati  | "Pacific/Kiritimati"
+}
+
+type Step =
+  | replace_shift(Day)
+  | close(Day)
+  | close_and_reopen(Day)
+  | sign_up_and_drop
+  | add_dog
+  | pass(Hours)
+  | choose(Place)
+
+type Steps = List<Step> where it.size <= 5
+
+test "the rota agrees with the timetable and the closed dates, whenever a zone is chosen" (
+  start: Hours,
+  before: Steps,
+  place: Place,
+  after: Steps,
+) with scenarios {
+  set_time_limit(2m)
+  play(() => {
+    wait(24h + 1h * start)
+    admin = signed_in("admin")
+    clear(admin, "Admin", :red)
+    var is_new = true
+    for i, step in before + [Step.choose(place)] + after {
+      take_step(admin, step, "Step {i}")
+      (plan, days) = (admin.send(Server.timetable.current()), admin.send(Server.rota.days()))
+      if is_new { expect plan.since == days[1].date }
+      if step is :add_dog | :choose(_) { is_new = false }
+      for day in days {
+        expect day.sessions.all(it => it.has_begun or it.closed_for == day.closed_for)
+        if day.date < plan.since { continue }
+        shifts = plan.shifts.filter(it => it.weekday == day.date.weekday())
+        expect day.sessions.map(it => (copy it.shift_id, copy it.name, it.hours))
+          == shifts.map(it => (copy it.id, Text(it.details.name), it.hours))
+      }
+    }
+  })
+}
+
+// `label` names the new shift, or is the reason for closing.
+fn take_step(admin: TestClient, step: Step, label: Str) {
+  days = admin.send(Server.rota.days())
+  match step {
+    :replace_shift(day) => {
+      weekday = days[day].date.weekday()
+      shifts = admin.send(Server.timetable.current()).shifts
+      last = shifts.last_where(it => it.weekday == weekday) else never
+      admin.send(Server.timetable.remove(Seen.of(last)))
+      _ = admin.send(Server.timetable.add(weekday, shift_of(label, "18:00", "20:00")))
+    }
+    :close(day) | :close_and_reopen(day) => {
+      RotaDay { date, closed_for, .. } = days[day]
+      if closed_for is none { close_day(admin, date.day, label) }
+      if step is :close_and_reopen(_) { reopen_day(admin, date.day, closed_for else label) }
+    }
+    :sign_up_and_drop => {
+      sign_up(admin, days[13].date.day, "Morning")
+      drop_out(admin, days[13].date.day, "Morning")
+    }
+    :add_dog => _ = add_dog(admin, "Rex")
+    :pass(hours) => wait(1h * hours)
+    :choose(place) => admin.send(Server.setup.set_time_zone(place.zone_name))
+  }
+}
+
+test "the zone that the sample chooses is a first zone too" with scenarios {
+  set_time_limit(2m)
+  play(() => {
+    (admin, ann) = monday_evening()
+    take_step(admin, :replace_shift(0), "Late")
+    take_step(admin, :close_and_reopen(0), "Snow")
+    admin.send(Server.setup.load_sample("America/Los_Angeles"))
+    expect shifts_on(ann, 2) == ["Morning", "Afternoon", "Late"]
+    expect reasons(ann, 2) == ["", "", "", ""]
   })
 }

@@ -40,3 +40,20 @@ pub spec fn keeps_closed_shifts_empty(before: State, after: State) -> Bool {
 spec fn is_on_closed(db: State, id: Str, shift_id: Str, date: Date) -> Bool {
   db.closed_for(shift_id, date) is not none and db.places_of(id).has(shift_id, date.day_number())
 }
+
+// From the date that the timetable names, the rota has just the shifts that it lists.
+pub spec fn follows_timetable(db: State, now: Moment) -> Bool {
+  every date: Date {
+    if db.clock(now).date < date {
+      db.shifts_on(date) == db.plans_of(date.weekday()).latest().shifts
+    }
+  }
+}
+
+// A shift that hasn't begun is closed just when its date is, and for the same reason.
+pub spec fn follows_closures(db: State, now: Moment) -> Bool {
+  every date: Date, shift_id: Text {
+    db.begun(now).has(shift_id, date.day_number())
+      or db.closed_for(shift_id, date) == db.closure_on(date).reason
+  }
+}

@@ -16,7 +16,7 @@ import ./outing { Entry, Outing, most_corrections }
 import ./outing_rules
 import ./places { Begun, Places }
 import ./roles { Role }
-import ./rota_rules
+import ./rota_rules { follows_closures, follows_timetable }
 import ./shift { DayPlan, Shift, Weekday, day_after, plan_on, usual_plan }
 
 // A form shows the message that follows each `where`.
@@ -274,6 +274,8 @@ pub State is saved_state.Stored {
     tx.guard_rule("nobody has a place on a closed shift", all_kept_off)
     if not tx.skips_proof {
       proved require rota_rules.keeps_closed_shifts_empty(before, after)
+      proved require if follows_timetable(before, tx.now) { follows_timetable(after, tx.now) }
+      proved require if follows_closures(before, tx.now) { follows_closures(after, tx.now) }
     }
 
     // The one exception is finding its dog in the kennel.
