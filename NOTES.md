@@ -29,7 +29,7 @@ The rules:
 11. Only staff read or write notes about volunteers. Nobody else can tell that there are any.
 12. Not even staff rewrite the past of a clearance, or of a dog's level, rest or arrival. A change counts from the start of the minute in which it's made.
 13. A volunteer never makes a walk longer than four hours by typing times. If a correction of theirs leaves it longer, it covers no minute that the walk didn't. Staff can enter any length, and a dog can be logged back after any time.
-14. Once a shift has begun, nobody can change its hours or who had signed up for it. Changing the time zone doesn't undo its beginning.
+14. Once a shift has begun, nobody can change its hours or who had signed up for it. Changing the time zone doesn't undo its beginning, unless it's the first zone of a shelter with no dogs and no sign-ups.
 15. Only staff change the timetable, or see or change which shifts someone else has signed up for.
 16. Signing up never lets anyone take a dog that they aren't cleared for, and nobody has to sign up to walk one.
 17. Only someone with a clearance, who isn't disabled, has a place on a shift that hasn't begun. Losing all clearance, or being disabled, cancels those places for good.
@@ -38,6 +38,7 @@ The rules:
 20. Closing a date never changes how long a dog has waited, or who may take it out.
 21. The graphic draws every moment under its own day, on a phone and on a desk, with all seven days on the screen.
 22. Whoever has a dog out is shown what its last walker said.
+23. From the date that the timetable names, the rota has just the shifts that it lists.
 
 ## Other rules that people will notice
 
@@ -71,7 +72,8 @@ The timetable:
 - Each weekday has up to six shifts, or none. A shift has a name of up to 30 characters, which needn't be unique, and a start and a later end within that day, by the shelter's clock. Shifts can't overlap, but one may begin as another ends. An end that's typed as 0:00 is the midnight that ends the day.
 - Every shelter starts with Morning (0:00 to 12:00), Afternoon (12:00 to 16:00) and Evening (16:00 to 24:00).
 - A change counts from tomorrow. An edited shift keeps its history and its sign-ups. Removing one cancels its sign-ups from tomorrow for good, so staff are first told whose, and asked. One that's added again is a new shift.
-- If a new time zone puts the clock back, the shifts that had begun still count as begun. If it goes back past midnight, a change to the timetable counts from the day after the one that had begun. Neither goes for the first zone of a shelter that has no dogs and no sign-ups.
+- If a new time zone puts the clock back, the shifts that had begun still count as begun. If it goes back past midnight, a change to the timetable counts from the day after the one that had begun. Neither goes for the first zone of a shelter that has no dogs and no sign-ups. A sign-up that was dropped or cancelled altogether doesn't count as one.
+- Once such a shelter has its first zone, even from the sample, every earlier change to the timetable counts from that zone's tomorrow at the latest. A shift that hasn't begun there is closed only if its date is.
 - When the clocks go back, a shift begins or ends the first time that the clock shows that time. When they go forward, a time that's skipped is the moment of the jump, and a shift that's skipped altogether isn't in the report.
 
 The rota:

@@ -43,15 +43,20 @@ People and dogs:
 
 The timetable and the rota:
 
-- A change to the timetable names who made it, and leaves today and every earlier date as they were.
+- A change to the timetable names who made it, and leaves today and every earlier date as they were. If it comes with a new time zone, that's today in the new zone.
 - Nobody is added to or taken off a shift that has begun.
 - Only someone with a clearance is signed up, and losing all clearance takes them off every shift that hasn't begun.
 - A change of time zone records how far the shelter's clock had got, so that a shift that has begun stays begun. The exception is the first zone of a shelter with no dogs and no sign-ups.
 - Nobody is signed up for a closed shift, and no shift is closed with someone left on it.
 
+Two more are proved of every change, a new time zone included, but aren't checked as it's saved. Each says that if it was true before the change, it's true after:
+
+- From tomorrow, each date has just the shifts in the latest timetable.
+- A shift that hasn't begun is closed just when its date is, and for the same reason.
+
 These rules have three limits:
 
-- **Working out the time is only tested.** That's the current minute, when today ends, and which shifts have begun. The rules and the code share those functions, so the proofs wouldn't notice a mistake in one.
+- **Working out the time is only tested.** That's the current minute, when today ends, and which shifts have begun. The rules and the code share those functions, so the proofs wouldn't notice a mistake in one. That the rota stays in step between changes, as time passes, is only tested too.
 - **They trust the server's clock.** If it's set back, a change counts from the earlier time, a shift that had begun can take sign-ups again, and an outing that was already logged can seem to be in the future.
 - **The sample has a made-up past.** In a shelter with no dogs, staff may add dogs and walkers whose ids begin with "sample-", with a past that names no real person.
 
@@ -92,6 +97,7 @@ As well as the table's second column:
 - That a volunteer can't tell who else has signed up. From the count and "Needs you", they can still infer something about the clearance of whoever is coming.
 - Signing up, dropping out, cancelling, closing and reopening, against a plain list of dates.
 - Time zones, and the nights that the clocks change.
+- That the rota and the timetable, as they're sent to the page, agree after a first time zone or any later one (src/first_zone.tests).
 - Which dogs and walkers the form for a missed walk lists, and which day it starts on.
 - The page: the headlines, the figures, where the bands are drawn, and that an assumed end says so wherever it's written.
 - That the graphic's days fit the screen, with each walk and stretch under its own. That's measured in Chromium, from 320 to 1,920 pixels wide (src/bands.tests).

@@ -41,19 +41,31 @@ spec fn is_on_closed(db: State, id: Str, shift_id: Str, date: Date) -> Bool {
   db.closed_for(shift_id, date) is not none and db.places_of(id).has(shift_id, date.day_number())
 }
 
+// No change puts the rota at odds with the timetable or the closed dates.
+pub spec fn keeps_rota_in_step(before: State, after: State, now: Moment) -> Bool {
+  if before.begun(now) returns earlier {
+    if after.begun(now) returns later {
+      (not follows_timetable(before, earlier) or follows_timetable(after, later))
+        and (not follows_closures(before, earlier) or follows_closures(after, later))
+    }
+  }
+}
+
 // From the date that the timetable names, the rota has just the shifts that it lists.
-pub spec fn follows_timetable(db: State, now: Moment) -> Bool {
+spec fn follows_timetable(db: State, begun: Begun) -> Bool {
+  opaque
   every date: Date {
-    if db.clock(now).date < date {
+    if begun.day < date.day_number() {
       db.shifts_on(date) == db.plans_of(date.weekday()).latest().shifts
     }
   }
 }
 
 // A shift that hasn't begun is closed just when its date is, and for the same reason.
-pub spec fn follows_closures(db: State, now: Moment) -> Bool {
+spec fn follows_closures(db: State, begun: Begun) -> Bool {
+  opaque
   every date: Date, shift_id: Text {
-    db.begun(now).has(shift_id, date.day_number())
+    begun.has(shift_id, date.day_number())
       or db.closed_for(shift_id, date) == db.closure_on(date).reason
   }
 }

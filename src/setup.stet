@@ -4,17 +4,20 @@ import tzdata
 import server/backend { Staff, Tx }
 import ../share/levels { Level }
 import ./clashes
+import ./closures
 import ./dog { Dog, Handling }
 import ./history { History }
 import ./logbook
 import ./notes
 import ./outing_rules
 import ./places { Begun }
-import ./rota_rules { keeps_closed_shifts_empty }
+import ./rota_rules { keeps_closed_shifts_empty, keeps_rota_in_step }
 import ./sample_cast { SampleDog, SampleWalker }
 import ./sample_weeks { Regulars }
+import ./shift { day_after }
 import ./sign_ups
 import ./state { State }
+import ./timetable
 
 pub data Setup { time_zone: Text?, has_dogs: Bool }
 
@@ -29,28 +32,49 @@ export mutation set_time_zone(_: Staff, edit db: State, edit tx: Tx, name: Text)
     fail calls.invalid("Choose a time zone from the list.", field: "name")
   }
 
-  move_clock(edit db, tx.now, name)
+  move_clock(edit db, tx, name)
 }
 
-// If this puts the clock back, the shifts that have begun still count as begun.
-fn move_clock(edit db: State, now: Moment, zone_name: Str) {
-  if not db.is_brand_new() { db.clock_reached = db.clock(now) }
-  db.time_zone = zone_name
+// If this puts the clock back, the shifts that have begun still count as begun. A brand-new
+// shelter's clock really does go back, so whatever was saved by UTC's has to go back with it.
+fn move_clock(edit db: State, tx: Tx, zone_name: Str) {
+  claim identical(db, State {
+    ..old db,
+    time_zone: db.time_zone,
+    clock_reached: db.clock_reached,
+    timetable: db.timetable,
+    closures: db.closures,
+  })
+
+  claim keeps_rota_in_step(old db, db, tx.now) and keeps_closed_shifts_empty(old db, db)
+
+  if db.is_brand_new() {
+    db.time_zone = zone_name
+    timetable.bring_forward(edit db, day_after(db.clock(tx.now).date), tx.user_id)
+    closures.release_unbegun(edit db, db.begun(tx.now))
+  } else {
+    db.clock_reached = db.clock(tx.now)
+    db.time_zone = zone_name
+  }
 }
 
 // The sample's outings go through the same checks as real ones. If no time zone has been chosen,
 // the shelter takes the device's, so that the walks fall in its daytime.
 export mutation load_sample(_: Staff, edit db: State, edit tx: Tx, device_zone: Text?) {
+  // `State.rules` asks for these too, but they're quicker to prove here.
+  claim if succeeds { keeps_rota_in_step(old db, db, tx.now) }
+  claim if succeeds { keeps_closed_shifts_empty(old db, db) }
+
   if db.dogs.size() > 0 {
     fail calls.invalid("The sample is only for a shelter that has no dogs.")
   }
 
   if db.time_zone is none and device_zone is some(name) and tzdata.load(name) is not none {
-    move_clock(edit db, tx.now, name)
+    move_clock(edit db, tx, name)
   }
 
   calendar = db.calendar(tx.now)
-  for walker in SampleWalker.all { add_sample_walker(edit db, edit tx, walker) }
+  add_sample_walkers(edit db, edit tx)
   for dog in SampleDog.all { add_sample_dog(edit db, dog, calendar.now) }
   spec start = db
   for outing in sample_weeks.outings(calendar) {
@@ -104,11 +128,26 @@ spec fn changes_are_cleared(before: State, after: State) -> Bool {
 }
 
 // They have no account, so nobody can sign in as them.
-fn add_sample_walker(edit db: State, edit tx: Tx, walker: SampleWalker) {
-  id = sample_weeks.walker_id(walker)
-  db.names.put(id, walker.full_name)
-  db.clearances.put(id, History<Level?> { first: walker.level })
-  if walker.staff_note() is some(text) { notes.write(edit db, edit tx, id, text) }
+fn add_sample_walkers(edit db: State, edit tx: Tx) {
+  claim identical(db, State {
+    ..old db,
+    names: db.names,
+    clearances: db.clearances,
+    notes: db.notes,
+  })
+
+  claim every id: Text {
+    (identical(db.names.row(id), old db.names.row(id)) or db.names.row(id) is not none)
+      and (identical(db.clearances.row(id), old db.clearances.row(id))
+        or (id.starts_with("sample-") and db.clearance_of(id).latest() is not none))
+  }
+
+  for walker in SampleWalker.all {
+    id = sample_weeks.walker_id(walker)
+    db.names.put(id, walker.full_name)
+    db.clearances.put(id, History<Level?> { first: walker.level })
+    if walker.staff_note() is some(text) { notes.write(edit db, edit tx, id, text) }
+  }
 }
 
 fn add_sample_dog(edit db: State, dog: SampleDog, now: Moment) {

@@ -16,7 +16,7 @@ import ./outing { Entry, Outing, most_corrections }
 import ./outing_rules
 import ./places { Begun, Places }
 import ./roles { Role }
-import ./rota_rules { follows_closures, follows_timetable }
+import ./rota_rules
 import ./shift { DayPlan, Shift, Weekday, day_after, plan_on, usual_plan }
 
 // A form shows the message that follows each `where`.
@@ -82,7 +82,9 @@ pub fn State.clock(self, now: Moment) -> ClockFace {
 
 // Until a shelter has a zone, a dog or a sign-up, UTC is only a stand-in for its clock.
 pub fn State.is_brand_new(self) -> Bool {
-  @time_zone is none and @dogs.size() == 0 and @sign_ups.size() == 0
+  @time_zone is none
+    and @dogs.size() == 0
+    and @sign_ups.all().values().all(places => places.runs.is_empty())
 }
 
 pub fn State.plans_of(self, weekday: Int) -> History<DayPlan> {
@@ -100,6 +102,11 @@ pub fn State.goes_on(self, shift_id: Str, date: Date) -> Bool {
 
 pub fn State.begun(self, now: Moment) -> Begun {
   claim result.day == @clock(now).date.day_number()
+  claim every id: Text {
+    face = @clock(now)
+    result.shift_ids.has(id)
+      == any it in @shifts_on(face.date) { it.id == id and it.hours.from <= face.minute }
+  }
 
   ClockFace { date, minute } = @clock(now)
   started = @shifts_on(date).filter(shift => shift.hours.from <= minute)
@@ -208,7 +215,8 @@ pub State is saved_state.Stored {
     proved require kept_timetable
 
     plans_follow = timetable.all_changes(before.timetable, (weekday, _, _) => {
-      tomorrow = day_after(before.clock(tx.now).date)
+      // Only a brand-new shelter's first zone can make this earlier than it was before the change.
+      tomorrow = day_after(after.clock(tx.now).date)
       after.plans_of(weekday).follows(before.plans_of(weekday), tx.user_id, tomorrow)
     })
 
@@ -274,8 +282,7 @@ pub State is saved_state.Stored {
     tx.guard_rule("nobody has a place on a closed shift", all_kept_off)
     if not tx.skips_proof {
       proved require rota_rules.keeps_closed_shifts_empty(before, after)
-      proved require if follows_timetable(before, tx.now) { follows_timetable(after, tx.now) }
-      proved require if follows_closures(before, tx.now) { follows_closures(after, tx.now) }
+      proved require rota_rules.keeps_rota_in_step(before, after, tx.now)
     }
 
     // The one exception is finding its dog in the kennel.

@@ -60,9 +60,9 @@ fn broken_by(user_id: Str, make_edit: fn(edit State)) -> Text? {
   broken_in(shelter(), user_id, make_edit)
 }
 
-fn broken_in(before: State, user_id: Str, make_edit: fn(edit State)) -> Text? {
+fn broken_in(before: State, user_id: Str, make_edit: fn(edit State), now: Moment = noon) -> Text? {
   role = if user_id == "sam" { Role.staff } else { Role.member }
-  var after = copy before, tx = saved_state.fake_tx(user_id, noon, role.rank())
+  var after = copy before, tx = saved_state.fake_tx(user_id, now, role.rank())
   make_edit(edit after)
   saved_state.run_rules(before, after, edit tx)
   tx.broken_rule.map(rule => "{rule.text()}")
@@ -412,6 +412,18 @@ test "the timetable only changes from tomorrow" {
   var closed = shelter()
   close_thursdays(edit closed, 0h)
   expect broken_in(closed, "sam", db => db.timetable.remove(4)) == rule
+}
+
+test "only a brand-new shelter's first zone brings tomorrow forward" {
+  // It's still Wednesday in Pago Pago for another hour.
+  now = noon - 2h
+  (before, broken) =
+    each<(State, Str?)>((State {}, none), (shelter(), "the timetable only changes from tomorrow"))
+  expect broken_in(before, "sam", db => {
+    if not db.is_brand_new() { db.clock_reached = db.clock(now) }
+    db.time_zone = "Pacific/Pago_Pago"
+    close_thursdays(edit db, 0h)
+  }, now: now) == broken
 }
 
 fn sign_up(edit db: State, id: Str, shift_id: Str, from: Int) {

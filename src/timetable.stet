@@ -6,7 +6,9 @@ import ../share/shifts { Hours, ShiftName, minute_of, most_shifts, on_the_clock 
 import ./access
 import ./account { name_of }
 import ./calendar { days_after }
+import ./history { Change }
 import ./places { Places }
+import ./rota_rules
 import ./shift { DayPlan, Shift, Weekday, day_after }
 import ./sign_ups
 import ./state { State }
@@ -100,16 +102,43 @@ fn all_but(db: State, weekday: Weekday, id: Str) -> List<Shift> {
   db.plans_of(weekday).latest().shifts.filter(it => it.id != id)
 }
 
-// Every change to the timetable ends here.
+// Once the clock has gone back, a change that was waiting for a later date counts from tomorrow.
+pub fn bring_forward(edit db: State, tomorrow: Moment, by: Str) {
+  claim identical(db, State { ..old db, timetable: db.timetable })
+  claim every weekday: Int {
+    db.plans_of(weekday).follows(old db.plans_of(weekday), by, tomorrow)
+  }
+
+  claim every weekday in 1..=7 {
+    plans = db.plans_of(weekday)
+    identical(plans.latest(), old db.plans_of(weekday).latest()) and every moment: Moment {
+      if tomorrow <= moment { identical(plans.at(moment), plans.latest()) }
+    }
+  }
+
+  for weekday in 1..=7 {
+    var history = db.plans_of(weekday)
+    if history.changes.all(change => change.since <= tomorrow) { continue }
+    history.changes.push(Change { since: tomorrow, by, value: history.latest() })
+    db.timetable.put(weekday, history)
+  }
+}
+
+// Every edit of the timetable ends here.
 fn save(edit db: State, tx: Tx, weekday: Weekday, take shifts: List<Shift>) {
   claim if succeeds {
     db.plans_of(weekday)
       .follows(old db.plans_of(weekday), tx.user_id, day_after(old db.clock(tx.now).date))
   }
 
+  claim if succeeds { rota_rules.keeps_rota_in_step(old db, db, tx.now) }
+
+  spec start = db
+  today = db.clock(tx.now).date
   var history = db.plans_of(weekday)
-  history.set(arrange(shifts), day_after(db.clock(tx.now).date), tx.user_id)
+  history.set(arrange(shifts), day_after(today), tx.user_id)
   db.timetable.put(weekday, history)
+  prove db.shifts_on(today) == start.shifts_on(today)
 }
 
 fn arrange(take shifts: List<Shift>) -> DayPlan {
