@@ -4,7 +4,7 @@ import server/scenarios { wait }
 import ../share/shifts { on_the_clock }
 import ./account { signed_in }
 import ./calendar { days_after }
-import ./cast { Shelter, wait_until, walk_on }
+import ./helpers { Shelter, wait_until, walk_on }
 import ./corrections { Telling }
 import ./dogs { add_dog }
 import ./log

@@ -2,7 +2,7 @@
 import calls { Edit, Seen }
 import test_tabs { BrowserTab, css }
 import server/scenarios { TestClient, wait }
-import ./cast { Shelter, wait_until }
+import ./helpers { Shelter, wait_until }
 import ./corrections { Telling, Version, march, monday }
 import ./dogs { add_dog, profile_of }
 import ./log

@@ -2,7 +2,7 @@ import tasks
 import test_tabs { BrowserTab, css }
 import server/scenarios { TestClient, kill, start, wait }
 import ./account { signed_in }
-import ./cast { Shelter, wait_until, waited, walk_on }
+import ./helpers { Shelter, wait_until, waited, walk_on }
 import ./log
 import ./main { play }
 import ./people

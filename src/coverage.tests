@@ -3,7 +3,7 @@ import test_tabs { css }
 import server/scenarios { TestClient, wait }
 import ./account { signed_in }
 import ./calendar { to_minute }
-import ./cast { Cast, Shelter, wait_until, waited, walk_on }
+import ./helpers { Shelter, wait_until, waited, walk_on }
 import ./closures { close_day, reopen_day }
 import ./corrections { Telling, Version, march }
 import ./dog { Dog, Handling }
@@ -157,7 +157,8 @@ test "a walker whose clearance changes between walks counts with the higher one"
 test "a walker who is lowered just after going out counts as they were" with scenarios {
   is_lowered_first = each(false, true)
   play(() => {
-    Cast { admin, ann, rex, pip, .. } = Cast()
+    Shelter { admin, ann, rex, pip, .. } = Shelter()
+    _ = add_dog(admin, "Zed", :red)  // He stays in, so only a Red walker covers the shift.
     wait_until(2, "12:59")
     if is_lowered_first { clear(admin, "ann", :green) }
     wait_until(2, "13:00")
@@ -172,7 +173,7 @@ test "a walker who is lowered just after going out counts as they were" with sce
     shown = afternoon.walkers.map(walker => walker.clearance)
     stranded = afternoon.stranded.map(dog => copy dog.name)
     if is_lowered_first {
-      expect shown == [some(Level.green)] and stranded == ["Rex", "Zed"]
+      expect shown == [some(Level.green)] and stranded == ["Rex", "Fern", "Zed"]
     } else {
       expect shown == [some(Level.red)] and stranded.is_empty()
     }

@@ -6,11 +6,11 @@ import ./corrections { Telling, march }
 import ./dogs { add_dog, profile_of }
 import ./main { play }
 import ./volunteers { clear }
-import ./week { Shelter, add_walk, second_week }
+import ./week { SecondWeek, add_walk, second_week }
 
 test "a dog's page has its own weeks and outings" with scenarios, test_tabs {
   play(() => {
-    Shelter { admin, dogs, .. } = second_week()
+    SecondWeek { admin, dogs, .. } = second_week()
     tab = admin.open_tab("/week")
     tab.click("Rex")
     expect tab.texts(css("h1")) == ["Rex has been in the kennel for 71 hours"]

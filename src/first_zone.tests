@@ -2,7 +2,7 @@
 import calls { Seen }
 import server/scenarios { TestClient, wait }
 import ./account { signed_in }
-import ./cast { wait_until }
+import ./helpers { wait_until }
 import ./closures { close_day, reasons, reopen_day }
 import ./dogs { add_dog }
 import ./main { play }

@@ -4,7 +4,7 @@ import tasks
 import test_tabs { css }
 import server/scenarios { TestClient, wait }
 import ./account { joined, signed_in }
-import ./cast { Cast, wait_until, waited }
+import ./helpers { Shelter, wait_until, waited }
 import ./corrections { Telling, Version, march }
 import ./dogs { set_handling }
 import ./log
@@ -13,8 +13,8 @@ import ./volunteers { clear }
 import ./walks { walk_briefly }
 
 // Ann takes Rex out at 15:40 on Friday the 5th, and goes home. Returns the outing's id too.
-fn forget_rex() -> (Cast, Text) {
-  everyone = Cast()
+fn forget_rex() -> (Shelter, Text) {
+  everyone = Shelter()
   wait_until(5, "15:40")
   outing = everyone.ann.send(Server.walks.take_out(everyone.rex))
   (everyone, outing)
@@ -32,7 +32,7 @@ fn assumed_walk() -> Telling {
 
 test "a dog is only found after two hours, and not by someone with no clearance" with scenarios {
   play(() => {
-    (Cast { admin, ann, bo, rex, .. }, outing) = forget_rex()
+    (Shelter { admin, ann, bo, rex, .. }, outing) = forget_rex()
     wait_until(5, "17:39")
     for person in [copy bo, copy ann, copy admin] {
       expect find(person, outing)
@@ -52,7 +52,7 @@ test "a dog is only found after two hours, and not by someone with no clearance"
 
 test "finding a dog gives no other right over it or its outing" with scenarios {
   play(() => {
-    (Cast { bo, rex, .. }, outing) = forget_rex()
+    (Shelter { bo, rex, .. }, outing) = forget_rex()
     wait_until(6, "09:00")
     expect find(bo, outing) == "Saved"
     record = bo.send(Server.log.record(outing))
@@ -70,7 +70,7 @@ test "finding a dog gives no other right over it or its outing" with scenarios {
 
 test "a dog can't be found once its outing has been ended, in any way" with scenarios {
   play(() => {
-    Cast { ann, bo, cy, rex, .. } = Cast()
+    Shelter { ann, bo, cy, rex, .. } = Shelter()
     outing = ann.send(Server.walks.take_out(rex))
     wait_until(1, "12:00")
     (way, length) = each(("logged back", 1m), ("found", 151m), ("struck out", 181m))
@@ -93,7 +93,7 @@ test "a dog can't be found once its outing has been ended, in any way" with scen
 
 test "of two finders and the walker, who act at once, one ends the outing" with scenarios {
   play(() => {
-    Cast { ann, bo, cy, rex, .. } = Cast()
+    Shelter { ann, bo, cy, rex, .. } = Shelter()
     outing = ann.send(Server.walks.take_out(rex))
     wait(3h)
     simulate(only: [], () => {
@@ -112,20 +112,20 @@ test "of two finders and the walker, who act at once, one ends the outing" with 
 
 test "a walk that's typed in has to say how it went, so its end is never assumed" with scenarios {
   play(() => {
-    (Cast { ann, bo, zed, .. }, outing) = forget_rex()
+    (Shelter { ann, bo, fern, .. }, outing) = forget_rex()
     wait(2h)
     expect find(bo, outing) == "Saved"
     moved = Telling { ..assumed_walk(), back: march(5, "16:25") }
     correcting = Server.corrections.correct(outing, Edit.of(assumed_walk(), moved), "I forgot")
     expect ann.send(correcting) fails e and e.message == "Say how it went."
-    expect ann.send(Server.corrections.add_missed(zed, none, moved)) fails e
+    expect ann.send(Server.corrections.add_missed(fern, none, moved)) fails e
       and e.message == "Say how it went."
   })
 }
 
 test "its walker or staff can strike out an outing whose dog was found" with scenarios {
   play(() => {
-    (Cast { admin, ann, bo, rex, .. }, outing) = forget_rex()
+    (Shelter { admin, ann, bo, rex, .. }, outing) = forget_rex()
     wait_until(6, "09:00")
     expect find(bo, outing) == "Saved"
     seen = Seen.of(Version { id: outing, is_open: false })
@@ -138,14 +138,14 @@ test "its walker or staff can strike out an outing whose dog was found" with sce
 
 test "a volunteer who finds a forgotten dog frees it, and its walker" with scenarios, test_tabs {
   play(() => {
-    (Cast { ann, bo, cy, rex, pip, .. }, _) = forget_rex()
+    (Shelter { ann, bo, cy, rex, pip, .. }, _) = forget_rex()
     wait_until(6, "09:00")
     tab = bo.open_tab("/walk")
     tab.click("I found Rex in the kennel")
     tab.click("Yes, I've seen Rex")
     expect waited(bo, rex) == 16h + 50m
     expect tab.texts(css(".unavailable a, .unavailable .wait"))
-      == ["Zed", "120h 00m", "Rex", "16h 50m"]
+      == ["Fern", "120h 00m", "Rex", "16h 50m"]
     _ = cy.send(Server.walks.take_out(rex))
     _ = ann.send(Server.walks.take_out(pip))
   })
@@ -166,7 +166,7 @@ test "whoever can see the dogs can free one after two hours, from each screen th
   )
 
   play(() => {
-    Cast { admin, ann, rex, pip, .. } = Cast()
+    Shelter { admin, ann, rex, pip, .. } = Shelter()
     (outing, finder) = (ann.send(Server.walks.take_out(rex)), signed_in(name))
     wait_until(1, "10:59")
     match meanwhile {
@@ -192,12 +192,12 @@ test "whoever can see the dogs can free one after two hours, from each screen th
 test "every screen that has a found outing's times says that its end is assumed"
     with scenarios, test_tabs {
   play(() => {
-    (Cast { bo, cy, rex, zed, pip, .. }, outing) = forget_rex()
+    (Shelter { bo, cy, rex, fern, pip, .. }, outing) = forget_rex()
     wait_until(6, "09:00")
     expect find(bo, outing) == "Saved"
 
     // This puts Rex in the headline, and on offer to Cy.
-    for dog in [zed, pip] { walk_briefly(cy, dog) }
+    for dog in [fern, pip] { walk_briefly(cy, dog) }
     span = "3:40 PM – 4:10 PM (end assumed)"
     tab = bo.open_tab("/log/{outing}")
     expect tab.texts(css("li p")) == [
@@ -238,7 +238,7 @@ test "a corrected end isn't assumed, and the assumed entry stays in view"
     each(("16:25", "4:25 PM", "45m", 16h + 35m), ("16:10", "4:10 PM", "30m", 16h + 50m))
 
   play(() => {
-    (Cast { ann, bo, rex, .. }, outing) = forget_rex()
+    (Shelter { ann, bo, rex, .. }, outing) = forget_rex()
     wait_until(6, "09:00")
     expect find(bo, outing) == "Saved"
     tab = ann.open_tab("/log/{outing}")

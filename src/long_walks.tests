@@ -2,7 +2,7 @@
 import calls { Edit }
 import test_tabs { css }
 import server/scenarios { TestClient }
-import ./cast { Cast, wait_until, waited }
+import ./helpers { Shelter, wait_until, waited }
 import ./corrections { Telling, add_for, march }
 import ./log
 import ./main { play }
@@ -15,7 +15,7 @@ fn too_long(length: Str) -> Text {
 
 test "a missed walk with the wrong date doesn't hide a long wait" with scenarios {
   play(() => {
-    Cast { admin, ann, rex, .. } = Cast()
+    Shelter { admin, ann, rex, .. } = Shelter()
     wait_until(4, "10:30")
     out = march(1, "10:00")
     expect add_for(ann, rex, Telling { out, back: march(4, "10:30") }) == too_long("72h 30m")
@@ -39,7 +39,7 @@ fn move(person: TestClient, id: Str, out: Str, back: Str, note: Str = "") -> Tex
 
 test "a volunteer can shorten a long walk, but can't give it a new minute" with scenarios {
   play(() => {
-    Cast { admin, ann, rex, .. } = Cast()
+    Shelter { admin, ann, rex, .. } = Shelter()
     wait_until(2, "09:00")
     outing = ann.send(Server.walks.take_out(rex))
     wait_until(2, "15:00")
@@ -62,7 +62,7 @@ test "a volunteer can shorten a long walk, but can't give it a new minute" with 
 test "the form explains a walk that's too long, and takes the right date"
     with scenarios, test_tabs {
   play(() => {
-    Cast { ann, rex, .. } = Cast()
+    Shelter { ann, rex, .. } = Shelter()
     wait_until(4, "10:30")
     tab = ann.open_tab("/log")
     tab.click("Add a missed walk")

@@ -1,7 +1,7 @@
 // The form for a missed walk starts on the day whose log it was opened from.
 import test_tabs { BrowserTab, css }
 import server/scenarios { wait }
-import ./cast { Shelter, wait_until, waited }
+import ./helpers { Shelter, wait_until, waited }
 import ./main { play }
 import ./setup
 

@@ -4,7 +4,7 @@ import server/scenarios { anonymous }
 import server/two_worlds
 import ./access { log_outings }
 import ./account { signed_in }
-import ./cast { Cast, wait_until }
+import ./helpers { Shelter, wait_until }
 import ./corrections { Telling, march, monday }
 import ./dogs { add_dog, set_handling }
 import ./main { play }
@@ -90,7 +90,7 @@ test "a volunteer can't tell that there's a note about them" with scenarios {
 test "a note changes no reply to a correction, or to finding a dog" with scenarios {
   set_time_limit(5m)
   two_worlds.run(play, worlds => {
-    Cast { admin, ann, cy, rex, .. } = Cast()
+    Shelter { admin, ann, cy, rex, .. } = Shelter()
     id = volunteer_named(admin, "ann").id
     _ = worlds.secretly(
       owner: admin,

@@ -3,7 +3,7 @@ import test_tabs { BrowserTab, css }
 import server/scenarios { TestClient, wait }
 import server/two_worlds
 import ./account { joined }
-import ./cast { Shelter, wait_until }
+import ./helpers { Shelter, wait_until }
 import ./corrections { march }
 import ./dogs { profile_of, set_handling }
 import ./main { play }

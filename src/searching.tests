@@ -5,7 +5,7 @@ import text_search
 import server/scenarios { TestClient, wait }
 import ../share/moods { Mood }
 import ./account { joined }
-import ./cast { Shelter }
+import ./helpers { Shelter }
 import ./corrections { Version, monday }
 import ./dogs { add_dog, profile_of, set_handling }
 import ./log

@@ -4,7 +4,7 @@ import test_tabs { css }
 import server/scenarios { TestClient, kill, start, wait }
 import ../share/levels { Level }
 import ./account { joined, signed_in }
-import ./cast { Shelter, wait_until }
+import ./helpers { Shelter, wait_until }
 import ./closures { close_day, reopen_day }
 import ./main { play }
 import ./coverage { slot_named }

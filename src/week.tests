@@ -14,7 +14,7 @@ import ./stay { Stay }
 import ./volunteers { clear }
 import ./walks
 
-pub data Shelter { admin: TestClient, dogs: Map<Text, Text>, rexs_walk: Text }
+pub data SecondWeek { admin: TestClient, dogs: Map<Text, Text>, rexs_walk: Text }
 
 pub fn add_walk(walker: TestClient, dog_id: Str, day: Int, out: Str, back: Str) -> Text {
   telling = Telling { out: march(day, out), back: march(day, back) }
@@ -27,7 +27,7 @@ pub fn add_walk(walker: TestClient, dog_id: Str, day: Int, out: Str, back: Str) 
 // - Mo (Amber): 146, then 48
 // - Rex (Red): 94.5, then 71
 // - Bea (Green): 75, 47, 47 and 3
-pub fn second_week() -> Shelter {
+pub fn second_week() -> SecondWeek {
   setting_up = signed_in("admin")
   var dogs = Map<Text, Text>()
   clear(setting_up, "Admin", :red)
@@ -43,7 +43,7 @@ pub fn second_week() -> Shelter {
   rexs_walk = add_walk(admin, dogs["Rex"], 6, "12:00", "13:00")
   _ = add_walk(admin, dogs["Bea"], 2, "04:00", "05:00")
   for day in [5, 7, 9] { _ = add_walk(admin, dogs["Bea"], day, "08:00", "09:00") }
-  Shelter { admin, dogs, rexs_walk }
+  SecondWeek { admin, dogs, rexs_walk }
 }
 
 fn hours_of(line: Line) -> List<Int> { line.band.pieces.map(piece => piece.length / 1h) }
@@ -112,7 +112,7 @@ test "an outing has no negative length if the server's clock is set back" with s
 
 test "a stretch that ends at the week's first midnight isn't in that week" with scenarios {
   play(() => {
-    Shelter { admin, dogs, .. } = second_week()
+    SecondWeek { admin, dogs, .. } = second_week()
     _ = add_walk(admin, dogs["Mo"], 3, "00:00", "01:00")
     expect hours_of(admin.send(Server.week.ending(none)).lines[1]) == [106, 48]
   })
@@ -217,7 +217,7 @@ fn first_band(tab: BrowserTab) -> List<Text> {
 
 test "an open front page follows a correction, and then a walk" with scenarios, test_tabs {
   play(() => {
-    Shelter { admin, dogs, rexs_walk } = second_week()
+    SecondWeek { admin, dogs, rexs_walk } = second_week()
     tab = admin.open_tab("/week")
 
     // The week has 168 hours. Rex was out for the 85th, and has been in for 71 since.
@@ -258,7 +258,7 @@ test "the front page copes with no dogs, and with none waiting" with scenarios, 
 test "the panels show walks by level, and a dog that hasn't been logged back"
     with scenarios, test_tabs {
   play(() => {
-    Shelter { admin, dogs, .. } = second_week()
+    SecondWeek { admin, dogs, .. } = second_week()
 
     // In 6.5 days, the two Green dogs had 7 outings between them, and the others one each.
     tab = admin.open_tab("/week")
@@ -309,7 +309,7 @@ test "the keys reach every stretch that the pointer can, on each screen with ban
     with scenarios, test_tabs {
   set_time_limit(2m)
   play(() => {
-    Shelter { admin, dogs, .. } = second_week()
+    SecondWeek { admin, dogs, .. } = second_week()
     tab = admin.open_tab(each<Text>("/week", "/week?ending=2027-03-02", "/dogs/{dogs["Pip"]}"))
     for row in 0..tab.count(css(".line")) {
       line = ".line:nth-of-type({row + 2})"
@@ -335,7 +335,7 @@ test "the keys reach every stretch that the pointer can, on each screen with ban
 test "a dog who has left keeps its band for that week, but isn't waiting"
     with scenarios, test_tabs {
   play(() => {
-    Shelter { admin, dogs, .. } = second_week()
+    SecondWeek { admin, dogs, .. } = second_week()
     admin.send(Server.dogs.set_left(Seen.of(profile_of(admin, dogs["Rex"])), true))
     wait(1h)
     expect add_walk(admin, dogs["Rex"], 9, "11:30", "12:01") fails e
@@ -353,7 +353,7 @@ test "a dog who has left keeps its band for that week, but isn't waiting"
 
 test "a night away cuts the bands of both weeks" with scenarios {
   play(() => {
-    Shelter { admin, dogs, .. } = second_week()
+    SecondWeek { admin, dogs, .. } = second_week()
     night = Telling { out: march(2, "20:00"), back: march(3, "08:00") }
     _ = admin.send(Server.corrections.add_missed(dogs["Mo"], none, night))
     (date, expected) = each((Date.of(2027, 3, 2), (164 * 60, 168 * 60)), (none, (0, 8 * 60)))

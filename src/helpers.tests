@@ -7,32 +7,7 @@ import ./dogs { add_dog }
 import ./volunteers { cleared }
 import ./walks
 
-// Ann and Cy are cleared for Red, and Bo for Green. Rex and Zed are Red, and Pip is Green.
-pub data Cast {
-  admin: TestClient,
-  ann: TestClient,
-  bo: TestClient,
-  cy: TestClient,
-  rex: Text,
-  zed: Text,
-  pip: Text,
-}
-
-// They all arrive as the scene starts, at 9:00 on Monday, March 1.
-pub fn Cast.new() -> Cast {
-  admin = signed_in("admin")
-  Cast {
-    ann: cleared(admin, "ann", :red),
-    bo: cleared(admin, "bo", :green),
-    cy: cleared(admin, "cy", :red),
-    rex: add_dog(admin, "Rex", :red),
-    zed: add_dog(admin, "Zed", :red),
-    pip: add_dog(admin, "Pip"),
-    admin,
-  }
-}
-
-// The same people, with Rex, who is Red, Fern, who is Amber, and Pip, who is Green.
+// Ann and Cy are cleared for Red, and Bo for Green. Rex is Red, Fern is Amber, and Pip is Green.
 pub data Shelter {
   admin: TestClient,
   ann: TestClient,
@@ -43,6 +18,7 @@ pub data Shelter {
   pip: Text,
 }
 
+// They all arrive as the scene starts, at 9:00 on Monday, March 1.
 pub fn Shelter.new() -> Shelter {
   admin = signed_in("admin")
   Shelter {
