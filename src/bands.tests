@@ -4,9 +4,9 @@ import server/scenarios { wait }
 import ../share/shifts { on_the_clock }
 import ./account { signed_in }
 import ./calendar { days_after }
-import ./helpers { Shelter, wait_until, walk_on }
 import ./corrections { Telling }
 import ./dogs { add_dog }
+import ./helpers { Shelter, add_walk, wait_until, walk_live }
 import ./log
 import ./main { play }
 import ./setup
@@ -44,7 +44,11 @@ test "each walk is in the middle of its own day, on a phone and on a desk"
   set_time_limit(3m)
   play(() => {
     Shelter { admin, ann, rex, .. } = Shelter()
-    for day in [2, 4, 6] { _ = walk_on(day, ann, rex, "12:00", "12:30") }
+    for day in [2, 4, 6] {
+      wait_until(day, "12:00")
+      _ = walk_live(ann, rex, 30m)
+    }
+
     wait_until(7, "03:00")
     tab = admin.open_tab("/")
     for address in [Text("/week"), "/dogs/{rex}"] {
@@ -102,7 +106,7 @@ test "every walk and stretch is under its own day, at any time, in any week, at 
       for start in starts {
         out = LocalTime { date, time: on_the_clock(start) }
         back = LocalTime { date, time: on_the_clock(start + 10) }
-        _ = admin.send(Server.corrections.add_missed(rex, none, Telling { out, back }))
+        _ = add_walk(admin, rex, Telling { out, back })
       }
     }
 

@@ -2,23 +2,14 @@
 import calls { Edit, Seen }
 import test_tabs { BrowserTab, css }
 import server/scenarios { TestClient, wait }
-import ./helpers { Shelter, wait_until }
-import ./corrections { Telling, Version, march, monday }
+import ./corrections { Telling, Version }
 import ./dogs { add_dog, profile_of }
-import ./log
+import ./helpers { Shelter, add_walk, between, correct_walk, march, wait_until, walk_live }
 import ./main { play }
 import ./volunteers { cleared }
-import ./walks { walk_briefly }
+import ./walks
 
 const own_note = "Note for the next walker"
-
-// Logs a walk that begins now and lasts 20 minutes, and returns its id.
-fn walk_and_say(walker: TestClient, dog_id: Str, mood: Mood, note: Str) -> Text {
-  outing = walker.send(Server.walks.take_out(dog_id))
-  wait(20m)
-  walker.send(Server.walks.bring_back(outing, mood, note))
-  outing
-}
 
 fn last_said(tab: BrowserTab) -> List<Text> { tab.texts(css(".is-out .last")) }
 
@@ -38,7 +29,7 @@ test "someone who takes a dog from Also waiting is shown its last outing"
   set_time_limit(2m)
   play(() => {
     Shelter { ann, bo, cy, rex, .. } = Shelter()
-    _ = walk_and_say(cy, rex, :hard, "Bit me. Use the muzzle.")
+    _ = walk_live(cy, rex, 20m, :hard, "Bit me. Use the muzzle.")
     wait_until(1, "15:00")
     tab = ann.open_tab("/walk")
     tab.resize(390, 660)
@@ -58,16 +49,16 @@ test "the last outing follows a correction and a strike, and what's typed stays"
     with scenarios, test_tabs {
   play(() => {
     Shelter { admin, ann, cy, rex, .. } = Shelter()
-    _ = walk_and_say(cy, rex, :fine, "Likes the ball")
+    _ = walk_live(cy, rex, 20m, :fine, "Likes the ball")
     wait_until(1, "10:00")
-    second = walk_and_say(cy, rex, :nervous, "Shy of bikes")
+    second = walk_live(cy, rex, 20m, :nervous, "Shy of bikes")
     wait_until(1, "11:00")
     tab = ann.open_tab("/walk")
     tab.click("Take Rex out")
     tab.type(own_note, "Pulled a bit")
     expect last_said(tab) == ["Nervous Last out with cy, Mon, Mar 1, 10:20 AM. “Shy of bikes”"]
 
-    was = Telling { ..monday("10:00", "10:20"), mood: :nervous, note: "Shy of bikes" }
+    was = Telling { ..between(1, "10:00", "10:20"), mood: :nervous, note: "Shy of bikes" }
     change = Edit.of(was, Telling { ..was, note: "Shy of buses" })
     _ = cy.send(Server.corrections.correct(second, change, "A slip"))
     wait(5s)
@@ -90,7 +81,7 @@ fn take_rex(shelter: Shelter, way: Way, prepare: fn(BrowserTab)) -> BrowserTab {
   Shelter { ann, cy, rex, .. } = shelter
   wait(1m)
   while way is :offered and ann.send(Server.walks.board()).offered is some(dog) and dog.id != rex {
-    walk_briefly(cy, dog.id)
+    _ = walk_live(cy, dog.id, 0s)
   }
 
   tab = ann.open_tab("/walk")
@@ -156,7 +147,7 @@ test "the walker is shown the latest outing that stands, as it was last correcte
       if logging is :later(mood) {
         (hour, note) = (3 * i + 1, "Note {i}")
         missed = Telling { out: tuesday(hour), back: tuesday(hour, 30), mood, note }
-        ids[i] = cy.send(Server.corrections.add_missed(rex, none, missed))
+        ids[i] = add_walk(cy, rex, missed)
         said[i] = (hour, saying(hour, mood, note))
       }
 
@@ -165,9 +156,8 @@ test "the walker is shown the latest outing that stands, as it was last correcte
         _ = said.swap_remove(i)
       } else if fate is :moved_back(mood) {
         (hour, note) = (-1 - i, "Corrected {i}")
-        was = cy.send(Server.log.record(ids[i])).standing?.telling else never
         moved = Telling { out: tuesday(hour), back: tuesday(hour, 30), mood, note }
-        _ = cy.send(Server.corrections.correct(ids[i], Edit.of(was, moved), "Wrong day"))
+        correct_walk(cy, ids[i], moved)
         said[i] = (hour, saying(hour, mood, note))
       }
 
@@ -200,7 +190,7 @@ test "the longest note is in sight on a phone, however much else the screen has"
       _ = cleared(admin, name, :green).send(Server.walks.take_out(add_dog(admin, "With {name}")))
     }
 
-    _ = walk_and_say(cy, rex, :hard, longest)
+    _ = walk_live(cy, rex, 20m, :hard, longest)
     wait(2h)
     tab = take_rex(shelter, way, phone => {
       phone.resize(390, 660)

@@ -2,11 +2,11 @@ import tasks
 import test_tabs { BrowserTab, css }
 import server/scenarios { TestClient, kill, start, wait }
 import ./account { signed_in }
-import ./helpers { Shelter, wait_until, waited, walk_on }
+import ./helpers { Shelter, march_date, wait_until, waited, walk_live }
 import ./log
 import ./main { play }
 import ./people
-import ./rota { march_date, session_of, uncovered, whole_rota }
+import ./rota { session_of, uncovered, whole_rota }
 import ./setup
 import ./sign_ups { drop_out, sign_up }
 import ./timetable { listed, remove_shift, shift_of }
@@ -169,7 +169,8 @@ test "dogs are walked and logged on a closed day, and their clocks keep running"
   play(() => {
     Shelter { admin, ann, bo, rex, fern, .. } = Shelter()
     close_day(admin, 2)
-    outing = walk_on(2, ann, rex, "10:00", "10:20")
+    wait_until(2, "10:00")
+    outing = walk_live(ann, rex, 20m)
     expect bo.send(Server.walks.take_out(fern)) fails e and e.kind is :forbidden
     wait_until(2, "12:00")
     expect waited(bo, rex) == 100m and waited(bo, fern) == 27h

@@ -5,24 +5,13 @@ import server/scenarios { TestClient, wait }
 import ../share/levels { Level }
 import ./account { joined, signed_in }
 import ./dogs { add_dog, profile_of, set_handling }
+import ./helpers { add_walk, between, correct_walk, march, walk_live }
 import ./main { play }
 import ./volunteers { clear, cleared, volunteer_named }
 import ./walks
 import ./people
 import ./log
 import ./setup
-
-// Scenes start at 9:00 on Monday, March 1.
-pub fn march(day: Int, clock: Str) -> LocalTime {
-  LocalTime {
-    date: time.Date.of(2027, 3, day) else panic("no such day"),
-    time: time.TimeOfDay.parse(clock) else panic("no such time"),
-  }
-}
-
-pub fn monday(out: Str, back: Str) -> Telling {
-  Telling { out: march(1, out), back: march(1, back) }
-}
 
 pub data Scene { admin: TestClient, ann: TestClient, bo: TestClient, rex: Text, outing: Text }
 
@@ -32,25 +21,17 @@ pub fn after_one_walk() -> Scene {
   (ann, bo) = (cleared(admin, "ann", :green), cleared(admin, "bo", :green))
   rex = add_dog(admin, "Rex")
   wait(1h)
-  outing = ann.send(Server.walks.take_out(rex))
-  wait(30m)
-  ann.send(Server.walks.bring_back(outing, :fine, ""))
+  outing = walk_live(ann, rex, 30m)
   wait(270m)
   Scene { admin, ann, bo, rex, outing }
 }
 
+// The walk as Ann first logged it.
+fn as_logged() -> Telling { between(1, "10:00", "10:30") }
+
 // Returns "Saved", or else why it was refused.
-pub fn retime(person: TestClient, id: Str, telling: Telling) -> Text {
-  change = Edit.of(monday("10:00", "10:30"), telling)
-  _ = person.send(Server.corrections.correct(id, change, "Wrong time")) catch e { return e.message }
-  "Saved"
-}
-
-pub fn add_for(person: TestClient, dog_id: Str, telling: Telling, walker_id: Text? = none) -> Text {
-  _ = person.send(Server.corrections.add_missed(dog_id, walker_id, telling)) catch e {
-    return e.message
-  }
-
+fn answer_to<T>(attempt: fn() -> T fails calls.CallError) -> Text {
+  _ = attempt() catch refusal { return refusal.message }
   "Saved"
 }
 
@@ -63,30 +44,38 @@ test "the clock follows a correction, a missed walk and a strike" with scenarios
   play(() => {
     Scene { admin, ann, bo, rex, outing } = after_one_walk()
     expect offered_wait(bo) == 270m
-    expect retime(ann, outing, monday("11:00", "13:00")) == "Saved" and offered_wait(bo) == 2h
+    expect correct_walk(ann, outing, between(1, "11:00", "13:00")) succeeds
+    expect offered_wait(bo) == 2h
 
     // This one is logged last, but isn't the latest.
-    expect add_for(bo, rex, monday("09:15", "09:45")) == "Saved" and offered_wait(bo) == 2h
+    expect add_walk(bo, rex, between(1, "09:15", "09:45")) succeeds
+    expect offered_wait(bo) == 2h
     seen = Version { id: outing, is_open: false, corrections: 1 }
     admin.send(Server.corrections.strike(Seen.of(seen), "Wrong dog"))
     expect offered_wait(bo) == 315m
-    expect retime(ann, outing, monday("10:00", "11:00")) == "That outing has been struck out."
+    expect correct_walk(ann, outing, between(1, "10:00", "11:00"), was: as_logged()) fails e
+      and e.message == "That outing has been struck out."
   })
 }
 
 test "impossible times are refused, and leave the clock alone" with scenarios {
   play(() => {
     Scene { ann, bo, rex, outing, .. } = after_one_walk()
-    expect add_for(bo, rex, monday("12:00", "12:30")) == "Saved"
-    expect retime(ann, outing, monday("10:00", "12:01")) == "Rex was out with bo during that time."
-    expect add_for(ann, rex, monday("12:10", "12:20")) == "Rex was out with bo during that time."
-    expect retime(ann, outing, monday("14:00", "15:01")) == "That time hasn't come yet."
-    expect retime(ann, outing, monday("08:59", "10:30")) == "Rex hadn't arrived by then."
-    expect retime(ann, outing, monday("10:00", "09:59"))
-      == "A dog can't come back before it goes out."
-    expect retime(ann, outing, monday("10:00", "10:30")) == "Nothing has been changed."
+    expect add_walk(bo, rex, between(1, "12:00", "12:30")) succeeds
+    expect correct_walk(ann, outing, between(1, "10:00", "12:01")) fails e
+      and e.message == "Rex was out with bo during that time."
+    expect add_walk(ann, rex, between(1, "12:10", "12:20")) fails e
+      and e.message == "Rex was out with bo during that time."
+    expect correct_walk(ann, outing, between(1, "14:00", "15:01")) fails e
+      and e.message == "That time hasn't come yet."
+    expect correct_walk(ann, outing, between(1, "08:59", "10:30")) fails e
+      and e.message == "Rex hadn't arrived by then."
+    expect correct_walk(ann, outing, between(1, "10:00", "09:59")) fails e
+      and e.message == "A dog can't come back before it goes out."
+    expect correct_walk(ann, outing, between(1, "10:00", "10:30")) fails e
+      and e.message == "Nothing has been changed."
     expect offered_wait(bo) == 150m
-    expect retime(ann, outing, monday("10:00", "12:00")) == "Saved"
+    expect correct_walk(ann, outing, between(1, "10:00", "12:00")) succeeds
   })
 }
 
@@ -97,10 +86,10 @@ test "a past walk goes by the clearance and the level of its own time" with scen
     wait(1h)
     clear(admin, "ann", :red)
     wait(1h)
-    expect add_for(ann, rex, monday("15:10", "15:30"))
-      == "ann wasn't cleared for Red dogs at that time."
-    expect add_for(ann, rex, monday("14:10", "14:30")) == "Saved"
-    expect add_for(ann, rex, monday("16:00", "16:30")) == "Saved"
+    expect add_walk(ann, rex, between(1, "15:10", "15:30")) fails e
+      and e.message == "ann wasn't cleared for Red dogs at that time."
+    expect add_walk(ann, rex, between(1, "14:10", "14:30")) succeeds
+    expect add_walk(ann, rex, between(1, "16:00", "16:30")) succeeds
   })
 }
 
@@ -120,11 +109,12 @@ test "a walk isn't stretched over a time when its walker couldn't take the dog" 
     // It's over by now, so neither end of the walk would give it away.
     set_handling(admin, rex, :green)
     wait(1h)
-    expect retime(ann, outing, monday("10:00", "18:00")) == refusal
-    expect retime(admin, outing, monday("10:00", "15:01")) == refusal
-    expect add_for(ann, rex, monday("14:59", "18:00")) == refusal
+    expect correct_walk(ann, outing, between(1, "10:00", "18:00")) fails e and e.message == refusal
+    expect correct_walk(admin, outing, between(1, "10:00", "15:01")) fails e
+      and e.message == refusal
+    expect add_walk(ann, rex, between(1, "14:59", "18:00")) fails e and e.message == refusal
     expect offered_wait(ann) == 450m
-    expect retime(ann, outing, monday("11:00", "15:00")) == "Saved"
+    expect correct_walk(ann, outing, between(1, "11:00", "15:00")) succeeds
   })
 }
 
@@ -136,38 +126,39 @@ test "a walk that was under way when its dog was put on rest can be put right" w
     set_handling(admin, rex, :green, is_resting: true)
     wait(170m)
     ann.send(Server.walks.bring_back(outing, :fine, ""))
-    change = Edit.of(monday("15:00", "18:00"), monday("14:55", "15:30"))
+    change = Edit.of(between(1, "15:00", "18:00"), between(1, "14:55", "15:30"))
     expect ann.send(Server.corrections.correct(outing, change, "I forgot"))
-      == monday("14:55", "15:30")
+      == between(1, "14:55", "15:30")
   })
 }
 
 test "only staff put someone else's outings right" with scenarios {
   play(() => {
     Scene { admin, ann, bo, rex, outing } = after_one_walk()
-    (ann_id, noon) = (volunteer_named(admin, "ann").id, monday("12:00", "12:30"))
+    (ann_id, noon) = (volunteer_named(admin, "ann").id, between(1, "12:00", "12:30"))
     striking = Server.corrections.strike(Seen.of(Version { id: outing, is_open: false }), "No")
-    expect retime(bo, outing, noon).starts_with("Only staff")
+    expect correct_walk(bo, outing, noon) fails e and e.message.starts_with("Only staff")
     expect bo.send(striking) fails e and e.kind is :forbidden
-    expect add_for(bo, rex, noon, ann_id) == "Only staff can log an outing for someone else."
-    expect add_for(admin, rex, noon, ann_id) == "Saved"
+    expect add_walk(bo, rex, noon, ann_id) fails e
+      and e.message == "Only staff can log an outing for someone else."
+    expect add_walk(admin, rex, noon, ann_id) succeeds
 
     clear(admin, "ann", none)
     expect ann.send(striking) fails e and e.kind is :forbidden
-    expect retime(admin, outing, monday("10:00", "10:45")) == "Saved"
+    expect correct_walk(admin, outing, between(1, "10:00", "10:45")) succeeds
   })
 }
 
 test "an outing can be corrected twenty times, and after that only struck out" with scenarios {
   play(() => {
     Scene { admin, ann, rex, outing, .. } = after_one_walk()
-    var was = monday("10:00", "10:30")
+    var was = between(1, "10:00", "10:30")
     for count in 1..=20 {
       change = Edit.of(was, Telling { ..was, note: "Take {count}" })
       was = ann.send(Server.corrections.correct(outing, change, "A slip"))
     }
 
-    right = monday("10:00", "10:45")
+    right = between(1, "10:00", "10:45")
     for person in [copy ann, admin] {
       expect person.send(Server.corrections.correct(outing, Edit.of(was, right), "A slip")) fails e
         and e.message == "That outing has been corrected 20 times. Strike it out and add it again."
@@ -175,15 +166,17 @@ test "an outing can be corrected twenty times, and after that only struck out" w
 
     seen = Version { id: outing, is_open: false, corrections: 20 }
     ann.send(Server.corrections.strike(Seen.of(seen), "Starting again"))
-    expect add_for(ann, rex, right) == "Saved" and offered_wait(ann) == 255m
+    expect add_walk(ann, rex, right) succeeds
+    expect offered_wait(ann) == 255m
   })
 }
 
 test "a screen that's behind can't overwrite or strike a newer correction" with scenarios {
   play(() => {
     Scene { admin, ann, outing, .. } = after_one_walk()
-    expect retime(admin, outing, monday("10:00", "10:45")) == "Saved"
-    expect retime(ann, outing, monday("10:00", "10:20")) != "Saved"
+    expect correct_walk(admin, outing, between(1, "10:00", "10:45")) succeeds
+    expect correct_walk(ann, outing, between(1, "10:00", "10:20"), was: as_logged()) fails e
+      and e.code == "changed_elsewhere"
     striking = Server.corrections.strike(Seen.of(Version { id: outing, is_open: false }), "No")
     expect ann.send(striking) fails e and e.code == "changed_elsewhere"
     expect offered_wait(ann) == 255m
@@ -194,11 +187,11 @@ test "of two corrections and a missed walk that race for one hour, one is saved"
   play(() => {
     Scene { admin, ann, bo, rex, outing } = after_one_walk()
     simulate(only: [], () => {
-      replies = tasks.map_index(3, i => match i {
-        0 => retime(ann, outing, monday("12:00", "12:20"))
-        1 => retime(admin, outing, monday("12:00", "12:40"))
-        else => add_for(bo, rex, monday("12:10", "13:00"))
-      })
+      replies = tasks.map_index(3, i => answer_to(() => match i {
+        0 => correct_walk(ann, outing, between(1, "12:00", "12:20"), was: as_logged())
+        1 => correct_walk(admin, outing, between(1, "12:00", "12:40"), was: as_logged())
+        else => _ = add_walk(bo, rex, between(1, "12:10", "13:00"))
+      }))
 
       expect replies.count(reply => reply == "Saved") == 1
       winner = replies.find_where(reply => reply == "Saved") else never
@@ -222,7 +215,8 @@ test "the form offers just the dogs and walkers that a recent walk can be added 
     for (name, clock) in [("ann", "11:00"), ("bo", "12:00"), ("mal", "13:00")] {
       id = volunteer_named(admin, name).id
       is_offered = dogs.any(it => it.id == rex) and other_walkers.any(it => it.id == id)
-      expect is_offered == (add_for(admin, rex, monday(clock, clock), id) == "Saved")
+      expect is_offered
+        == (answer_to(() => add_walk(admin, rex, between(1, clock, clock), id)) == "Saved")
     }
   })
 }
@@ -233,7 +227,7 @@ test "an invitation can't be withdrawn once the log names that person" with scen
     admin.send(Server.people.invite("cy", "cy@example.com", :member))
     clear(admin, "cy", :green)
     cy = volunteer_named(admin, "cy").id
-    expect add_for(admin, rex, monday("15:00", "15:00"), cy) == "Saved"
+    expect add_walk(admin, rex, between(1, "15:00", "15:00"), cy) succeeds
     expect admin.send(Server.people.withdraw(cy)) fails e
       and e.message.contains("outings in the log")
   })
@@ -263,7 +257,7 @@ test "a walk in the hour that comes twice can be corrected, or added" with scena
     _ = admin.send(Server.corrections.correct(outing, change, "We left earlier"))
     expect admin.send(Server.log.record(outing)).standing?.length == 35m
 
-    expect add_for(admin, mo, Telling { out: sydney("02:50"), back: sydney("02:10") }) == "Saved"
+    expect add_walk(admin, mo, Telling { out: sydney("02:50"), back: sydney("02:10") }) succeeds
     expect offered_wait(admin) == 35m
   })
 }
@@ -401,7 +395,8 @@ test "a return leads on to a correction just when it's late and the server would
     tab.click("Log Rex back")
 
     was = admin.send(Server.log.record(outing)).standing?.telling else never
-    fixing = Server.corrections.correct(outing, Edit.of(was, monday("15:00", "15:30")), "I forgot")
+    fixing =
+      Server.corrections.correct(outing, Edit.of(was, between(1, "15:00", "15:30")), "I forgot")
     should_lead_on = length >= 2h and walker.post_call(fixing).status() == 200
     expect is_promised == should_lead_on and tab.is_visible("Correct") == should_lead_on
     expect tab.address() == if should_lead_on { "/log/{outing}" } else { "/walk" }

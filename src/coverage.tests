@@ -3,11 +3,13 @@ import test_tabs { css }
 import server/scenarios { TestClient, wait }
 import ./account { signed_in }
 import ./calendar { to_minute }
-import ./helpers { Shelter, wait_until, waited, walk_on }
 import ./closures { close_day, reopen_day }
-import ./corrections { Telling, Version, march }
+import ./corrections { Telling, Version }
 import ./dog { Dog, Handling }
 import ./dogs { add_dog, profile_of, set_handling }
+import ./helpers {
+  Shelter, add_walk, between, correct_walk, march_date, wait_until, waited, walk_live,
+}
 import ./history { History }
 import ./main { play }
 import ./outing { Entry, Outing }
@@ -18,11 +20,6 @@ import ./volunteers { clear, cleared, volunteer_named }
 import ./walks
 
 data Fortnight { admin: TestClient, dogs: Map<Text, Text>, cys_walk: Text }
-
-fn log_for(admin: TestClient, name: Str, dog_id: Str, day: Int, out: Str, back: Str) -> Text {
-  telling = Telling { out: march(day, out), back: march(day, back) }
-  admin.send(Server.corrections.add_missed(dog_id, volunteer_named(admin, name).id, telling))
-}
 
 // It's 13:00 on Tuesday, March 16. Rex is Red and Mo is Amber, as are Cy and Bo, and Pip and Ann
 // are Green. Cy has walked Pip in every shift but these, so a qualified walker was there:
@@ -40,16 +37,17 @@ fn fortnight() -> Fortnight {
 
   wait(15 * 24h + 4h)
   admin = signed_in("admin")
+  id_of = Map.of(admin.send(Server.volunteers.list()), it => (Text(it.name), copy it.id))
   for day in 1..=16 {
     for hour in [10, 13, 17] {
       if [(2, 17), (9, 17), (5, 10), (16, 13), (16, 17)].has((day, hour)) { continue }
-      id = log_for(admin, "cy", dogs["Pip"], day, "{hour}:00", "{hour}:30")
+      id = add_walk(admin, dogs["Pip"], between(day, "{hour}:00", "{hour}:30"), id_of["cy"])
       if (day, hour) == (9, 13) { cys_walk = id }
     }
   }
 
-  _ = log_for(admin, "ann", dogs["Pip"], 2, "16:00", "16:30")
-  _ = log_for(admin, "bo", dogs["Pip"], 9, "17:00", "17:30")
+  _ = add_walk(admin, dogs["Pip"], between(2, "16:00", "16:30"), id_of["ann"])
+  _ = add_walk(admin, dogs["Pip"], between(9, "17:00", "17:30"), id_of["bo"])
   Fortnight { admin, dogs, cys_walk }
 }
 
@@ -84,9 +82,7 @@ test "a dog is stranded when nobody on the shift was cleared for it" with scenar
 test "a correction moves a walker to another shift" with scenarios {
   play(() => {
     Fortnight { admin, cys_walk, .. } = fortnight()
-    was = Telling { out: march(9, "13:00"), back: march(9, "13:30") }
-    change = Edit.of(was, Telling { out: march(9, "16:00"), back: march(9, "16:30") })
-    _ = admin.send(Server.corrections.correct(cys_walk, change, "Wrong time"))
+    correct_walk(admin, cys_walk, between(9, "16:00", "16:30"))
     expect gaps(admin) == ["9 afternoon: Rex Mo", "2 evening: Rex Mo", "5 morning: Rex Mo"]
   })
 }
@@ -146,9 +142,9 @@ test "a walker whose clearance changes between walks counts with the higher one"
     wait(5h)
     clear(admin, "ann", second)
     wait(2h)
-    _ = log_for(admin, "ann", pip, 1, "13:00", "13:30")
+    _ = add_walk(admin, pip, between(1, "13:00", "13:30"), volunteer_named(admin, "ann").id)
     expect first_afternoon(admin).walkers.map(walker => walker.clearance) == [some(first)]
-    _ = log_for(admin, "ann", pip, 1, "15:00", "15:30")
+    _ = add_walk(admin, pip, between(1, "15:00", "15:30"), volunteer_named(admin, "ann").id)
     expect first_afternoon(admin).walkers.map(walker => walker.clearance) == [some(Level.red)]
     expect gaps(admin).is_empty()
   })
@@ -228,8 +224,8 @@ test "a dog who was out and back in a shift's first minute didn't stay in" with 
     wait(5h)
     for id in [mo, bea] { set_handling(admin, id, :red) }
     wait(2h)
-    _ = log_for(admin, "bo", mo, 1, "12:00", "12:00")
-    _ = log_for(admin, "bo", bea, 1, "11:30", "12:00")
+    _ = add_walk(admin, mo, between(1, "12:00", "12:00"), volunteer_named(admin, "bo").id)
+    _ = add_walk(admin, bea, between(1, "11:30", "12:00"), volunteer_named(admin, "bo").id)
     expect gaps(admin) == ["1 afternoon: Bea"]
   })
 }
@@ -300,10 +296,13 @@ test "time outside a shift is never a gap, and dogs can still be walked then" wi
     for weekday in 1..=7 { remove_shift(admin, weekday, "Evening") }
     expect admin.send(Server.coverage.slots()).size == 21
     for day in 1..=7 {
-      _ = walk_on(day, ann, rex, "10:00", "10:20")
-      _ = walk_on(day, ann, rex, "14:00", "14:20")
+      wait_until(day, "10:00")
+      _ = walk_live(ann, rex, 20m)
+      wait_until(day, "14:00")
+      _ = walk_live(ann, rex, 20m)
       if day == 3 {
-        _ = walk_on(day, bo, pip, "18:00", "18:20")
+        wait_until(day, "18:00")
+        _ = walk_live(bo, pip, 20m)
         expect waited(bo, pip) == 0s
       }
     }
@@ -320,10 +319,12 @@ test "each date is judged by the hours that its shift had then" with scenarios, 
   play(() => {
     Shelter { admin, ann, rex, .. } = Shelter()
     edit_shift(admin, listed(admin, 2, "Morning"), shift_of("Morning", "09:00", "12:00"))
-    _ = walk_on(2, ann, rex, "10:00", "10:20")
+    wait_until(2, "10:00")
+    _ = walk_live(ann, rex, 20m)
     wait_until(3, "09:00")
     edit_shift(admin, listed(admin, 2, "Morning"), shift_of("Early", "07:00", "08:00"))
-    _ = walk_on(9, ann, rex, "10:00", "10:20")
+    wait_until(9, "10:00")
+    _ = walk_live(ann, rex, 20m)
     wait_until(9, "13:00")
 
     tab = admin.open_tab("/shifts")
@@ -382,7 +383,7 @@ test "the report works with one shift, or none" with scenarios, test_tabs {
 // One of Tuesday's shifts in March, in words.
 fn account_of(staff: TestClient, day: Int, name: Str = "Afternoon") -> Text {
   sittings = slot_named(staff, 2, name).sittings
-  found = sittings.first_where(it => it.date == march(day, "00:00").date) else panic("not listed")
+  found = sittings.first_where(it => it.date == march_date(day)) else panic("not listed")
   (walkers, absent) = (names_of(found.walkers), names_of(found.absent))
   dogs = found.stranded.map(dog => copy dog.name).join(" ")
   remedy = if found.was_qualified_absent { ", remind" } else { "" }
@@ -411,7 +412,8 @@ test "someone who signed up and didn't walk is listed, by the log as it's correc
     for walker in [ann, cy] { sign_up(walker, 2, "Afternoon") }
     wait_until(2, "11:59")
     drop_out(cy, 2, "Afternoon")
-    _ = walk_on(2, bo, pip, "13:00", "13:20")
+    wait_until(2, "13:00")
+    _ = walk_live(bo, pip, 20m)
     wait_until(2, "16:00")
     missed = "walked [bo], absent [ann], stranded [Rex Fern], remind"
     expect account_of(admin, 2) == missed
@@ -423,11 +425,9 @@ test "someone who signed up and didn't walk is listed, by the log as it's correc
     tab.click("Tuesday mornings: 1 of 1")
     expect tab.texts(css(".absent, .remedy")) == ["Recruit: nobody qualified had signed up."]
 
-    was = Telling { out: march(2, "14:00"), back: march(2, "14:20") }
-    id = ann.send(Server.corrections.add_missed(rex, none, was))
+    id = add_walk(ann, rex, between(2, "14:00", "14:20"))
     expect account_of(admin, 2) == "walked [ann bo], absent [], stranded []"
-    earlier = Telling { out: march(2, "10:59"), back: march(2, "12:20") }
-    _ = ann.send(Server.corrections.correct(id, Edit.of(was, earlier), "Wrong time"))
+    correct_walk(ann, id, between(2, "10:59", "12:20"))
     expect account_of(admin, 2) == "walked [bo], absent [ann], stranded [Fern], remind"
     version = Version { id, is_open: false, corrections: 1 }
     ann.send(Server.corrections.strike(Seen.of(version), "Wrong day"))
@@ -437,18 +437,19 @@ test "someone who signed up and didn't walk is listed, by the log as it's correc
 
 test "someone on the rota counts if they went out up to an hour early, and were still out"
     with scenarios {
-  (has_signed_up, out, back, expected) = each<(Bool, Str, Str, Str)>(
-    (true, "11:00", "13:00", "walked [ann], absent [], stranded []"),
-    (true, "11:59", "12:01", "walked [ann], absent [], stranded []"),
-    (true, "10:59", "13:00", "walked [], absent [ann], stranded [Fern], remind"),
-    (true, "11:30", "12:00", "walked [], absent [ann], stranded [Rex Fern], remind"),
-    (false, "11:00", "13:00", "walked [], absent [], stranded [Fern]"),
+  (has_signed_up, out, length, expected) = each<(Bool, Str, Duration, Str)>(
+    (true, "11:00", 2h, "walked [ann], absent [], stranded []"),
+    (true, "11:59", 2m, "walked [ann], absent [], stranded []"),
+    (true, "10:59", 121m, "walked [], absent [ann], stranded [Fern], remind"),
+    (true, "11:30", 30m, "walked [], absent [ann], stranded [Rex Fern], remind"),
+    (false, "11:00", 2h, "walked [], absent [], stranded [Fern]"),
   )
 
   play(() => {
     Shelter { admin, ann, rex, .. } = Shelter()
     if has_signed_up { sign_up(ann, 2, "Afternoon") }
-    _ = walk_on(2, ann, rex, out, back)
+    wait_until(2, out)
+    _ = walk_live(ann, rex, length)
     wait_until(2, "16:00")
     expect account_of(admin, 2) == expected
     expect account_of(admin, 2, "Morning") == "walked [ann], absent [], stranded []"
@@ -499,9 +500,12 @@ test "a closed shift keeps its place in the report, and is left out of its total
     Shelter { admin, ann, bo, rex, pip, .. } = Shelter()
     sign_up(ann, 2, "Afternoon", :onward)
     close_day(admin, 9, "Holiday")
-    _ = walk_on(2, ann, rex, "13:00", "13:20")
-    if each(false, true) { _ = walk_on(9, bo, pip, "13:00", "13:20") }
-    _ = walk_on(16, ann, rex, "13:00", "13:20")
+    wait_until(2, "13:00")
+    _ = walk_live(ann, rex, 20m)
+    wait_until(9, "13:00")
+    if each(false, true) { _ = walk_live(bo, pip, 20m) }
+    wait_until(16, "13:00")
+    _ = walk_live(ann, rex, 20m)
     wait_until(23, "17:00")
     expect account_of(admin, 9) == "walked [], absent [], stranded []"
     expect account_of(admin, 23) == "walked [], absent [ann], stranded [Rex Fern], remind"

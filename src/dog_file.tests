@@ -2,11 +2,11 @@ import calls { Edit, Seen }
 import test_tabs { css }
 import server/scenarios { wait }
 import ./account { joined, signed_in }
-import ./corrections { Telling, march }
 import ./dogs { add_dog, profile_of }
+import ./helpers { add_walk, between, correct_walk }
 import ./main { play }
 import ./volunteers { clear }
-import ./week { SecondWeek, add_walk, second_week }
+import ./week { SecondWeek, second_week }
 
 test "a dog's page has its own weeks and outings" with scenarios, test_tabs {
   play(() => {
@@ -35,14 +35,12 @@ test "a dog's page has the last four weeks of its stay, by the corrected times" 
     admin = signed_in("admin")
     admin.send(Server.dogs.set_left(Seen.of(profile_of(admin, rex)), true))
     wait(24h)
-    outing = add_walk(admin, rex, 3, "10:00", "11:00")
+    outing = add_walk(admin, rex, between(3, "10:00", "11:00"))
     file = admin.send(Server.dog_file.get(rex))
     expect file.weeks.map(it => it.axis.first_day.day) == [25, 18, 11, 4]
       and file.records.is_empty()
 
-    was = Telling { out: march(3, "10:00"), back: march(3, "11:00") }
-    change = Edit.of(was, Telling { out: march(4, "00:00"), back: march(4, "01:00") })
-    _ = admin.send(Server.corrections.correct(outing, change, "Wrong day"))
+    correct_walk(admin, outing, between(4, "00:00", "01:00"))
     expect admin.send(Server.dog_file.get(rex)).records.map(it => copy it.id) == [outing]
   })
 }

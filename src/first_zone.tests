@@ -2,11 +2,11 @@
 import calls { Seen }
 import server/scenarios { TestClient, wait }
 import ./account { signed_in }
-import ./helpers { wait_until }
 import ./closures { close_day, reasons, reopen_day }
 import ./dogs { add_dog }
+import ./helpers { march_date, wait_until }
 import ./main { play }
-import ./rota { RotaDay, march_date, whole_rota }
+import ./rota { RotaDay, whole_rota }
 import ./setup
 import ./sign_ups { drop_out, sign_up }
 import ./timetable { listed, remove_shift, shift_of }

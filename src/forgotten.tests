@@ -4,13 +4,13 @@ import tasks
 import test_tabs { css }
 import server/scenarios { TestClient, wait }
 import ./account { joined, signed_in }
-import ./helpers { Shelter, wait_until, waited }
-import ./corrections { Telling, Version, march }
+import ./corrections { Telling, Version }
 import ./dogs { set_handling }
+import ./helpers { Shelter, march, wait_until, waited, walk_live }
 import ./log
 import ./main { play }
 import ./volunteers { clear }
-import ./walks { walk_briefly }
+import ./walks
 
 // Ann takes Rex out at 15:40 on Friday the 5th, and goes home. Returns the outing's id too.
 fn forget_rex() -> (Shelter, Text) {
@@ -197,7 +197,7 @@ test "every screen that has a found outing's times says that its end is assumed"
     expect find(bo, outing) == "Saved"
 
     // This puts Rex in the headline, and on offer to Cy.
-    for dog in [fern, pip] { walk_briefly(cy, dog) }
+    for dog in [fern, pip] { _ = walk_live(cy, dog, 0s) }
     span = "3:40 PM – 4:10 PM (end assumed)"
     tab = bo.open_tab("/log/{outing}")
     expect tab.texts(css("li p")) == [

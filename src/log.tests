@@ -2,7 +2,8 @@ import calls { Edit, Seen }
 import test_tabs { css }
 import server/scenarios { TestClient, wait }
 import ./account { joined }
-import ./corrections { Scene, Version, after_one_walk, march, monday, retime }
+import ./corrections { Scene, Version, after_one_walk }
+import ./helpers { between, correct_walk, march }
 import ./main { play }
 import ./setup
 import ./volunteers { volunteer_named }
@@ -11,7 +12,7 @@ import ./walks
 test "a corrected outing shows its original entry too" with scenarios, test_tabs {
   play(() => {
     Scene { admin, bo, outing, .. } = after_one_walk()
-    expect retime(admin, outing, Telling { ..monday("10:05", "11:15"), mood: :hard }) == "Saved"
+    correct_walk(admin, outing, Telling { ..between(1, "10:05", "11:15"), mood: :hard })
     tab = bo.open_tab("/log")
     expect tab.texts(css("td span, td del"))
       == ["10:05 AM – 11:15 AM", "10:00 AM – 10:30 AM", "Hard going"]
@@ -35,8 +36,8 @@ test "the original stays first through two corrections and a strike" with scenar
   play(() => {
     Scene { admin, ann, bo, rex, outing } = after_one_walk()
     (second, third) =
-      (monday("11:00", "11:20"), Telling { ..monday("12:00", "12:40"), mood: :hard })
-    expect retime(ann, outing, second) == "Saved"
+      (between(1, "11:00", "11:20"), Telling { ..between(1, "12:00", "12:40"), mood: :hard })
+    expect correct_walk(ann, outing, second) succeeds
     wait(10m)
     _ = admin.send(Server.corrections.correct(outing, Edit.of(second, third), "Still wrong"))
     for address in ["/log", "/dogs/{rex}"] {
@@ -72,7 +73,7 @@ test "a walk that staff add later says who logged it, and when" with scenarios {
   play(() => {
     Scene { admin, bo, rex, .. } = after_one_walk()
     bo_id = volunteer_named(admin, "bo").id
-    id = admin.send(Server.corrections.add_missed(rex, bo_id, monday("12:00", "12:30")))
+    id = admin.send(Server.corrections.add_missed(rex, bo_id, between(1, "12:00", "12:30")))
     Record { walker, original, was_added_later, .. } = bo.send(Server.log.record(id))
     expect walker == "bo" and was_added_later
     expect original.by == "Admin" and original.at == march(1, "15:00")
@@ -99,8 +100,8 @@ test "an outing is listed on its corrected day, by the shelter's clock" with sce
   play(() => {
     Scene { admin, ann, outing, .. } = after_one_walk()
     wait(24h)
-    tuesday = Telling { out: march(2, "02:00"), back: march(2, "02:30") }
-    expect retime(ann, outing, tuesday) == "Saved"
+    tuesday = between(2, "02:00", "02:30")
+    expect correct_walk(ann, outing, tuesday) succeeds
     tab = ann.open_tab("/log")
     expect tab.is_visible("Tuesday, March 2, 2027: 1 outing")
     expect tab.texts(css("td del")) == ["Mon, Mar 1, 10:00 AM – 10:30 AM"]

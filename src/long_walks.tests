@@ -2,9 +2,8 @@
 import calls { Edit }
 import test_tabs { css }
 import server/scenarios { TestClient }
-import ./helpers { Shelter, wait_until, waited }
-import ./corrections { Telling, add_for, march }
-import ./log
+import ./corrections { Telling }
+import ./helpers { Shelter, add_walk, between, correct_walk, march, wait_until, waited }
 import ./main { play }
 import ./volunteers { volunteer_named }
 import ./walks
@@ -18,23 +17,17 @@ test "a missed walk with the wrong date doesn't hide a long wait" with scenarios
     Shelter { admin, ann, rex, .. } = Shelter()
     wait_until(4, "10:30")
     out = march(1, "10:00")
-    expect add_for(ann, rex, Telling { out, back: march(4, "10:30") }) == too_long("72h 30m")
-    expect add_for(ann, rex, Telling { out, back: march(1, "14:01") }) == too_long("4h 01m")
+    expect add_walk(ann, rex, Telling { out, back: march(4, "10:30") }) fails e
+      and e.message == too_long("72h 30m")
+    expect add_walk(ann, rex, Telling { out, back: march(1, "14:01") }) fails e
+      and e.message == too_long("4h 01m")
     expect waited(ann, rex) == 73h + 30m
-    expect add_for(ann, rex, Telling { out, back: march(1, "14:00") }) == "Saved"
+    expect add_walk(ann, rex, Telling { out, back: march(1, "14:00") }) succeeds
 
     sleepover = Telling { out: march(2, "17:00"), back: march(3, "09:00") }
-    expect add_for(admin, rex, sleepover, volunteer_named(admin, "ann").id) == "Saved"
+    expect add_walk(admin, rex, sleepover, volunteer_named(admin, "ann").id) succeeds
     expect waited(ann, rex) == 25h + 30m
   })
-}
-
-// Corrects the outing to these times on Tuesday. Returns "Saved", or else why it was refused.
-fn move(person: TestClient, id: Str, out: Str, back: Str, note: Str = "") -> Text {
-  was = person.send(Server.log.record(id)).standing?.telling else panic("it's over")
-  change = Edit.of(was, Telling { out: march(2, out), back: march(2, back), note })
-  _ = person.send(Server.corrections.correct(id, change, "A slip")) catch e { return e.message }
-  "Saved"
 }
 
 test "a volunteer can shorten a long walk, but can't give it a new minute" with scenarios {
@@ -45,17 +38,21 @@ test "a volunteer can shorten a long walk, but can't give it a new minute" with 
     wait_until(2, "15:00")
     ann.send(Server.walks.bring_back(outing, :fine, ""))
     wait_until(2, "16:00")
-    expect move(ann, outing, "09:00", "15:01") == too_long("6h 01m")
-    expect move(ann, outing, "08:59", "14:00") == too_long("5h 01m")
+    expect correct_walk(ann, outing, between(2, "09:00", "15:01")) fails e
+      and e.message == too_long("6h 01m")
+    expect correct_walk(ann, outing, between(2, "08:59", "14:00")) fails e
+      and e.message == too_long("5h 01m")
     expect waited(ann, rex) == 1h
 
-    expect move(ann, outing, "09:00", "15:00", note: "A day at the beach.") == "Saved"
-    expect move(ann, outing, "09:00", "14:30") == "Saved"
-    expect move(ann, outing, "09:00", "15:00") == too_long("6h 00m")
-    expect move(admin, outing, "09:00", "15:00") == "Saved"
+    with_note = Telling { ..between(2, "09:00", "15:00"), note: "A day at the beach." }
+    expect correct_walk(ann, outing, with_note) succeeds
+    expect correct_walk(ann, outing, between(2, "09:00", "14:30")) succeeds
+    expect correct_walk(ann, outing, between(2, "09:00", "15:00")) fails e
+      and e.message == too_long("6h 00m")
+    expect correct_walk(admin, outing, between(2, "09:00", "15:00")) succeeds
 
     // At four hours, it can go anywhere.
-    expect move(ann, outing, "08:00", "12:00") == "Saved"
+    expect correct_walk(ann, outing, between(2, "08:00", "12:00")) succeeds
   })
 }
 

@@ -4,9 +4,9 @@ import server/scenarios { anonymous }
 import server/two_worlds
 import ./access { log_outings }
 import ./account { signed_in }
-import ./helpers { Shelter, wait_until }
-import ./corrections { Telling, march, monday }
+import ./corrections { Telling }
 import ./dogs { add_dog, set_handling }
+import ./helpers { Shelter, between, march, wait_until }
 import ./main { play }
 import ./people { invited }
 import ./volunteers { clear, cleared, volunteer_named }
@@ -75,7 +75,7 @@ test "a volunteer can't tell that there's a note about them" with scenarios {
     // With no dogs or outings, most replies would have nowhere to leak it.
     log_outings(ann, rex)
     expect ann.send(Server.walks.take_out(mo)) fails e and e.kind is :invalid
-    (now, later) = (monday("09:00", "09:00"), monday("09:00", "10:00"))
+    (now, later) = (between(1, "09:00", "09:00"), between(1, "09:00", "10:00"))
     outing = ann.send(Server.corrections.add_missed(rex, none, now))
     expect ann.send(Server.corrections.add_missed(mo, none, now)) fails e and e.kind is :invalid
     moving = Server.corrections.correct(outing, Edit.of(now, later), "A slip")
@@ -103,7 +103,7 @@ test "a note changes no reply to a correction, or to finding a dog" with scenari
     wait_until(2, "09:30")
     ann.send(Server.walks.bring_back(outing, :fine, ""))
     wait_until(2, "10:00")
-    was = Telling { out: march(2, "09:10"), back: march(2, "09:30") }
+    was = between(2, "09:10", "09:30")
     moved = Telling { ..was, out: march(2, "09:05") }
     expect ann.send(Server.corrections.correct(outing, Edit.of(was, moved), "A slip")) == moved
     expect ann.send(Server.corrections.correct(outing, Edit.of(moved, moved), "A slip")) fails e

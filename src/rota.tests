@@ -3,9 +3,8 @@ import test_tabs { BrowserTab, css }
 import server/scenarios { TestClient, wait }
 import server/two_worlds
 import ./account { joined }
-import ./helpers { Shelter, wait_until }
-import ./corrections { march }
 import ./dogs { profile_of, set_handling }
+import ./helpers { Shelter, march_date, wait_until }
 import ./main { play }
 import ./notes
 import ./people
@@ -13,8 +12,6 @@ import ./sign_ups { drop_out, sign_up }
 import ./timetable { listed, remove_shift }
 import ./volunteers { clear, cleared, volunteer_named }
 import ./walks
-
-pub fn march_date(day: Int) -> Date { march(day, "00:00").date }
 
 // That shift on that day in March, as this person's rota has it.
 pub fn session_of(user: TestClient, day: Int, name: Str) -> Session {

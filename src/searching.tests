@@ -5,10 +5,9 @@ import text_search
 import server/scenarios { TestClient, wait }
 import ../share/moods { Mood }
 import ./account { joined }
-import ./helpers { Shelter }
-import ./corrections { Version, monday }
+import ./corrections { Version }
 import ./dogs { add_dog, profile_of, set_handling }
-import ./log
+import ./helpers { Shelter, add_walk, between, correct_walk, walk_live }
 import ./main { play }
 import ./people
 import ./volunteers { clear, cleared, volunteer_named }
@@ -22,12 +21,7 @@ fn search(tab: BrowserTab, words: Str) {
 test "a walk is found by how it went, in the log and on its dog's page" with scenarios, test_tabs {
   play(() => {
     Shelter { admin, cy, rex, .. } = Shelter()
-    for mood in [Mood.hard, Mood.fine] {
-      outing = cy.send(Server.walks.take_out(rex))
-      wait(20m)
-      cy.send(Server.walks.bring_back(outing, mood, ""))
-    }
-
+    for mood in [Mood.hard, Mood.fine] { _ = walk_live(cy, rex, 20m, mood) }
     tab = admin.open_tab(each<Text>("/log", "/dogs/{rex}"))
     for words in ["Hard going", "Fine"] {
       search(tab, words)
@@ -68,19 +62,12 @@ fn with_one_of_everything() -> (TestClient, Text) {
   admin.send(Server.people.set_disabled(volunteer_named(admin, "di").id, true))
   set_handling(admin, fern, :amber, is_resting: true)
   admin.send(Server.dogs.set_left(Seen.of(profile_of(admin, add_dog(admin, "Zed"))), true))
-  for mood in Mood.all.reversed() {
-    outing = cy.send(Server.walks.take_out(rex))
-    wait(10m)
-    cy.send(Server.walks.bring_back(outing, mood, "Saw a squirrel"))
-  }
-
+  for mood in Mood.all.reversed() { _ = walk_live(cy, rex, 10m, mood, "Saw a squirrel") }
   forgotten = [ann.send(Server.walks.take_out(rex)), bo.send(Server.walks.take_out(pip))]
   wait(3h)
   for outing in forgotten { cy.send(Server.walks.mark_found(outing)) }
-  was = admin.send(Server.log.record(forgotten[1])).standing?.telling else never
-  change = Edit.of(was, monday("09:40", "10:00"))
-  _ = admin.send(Server.corrections.correct(forgotten[1], change, "I asked"))
-  _ = ann.send(Server.corrections.add_missed(rex, none, monday("11:00", "11:30")))
+  correct_walk(admin, forgotten[1], between(1, "09:40", "10:00"))
+  _ = add_walk(ann, rex, between(1, "11:00", "11:30"))
   mistake = Version { id: ann.send(Server.walks.take_out(rex)), is_open: true }
   ann.send(Server.corrections.strike(Seen.of(mistake), "Wrong dog"))
   _ = cy.send(Server.walks.take_out(rex))

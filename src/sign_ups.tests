@@ -4,12 +4,12 @@ import test_tabs { css }
 import server/scenarios { TestClient, kill, start, wait }
 import ../share/levels { Level }
 import ./account { joined, signed_in }
-import ./helpers { Shelter, wait_until }
 import ./closures { close_day, reopen_day }
+import ./helpers { Shelter, march_date, wait_until }
 import ./main { play }
 import ./coverage { slot_named }
 import ./people
-import ./rota { march_date, session_of, whole_rota }
+import ./rota { session_of, whole_rota }
 import ./setup
 import ./timetable { edit_shift, listed, remove_shift, shift_of }
 import ./volunteers { clear, cleared, volunteer_named }

@@ -4,6 +4,7 @@ import test_tabs { css }
 import server/scenarios { TestClient, anonymous, becomes_true, kill, start, wait }
 import ./account { joined, signed_in }
 import ./dogs { add_dog, profile_of, set_handling }
+import ./helpers { walk_live }
 import ./main { play }
 import ./volunteers { clear, cleared }
 import ./log
@@ -100,10 +101,6 @@ fn queue_for(walker: TestClient) -> List<Text> {
   [Text(offered?.name else "Nobody")] + also_available.map(card => copy card.name)
 }
 
-pub fn walk_briefly(walker: TestClient, dog_id: Str) {
-  walker.send(Server.walks.bring_back(walker.send(Server.walks.take_out(dog_id)), :fine, ""))
-}
-
 test "both lists go by how long the dogs have waited, and not by when they came"
     with scenarios, test_tabs {
   play(() => {
@@ -113,8 +110,8 @@ test "both lists go by how long the dogs have waited, and not by when they came"
     reds = ["Rex", "Tig", "Sal", "Uma"].map(name => add_dog(admin, name, :red))
     for i in [1, 3, 0] {
       wait(10m)
-      walk_briefly(cy, greens[i])
-      walk_briefly(cy, reds[i])
+      _ = walk_live(cy, greens[i], 0s)
+      _ = walk_live(cy, reds[i], 0s)
     }
 
     _ = cy.send(Server.walks.take_out(reds[1]))
@@ -131,8 +128,8 @@ test "of dogs who have waited equally long, the one that was added first leads" 
     expect queue_for(ann) == ["Rex", "Bea"]
     wait(10m)
     _ = add_dog(admin, "Mo")
-    walk_briefly(ann, bea)
-    walk_briefly(ann, rex)
+    _ = walk_live(ann, bea, 0s)
+    _ = walk_live(ann, rex, 0s)
     expect queue_for(ann) == ["Rex", "Bea", "Mo"]
   })
 }
@@ -145,7 +142,7 @@ test "a sample dog wins a tie with one that was added after it" with scenarios {
     admin.send(Server.setup.load_sample(none))
     ann = cleared(admin, "ann", :amber)
     _ = add_dog(admin, "Rex")
-    walk_briefly(ann, "sample-juniper")
+    _ = walk_live(ann, "sample-juniper", 0s)
     queue = queue_for(ann)
     expect queue[queue.size - 2..] == ["Juniper", "Rex"]
   })

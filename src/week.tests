@@ -4,9 +4,10 @@ import server/scenarios { TestClient, becomes_true, move_clock, wait }
 import ../share/levels { Level }
 import ./account { joined, signed_in }
 import ./calendar { Calendar }
-import ./corrections { Telling, march }
+import ./corrections { Telling }
 import ./dog { Dog, Handling }
 import ./dogs { add_dog, profile_of }
+import ./helpers { add_walk, between, correct_walk, march }
 import ./history { History }
 import ./main { play }
 import ./outing { Entry, Outing, Return }
@@ -15,11 +16,6 @@ import ./volunteers { clear }
 import ./walks
 
 pub data SecondWeek { admin: TestClient, dogs: Map<Text, Text>, rexs_walk: Text }
-
-pub fn add_walk(walker: TestClient, dog_id: Str, day: Int, out: Str, back: Str) -> Text {
-  telling = Telling { out: march(day, out), back: march(day, back) }
-  walker.send(Server.corrections.add_missed(dog_id, none, telling))
-}
 
 // It's 12:00 on Tuesday, March 9, so this week began on Wednesday the 3rd. Four dogs came at 9:00
 // on the 1st, and their stretches in this week are these many hours long:
@@ -36,13 +32,19 @@ pub fn second_week() -> SecondWeek {
   wait(195h)
 
   admin = signed_in("admin")
-  for day in [5, 7, 8] { _ = add_walk(admin, dogs["Pip"], day, "11:00", "12:00") }
-  _ = add_walk(admin, dogs["Pip"], 8, "13:00", "17:00")
-  _ = add_walk(admin, dogs["Mo"], 7, "11:00", "12:00")
-  _ = add_walk(admin, dogs["Rex"], 2, "13:00", "13:30")
-  rexs_walk = add_walk(admin, dogs["Rex"], 6, "12:00", "13:00")
-  _ = add_walk(admin, dogs["Bea"], 2, "04:00", "05:00")
-  for day in [5, 7, 9] { _ = add_walk(admin, dogs["Bea"], day, "08:00", "09:00") }
+  for day in [5, 7, 8] {
+    _ = add_walk(admin, dogs["Pip"], between(day, "11:00", "12:00"))
+  }
+
+  _ = add_walk(admin, dogs["Pip"], between(8, "13:00", "17:00"))
+  _ = add_walk(admin, dogs["Mo"], between(7, "11:00", "12:00"))
+  _ = add_walk(admin, dogs["Rex"], between(2, "13:00", "13:30"))
+  rexs_walk = add_walk(admin, dogs["Rex"], between(6, "12:00", "13:00"))
+  _ = add_walk(admin, dogs["Bea"], between(2, "04:00", "05:00"))
+  for day in [5, 7, 9] {
+    _ = add_walk(admin, dogs["Bea"], between(day, "08:00", "09:00"))
+  }
+
   SecondWeek { admin, dogs, rexs_walk }
 }
 
@@ -113,7 +115,7 @@ test "an outing has no negative length if the server's clock is set back" with s
 test "a stretch that ends at the week's first midnight isn't in that week" with scenarios {
   play(() => {
     SecondWeek { admin, dogs, .. } = second_week()
-    _ = add_walk(admin, dogs["Mo"], 3, "00:00", "01:00")
+    _ = add_walk(admin, dogs["Mo"], between(3, "00:00", "01:00"))
     expect hours_of(admin.send(Server.week.ending(none)).lines[1]) == [106, 48]
   })
 }
@@ -227,9 +229,7 @@ test "an open front page follows a correction, and then a walk" with scenarios, 
       "cut --room: 7.14% left: 50% width: 0.6%",
     ]
 
-    was = Telling { out: march(6, "12:00"), back: march(6, "13:00") }
-    change = Edit.of(was, Telling { out: march(8, "06:00"), back: march(8, "07:00") })
-    _ = admin.send(Server.corrections.correct(rexs_walk, change, "Wrong day"))
+    correct_walk(admin, rexs_walk, between(8, "06:00", "07:00"))
     expect becomes_true(3s, () => tab.has_text(css("h1"), "Mo has waited longest: 48\u{a0}hours"))
     expect tab.texts(css(".annotation b")) == ["146 hours", "136 hours", "98 hours"]
 
@@ -338,7 +338,7 @@ test "a dog who has left keeps its band for that week, but isn't waiting"
     SecondWeek { admin, dogs, .. } = second_week()
     admin.send(Server.dogs.set_left(Seen.of(profile_of(admin, dogs["Rex"])), true))
     wait(1h)
-    expect add_walk(admin, dogs["Rex"], 9, "11:30", "12:01") fails e
+    expect add_walk(admin, dogs["Rex"], between(9, "11:30", "12:01")) fails e
       and e.message == "Rex had left the shelter by then."
 
     tab = admin.open_tab("/week")
@@ -355,7 +355,7 @@ test "a night away cuts the bands of both weeks" with scenarios {
   play(() => {
     SecondWeek { admin, dogs, .. } = second_week()
     night = Telling { out: march(2, "20:00"), back: march(3, "08:00") }
-    _ = admin.send(Server.corrections.add_missed(dogs["Mo"], none, night))
+    _ = add_walk(admin, dogs["Mo"], night)
     (date, expected) = each((Date.of(2027, 3, 2), (164 * 60, 168 * 60)), (none, (0, 8 * 60)))
     mo = admin.send(Server.week.ending(date)).lines.first_where(it => it.dog.name == "Mo")
       else never
