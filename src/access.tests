@@ -5,13 +5,12 @@ import server/scenarios { TestClient, anonymous, wait }
 import server/two_worlds
 import ./account { joined, signed_in }
 import ./closures { Closed }
-import ./corrections { Telling, Version }
-import ./dogs { add_dog }
+import ./helpers { add_dog, cleared, log_outings, volunteer_named }
 import ./main { play }
 import ./people { invited }
 import ./rota
 import ./sign_ups
-import ./volunteers { cleared, volunteer_named }
+import ./volunteers
 import ./walks
 import ./notes
 
@@ -115,18 +114,6 @@ fn set_up_users(name: Str) -> Customer {
     ],
     leavers: [(leaver, admin.new_call(Server.people.set_disabled(leaver_id, true)))],
   }
-}
-
-// These calls only work in this order, which the test wouldn't find by itself.
-pub fn log_outings(walker: TestClient, dog_id: Str) {
-  first = walker.send(Server.walks.take_out(dog_id))
-  some(:out(trip)) = walker.send(Server.walks.board()).out_with_me?.status else panic("it's out")
-  walker.send(Server.walks.bring_back(first, :fine, ""))
-  walker.send(Server.corrections.strike(Seen.of(Version { id: first, is_open: false }), "A slip"))
-  instant = Telling { out: trip.since, back: trip.since }
-  second = walker.send(Server.corrections.add_missed(dog_id, none, instant))
-  change = Edit.of(instant, Telling { ..instant, mood: :great })
-  _ = walker.send(Server.corrections.correct(second, change, "A slip"))
 }
 
 // The test's staff may have changed the timetable or closed a date by now, so this takes whichever

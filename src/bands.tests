@@ -5,12 +5,10 @@ import ../share/shifts { on_the_clock }
 import ./account { signed_in }
 import ./calendar { days_after }
 import ./corrections { Telling }
-import ./dogs { add_dog }
-import ./helpers { Shelter, add_walk, wait_until, walk_live }
+import ./helpers { Shelter, add_dog, add_walk, clear, wait_until, walk_live }
 import ./log
 import ./main { play }
 import ./setup
-import ./volunteers { clear }
 
 // The columns under the days' names.
 const day_columns = ".bands > div:first-child > div"

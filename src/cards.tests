@@ -3,10 +3,12 @@ import calls { Edit, Seen }
 import test_tabs { BrowserTab, css }
 import server/scenarios { TestClient, wait }
 import ./corrections { Telling, Version }
-import ./dogs { add_dog, profile_of }
-import ./helpers { Shelter, add_walk, between, correct_walk, march, wait_until, walk_live }
+import ./dogs
+import ./helpers {
+  Shelter, add_dog, add_walk, between, cleared, correct_walk, march, profile_of, wait_until,
+  walk_live,
+}
 import ./main { play }
-import ./volunteers { cleared }
 import ./walks
 
 const own_note = "Note for the next walker"

@@ -2,37 +2,19 @@ import tasks
 import test_tabs { BrowserTab, css }
 import server/scenarios { TestClient, kill, start, wait }
 import ./account { signed_in }
-import ./helpers { Shelter, march_date, wait_until, waited, walk_live }
+import ./helpers {
+  Shelter, clear, close_day, drop_out, listed, march_date, preview_of, reasons, remove_shift,
+  reopen_day, session_of, shift_of, sign_up, uncovered, volunteer_named, wait_until, waited,
+  walk_live, whole_rota,
+}
 import ./log
 import ./main { play }
 import ./people
-import ./rota { session_of, uncovered, whole_rota }
 import ./setup
-import ./sign_ups { drop_out, sign_up }
-import ./timetable { listed, remove_shift, shift_of }
-import ./volunteers { clear, volunteer_named }
+import ./sign_ups
+import ./timetable
 import ./walks
 import ./week
-
-// What staff are told before they close that day in March.
-fn preview_of(staff: TestClient, day: Int) -> Closing {
-  staff.send(Server.closures.preview(march_date(day)))
-}
-
-pub fn close_day(staff: TestClient, day: Int, reason: ClosingReason = "Snow") {
-  staff.send(Server.closures.close(Seen.of(preview_of(staff, day)), reason))
-}
-
-pub fn reopen_day(staff: TestClient, day: Int, reason: Text = "Snow") {
-  staff.send(Server.closures.reopen(Seen.of(Closed { date: march_date(day), reason })))
-}
-
-// Why that day is closed, and then why each of its shifts is. It's "" if open.
-pub fn reasons(user: TestClient, day: Int) -> List<Text> {
-  days = user.send(Server.rota.days())
-  found = days.first_where(it => it.date == march_date(day)) else panic("not on the rota")
-  [Text(found.closed_for else "")] + found.sessions.map(it => Text(it.closed_for else ""))
-}
 
 // As if they had been told that closing that day affects nobody.
 fn harmless(day: Int) -> Seen<Closing> {

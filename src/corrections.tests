@@ -4,27 +4,16 @@ import time
 import server/scenarios { TestClient, wait }
 import ../share/levels { Level }
 import ./account { joined, signed_in }
-import ./dogs { add_dog, profile_of, set_handling }
-import ./helpers { add_walk, between, correct_walk, march, walk_live }
+import ./dogs
+import ./helpers {
+  OneWalk, add_dog, add_walk, after_one_walk, between, clear, correct_walk, march, profile_of,
+  set_handling, volunteer_named,
+}
 import ./main { play }
-import ./volunteers { clear, cleared, volunteer_named }
 import ./walks
 import ./people
 import ./log
 import ./setup
-
-pub data Scene { admin: TestClient, ann: TestClient, bo: TestClient, rex: Text, outing: Text }
-
-// It's 15:00. Rex arrived at 9:00, and was out with Ann from 10:00 to 10:30, which is `outing`.
-pub fn after_one_walk() -> Scene {
-  admin = signed_in("admin")
-  (ann, bo) = (cleared(admin, "ann", :green), cleared(admin, "bo", :green))
-  rex = add_dog(admin, "Rex")
-  wait(1h)
-  outing = walk_live(ann, rex, 30m)
-  wait(270m)
-  Scene { admin, ann, bo, rex, outing }
-}
 
 // The walk as Ann first logged it.
 fn as_logged() -> Telling { between(1, "10:00", "10:30") }
@@ -42,7 +31,7 @@ fn offered_wait(walker: TestClient) -> Duration? {
 
 test "the clock follows a correction, a missed walk and a strike" with scenarios {
   play(() => {
-    Scene { admin, ann, bo, rex, outing } = after_one_walk()
+    OneWalk { admin, ann, bo, rex, outing } = after_one_walk()
     expect offered_wait(bo) == 270m
     expect correct_walk(ann, outing, between(1, "11:00", "13:00")) succeeds
     expect offered_wait(bo) == 2h
@@ -60,7 +49,7 @@ test "the clock follows a correction, a missed walk and a strike" with scenarios
 
 test "impossible times are refused, and leave the clock alone" with scenarios {
   play(() => {
-    Scene { ann, bo, rex, outing, .. } = after_one_walk()
+    OneWalk { ann, bo, rex, outing, .. } = after_one_walk()
     expect add_walk(bo, rex, between(1, "12:00", "12:30")) succeeds
     expect correct_walk(ann, outing, between(1, "10:00", "12:01")) fails e
       and e.message == "Rex was out with bo during that time."
@@ -81,7 +70,7 @@ test "impossible times are refused, and leave the clock alone" with scenarios {
 
 test "a past walk goes by the clearance and the level of its own time" with scenarios {
   play(() => {
-    Scene { admin, ann, rex, .. } = after_one_walk()
+    OneWalk { admin, ann, rex, .. } = after_one_walk()
     set_handling(admin, rex, :red)
     wait(1h)
     clear(admin, "ann", :red)
@@ -101,7 +90,7 @@ test "a walk isn't stretched over a time when its walker couldn't take the dog" 
   )
 
   play(() => {
-    Scene { admin, ann, rex, outing, .. } = after_one_walk()
+    OneWalk { admin, ann, rex, outing, .. } = after_one_walk()
     clear(admin, "ann", clearance)
     set_handling(admin, rex, level, is_resting)
     wait(2h)
@@ -120,7 +109,7 @@ test "a walk isn't stretched over a time when its walker couldn't take the dog" 
 
 test "a walk that was under way when its dog was put on rest can be put right" with scenarios {
   play(() => {
-    Scene { admin, ann, rex, .. } = after_one_walk()
+    OneWalk { admin, ann, rex, .. } = after_one_walk()
     outing = ann.send(Server.walks.take_out(rex))
     wait(10m)
     set_handling(admin, rex, :green, is_resting: true)
@@ -134,7 +123,7 @@ test "a walk that was under way when its dog was put on rest can be put right" w
 
 test "only staff put someone else's outings right" with scenarios {
   play(() => {
-    Scene { admin, ann, bo, rex, outing } = after_one_walk()
+    OneWalk { admin, ann, bo, rex, outing } = after_one_walk()
     (ann_id, noon) = (volunteer_named(admin, "ann").id, between(1, "12:00", "12:30"))
     striking = Server.corrections.strike(Seen.of(Version { id: outing, is_open: false }), "No")
     expect correct_walk(bo, outing, noon) fails e and e.message.starts_with("Only staff")
@@ -151,7 +140,7 @@ test "only staff put someone else's outings right" with scenarios {
 
 test "an outing can be corrected twenty times, and after that only struck out" with scenarios {
   play(() => {
-    Scene { admin, ann, rex, outing, .. } = after_one_walk()
+    OneWalk { admin, ann, rex, outing, .. } = after_one_walk()
     var was = between(1, "10:00", "10:30")
     for count in 1..=20 {
       change = Edit.of(was, Telling { ..was, note: "Take {count}" })
@@ -173,7 +162,7 @@ test "an outing can be corrected twenty times, and after that only struck out" w
 
 test "a screen that's behind can't overwrite or strike a newer correction" with scenarios {
   play(() => {
-    Scene { admin, ann, outing, .. } = after_one_walk()
+    OneWalk { admin, ann, outing, .. } = after_one_walk()
     expect correct_walk(admin, outing, between(1, "10:00", "10:45")) succeeds
     expect correct_walk(ann, outing, between(1, "10:00", "10:20"), was: as_logged()) fails e
       and e.code == "changed_elsewhere"
@@ -185,7 +174,7 @@ test "a screen that's behind can't overwrite or strike a newer correction" with 
 
 test "of two corrections and a missed walk that race for one hour, one is saved" with scenarios {
   play(() => {
-    Scene { admin, ann, bo, rex, outing } = after_one_walk()
+    OneWalk { admin, ann, bo, rex, outing } = after_one_walk()
     simulate(only: [], () => {
       replies = tasks.map_index(3, i => answer_to(() => match i {
         0 => correct_walk(ann, outing, between(1, "12:00", "12:20"), was: as_logged())
@@ -204,7 +193,7 @@ test "the form offers just the dogs and walkers that a recent walk can be added 
     with scenarios {
   (has_left, clearance, days) = (each(false, true), each<Level?>(:green, none), each(0, 28))
   play(() => {
-    Scene { admin: earlier, rex, .. } = after_one_walk()
+    OneWalk { admin: earlier, rex, .. } = after_one_walk()
     _ = joined("mal")
     earlier.send(Server.dogs.set_left(Seen.of(profile_of(earlier, rex)), has_left))
     clear(earlier, "bo", clearance)
@@ -223,7 +212,7 @@ test "the form offers just the dogs and walkers that a recent walk can be added 
 
 test "an invitation can't be withdrawn once the log names that person" with scenarios {
   play(() => {
-    Scene { admin, rex, .. } = after_one_walk()
+    OneWalk { admin, rex, .. } = after_one_walk()
     admin.send(Server.people.invite("cy", "cy@example.com", :member))
     clear(admin, "cy", :green)
     cy = volunteer_named(admin, "cy").id
@@ -319,7 +308,7 @@ test "times that are left as they were don't move, however long the walk" (
 
 test "a walker corrects their outing, after a mistake that's explained" with scenarios, test_tabs {
   play(() => {
-    Scene { ann, bo, outing, .. } = after_one_walk()
+    OneWalk { ann, bo, outing, .. } = after_one_walk()
     expect not bo.open_tab("/log/{outing}").is_visible("Correct")
     tab = ann.open_tab("/log/{outing}")
     tab.click("Correct")
@@ -352,7 +341,7 @@ test "a tap by mistake is taken back, and the clock carries on" with scenarios, 
 test "someone who forgot to log a dog back is led on to correct the time"
     with scenarios, test_tabs {
   play(() => {
-    Scene { bo, rex, .. } = after_one_walk()
+    OneWalk { bo, rex, .. } = after_one_walk()
     outing = bo.send(Server.walks.take_out(rex))
     wait(3h)
     tab = bo.open_tab("/walk")
@@ -366,7 +355,7 @@ test "someone who forgot to log a dog back is led on to correct the time"
 test "someone with no clearance left isn't led to a correction that they can't make"
     with scenarios, test_tabs {
   play(() => {
-    Scene { admin, bo, rex, .. } = after_one_walk()
+    OneWalk { admin, bo, rex, .. } = after_one_walk()
     _ = bo.send(Server.walks.take_out(rex))
     clear(admin, "bo", none)
     wait(3h)
@@ -383,7 +372,7 @@ test "a return leads on to a correction just when it's late and the server would
     with scenarios, test_tabs {
   (name, clearance, length) = (each("bo", "Admin"), each<Level?>(:green, none), each(119m, 2h))
   play(() => {
-    Scene { admin, bo, rex, .. } = after_one_walk()
+    OneWalk { admin, bo, rex, .. } = after_one_walk()
     walker = if name == "bo" { bo } else { copy admin }
     clear(admin, name, :green)
     outing = walker.send(Server.walks.take_out(rex))
@@ -405,7 +394,7 @@ test "a return leads on to a correction just when it's late and the server would
 
 test "staff add a walk that a volunteer forgot to log" with scenarios, test_tabs {
   play(() => {
-    Scene { admin, bo, .. } = after_one_walk()
+    OneWalk { admin, bo, .. } = after_one_walk()
     expect bo.send(Server.corrections.choices()).other_walkers.is_empty()
     tab = admin.open_tab("/log")
     tab.click("Add a missed walk")
@@ -422,7 +411,7 @@ test "staff add a walk that a volunteer forgot to log" with scenarios, test_tabs
 test "a missed walk can be added after the dog has left and its walker has stopped"
     with scenarios, test_tabs {
   play(() => {
-    Scene { admin, rex, .. } = after_one_walk()
+    OneWalk { admin, rex, .. } = after_one_walk()
     admin.send(Server.dogs.set_left(Seen.of(profile_of(admin, rex)), true))
     clear(admin, "bo", none)
     tab = admin.open_tab("/log")

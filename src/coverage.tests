@@ -3,20 +3,20 @@ import test_tabs { css }
 import server/scenarios { TestClient, wait }
 import ./account { signed_in }
 import ./calendar { to_minute }
-import ./closures { close_day, reopen_day }
 import ./corrections { Telling, Version }
 import ./dog { Dog, Handling }
-import ./dogs { add_dog, profile_of, set_handling }
+import ./dogs
 import ./helpers {
-  Shelter, add_walk, between, correct_walk, march_date, wait_until, waited, walk_live,
+  Shelter, add_dog, add_walk, between, clear, cleared, close_day, correct_walk, drop_out,
+  edit_shift, listed, march_date, profile_of, remove_shift, reopen_day, set_handling, shift_of,
+  sign_up, slot_named, volunteer_named, wait_until, waited, walk_live,
 }
 import ./history { History }
 import ./main { play }
 import ./outing { Entry, Outing }
 import ./setup
-import ./sign_ups { drop_out, sign_up }
-import ./timetable { edit_shift, listed, remove_shift, shift_of }
-import ./volunteers { clear, cleared, volunteer_named }
+import ./timetable
+import ./volunteers
 import ./walks
 
 data Fortnight { admin: TestClient, dogs: Map<Text, Text>, cys_walk: Text }
@@ -284,11 +284,6 @@ test "the report says when it has nothing to go on" with scenarios, test_tabs {
 }
 
 // ## The shelter's own shifts
-
-pub fn slot_named(staff: TestClient, weekday: Int, name: Str) -> Slot {
-  shown = staff.send(Server.coverage.slots())
-  copy (shown.first_where(it => it.weekday == weekday and it.name == name) else panic("not listed"))
-}
 
 test "time outside a shift is never a gap, and dogs can still be walked then" with scenarios {
   play(() => {

@@ -2,11 +2,11 @@ import calls { Edit, Seen }
 import test_tabs { css }
 import server/scenarios { wait }
 import ./account { joined, signed_in }
-import ./dogs { add_dog, profile_of }
-import ./helpers { add_walk, between, correct_walk }
+import ./dogs
+import ./helpers {
+  SecondWeek, add_dog, add_walk, between, clear, correct_walk, profile_of, second_week,
+}
 import ./main { play }
-import ./volunteers { clear }
-import ./week { SecondWeek, second_week }
 
 test "a dog's page has its own weeks and outings" with scenarios, test_tabs {
   play(() => {

@@ -1,21 +1,8 @@
 import test_tabs { css }
 import server/scenarios { TestClient, wait }
 import ./account { joined, signed_in }
+import ./helpers { add_dog, profile_of, set_handling }
 import ./main { play }
-
-// Returns the new dog's id.
-pub fn add_dog(staff: TestClient, name: DogName, level: Level = :green) -> Text {
-  staff.send(Server.dogs.add(Details { name, kennel: "A1", level }))
-}
-
-pub fn profile_of(staff: TestClient, id: Str) -> Profile {
-  copy (staff.send(Server.dogs.list()).first_where(it => it.id == id) else panic("not listed"))
-}
-
-pub fn set_handling(staff: TestClient, id: Str, level: Level, is_resting: Bool = false) {
-  was = profile_of(staff, id).details
-  _ = staff.send(Server.dogs.update(id, Edit.of(was, Details { ..was, level, is_resting })))
-}
 
 test "staff add a dog, edit it, and mark it as left" with scenarios, test_tabs {
   play(() => {

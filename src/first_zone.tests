@@ -2,15 +2,15 @@
 import calls { Seen }
 import server/scenarios { TestClient, wait }
 import ./account { signed_in }
-import ./closures { close_day, reasons, reopen_day }
-import ./dogs { add_dog }
-import ./helpers { march_date, wait_until }
+import ./helpers {
+  add_dog, clear, cleared, close_day, drop_out, listed, march_date, reasons, remove_shift,
+  reopen_day, shift_of, sign_up, wait_until, whole_rota,
+}
 import ./main { play }
-import ./rota { RotaDay, whole_rota }
+import ./rota { RotaDay }
 import ./setup
-import ./sign_ups { drop_out, sign_up }
-import ./timetable { listed, remove_shift, shift_of }
-import ./volunteers { clear, cleared }
+import ./sign_ups
+import ./timetable
 
 // It's Monday at 18:00 in Los Angeles, and Tuesday at 2:00 in UTC. Returns the admin and Ann.
 fn monday_evening() -> (TestClient, TestClient) {

@@ -5,11 +5,9 @@ import test_tabs { css }
 import server/scenarios { TestClient, wait }
 import ./account { joined, signed_in }
 import ./corrections { Telling, Version }
-import ./dogs { set_handling }
-import ./helpers { Shelter, march, wait_until, waited, walk_live }
+import ./helpers { Shelter, clear, march, set_handling, wait_until, waited, walk_live }
 import ./log
 import ./main { play }
-import ./volunteers { clear }
 import ./walks
 
 // Ann takes Rex out at 15:40 on Friday the 5th, and goes home. Returns the outing's id too.

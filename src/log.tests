@@ -2,16 +2,15 @@ import calls { Edit, Seen }
 import test_tabs { css }
 import server/scenarios { TestClient, wait }
 import ./account { joined }
-import ./corrections { Scene, Version, after_one_walk }
-import ./helpers { between, correct_walk, march }
+import ./corrections { Version }
+import ./helpers { OneWalk, after_one_walk, between, correct_walk, march, volunteer_named }
 import ./main { play }
 import ./setup
-import ./volunteers { volunteer_named }
 import ./walks
 
 test "a corrected outing shows its original entry too" with scenarios, test_tabs {
   play(() => {
-    Scene { admin, bo, outing, .. } = after_one_walk()
+    OneWalk { admin, bo, outing, .. } = after_one_walk()
     correct_walk(admin, outing, Telling { ..between(1, "10:05", "11:15"), mood: :hard })
     tab = bo.open_tab("/log")
     expect tab.texts(css("td span, td del"))
@@ -34,7 +33,7 @@ test "a corrected outing shows its original entry too" with scenarios, test_tabs
 
 test "the original stays first through two corrections and a strike" with scenarios, test_tabs {
   play(() => {
-    Scene { admin, ann, bo, rex, outing } = after_one_walk()
+    OneWalk { admin, ann, bo, rex, outing } = after_one_walk()
     (second, third) =
       (between(1, "11:00", "11:20"), Telling { ..between(1, "12:00", "12:40"), mood: :hard })
     expect correct_walk(ann, outing, second) succeeds
@@ -71,7 +70,7 @@ test "the original stays first through two corrections and a strike" with scenar
 
 test "a walk that staff add later says who logged it, and when" with scenarios {
   play(() => {
-    Scene { admin, bo, rex, .. } = after_one_walk()
+    OneWalk { admin, bo, rex, .. } = after_one_walk()
     bo_id = volunteer_named(admin, "bo").id
     id = admin.send(Server.corrections.add_missed(rex, bo_id, between(1, "12:00", "12:30")))
     Record { walker, original, was_added_later, .. } = bo.send(Server.log.record(id))
@@ -82,7 +81,7 @@ test "a walk that staff add later says who logged it, and when" with scenarios {
 
 test "a return that someone else logged isn't shown as the walker's" with scenarios, test_tabs {
   play(() => {
-    Scene { admin, ann, rex, .. } = after_one_walk()
+    OneWalk { admin, ann, rex, .. } = after_one_walk()
     outing = ann.send(Server.walks.take_out(rex))
     wait(1h)
     (person, byline) = each<(TestClient, Str)>(
@@ -98,7 +97,7 @@ test "a return that someone else logged isn't shown as the walker's" with scenar
 
 test "an outing is listed on its corrected day, by the shelter's clock" with scenarios, test_tabs {
   play(() => {
-    Scene { admin, ann, outing, .. } = after_one_walk()
+    OneWalk { admin, ann, outing, .. } = after_one_walk()
     wait(24h)
     tuesday = between(2, "02:00", "02:30")
     expect correct_walk(ann, outing, tuesday) succeeds
@@ -116,7 +115,7 @@ test "an outing is listed on its corrected day, by the shelter's clock" with sce
 
 test "an outing that was struck out stays in the log, but isn't counted" with scenarios, test_tabs {
   play(() => {
-    Scene { ann, outing, .. } = after_one_walk()
+    OneWalk { ann, outing, .. } = after_one_walk()
     ann.send(
       Server.corrections.strike(Seen.of(Version { id: outing, is_open: false }), "Wrong dog")
     )
@@ -128,7 +127,7 @@ test "an outing that was struck out stays in the log, but isn't counted" with sc
 
 test "a newcomer can't read the log, and any date is safe to ask for" with scenarios {
   play(() => {
-    (Scene { ann, outing, .. }, mal) = (after_one_walk(), joined("mal"))
+    (OneWalk { ann, outing, .. }, mal) = (after_one_walk(), joined("mal"))
     expect mal.send(Server.log.day(none)) fails e and e.kind is :forbidden
     expect mal.send(Server.log.record(outing)) fails e and e.kind is :forbidden
     expect ann.send(Server.log.day(Date.parse("9999-12-31"))).records.size == 1

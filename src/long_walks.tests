@@ -3,9 +3,10 @@ import calls { Edit }
 import test_tabs { css }
 import server/scenarios { TestClient }
 import ./corrections { Telling }
-import ./helpers { Shelter, add_walk, between, correct_walk, march, wait_until, waited }
+import ./helpers {
+  Shelter, add_walk, between, correct_walk, march, volunteer_named, wait_until, waited,
+}
 import ./main { play }
-import ./volunteers { volunteer_named }
 import ./walks
 
 fn too_long(length: Str) -> Text {

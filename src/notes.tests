@@ -2,14 +2,15 @@ import calls { Edit }
 import test_tabs { css }
 import server/scenarios { anonymous }
 import server/two_worlds
-import ./access { log_outings }
 import ./account { signed_in }
 import ./corrections { Telling }
-import ./dogs { add_dog, set_handling }
-import ./helpers { Shelter, between, march, wait_until }
+import ./helpers {
+  Shelter, add_dog, between, clear, cleared, log_outings, march, set_handling, volunteer_named,
+  wait_until,
+}
 import ./main { play }
 import ./people { invited }
-import ./volunteers { clear, cleared, volunteer_named }
+import ./volunteers
 import ./walks
 
 test "staff write a note, which other staff read and delete" with scenarios, test_tabs {

@@ -3,36 +3,16 @@ import test_tabs { BrowserTab, css }
 import server/scenarios { TestClient, wait }
 import server/two_worlds
 import ./account { joined }
-import ./dogs { profile_of, set_handling }
-import ./helpers { Shelter, march_date, wait_until }
+import ./dogs
+import ./helpers {
+  Shelter, clear, cleared, drop_out, listed, march_date, profile_of, remove_shift, session_of,
+  set_handling, sign_up, uncovered, volunteer_named, wait_until, whole_rota,
+}
 import ./main { play }
 import ./notes
 import ./people
-import ./sign_ups { drop_out, sign_up }
-import ./timetable { listed, remove_shift }
-import ./volunteers { clear, cleared, volunteer_named }
+import ./sign_ups
 import ./walks
-
-// That shift on that day in March, as this person's rota has it.
-pub fn session_of(user: TestClient, day: Int, name: Str) -> Session {
-  sessions = user.send(Server.rota.days()).flat_map(it => copy it.sessions)
-  copy (sessions.first_where(it => it.date == march_date(day) and it.name == name)
-    else panic("not on the rota"))
-}
-
-// Everyone on the staff's rota, as in "2 Afternoon: ann cy".
-pub fn whole_rota(staff: TestClient) -> List<Text> {
-  staff.send(Server.rota.days()).flat_map(day => {
-    day.sessions.filter(it => it.head_count > 0).map(it => {
-      names = (it.for_staff else panic("they aren't staff")).coming.map(person => copy person.name)
-      Text("{it.date.day} {it.name}: {names.join(" ")}")
-    })
-  })
-}
-
-pub fn uncovered(staff: TestClient, day: Int = 2, name: Str = "Afternoon") -> List<Text> {
-  (session_of(staff, day, name).for_staff else never).uncovered.map(dog => copy dog.name)
-}
 
 fn who_is_needed(people: [TestClient]) -> List<Bool> {
   people.map(person => session_of(person, 2, "Afternoon").needs_you)

@@ -6,11 +6,13 @@ import server/scenarios { TestClient, wait }
 import ../share/moods { Mood }
 import ./account { joined }
 import ./corrections { Version }
-import ./dogs { add_dog, profile_of, set_handling }
-import ./helpers { Shelter, add_walk, between, correct_walk, walk_live }
+import ./dogs
+import ./helpers {
+  Shelter, add_dog, add_walk, between, clear, cleared, correct_walk, profile_of, set_handling,
+  volunteer_named, walk_live,
+}
 import ./main { play }
 import ./people
-import ./volunteers { clear, cleared, volunteer_named }
 import ./walks
 
 fn search(tab: BrowserTab, words: Str) {

@@ -2,14 +2,18 @@ import calls { Seen }
 import test_tabs { css }
 import server/scenarios { TestClient, wait }
 import ./account { signed_in }
+import ./helpers {
+  add_dog, clear, cleared, edit_shift, listed, profile_of, remove_shift, session_of, shift_of,
+  volunteer_named,
+}
 import ./main { play }
-import ./volunteers { clear, cleared, volunteer_named }
-import ./dogs { add_dog, profile_of }
+import ./volunteers
+import ./dogs
 import ./log
 import ./notes
 import ./people
-import ./rota { session_of }
-import ./timetable { edit_shift, listed, remove_shift, shift_of }
+import ./rota
+import ./timetable
 import ./walks
 import ./week
 

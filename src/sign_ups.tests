@@ -4,25 +4,17 @@ import test_tabs { css }
 import server/scenarios { TestClient, kill, start, wait }
 import ../share/levels { Level }
 import ./account { joined, signed_in }
-import ./closures { close_day, reopen_day }
-import ./helpers { Shelter, march_date, wait_until }
+import ./helpers {
+  Shelter, clear, cleared, close_day, drop_out, edit_shift, listed, march_date, remove_shift,
+  reopen_day, session_of, shift_of, sign_up, slot_named, volunteer_named, wait_until, whole_rota,
+}
 import ./main { play }
-import ./coverage { slot_named }
 import ./people
-import ./rota { session_of, whole_rota }
+import ./rota
 import ./setup
-import ./timetable { edit_shift, listed, remove_shift, shift_of }
-import ./volunteers { clear, cleared, volunteer_named }
+import ./timetable
+import ./volunteers
 import ./walks
-
-pub fn sign_up(user: TestClient, day: Int, name: Str, reach: Reach = :once, whom: Text? = none) {
-  user.send(Server.sign_ups.add(session_of(user, day, name).shift_id, march_date(day), reach, whom))
-}
-
-pub fn drop_out(user: TestClient, day: Int, name: Str, reach: Reach = :once, whom: Text? = none) {
-  shift_id = copy session_of(user, day, name).shift_id
-  user.send(Server.sign_ups.drop(shift_id, march_date(day), reach, whom))
-}
 
 test "anyone with a clearance signs up for a shift in the next two weeks" with scenarios {
   play(() => {

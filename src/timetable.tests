@@ -2,30 +2,8 @@ import tasks
 import test_tabs { css }
 import server/scenarios { TestClient }
 import ./account { signed_in }
+import ./helpers { cleared, edit_shift, listed, remove_shift, shift_of }
 import ./main { play }
-import ./volunteers { cleared }
-
-pub fn shift_of(name: ShiftName, start: Str, end: Str) -> Details {
-  Details {
-    name,
-    start: TimeOfDay.parse(start) else panic("no such time"),
-    end: TimeOfDay.parse(end) else panic("no such time"),
-  }
-}
-
-pub fn listed(staff: TestClient, weekday: Int, name: Str) -> Listed {
-  shifts = staff.send(Server.timetable.current()).shifts
-  copy (shifts.first_where(it => it.weekday == weekday and it.details.name == name)
-    else panic("not listed"))
-}
-
-pub fn edit_shift(user: TestClient, shift: Listed, details: Details) {
-  _ = user.send(Server.timetable.update(shift.weekday, shift.id, Edit.of(shift.details, details)))
-}
-
-pub fn remove_shift(staff: TestClient, weekday: Int, name: Str) {
-  staff.send(Server.timetable.remove(Seen.of(listed(staff, weekday, name))))
-}
 
 fn shifts_of(staff: TestClient, weekday: Int) -> List<Details> {
   shifts = staff.send(Server.timetable.current()).shifts

@@ -1,23 +1,8 @@
 import test_tabs { css }
 import server/scenarios { TestClient }
 import ./account { joined, signed_in }
+import ./helpers { clear, cleared, volunteer_named }
 import ./main { play }
-
-pub fn volunteer_named(staff: TestClient, name: Str) -> Volunteer {
-  everyone = staff.send(Server.volunteers.list())
-  copy (everyone.first_where(it => it.name == name) else panic("not listed"))
-}
-
-pub fn clear(staff: TestClient, name: Str, clearance: Level?) {
-  staff.send(Server.volunteers.set_clearance(Seen.of(volunteer_named(staff, name)), clearance))
-}
-
-// Has someone join, and clears them.
-pub fn cleared(staff: TestClient, name: Str, level: Level) -> TestClient {
-  newcomer = joined(name)
-  clear(staff, name, level)
-  newcomer
-}
 
 test "staff find a newcomer at the top of the list, and clear them" with scenarios, test_tabs {
   play(() => {

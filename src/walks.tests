@@ -3,10 +3,9 @@ import tasks
 import test_tabs { css }
 import server/scenarios { TestClient, anonymous, becomes_true, kill, start, wait }
 import ./account { joined, signed_in }
-import ./dogs { add_dog, profile_of, set_handling }
-import ./helpers { walk_live }
+import ./dogs
+import ./helpers { add_dog, clear, cleared, profile_of, set_handling, walk_live }
 import ./main { play }
-import ./volunteers { clear, cleared }
 import ./log
 import ./setup
 

@@ -1,52 +1,19 @@
 import calls { Edit, Seen }
 import test_tabs { BrowserTab, css }
 import server/scenarios { TestClient, becomes_true, move_clock, wait }
-import ../share/levels { Level }
 import ./account { joined, signed_in }
 import ./calendar { Calendar }
 import ./corrections { Telling }
 import ./dog { Dog, Handling }
-import ./dogs { add_dog, profile_of }
-import ./helpers { add_walk, between, correct_walk, march }
+import ./dogs
+import ./helpers {
+  SecondWeek, add_dog, add_walk, between, clear, correct_walk, march, profile_of, second_week,
+}
 import ./history { History }
 import ./main { play }
 import ./outing { Entry, Outing, Return }
 import ./stay { Stay }
-import ./volunteers { clear }
 import ./walks
-
-pub data SecondWeek { admin: TestClient, dogs: Map<Text, Text>, rexs_walk: Text }
-
-// It's 12:00 on Tuesday, March 9, so this week began on Wednesday the 3rd. Four dogs came at 9:00
-// on the 1st, and their stretches in this week are these many hours long:
-// - Pip (Green): 98, from before the week, then 47, 23, 1 and 19
-// - Mo (Amber): 146, then 48
-// - Rex (Red): 94.5, then 71
-// - Bea (Green): 75, 47, 47 and 3
-pub fn second_week() -> SecondWeek {
-  setting_up = signed_in("admin")
-  var dogs = Map<Text, Text>()
-  clear(setting_up, "Admin", :red)
-  arrivals: [(Str, Level)] = [("Pip", :green), ("Mo", :amber), ("Rex", :red), ("Bea", :green)]
-  for (name, level) in arrivals { dogs[name] = add_dog(setting_up, name, level) }
-  wait(195h)
-
-  admin = signed_in("admin")
-  for day in [5, 7, 8] {
-    _ = add_walk(admin, dogs["Pip"], between(day, "11:00", "12:00"))
-  }
-
-  _ = add_walk(admin, dogs["Pip"], between(8, "13:00", "17:00"))
-  _ = add_walk(admin, dogs["Mo"], between(7, "11:00", "12:00"))
-  _ = add_walk(admin, dogs["Rex"], between(2, "13:00", "13:30"))
-  rexs_walk = add_walk(admin, dogs["Rex"], between(6, "12:00", "13:00"))
-  _ = add_walk(admin, dogs["Bea"], between(2, "04:00", "05:00"))
-  for day in [5, 7, 9] {
-    _ = add_walk(admin, dogs["Bea"], between(day, "08:00", "09:00"))
-  }
-
-  SecondWeek { admin, dogs, rexs_walk }
-}
 
 fn hours_of(line: Line) -> List<Int> { line.band.pieces.map(piece => piece.length / 1h) }
 
