@@ -275,6 +275,28 @@ test "the report names the worst shift, and shows who was there" with scenarios,
   })
 }
 
+test "a qualified walker covers a shift, even if they take an easy dog" with scenarios, test_tabs {
+  play(() => {
+    Shelter { admin, ann, pip, .. } = Shelter()
+    wait_until(1, "12:00")
+    _ = walk_live(ann, pip, 30m)
+    wait_until(1, "16:00")
+    expect admin.open_tab("/shifts").texts(css("h1"))
+      == ["Every shift had a qualified walker for the difficult dogs"]
+  })
+}
+
+test "the report names two shifts that are equally bad" with scenarios, test_tabs {
+  play(() => {
+    admin = Shelter().admin
+    wait_until(9, "00:00")
+    expect admin.open_tab("/shifts").texts(css(".lede h1, .lede h1 + p")) == [
+      "Monday afternoons and Monday evenings keep leaving difficult dogs without a qualified walker",
+      "In 23 of the last 23 shifts, an Amber or Red dog stayed in because nobody there was cleared for it. It has happened more than once on 2 of the week's shifts.",
+    ]
+  })
+}
+
 test "the report says when it has nothing to go on" with scenarios, test_tabs {
   play(() => {
     expect signed_in("admin")

@@ -3,10 +3,14 @@ import test_tabs { css }
 import server/scenarios { TestClient, wait }
 import ./account { joined }
 import ./corrections { Version }
-import ./helpers { OneWalk, after_one_walk, between, correct_walk, march, volunteer_named }
+import ./helpers {
+  OneWalk, Shelter, after_one_walk, between, correct_walk, march, profile_of, volunteer_named,
+  wait_until,
+}
 import ./main { play }
 import ./setup
 import ./walks
+import ./dogs
 
 test "a corrected outing shows its original entry too" with scenarios, test_tabs {
   play(() => {
@@ -110,6 +114,31 @@ test "an outing is listed on its corrected day, by the shelter's clock" with sce
     admin.send(Server.setup.set_time_zone("America/New_York"))
     tab.reload()
     expect tab.is_visible("9:00 PM – 9:30 PM")
+  })
+}
+
+test "a walk over midnight is listed on the day that it began, and a dog's page says where it is"
+    with scenarios, test_tabs {
+  play(() => {
+    Shelter { admin, ann, rex, pip, .. } = Shelter()
+    wait_until(1, "23:50")
+    outing = ann.send(Server.walks.take_out(rex))
+    tab = admin.open_tab("/dogs/{rex}")
+    expect tab.texts(css("h1")) == ["Rex is out with ann"]
+    tab.visit("/log")
+    expect tab.texts(css("td")) == ["From 11:50 PM", "Rex", "ann", "0m", "", "", "Out now"]
+
+    wait_until(2, "00:20")
+    ann.send(Server.walks.bring_back(outing, :fine, ""))
+    tab.visit("/log?date=2027-03-01")
+    expect tab.texts(css("td"))
+      == ["11:50 PM – Tue, Mar 2, 12:20 AM", "Rex", "ann", "30m", "Fine", "", ""]
+    tab.click("Day after")
+    expect tab.is_visible("Tuesday, March 2, 2027: 0 outings")
+
+    admin.send(Server.dogs.set_left(Seen.of(profile_of(admin, pip)), true))
+    tab.visit("/dogs/{pip}")
+    expect tab.texts(css("h1")) == ["Pip has left the shelter"]
   })
 }
 

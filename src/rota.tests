@@ -185,6 +185,33 @@ test "the staff's headline names the next shift with an uncovered dog, and is li
   })
 }
 
+test "staff see who has lost their clearance or been disabled, on the rota and under Team"
+    with scenarios, test_tabs {
+  play(() => {
+    Shelter { admin, ann, .. } = Shelter()
+    sign_up(ann, 1, "Afternoon", :onward)
+    wait_until(1, "12:30")
+    clear(admin, "ann", none)
+    tab = admin.open_tab("/rota")
+    expect tab.texts(css("[aria-label='Afternoon, Mon, Mar 1'] :is(.facts, .coming, .muted)"))
+      == ["noon to 4:00 PM · 1 signed up", "ann (not cleared)", "Begun"]
+    expect tab.texts(css("[aria-label='Afternoon, Mon, Mar 8'] :is(.facts, .coming, .muted)"))
+      == ["noon to 4:00 PM · Nobody coming"]
+
+    tab.click("Team")
+    tab.click("ann")
+    expect tab.texts(css(".clearances li > *")) == [
+      "Not cleared", "Set by Admin, Mon, Mar 1, 12:30 PM",
+      "Red", "Set by Admin, Mon, Mar 1, 9:00 AM",
+    ]
+
+    admin.send(Server.people.set_disabled(volunteer_named(admin, "bo").id, true))
+    tab.click("Team")
+    expect tab.texts(css("td:last-child"))
+      == ["admin@example.com", "ann@example.com", "bo@example.com (disabled)", "cy@example.com"]
+  })
+}
+
 test "a newcomer sees nothing of the rota, and an empty one says so" with scenarios, test_tabs {
   play(() => {
     Shelter { admin, ann, .. } = Shelter()

@@ -3,8 +3,8 @@ import test_tabs { css }
 import server/scenarios { TestClient, wait }
 import ./account { signed_in }
 import ./helpers {
-  add_dog, clear, cleared, edit_shift, listed, profile_of, remove_shift, session_of, shift_of,
-  volunteer_named,
+  Shelter, add_dog, clear, cleared, edit_shift, listed, profile_of, remove_shift, session_of,
+  shift_of, volunteer_named,
 }
 import ./main { play }
 import ./volunteers
@@ -26,6 +26,19 @@ test "staff choose the shelter's time zone, which has to exist" with scenarios, 
     tab.click("Change time zone")
     expect tab.texts(css("strong")) == ["America/New_York"]
     expect admin.send(Server.setup.set_time_zone("Mars/Olympus")) fails e and e.kind is :invalid
+  })
+}
+
+test "the front page warns staff alone about UTC, until they choose a zone"
+    with scenarios, test_tabs {
+  play(() => {
+    Shelter { admin, ann, .. } = Shelter()
+    (staffs, anns) = (admin.open_tab("/week"), ann.open_tab("/week"))
+    expect staffs.texts(css(".alert")) == ["These times are in UTC. Choose the shelter's time zone"]
+    expect anns.count(css(".line")) == 3 and anns.count(css(".alert")) == 0
+    admin.send(Server.setup.set_time_zone("Europe/London"))
+    wait(5s)
+    expect staffs.count(css(".line")) == 3 and staffs.count(css(".alert")) == 0
   })
 }
 

@@ -4,10 +4,11 @@ import test_tabs { css }
 import server/scenarios { TestClient, anonymous, becomes_true, kill, start, wait }
 import ./account { joined, signed_in }
 import ./dogs
-import ./helpers { add_dog, clear, cleared, profile_of, set_handling, walk_live }
+import ./helpers { Shelter, add_dog, clear, cleared, profile_of, set_handling, waited, walk_live }
 import ./main { play }
 import ./log
 import ./setup
+import ./dog_file
 
 // Returns why the dog couldn't be taken out.
 fn refusal(walker: TestClient, dog_id: Str) -> Text {
@@ -204,6 +205,23 @@ test "a volunteer logs a dog out and back, and the next one reads how it went"
     expect bo.texts(css(".clock")) == ["1m in the kennel"]
     expect bo.texts(css(".last"))
       == ["Nervous Last out with ann, Mon, Mar 1, 9:02 AM. “Scared of bikes.”"]
+  })
+}
+
+test "a dog isn't logged back with a note of over 500 characters" with scenarios, test_tabs {
+  play(() => {
+    Shelter { ann, rex, .. } = Shelter()
+    tab = ann.open_tab("/walk")
+    tab.click("Take Rex out")
+    tab.click("Fine")
+    tab.type("Note for the next walker", "é".repeat(501))
+    tab.click("Log Rex back")
+    expect tab.is_visible("Keep this to 500 characters.") and waited(ann, rex) is none
+
+    tab.type("Note for the next walker", "é".repeat(500))
+    tab.click("Log Rex back")
+    expect waited(ann, rex) == 0s
+    expect ann.send(Server.dog_file.get(rex)).dog.last?.note == "é".repeat(500)
   })
 }
 

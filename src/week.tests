@@ -7,7 +7,8 @@ import ./corrections { Telling }
 import ./dog { Dog, Handling }
 import ./dogs
 import ./helpers {
-  SecondWeek, add_dog, add_walk, between, clear, correct_walk, march, profile_of, second_week,
+  SecondWeek, Shelter, add_dog, add_walk, between, clear, correct_walk, march, profile_of,
+  second_week, set_handling, wait_until,
 }
 import ./history { History }
 import ./main { play }
@@ -170,6 +171,57 @@ test "the headline, the clocks and the annotations are right" with scenarios, te
     expect tab.texts(css("h1"))
       == ["Pip and Mo waited longest: 39 hours without leaving the kennel"]
     expect tab.texts(css(".figure")) == ["39h 00m", "39h 00m", "28h 00m", "19h 00m"]
+  })
+}
+
+test "the headline names dogs who tie, and keeps one who is resting" with scenarios, test_tabs {
+  play(() => {
+    Shelter { admin, rex, .. } = Shelter()
+    wait_until(1, "12:00")
+    tab = admin.open_tab("/")
+    headline = "Rex, Fern, and Pip have waited longest: 3 hours without leaving the kennel"
+    expect tab.texts(css(".lede > *")) == [headline, "Rex hasn't been out since arriving."]
+    expect tab.texts(css(".who small")) == ["A1", "A1", "A1"]
+
+    set_handling(admin, rex, :red, is_resting: true)
+    wait(5s)
+    expect tab.texts(css(".lede > *"))
+      == [headline, "Rex hasn't been out since arriving, and is on kennel rest."]
+    expect tab.texts(css(".who :is(a, small)")) == ["Rex", "resting", "Fern", "A1", "Pip", "A1"]
+  })
+}
+
+test "a headline counts the dogs when there are more than three" with scenarios, test_tabs {
+  play(() => {
+    admin = Shelter().admin
+    _ = (add_dog(admin, "Zed", :red), add_dog(admin, "Mo", :amber))
+    wait_until(1, "12:00")
+    expect admin.open_tab("/").texts(css("h1"))
+      == ["Rex and 4 others have waited longest: 3 hours without leaving the kennel"]
+    expect admin.open_tab("/rota").texts(css("h1"))
+      == ["Today's Evening shift has nobody cleared for 4 dogs"]
+  })
+}
+
+test "Week after leads back to the live page, which moves on at midnight"
+    with scenarios, test_tabs {
+  play(() => {
+    _ = Shelter()
+    wait_until(16, "23:50")
+    tab = signed_in("admin").open_tab("/")
+    for _ in 0..2 { tab.click("Week before") }
+    expect tab.texts(css(".kicker, h1")) == [
+      "Feb 24 to Mar 2, 2027",
+      "Rex, Fern, and Pip waited longest: 39 hours without leaving the kennel",
+    ]
+    expect not tab.is_visible("Out right now")
+
+    for _ in 0..2 { tab.click("Week after") }
+    expect tab.texts(css(".kicker, .out > :is(h2, p)"))
+      == ["Live · Tue, Mar 16, 11:50 PM", "Out right now", "Every dog is in its kennel."]
+    wait_until(17, "00:05")
+    expect tab.texts(css(".axis > div"))
+      == ["Thu 11", "Fri 12", "Sat 13", "Sun 14", "Mon 15", "Tue 16", "Wed 17"]
   })
 }
 
