@@ -1,15 +1,58 @@
-// What `State.rules` asks of each person's places on the rota.
+// The rules for who is on the rota, and for closed dates.
 import time { Date }
+import server/saved_state { Tx }
+import server/store { SavedKey, Table }
 import ./places { Begun }
-import ./state { State }
+import ./state { State, is_by_staff }
+
+// ## Sign-ups
+
+pub fn check_sign_ups(before: State, after: State, edit tx: Tx) {
+  is_staff = is_by_staff(tx)
+
+  only_own_places =
+    after.sign_ups.all_changes(before.sign_ups, (id, _, _) => is_staff or id == tx.user_id)
+
+  kept_places = tx.keeps_rule("only staff change someone else's sign-ups", only_own_places)
+  proved require kept_places
+
+  if not is_unchanged(before.sign_ups, after.sign_ups) {
+    begun = begun_by(before, after, tx.now)
+    all_settled = after.sign_ups.all_changes(before.sign_ups, (id, _, _) => {
+      after.places_of(id).settled(begun) == before.places_of(id).settled(begun)
+    })
+
+    // The guard compares the saved lists, and the proof is about the dates that they stand for.
+    tx.guard_rule("a shift that has begun keeps its sign-ups", all_settled)
+    if not tx.skips_proof {
+      proved require every id: Text {
+        after.places_of(id).has_same_past(before.places_of(id), begun)
+      }
+    }
+  }
+
+  only_cleared_sign_up = after.sign_ups.all_changes(before.sign_ups, (id, _, _) => {
+    keeps_places_cleared(before, after, id, tx.now)
+  })
+
+  kept_rota = tx.keeps_rule("only someone cleared is signed up", only_cleared_sign_up)
+  proved require kept_rota
+
+  places_go_too = after.clearances.all_changes(before.clearances, (id, _, _) => {
+    keeps_places_cleared(before, after, id, tx.now)
+  })
+
+  kept_cancelled = tx.keeps_rule("losing all clearance cancels sign-ups", places_go_too)
+  proved require kept_cancelled
+}
 
 // The sample chooses a zone as it adds a rota, and that rota goes by the new zone.
-pub fn begun_by(before: State, after: State, now: Moment) -> Begun {
+fn begun_by(before: State, after: State, now: Moment) -> Begun {
   if after.time_zone == before.time_zone { before.begun(now) } else { after.begun(now) }
 }
 
 // Whether a change hasn't left someone with no clearance on a shift that's still to begin.
-pub fn keeps_places_cleared(before: State, after: State, id: Str, now: Moment) -> Bool {
+fn keeps_places_cleared(before: State, after: State, id: Str, now: Moment) -> Bool {
   begun = begun_by(before, after, now)
   not is_coming_uncleared(after, id, begun) or is_coming_uncleared(before, id, begun)
 }
@@ -18,8 +61,44 @@ fn is_coming_uncleared(db: State, id: Str, begun: Begun) -> Bool {
   db.clearance_of(id).latest() is none and db.places_of(id).has_any_ahead(begun)
 }
 
+// No change passes this test, so all of them do only if there are none.
+inline fn is_unchanged<K: SavedKey, V: Copy + Owned + Equal>(
+  before: Table<K, V>,
+  after: Table<K, V>,
+) -> Bool {
+  after.all_changes(before, (_, _, _) => false)
+}
+
+// ## Closed dates
+
+pub fn check_closures(before: State, after: State, edit tx: Tx) {
+  is_staff = is_by_staff(tx)
+
+  only_staff_close = after.closures.all_changes(before.closures, (_, _, _) => is_staff)
+  kept_closures = tx.keeps_rule("only staff close or reopen a date", only_staff_close)
+  proved require kept_closures
+
+  // If other shifts may now be closed, everyone is checked, and not just those whose places
+  // changed.
+  has_same_shifts = is_unchanged(before.timetable, after.timetable)
+    and is_unchanged(before.closures, after.closures)
+  all_kept_off = if has_same_shifts {
+    after.sign_ups.all_changes(before.sign_ups, (id, _, _) => {
+      is_off_closed_shifts(after, id, tx.now)
+    })
+  } else {
+    after.sign_ups.all().keys().all(id => is_off_closed_shifts(after, id, tx.now))
+  }
+
+  tx.guard_rule("nobody has a place on a closed shift", all_kept_off)
+  if not tx.skips_proof {
+    proved require keeps_closed_shifts_empty(before, after)
+    proved require keeps_rota_in_step(before, after, tx.now)
+  }
+}
+
 // This leaves out earlier dates, whose sign-ups can't change.
-pub fn is_off_closed_shifts(db: State, id: Str, now: Moment) -> Bool {
+fn is_off_closed_shifts(db: State, id: Str, now: Moment) -> Bool {
   places = db.places_of(id)
   db.closures.all().from(db.calendar(now).today()).keys().all(date => {
     db.shifts_on(date).all(shift => {

@@ -3,7 +3,7 @@
 import ../share/levels { Level }
 import ./closure { Unchanged }
 import ./dog { Handling }
-import ./outing { Correction, Finding, Return }
+import ./outing { Correction, Entry, Finding, Return }
 import ./history { History }
 import ./places { Run }
 import ./shift { DayPlan }
@@ -68,18 +68,12 @@ fn broken_in(before: State, user_id: Str, make_edit: fn(edit State), now: Moment
   tx.broken_rule.map(rule => "{rule.text()}")
 }
 
+// ## People
+
 test "only staff can set someone else's name" {
   expect broken_by(each("ann", "sam"), db => db.names.put("ann", "Ann")) is none
   expect broken_by("bo", db => db.names.put("ann", "Ann"))
     == "only staff can set someone else's name"
-}
-
-test "only staff change a dog's details" {
-  green = Handling { level: :green }
-  expect broken_by("sam", db => change_rex(edit db, rex => rex.handling.set(green, noon, "sam")))
-    is none
-  expect broken_by("ann", db => db.dogs.put(each("rex", "new"), dog_at(:green)))
-    == "only staff change a dog's details"
 }
 
 test "only staff change a clearance" {
@@ -104,6 +98,23 @@ test "someone is only forgotten if they have no outings" {
   expect broken_by("sam", db => db.clearances.remove("ann"))
     == "a clearance's past is never rewritten"
   expect broken_by("sam", db => db.names.remove("ann")) == "a walker in the log keeps their name"
+}
+
+test "only staff write or delete a note" {
+  note = Private("staff", Note { text: "Splendid.", by: "ann", at: noon })
+  expect broken_by("sam", db => db.notes.put(("ann", "1"), note)) is none
+  expect broken_by("ann", db => db.notes.put(("ann", "1"), note))
+    == "only staff write or delete a note"
+}
+
+// ## Dogs
+
+test "only staff change a dog's details" {
+  green = Handling { level: :green }
+  expect broken_by("sam", db => change_rex(edit db, rex => rex.handling.set(green, noon, "sam")))
+    is none
+  expect broken_by("ann", db => db.dogs.put(each("rex", "new"), dog_at(:green)))
+    == "only staff change a dog's details"
 }
 
 test "a dog's past is never rewritten" {
@@ -136,21 +147,7 @@ test "only the sample has a made-up past, and only in a shelter with no dogs" {
   expect (broken_in(before, "sam", db => db.dogs.put(id, dog_at(:red))) is none) == is_allowed
 }
 
-test "only staff write or delete a note" {
-  note = Private("staff", Note { text: "Splendid.", by: "ann", at: noon })
-  expect broken_by("sam", db => db.notes.put(("ann", "1"), note)) is none
-  expect broken_by("ann", db => db.notes.put(("ann", "1"), note))
-    == "only staff write or delete a note"
-}
-
-test "only staff change the time zone" {
-  expect broken_by("sam", db => {
-    db.clock_reached = db.clock(noon)
-    db.time_zone = "Asia/Tokyo"
-  }) is none
-
-  expect broken_by("ann", db => db.time_zone = "Asia/Tokyo") == "only staff change the time zone"
-}
+// ## The log
 
 test "only its walker or staff log an outing" {
   rule = "only its walker or staff log an outing"
@@ -390,8 +387,26 @@ test "a dog is out with one person at a time" {
     == "a dog is out with one person at a time"
 }
 
-// ## Shifts
+// ## The time zone and the timetable
 // It's noon on Thursday, January 1, 1970.
+
+test "only staff change the time zone" {
+  expect broken_by("sam", db => {
+    db.clock_reached = db.clock(noon)
+    db.time_zone = "Asia/Tokyo"
+  }) is none
+
+  expect broken_by("ann", db => db.time_zone = "Asia/Tokyo") == "only staff change the time zone"
+}
+
+test "a new time zone reopens no shift" {
+  rule = "a new time zone reopens no shift"
+  expect broken_in(State {}, "sam", db => db.time_zone = "America/Lima") is none
+  expect broken_by("sam", db => db.time_zone = "America/Lima") == rule
+  var moved = shelter()
+  moved.clock_reached = moved.clock(noon)
+  expect broken_in(moved, "sam", db => db.clock_reached = none) == rule
+}
 
 fn close_thursdays(edit db: State, since: Duration, by: Str = "sam") {
   var history = db.plans_of(4)
@@ -425,6 +440,8 @@ test "only a brand-new shelter's first zone brings tomorrow forward" {
     close_thursdays(edit db, 0h)
   }, now: now) == broken
 }
+
+// ## Sign-ups and closed dates
 
 fn sign_up(edit db: State, id: Str, shift_id: Str, from: Int) {
   db.sign_ups.put(id, db.places_of(id).adding(Run { shift_id, from, until: none }))
@@ -475,15 +492,6 @@ test "only someone cleared has a place on a shift that hasn't begun" {
 test "someone on the rota keeps their name" {
   expect broken_in(with_regular(), "sam", db => db.names.remove("bo"))
     == "someone on the rota keeps their name"
-}
-
-test "a new time zone reopens no shift" {
-  rule = "a new time zone reopens no shift"
-  expect broken_in(State {}, "sam", db => db.time_zone = "America/Lima") is none
-  expect broken_by("sam", db => db.time_zone = "America/Lima") == rule
-  var moved = shelter()
-  moved.clock_reached = moved.clock(noon)
-  expect broken_in(moved, "sam", db => db.clock_reached = none) == rule
 }
 
 fn close(edit db: State, day: time.DayNumber, unchanged: List<Unchanged> = []) {
