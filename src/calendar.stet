@@ -18,6 +18,7 @@ pub fn Calendar.new(zone_name: Text?, now: Moment) -> Calendar {
 
 pub fn Calendar.local(self, moment: Moment) -> LocalTime { @zone.to_local(moment) }
 
+// The date in the shelter's present zone, which is what "today" means everywhere.
 pub fn Calendar.today(self) -> time.Date { @local(@now).date }
 
 // What the shelter's clock shows. Shifts go by this, whatever the zone.

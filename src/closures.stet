@@ -6,6 +6,7 @@ import ./access
 import ./account { name_of }
 import ./closure { ClosingReason, Closure, Unchanged }
 import ./places { Begun }
+import ./rota_dates
 import ./sign_ups
 import ./state { State }
 
@@ -16,7 +17,7 @@ pub data Closing { date: Date, losing: List<Text>, staying_open: List<Text> }
 pub data Closed { date: Date, reason: Text }
 
 export query preview(staff: Staff, db: State, now: Now, date: Date) -> Closing {
-  check_on_rota(db, now, date)
+  rota_dates.check_has(db.calendar(now), date)
   closing(db, staff, db.begun(now), date)
 }
 
@@ -40,7 +41,7 @@ export mutation close(
   }
 
   (date, begun) = (seen.value.date, db.begun(tx.now))
-  check_on_rota(db, tx.now, date)
+  rota_dates.check_has(db.calendar(tx.now), date)
   if db.closure_on(date).reason is not none { fail calls.invalid("That date is already closed.") }
   seen.check_unchanged(closing(db, staff, begun, date))
   db.closures.put(date, Closure { reason, unchanged: unchanged_on(db, begun, date) })
@@ -52,7 +53,7 @@ export mutation reopen(_: Staff, edit db: State, edit tx: Tx, seen: Seen<Closed>
   claim identical(db, State { ..old db, closures: db.closures })
 
   date = seen.value.date
-  check_on_rota(db, tx.now, date)
+  rota_dates.check_has(db.calendar(tx.now), date)
   reason = db.closure_on(date).reason else fail calls.invalid("That date isn't closed.")
   seen.check_unchanged(Closed { date, reason })
   db.closures.put(date, Closure { unchanged: unchanged_on(db, db.begun(tx.now), date) })
@@ -130,9 +131,4 @@ fn unchanged_on(db: State, begun: Begun, date: Date) -> List<Unchanged> {
     if reason is none and not db.has_anyone_on(shift.id, date) { return none }
     Unchanged { shift_id: shift.id, reason }
   })
-}
-
-fn check_on_rota(db: State, now: Moment, date: Date) {
-  days_away = Int(date.day_number()) - db.calendar(now).today().day_number()
-  if not (0 <= days_away < sign_ups.days_ahead) { fail sign_ups.not_on_rota() }
 }

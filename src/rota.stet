@@ -6,11 +6,10 @@ import ../share/levels { covers, Level }
 import ../share/shifts { Hours }
 import ./access { Viewer }
 import ./account { name_of }
-import ./calendar { days_after }
 import ./dog { Dog, Handling }
 import ./places { Begun, Places }
+import ./rota_dates
 import ./shift { Shift }
-import ./sign_ups { days_ahead }
 import ./state { State }
 
 // `is_weekly` says that they're signed up with no end, whether or not they're coming on this date.
@@ -44,15 +43,14 @@ pub data Session {
 pub data RotaDay { key date: Date, closed_for: Text?, sessions: List<Session> }
 
 export query days(user: User, db: State, now: Now) -> List<RotaDay> {
-  viewer = access.viewer(db, user)
-  today = db.calendar(now).today()
+  (viewer, calendar) = (access.viewer(db, user), db.calendar(now))
   outlook = Outlook {
     begun: db.begun(now),
-    team: access.places_from(db, viewer, today),
+    team: access.places_from(db, viewer, calendar.today()),
     dogs: difficult_dogs(db, viewer),
   }
 
-  today.through(days_after(today, days_ahead - 1)).map(date => RotaDay {
+  rota_dates.all(calendar).map(date => RotaDay {
     date,
     closed_for: db.closure_on(date).reason,
     sessions: db.shifts_on(date).map(shift => session(db, viewer, outlook, shift, date)),

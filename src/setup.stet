@@ -14,7 +14,6 @@ import ./places { Begun }
 import ./rota_rules { keeps_closed_shifts_empty, keeps_rota_in_step }
 import ./sample_cast { SampleDog, SampleWalker }
 import ./sample_weeks { Regulars }
-import ./shift { day_after }
 import ./sign_ups
 import ./state { State }
 import ./timetable
@@ -50,10 +49,10 @@ fn move_clock(edit db: State, tx: Tx, zone_name: Str) {
 
   if db.is_brand_new() {
     db.time_zone = zone_name
-    timetable.bring_forward(edit db, day_after(db.clock(tx.now).date), tx.user_id)
+    timetable.bring_forward(edit db, db.first_unbegun_date(tx.now), tx.user_id)
     closures.release_unbegun(edit db, db.begun(tx.now))
   } else {
-    db.clock_reached = db.clock(tx.now)
+    db.clock_reached = db.furthest_clock(tx.now)
     db.time_zone = zone_name
   }
 }

@@ -26,8 +26,7 @@ pub fn usual_plan(weekday: Int) -> DayPlan {
 }
 
 // A weekday's history goes by dates, so that a new time zone can't move a change to another day.
-// Each is kept as its midnight in UTC.
-pub fn plan_on(history: History<DayPlan>, date: Date) -> DayPlan { history.at(date.start_of_day()) }
+// A History holds moments, so each date is saved as its midnight in UTC.
+pub fn history_key(date: Date) -> Moment { date.start_of_day() }
 
-// When a change that's made on `today` counts from.
-pub fn day_after(today: Date) -> Moment { today.start_of_day() + 24h }
+pub fn plan_on(history: History<DayPlan>, date: Date) -> DayPlan { history.at(history_key(date)) }

@@ -1,13 +1,11 @@
 // Signing up for a shift, and dropping out. With no `person_id`, the caller means themselves.
-import calls { CallError }
+import calls
 import time { Date }
 import server/backend { Tx, User }
 import ./access
 import ./places { Begun, Run }
+import ./rota_dates
 import ./state { State }
-
-// Today is the first.
-pub const days_ahead = 14
 
 // A date alone, or with every later week's.
 pub type Reach = once | onward
@@ -50,15 +48,15 @@ pub fn cancel_ahead(edit db: State, now: Moment, person_id: Str) {
   if db.sign_ups.get(person_id) is some(saved) { db.sign_ups.put(person_id, saved.settled(begun)) }
 }
 
-// Takes these people off a shift that's being removed, from the day after `today`.
-pub fn cancel_shift(edit db: State, people: [Text], shift_id: Str, today: Date) {
+// Takes these people off a shift that's being removed, from `since` on.
+pub fn cancel_shift(edit db: State, people: [Text], shift_id: Str, since: Date) {
   claim identical(db, State { ..old db, sign_ups: db.sign_ups })
-  claim only_cancels_after(old db, db, today) and adds_no_place(old db, db)
+  claim only_cancels_from(old db, db, since) and adds_no_place(old db, db)
 
   spec start = db
-  cancelled = Run { shift_id, from: Int(today.day_number()) + 1, until: none }
+  cancelled = Run { shift_id, from: since.day_number(), until: none }
   for person in people {
-    invariant only_cancels_after(start, db, today) and adds_no_place(start, db)
+    invariant only_cancels_from(start, db, since) and adds_no_place(start, db)
 
     db.sign_ups.put(person, db.places_of(person).dropping(cancelled))
   }
@@ -70,9 +68,9 @@ spec fn adds_no_place(before: State, after: State) -> Bool {
   }
 }
 
-spec fn only_cancels_after(before: State, after: State, today: Date) -> Bool {
+spec fn only_cancels_from(before: State, after: State, since: Date) -> Bool {
   every id: Text, begun: Begun {
-    if begun.day == today.day_number() {
+    if begun.day < since.day_number() {
       after.places_of(id).has_same_past(before.places_of(id), begun)
         and (before.places_of(id).has_any_ahead(begun)
           or not after.places_of(id).has_any_ahead(begun))
@@ -172,14 +170,12 @@ fn run_of(shift_id: Str, date: Date, reach: Reach) -> Run {
   Run { shift_id, from, until: if reach is :once { from + 7 } else { none } }
 }
 
-pub fn not_on_rota() -> CallError {
-  calls.invalid("The rota only has today and the next {days_ahead - 1} days.")
-}
-
 fn check_ahead(db: State, now: Moment, shift_id: Str, date: Date) {
-  day = Int(date.day_number())
-  if day >= Int(db.calendar(now).today().day_number()) + days_ahead { fail not_on_rota() }
-  if db.begun(now).has(shift_id, day) { fail calls.invalid("That shift has already begun.") }
+  rota_dates.check_reaches(db.calendar(now), date)
+  if db.begun(now).has(shift_id, date.day_number()) {
+    fail calls.invalid("That shift has already begun.")
+  }
+
   if not db.shifts_on(date).any(shift => shift.id == shift_id) {
     fail calls.not_found("There's no such shift on that date.")
   }

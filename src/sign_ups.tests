@@ -76,6 +76,12 @@ test "signing up and dropping out close when the shift begins" with scenarios {
     }
 
     expect whole_rota(admin) == ["2 Afternoon: ann"]
+
+    // It's the same once the date has left the rota.
+    shift_id = listed(admin, 2, "Afternoon").id
+    wait_until(3, "00:00")
+    expect bo.send(Server.sign_ups.add(shift_id, march_date(2), :once, none)) fails e
+      and e.message == closed
   })
 }
 

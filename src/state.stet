@@ -6,7 +6,7 @@ import server/private_rows { Private }
 import server/saved_state
 import server/store
 import ../share/levels { Level }
-import ./calendar { Calendar, ClockFace }
+import ./calendar { Calendar, ClockFace, days_after }
 import ./clashes
 import ./closure { ClosingReason, Closure }
 import ./dog { Dog }
@@ -76,10 +76,17 @@ pub fn State.has_outings(self, person_id: Str) -> Bool {
 
 pub fn State.calendar(self, now: Moment) -> Calendar { Calendar(@time_zone, now) }
 
-// How far the shelter's clock has got, in any zone. Every shift that starts by then has begun.
-pub fn State.clock(self, now: Moment) -> ClockFace {
+// How far the shelter's clock has got, in any zone. Every shift that starts by then has begun. This
+// isn't the time now, since the clock may have gone back. For today, ask `calendar`.
+pub fn State.furthest_clock(self, now: Moment) -> ClockFace {
   in_this_zone = @calendar(now).furthest()
   if @clock_reached is some(reached) { max(reached, in_this_zone) } else { in_this_zone }
+}
+
+// A change to the timetable counts from this date. It's tomorrow, unless the clock has gone back
+// past midnight, when it's later.
+pub fn State.first_unbegun_date(self, now: Moment) -> Date {
+  days_after(@furthest_clock(now).date, 1)
 }
 
 // Until a shelter has a zone, a dog or a sign-up, UTC is only a stand-in for its clock.
@@ -107,14 +114,14 @@ pub fn State.goes_on(self, shift_id: Str, date: Date) -> Bool {
 }
 
 pub fn State.begun(self, now: Moment) -> Begun {
-  claim result.day == @clock(now).date.day_number()
+  claim result.day == @furthest_clock(now).date.day_number()
   claim every id: Text {
-    face = @clock(now)
+    face = @furthest_clock(now)
     result.shift_ids.has(id)
       == any it in @shifts_on(face.date) { it.id == id and it.hours.from <= face.minute }
   }
 
-  ClockFace { date, minute } = @clock(now)
+  ClockFace { date, minute } = @furthest_clock(now)
   started = @shifts_on(date).filter(shift => shift.hours.from <= minute)
   Begun { day: date.day_number(), shift_ids: started.map(shift => copy shift.id) }
 }

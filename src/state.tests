@@ -392,7 +392,7 @@ test "a dog is out with one person at a time" {
 
 test "only staff change the time zone" {
   expect broken_by("sam", db => {
-    db.clock_reached = db.clock(noon)
+    db.clock_reached = db.furthest_clock(noon)
     db.time_zone = "Asia/Tokyo"
   }) is none
 
@@ -404,7 +404,7 @@ test "a new time zone reopens no shift" {
   expect broken_in(State {}, "sam", db => db.time_zone = "America/Lima") is none
   expect broken_by("sam", db => db.time_zone = "America/Lima") == rule
   var moved = shelter()
-  moved.clock_reached = moved.clock(noon)
+  moved.clock_reached = moved.furthest_clock(noon)
   expect broken_in(moved, "sam", db => db.clock_reached = none) == rule
 }
 
@@ -435,7 +435,7 @@ test "only a brand-new shelter's first zone brings tomorrow forward" {
   (before, broken) =
     each<(State, Str?)>((State {}, none), (shelter(), "the timetable only changes from tomorrow"))
   expect broken_in(before, "sam", db => {
-    if not db.is_brand_new() { db.clock_reached = db.clock(now) }
+    if not db.is_brand_new() { db.clock_reached = db.furthest_clock(now) }
     db.time_zone = "Pacific/Pago_Pago"
     close_thursdays(edit db, 0h)
   }, now: now) == broken

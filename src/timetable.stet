@@ -9,7 +9,7 @@ import ./calendar { days_after }
 import ./history { Change }
 import ./places { Places }
 import ./rota_rules
-import ./shift { DayPlan, Shift, Weekday, day_after }
+import ./shift { DayPlan, Shift, Weekday, history_key }
 import ./sign_ups
 import ./state { State }
 
@@ -31,7 +31,7 @@ pub data Listed {
 pub data Timetable { since: Date, shifts: List<Listed> }
 
 export query current(staff: Staff, db: State, now: Now) -> Timetable {
-  since = days_after(db.clock(now).date, 1)
+  since = db.first_unbegun_date(now)
   team = access.places_from(db, access.viewer(db, User.of_staff(staff)), since)
   var shifts = List<Listed>()
   for weekday in 1..=7 {
@@ -70,10 +70,10 @@ export mutation update(
 
 export mutation remove(staff: Staff, edit db: State, edit tx: Tx, seen: Seen<Listed>) {
   Listed { id, weekday, .. } = seen.value
-  today = db.clock(tx.now).date
-  people = confirmed_losses(db, staff, seen, days_after(today, 1))
+  since = db.first_unbegun_date(tx.now)
+  people = confirmed_losses(db, staff, seen, since)
   save(edit db, tx, weekday, all_but(db, weekday, id))
-  sign_ups.cancel_shift(edit db, people, id, today)
+  sign_ups.cancel_shift(edit db, people, id, since)
 }
 
 // If someone has signed up since the staff were told whose places would go, they're asked again.
@@ -103,23 +103,24 @@ fn all_but(db: State, weekday: Weekday, id: Str) -> List<Shift> {
 }
 
 // Once the clock has gone back, a change that was waiting for a later date counts from tomorrow.
-pub fn bring_forward(edit db: State, tomorrow: Moment, by: Str) {
+pub fn bring_forward(edit db: State, tomorrow: Date, by: Str) {
   claim identical(db, State { ..old db, timetable: db.timetable })
   claim every weekday: Int {
-    db.plans_of(weekday).follows(old db.plans_of(weekday), by, tomorrow)
+    db.plans_of(weekday).follows(old db.plans_of(weekday), by, history_key(tomorrow))
   }
 
   claim every weekday in 1..=7 {
     plans = db.plans_of(weekday)
     identical(plans.latest(), old db.plans_of(weekday).latest()) and every moment: Moment {
-      if tomorrow <= moment { identical(plans.at(moment), plans.latest()) }
+      if history_key(tomorrow) <= moment { identical(plans.at(moment), plans.latest()) }
     }
   }
 
+  since = history_key(tomorrow)
   for weekday in 1..=7 {
     var history = db.plans_of(weekday)
-    if history.changes.all(change => change.since <= tomorrow) { continue }
-    history.changes.push(Change { since: tomorrow, by, value: history.latest() })
+    if history.changes.all(change => change.since <= since) { continue }
+    history.changes.push(Change { since, by, value: history.latest() })
     db.timetable.put(weekday, history)
   }
 }
@@ -127,18 +128,20 @@ pub fn bring_forward(edit db: State, tomorrow: Moment, by: Str) {
 // Every edit of the timetable ends here.
 fn save(edit db: State, tx: Tx, weekday: Weekday, take shifts: List<Shift>) {
   claim if succeeds {
-    db.plans_of(weekday)
-      .follows(old db.plans_of(weekday), tx.user_id, day_after(old db.clock(tx.now).date))
+    next_midnight = history_key(old db.furthest_clock(tx.now).date) + 24h
+    db.plans_of(weekday).follows(old db.plans_of(weekday), tx.user_id, next_midnight)
   }
 
   claim if succeeds { rota_rules.keeps_rota_in_step(old db, db, tx.now) }
 
   spec start = db
-  today = db.clock(tx.now).date
+  since = db.first_unbegun_date(tx.now)
   var history = db.plans_of(weekday)
-  history.set(arrange(shifts), day_after(today), tx.user_id)
+  history.set(arrange(shifts), history_key(since), tx.user_id)
   db.timetable.put(weekday, history)
-  prove db.shifts_on(today) == start.shifts_on(today)
+  prove every date: Date {
+    if date.day_number() < since.day_number() { db.shifts_on(date) == start.shifts_on(date) }
+  }
 }
 
 fn arrange(take shifts: List<Shift>) -> DayPlan {

@@ -1,6 +1,6 @@
 // The rules for when shifts run: the shelter's time zone, and its timetable.
 import server/saved_state { Tx }
-import ./shift { day_after }
+import ./shift { history_key }
 import ./state { State, is_by_staff }
 
 pub fn check_time_zone(before: State, after: State, edit tx: Tx) {
@@ -12,7 +12,7 @@ pub fn check_time_zone(before: State, after: State, edit tx: Tx) {
 
   same_clock = after.clock_reached == before.clock_reached
     and (after.time_zone == before.time_zone or before.is_brand_new())
-  goes_forward = same_clock or (is_staff and after.clock_reached == before.clock(tx.now))
+  goes_forward = same_clock or (is_staff and after.clock_reached == before.furthest_clock(tx.now))
   kept_clock = tx.keeps_rule("a new time zone reopens no shift", goes_forward)
   proved require kept_clock
 }
@@ -26,8 +26,8 @@ pub fn check_timetable(before: State, after: State, edit tx: Tx) {
 
   plans_follow = after.timetable.all_changes(before.timetable, (weekday, _, _) => {
     // Only a brand-new shelter's first zone can make this earlier than it was before the change.
-    tomorrow = day_after(after.clock(tx.now).date)
-    after.plans_of(weekday).follows(before.plans_of(weekday), tx.user_id, tomorrow)
+    since = history_key(after.first_unbegun_date(tx.now))
+    after.plans_of(weekday).follows(before.plans_of(weekday), tx.user_id, since)
   })
 
   kept_past_plans = tx.keeps_rule("the timetable only changes from tomorrow", plans_follow)
