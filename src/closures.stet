@@ -4,10 +4,10 @@ import time { Date }
 import server/backend { Now, Staff, Tx, User }
 import ./access
 import ./account { name_of }
+import ./cancellations
 import ./closure { ClosingReason, Closure, Unchanged }
 import ./places { Begun }
 import ./rota_dates
-import ./sign_ups
 import ./state { State }
 
 // What closing a date would do. `losing` names everyone who would lose a place, and `staying_open`
@@ -45,7 +45,7 @@ export mutation close(
   if db.closure_on(date).reason is not none { fail calls.invalid("That date is already closed.") }
   seen.check_unchanged(closing(db, staff, begun, date))
   db.closures.put(date, Closure { reason, unchanged: unchanged_on(db, begun, date) })
-  sign_ups.cancel_closed(edit db, begun, date)
+  cancellations.cancel_closed(edit db, begun, date)
 }
 
 // Nothing remembers the places that closing cancelled, so none comes back.

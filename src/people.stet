@@ -11,9 +11,9 @@ import server/password_reset
 import ./account
 import ./account { UserName }
 import ./account_mail
+import ./cancellations
 import ./roles
 import ./roles { Role }
-import ./sign_ups
 import ./state { database, State }
 
 // If the role went to whoever joined first, a stranger could take over a new server. If no admin
@@ -103,7 +103,7 @@ export mutation set_disabled(
 ) {
   if is_disabled {
     members.disable(edit tx, id, members.as_staff(staff), database)
-    sign_ups.cancel_ahead(edit db, tx.now, id)
+    cancellations.cancel_ahead(edit db, tx.now, id)
   } else {
     members.enable(edit tx, id, members.as_staff(staff), database)
   }

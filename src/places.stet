@@ -4,6 +4,18 @@ import time
 // They're on this shift each week from `from`, and before `until`. With no `until`, it never ends.
 pub data Run { shift_id: Text, from: Int, until: Int? } where @until is not some(end) or @from < end
 
+// A shift comes round once a week, so these seven days hold just this one date of it. Dropping a
+// shorter run from a weekly one would leave a piece that starts before its next date, which
+// `settled` would then take for a place on a shift that had begun.
+pub fn Run.once(shift_id: Str, date: time.Date) -> Run {
+  from = Int(date.day_number())
+  Run { shift_id, from, until: from + 7 }
+}
+
+pub fn Run.onward(shift_id: Str, date: time.Date) -> Run {
+  Run { shift_id, from: date.day_number(), until: none }
+}
+
 pub fn Run.has(self, shift_id: Str, day: Int) -> Bool {
   @shift_id == shift_id and @from <= day and (@until is not some(end) or day < end)
 }

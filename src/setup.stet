@@ -3,6 +3,7 @@ import calls
 import tzdata
 import server/backend { Staff, Tx }
 import ../share/levels { Level }
+import ./cancellations
 import ./clashes
 import ./closures
 import ./dog { Dog, Handling }
@@ -14,7 +15,6 @@ import ./places { Begun }
 import ./rota_rules { keeps_closed_shifts_empty, keeps_rota_in_step }
 import ./sample_cast { SampleDog, SampleWalker }
 import ./sample_weeks { Regulars }
-import ./sign_ups
 import ./state { State }
 import ./timetable
 
@@ -92,7 +92,7 @@ fn add_sample_rota(edit db: State, week: [Regulars], begun: Begun) {
   claim only_books_ahead(old db, db, begun)
   claim keeps_closed_shifts_empty(old db, db)
 
-  closed = sign_ups.closed_ahead(db, begun)
+  closed = cancellations.closed_ahead(db, begun)
   spec start = db
   for walker in SampleWalker.all {
     invariant only_books_ahead(start, db, begun)

@@ -6,11 +6,11 @@ import ../share/shifts { Hours, ShiftName, minute_of, most_shifts, on_the_clock 
 import ./access
 import ./account { name_of }
 import ./calendar { days_after }
+import ./cancellations
 import ./history { Change }
 import ./places { Places }
 import ./rota_rules
 import ./shift { DayPlan, Shift, Weekday, history_key }
-import ./sign_ups
 import ./state { State }
 
 pub type ClockTime = TimeOfDay where it.second == 0 and it.ms == 0, "Enter hours and minutes."
@@ -73,7 +73,7 @@ export mutation remove(staff: Staff, edit db: State, edit tx: Tx, seen: Seen<Lis
   since = db.first_unbegun_date(tx.now)
   people = confirmed_losses(db, staff, seen, since)
   save(edit db, tx, weekday, all_but(db, weekday, id))
-  sign_ups.cancel_shift(edit db, people, id, since)
+  cancellations.cancel_shift(edit db, people, id, since)
 }
 
 // If someone has signed up since the staff were told whose places would go, they're asked again.

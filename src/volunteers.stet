@@ -6,7 +6,7 @@ import ../share/levels { Level }
 import ./access
 import ./account { name_of }
 import ./calendar { to_minute }
-import ./sign_ups
+import ./cancellations
 import ./state { State }
 
 pub data Volunteer { key id: Text, name: Text, clearance: Level? }
@@ -46,7 +46,7 @@ export mutation set_clearance(
   name = access.person(db, staff, id)
   var history = db.clearance_of(id)
   seen.check_unchanged(Volunteer { id, name, clearance: history.latest() })
-  if clearance is none { sign_ups.cancel_ahead(edit db, tx.now, id) }
+  if clearance is none { cancellations.cancel_ahead(edit db, tx.now, id) }
   history.set(clearance, to_minute(tx.now), tx.user_id)
   db.clearances.put(id, history)
 }
