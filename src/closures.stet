@@ -59,44 +59,6 @@ export mutation reopen(_: Staff, edit db: State, edit tx: Tx, seen: Seen<Closed>
   db.closures.put(date, Closure { unchanged: unchanged_on(db, db.begun(tx.now), date) })
 }
 
-// Once the clock has gone back, a shift that was left as it was may not have begun after all. It
-// then follows its date again.
-pub fn release_unbegun(edit db: State, begun: Begun) {
-  claim identical(db, State { ..old db, closures: db.closures })
-  claim every date: Date {
-    identical(db.closure_on(date), only_begun(old db.closure_on(date), begun, date))
-  }
-
-  dates = db.closures.all().keys()
-  spec start = db
-  for done, date in dates {
-    invariant every it: Date {
-      was = start.closure_on(it)
-      identical(
-        db.closure_on(it),
-        if dates[..done].has(it) { only_begun(was, begun, it) } else { was },
-      )
-    }
-
-    db.closures.put(date, only_begun(db.closure_on(date), begun, date))
-  }
-}
-
-fn only_begun(closure: Closure, begun: Begun, date: Date) -> Closure {
-  claim result.reason == closure.reason
-  claim every shift_id: Text {
-    result.reason_for(shift_id)
-      == if begun.has(shift_id, date.day_number()) {
-        closure.reason_for(shift_id)
-      } else {
-        closure.reason
-      }
-  }
-
-  unchanged = closure.unchanged.filter(it => begun.has(it.shift_id, date.day_number()))
-  Closure { ..closure, unchanged }
-}
-
 fn closing(db: State, staff: Staff, begun: Begun, date: Date) -> Closing {
   (day, shifts) = (date.day_number(), db.shifts_on(date))
   team = access.places_from(db, access.viewer(db, User.of_staff(staff)), date)

@@ -102,29 +102,6 @@ fn all_but(db: State, weekday: Weekday, id: Str) -> List<Shift> {
   db.plans_of(weekday).latest().shifts.filter(it => it.id != id)
 }
 
-// Once the clock has gone back, a change that was waiting for a later date counts from tomorrow.
-pub fn bring_forward(edit db: State, tomorrow: Date, by: Str) {
-  claim identical(db, State { ..old db, timetable: db.timetable })
-  claim every weekday: Int {
-    db.plans_of(weekday).follows(old db.plans_of(weekday), by, history_key(tomorrow))
-  }
-
-  claim every weekday in 1..=7 {
-    plans = db.plans_of(weekday)
-    identical(plans.latest(), old db.plans_of(weekday).latest()) and every moment: Moment {
-      if history_key(tomorrow) <= moment { identical(plans.at(moment), plans.latest()) }
-    }
-  }
-
-  since = history_key(tomorrow)
-  for weekday in 1..=7 {
-    var history = db.plans_of(weekday)
-    if history.changes.all(change => change.since <= since) { continue }
-    history.changes.push(Change { since, by, value: history.latest() })
-    db.timetable.put(weekday, history)
-  }
-}
-
 // Every edit of the timetable ends here.
 fn save(edit db: State, tx: Tx, weekday: Weekday, take shifts: List<Shift>) {
   claim if succeeds {
