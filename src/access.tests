@@ -119,9 +119,9 @@ fn set_up_users(name: Str) -> Customer {
 // The test's staff may have changed the timetable or closed a date by now, so this takes whichever
 // open shift comes last.
 fn take_shifts(walker: TestClient, own_id: Text) {
-  sessions = walker.send(Server.rota.days()).flat_map(day => copy day.sessions)
-  rota.Session { shift_id, date, .. } =
-    sessions.last_where(it => it.closed_for is none) else panic("there are no shifts")
+  sittings = walker.send(Server.rota.days()).flat_map(day => copy day.sittings)
+  rota.RotaSitting { shift_id, date, .. } =
+    sittings.last_where(it => it.closed_for is none) else panic("there are no shifts")
   walker.send(Server.sign_ups.add(shift_id, date, :onward, none))
   walker.send(Server.sign_ups.drop(shift_id, date, :once, own_id))
   walker.send(Server.sign_ups.add(shift_id, date, :once, own_id))

@@ -4,7 +4,7 @@ import server/scenarios { TestClient, kill, start, wait }
 import ./account { signed_in }
 import ./helpers {
   Shelter, clear, close_day, drop_out, listed, march_date, preview_of, reasons, remove_shift,
-  reopen_day, session_of, shift_of, sign_up, uncovered, volunteer_named, wait_until, waited,
+  reopen_day, sitting_of, shift_of, sign_up, uncovered, volunteer_named, wait_until, waited,
   walk_live, whole_rota,
 }
 import ./log
@@ -142,7 +142,7 @@ test "the sample signs nobody up for a closed shift" with scenarios {
     admin = signed_in("admin")
     for day in [2, 10] { close_day(admin, day) }
     admin.send(Server.setup.load_sample(none))
-    expect [2, 3, 9, 10].map(day => session_of(admin, day, "Evening").head_count > 0)
+    expect [2, 3, 9, 10].map(day => sitting_of(admin, day, "Evening").head_count > 0)
       == [false, true, true, false]
   })
 }
@@ -242,7 +242,7 @@ test "a new time zone doesn't let a shift that has begun lose its people, or reo
 
 // These parts of each of the rows for a day, such as "Tue, Mar 2".
 fn rows(tab: BrowserTab, day: Str, parts: Str) -> List<Text> {
-  tab.texts(css(".session[aria-label$=', {day}'] :is({parts})"))
+  tab.texts(css(".sitting[aria-label$=', {day}'] :is({parts})"))
 }
 
 test "a volunteer sees that a date is closed and why, and can only end a weekly place from it"
@@ -289,7 +289,7 @@ test "a closed shift needs nobody, and is left out of the headlines and totals"
       "The Morning shift on Wed, Mar 3 has nobody cleared for Rex or Fern",
       "On 36 of the next 38 shifts, {gap}",
     ]
-    expect uncovered(admin, 2).is_empty() and not session_of(cy, 2, "Afternoon").needs_you
+    expect uncovered(admin, 2).is_empty() and not sitting_of(cy, 2, "Afternoon").needs_you
     expect rows(staffs, "Tue, Mar 2", ".level, button").is_empty()
     expect cys.texts(css("h1")) == ["The Morning shift on Wed, Mar 3 needs you"]
     expect rows(cys, "Tue, Mar 2", ".badge, button").is_empty()

@@ -20,9 +20,9 @@ const head_start = 1h
 pub data Walker { key id: Text, name: Text, clearance: Level? }
 pub data StrandedDog { key id: Text, name: Text, level: Level }
 
-// One shift on one date, with the hours that it had then. `stranded` has the Amber and Red dogs who
+// How a sitting went, with the hours that it had then. `stranded` has the Amber and Red dogs who
 // stayed in, with no walker there who was cleared for them.
-pub data Sitting {
+pub data SittingReport {
   key date: Date,
   hours: Hours,
   closed_for: Text? = none,  // If it was closed, this says why, and the rest is empty.
@@ -37,7 +37,13 @@ pub data Sitting {
 
 // A shift that comes round each week, such as Tuesday evening, with today's name and hours, and its
 // last four finished sittings, earliest first.
-pub data Slot { key id: Text, weekday: Weekday, name: Text, hours: Hours, sittings: List<Sitting> }
+pub data Slot {
+  key id: Text,
+  weekday: Weekday,
+  name: Text,
+  hours: Hours,
+  sittings: List<SittingReport>,
+}
 
 // The slots are those of today's timetable, in the week's order.
 export query slots(staff: Staff, db: State, now: Now) -> List<Slot> {
@@ -50,10 +56,11 @@ export query slots(staff: Staff, db: State, now: Now) -> List<Slot> {
   for weekday in 1..=7 {
     dates = days.filter(day => day.weekday() == weekday)
     for shift in plan_on(db.plans_of(weekday), calendar.today()).shifts {
-      periods = dates.filter_map(date => period_of(db, calendar, team, shift.id, date))
-      finished = periods.filter(period => period.to <= now)
+      finished = dates
+        .filter_map(date => sitting_of(db, calendar, team, shift.id, date))
+        .filter(sitting => sitting.to <= now)
       latest = finished[max(finished.size - weeks, 0)..]
-      sittings = latest.map(period => report_on(db, stays, shift.id, period))
+      sittings = latest.map(sitting => report_on(db, stays, shift.id, sitting))
       found.push(Slot { id: shift.id, weekday, name: shift.name, hours: shift.hours, sittings })
     }
   }
@@ -61,28 +68,28 @@ export query slots(staff: Staff, db: State, now: Now) -> List<Slot> {
   found
 }
 
-// When a shift ran on one date, and the ids of those on its rota.
-data Period { date: Date, hours: Hours, from: Moment, to: Moment, signed_up: List<Text> = [] }
+// One shift on one date: when it ran, and the ids of those on its rota.
+data Sitting { date: Date, hours: Hours, from: Moment, to: Moment, signed_up: List<Text> = [] }
 
 // Returns none if the shift wasn't in that date's timetable, or the clocks skipped all of it.
-fn period_of(
+fn sitting_of(
   db: State,
   calendar: Calendar,
   team: [(Text, Places)],
   shift_id: Str,
   date: Date,
-) -> Period? {
+) -> Sitting? {
   hours = (try db.shifts_on(date).first_where(it => it.id == shift_id)).hours
   (from, to) = (calendar.at_minute(date, hours.from), calendar.at_minute(date, hours.to))
   if to <= from { return none }
   coming = team.filter(((_, places)) => places.has(shift_id, date.day_number()))
-  Period { date, hours, from, to, signed_up: coming.map(((id, _)) => copy id) }
+  Sitting { date, hours, from, to, signed_up: coming.map(((id, _)) => copy id) }
 }
 
-fn report_on(db: State, stays: [Stay], shift_id: Str, period: Period) -> Sitting {
-  claim result.closed_for == db.closed_for(shift_id, period.date)
-  claim result.date == period.date
-  claim if result.closed_for is none { identical(result, sitting(db, stays, period)) }
+fn report_on(db: State, stays: [Stay], shift_id: Str, sitting: Sitting) -> SittingReport {
+  claim result.closed_for == db.closed_for(shift_id, sitting.date)
+  claim result.date == sitting.date
+  claim if result.closed_for is none { identical(result, report_on_open(db, stays, sitting)) }
 
   // A closed shift blames nobody, and has nothing for a total to count.
   claim if result.closed_for is not none {
@@ -92,102 +99,101 @@ fn report_on(db: State, stays: [Stay], shift_id: Str, period: Period) -> Sitting
       and not result.has_difficult_dogs
   }
 
-  reason = db.closed_for(shift_id, period.date) else return sitting(db, stays, period)
-  Sitting { date: period.date, hours: period.hours, closed_for: reason }
+  reason = db.closed_for(shift_id, sitting.date) else return report_on_open(db, stays, sitting)
+  SittingReport { date: sitting.date, hours: sitting.hours, closed_for: reason }
 }
 
-// A shift that was open.
-fn sitting(db: State, stays: [Stay], period: Period) -> Sitting {
-  claim result.date == period.date and result.closed_for is none
-  claim result.has_difficult_dogs == any stay in stays { needs_a_handler(stay, period) }
+fn report_on_open(db: State, stays: [Stay], sitting: Sitting) -> SittingReport {
+  claim result.date == sitting.date and result.closed_for is none
+  claim result.has_difficult_dogs == any stay in stays { was_difficult_in(stay, sitting) }
 
   // No stranded dog is missed, and no shift is blamed for a dog that it didn't strand.
   claim every stay in stays {
-    if is_stranded(db, stays, stay, period) {
+    if is_stranded(db, stays, stay, sitting) {
       any dog in result.stranded { dog.id == stay.id }
     }
   }
 
   claim every dog in result.stranded {
-    any stay in stays { dog.id == stay.id and is_stranded(db, stays, stay, period) }
+    any stay in stays { dog.id == stay.id and is_stranded(db, stays, stay, sitting) }
   }
 
   // Someone on the rota is absent just if they're not a walker.
   claim every id: Text {
-    result.absent.any(person => person.id == id) == is_absent(stays, period, id)
+    result.absent.any(person => person.id == id) == is_absent(stays, sitting, id)
   }
 
   claim result.was_qualified_absent == any person in result.absent, dog in result.stranded {
-    covers(db.clearance_of(person.id).at(period.from), dog.level)
+    covers(db.clearance_of(person.id).at(sitting.from), dog.level)
   }
 
-  walkers = walkers_in(db, stays, period)
+  walkers = walkers_in(db, stays, sitting)
   var has_difficult_dogs = false, stranded = List<StrandedDog>()
   for stay in stays {
-    level = difficulty(stay, period) else continue
+    level = difficulty(stay, sitting) else continue
     has_difficult_dogs = true
-    if not was_out(stay, period) and not walkers.any(walker => covers(walker.clearance, level)) {
+    if not was_out(stay, sitting) and not walkers.any(walker => covers(walker.clearance, level)) {
       stranded.push(StrandedDog { id: stay.id, name: stay.dog.name, level })
     }
   }
 
-  absent = absent_from(db, period, walkers)
+  absent = absent_from(db, sitting, walkers)
   was_qualified_absent = absent.any(one => stranded.any(dog => covers(one.clearance, dog.level)))
-  (date, hours) = (period.date, period.hours)
-  Sitting { date, hours, has_difficult_dogs, walkers, stranded, absent, was_qualified_absent }
+  (date, hours) = (sitting.date, sitting.hours)
+  SittingReport { date, hours, has_difficult_dogs, walkers, stranded, absent, was_qualified_absent }
 }
 
-fn absent_from(db: State, period: Period, walkers: [Walker]) -> List<Walker> {
+fn absent_from(db: State, sitting: Sitting, walkers: [Walker]) -> List<Walker> {
   claim every id: Text {
     result.any(person => person.id == id)
-      == (period.signed_up.has(id) and not walkers.any(walker => walker.id == id))
+      == (sitting.signed_up.has(id) and not walkers.any(walker => walker.id == id))
   }
 
   claim every person in result {
-    person.clearance == db.clearance_of(person.id).at(period.from)
+    person.clearance == db.clearance_of(person.id).at(sitting.from)
   }
 
-  missing = period.signed_up.filter(id => not walkers.any(walker => walker.id == id))
+  missing = sitting.signed_up.filter(id => not walkers.any(walker => walker.id == id))
   absent = missing.map(id => {
-    Walker { id, name: name_of(db, id), clearance: db.clearance_of(id).at(period.from) }
+    Walker { id, name: name_of(db, id), clearance: db.clearance_of(id).at(sitting.from) }
   })
 
   absent.sorted_by(person => person.name[..])
 }
 
-// Everyone who took a dog out in this period, or was on its rota and went out a little early.
-fn walkers_in(db: State, stays: [Stay], period: Period) -> List<Walker> {
+// Everyone who took a dog out in this sitting, or was on its rota and went out a little early.
+fn walkers_in(db: State, stays: [Stay], sitting: Sitting) -> List<Walker> {
   // Each has the highest clearance that they took a dog out with.
   claim every walker in result {
     any stay in stays, walk in stay.walks {
-      counts_for(walk, period)
+      counts_for(walk, sitting)
         and walker.id == walk.walker_id
         and walker.clearance == clearance_on(db, walk)
     }
   }
 
   claim every stay in stays, walk in stay.walks {
-    if counts_for(walk, period) {
+    if counts_for(walk, sitting) {
       any walker in result {
         walker.id == walk.walker_id and rank_of(walker.clearance) >= rank_of(clearance_on(db, walk))
       }
     }
   }
 
-  once_each(stays.flat_map(stay => stay.walks.filter_map(walk => walker_on(db, walk, period))))
+  once_each(stays.flat_map(stay => stay.walks.filter_map(walk => walker_on(db, walk, sitting))))
 }
 
-fn walker_on(db: State, walk: Walk, period: Period) -> Walker? {
-  claim (result is not none) == counts_for(walk, period)
+fn walker_on(db: State, walk: Walk, sitting: Sitting) -> Walker? {
+  claim (result is not none) == counts_for(walk, sitting)
   claim if result is some(walker) {
     walker.id == walk.walker_id and walker.clearance == clearance_on(db, walk)
   }
 
   (id, out_at) = (walk.walker_id, walk.entry.out_at)
-  went_out_early = period.from - head_start <= out_at < period.from
-    and not walk.entry.is_over_by(period.from)
-    and period.signed_up.has(id)
-  if not (period.from <= out_at < period.to or went_out_early) { return none }
+  went_out_early = sitting.from - head_start <= out_at < sitting.from
+    and not walk.entry.is_over_by(sitting.from)
+    and sitting.signed_up.has(id)
+  if not (sitting.from <= out_at < sitting.to or went_out_early) { return none }
   Walker { id, name: name_of(db, id), clearance: counted_clearance(db, id, out_at) }
 }
 
@@ -225,65 +231,70 @@ fn once_each(walkers: [Walker]) -> List<Walker> {
 }
 
 // Returns the dog's level if it was a difficult dog who could have gone out all through the shift.
-fn difficulty(stay: Stay, period: Period) -> Level? {
-  if stay.dog.arrived_at > period.from or (stay.dog.left_at else period.to) < period.to {
+fn difficulty(stay: Stay, sitting: Sitting) -> Level? {
+  if stay.dog.arrived_at > sitting.from or (stay.dog.left_at else sitting.to) < sitting.to {
     return none
   }
 
-  (at_start, at_end) = (stay.dog.handling.at(period.from), stay.dog.handling.at(period.to - 1m))
+  (at_start, at_end) = (stay.dog.handling.at(sitting.from), stay.dog.handling.at(sitting.to - 1m))
   if at_start.is_resting or at_end.is_resting or at_end.level is :green { return none }
   at_end.level
 }
 
-fn was_out(stay: Stay, period: Period) -> Bool {
+fn was_out(stay: Stay, sitting: Sitting) -> Bool {
   stay.walks.any(walk => {
     out_at = walk.entry.out_at
-    if out_at < period.from { not walk.entry.is_over_by(period.from) } else { out_at < period.to }
+    if out_at < sitting.from {
+      not walk.entry.is_over_by(sitting.from)
+    } else {
+      out_at < sitting.to
+    }
   })
 }
 
 // ## What the report means
 
-spec fn is_stranded(db: State, stays: [Stay], stay: Stay, period: Period) -> Bool {
-  needs_a_handler(stay, period)
-    and every walk in stay.walks { not began_in(walk, period) and not ran_into(walk, period) }
+spec fn is_stranded(db: State, stays: [Stay], stay: Stay, sitting: Sitting) -> Bool {
+  was_difficult_in(stay, sitting)
+    and every walk in stay.walks { not began_in(walk, sitting) and not ran_into(walk, sitting) }
     and every other in stays, walk in other.walks {
-      not (counts_for(walk, period) and covers(clearance_on(db, walk), last_level(stay, period)))
+      not (counts_for(walk, sitting) and covers(clearance_on(db, walk), last_level(stay, sitting)))
     }
 }
 
-spec fn is_absent(stays: [Stay], period: Period, id: Str) -> Bool {
-  period.signed_up.has(id) and every stay in stays, walk in stay.walks {
-    not (walk.walker_id == id and counts_for(walk, period))
+spec fn is_absent(stays: [Stay], sitting: Sitting, id: Str) -> Bool {
+  sitting.signed_up.has(id) and every stay in stays, walk in stay.walks {
+    not (walk.walker_id == id and counts_for(walk, sitting))
   }
 }
 
-spec fn needs_a_handler(stay: Stay, period: Period) -> Bool {
-  last_level(stay, period) is :amber | :red
-    and stay.dog.arrived_at <= period.from
-    and (stay.dog.left_at is not some(left_at) or period.to <= left_at)
-    and not stay.dog.handling.at(period.from).is_resting
-    and not stay.dog.handling.at(period.to - 1m).is_resting
+// It was an Amber or Red dog that could have gone out.
+spec fn was_difficult_in(stay: Stay, sitting: Sitting) -> Bool {
+  last_level(stay, sitting) is :amber | :red
+    and stay.dog.arrived_at <= sitting.from
+    and (stay.dog.left_at is not some(left_at) or sitting.to <= left_at)
+    and not stay.dog.handling.at(sitting.from).is_resting
+    and not stay.dog.handling.at(sitting.to - 1m).is_resting
 }
 
-spec fn last_level(stay: Stay, period: Period) -> Level {
-  stay.dog.handling.at(period.to - 1m).level
+spec fn last_level(stay: Stay, sitting: Sitting) -> Level {
+  stay.dog.handling.at(sitting.to - 1m).level
 }
 
 // Whether this walk makes its walker one of the shift's.
-spec fn counts_for(walk: Walk, period: Period) -> Bool {
-  began_in(walk, period)
-    or (period.signed_up.has(walk.walker_id)
-      and ran_into(walk, period)
-      and period.from - 1h <= walk.entry.out_at)
+spec fn counts_for(walk: Walk, sitting: Sitting) -> Bool {
+  began_in(walk, sitting)
+    or (sitting.signed_up.has(walk.walker_id)
+      and ran_into(walk, sitting)
+      and sitting.from - 1h <= walk.entry.out_at)
 }
 
-spec fn began_in(walk: Walk, period: Period) -> Bool {
-  period.from <= walk.entry.out_at < period.to
+spec fn began_in(walk: Walk, sitting: Sitting) -> Bool {
+  sitting.from <= walk.entry.out_at < sitting.to
 }
 
-spec fn ran_into(walk: Walk, period: Period) -> Bool {
-  walk.entry.out_at < period.from and (walk.entry.back is not some(back) or period.from < back.at)
+spec fn ran_into(walk: Walk, sitting: Sitting) -> Bool {
+  walk.entry.out_at < sitting.from and (walk.entry.back is not some(back) or sitting.from < back.at)
 }
 
 // The highest level that they were cleared for just before the walk's first minute, or at its end.

@@ -112,7 +112,7 @@ test "a dog who left during a shift isn't counted for it" with scenarios {
 }
 
 // Scenes start at 9:00, so this is the first shift that their dogs are there for.
-fn first_afternoon(admin: TestClient) -> Sitting {
+fn first_afternoon(admin: TestClient) -> SittingReport {
   copy (admin.send(Server.coverage.slots())[1].sittings.last() else panic("it has four"))
 }
 
@@ -129,7 +129,7 @@ test "rest excuses a shift only if it covers the shift's first or last minute" w
     wait(to - from)
     set_handling(admin, rex, :red)
     wait(9h - to)
-    Sitting { stranded, has_difficult_dogs, .. } = first_afternoon(admin)
+    SittingReport { stranded, has_difficult_dogs, .. } = first_afternoon(admin)
     expect (stranded.size == 1) == is_stranded and has_difficult_dogs == is_stranded
   })
 }
@@ -197,7 +197,8 @@ test "one change of clearance never gets a shift blamed when its walker was real
   walk = Outing { dog_id: "out", walker_id: "ann", logged_by: "ann", logged_at: out_at, original }
   stays = [Stay("out", rex, [("1", walk)]), Stay("in", rex, [])]
   hours = Hours { from: 720, to: 960 }
-  report = sitting(db, stays, Period { date: time.date(noon), hours, from: noon, to: noon + 4h })
+  report =
+    report_on_open(db, stays, Sitting { date: time.date(noon), hours, from: noon, to: noon + 4h })
 
   real = if went_out < changed { first } else { second }
   if covers(real, level) { expect report.stranded.is_empty() }

@@ -22,7 +22,7 @@ fn monday_evening() -> (TestClient, TestClient) {
 
 fn shifts_on(user: TestClient, day: Int) -> List<Text> {
   days = user.send(Server.rota.days()).filter(it => it.date == march_date(day))
-  days.flat_map(it => it.sessions.map(session => copy session.name))
+  days.flat_map(it => it.sittings.map(sitting => copy sitting.name))
 }
 
 test "a change to the timetable counts from the first zone's tomorrow" with scenarios {
@@ -101,10 +101,10 @@ test "the rota agrees with the timetable and the closed dates, whenever a zone i
       if is_new { expect plan.since == days[1].date }
       if step is :add_dog | :choose(_) { is_new = false }
       for day in days {
-        expect day.sessions.all(it => it.has_begun or it.closed_for == day.closed_for)
+        expect day.sittings.all(it => it.has_begun or it.closed_for == day.closed_for)
         if day.date < plan.since { continue }
         shifts = plan.shifts.filter(it => it.weekday == day.date.weekday())
-        expect day.sessions.map(it => (copy it.shift_id, copy it.name, it.hours))
+        expect day.sittings.map(it => (copy it.shift_id, copy it.name, it.hours))
           == shifts.map(it => (copy it.id, Text(it.details.name), it.hours))
       }
     }

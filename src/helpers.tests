@@ -17,7 +17,7 @@ import ./dog { DogName }
 import ./dog_file
 import ./dogs
 import ./log
-import ./rota { Session }
+import ./rota { RotaSitting }
 import ./sign_ups { Reach }
 import ./timetable { Listed }
 import ./volunteers { Volunteer }
@@ -149,16 +149,16 @@ pub fn remove_shift(staff: TestClient, weekday: Int, name: Str) {
 // ## The rota and the report
 
 // That shift on that day in March, as this person's rota has it.
-pub fn session_of(user: TestClient, day: Int, name: Str) -> Session {
-  sessions = user.send(Server.rota.days()).flat_map(it => copy it.sessions)
-  copy (sessions.first_where(it => it.date == march_date(day) and it.name == name)
+pub fn sitting_of(user: TestClient, day: Int, name: Str) -> RotaSitting {
+  sittings = user.send(Server.rota.days()).flat_map(it => copy it.sittings)
+  copy (sittings.first_where(it => it.date == march_date(day) and it.name == name)
     else panic("not on the rota"))
 }
 
 // Everyone on the staff's rota, as in "2 Afternoon: ann cy".
 pub fn whole_rota(staff: TestClient) -> List<Text> {
   staff.send(Server.rota.days()).flat_map(day => {
-    day.sessions.filter(it => it.head_count > 0).map(it => {
+    day.sittings.filter(it => it.head_count > 0).map(it => {
       names = (it.for_staff else panic("they aren't staff")).coming.map(person => copy person.name)
       Text("{it.date.day} {it.name}: {names.join(" ")}")
     })
@@ -166,15 +166,15 @@ pub fn whole_rota(staff: TestClient) -> List<Text> {
 }
 
 pub fn uncovered(staff: TestClient, day: Int = 2, name: Str = "Afternoon") -> List<Text> {
-  (session_of(staff, day, name).for_staff else never).uncovered.map(dog => copy dog.name)
+  (sitting_of(staff, day, name).for_staff else never).uncovered.map(dog => copy dog.name)
 }
 
 pub fn sign_up(user: TestClient, day: Int, name: Str, reach: Reach = :once, whom: Text? = none) {
-  user.send(Server.sign_ups.add(session_of(user, day, name).shift_id, march_date(day), reach, whom))
+  user.send(Server.sign_ups.add(sitting_of(user, day, name).shift_id, march_date(day), reach, whom))
 }
 
 pub fn drop_out(user: TestClient, day: Int, name: Str, reach: Reach = :once, whom: Text? = none) {
-  shift_id = copy session_of(user, day, name).shift_id
+  shift_id = copy sitting_of(user, day, name).shift_id
   user.send(Server.sign_ups.drop(shift_id, march_date(day), reach, whom))
 }
 
@@ -202,7 +202,7 @@ pub fn reopen_day(staff: TestClient, day: Int, reason: Text = "Snow") {
 pub fn reasons(user: TestClient, day: Int) -> List<Text> {
   days = user.send(Server.rota.days())
   found = days.first_where(it => it.date == march_date(day)) else panic("not on the rota")
-  [Text(found.closed_for else "")] + found.sessions.map(it => Text(it.closed_for else ""))
+  [Text(found.closed_for else "")] + found.sittings.map(it => Text(it.closed_for else ""))
 }
 
 // ## Shelters to start from

@@ -1,5 +1,6 @@
 // The shifts of today and the next 13 days, who's coming to each, and which dogs none of them
 // could walk.
+import json { Json }
 import time { Date }
 import server/backend { Now, User }
 import ../share/levels { covers, Level }
@@ -24,8 +25,8 @@ pub data DifficultDog { key id: Text, name: Text, level: Level }
 // closes.
 pub data ForStaff { coming: List<Attendee>, uncovered: List<DifficultDog> }
 
-// One shift on one date. Its last date is the day that it's removed.
-pub data Session {
+// A sitting, as the viewer's rota shows it. A shift's last date is the day that it's removed.
+pub data RotaSitting {
   key shift_id: Text,
   date: Date,
   name: Text,
@@ -40,7 +41,10 @@ pub data Session {
 }
 
 // `closed_for` is the reason. A shift that has begun may be open on a closed date, or the reverse.
-pub data RotaDay { key date: Date, closed_for: Text?, sessions: List<Session> }
+pub data RotaDay { key date: Date, closed_for: Text?, sittings: List<RotaSitting> }
+
+// A page that was opened before an upgrade still asks for the older name.
+pub RotaDay is Json { sittings as "sessions" }
 
 export query days(user: User, db: State, now: Now) -> List<RotaDay> {
   (viewer, calendar) = (access.viewer(db, user), db.calendar(now))
@@ -53,14 +57,20 @@ export query days(user: User, db: State, now: Now) -> List<RotaDay> {
   rota_dates.all(calendar).map(date => RotaDay {
     date,
     closed_for: db.closure_on(date).reason,
-    sessions: db.shifts_on(date).map(shift => session(db, viewer, outlook, shift, date)),
+    sittings: db.shifts_on(date).map(shift => show_sitting(db, viewer, outlook, shift, date)),
   })
 }
 
 // How things stand now.
 data Outlook { begun: Begun, team: List<(Text, Places)>, dogs: List<DifficultDog> }
 
-fn session(db: State, viewer: Viewer, outlook: Outlook, shift: Shift, date: Date) -> Session {
+fn show_sitting(
+  db: State,
+  viewer: Viewer,
+  outlook: Outlook,
+  shift: Shift,
+  date: Date,
+) -> RotaSitting {
   claim (result.for_staff is not none) == viewer.is_staff
 
   // No gap is hidden from staff, and none is made up.
@@ -92,7 +102,7 @@ fn session(db: State, viewer: Viewer, outlook: Outlook, shift: Shift, date: Date
 
   clearance = db.clearance_of(viewer.id).latest()
   is_weekly = outlook.team.any(((id, places)) => id == viewer.id and places.is_weekly(shift.id))
-  Session {
+  RotaSitting {
     shift_id: shift.id,
     date,
     name: shift.name,
@@ -110,14 +120,14 @@ fn session(db: State, viewer: Viewer, outlook: Outlook, shift: Shift, date: Date
 // The Amber and Red dogs who are in the shelter and aren't resting, hardest first.
 fn difficult_dogs(db: State, viewer: Viewer) -> List<DifficultDog> {
   claim every id: Text {
-    if db.dogs.row(id) is some(dog) and needs_a_handler(dog) {
+    if db.dogs.row(id) is some(dog) and is_difficult_now(dog) {
       any found in result { found.id == id }
     }
   }
 
   claim every found in result {
     db.dogs.row(found.id) is some(dog)
-      and needs_a_handler(dog)
+      and is_difficult_now(dog)
       and found.level == dog.handling.latest().level
   }
 
@@ -152,7 +162,7 @@ fn attendees(db: State, team: [(Text, Places)], shift_id: Str, date: Date) -> Li
 
 // ## What the rota means
 
-spec fn needs_a_handler(dog: Dog) -> Bool {
+spec fn is_difficult_now(dog: Dog) -> Bool {
   handling = dog.handling.latest()
   dog.left_at is none and not handling.is_resting and handling.level is :amber | :red
 }

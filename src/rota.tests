@@ -5,7 +5,7 @@ import server/two_worlds
 import ./account { joined }
 import ./dogs
 import ./helpers {
-  Shelter, clear, cleared, drop_out, listed, march_date, profile_of, remove_shift, session_of,
+  Shelter, clear, cleared, drop_out, listed, march_date, profile_of, remove_shift, sitting_of,
   set_handling, sign_up, uncovered, volunteer_named, wait_until, whole_rota,
 }
 import ./main { play }
@@ -15,7 +15,7 @@ import ./sign_ups
 import ./walks
 
 fn who_is_needed(people: [TestClient]) -> List<Bool> {
-  people.map(person => session_of(person, 2, "Afternoon").needs_you)
+  people.map(person => sitting_of(person, 2, "Afternoon").needs_you)
 }
 
 test "a shift's uncovered dogs follow its sign-ups, their clearances and the dogs" with scenarios {
@@ -23,7 +23,7 @@ test "a shift's uncovered dogs follow its sign-ups, their clearances and the dog
     Shelter { admin, ann, bo, cy, rex, .. } = Shelter()
     sign_up(bo, 2, "Afternoon")
     expect uncovered(admin) == ["Rex", "Fern"]
-    anns = session_of(ann, 2, "Afternoon")
+    anns = sitting_of(ann, 2, "Afternoon")
     expect anns.head_count == 1 and anns.needs_you and not anns.mine.is_coming
     sent = ann.post_call(Server.rota.days())
     for secret in [`"bo"`, "green", volunteer_named(admin, "bo").id] {

@@ -3,7 +3,7 @@ import test_tabs { css }
 import server/scenarios { TestClient, wait }
 import ./account { signed_in }
 import ./helpers {
-  Shelter, add_dog, clear, cleared, edit_shift, listed, profile_of, remove_shift, session_of,
+  Shelter, add_dog, clear, cleared, edit_shift, listed, profile_of, remove_shift, sitting_of,
   shift_of, volunteer_named,
 }
 import ./main { play }
@@ -115,7 +115,7 @@ test "the sample obeys the rules at any time of day, in any zone" with scenarios
     expect admin.send(Server.setup.current()).time_zone == zone
     expect admin.send(Server.week.ending(none)).lines.size == 16
     for day in admin.send(Server.rota.days()) {
-      expect day.sessions.all(session => (session.head_count == 0) == session.has_begun)
+      expect day.sittings.all(sitting => (sitting.head_count == 0) == sitting.has_begun)
     }
   })
 }
@@ -127,11 +127,11 @@ test "the sample's rota has some gaps ahead, and fits the shelter's own shifts" 
     remove_shift(admin, 4, "Evening")
     edit_shift(admin, listed(admin, 2, "Evening"), shift_of("Late", "18:00", "20:00"))
     admin.send(Server.setup.load_sample(none))
-    sessions = admin.send(Server.rota.days()).flat_map(day => copy day.sessions)
-    gaps = sessions.filter(it => not (it.for_staff else never).uncovered.is_empty())
+    sittings = admin.send(Server.rota.days()).flat_map(day => copy day.sittings)
+    gaps = sittings.filter(it => not (it.for_staff else never).uncovered.is_empty())
     expect gaps.map(it => Text("{it.date.day} {it.name}"))
       == ["2 Late", "3 Afternoon", "7 Morning", "9 Late", "10 Afternoon", "14 Morning"]
-    expect (session_of(admin, 9, "Late").for_staff else never).coming.map(it => copy it.name)
+    expect (sitting_of(admin, 9, "Late").for_staff else never).coming.map(it => copy it.name)
       == ["Hana Sato", "Leo Martin"]
   })
 }

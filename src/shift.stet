@@ -1,4 +1,5 @@
-// A weekday's shifts, as they're saved.
+// A weekday's shifts, as they're saved. A shift comes round every week, and one shift on one date
+// is called a sitting.
 import time { Date }
 import ../share/shifts { Hours, ShiftName, UsualShift, most_shifts }
 import ./history { History }

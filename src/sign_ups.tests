@@ -6,7 +6,7 @@ import ../share/levels { Level }
 import ./account { joined, signed_in }
 import ./helpers {
   Shelter, clear, cleared, close_day, drop_out, edit_shift, listed, march_date, remove_shift,
-  reopen_day, session_of, shift_of, sign_up, slot_named, volunteer_named, wait_until, whole_rota,
+  reopen_day, sitting_of, shift_of, sign_up, slot_named, volunteer_named, wait_until, whole_rota,
 }
 import ./main { play }
 import ./people
@@ -101,9 +101,9 @@ test "a removed shift is on today's rota, and no later one" with scenarios {
   play(() => {
     Shelter { admin, ann, .. } = Shelter()
     for weekday in 1..=7 { remove_shift(admin, weekday, "Evening") }
-    expect ann.send(Server.rota.days()).map(day => day.sessions.size) == [3] + List.filled(13, 2)
+    expect ann.send(Server.rota.days()).map(day => day.sittings.size) == [3] + List.filled(13, 2)
     sign_up(ann, 1, "Evening", :onward)
-    expect session_of(ann, 1, "Evening").mine == rota.Place { is_coming: true, is_weekly: false }
+    expect sitting_of(ann, 1, "Evening").mine == rota.Place { is_coming: true, is_weekly: false }
   })
 }
 
@@ -188,10 +188,10 @@ test "removing a shift says whose places it cancels, and they don't come back"
     tab.click("Remove")
     tab.close()
     expect whole_rota(admin) == ["1 Evening: bo cy"]
-    expect not session_of(cy, 1, "Evening").mine.is_weekly
+    expect not sitting_of(cy, 1, "Evening").mine.is_weekly
 
     _ = admin.send(Server.timetable.add(1, shift_of("Evening", "16:00", "00:00")))
-    expect session_of(admin, 8, "Evening").head_count == 0
+    expect sitting_of(admin, 8, "Evening").head_count == 0
     wait_until(9, "09:00")
     expect slot_named(admin, 1, "Evening").sittings.map(it => it.date) == [march_date(8)]
   })
@@ -258,7 +258,7 @@ test "a new time zone doesn't reopen a shift, or let its hours be changed" with 
     clear(admin, "ann", none)
     admin.send(Server.setup.set_time_zone("UTC"))
     expect whole_rota(admin) == ["2 Morning: ann", "2 Afternoon: bo"]
-    expect session_of(admin, 2, "Morning").hours.to == 720
+    expect sitting_of(admin, 2, "Morning").hours.to == 720
   })
 }
 
@@ -267,7 +267,7 @@ test "a brand-new shelter's first zone closes nothing that's still to come there
     admin = signed_in("admin")
     wait_until(2, "01:00")
     admin.send(Server.setup.set_time_zone("Pacific/Honolulu"))
-    expect not session_of(admin, 1, "Evening").has_begun
+    expect not sitting_of(admin, 1, "Evening").has_begun
     expect admin.send(Server.timetable.current()).since == march_date(2)
   })
 }
@@ -326,7 +326,7 @@ test "the rota and the report agree with a plain list of dates" (steps: Steps) w
           day = tuesdays[week] + if today >= 9 { 7 } else { 0 }
           if day < today or day > today + 13 { continue }
           is_joining = step is :join(_, _)
-          (id, date) = (session_of(ann, day, "Afternoon").shift_id, march_date(day))
+          (id, date) = (sitting_of(ann, day, "Afternoon").shift_id, march_date(day))
           reply = if is_joining {
             ann.post_call(Server.sign_ups.add(id, date, reach, none))
           } else {

@@ -1,7 +1,7 @@
-.list .session { align-items: start }
-.session p { margin: 0 }
+.list .sitting { align-items: start }
+.sitting p { margin: 0 }
 .title, .names { display: flex; flex-wrap: wrap; align-items: center; gap: .1rem .7rem }
-.session .names { margin-top: .3rem; font-size: .85rem }
+.sitting .names { margin-top: .3rem; font-size: .85rem }
 .names .level { white-space: normal }
 .uncovered b { color: var(--red) }
 .begun .title b, .closed .title b { color: var(--muted-foreground) }

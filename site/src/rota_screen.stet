@@ -1,7 +1,7 @@
 // The next two weeks' shifts, made for a phone.
 import ../../src/account
 import ../../src/closures { Closed }
-import ../../src/rota { RotaDay, Session }
+import ../../src/rota { RotaDay, RotaSitting }
 import ./badges { LevelMark }
 import ./closing_forms { CloseButton, ReopenButton }
 import ./layout { Shell }
@@ -49,13 +49,13 @@ view Day(day: RotaDay, is_today: Bool, is_staff: Bool) {
       }
     </header>
     if day.closed_for is some(reason) { <p class="closure"><b>"Closed: "</b>{reason}</p> }
-    if day.sessions.is_empty() { <p class="muted">"No shifts"</p> }
+    if day.sittings.is_empty() { <p class="muted">"No shifts"</p> }
     <ul class="list">
-      for session in day.sessions {
-        if session.closed_for is not none {
-          <ClosedRow session={session} days_reason={day.closed_for}/>
+      for sitting in day.sittings {
+        if sitting.closed_for is not none {
+          <ClosedRow sitting={sitting} days_reason={day.closed_for}/>
         } else {
-          <SessionRow session={session}/>
+          <OpenRow sitting={sitting}/>
         }
       }
     </ul>
@@ -63,37 +63,37 @@ view Day(day: RotaDay, is_today: Bool, is_staff: Bool) {
 }
 
 // A shift that stayed closed when its date was reopened gives its own reason.
-view ClosedRow(session: Session, days_reason: Text?) {
-  <li class="session closed" aria-label={title_of(session)}>
+view ClosedRow(sitting: RotaSitting, days_reason: Text?) {
+  <li class="sitting closed" aria-label={title_of(sitting)}>
     <div>
-      <p class="title"><b>{session.name}</b></p>
+      <p class="title"><b>{sitting.name}</b></p>
       <small class="facts">
-        "{times.hours(session.hours)} · Closed"
-        if session.closed_for is some(reason) and reason != days_reason { ": {reason}" }
+        "{times.hours(sitting.hours)} · Closed"
+        if sitting.closed_for is some(reason) and reason != days_reason { ": {reason}" }
       </small>
     </div>
-    if session.mine.is_weekly and not session.has_begun and session.for_staff is none {
-      <PlaceMenu session={session} place={session.mine} about={title_of(session)}/>
+    if sitting.mine.is_weekly and not sitting.has_begun and sitting.for_staff is none {
+      <PlaceMenu sitting={sitting} place={sitting.mine} about={title_of(sitting)}/>
     }
   </li>
 }
 
-view SessionRow(session: Session) {
-  dogs = uncovered(session)
+view OpenRow(sitting: RotaSitting) {
+  dogs = uncovered(sitting)
 
-  <li class="session" class.begun={session.has_begun} aria-label={title_of(session)}>
+  <li class="sitting" class.begun={sitting.has_begun} aria-label={title_of(sitting)}>
     <div>
       <p class="title">
-        <b>{session.name}</b>
-        if session.mine.is_coming {
+        <b>{sitting.name}</b>
+        if sitting.mine.is_coming {
           <span class="badge success">
-            if session.mine.is_weekly { "You're on, weekly" } else { "You're on" }
+            if sitting.mine.is_weekly { "You're on, weekly" } else { "You're on" }
           </span>
         }
-        if session.needs_you { <span class="badge danger">"Needs you"</span> }
+        if sitting.needs_you { <span class="badge danger">"Needs you"</span> }
       </p>
-      <small class="facts">"{times.hours(session.hours)} · {head_count(session)}"</small>
-      if session.for_staff is some(details) and not details.coming.is_empty() {
+      <small class="facts">"{times.hours(sitting.hours)} · {head_count(sitting)}"</small>
+      if sitting.for_staff is some(details) and not details.coming.is_empty() {
         <p class="names coming">
           for person in details.coming {
             <span class="level">
@@ -115,17 +115,17 @@ view SessionRow(session: Session) {
         </p>
       }
     </div>
-    if session.has_begun {
+    if sitting.has_begun {
       <span class="muted">"Begun"</span>
-    } else if session.for_staff is some(details) {
-      <PeopleButton session={session} coming={details.coming}/>
+    } else if sitting.for_staff is some(details) {
+      <PeopleButton sitting={sitting} coming={details.coming}/>
     } else {
-      <PlaceMenu session={session} place={session.mine} about={title_of(session)}/>
+      <PlaceMenu sitting={sitting} place={sitting.mine} about={title_of(sitting)}/>
     }
   </li>
 }
 
-fn head_count(session: Session) -> Text {
-  count = if session.head_count == 0 { "Nobody" } else { "{session.head_count}" }
-  if session.has_begun { "{count} signed up" } else { "{count} coming" }
+fn head_count(sitting: RotaSitting) -> Text {
+  count = if sitting.head_count == 0 { "Nobody" } else { "{sitting.head_count}" }
+  if sitting.has_begun { "{count} signed up" } else { "{count} coming" }
 }

@@ -1,22 +1,24 @@
 // The words at the top of the rota.
 import locale
 import time { Date }
-import ../../src/rota { DifficultDog, RotaDay, Session }
+import ../../src/rota { DifficultDog, RotaDay, RotaSitting }
 import ./times
 
 // The open shifts that haven't begun.
-fn ahead(days: [RotaDay]) -> List<Session> {
+fn ahead(days: [RotaDay]) -> List<RotaSitting> {
   days.flat_map(
-    day => day.sessions.filter(session => not session.has_begun and session.closed_for is none)
+    day => day.sittings.filter(sitting => not sitting.has_begun and sitting.closed_for is none)
   )
 }
 
-pub fn uncovered(session: Session) -> List<DifficultDog> { session.for_staff?.uncovered else [] }
+pub fn uncovered(sitting: RotaSitting) -> List<DifficultDog> {
+  sitting.for_staff?.uncovered else []
+}
 
 pub fn staff_headline(days: [RotaDay]) -> Text {
-  sessions = ahead(days)
-  if sessions.is_empty() { return "There are no shifts ahead" }
-  next = sessions.first_where(it => not uncovered(it).is_empty())
+  sittings = ahead(days)
+  if sittings.is_empty() { return "There are no shifts ahead" }
+  next = sittings.first_where(it => not uncovered(it).is_empty())
     else return "All the shifts ahead are covered"
   names = uncovered(next).map(dog => copy dog.name)
   dogs = if names.size <= 3 { locale.list(names, :disjunction) } else { "{names.size} dogs" }
@@ -24,20 +26,20 @@ pub fn staff_headline(days: [RotaDay]) -> Text {
 }
 
 pub fn staff_standfirst(days: [RotaDay]) -> Text {
-  sessions = ahead(days)
-  gaps = sessions.count(it => not uncovered(it).is_empty())
+  sittings = ahead(days)
+  gaps = sittings.count(it => not uncovered(it).is_empty())
   if gaps == 0 {
     return "No Amber or Red dog is left without someone who's cleared for it."
   }
 
-  total = sessions.size.with_noun("shift", "shifts")
+  total = sittings.size.with_noun("shift", "shifts")
   "On {gaps} of the next {total}, there's an Amber or Red dog that nobody coming is cleared for."
 }
 
 pub fn volunteer_headline(days: [RotaDay]) -> Text {
-  sessions = ahead(days)
-  if sessions.is_empty() { return "There are no shifts ahead" }
-  next = sessions.first_where(it => it.needs_you) else return "Choose the shifts that suit you"
+  sittings = ahead(days)
+  if sittings.is_empty() { return "There are no shifts ahead" }
+  next = sittings.first_where(it => it.needs_you) else return "Choose the shifts that suit you"
   "{subject(next, days[0].date)} needs you"
 }
 
@@ -48,8 +50,8 @@ pub fn volunteer_standfirst(days: [RotaDay]) -> Text {
   "You're on {count} ahead. The next is {next.name}, {times.day(next.date)}."
 }
 
-fn subject(session: Session, today: Date) -> Text {
-  if session.date == today { return "Today's {session.name} shift" }
-  if session.date == today.plus_days(1) { return "Tomorrow's {session.name} shift" }
-  "The {session.name} shift on {times.day(session.date)}"
+fn subject(sitting: RotaSitting, today: Date) -> Text {
+  if sitting.date == today { return "Today's {sitting.name} shift" }
+  if sitting.date == today.plus_days(1) { return "Tomorrow's {sitting.name} shift" }
+  "The {sitting.name} shift on {times.day(sitting.date)}"
 }

@@ -1,6 +1,6 @@
 // The staff's report on which shifts lack a qualified walker.
 import locale
-import ../../src/coverage { Sitting, Slot, Walker }
+import ../../src/coverage { SittingReport, Slot, Walker }
 import ./badges { LevelMark }
 import ./layout { Shell }
 import ./shift_story { gap_count, headline, name_of, sitting_count, standfirst, worst_first }
@@ -46,7 +46,7 @@ table Mark    | label: Str {
   closed      | "Closed"
 }
 
-fn mark_of(sitting: Sitting) -> Mark {
+fn mark_of(sitting: SittingReport) -> Mark {
   if sitting.closed_for is not none { return :closed }
   if not sitting.has_difficult_dogs { return :blank }
   if sitting.stranded.is_empty() { return :covered }
@@ -97,7 +97,7 @@ view Detail(slot: Slot) {
   </section>
 }
 
-view SittingItem(sitting: Sitting) {
+view SittingItem(sitting: SittingReport) {
   mark = mark_of(sitting)
 
   <div class="sitting">

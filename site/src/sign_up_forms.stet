@@ -4,26 +4,26 @@ import widgets/combobox { Option, SearchableSelect }
 import widgets/dialog
 import widgets/menus { Menu, MenuItem }
 import ../../src/people
-import ../../src/rota { Attendee, Place, Session }
+import ../../src/rota { Attendee, Place, RotaSitting }
 import ../../src/sign_ups { Reach }
 import ../../src/volunteers
 import ./badges { ClearanceBadge }
 import ./times
 
-pub fn title_of(session: Session) -> Text { "{session.name}, {times.day(session.date)}" }
+pub fn title_of(sitting: RotaSitting) -> Text { "{sitting.name}, {times.day(sitting.date)}" }
 
 // With no `person_id`, the place is the user's own. From a closed shift, a weekly place can only be
 // dropped.
-pub view PlaceMenu(session: Session, place: Place, about: Text, person_id: Text? = none) {
-  live is_closed = session.closed_for is not none
+pub view PlaceMenu(sitting: RotaSitting, place: Place, about: Text, person_id: Text? = none) {
+  live is_closed = sitting.closed_for is not none
   live verb: Text = if place.is_coming or @is_closed { "Change" } else { "Sign up" }
 
   fn add(reach: Reach) {
-    await Server.sign_ups.add(session.shift_id, session.date, reach, person_id)
+    await Server.sign_ups.add(sitting.shift_id, sitting.date, reach, person_id)
   }
 
   fn drop(reach: Reach) {
-    await Server.sign_ups.drop(session.shift_id, session.date, reach, person_id)
+    await Server.sign_ups.drop(sitting.shift_id, sitting.date, reach, person_id)
   }
 
   <Menu aria-label="{@verb}: {about}">
@@ -33,7 +33,7 @@ pub view PlaceMenu(session: Session, place: Place, about: Text, person_id: Text?
     } else if not @is_closed {
       <MenuItem on.click={await add(:once)}>"Just this date"</MenuItem>
     }
-    if not session.is_last {
+    if not sitting.is_last {
       if place.is_coming or place.is_weekly {
         <MenuItem on.click={await drop(:onward)}>"Drop this and all later dates"</MenuItem>
       }
@@ -44,25 +44,25 @@ pub view PlaceMenu(session: Session, place: Place, about: Text, person_id: Text?
   </Menu>
 }
 
-pub view PeopleButton(session: Session, coming: List<Attendee>) {
+pub view PeopleButton(sitting: RotaSitting, coming: List<Attendee>) {
   var is_open = false
 
-  <button aria-label="Change: {title_of(session)}" on.click={@is_open = true}>"Change"</button>
+  <button aria-label="Change: {title_of(sitting)}" on.click={@is_open = true}>"Change"</button>
   if @is_open {
     <dialog.Dialog aria-label="Who's coming" on.close={@is_open = false}>
       <div class="stack">
-        <hgroup><h2>{title_of(session)}</h2><p>{times.hours(session.hours)}</p></hgroup>
+        <hgroup><h2>{title_of(sitting)}</h2><p>{times.hours(sitting.hours)}</p></hgroup>
         if coming.is_empty() { <p class="muted">"Nobody has signed up."</p> }
         <ul class="list">
-          for person in coming { <AttendeeRow session={session} person={person}/> }
+          for person in coming { <AttendeeRow sitting={sitting} person={person}/> }
         </ul>
-        <AddSomeone session={session} on.close={@is_open = false}/>
+        <AddSomeone sitting={sitting} on.close={@is_open = false}/>
       </div>
     </dialog.Dialog>
   }
 }
 
-view AttendeeRow(session: Session, person: Attendee) {
+view AttendeeRow(sitting: RotaSitting, person: Attendee) {
   place = Place { is_coming: true, is_weekly: person.is_weekly }
 
   <li>
@@ -71,11 +71,11 @@ view AttendeeRow(session: Session, person: Attendee) {
       if person.is_weekly { <small>"Every week"</small> }
     </div>
     <ClearanceBadge clearance={person.clearance}/>
-    <PlaceMenu session={session} place={place} about={person.name} person_id={person.id}/>
+    <PlaceMenu sitting={sitting} place={place} about={person.name} person_id={person.id}/>
   </li>
 }
 
-view AddSomeone(session: Session, on.close) {
+view AddSomeone(sitting: RotaSitting, on.close) {
   var search = ""
   live team = Server.volunteers.list()
   live accounts = Server.people.list()
@@ -83,7 +83,7 @@ view AddSomeone(session: Session, on.close) {
     choices(@team else [], @accounts else []).filter(it => text_search.contains(it.label, @search))
 
   fn add(person_id: Text, reach: Reach) {
-    await Server.sign_ups.add(session.shift_id, session.date, reach, person_id)
+    await Server.sign_ups.add(sitting.shift_id, sitting.date, reach, person_id)
   }
 
   // allow(unchecked-edit): The fields start empty, and only add a place.
@@ -107,7 +107,7 @@ view AddSomeone(session: Session, on.close) {
       "How often"
       <select name="reach">
         <option value="once">"Just this date"</option>
-        if not session.is_last { <option value="onward">"Every week from this date"</option> }
+        if not sitting.is_last { <option value="onward">"Every week from this date"</option> }
       </select>
     </label>
     <footer>
