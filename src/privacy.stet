@@ -7,6 +7,7 @@ import server/private_rows { Private }
 import server/store
 import ../share/moods { Mood }
 import ./account
+import ./alike
 import ./corrections { Telling, Version }
 import ./dog { Remark }
 import ./dog_file
@@ -125,39 +126,13 @@ pub fn notes_change_no_drop(
   })
 }
 
-pub type Outcome<T, E> = replied(T) | refused(E)
-
-pub fn outcome<T: Owned, E: Owned>(ask: fn() -> T fails E) -> Outcome<T, E> {
-  :replied(ask() catch refusal { return :refused(refusal) })
-}
-
-fn with_notes(take db: State, take notes: Notes) -> State {
-  db.notes = notes
-  db
-}
-
 fn Worlds.read_alike<T: Owned, E: Owned>(self, ask: fn(State) -> T fails E) -> ProofOnly<Bool> {
-  other = with_notes(copy @db, copy @other_notes)
-  (first, second) = (outcome(() => ask(@db)), outcome(() => ask(other)))
-  proof_only(identical(first, second))
+  alike.read_alike(@db, db => db.notes = copy @other_notes, ask)
 }
 
 fn Worlds.write_alike<T: Owned, E: Owned>(
   self,
   ask: fn(edit State, edit Tx) -> T fails E,
 ) -> ProofOnly<Bool> {
-  first = run(copy @db, copy @tx, ask)
-  second = run(with_notes(copy @db, copy @other_notes), copy @tx, ask)
-  proof_only(identical(first, second))
-}
-
-// Returns how the mutation ended, and all that's saved afterward but the notes.
-pub fn run<T: Owned, E: Owned>(
-  take db: State,
-  take tx: Tx,
-  ask: fn(edit State, edit Tx) -> T fails E,
-) -> (Outcome<T, E>, State) {
-  // allow(lost-edit): This is a dry run.
-  ending = outcome(() => ask(edit db, edit tx))
-  (ending, with_notes(db, store.Table()))
+  alike.write_alike(@db, @tx, db => db.notes = copy @other_notes, ask)
 }
