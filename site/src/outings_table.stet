@@ -11,12 +11,11 @@ data Row {
   began: Text,  // This is only for sorting.
   span: Text?,
   original: Text?,
-  caveat: Text,  // This and `mood_label` are for the search, which can't see what a cell draws.
+  caveat: Text,  // This is for the search, which can't see what a cell draws.
   dog: Text,
   walker: Text,
   length: Duration?,
   mood: Mood?,
-  mood_label: Text?,
   note: Text,
   entry: Text,
 }
@@ -38,7 +37,6 @@ fn Row.new(record: Record, with_day: Bool) -> Row {
     walker: record.walker,
     length: standing?.length,
     mood: standing?.telling?.mood,
-    mood_label: standing?.telling?.mood?.label,
     note: standing?.telling?.note else "",
     entry: state_of(record),
   }
@@ -58,6 +56,7 @@ pub fn span_of(entry: ShownEntry, with_day: Bool) -> Text {
   "{out} – {end}{times.end_caveat(entry.is_end_assumed)}"
 }
 
+// These give the filter and the search each mood's words.
 const mood_options: List<FilterOption> =
   Mood.all.map(it => FilterOption { value: it.name, label: it.label })
 
@@ -68,7 +67,7 @@ pub view OutingsTable(records: List<Record>, is_one_dog: Bool, empty: Str) {
     data_table.column("dog", "Dog", hidden: is_one_dog, cell_class: "card-top"),
     data_table.column("walker", "Walker"),
     data_table.column("length", "Length", numeric: true, cell_class: "wide-only"),
-    data_table.column("mood", "How it went", options: mood_options, also_shows: ["mood_label"]),
+    data_table.column("mood", "How it went", options: mood_options),
     data_table.column("note", "Note", sortable: false, cell_class: "wrap"),
     data_table.column("entry", "Entry"),
   ]

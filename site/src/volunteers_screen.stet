@@ -8,7 +8,12 @@ import ./badges { ClearanceBadge }
 import ./layout { Shell }
 
 // The table searches and filters by a case's name, and can do neither by a blank.
-type ClearedUpTo = green | amber | red | not_cleared
+table ClearedUpTo | clearance: Level? {
+  green           | :green
+  amber           | :amber
+  red             | :red
+  not_cleared     | none
+}
 
 table cleared_up_to(clearance: Level?) -> ClearedUpTo {
   some(:green) => :green
@@ -17,7 +22,7 @@ table cleared_up_to(clearance: Level?) -> ClearedUpTo {
   none         => :not_cleared
 }
 
-data Row { id: Text, name: Text, email: Text, clearance: Level?, up_to: ClearedUpTo }
+data Row { id: Text, name: Text, email: Text, up_to: ClearedUpTo }
 
 Row is fields.Fields
 
@@ -40,7 +45,6 @@ view VolunteersScreen() at "/team" in Shell {
     id: it.id,
     name: it.name,
     email: account_of(@accounts, it.id),
-    clearance: it.clearance,
     up_to: cleared_up_to(it.clearance),
   })
 
@@ -58,7 +62,7 @@ view VolunteersScreen() at "/team" in Shell {
     view cell(row, field) {
       match field {
         "name" => <a class="row-link" href="/team/{row.id}">{row.name}</a>
-        "up_to" => <ClearanceBadge clearance={row.clearance}/>
+        "up_to" => <ClearanceBadge clearance={row.up_to.clearance}/>
         else => "{@table.cell_text(row, field)}"
       }
     }
