@@ -1,8 +1,10 @@
 // Putting the log right: correcting an outing, striking one out, and adding one that was missed.
 import calls { Edit, Seen }
+import time { Date }
 import zone { LocalTime }
 import server/backend { Now, Tx, User }
 import ../share/moods { Mood }
+import ../share/shifts { on_the_clock }
 import ./access
 import ./calendar { Calendar }
 import ./dog { Dog, Remark }
@@ -85,7 +87,8 @@ fn label_of(dog: Dog) -> Text {
 // What the form for a missed walk offers.
 pub data Choices { dogs: List<Choice>, other_walkers: List<Choice>, suggested: Telling }
 
-export query choices(user: User, db: State, now: Now) -> Choices {
+// `earlier_day` is the day of the log that the form is opened from, unless that's today.
+export query choices(user: User, db: State, now: Now, earlier_day: Date? = none) -> Choices {
   (viewer, calendar) = (access.viewer(db, user), db.calendar(now))
   dogs = access.stays(db, viewer, calendar.start_of(calendar.days_ago(days_after_leaving)))
     .sorted_by(stay => (stay.dog.left_at is not none, stay.dog.name[..]))
@@ -94,10 +97,19 @@ export query choices(user: User, db: State, now: Now) -> Choices {
   Choices {
     dogs,
     other_walkers: walkers.sorted_by(walker => walker.name[..]),
-    suggested: Telling {
-      out: calendar.local(calendar.now - 30m),
-      back: calendar.local(calendar.now),
-    },
+    suggested: suggested_walk(calendar, earlier_day),
+  }
+}
+
+// Half an hour from noon on an earlier day, or else the last half hour.
+fn suggested_walk(calendar: Calendar, earlier_day: Date?) -> Telling {
+  if earlier_day is some(date) {
+    Telling {
+      out: LocalTime { date, time: on_the_clock(12 * 60) },
+      back: LocalTime { date, time: on_the_clock(12 * 60 + 30) },
+    }
+  } else {
+    Telling { out: calendar.local(calendar.now - 30m), back: calendar.local(calendar.now) }
   }
 }
 

@@ -24,7 +24,15 @@ type Notes = store.Table<(Text, Text), Private<Note>>
 // One call, made to the shelter as it is, and again with any other notes, or none.
 pub type Worlds { db: State, other_notes: Notes, user: User, tx: Tx }
 
-pub type Read = me | board | choices | rota | day(Date?) | week(Date?) | record(Text) | dog(Text)
+pub type Read =
+  | me
+  | board
+  | choices(Date?)
+  | rota
+  | day(Date?)
+  | week(Date?)
+  | record(Text)
+  | dog(Text)
 
 // Each query has the same reply, or the same refusal.
 pub fn notes_change_no_read(worlds: Worlds, now: Now, asked: Read) -> ProofOnly<Bool>
@@ -35,7 +43,7 @@ pub fn notes_change_no_read(worlds: Worlds, now: Now, asked: Read) -> ProofOnly<
   match asked {
     :me => worlds.read_alike(db => account.me(user, db))
     :board => worlds.read_alike(db => walks.board(user, db, now))
-    :choices => worlds.read_alike(db => corrections.choices(user, db, now))
+    :choices(date) => worlds.read_alike(db => corrections.choices(user, db, now, date))
     :rota => worlds.read_alike(db => rota.days(user, db, now))
     :day(date) => worlds.read_alike(db => log.day(user, db, now, date))
     :week(date) => worlds.read_alike(db => week.ending(user, db, now, date))

@@ -2,11 +2,9 @@
 import calls
 import editing { Draft }
 import time { Date }
-import zone { LocalTime }
 import widgets/dialog
 import widgets/toasts
 import ../../share/moods { Mood }
-import ../../share/shifts { on_the_clock }
 import ../../src/corrections { Choices, Telling, Version }
 import ./layout { Field }
 
@@ -60,22 +58,16 @@ pub view StrikeDialog(version: Version, on.close) {
   </dialog.Dialog>
 }
 
-// From an earlier day's log, the form starts at noon on that day.
+// `earlier_day` is none on today's log.
 pub view MissedWalkButton(earlier_day: Date?) {
   var choices: Choices? = none
 
-  <button on.click={@choices = await choices_for(earlier_day)}>"Add a missed walk"</button>
+  <button on.click={@choices = await Server.corrections.choices(earlier_day)}>
+    "Add a missed walk"
+  </button>
   if @choices is some(choices) {
     <MissedWalkDialog choices={choices} on.close={@choices = none}/>
   }
-}
-
-fn choices_for(earlier_day: Date?) -> Choices {
-  choices = await Server.corrections.choices()
-  date = earlier_day else return choices
-  out = LocalTime { date, time: on_the_clock(12 * 60) }
-  back = LocalTime { date, time: on_the_clock(12 * 60 + 30) }
-  Choices { ..choices, suggested: Telling { out, back } }
 }
 
 view MissedWalkDialog(choices: Choices, on.close) {
