@@ -42,13 +42,13 @@ del { color: var(--muted-foreground) }
 .graphic figcaption { display: flex; flex-wrap: wrap; align-items: baseline; justify-content: space-between; gap: .5rem 2rem; color: inherit }
 .source { color: var(--muted-foreground); font-size: .8rem }
 
-/* Days, each with a list of its shifts. */
-.days { display: grid; grid-template-columns: repeat(auto-fill, minmax(min(20rem, 100%), 1fr)); gap: 1.5rem 2.5rem }
-.days > .day { display: block; margin: 0; padding: .6rem 0 0; border-top: 2px solid var(--foreground) }
-.days > .day > header { display: flex; align-items: center; justify-content: space-between; gap: 1rem; margin: 0 }
-.days > .day h2, .days > .day .list { margin: 0 }
-.days > .day li { flex-wrap: nowrap }
-.days > .day li > div { flex: 1; min-width: 0; overflow-wrap: anywhere }
+/* The rota and the timetable: days, each with a list of its shifts. */
+.shifts-by-day { display: grid; grid-template-columns: repeat(auto-fill, minmax(min(20rem, 100%), 1fr)); gap: 1.5rem 2.5rem }
+.shifts-by-day > .day { display: block; margin: 0; padding: .6rem 0 0; border-top: 2px solid var(--foreground) }
+.shifts-by-day > .day > header { display: flex; align-items: center; justify-content: space-between; gap: 1rem; margin: 0 }
+.shifts-by-day > .day h2, .shifts-by-day > .day .list { margin: 0 }
+.shifts-by-day > .day li { flex-wrap: nowrap }
+.shifts-by-day > .day li > div { flex: 1; min-width: 0; overflow-wrap: anywhere }
 
 /* Bands, each with a label before it and a figure after. On a phone those go above it. */
 .bands { --before-band: 9.5rem; --after-band: 5rem; position: relative; margin-bottom: .75rem; padding-top: 1.5rem }

@@ -27,7 +27,7 @@ view RotaScreen() at "/rota" in Shell {
       <p>{volunteer_standfirst(@days)}</p>
     }
   </div>
-  <div class="days">
+  <div class="shifts-by-day">
     for i, day in @days {
       <Day day={day} is_today={i == 0} is_staff={@me.is_staff}/>
     }

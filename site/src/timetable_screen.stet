@@ -19,7 +19,7 @@ view TimetableScreen() at "/timetable" in Shell {
     <h1>"Timetable"</h1>
     <p>"These are the shifts from {times.day(@current.since)}. A change never affects today."</p>
   </hgroup>
-  <div class="days">
+  <div class="shifts-by-day">
     for weekday in 1..=7 {
       <Weekday
         name={locale.weekday_name(weekday)}
