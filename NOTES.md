@@ -43,7 +43,6 @@ Shifts:
 
 ### Dogs and people
 
-- A clearance covers its own level and those below it. Amber and Red dogs are the difficult ones.
 - A dog has to be logged back or found before it's marked as adopted or moved.
 - A dog who is adopted and then returned is added as a new dog. Taking back "adopted or moved" is for a mistake: after a warning, it counts all the time since as time in the kennel, and can't be undone.
 - An invitation can't be withdrawn once that person has outings in the log, or was on the rota of a shift that has begun. Withdrawing one deletes their clearance, their places and any notes about them.
@@ -106,7 +105,6 @@ Shifts:
 
 ### Time zones
 
-- Times are kept to the minute.
 - Times are shown, and shifts run, by the shelter's clock, which is on UTC until staff choose a zone.
 - If a new zone puts the clock back, the shifts that had begun still count as begun. If it goes back past midnight, a change to the timetable counts from the day after the one that had begun.
 - A new shelter's first zone, even one that the sample chooses, really does put the clock back. Every earlier change to the timetable then counts from that zone's tomorrow at the latest, and a shift that hasn't begun there is closed only if its date is. A shelter is new while it has no dogs, and no sign-ups but those that were dropped or cancelled altogether.

@@ -1,127 +1,105 @@
 # The Daily Walk
 
-An outing log for a dog shelter. Volunteers log each dog out and back on their phones, and each is offered the longest-waiting dog that they're cleared for. The front page draws every dog's unbroken time in the kennel as a live newspaper graphic, and a report shows staff which shifts keep leaving difficult dogs without a qualified walker. Staff set each weekday's shifts, people sign up for them on a two-week rota, and that shows the gaps before they happen. Staff can close a date to volunteers, for a holiday or snow. NOTES.md says who may do what.
+At a busy dog shelter, the charming dogs get walked three times while the shy one at the end gets missed. This web app shows who is being missed. Volunteers log each dog out and back on their phones, and each is offered the longest-waiting dog that they're cleared for. The front page draws every dog's unbroken time in the kennel as a live newspaper graphic.
 
-Times are kept to the minute, which limits that report. If a walk began in the minute when its walker's clearance changed, it counts the higher of what they had just before that minute and at its end. So a shift can be credited with a clearance that was lost seconds before the walk, or given seconds after, and one that's both given and taken away within that minute isn't counted.
+Each dog has a level of Green, Amber or Red, and the last two are the difficult ones. Staff give each walker a clearance, which covers that level and those below it. People sign up for shifts on a two-week rota, which warns when nobody coming could walk a difficult dog, and a report shows staff which shifts that keeps happening on. NOTES.md has the rules.
 
-## Starting it
+## Walk your first dog
 
-    ADMIN_EMAIL=you@example.com ADMIN_PASSWORD=a-long-password stet run --watch
+Start the app from this folder. It saves everything in data/.
 
-Open http://127.0.0.1:8081 and sign in. The front page offers to load a sample shelter, with five weeks of walks and a rota. The log is never erased, so load that only on a trial copy.
+    ADMIN_EMAIL=you@example.com ADMIN_PASSWORD=a-long-password stet run
 
-For a real shelter, choose its time zone and then its shifts under Setup, and add its dogs under Dogs. Volunteers create their own accounts, with a code that's mailed to them, and wait for staff to clear them under Team. That's also where an admin invites the coordinator as staff. Admins can demote or disable each other. `stet run` prints the mail that it would send.
+1. When it prints `ready 8080`, open http://127.0.0.1:8080, and sign in with that address and password.
+2. Choose **Dogs**, and then **Add a dog**. Name him Rex, give him kennel A1, and choose **Add**. Add Pip in the same way, in A2. Their waiting clocks have now started.
+3. Choose **Team**, then **Admin**, which is you, and then **Green**. You're now cleared to walk them.
+4. Wait two minutes, and choose **Walk**. You're offered Rex, so choose **Take Rex out**.
+5. Wait another two minutes. Choose **Great**, and then **Log Rex back**.
+6. Choose **Week**. The headline begins "Pip has waited longest". Rex's clock has started again, and his outing is the blue dot by the "Now" line. The bands are only minutes long so far, and will grow across the week.
 
-`stet test` runs the tests, and `stet prove` the proofs. The tests and `stet run --watch` need Node 22.15 or later, and the tests that measure the page need Chromium.
+The outing is also under **Log**, where you can correct it, or strike it out if it never happened.
+
+The log is never erased, so try things out on a copy that you can throw away. To start afresh, stop the app and delete data/. While there are no dogs, the front page offers to load a sample shelter, with five weeks of walks and a rota, which shows the graphic at its best.
+
+For a real shelter, first choose its time zone and then its shifts under Setup, which is the cog at the top, and then add its dogs. Volunteers create their own accounts, with a code that's mailed to them, and wait for staff to clear them under Team. That's also where an admin invites the coordinator as staff. Admins can demote or disable each other. `stet run` prints the mail that it would send.
+
+## Limits
+
+- Times are kept to the minute. If a walker's clearance changes in the minute when their walk begins, the report counts the higher of what they had before that minute and at its end. It misses one that was both given and taken away within the minute.
+- The app trusts the server's clock. If that's set back, a change counts from the earlier time, a shift that had begun can take sign-ups again, and an outing can seem to be in the future.
+- A dog that's logged back days late seems to have been out all that time, which hides its wait. The walker is led to correct the time, but can skip that.
+- A walker isn't told if their dog is put on kennel rest while it's logged out.
+- "None" on someone's clearance, and "Disable" on their account, cancel their places on the rota without asking first.
+- Closing today takes its finished shifts out of the report for good, unless someone had signed up for them. And the usual Morning begins at midnight, so its regulars are listed as absent on a snow day unless it's closed the day before.
+- Staff can't end a weekly place from a closed shift, and have to use an open week's.
+- A wrong time zone can stop sign-ups for the next shifts for hours, even if it's put right at once. So can choosing the first zone after adding a dog.
+- If no dog is difficult, the rota says that all the shifts are covered, even with nobody coming.
+- A member's name can't be changed, and the log and the rota can't tell apart two people who share one. Every admin that ADMIN_EMAIL adds is called "Admin".
+- Staff aren't told if an invitation's mail is refused. Inviting someone again gives them the form's role, which starts as "member".
 
 ## What's proved
 
-The proofs are about the server. They take the store's word for saving and finding rows, and say nothing about a call that panics.
+`stet prove` checks the proofs. They're about the server, take the store's word for saving and finding rows, and say nothing about a call that panics.
 
-### For every change
-
-These hold for every change that this build can make, and are also checked as each is saved (`State.rules` in src/state.stet).
-
-The log:
+These hold for every change that the server can save. src/state.stet lists the rules behind them, which are also checked as each change is saved.
 
 - A dog is never out with two people at once, by the corrected times.
-- An outing only begins when its walker is cleared for the dog, and the dog isn't on kennel rest. The same goes for all of a walk that's added later, and for any time that a correction adds. The rota has no say in this.
-- A volunteer never adds a walk of over four hours. Their correction only leaves a walk that long if it adds no time to it.
-- No outing is in the future.
-- A new outing says who really logged it and when, and has no corrections.
-- An entry is never erased or rewritten. It can only be logged back, ended by finding its dog, corrected or struck out, and each says who really did that and when. A strike is final.
-- An outing is corrected at most 20 times, and can then only be struck out.
-- Only its walker or staff log or change an outing, except by finding its dog in the kennel.
-- Only staff or someone with a clearance find a dog, and only once it has been logged as out for two hours. That ends the outing 30 minutes after it began, with no mood, and changes nothing else in it. Nothing else gives an outing an assumed end.
+- A dog only goes out with someone who is cleared for it, and never while it's on kennel rest. The same goes for any time that's added to the log later.
+- No outing is in the future. A volunteer never adds a walk of over four hours, or adds time to one that they leave that long.
+- An entry is never erased or rewritten. Logging it, ending it, correcting it and striking it out each record who really did that, and when. It's corrected at most 20 times, and a strike is final.
+- Only its walker or staff log or change an outing. The exception is finding its dog in the kennel, which only staff or someone with a clearance do, and only after two hours. That just ends the outing, 30 minutes after it began.
+- Only staff change a clearance, a dog, a note, the timetable, the time zone, a closed date or someone else's sign-ups.
+- Nobody rewrites the past of a clearance, or of a dog's level, rest or arrival. A dog is never removed, and its leaving can be taken back but not backdated. Nobody's name is deleted while they have outings or sign-ups.
+- The timetable only changes from tomorrow, and nobody is added to or taken off a shift that has begun. A new time zone doesn't undo a shift's beginning, unless it's a new shelter's first.
+- Only someone with a clearance is signed up, and losing all clearance takes them off every shift that hasn't begun. No change leaves anyone on a closed shift.
+- No change puts the rota at odds with the timetable or the closed dates. This one is proved, but isn't checked as changes are saved.
 
-People and dogs:
+The sample is excused from some of these, since its dogs and walkers have a made-up past. That names no real person, and can only be loaded while there are no dogs.
 
-- Only staff change a clearance, a dog, the timetable, the time zone or someone else's sign-ups. Only staff close or reopen a date, or write or delete a note.
-- A change to a clearance, or to a dog's level or rest, names who made it and leaves every earlier minute as it was.
-- A dog's arrival and leaving can't be backdated. It's never removed, and its arrival never moves. Staff can take back its leaving at any time, which does change its past.
-- A person's name and past clearances are never deleted once they've walked a dog. Nor is their name while they have sign-ups.
+Each of the next proofs is about one step of the server's work. Passing it the right data, and getting its answer to the screen, is only tested.
 
-The timetable and the rota:
-
-- A change to the timetable names who made it, and leaves today and every earlier date as they were. If it comes with a new time zone, that's today in the new zone.
-- Nobody is added to or taken off a shift that has begun.
-- Only someone with a clearance is signed up, and losing all clearance takes them off every shift that hasn't begun.
-- A change of time zone records how far the shelter's clock had got, so that a shift that has begun stays begun. The exception is the first zone of a shelter with no dogs and no sign-ups.
-- Nobody is signed up for a closed shift, and no shift is closed with someone left on it.
-
-Two more are proved of every change, a new time zone included, but aren't checked as it's saved. Each says that if it was true before the change, it's true after:
-
-- From tomorrow, each date has just the shifts in the latest timetable.
-- A shift that hasn't begun is closed just when its date is, and for the same reason.
-
-These rules have three limits:
-
-- **Working out the time is only tested.** That's the current minute, when today ends, and which shifts have begun. The rules and the code share those functions, so the proofs wouldn't notice a mistake in one. That the rota stays in step between changes, as time passes, is only tested too.
-- **They trust the server's clock.** If it's set back, a change counts from the earlier time, a shift that had begun can take sign-ups again, and an outing that was already logged can seem to be in the future.
-- **The sample has a made-up past.** In a shelter with no dogs, staff may add dogs and walkers whose ids begin with "sample-", with a past that names no real person.
-
-### Of single functions
-
-Each row is about one step of the server's work. Passing it the right data, and getting its answer to the screen, is only tested.
-
-| What's proved | Only tested, beyond that |
-|-|-|
-| Taking a dog out, finding one, adding a walk and correcting one are accepted just when the rules allow, and a dog that's out can be logged back. Each saves the times, mood and note that it should, and a refusal changes nothing (src/logbook.stet). | Checking who is asking and whether their screen is behind, reading a typed time, and saving a correction's reason |
-| The list that the clocks start from has every dog in the shelter, each with just its own outings, as last corrected (`stays` in src/access.stet). | That the graphic has a band for each of them, and which dogs who have left belong in an earlier week or shift |
-| A dog's clock starts at its latest corrected return, or else at its arrival, and its card has that clock (src/stay.stet, src/cards.stet). | The rest of the card |
-| Someone is offered a dog whenever there's one that they may take, and it's the one that has waited longest. A tie goes to the dog that was added first (src/stay.stet). The lists below the offer go by waiting time (src/walks.stet). | That the walking screen uses the caller's clearance, has every other dog in the right list, and shows ties in that order |
-| A dog's stretches cover just the time when it was in the shelter and not out, in order and once each. Every outing cuts one, however short it is, and a long wait is never split in two. A waiting dog's last stretch matches its clock (src/stretches.stet). | Fitting them into a week, choosing the worst, and the order of the bands |
-| An outing's history has its original entry and every correction, with who, when and why, as they were saved. It names anyone else who logged the dog back, says who found the dog and when, and marks an assumed end (src/log.stet). | The dog, walker and current times that the log lists for it, and which day or page lists it |
-| The report blames an open shift for just the dogs that NOTES.md says it should, under "The report on shifts". It lists just those who signed up and didn't walk, and says whether one of them was cleared for such a dog. A closed shift has its reason, and no gap, person or dog (src/coverage.stet). | Each shift's dates and hours, finding who was on its rota, the list of walkers that's shown, ranking the shifts, and the totals |
-| Adding dates to someone's list of places, or removing dates, changes no others. Cancelling keeps just the shifts that have begun (src/places.stet). | When signing up or dropping out is accepted, that it saves the right dates and keeps the person's other places, and that being disabled or a shift's removal cancels places |
-| Closing a date closes each of its shifts that hasn't begun, for the reason given. The step that cancels their places leaves all others alone (src/closures.stet, src/sign_ups.stet). | When closing or reopening is accepted, that other dates stay as they were, whom staff are told about, what becomes of a shift that has begun, that reopening opens the rest, and that a new weekly place keeps its other weeks |
-| Closing or reopening a date changes nothing but the closed dates and the sign-ups. Those make no difference to taking a dog out, or to what's sent for the walking screen, the graphic or a dog's page (src/closing_proofs.stet). | Logging a dog back, and the log, on a closed day |
-| An open shift that hasn't begun lists as uncovered just the Amber and Red dogs, here and not resting, that nobody on it is cleared for now. It says "Needs you" just to those who are cleared for one of them. A closed shift does neither. Only staff are sent its lists of people and dogs (src/rota.stet). | That the rota has the right dates and shifts, the count of people, and a volunteer's own places |
-| The staff's notes make no difference to what a volunteer is told about the shelter, even in a refusal. That covers all that they can read, log, correct or strike out, and signing up and dropping out (src/privacy.stet). | Signing in, a refusal by `State.rules`, and any new export that isn't added to that file. Nothing checks how long a reply takes |
-
-The compiler checks that only one function can look inside a saved note, and that function takes a member of staff.
-
-## What's only checked as it runs
-
-- Only staff set someone else's name.
-- A shift that's added to a closed date has nobody on it. A reason for closing has 1 to 60 characters, and isn't blank.
-- A day has at most six shifts, which don't overlap, and each ends after it starts. The saved types refuse anything else.
-- Rows that another build saved are checked at the start for a dog that's out twice. The other rules don't look at them.
+- Taking a dog out, finding it, adding a walk and correcting one are accepted just when the rules allow, and a dog that's out can be logged back. Each saves the right times, and a refusal changes nothing. Checking who is asking, and reading a typed time, are only tested.
+- No dog in the shelter is overlooked. A waiting dog's clock starts at its latest corrected return, or else at its arrival. Its stretches cover just the time that it spent in the kennel. Fitting those into a week, and choosing the worst, are only tested.
+- Someone is offered a dog whenever there's one that they may take, and it's the one that has waited longest. The lists below the offer go by waiting time. That they have the right dogs is only tested.
+- An outing's history has its original entry and every correction, with who, when and why. Which day's log lists it is only tested.
+- The report blames an open shift for just the dogs that NOTES.md says it should, and lists just those who signed up and didn't walk. It never blames a closed shift. Each shift's dates, hours and rota, the ranking and the totals are only tested.
+- The rota lists just the difficult dogs that nobody coming is cleared for, and says "Needs you" just to those who are. Only staff are sent those lists. Its dates, shifts and counts are only tested.
+- Adding or dropping dates in someone's list of places changes no others. Which dates a sign-up asks for, and when it's accepted, are only tested.
+- Closing a date closes each of its shifts that hasn't begun, and cancels no other shift's places. Closing and reopening make no difference to taking a dog out, or to the clocks and offers that are sent. When they're accepted, and what becomes of the other shifts, are only tested.
+- The staff's notes make no difference to what a volunteer is told about the shelter, even in a refusal. That leaves out signing in, a change that's refused for breaking a rule above, and how long a reply takes. The compiler also checks that only one function, which takes a member of staff, can look inside a note.
 
 ## What's only tested
 
-As well as the table's second column:
+`stet test` runs the tests, which need Node 22.15 or later, and Chromium. Besides the jobs that are named above, they cover these:
 
-- That each refusal explains itself, and that requests don't panic.
-- That newcomers see nothing, that someone who loses their clearance can only finish their outing, and that only staff are sent other people's clearances. A volunteer can still infer one from the dogs that the log shows that person walking.
-- That a volunteer can't tell who else has signed up. From the count and "Needs you", they can still infer something about the clearance of whoever is coming.
-- Signing up, dropping out, cancelling, closing and reopening, against a plain list of dates.
-- Time zones, and the nights that the clocks change.
-- That the rota and the timetable, as they're sent to the page, agree after a first time zone or any later one (src/first_zone.tests).
-- Which dogs and walkers the form for a missed walk lists, and which day it starts on.
-- The page: the headlines, the figures, where the bands are drawn, and that an assumed end says so wherever it's written.
-- That the graphic's days fit the screen, with each walk and stretch under its own. That's measured in Chromium, from 320 to 1,920 pixels wide (src/bands.tests).
-- That whoever has a dog out is shown its last outing, and that it's in sight on a phone of 390 by 660 pixels (src/cards.tests).
-- That each table's search and filters go by the words that it shows (src/searching.tests).
-- Races for one dog, one outing, one shift or one date, screens that are out of date, lost replies, crashes and restarts.
+- Working out the time is only tested, including time zones, the nights that the clocks change, and which shifts have begun. The rules share that code, so their proofs wouldn't notice a mistake in it.
+- So is everything on the page, such as the headlines, the searches, the example above, and where the graphic draws each walk on a phone and on a desk.
+- Newcomers see nothing, and a volunteer isn't sent other people's clearances or sign-ups. They can still guess at a clearance from the dogs that someone walks.
+- Disabling someone, or removing a shift, cancels the right places, and the rota stays in step with the timetable as time passes.
+- The app copes with people who act at once, screens that are out of date, lost replies, crashes and restarts.
+
+A few rules are only checked as the app runs: that only staff set someone else's name, that a shift which is added to a closed date has nobody on it, and the limits on shifts and texts. Data that another release saved is only checked for a dog that's out twice.
+
+## Putting it online
+
+Stet's web pages are still experimental. Backups, the Dockerfile and mail that needs TLS or a login haven't been tried with this app.
+
+Run `stet release --target x86_64-linux-gnu`, ship everything in out/, and start out/main with the settings below. If you have Stet's extra tools, which are a separate download, add `--verify`, and then run `stet deploy docker`. That adds a Dockerfile for a hosting service, and out/backup.
+
+- HOST=0.0.0.0 serves other machines, and PORT is 8080 by default. HOSTS lists the names that people call it by, separated by commas, such as walks.example.com or a router's nas.lan. The server refuses any other, apart from an address or a local name such as localhost.
+- STET_BEHIND_PROXY=https says that a proxy in front of it handles TLS. With no proxy, as on a local network, set it to `none`. Passwords and cookies then travel unencrypted.
+- DATA is the folder that it saves in, which has to be on a disk that lasts. After the first start, set DATA_THERE=1, so that it won't start empty if that disk is missing.
+- ADMIN_EMAIL and ADMIN_PASSWORD add an admin. Use an address that's yours, since its mail can reset the password. If no admin can sign in, a new address adds another.
+- SMTP is the mail relay's HOST:PORT, and SMTP_LOGIN is user:password@HOST if it needs a login. MAIL_FROM is the sender's address, and SITE_URL is where a mail's links lead.
+
+Back up with `out/backup --from FOLDER --to NEW_FOLDER`. Without that tool, stop the server and copy the whole DATA folder, which is never safe while it runs. Back up before a release that changes a saved type, since an earlier one may not read the data afterward. Such a release's first start also compares each dog's outings with each other. That took a minute for 16 dogs with 2,700 each, and goes by the square of that number.
 
 ## The code
 
-src/ is the server. Start at state.stet, which has the data and its rules, and access.stet, which says who may see what. logbook.stet makes every change to the log, and stay.stet and stretches.stet turn it into clocks. timetable.stet, closures.stet and sign_ups.stet change the shifts, which are closed and who's on them, and rota.stet and coverage.stet look ahead and back. site/ is the page, with a file for each screen, and share/ has the levels, the moods, what a shift may be, and when an outing is overdue. After changing a saved type, run `stet accept`.
+src/ is the server, site/ is the page, and share/ has what both use. AGENTS.md says where things are, and how to change them.
 
 The page uses Stet's look, data tables, dialogs, toasts, tooltips, menus, combobox and icons. It leaves out these parts:
 
-- extra/data_table, for the bands and the grid of shifts, which are drawings, and for the rota and the timetable, which are short lists by day. All have a fixed order and nothing to sort.
-- widgets/relative_time, since "3 days ago" is too rough for comparing waits, and goes by the device's clock.
-- extra/zoomable, since the bands are laid out afresh to fit a phone.
-
-## Putting it online
-Stet's pages are experimental, and `stet doc KNOWN.pages` lists their known bugs.
-
-For a hosting service, run `stet release --verify --target x86_64-linux-gnu` and then `stet deploy docker`, which adds a Dockerfile and out/backup. Ship everything in out/, and give it these settings. `stet doc DEPLOY BACKUPS` has the rest.
-- HOST=0.0.0.0 serves other machines, and PORT is 8080 by default. HOSTS lists the names that people call it by, separated by commas, such as notes.example.com or a router's nas.lan or nas.fritz.box. The server refuses any other, apart from an address or a local name such as localhost.
-- STET_BEHIND_PROXY=https says that a proxy in front of it handles TLS. With no proxy, as on a local network, set it to `none`. Passwords and cookies then travel unencrypted.
-- DATA is the folder that it saves in, which has to be on a disk that lasts. After the first start, set DATA_THERE=1, so that it won't start empty if that disk is missing. Back it up with `out/backup --from FOLDER --to NEW_FOLDER`, and never with cp.
-- Back up before a release that changes a saved type, since an earlier one may not read the data afterward. Its first start also compares each dog's outings with each other, which took a minute for 16 dogs with 2,700 each, and goes by the square of that number.
-- ADMIN_EMAIL and ADMIN_PASSWORD add an admin. Use an address that's yours, since its mail can reset the password. If no admin can sign in, a new address adds another.
-- SMTP is the mail relay's HOST:PORT, and SMTP_LOGIN is user:password@HOST if it needs a login. MAIL_FROM is the sender's address, and SITE_URL is where a mail's links lead.
+- It doesn't use extra/data_table for the bands and the grid of shifts, which are drawings, or for the rota and the timetable, which are short lists with nothing to sort.
+- It doesn't use widgets/relative_time, since "3 days ago" is too rough for comparing waits, and goes by the device's clock.
+- It doesn't use extra/zoomable, since the bands are laid out afresh to fit a phone.
